@@ -1,0 +1,42 @@
+# Notes
+
+## Open questions
+- **How often is "often offered"?** The brief doesn't say. It's 5 deals, until the head chooses another number.
+- **Can there be more than one head?** We assume so, for a deputy or a successor. Every head sees every deal's name.
+- **What if two lawyers report the same deal?** It counts twice. Warning the second would give away the name of the first one's deal, so it's left to the head, who sees both and can delete one.
+
+## Rules that must always hold
+Who may see and do what:
+1. Someone who isn't signed in sees nothing of the playbook or the deals. Nobody gets in without an invitation from the head.
+2. Everyone on the team sees every clause, every wording and every funnel.
+3. A deal's name and note are seen only by the lawyer who reported it and by the head.
+4. Only the head changes the playbook, chooses when a step is flagged, and manages the team.
+5. Nobody reports a deal in someone else's name. The head can report deals as any lawyer does.
+6. Only the lawyer who reported a deal can correct it. They or the head can delete it.
+
+Reports:
+
+7. A report names only wordings that its clause has had, each of them once, and names each clause once.
+8. What was accepted is one of the things that were offered, or nothing.
+9. Nobody reports a deal that hasn't ended yet.
+
+Rates:
+
+10. A position's rate counts only the deals where it was actually offered.
+11. Rewording a position starts a fresh tally.
+12. Old reports keep the old wording. No wording is ever changed or removed.
+13. A step is flagged just when it has been offered often and never accepted.
+
+## Other rules that a user would notice
+- A position's title is part of its wording, so changing either is a rewording. Space around them doesn't count. Going back to earlier words is a rewording too.
+- An earlier wording can still be reported, since a deal may have been under way when it changed. It counts toward that wording's own tally. The form warns if a deal ended before the rewording that it names.
+- Positions can be offered in any order, and any offer may be the accepted one, since the other side can come back to an earlier one.
+- The lawyer has to say how each clause ended. "None was accepted" is a choice, and never a default.
+- A position that the head marks as skipped keeps its place and its tally, and leaves the list of steps to look at. One that's retired leaves the ladder, and its tally stays in the clause's history. Either can still be reported, and can be brought back.
+- An archived clause leaves the overview and its figures, and can't be added to a report. Reports that already have it keep it.
+- No two clauses have the same name. A lawyer can't report two deals with the same name and the same end date. Case doesn't matter in either.
+- A deal may have ended on any day from 2000 on that has begun somewhere in the world.
+- Rates are rounded to a whole percent, but only "never" shows as 0%, and only "always" as 100%. A wording that nobody has offered has no rate.
+- A period goes by the calendar months in which deals ended, in UTC, and includes the current one. Flags follow the period that's shown.
+- In a clause's list of deals, a colleague's deal shows only its month, its offers and how it ended.
+- Someone who is disabled can't sign in, and their reports still count.
