@@ -1,13 +1,12 @@
 // The list of clauses.
 import ../../src/playbook
-import ./layout { Layout }
+import ./layout { Shell }
 
-view PlaybookScreen() at "/" in Layout {
+view PlaybookScreen() at "/" in Shell {
   live clauses = await Server.playbook.clauses()
 
   <header>
     <h1>"Playbook"</h1>
-    <button on.click={Server.sign_out("/")}>"Sign out"</button>
   </header>
   <ul class="list">
     for clause in @clauses { <li>{clause.details.name}</li> }
