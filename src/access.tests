@@ -13,7 +13,7 @@ test "each route keeps users apart" with scenarios {
   access_test.run(play, set_up_users, [
     :shared("/_calls/account/join"),
     :shared("/_calls/reset/*"),
-    :shared("/_calls/playbook/clauses"),
+    :shared("/_calls/playbook/clauses"), :shared("/_calls/playbook/clause"),
   ])
 }
 
@@ -42,7 +42,11 @@ fn set_up_users(name: Str) -> Customer {
   Customer {
     people: [user],
     staff: [copy head],  // They may see every user's data.
-    staff_only: ["/_calls/people/*"],
+    staff_only: [
+      "/_calls/people/*",
+      "/_calls/ladders/*",
+      "/_calls/playbook/* except /_calls/playbook/clauses /_calls/playbook/clause",
+    ],
     refused: [(signed_out, "/_calls/account/me")],
     leavers: [(leaver, head.new_call(Server.people.set_disabled(leaver_id, true)))],
   }

@@ -1,16 +1,68 @@
 // The playbook's clauses, which the whole team reads and the head writes.
-import server/backend { User }
+import calls { Edit }
+import unicode
+import server/backend { Staff, Tx, User }
 import ./access
+import ./ladders { Position }
 import ./state { ClauseName, Guidance, State }
 
 pub data ClauseDetails { name: ClauseName, guidance: Guidance = "" }
-pub data Clause { key id: Text, details: ClauseDetails, is_archived: Bool }
 
-fn Clause.new(id: Str, saved: state.Clause) -> Clause {
-  details = ClauseDetails { name: saved.name, guidance: saved.guidance }
-  Clause { id, details, is_archived: saved.is_archived }
+// `positions` run from the favorite to the last resort, and include the retired ones.
+pub data Clause {
+  key id: Text,
+  details: ClauseDetails,
+  is_archived: Bool,
+  positions: List<Position>,
 }
 
-export query clauses(user: User, db: State) -> List<Clause> {
-  access.clauses(db, user).map(((id, saved)) => Clause(id, saved))
+fn ClauseDetails.new(saved: state.Clause) -> ClauseDetails {
+  ClauseDetails { name: saved.name, guidance: saved.guidance }
+}
+
+fn Clause.new(db: State, id: Str, saved: state.Clause) -> Clause {
+  positions = ladders.positions_of(db, id)
+  Clause { id, details: ClauseDetails(saved), is_archived: saved.is_archived, positions }
+}
+
+export query clauses(_: User, db: State) -> List<Clause> {
+  access.clauses(db).map(((id, saved)) => Clause(db, id, saved))
+}
+
+export query clause(_: User, db: State, id: Text) -> Clause {
+  Clause(db, id, access.clause(db, id))
+}
+
+export mutation add(_: Staff, edit db: State, edit tx: Tx, details: ClauseDetails) -> Text {
+  id = tx.new_id()
+  check_name_is_free(db, id, details.name)
+  db.clauses.insert(id, state.Clause { name: details.name, guidance: details.guidance })
+  id
+}
+
+export mutation describe(
+  _: Staff,
+  edit db: State,
+  id: Text,
+  change: Edit<ClauseDetails>,
+) -> ClauseDetails {
+  saved = access.clause(db, id)
+  details = change.over(ClauseDetails(saved))
+  check_name_is_free(db, id, details.name)
+  db.clauses.put(id, state.Clause { ..saved, name: details.name, guidance: details.guidance })
+  details
+}
+
+export mutation set_archived(_: Staff, edit db: State, id: Text, is_archived: Bool) {
+  saved = access.clause(db, id)
+  db.clauses.put(id, state.Clause { ..saved, is_archived })
+}
+
+// Two clauses of one name would split their reports between them.
+fn check_name_is_free(db: State, id: Str, name: Str) {
+  for (other_id, other) in access.clauses(db) {
+    if other_id != id and unicode.name_key(other.name) == unicode.name_key(name) {
+      fail calls.invalid("The playbook already has a clause with that name.", field: "name")
+    }
+  }
 }

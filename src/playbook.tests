@@ -1,10 +1,48 @@
-import server/scenarios { anonymous }
-import ./account { joined }
+import server/scenarios { TestClient, anonymous }
+import ./account { joined, signed_in }
+import ./ladders { Words }
 import ./main { play }
 
-test "the playbook starts empty, and is closed to visitors" with scenarios {
+with scenarios
+
+// A clause's id, and those of its positions.
+pub data Ladder { id: Text, position_ids: List<Text> }
+
+pub fn words(title: Str) -> Words { Words { title, text: "The parties agree: {title}." } }
+
+pub fn add_ladder(head: TestClient, name: Str, titles: [Str]) -> Ladder {
+  id = head.send(Server.playbook.add(ClauseDetails { name }))
+  position_ids = titles.map(title => head.send(Server.ladders.add(id, words(title))))
+  Ladder { id, position_ids }
+}
+
+test "the playbook starts empty, and is closed to visitors" {
   play(() => {
     expect joined("ann").send(Server.playbook.clauses()).is_empty()
     expect anonymous().send(Server.playbook.clauses()) fails e and e.kind is :signed_out
+  })
+}
+
+test "a lawyer reads a clause, but can't add, rename or archive one" {
+  play(() => {
+    (cap, ann) = (add_ladder(signed_in("head"), "Cap", ["Low"]), joined("ann"))
+    (shown, other) = (ann.send(Server.playbook.clause(cap.id)), ClauseDetails { name: "Law" })
+    expect shown.details.name == "Cap"
+    expect ann.send(Server.playbook.add(other)) fails e and e.kind is :forbidden
+    expect ann.send(Server.playbook.describe(cap.id, Edit.of(shown.details, other))) fails e
+      and e.kind is :forbidden
+    expect ann.send(Server.playbook.set_archived(cap.id, true)) fails e and e.kind is :forbidden
+  })
+}
+
+test "no two clauses have the same name" {
+  play(() => {
+    head = signed_in("head")
+    (_, law) = (add_ladder(head, "Cap", []), add_ladder(head, "Law", []))
+    (shown, taken) = (ClauseDetails { name: "Law" }, ClauseDetails { name: " CAP " })
+    expect head.send(Server.playbook.add(taken)) fails e and e.message.contains("already has")
+    expect head.send(Server.playbook.describe(law.id, Edit.of(shown, taken))) fails e
+      and e.message.contains("already has")
+    _ = head.send(Server.playbook.describe(law.id, Edit.of(shown, ClauseDetails { name: "LAW" })))
   })
 }

@@ -1,0 +1,107 @@
+// The positions on a clause's ladder, and how the head changes them.
+import calls { Edit, Seen }
+import unicode
+import server/backend { Staff, Tx }
+import ./access
+import ./state { ContractText, Standing, State, Title }
+
+pub data Words { title: Title, text: ContractText }
+
+// A position's first wording is version 1.
+pub data Wording { key version: Int, words: Words, written_at: Moment }
+
+// `step` counts from 1 at the favorite, and is none for a retired position. `earlier` has the
+// wordings that have been replaced, oldest first.
+pub data Position {
+  key id: Text,
+  step: Int?,
+  standing: Standing,
+  current: Wording,
+  earlier: List<Wording>,
+}
+
+// What the head was looking at when they chose to skip a position, retire it or bring it back.
+pub data Decision { position_id: Text, version: Int, standing: Standing }
+
+pub fn positions_of(db: State, clause_id: Str) -> List<Position> {
+  var positions = List<Position>(), steps = 0
+  for (id, saved) in access.positions(db, clause_id) {
+    is_on_ladder = saved.standing != :retired
+    if is_on_ladder { steps += 1 }
+    var earlier = List.filled_by(saved.wordings.size, i => Wording(i + 1, saved.wordings[i]))
+    current = earlier.pop() else panic("a position has a wording")
+    step = if is_on_ladder { some(steps) } else { none }
+    positions.push(Position { id, step, standing: saved.standing, current, earlier })
+  }
+
+  positions
+}
+
+pub fn Wording.new(version: Int, saved: state.Wording) -> Wording {
+  Wording { version, words: Words(saved), written_at: saved.written_at }
+}
+
+fn Words.new(saved: state.Wording) -> Words { Words { title: saved.title, text: saved.text } }
+
+// A stray space mustn't cost a position its tally.
+fn Words.trimmed(self) -> Words {
+  title = Title.of(Text(unicode.trim(@title))) else fail calls.invalid("Give it a title.")
+  text = ContractText.of(Text(unicode.trim(@text))) else fail calls.invalid("Enter the wording.")
+  Words { title, text }
+}
+
+fn Words.written(self, now: Moment) -> state.Wording {
+  state.Wording { title: @title, text: @text, written_at: now }
+}
+
+// Adds a position as the ladder's last resort, and returns its id.
+export mutation add(_: Staff, edit db: State, edit tx: Tx, clause_id: Text, words: Words) -> Text {
+  _ = access.clause(db, clause_id)
+  (id, rank) = (tx.new_id(), access.positions(db, clause_id).size)
+  wording = words.trimmed().written(tx.now)
+  db.positions.insert(id, state.Position { clause_id, rank, wordings: [wording] })
+  id
+}
+
+// Reports name a version, so adding one starts a fresh tally and leaves them as they were.
+export mutation reword(
+  _: Staff,
+  edit db: State,
+  edit tx: Tx,
+  id: Text,
+  change: Edit<Words>,
+) -> Words {
+  var position = access.position(db, id)
+  current = Words(position.wordings[position.wordings.size - 1])
+  words = change.over(current).trimmed()
+  if words != current {
+    position.wordings.push(words.written(tx.now))
+    db.positions.put(id, position)
+  }
+
+  words
+}
+
+export mutation set_standing(_: Staff, edit db: State, seen: Seen<Decision>, standing: Standing) {
+  position_id = seen.value.position_id
+  var position = access.position(db, position_id)
+  seen.check_unchanged(Decision {
+    position_id,
+    version: position.wordings.size,
+    standing: position.standing,
+  })
+
+  position.standing = standing
+  db.positions.put(position_id, position)
+}
+
+// Puts a position just before another on its ladder, or last if `before_id` is none.
+export mutation move(_: Staff, edit db: State, id: Text, before_id: Text?) {
+  clause_id = access.position(db, id).clause_id
+  var order = access.positions(db, clause_id).map(row => row.0).filter(other => other != id)
+  place = if before_id is some(next) { order.find(next) } else { some(order.size) }
+  order.insert(place else fail calls.invalid("A position can only move on its own ladder."), id)
+  for rank, position_id in order {
+    _ = db.positions.update(position_id, position => { position.rank = rank })
+  }
+}

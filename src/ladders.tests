@@ -1,0 +1,99 @@
+import tasks
+import server/scenarios { TestClient }
+import ./account { joined, signed_in }
+import ./main { play }
+import ./playbook { Ladder, add_ladder, words }
+
+with scenarios
+
+pub fn rewording(position_id: Str, was: Str, now: Str) -> calls.ExportCall<Words> {
+  Server.ladders.reword(position_id, Edit.of(words(was), words(now)))
+}
+
+// Changes the standing of a position that's in use, and has its first wording.
+pub fn deciding(position_id: Str, standing: Standing) -> calls.ExportCall<()> {
+  Server.ladders.set_standing(
+    Seen.of(Decision { position_id, version: 1, standing: :in_use }),
+    standing,
+  )
+}
+
+// Describes each position as its step, its title and its version.
+fn rungs(reader: TestClient, ladder: Ladder) -> List<Text> {
+  positions = reader.send(Server.playbook.clause(ladder.id)).positions
+  positions.map(it => "{it.step else 0} {it.current.words.title} v{it.current.version}")
+}
+
+test "positions are added at the end, and move only on their own ladder" {
+  play(() => {
+    head = signed_in("head")
+    (cap, law) = (add_ladder(head, "Cap", ["A", "B", "C"]), add_ladder(head, "Law", ["X"]))
+    [a, b, c] = cap.position_ids else never
+    head.send(Server.ladders.move(c, a))
+    expect rungs(head, cap) == ["1 C v1", "2 A v1", "3 B v1"]
+    head.send(Server.ladders.move(a, none))
+    _ = head.send(Server.ladders.add(cap.id, words("D")))
+    expect rungs(head, cap) == ["1 C v1", "2 B v1", "3 A v1", "4 D v1"]
+    expect head.send(Server.ladders.move(b, law.position_ids[0])) fails e
+      and e.message.contains("its own ladder")
+    expect head.send(Server.ladders.add("nowhere", words("E"))) fails e and e.kind is :not_found
+  })
+}
+
+test "a skipped position keeps its step, and a retired one gives it up" {
+  play(() => {
+    head = signed_in("head")
+    cap = add_ladder(head, "Cap", ["A", "B", "C"])
+    head.send(deciding(cap.position_ids[0], :skipped))
+    head.send(deciding(cap.position_ids[1], :retired))
+    expect rungs(head, cap) == ["1 A v1", "0 B v1", "2 C v1"]
+  })
+}
+
+test "only a real change of words makes a new version" {
+  play(() => {
+    head = signed_in("head")
+    cap = add_ladder(head, "Cap", ["A"])
+    id = cap.position_ids[0]
+    spaced = Words { title: " A", text: "{words("A").text}\n" }
+    _ = head.send(Server.ladders.reword(id, Edit.of(words("A"), spaced)))
+    expect rungs(head, cap) == ["1 A v1"]
+    _ = head.send(Server.ladders.reword(id, Edit.of(words("A"), Words {
+      title: "A",
+      text: "New.",
+    })))
+
+    expect rungs(head, cap) == ["1 A v2"]
+  })
+}
+
+test "of three rewordings at once, one is saved" {
+  play(() => {
+    head = signed_in("head")
+    cap = add_ladder(head, "Cap", ["A"])
+    replies = tasks.map_index(3, i => head.post_call(rewording(cap.position_ids[0], "A", "B{i}")))
+    expect replies.count(reply => reply.status() == 200) == 1
+    expect rungs(head, cap)[0].ends_with("v2")
+  })
+}
+
+test "a position isn't skipped for the record of a wording that has since been replaced" {
+  play(() => {
+    head = signed_in("head")
+    cap = add_ladder(head, "Cap", ["A"])
+    _ = head.send(rewording(cap.position_ids[0], "A", "B"))
+    expect head.send(deciding(cap.position_ids[0], :skipped)) fails e
+      and e.code == "changed_elsewhere"
+  })
+}
+
+test "a lawyer can't change a ladder" {
+  play(() => {
+    (cap, ann) = (add_ladder(signed_in("head"), "Cap", ["A", "B"]), joined("ann"))
+    id = cap.position_ids[0]
+    expect ann.send(Server.ladders.add(cap.id, words("C"))) fails e and e.kind is :forbidden
+    expect ann.send(rewording(id, "A", "C")) fails e and e.kind is :forbidden
+    expect ann.send(deciding(id, :retired)) fails e and e.kind is :forbidden
+    expect ann.send(Server.ladders.move(id, none)) fails e and e.kind is :forbidden
+  })
+}
