@@ -13,6 +13,26 @@ h2 { font-size: 1.35rem }
 .brand { font-family: var(--font-serif); font-size: 1.15rem }
 .columns { align-items: start }
 
+/* What several screens share */
+.quiet { color: inherit; text-decoration: none }
+.quiet:hover { text-decoration: underline }
+.back { display: flex; align-items: center; gap: .35rem; width: fit-content; margin-bottom: -1rem; color: var(--muted-foreground) }
+.prose, .contract-text { white-space: pre-line; overflow-wrap: anywhere }
+.contract-text { font-family: var(--font-serif); font-size: 1.05rem; line-height: 1.5 }
+p.prose, p.contract-text { max-width: 46rem }
+textarea.contract-text { min-height: 8rem; white-space: pre-wrap }
+dialog.roomy { width: 40rem }
+.step-number {
+  display: inline-grid; place-items: center; flex: none; width: 1.6rem; height: 1.6rem;
+  border-radius: 50%; background: var(--selected); color: var(--primary-text);
+  font-size: .8rem; font-weight: 600;
+}
+
+/* Editing a ladder */
+.ladder > li { align-items: start; padding: 1rem }
+.rung { display: flex; flex: 1; gap: .75rem; min-width: 0 }
+.rung > .stack { --gap: .5rem; flex: 1; min-width: 0 }
+
 /* Signing in */
 .welcome { display: grid; place-items: center; min-height: 100dvh; padding: 1rem; background: var(--sidebar) }
 .sign-in { width: 100%; max-width: 27rem; margin-inline: auto; padding: 2rem }

@@ -1,4 +1,5 @@
 import tasks
+import test_tabs { css }
 import server/scenarios { TestClient }
 import ./account { joined, signed_in }
 import ./main { play }
@@ -95,5 +96,49 @@ test "a lawyer can't change a ladder" {
     expect ann.send(rewording(id, "A", "C")) fails e and e.kind is :forbidden
     expect ann.send(deciding(id, :retired)) fails e and e.kind is :forbidden
     expect ann.send(Server.ladders.move(id, none)) fails e and e.kind is :forbidden
+  })
+}
+
+// ## Through the page
+
+test "the head builds a ladder, rewords a step, and changes its standing" with test_tabs {
+  play(() => {
+    tab = signed_in("head").open_tab("/playbook")
+    tab.click("Add a clause")
+    tab.type("Name", "Cap")
+    tab.click("Add clause")
+    for title in ["Low", "High"] {
+      tab.click("Add a position")
+      tab.type("Title", title)
+      tab.type("Wording", "The cap is {title}.")
+      tab.click("Add position")
+    }
+
+    tab.click("Reword Low")
+    tab.type("Wording", "The cap is lower.")
+    tab.click("Save and start a fresh tally")
+    tab.click("Skip High")
+    expect tab.texts(css(".ladder .contract-text")) == ["The cap is lower.", "The cap is High."]
+    expect tab.texts(css(".ladder .badge")) == ["Version 2", "Skipped"]
+
+    tab.click("Retire Low")
+    expect tab.texts(css(".ladder h3")) == ["High"]
+    tab.click("Bring back Low")
+    expect tab.texts(css(".ladder h3")) == ["Low", "High"]
+  })
+}
+
+test "a step that's moved stays there while the move is on its way" with test_tabs {
+  play(() => {
+    head = signed_in("head")
+    cap = add_ladder(head, "Cap", ["A", "B", "C"])
+    tab = head.open_tab("/playbook/{cap.id}")
+    tab.set_network(:late_request(5s))
+    tab.click("Move C")
+    tab.press("arrowup")
+    tab.press("enter")
+    expect tab.texts(css(".ladder h3")) == ["A", "C", "B"]
+    scenarios.wait(20s)
+    expect rungs(head, cap) == ["1 A v1", "2 C v1", "3 B v1"]
   })
 }

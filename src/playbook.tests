@@ -1,3 +1,4 @@
+import test_tabs { css }
 import server/scenarios { TestClient, anonymous }
 import ./account { joined, signed_in }
 import ./ladders { Words }
@@ -44,5 +45,34 @@ test "no two clauses have the same name" {
     expect head.send(Server.playbook.describe(law.id, Edit.of(shown, taken))) fails e
       and e.message.contains("already has")
     _ = head.send(Server.playbook.describe(law.id, Edit.of(shown, ClauseDetails { name: "LAW" })))
+  })
+}
+
+// ## Through the page
+
+test "the head renames a clause, but not to a name that's taken, and archives it" with test_tabs {
+  play(() => {
+    head = signed_in("head")
+    _ = (add_ladder(head, "Cap", ["Low", "High"]), add_ladder(head, "Law", []))
+    tab = head.open_tab("/playbook")
+    tab.click("Edit Cap")
+    tab.click("Edit details")
+    tab.type("Name", "law")
+    tab.click("Save")
+    expect tab.is_visible("The playbook already has a clause with that name.")
+    tab.type("Name", "Liability")
+    tab.click("Save")
+    tab.click("Archive")
+    tab.click("All clauses")
+    expect tab.texts(css("li h2")) == ["Law", "Liability"] and tab.is_visible("Archived")
+    expect tab.texts(css("li small")) == ["No positions yet", "Low → High"]
+  })
+}
+
+test "a lawyer isn't offered the playbook's buttons" with test_tabs {
+  play(() => {
+    tab = joined("ann").open_tab("/playbook")
+    expect tab.is_visible("Only the head can edit the playbook.")
+    expect not tab.is_visible("Add a clause")
   })
 }

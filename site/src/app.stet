@@ -4,6 +4,8 @@ import calls { CallError }
 import site
 import ./layout { Layout }
 import ./account_screen
+import ./ladder_screen
+import ./overview_screen
 import ./people_screen
 import ./playbook_screen
 import ./reset_screens

@@ -5,6 +5,7 @@ import router
 import widgets/dialog
 import widgets/menus
 import widgets/toasts
+import widgets/tooltips
 import ../../src/account
 import ./sign_in { SignInAgain }
 
@@ -17,6 +18,7 @@ pub view Layout(children: view()) {
   <div class.signed-out={Server.session_ended}>children()</div>
   <dialog.ConfirmDialog/>
   <toasts.ToastList/>
+  <tooltips.Tooltips/>
 
   // The last title wins, and the screen's may be private.
   if Server.session_ended { <title>"Sign in again"</title> }
@@ -39,10 +41,13 @@ pub view Shell(children: view()) in Layout {
     <header>
       <a class="brand" href="/"><Icon name={icons.scale}/>"How Far We Had to Bend"</a>
       <nav>
-        <a href="/" aria-current={if @section == "" { "page" }}>
-          <Icon name={icons.book_open}/>"Playbook"
+        <a href="/" aria-current={if @section is "" | "clauses" { "page" }}>
+          <Icon name={icons.funnel}/>"Funnels"
         </a>
         if @me.is_head {
+          <a href="/playbook" aria-current={if @section == "playbook" { "page" }}>
+            <Icon name={icons.book_open}/>"Playbook"
+          </a>
           <a href="/people" aria-current={if @section == "people" { "page" }}>
             <Icon name={icons.users}/>"Team"
           </a>
@@ -52,6 +57,13 @@ pub view Shell(children: view()) in Layout {
     </header>
     <main class="flow">children()</main>
   </div>
+}
+
+// Spares a lawyer a screen of buttons that the server would refuse.
+pub view HeadOnly(children: view()) in Shell {
+  live me = await Server.account.me()
+
+  if @me.is_head { children() } else { <p class="empty">"Only the head can edit the playbook."</p> }
 }
 
 view AccountMenu(name: Str) {
@@ -70,3 +82,14 @@ view AccountMenu(name: Str) {
 // An input and its label. If what's typed is refused, Stet puts the reason after the label, inside
 // the div.
 pub view Field(label: Str, ...input) {<div><label>{label} <input .../></label></div>}
+
+pub view FormButtons(save: Str, on.cancel) {
+  <footer>
+    <button type="button" on.click={on.cancel()}>"Cancel"</button>
+    <button class="primary">{save}</button>
+  </footer>
+}
+
+pub view BackLink(label: Str, ...a) {
+  <a class="back quiet" ...><Icon name={icons.arrow_left}/>{label}</a>
+}

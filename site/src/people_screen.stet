@@ -5,7 +5,7 @@ import widgets/dialog
 import widgets/menus
 import widgets/toasts
 import ../../src/people { Person }
-import ./layout { Field, Shell }
+import ./layout { Field, FormButtons, Shell }
 
 view PeopleScreen() at "/people" in Shell {
   live everyone = await Server.people.list()
@@ -102,10 +102,7 @@ view InviteDialog(on.close) {
         </select>
       </label>
       <small class="muted">{what_a_head_can_do}</small>
-      <footer>
-        <button type="button" on.click={on.close()}>"Cancel"</button>
-        <button class="primary">"Invite"</button>
-      </footer>
+      <FormButtons save="Invite" on.cancel={on.close()}/>
     </form>
   </dialog.Dialog>
 }

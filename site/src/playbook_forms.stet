@@ -1,0 +1,100 @@
+// The dialogs in which the head adds or changes a clause or a position.
+import editing { Draft }
+import router
+import widgets/dialog { AlertDialog }
+import ../../src/ladders { Position, Words }
+import ../../src/playbook { Clause, ClauseDetails }
+import ./layout { Field, FormButtons }
+
+pub view NewClauseDialog(on.close) {
+  var draft = Draft<ClauseDetails>.blank()
+
+  <AlertDialog aria-label="New clause" class="roomy" on.close={on.close()}>
+    <form
+      edits={edit @draft}
+      key={1}
+      on.submit={
+        id = await Server.playbook.add(form)
+        router.push("/playbook/{id}")
+      }
+    >
+      <h2>"New clause"</h2>
+      <ClauseFields details={edit @draft}/>
+      <FormButtons save="Add clause" on.cancel={on.close()}/>
+    </form>
+  </AlertDialog>
+}
+
+pub view ClauseDetailsDialog(clause: Clause, on.close) {
+  var draft = Draft.of(clause.details)
+
+  <AlertDialog aria-label="Clause details" class="roomy" on.close={on.close()}>
+    <form
+      edits={edit @draft}
+      key={clause.id}
+      on.submit={
+        await Server.playbook.describe(clause.id, form)
+        on.close()
+      }
+    >
+      <h2>"Clause details"</h2>
+      <ClauseFields details={edit @draft}/>
+      <FormButtons save="Save" on.cancel={on.close()}/>
+    </form>
+  </AlertDialog>
+}
+
+view ClauseFields(edit details: Draft<ClauseDetails>) {
+  <Field label="Name" value={edit @details.name} placeholder="Limitation of liability" required/>
+  <label>
+    "Guidance for lawyers (optional)" <textarea value={edit @details.guidance}></textarea>
+  </label>
+}
+
+pub view NewPositionDialog(clause_id: Str, on.close) {
+  var draft = Draft<Words>.blank()
+
+  <AlertDialog aria-label="New position" class="roomy" on.close={on.close()}>
+    <form
+      edits={edit @draft}
+      key={clause_id}
+      on.submit={
+        _ = await Server.ladders.add(clause_id, form)
+        on.close()
+      }
+    >
+      <h2>"New position"</h2>
+      <WordsFields words={edit @draft}/>
+      <FormButtons save="Add position" on.cancel={on.close()}/>
+    </form>
+  </AlertDialog>
+}
+
+pub view RewordDialog(position: Position, on.close) {
+  var draft = Draft.of(position.current.words)
+
+  <AlertDialog aria-label="Reword this position" class="roomy" on.close={on.close()}>
+    <form
+      edits={edit @draft}
+      key={position.id}
+      on.submit={
+        await Server.ladders.reword(position.id, form)
+        on.close()
+      }
+    >
+      <h2>"Reword this position"</h2>
+      <WordsFields words={edit @draft}/>
+      <p class="alert">
+        "Any change to the title or the wording starts a fresh tally. Earlier reports keep the words that they offered."
+      </p>
+      <FormButtons save="Save and start a fresh tally" on.cancel={on.close()}/>
+    </form>
+  </AlertDialog>
+}
+
+view WordsFields(edit words: Draft<Words>) {
+  <Field label="Title" value={edit @words.title} placeholder="Cap at 12 months' fees" required/>
+  <label>
+    "Wording" <textarea class="contract-text" value={edit @words.text} required></textarea>
+  </label>
+}
