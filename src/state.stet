@@ -1,8 +1,11 @@
 // What the server saves, and the rules that it follows. Rows are held in memory, and each change is
 // synced to a log on disk before the reply is sent.
+import time
 import server/members
+import server/private_rows { Private }
 import server/saved_state
 import server/store
+import ./negotiations { Negotiation, Offer, are_distinct }
 import ./roles { Role }
 
 // A form shows the message that follows each `where`.
@@ -43,11 +46,30 @@ pub PositionIndexes is store.Indexes<Text, Position> {
   fn add_keys(edit self, _id: Text, position: Position) { @clause.add(position.clause_id) }
 }
 
+pub type DealName = Text
+  where not it.is_blank() and it.char_count() <= 120, "Name the deal, in up to 120 characters."
+
+pub type DealNote = Text where it.char_count() <= 2_000, "Keep the note to 2,000 characters."
+
+// All that a lawyer types about a deal. It's kept apart from the Deal, which the funnels count.
+pub data DealLabel { name: DealName, note: DealNote }
+
+pub data Deal { lawyer_id: Text, ended_on: time.Date, negotiations: List<Negotiation> }
+  where negotiations.size > 0 and are_distinct(negotiations.map(it => it.clause_id))
+
+pub data DealIndexes { lawyer: store.Index<Text> }
+
+pub DealIndexes is store.Indexes<Text, Deal> {
+  fn add_keys(edit self, _id: Text, deal: Deal) { @lawyer.add(deal.lawyer_id) }
+}
+
 pub type State {
   // By user id. Show these to others, and not email addresses.
   pub names: store.Table<Text, UserName> = store.Table(),
   pub clauses: store.Table<Text, Clause> = store.Table(),  // by id
   pub positions: store.Table<Text, Position, store.InMemory, PositionIndexes> = store.Table(),
+  pub deals: store.Table<Text, Deal, store.InMemory, DealIndexes> = store.Table(),
+  pub labels: store.Table<Text, Private<DealLabel>> = store.Table(),  // by deal id
 }
 
 pub State is store.Tables
@@ -71,7 +93,7 @@ pub State is saved_state.Stored {
 
   // This runs after every change. If a rule is broken, nothing is saved.
   fn rules(before: State, after: State, edit tx: saved_state.Tx) {
-    State { names, clauses, positions } = after
+    State { names, clauses, positions, deals, labels } = after
     is_head = roles.is_head(tx.role)
 
     only_own_name = names.all_changes(before.names, (member_id, _, _) => member_id == tx.user_id)
@@ -87,6 +109,39 @@ pub State is saved_state.Stored {
     })
 
     tx.guard_rule("no wording is ever changed or removed", wordings_stay)
+
+    only_own_reports = deals.all_changes(before.deals, (_, old_deal, new_deal) => {
+      may_change_report(tx.user_id, is_head, old_deal?.lawyer_id, new_deal?.lawyer_id)
+    })
+
+    only_own_labels = labels.all_changes(before.labels, (_, old_label, new_label) => {
+      may_change_report(tx.user_id, is_head, old_label?.owner, new_label?.owner)
+    })
+
+    tx.guard_rule(
+      "only its lawyer writes a report, and only they or the head delete it",
+      only_own_reports and only_own_labels,
+    )
+
+    have_ended =
+      deals.all_new_values(before.deals, deal => deal.ended_on, day => has_begun(day, tx.now))
+    tx.guard_rule("nobody reports a deal that hasn't ended yet", have_ended)
+  }
+
+  // These run after every change too, and a new release tests them on the rows that it finds.
+  fn invariants(before: State, after: State, edit checks: saved_state.Checks) {
+    State { deals, labels, .. } = after
+
+    offers_exist = deals.all_changes(before.deals, (_, _, new_deal) => {
+      deal = new_deal else return true
+      deal.negotiations.all(negotiation => after.has_wordings_for(negotiation))
+    })
+
+    checks.guard_rule("a report names only wordings that its clause has had", offers_exist)
+
+    are_labeled = deals.all_changes(before.deals, (id, _, _) => after.label_matches(id))
+      and labels.all_changes(before.labels, (id, _, _) => after.label_matches(id))
+    checks.guard_rule("a deal's name belongs to its lawyer, and goes when it does", are_labeled)
   }
 }
 
@@ -95,4 +150,26 @@ fn Position.keeps_wordings_of(self, earlier: Position) -> Bool {
   @clause_id == earlier.clause_id
     and count <= @wordings.size
     and @wordings[..count] == earlier.wordings
+}
+
+// A lawyer's id is none before their report is added, and after it's deleted.
+fn may_change_report(user_id: Str, is_head: Bool, old_lawyer: Text?, new_lawyer: Text?) -> Bool {
+  if new_lawyer is none { return is_head or old_lawyer == user_id }
+  new_lawyer == user_id and (old_lawyer is none or old_lawyer == user_id)
+}
+
+// The server doesn't know a lawyer's time zone, and the earliest is 14 hours ahead of UTC.
+pub fn has_begun(day: time.Date, now: Moment) -> Bool { day <= time.date(now + 14h) }
+
+pub fn State.has_wordings_for(self, negotiation: Negotiation) -> Bool {
+  negotiation.offers.all(offer => @has_wording(negotiation.clause_id, offer))
+}
+
+fn State.has_wording(self, clause_id: Str, offer: Offer) -> Bool {
+  position = @positions.get(offer.position_id) else return false
+  position.clause_id == clause_id and 1 <= offer.version <= position.wordings.size
+}
+
+fn State.label_matches(self, deal_id: Str) -> Bool {
+  @deals.get(deal_id)?.lawyer_id == @labels.get(deal_id)?.owner
 }

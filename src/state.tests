@@ -9,12 +9,42 @@ fn position(titles: [Title], clause_id: Str = "cap") -> Position {
   Position { clause_id, rank: 0, wordings: titles.map(title => wording(title)) }
 }
 
-// The clause "cap" has one position, "low", which has been reworded once.
+// The clause "cap" has one position, "low", which has been reworded once. Ann offered it in the
+// deal "acme".
 fn sample_state() -> State {
   var db = State {}
   db.clauses.insert("cap", Clause { name: "Liability cap" })
   db.positions.insert("low", position(["First", "Second"]))
+  put_deal(edit db, "acme", "ann")
   db
+}
+
+// Saves a deal without any of the mutations' checks.
+fn put_deal(
+  edit db: State,
+  id: Str,
+  lawyer_id: Str,
+  clause_id: Str = "cap",
+  version: Int = 1,
+  ended_at: Moment = Moment.epoch(),
+) {
+  negotiation = Negotiation {
+    clause_id,
+    offers: [Offer { position_id: "low", version }],
+    accepted: none,
+  }
+
+  db.deals.put(id, Deal { lawyer_id, ended_on: time.date(ended_at), negotiations: [negotiation] })
+  db.labels.put(id, label(lawyer_id, "Acme"))
+}
+
+fn label(owner: Str, name: DealName) -> Private<DealLabel> {
+  Private(owner, DealLabel { name, note: "" })
+}
+
+fn remove_acme(edit db: State) {
+  db.deals.remove("acme")
+  db.labels.remove("acme")
 }
 
 // Returns whether the rules let `user_id` make this edit. Everyone but "head" is a lawyer.
@@ -46,4 +76,36 @@ test "no wording is ever changed or removed" {
   expect not is_allowed("head", db => db.positions.put("low", position(["First"])))
   expect not is_allowed("head", db => db.positions.put("low", position(["First", "Second"], "law")))
   expect not is_allowed("head", db => db.positions.remove("low"))
+}
+
+test "only its lawyer writes a report" {
+  expect is_allowed("ann", db => put_deal(edit db, each("new", "acme"), "ann", version: 2))
+  other = each("bo", "head")
+  expect not is_allowed(other, db => put_deal(edit db, each("new", "acme"), "ann", version: 2))
+  expect not is_allowed(other, db => put_deal(edit db, "acme", other))
+  expect not is_allowed(other, db => db.labels.put("acme", label("ann", "Renamed")))
+  expect not is_allowed("ann", db => put_deal(edit db, "acme", other))
+}
+
+test "only its lawyer or the head deletes a report" {
+  expect is_allowed(each("ann", "head"), remove_acme)
+  expect not is_allowed("bo", remove_acme)
+}
+
+test "nobody reports a deal that hasn't ended yet" {
+  expect not is_allowed(
+    "ann",
+    db => put_deal(edit db, each("new", "acme"), "ann", ended_at: Moment.epoch() + 24h),
+  )
+}
+
+test "a report names only wordings that its clause has had" {
+  expect not is_allowed("ann", db => put_deal(edit db, "new", "ann", version: each(0, 3)))
+  expect not is_allowed("ann", db => put_deal(edit db, "new", "ann", clause_id: "law"))
+}
+
+test "a deal's name belongs to its lawyer, and goes when it does" {
+  expect not is_allowed("ann", db => db.deals.remove("acme"))
+  expect not is_allowed("ann", db => db.labels.remove("acme"))
+  expect not is_allowed("ann", db => db.labels.put("new", label("ann", "Stray")))
 }
