@@ -2,7 +2,10 @@
 // user themselves.
 
 import calls
-import ./state { Clause, Position, State }
+import server/backend { User }
+import server/private_rows { Private }
+import ./roles
+import ./state { Clause, Deal, DealLabel, Position, State }
 
 // ## The playbook
 // Everyone who is signed in may read it. The mutations that change it take `Staff`.
@@ -21,4 +24,58 @@ pub fn positions(db: State, clause_id: Str) -> List<(Text, Position)> {
 
 pub fn position(db: State, id: Str) -> Position {
   db.positions.get(id) else fail calls.not_found("That position isn't in the playbook.")
+}
+
+// ## Deals
+
+pub type DealAction = open | correct | delete
+
+// The first row that matches wins.
+table deal_rules(action: DealAction, is_author: Bool, is_head: Bool) -> Bool {
+  _                | true | _    => true
+  :open or :delete | _    | true => true
+  _                | _    | _    => false
+}
+
+pub fn may(user: User, action: DealAction, saved: Deal) -> Bool {
+  deal_rules(action, is_author: saved.lawyer_id == user.id, is_head: roles.is_head(user.role))
+}
+
+const no_such_deal = "That report has been deleted, or isn't yours."
+
+// Returns the deal if `user` may do `action` to it.
+pub fn deal(db: State, user: User, id: Str, action: DealAction) -> Deal {
+  saved = db.deals.get(id) else fail calls.not_found(no_such_deal)
+  if not may(user, :open, saved) { fail calls.not_found(no_such_deal) }
+  if not may(user, action, saved) {
+    fail calls.forbidden("Only the lawyer who reported a deal can correct it.")
+  }
+
+  saved
+}
+
+pub fn own_deals(db: State, user: User) -> List<(Text, Deal)> {
+  db.deals.all_with_key(it => it.lawyer, user.id).to_list()
+}
+
+// ## Deals' names and notes
+
+// This is the only function that can look inside a label, as main.stet claims.
+pub fn open_label(user: User, stored: Private<DealLabel>) -> read DealLabel? {
+  from stored
+
+  claim (result is not none) == (stored.owner == user.id or roles.is_head(user.role))
+
+  if stored.owner != user.id and not roles.is_head(user.role) { return none }
+  stored.read(private_rows.read_as(stored.owner))
+}
+
+// Returns none if the user may not see it.
+pub fn find_label(db: State, user: User, deal_id: Str) -> DealLabel? {
+  stored = try db.labels.get(deal_id)
+  copy try open_label(user, stored)
+}
+
+pub fn label(db: State, user: User, deal_id: Str) -> DealLabel {
+  find_label(db, user, deal_id) else fail calls.not_found(no_such_deal)
 }

@@ -1,25 +1,31 @@
+import calls { Edit }
 import server/access_test { Customer }
 import server/scenarios { anonymous }
 import server/two_worlds
 import ./account { joined, signed_in }
+import ./ladders
 import ./main { play }
 import ./people { invited }
+import ./playbook { add_ladder }
+import ./reports { Report, report, small_team }
 
 // This fails if a user can see or change what's another's, or use what's only for the head. It
-// finds each export by itself, so keep it when you replace the example. If the app is meant to
-// share something, list that here.
+// finds each export by itself. What the app is meant to share is listed here.
 test "each route keeps users apart" with scenarios {
   set_time_limit(5m)
   access_test.run(play, set_up_users, [
     :shared("/_calls/account/join"),
     :shared("/_calls/reset/*"),
-    :shared("/_calls/playbook/clauses"), :shared("/_calls/playbook/clause"),
+    :shared("/_calls/playbook/clauses"),
+    :shared("/_calls/playbook/clause"),
+    // Every lawyer reports on the same playbook.
+    :shared_input("POST /_calls/reports/*", "clause_id"),
+    :shared_input("POST /_calls/reports/*", "position_id"),
   ])
 }
 
 // The test above lets a `:shared` route send anything. This one plays a scene twice, changing only
-// a secret, and fails if any route then sends an outsider something different. Copy it for each
-// thing that your app hides, such as a private title or a bid.
+// a secret, and fails if any route then sends an outsider something different.
 test "only the head can tell what a lawyer's email address is" with scenarios {
   set_time_limit(5m)
   two_worlds.run(play, worlds => {
@@ -30,6 +36,25 @@ test "only the head can tell what a lawyer's email address is" with scenarios {
       () => head.post_call(Server.people.invite("Ann", "ann@example.com", :lawyer)),
       () => head.post_call(Server.people.invite("Ann", "amy@example.com", :lawyer)),
     )
+
+    _ = bo.send(Server.reports.add(report("Acme", [add_ladder(head, "Cap", ["Low"]).offered([1])])))
+  })
+}
+
+test "a colleague can't tell what a deal's name or note is, even by guessing" with scenarios {
+  set_time_limit(5m)
+  two_worlds.run(play, worlds => {
+    ((_, ann, cap), bo) = (small_team(), joined("bo"))
+    acme = Report { ..report("Acme", [cap.offered([1, 2], accepted: 2)]), note: "A merger" }
+    zenith = Report { ..acme, name: "Zenith Holdings", note: "" }
+    _ = worlds.secretly_either(
+      owner: ann,
+      outsiders: [copy bo, anonymous()],
+      () => ann.post_call(Server.reports.add(acme)),
+      () => ann.post_call(Server.reports.add(zenith)),
+    )
+
+    _ = bo.send(Server.reports.add(acme))
   })
 }
 
@@ -39,6 +64,12 @@ fn set_up_users(name: Str) -> Customer {
   (user, signed_out, head) = (joined(name), joined("old-{name}"), signed_in("head"))
   expect signed_out.post("/_calls/sign_out", "").status() == 204
   (leaver, leaver_id) = invited("left-{name}", :head)
+  ladder = add_ladder(head, "Clause {name}", ["Low", "High"])
+  head.send(Server.ladders.move(ladder.position_ids[1], ladder.position_ids[0]))
+  sent = report("Deal {name}", [ladder.offered([1, 2], accepted: 2)])
+  id = user.send(Server.reports.add(sent))
+  fixed = Report { ..sent, note: "Note {name}", clauses: [ladder.offered([1])] }
+  _ = user.send(Server.reports.correct(id, Edit.of(sent, fixed)))
   Customer {
     people: [user],
     staff: [copy head],  // They may see every user's data.

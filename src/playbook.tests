@@ -3,11 +3,27 @@ import server/scenarios { TestClient, anonymous }
 import ./account { joined, signed_in }
 import ./ladders { Words }
 import ./main { play }
+import ./negotiations { Offer }
+import ./reports { ClauseReport }
 
 with scenarios
 
 // A clause's id, and those of its positions.
 pub data Ladder { id: Text, position_ids: List<Text> }
+
+// Steps count from 1.
+pub fn Ladder.offer(self, step: Int, version: Int = 1) -> Offer {
+  Offer { position_id: @position_ids[step - 1], version }
+}
+
+// Describes a negotiation in which each of `steps` was offered in its first wording.
+pub fn Ladder.offered(self, steps: [Int], accepted: Int? = none) -> ClauseReport {
+  ClauseReport {
+    clause_id: @id,
+    offers: steps.map(step => @offer(step)),
+    outcome: if accepted is some(step) { :accepted(@offer(step)) } else { :none_accepted },
+  }
+}
 
 pub fn words(title: Str) -> Words { Words { title, text: "The parties agree: {title}." } }
 

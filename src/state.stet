@@ -134,7 +134,7 @@ pub State is saved_state.Stored {
 
     offers_exist = deals.all_changes(before.deals, (_, _, new_deal) => {
       deal = new_deal else return true
-      deal.negotiations.all(negotiation => after.has_wordings_for(negotiation))
+      deal.negotiations.all(it => after.has_wordings(it.clause_id, it.offers))
     })
 
     checks.guard_rule("a report names only wordings that its clause has had", offers_exist)
@@ -161,8 +161,8 @@ fn may_change_report(user_id: Str, is_head: Bool, old_lawyer: Text?, new_lawyer:
 // The server doesn't know a lawyer's time zone, and the earliest is 14 hours ahead of UTC.
 pub fn has_begun(day: time.Date, now: Moment) -> Bool { day <= time.date(now + 14h) }
 
-pub fn State.has_wordings_for(self, negotiation: Negotiation) -> Bool {
-  negotiation.offers.all(offer => @has_wording(negotiation.clause_id, offer))
+pub fn State.has_wordings(self, clause_id: Str, offers: [Offer]) -> Bool {
+  offers.all(offer => @has_wording(clause_id, offer))
 }
 
 fn State.has_wording(self, clause_id: Str, offer: Offer) -> Bool {

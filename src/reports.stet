@@ -1,0 +1,137 @@
+// Reporting a deal, and correcting or deleting a report.
+import calls { Edit, Seen }
+import time
+import unicode
+import server/backend { Tx, User }
+import server/private_rows { Private }
+import ./access
+import ./negotiations { Negotiation, Offer, are_distinct, is_among }
+import ./state { Deal, DealLabel, DealName, DealNote, State }
+
+// A form starts out `undecided`, which is refused. Otherwise a forgotten answer would count against
+// every position that was offered.
+pub type Outcome = undecided | accepted(Offer) | none_accepted
+
+pub data ClauseReport { key clause_id: Text, offers: List<Offer>, outcome: Outcome }
+
+pub data Report {
+  name: DealName,
+  note: DealNote = "",
+  ended_on: time.Date,
+  clauses: List<ClauseReport>,
+}
+
+// An earlier year is a slip of the keyboard.
+const first_year = 2000
+
+export mutation add(user: User, edit db: State, edit tx: Tx, report: Report) -> Text {
+  id = tx.new_id()
+  save(edit db, user, tx.now, id, report)
+  id
+}
+
+export query to_correct(user: User, db: State, id: Text) -> Report {
+  Report(access.deal(db, user, id, :correct), access.label(db, user, id))
+}
+
+export mutation correct(
+  user: User,
+  edit db: State,
+  edit tx: Tx,
+  id: Text,
+  change: Edit<Report>,
+) -> Report {
+  report = change.over(to_correct(user, db, id))
+  save(edit db, user, tx.now, id, report)
+  report
+}
+
+export mutation delete(user: User, edit db: State, id: Text, seen: Seen<Report>) {
+  seen.check_unchanged(Report(access.deal(db, user, id, :delete), access.label(db, user, id)))
+  db.deals.remove(id)
+  db.labels.remove(id)
+}
+
+pub fn Report.new(deal: Deal, label: DealLabel) -> Report {
+  clauses = deal.negotiations.map(it => ClauseReport {
+    clause_id: it.clause_id,
+    offers: it.offers,
+    outcome: if it.accepted is some(offer) { :accepted(offer) } else { :none_accepted },
+  })
+
+  Report { name: label.name, note: label.note, ended_on: deal.ended_on, clauses }
+}
+
+fn save(edit db: State, user: User, now: Moment, id: Str, report: Report) {
+  check_date(report.ended_on, now)
+  check_is_new(db, user, id, report)
+  negotiations = report.clauses.map(clause => checked_negotiation(db, id, clause))
+  if negotiations.is_empty() {
+    fail calls.invalid("Add at least one clause that you negotiated.")
+  }
+
+  if not are_distinct(negotiations.map(it => it.clause_id)) {
+    fail calls.invalid("A clause can only be in a report once.")
+  }
+
+  db.deals.put(id, Deal { lawyer_id: user.id, ended_on: report.ended_on, negotiations })
+  db.labels.put(id, Private(user.id, DealLabel { name: report.name, note: report.note }))
+}
+
+fn check_date(ended_on: time.Date, now: Moment) {
+  if not state.has_begun(ended_on, now) {
+    fail calls.invalid(
+      "That day hasn't come yet. Report a deal once it has ended.",
+      field: "ended_on",
+    )
+  }
+
+  if ended_on.year < first_year {
+    fail calls.invalid("Choose a day in {first_year} or later.", field: "ended_on")
+  }
+}
+
+// A deal that's reported twice would count twice. This only looks at the lawyer's own deals, since
+// a refusal would give away the name of anyone else's.
+fn check_is_new(db: State, user: User, id: Str, report: Report) {
+  for (other_id, other) in access.own_deals(db, user) {
+    if other_id == id or other.ended_on != report.ended_on { continue }
+    if unicode.name_key(access.label(db, user, other_id).name) == unicode.name_key(report.name) {
+      fail calls.invalid(
+        "You've already reported this deal. You can correct it under Deals.",
+        field: "name",
+      )
+    }
+  }
+}
+
+fn checked_negotiation(db: State, deal_id: Str, report: ClauseReport) -> Negotiation {
+  ClauseReport { clause_id, offers, outcome } = report
+  clause = access.clause(db, clause_id)
+  name = clause.name
+  if clause.is_archived and not has_clause(db, deal_id, clause_id) {
+    fail calls.invalid("{name} has been archived. Remove it from this report.")
+  }
+
+  if offers.is_empty() {
+    fail calls.invalid("{name}: choose the positions that you offered.")
+  }
+
+  if not db.has_wordings(clause_id, offers) { fail calls.invalid("{name} has no such position.") }
+  if not are_distinct(offers) { fail calls.invalid("{name}: list each offer only once.") }
+  accepted = match outcome {
+    :undecided => fail calls.invalid("{name}: say which offer was accepted, or that none was.")
+    :accepted(offer) => some(copy offer)
+    :none_accepted => none
+  }
+
+  if not is_among(accepted, offers) {
+    fail calls.invalid("{name}: only a position that you offered can be accepted.")
+  }
+
+  Negotiation { clause_id, offers, accepted }
+}
+
+fn has_clause(db: State, deal_id: Str, clause_id: Str) -> Bool {
+  db.deals.get(deal_id) is some(deal) and deal.negotiations.any(it => it.clause_id == clause_id)
+}

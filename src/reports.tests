@@ -1,0 +1,136 @@
+import tasks
+import server/scenarios { TestClient, kill, start }
+import ./account { joined, signed_in }
+import ./ladders { deciding, rewording }
+import ./main { play }
+import ./playbook { Ladder, add_ladder }
+
+with scenarios
+
+// A scene starts on 2027-03-01.
+pub fn report(name: Str, clauses: List<ClauseReport>, ended_on: Str = "2027-03-01") -> Report {
+  Report { name, ended_on: time.Date.parse(ended_on) else panic("not a date"), clauses }
+}
+
+// The head, the lawyer Ann, and a clause with three positions.
+pub fn small_team() -> (TestClient, TestClient, Ladder) {
+  head = signed_in("head")
+  cap = add_ladder(head, "Cap", ["Low", "Middle", "High"])
+  (head, joined("ann"), cap)
+}
+
+fn refusal(lawyer: TestClient, sent: Report) -> Text {
+  _ = lawyer.send(Server.reports.add(sent)) catch e { return e.message }
+  "It was saved."
+}
+
+test "offers are kept in the order that they were made, and any of them may be the accepted one" {
+  play(() => {
+    (_, ann, cap) = small_team()
+    sent = report("Acme", [cap.offered([2, 1, 3], accepted: 1)])
+    id = ann.send(Server.reports.add(sent))
+    expect ann.send(Server.reports.to_correct(id)) == sent
+  })
+}
+
+test "a report that makes no sense is refused, with the reason" {
+  play(() => {
+    (head, ann, cap) = small_team()
+    (law, fine) = (add_ladder(head, "Law", ["Ours"]), cap.offered([1]))
+    mistakes: List<(List<ClauseReport>, Text)> = [
+      ([], "Add at least one clause that you negotiated."),
+      ([fine, fine], "A clause can only be in a report once."),
+      ([cap.offered([])], "Cap: choose the positions that you offered."),
+      ([cap.offered([1, 2, 1])], "Cap: list each offer only once."),
+      ([cap.offered([1], accepted: 2)], "Cap: only a position that you offered can be accepted."),
+      (
+        [ClauseReport { ..fine, outcome: :undecided }],
+        "Cap: say which offer was accepted, or that none was.",
+      ),
+      ([ClauseReport { ..fine, offers: [law.offer(1)] }], "Cap has no such position."),
+      ([ClauseReport { ..fine, offers: [cap.offer(1, version: 2)] }], "Cap has no such position."),
+      ([ClauseReport { ..fine, clause_id: "nowhere" }], "That clause isn't in the playbook."),
+    ]
+
+    for (clauses, reason) in mistakes { expect refusal(ann, report("Acme", clauses)) == reason }
+  })
+}
+
+test "a deal may have ended long ago, or on a day that has begun somewhere" {
+  play(() => {
+    (_, ann, cap) = small_team()
+    (clauses, saved): (List<ClauseReport>, Text) = ([cap.offered([1])], "It was saved.")
+    expect refusal(ann, report("Old", clauses, "2000-01-01")) == saved
+    expect refusal(ann, report("Slip", clauses, "1999-12-31")) == "Choose a day in 2000 or later."
+    expect refusal(ann, report("Far", clauses, "9999-12-31")).contains("hasn't come yet")
+    expect refusal(ann, report("Soon", clauses, "2027-03-02")).contains("hasn't come yet")
+    scenarios.wait(1h)
+    expect refusal(ann, report("Soon", clauses, "2027-03-02")) == saved
+  })
+}
+
+test "a lawyer can't report a deal twice, even at the same moment, but a colleague isn't told" {
+  play(() => {
+    (_, ann, cap) = small_team()
+    sent = ["Acme", "ACME", "acme "].map(name => report(name, [cap.offered([1])]))
+    replies = tasks.map_index(3, i => ann.post_call(Server.reports.add(sent[i])))
+    expect replies.count(reply => reply.status() == 200) == 1
+    expect refusal(ann, sent[0]).contains("already reported")
+    _ = ann.send(Server.reports.add(report("Acme", [cap.offered([1])], "2026-03-01")))
+    _ = joined("bo").send(Server.reports.add(sent[0]))
+  })
+}
+
+test "a position can be reported after it's reworded, skipped or retired" {
+  play(() => {
+    (head, ann, cap) = small_team()
+    _ = head.send(rewording(cap.position_ids[0], "Low", "Lower"))
+    head.send(deciding(cap.position_ids[1], :skipped))
+    head.send(deciding(cap.position_ids[2], :retired))
+    _ = ann.send(Server.reports.add(report("Acme", [cap.offered([1, 2, 3])])))
+  })
+}
+
+test "an archived clause stays in its reports, but can't be added to one" {
+  play(() => {
+    (head, ann, cap) = small_team()
+    (sent, fixed) = (report("Acme", [cap.offered([1])]), report("Acme", [cap.offered([1, 2])]))
+    id = ann.send(Server.reports.add(sent))
+    head.send(Server.playbook.set_archived(cap.id, true))
+    expect ann.send(Server.reports.correct(id, Edit.of(sent, fixed))) == fixed
+    expect refusal(ann, report("Birch", [cap.offered([1])])).contains("has been archived")
+  })
+}
+
+test "only its lawyer corrects a report, and only they or the head delete it" {
+  play(() => {
+    ((head, ann, cap), bo) = (small_team(), joined("bo"))
+    (sent, fixed) = (report("Acme", [cap.offered([1])]), report("Acme", [cap.offered([2])]))
+    id = ann.send(Server.reports.add(sent))
+    correcting = Server.reports.correct(id, Edit.of(sent, fixed))
+    expect bo.send(correcting) fails e and e.kind is :not_found
+    expect head.send(correcting) fails e and e.kind is :forbidden
+    _ = ann.send(correcting)
+
+    expect bo.send(Server.reports.delete(id, Seen.of(fixed))) fails e and e.kind is :not_found
+    deleter = if each(true, false) { copy ann } else { head }
+    expect deleter.send(Server.reports.delete(id, Seen.of(sent))) fails e
+      and e.code == "changed_elsewhere"
+    deleter.send(Server.reports.delete(id, Seen.of(fixed)))
+    expect ann.send(correcting) fails e and e.kind is :not_found
+  })
+}
+
+test "a report is saved once through a crash or a failing disk, and lasts through a restart" {
+  play(() => {
+    (_, ann, cap) = small_team()
+    sent = report("Acme", [cap.offered([1, 2], accepted: 2)])
+    same_call = ann.with_header("idempotency-key", "acme")
+    _ = simulate(() => same_call.post_call(Server.reports.add(sent)))
+    id = same_call.send(Server.reports.add(sent))
+    kill()
+    start([])
+    expect same_call.send(Server.reports.add(sent)) == id
+    expect ann.send(Server.reports.to_correct(id)) == sent
+  })
+}
