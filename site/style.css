@@ -33,6 +33,14 @@ dialog.roomy { width: 40rem }
 .rung { display: flex; flex: 1; gap: .75rem; min-width: 0 }
 .rung > .stack { --gap: .5rem; flex: 1; min-width: 0 }
 
+/* A deal's report */
+.rounds { display: grid; gap: .5rem; padding: 0; list-style: none }
+.rounds > li {
+  display: grid; grid-template-columns: 4rem minmax(0, 1fr); align-items: baseline; gap: .5rem; margin: 0;
+  padding: .75rem 1rem; border-radius: var(--radius); background: var(--muted);
+}
+.rounds > .accepted { background: var(--success-soft) }
+
 /* Signing in */
 .welcome { display: grid; place-items: center; min-height: 100dvh; padding: 1rem; background: var(--sidebar) }
 .sign-in { width: 100%; max-width: 27rem; margin-inline: auto; padding: 2rem }

@@ -58,6 +58,11 @@ pub fn own_deals(db: State, user: User) -> List<(Text, Deal)> {
   db.deals.all_with_key(it => it.lawyer, user.id).to_list()
 }
 
+// Returns the deals that the user may open, and their ids.
+pub fn deals(db: State, user: User) -> List<(Text, Deal)> {
+  if roles.is_head(user.role) { db.deals.all().to_list() } else { own_deals(db, user) }
+}
+
 // ## Deals' names and notes
 
 // This is the only function that can look inside a label, as main.stet claims.

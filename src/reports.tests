@@ -1,6 +1,7 @@
 import tasks
 import server/scenarios { TestClient, kill, start }
 import ./account { joined, signed_in }
+import ./deals
 import ./ladders { deciding, rewording }
 import ./main { play }
 import ./playbook { Ladder, add_ladder }
@@ -131,6 +132,7 @@ test "a report is saved once through a crash or a failing disk, and lasts throug
     kill()
     start([])
     expect same_call.send(Server.reports.add(sent)) == id
+    expect ann.send(Server.deals.list()).size == 1
     expect ann.send(Server.reports.to_correct(id)) == sent
   })
 }

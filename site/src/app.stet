@@ -4,6 +4,8 @@ import calls { CallError }
 import site
 import ./layout { Layout }
 import ./account_screen
+import ./deal_screen
+import ./deals_screen
 import ./ladder_screen
 import ./overview_screen
 import ./people_screen

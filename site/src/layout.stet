@@ -44,6 +44,9 @@ pub view Shell(children: view()) in Layout {
         <a href="/" aria-current={if @section is "" | "clauses" { "page" }}>
           <Icon name={icons.funnel}/>"Funnels"
         </a>
+        <a href="/deals" aria-current={if @section is "deals" | "report" { "page" }}>
+          <Icon name={icons.handshake}/>"Deals"
+        </a>
         if @me.is_head {
           <a href="/playbook" aria-current={if @section == "playbook" { "page" }}>
             <Icon name={icons.book_open}/>"Playbook"

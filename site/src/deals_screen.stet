@@ -1,0 +1,42 @@
+// A lawyer's own deals, or everyone's for the head.
+import locale
+import extra/data_table
+import ../../src/account
+import ../../src/deals
+import ./layout { Shell }
+
+view DealsScreen() at "/deals" in Shell {
+  live me = await Server.account.me()
+  live listed = await Server.deals.list()
+  live columns = [
+    data_table.column("name", "Deal", cell_class: "wrap"),
+    data_table.column("lawyer", "Lawyer", filter: @me.is_head, hidden: not @me.is_head),
+    data_table.column("ended_on", "Ended"),
+    data_table.column("agreed_count", "Clauses agreed", searchable: false),
+    data_table.column("offer_count", "Offers made", searchable: false),
+  ]
+  live table = data_table.table(@listed, deal => deal.id, @columns, default_sort: "-ended_on")
+
+  <title>"Deals"</title>
+  <header>
+    <hgroup>
+      if @me.is_head {
+        <h1>"The team's deals"</h1>
+        <p>"A deal's name is seen only by you and the lawyer who reported it."</p>
+      } else {
+        <h1>"Your deals"</h1>
+        <p>"Only you and the head of the team see these names."</p>
+      }
+    </hgroup>
+  </header>
+  <data_table.DataTable table={@table} label="Deals" empty="No deals have been reported yet.">
+    view cell(deal, field) {
+      match field {
+        "name" => <a class="row-link" href="/deals/{deal.id}">{deal.name}</a>
+        "ended_on" => "{locale.date(deal.ended_on)}"
+        "agreed_count" => "{deal.agreed_count} of {deal.clause_count}"
+        else => "{@table.cell_text(deal, field)}"
+      }
+    }
+  </data_table.DataTable>
+}
