@@ -17,6 +17,7 @@ h2 { font-size: 1.35rem }
 .quiet { color: inherit; text-decoration: none }
 .quiet:hover { text-decoration: underline }
 .back { display: flex; align-items: center; gap: .35rem; width: fit-content; margin-bottom: -1rem; color: var(--muted-foreground) }
+.with-icon { display: inline-flex; align-items: center; gap: .35rem }
 .prose, .contract-text { white-space: pre-line; overflow-wrap: anywhere }
 .contract-text { font-family: var(--font-serif); font-size: 1.05rem; line-height: 1.5 }
 p.prose, p.contract-text { max-width: 46rem }
@@ -32,6 +33,25 @@ dialog.roomy { width: 40rem }
 .ladder > li { align-items: start; padding: 1rem }
 .rung { display: flex; flex: 1; gap: .75rem; min-width: 0 }
 .rung > .stack { --gap: .5rem; flex: 1; min-width: 0 }
+
+/* The form for a report */
+.name-and-date { display: flex; flex-wrap: wrap; gap: 1rem }
+.name-and-date > :first-child { flex: 1 1 18rem }
+.clause-chooser { display: grid; gap: .5rem; padding: 1rem; border: 1px dashed var(--input); border-radius: var(--radius) }
+.choices, .offers-made { --gap: .5rem }
+:is(.choices, .offers-made) h3 { font: 500 .85rem var(--font-sans); color: var(--muted-foreground) }
+.choice {
+  display: flex; align-items: center; gap: .65rem; width: 100%; padding: .6rem .75rem;
+  border: 1px solid var(--border); border-radius: var(--radius); text-align: start; white-space: normal;
+}
+.choice:hover:enabled { background: var(--selected) }
+.choice > span:not([class]) { flex: 1; min-width: 0; overflow-wrap: anywhere }
+.choice small { display: -webkit-box; -webkit-box-orient: vertical; -webkit-line-clamp: 2; overflow: hidden; color: var(--muted-foreground) }
+details > .choice { margin-top: .5rem }
+.offers-made label { flex: 1; align-items: center }
+.offers-made label > span { display: grid }
+.offers-made li:has(:checked) { background: var(--success-soft) }
+.offers-made .none-accepted { flex: none; padding: .75rem; border: 1px solid var(--border); border-radius: var(--radius) }
 
 /* A deal's report */
 .rounds { display: grid; gap: .5rem; padding: 0; list-style: none }

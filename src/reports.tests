@@ -1,4 +1,5 @@
 import tasks
+import test_tabs { BrowserTab, css }
 import server/scenarios { TestClient, kill, start }
 import ./account { joined, signed_in }
 import ./deals
@@ -134,5 +135,113 @@ test "a report is saved once through a crash or a failing disk, and lasts throug
     expect same_call.send(Server.reports.add(sent)) == id
     expect ann.send(Server.deals.list()).size == 1
     expect ann.send(Server.reports.to_correct(id)) == sent
+  })
+}
+
+// ## Through the page
+
+// Fills in a report on the deal "Acme" as far as its offers.
+fn begin_report(lawyer: TestClient, titles: [Str]) -> BrowserTab {
+  tab = lawyer.open_tab("/report")
+  tab.type("Deal name", "Acme")
+  add_clause(tab, "Cap")
+  for title in titles { tab.click("Offered {title}") }
+  tab
+}
+
+fn add_clause(tab: BrowserTab, name: Str) {
+  tab.type("Add a clause that you negotiated", name)
+  tab.click(css("[role=option]", text: name))
+}
+
+fn saved_rounds(tab: BrowserTab) -> List<Text> { tab.texts(css(".rounds h3, main .badge")) }
+
+test "a lawyer reports two clauses, and then corrects one" with test_tabs {
+  play(() => {
+    (head, ann, _) = small_team()
+    _ = add_ladder(head, "Law", ["Ours"])
+    tab = begin_report(ann, ["Middle", "Low"])
+    tab.click("Low was accepted")
+    add_clause(tab, "Law")
+    tab.click("Offered Ours")
+    tab.click("None was accepted for Law")
+    tab.click("Save report")
+    expect saved_rounds(tab) == ["Middle", "Low", "Accepted", "None accepted", "Ours"]
+    expect tab.is_visible("Ended Mar 1, 2027 · Reported by ann")
+    expect not head.open_tab(tab.address()).is_visible("Correct")
+
+    tab.click("Correct")
+    tab.click("Remove Law")
+    tab.click("Offered High")
+    tab.click("High was accepted")
+    tab.click("Save report")
+    expect saved_rounds(tab) == ["Middle", "Low", "High", "Accepted"]
+  })
+}
+
+test "offers can be put in another order" with test_tabs {
+  play(() => {
+    tab = begin_report(small_team().1, ["Middle", "Low"])
+    tab.click("Middle was accepted")
+    tab.click("Move Low")
+    tab.press("arrowup")
+    tab.press("enter")
+    tab.click("Save report")
+    expect saved_rounds(tab) == ["Low", "Middle", "Accepted"]
+  })
+}
+
+test "taking back the accepted offer makes the lawyer say again how it ended" with test_tabs {
+  play(() => {
+    tab = begin_report(small_team().1, ["Low", "High"])
+    tab.click("High was accepted")
+    tab.click("Take back High")
+    tab.click("Save report")
+    expect tab.is_visible("Cap: say which offer was accepted, or that none was.")
+    expect tab.value("Deal name") == "Acme" and tab.texts(css(".offers-made strong")) == ["Low"]
+  })
+}
+
+test "a rewording while the form is open doesn't change what's reported" with test_tabs {
+  play(() => {
+    (head, ann, cap) = small_team()
+    tab = begin_report(ann, ["Low"])
+    tab.click("Low was accepted")
+    _ = head.send(rewording(cap.position_ids[0], "Low", "Lower"))
+    scenarios.wait(each(0s, 20s))
+    tab.click("Save report")
+    expect saved_rounds(tab) == ["Low", "Accepted", "Earlier wording"]
+  })
+}
+
+test "a late report is warned off a wording that's newer than its deal" with test_tabs {
+  play(() => {
+    (head, ann, cap) = small_team()
+    _ = head.send(rewording(cap.position_ids[0], "Low", "Lower"))
+    tab = begin_report(ann, ["Lower", "High"])
+    expect tab.count(css(".offers-made .warning")) == 0
+    tab.type("Ended on", "2027-02-28")
+    expect tab.count(css(".offers-made .warning")) == 1
+    tab.click("Take back Lower")
+    tab.click("Earlier wordings and retired positions")
+    tab.click("Offered Low (version 1)")
+    tab.click("High was accepted")
+    tab.click("Save report")
+    expect saved_rounds(tab) == ["High", "Accepted", "Low", "Earlier wording"]
+  })
+}
+
+test "an unfinished report lasts through a reload, and is saved once whatever the network does"
+    with test_tabs {
+  play(() => {
+    (_, ann, _) = small_team()
+    tab = begin_report(ann, ["Low", "High"])
+    tab.click("High was accepted")
+    tab.reload()
+    tab.set_network(each(:lost_request(1), :lost_reply(1), :repeat(5s)))
+    tab.click("Save report")
+    scenarios.wait(45s)
+    expect saved_rounds(tab) == ["Low", "High", "Accepted"]
+    expect ann.send(Server.deals.list()).size == 1
   })
 }

@@ -10,11 +10,12 @@ import ./ladder_screen
 import ./overview_screen
 import ./people_screen
 import ./playbook_screen
+import ./report_screens
 import ./reset_screens
 import ./sign_in { SignInForm }
 
-// The page's settings, which an ordinary app leaves as they are.
-const config = site.Config {}
+// An unfinished report has a deal's name in it, so it doesn't stay on the device after a sign-out.
+const config = site.Config { erase_unsent_at_sign_out: true }
 
 // This takes a screen's place if there's no such address, or if a query that the screen awaits is
 // refused.

@@ -21,6 +21,7 @@ view DealScreen(id: Text) at "/deals/{id}" in Shell {
       <h1>{@report.name}</h1>
       <p>"Ended {locale.date(@report.ended_on)} · Reported by {@deal.lawyer}"</p>
     </hgroup>
+    if @deal.may_correct { <a class="button" href="/deals/{id}/correct">"Correct"</a> }
     <DeleteButton id={id} report={@report}/>
   </header>
   if not @report.note.is_blank() { <p class="prose">{@report.note}</p> }

@@ -3,7 +3,7 @@ import locale
 import extra/data_table
 import ../../src/account
 import ../../src/deals
-import ./layout { Shell }
+import ./layout { ReportLink, Shell }
 
 view DealsScreen() at "/deals" in Shell {
   live me = await Server.account.me()
@@ -28,6 +28,7 @@ view DealsScreen() at "/deals" in Shell {
         <p>"Only you and the head of the team see these names."</p>
       }
     </hgroup>
+    <ReportLink/>
   </header>
   <data_table.DataTable table={@table} label="Deals" empty="No deals have been reported yet.">
     view cell(deal, field) {

@@ -1,5 +1,6 @@
 // What the screens share.
 import avatar { Avatar }
+import drafts
 import icons { Icon }
 import router
 import widgets/dialog
@@ -58,7 +59,10 @@ pub view Shell(children: view()) in Layout {
       </nav>
       <AccountMenu name={@me.name}/>
     </header>
-    <main class="flow">children()</main>
+    <main class="flow">
+      children()
+      <drafts.UnsavedDrafts/>
+    </main>
   </div>
 }
 
@@ -95,4 +99,8 @@ pub view FormButtons(save: Str, on.cancel) {
 
 pub view BackLink(label: Str, ...a) {
   <a class="back quiet" ...><Icon name={icons.arrow_left}/>{label}</a>
+}
+
+pub view ReportLink() {
+  <a class="button primary" href="/report"><Icon name={icons.plus}/>"Report a deal"</a>
 }

@@ -1,0 +1,137 @@
+// The forms in which a lawyer reports a deal, and corrects a report.
+import drafts
+import editing { Draft }
+import icons { Icon }
+import locale
+import router
+import text_search
+import widgets/combobox { Combobox }
+import widgets/toasts
+import ../../src/playbook { Clause }
+import ../../src/reports { ClauseReport, Report }
+import ./layout { Field, FormButtons, Shell }
+import ./offer_picker { OfferPicker }
+
+view NewReportScreen() at "/report" in Shell {
+  live clauses = await Server.playbook.clauses()
+  var today = locale.local_date(Clock.now())
+  var draft =
+    Draft<Report>.blank().preset((edit new) => if @today is some(day) { new.ended_on.set(day) })
+
+  <title>"Report a deal"</title>
+  <h1>"Report a deal"</h1>
+  <form
+    class="report"
+    edits={edit @draft}
+    key={1}
+    on.submit={
+      id = await Server.reports.add(form)
+      form.reset()
+      toasts.show("Thank you. The funnels now count this deal.", kind: :success)
+      router.push("/deals/{id}")
+    }
+  >
+    <drafts.Autosave name="report"/>
+    <ReportFields report={edit @draft} clauses={@clauses}/>
+    <footer>
+      <button
+        type="button"
+        on.click={
+          form.reset()
+          router.push("/deals")
+        }
+      >
+        "Discard"
+      </button>
+      <button class="primary">"Save report"</button>
+    </footer>
+  </form>
+}
+
+view CorrectReportScreen(id: Text) at "/deals/{id}/correct" in Shell {
+  live clauses = await Server.playbook.clauses()
+  live saved = await Server.reports.to_correct(id)
+  var draft = Draft.of(@saved)
+
+  <title>"Correct a report"</title>
+  <h1>"Correct a report"</h1>
+  <form
+    class="report"
+    edits={edit @draft}
+    key={id}
+    on.submit={
+      await Server.reports.correct(id, form)
+      router.push("/deals/{id}")
+    }
+  >
+    <ReportFields report={edit @draft} clauses={@clauses}/>
+    <FormButtons save="Save report" on.cancel={router.push("/deals/{id}")}/>
+  </form>
+}
+
+view ReportFields(edit report: Draft<Report>, clauses: List<Clause>) {
+  live unused = clauses.filter(clause => {
+    is_reportable(clause) and not @report.clauses.any(it => it.clause_id.value() == clause.id)
+  })
+
+  <div class="name-and-date">
+    <Field label="Deal name" value={edit @report.name} required autocomplete="off"/>
+    <Field label="Ended on" type="date" value={edit @report.ended_on} required/>
+  </div>
+  <label>"Note (optional)" <textarea value={edit @report.note}></textarea></label>
+  <small class="muted with-icon">
+    <Icon name={icons.lock}/>"Only you and the head of the team see the name and the note."
+  </small>
+  for i, part in @report.clauses {
+    reported = part.value() else continue
+    clause = clauses.first_where(it => it.id == reported.clause_id) else continue
+    <OfferPicker
+      clause={clause}
+      report={reported}
+      ended_on={@report.ended_on.value()}
+      on.change={@report.clauses[i].set(value)}
+      on.remove={_ = @report.clauses.remove(i)}
+    />
+  }
+  if not @unused.is_empty() {
+    <ClauseChooser
+      clauses={@unused}
+      on.choose={@report.clauses.push(Draft.of(ClauseReport {
+        clause_id: value,
+        offers: [],
+        outcome: :undecided,
+      }))}
+    />
+  } else if @report.clauses.is_empty() {
+    <p class="empty">
+      "There's nothing to report on until the head adds a clause and its positions."
+    </p>
+  }
+}
+
+fn is_reportable(clause: Clause) -> Bool {
+  not clause.is_archived and not clause.positions.is_empty()
+}
+
+// `on.choose` is given the clause's id.
+view ClauseChooser(clauses: List<Clause>, on.choose: Text) {
+  var typed = ""
+
+  <div class="clause-chooser">
+    <label for="add-clause">"Add a clause that you negotiated"</label>
+    <Combobox
+      id="add-clause"
+      placeholder="Search the playbook"
+      mode={:auto_highlight}
+      text={@typed}
+      options={clauses.filter(it => text_search.contains(it.details.name, @typed))}
+      on.input={@typed = value}
+      on.pick={
+        @typed = ""
+        on.choose(value.id)
+      }
+    >
+      view row(clause) { {clause.details.name} }
+    </Combobox>
+  </div>
+}
