@@ -9,14 +9,14 @@
 }
 
 h1 { font-size: 2rem }
-h2 { font-size: 1.35rem }
+h2 { font-family: var(--font-serif); font-size: 1.35rem }
 .brand { font-family: var(--font-serif); font-size: 1.15rem }
 .columns { align-items: start }
 
 /* What several screens share */
 .quiet { color: inherit; text-decoration: none }
 .quiet:hover { text-decoration: underline }
-.back { display: flex; align-items: center; gap: .35rem; width: fit-content; margin-bottom: -1rem; color: var(--muted-foreground) }
+.back { display: flex; align-items: center; gap: .35rem; width: fit-content; margin-bottom: .5rem; color: var(--muted-foreground) }
 .with-icon { display: inline-flex; align-items: center; gap: .35rem }
 .prose, .contract-text { white-space: pre-line; overflow-wrap: anywhere }
 .contract-text { font-family: var(--font-serif); font-size: 1.05rem; line-height: 1.5 }
@@ -30,11 +30,13 @@ dialog.roomy { width: 40rem }
 }
 
 /* Editing a ladder */
+.ladder { margin-bottom: 1rem }
 .ladder > li { align-items: start; padding: 1rem }
 .rung { display: flex; flex: 1; gap: .75rem; min-width: 0 }
 .rung > .stack { --gap: .5rem; flex: 1; min-width: 0 }
 
 /* The form for a report */
+form.report { max-width: none }
 .name-and-date { display: flex; flex-wrap: wrap; gap: 1rem }
 .name-and-date > :first-child { flex: 1 1 18rem }
 .clause-chooser { display: grid; gap: .5rem; padding: 1rem; border: 1px dashed var(--input); border-radius: var(--radius) }
