@@ -1,0 +1,81 @@
+// The arithmetic behind the funnels.
+import ./negotiations { Negotiation, Offer }
+
+// How many deals have to have offered a step for that to count as often.
+pub type Often = Int where 1 <= it <= 1_000, "Choose a number from 1 to 1,000."
+
+// The record of one wording. `rate` is in percent, and is none if nobody has offered it.
+pub data Tally { offered: Size, accepted: Size, rate: Int?, is_flagged: Bool }
+
+pub fn tally(negotiations: [Negotiation], offer: Offer, often: Often) -> Tally {
+  spec offering = negotiations.count(it => it.offers.has(offer))
+  spec accepting = negotiations.count(it => it.accepted == offer)
+  claim result.offered == offering and result.accepted == accepting
+  claim result.accepted <= result.offered
+    and result.rate == percent(result.accepted, result.offered)
+  claim is_rate_of(result.rate, accepting, offering)
+  claim result.is_flagged == (offering >= often and accepting == 0)
+
+  // The team is never told to skip a wording that has closed a deal, or that nobody has tried.
+  claim if result.is_flagged {
+    every it in negotiations { it.accepted != offer }
+  }
+
+  claim if result.is_flagged {
+    any it in negotiations { it.offers.has(offer) }
+  }
+
+  var offered = 0, accepted = 0
+  for negotiation in negotiations {
+    if not negotiation.offers.has(offer) { continue }
+    offered += 1
+    if negotiation.accepted == offer { accepted += 1 }
+  }
+
+  Tally {
+    offered,
+    accepted,
+    rate: percent(accepted, offered),
+    is_flagged: offered >= often and accepted == 0,
+  }
+}
+
+// A deal in which a wording wasn't offered makes no difference to its tally, however it ended.
+pub proof fn other_deals_dont_count(
+  negotiations: [Negotiation],
+  with_other: [Negotiation],
+  other: Negotiation,
+  offer: Offer,
+  often: Often,
+) {
+  require with_other == negotiations + [other] and not other.offers.has(offer)
+  claim tally(with_other, offer, often) == tally(negotiations, offer, often)
+}
+
+// Rounds to the nearest percent, except that 0 is kept for "never" and 100 for "always".
+fn percent(part: Size, whole: Size) -> Int? {
+  require part <= whole
+  claim is_rate_of(result, part, whole)
+
+  if whole == 0 { return none }
+  if part == 0 { return 0 }
+  if part == whole { return 100 }
+  ((100 * part + whole / 2) / whole).clamp(1, 99)
+}
+
+// A rate is less than one point from the truth. It's 0 just for never, and 100 just for always.
+spec fn is_rate_of(rate: Int?, part: Int, whole: Int) -> Bool {
+  shown = rate else return whole == 0
+  (shown - 1) * whole < 100 * part < (shown + 1) * whole
+    and (shown == 0) == (part == 0)
+    and (shown == 100) == (part == whole)
+}
+
+// The record of some negotiations as a whole, whichever wordings they offered.
+pub data Summary { negotiated: Int, agreed: Int, agreed_rate: Int?, offers: Int }
+
+pub fn summarize(negotiations: [Negotiation]) -> Summary {
+  (negotiated, agreed) = (negotiations.size, negotiations.count(it => it.accepted is not none))
+  offers = negotiations.sum(it => it.offers.size)
+  Summary { negotiated, agreed, agreed_rate: percent(agreed, negotiated), offers }
+}

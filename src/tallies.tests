@@ -1,0 +1,39 @@
+fn offer(position_id: Str, version: Int = 1) -> Offer { Offer { position_id, version } }
+
+fn negotiation(ids: [Str], accepted: Str? = none) -> Negotiation {
+  Negotiation {
+    clause_id: "cap",
+    offers: ids.map(id => offer(id)),
+    accepted: accepted.map(id => offer(id)),
+  }
+}
+
+fn four_deals() -> List<Negotiation> {
+  [
+    negotiation(["low"], accepted: "low"),
+    negotiation(["low", "middle", "high"], accepted: "high"),
+    negotiation(["high"], accepted: "high"),
+    negotiation(["middle", "low", "high"]),
+  ]
+}
+
+test "a rate leaves out the deals that ended before a step, or passed over it" {
+  expect tally(four_deals(), offer("low"), 2)
+    == Tally { offered: 3, accepted: 1, rate: 33, is_flagged: false }
+  expect tally(four_deals(), offer("high"), 2)
+    == Tally { offered: 3, accepted: 2, rate: 67, is_flagged: false }
+}
+
+test "a step that's never accepted is flagged once it has been offered often" {
+  expect tally(four_deals(), offer("middle"), 2).is_flagged
+  expect not tally(four_deals(), offer("middle"), 3).is_flagged
+}
+
+test "a new version has no rate" {
+  expect tally(four_deals(), offer("low", version: 2), 1)
+    == Tally { offered: 0, accepted: 0, rate: none, is_flagged: false }
+}
+
+expect percent(1, 1_000) == 1 and percent(999, 1_000) == 99 and percent(1, 8) == 13
+expect summarize(four_deals()) == Summary { negotiated: 4, agreed: 3, agreed_rate: 75, offers: 8 }
+expect summarize([]).agreed_rate is none
