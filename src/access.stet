@@ -4,6 +4,7 @@
 import calls
 import server/backend { User }
 import server/private_rows { Private }
+import ./periods { Period }
 import ./roles
 import ./state { Clause, Deal, DealLabel, Position, State }
 
@@ -61,6 +62,13 @@ pub fn own_deals(db: State, user: User) -> List<(Text, Deal)> {
 // Returns the deals that the user may open, and their ids.
 pub fn deals(db: State, user: User) -> List<(Text, Deal)> {
   if roles.is_head(user.role) { db.deals.all().to_list() } else { own_deals(db, user) }
+}
+
+// Everyone may count the team's deals, which hold no names or notes.
+pub fn nameless_deals(db: State, period: Period, now: Moment) -> List<(Text, Deal)> {
+  var found = db.deals.all().to_list()
+  found.retain(row => period.includes(row.1.ended_on, now))
+  found
 }
 
 // ## Deals' names and notes

@@ -18,6 +18,8 @@ test "each route keeps users apart" with scenarios {
     :shared("/_calls/reset/*"),
     :shared("/_calls/playbook/clauses"),
     :shared("/_calls/playbook/clause"),
+    :shared("/_calls/funnels/overview"),
+    :shared("/_calls/funnels/one"),
     // Every lawyer reports on the same playbook.
     :shared_input("POST /_calls/reports/*", "clause_id"),
     :shared_input("POST /_calls/reports/*", "position_id"),
@@ -76,6 +78,7 @@ fn set_up_users(name: Str) -> Customer {
     staff_only: [
       "/_calls/people/*",
       "/_calls/ladders/*",
+      "/_calls/funnels/set_often",
       "/_calls/playbook/* except /_calls/playbook/clauses /_calls/playbook/clause",
     ],
     refused: [(signed_out, "/_calls/account/me")],

@@ -4,6 +4,7 @@ import server/http
 import ./account
 import ./account_mail
 import ./deals
+import ./funnels
 import ./ladders
 import ./people
 import ./playbook
@@ -22,6 +23,7 @@ pub fn config() -> http.Config {
 pub fn add(edit router: backend.Router) {
   account.add_routes(edit router)
   deals.add_routes(edit router)
+  funnels.add_routes(edit router)
   ladders.add_routes(edit router)
   people.add_routes(edit router)
   playbook.add_routes(edit router)

@@ -7,6 +7,7 @@ import server/saved_state
 import server/store
 import ./negotiations { Negotiation, Offer, are_distinct }
 import ./roles { Role }
+import ./tallies { Often }
 
 // A form shows the message that follows each `where`.
 pub type UserName = Text
@@ -57,6 +58,10 @@ pub data DealLabel { name: DealName, note: DealNote }
 pub data Deal { lawyer_id: Text, ended_on: time.Date, negotiations: List<Negotiation> }
   where negotiations.size > 0 and are_distinct(negotiations.map(it => it.clause_id))
 
+pub fn Deal.negotiation_of(self, clause_id: Str) -> Negotiation? {
+  @negotiations.first_where(it => it.clause_id == clause_id)
+}
+
 pub data DealIndexes { lawyer: store.Index<Text> }
 
 pub DealIndexes is store.Indexes<Text, Deal> {
@@ -70,6 +75,7 @@ pub type State {
   pub positions: store.Table<Text, Position, store.InMemory, PositionIndexes> = store.Table(),
   pub deals: store.Table<Text, Deal, store.InMemory, DealIndexes> = store.Table(),
   pub labels: store.Table<Text, Private<DealLabel>> = store.Table(),  // by deal id
+  pub often: Often = 5,
 }
 
 pub State is store.Tables
@@ -93,7 +99,7 @@ pub State is saved_state.Stored {
 
   // This runs after every change. If a rule is broken, nothing is saved.
   fn rules(before: State, after: State, edit tx: saved_state.Tx) {
-    State { names, clauses, positions, deals, labels } = after
+    State { names, clauses, positions, deals, labels, often } = after
     is_head = roles.is_head(tx.role)
 
     only_own_name = names.all_changes(before.names, (member_id, _, _) => member_id == tx.user_id)
@@ -101,6 +107,7 @@ pub State is saved_state.Stored {
 
     is_same_playbook = clauses.all_changes(before.clauses, (_, _, _) => false)
       and positions.all_changes(before.positions, (_, _, _) => false)
+      and often == before.often
     tx.guard_rule("only the head changes the playbook", is_same_playbook or is_head)
 
     wordings_stay = positions.all_changes(before.positions, (_, old_position, new_position) => {

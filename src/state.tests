@@ -67,6 +67,7 @@ test "only the head changes the playbook" {
   expect is_allowed("head", db => db.clauses.put("new", clause))
   expect not is_allowed("ann", db => db.clauses.put(each("new", "cap"), clause))
   expect not is_allowed("ann", db => db.clauses.remove("cap"))
+  expect not is_allowed("ann", db => { db.often = 2 })
   expect not is_allowed("ann", db => db.positions.put("new", position(["First"])))
 }
 

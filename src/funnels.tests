@@ -1,0 +1,126 @@
+import calls { Seen }
+import tasks
+import server/scenarios { TestClient, kill, start }
+import ./account { joined }
+import ./ladders { deciding, rewording }
+import ./main { play }
+import ./people { invited }
+import ./playbook { Ladder, add_ladder }
+import ./reports { report, small_team }
+
+with scenarios
+
+data Team { head: TestClient, ann: TestClient, bo: TestClient, cap: Ladder, law: Ladder }
+
+// In all, Low is accepted in 1 of the 6 deals that offered it, Middle in 0 of 5 and High in 3 of 4.
+// Ours is accepted in 1 of 2, and Theirs is never offered.
+fn team_with_deals() -> Team {
+  ((head, ann, cap), bo) = (small_team(), joined("bo"))
+  law = add_ladder(head, "Law", ["Ours", "Theirs"])
+  anns = [
+    report("Acme", [cap.offered([1], accepted: 1), law.offered([1])], "2025-06-10"),
+    report("Birch", [cap.offered([1, 2, 3], accepted: 3)], "2026-08-10"),
+    report("Cedar", [cap.offered([1, 2, 3], accepted: 3)]),
+  ]
+  bos = [
+    report("Dune", [cap.offered([2, 3], accepted: 3)], "2027-02-10"),
+    report("Elm", [cap.offered([1, 2])], "2027-01-10"),
+    report("Fern", [cap.offered([1, 2])], "2026-12-10"),
+    report("Grove", [cap.offered([3, 1])], "2026-11-10"),
+    report("Heath", [law.offered([1], accepted: 1)]),
+  ]
+
+  for sent in anns { _ = ann.send(Server.reports.add(sent)) }
+  for sent in bos { _ = bo.send(Server.reports.add(sent)) }
+  Team { head, ann, bo, cap, law }
+}
+
+// Returns each step's tally, as "accepted/offered".
+fn scores(reader: TestClient, ladder: Ladder, period: Period = :all_time) -> List<Text> {
+  reader.send(Server.funnels.one(ladder.id, period)).steps.map(step => score(step.tally))
+}
+
+fn score(counted: Tally) -> Text { "{counted.accepted}/{counted.offered}" }
+
+test "everyone's funnel counts the whole team's deals, in the period that they choose" {
+  play(() => {
+    Team { head, ann, cap, .. } = team_with_deals()
+    expect scores(head, cap) == ["1/6", "0/5", "3/4"] and scores(ann, cap) == scores(head, cap)
+    expect scores(ann, cap, :last_12_months) == ["0/5", "0/5", "3/4"]
+    expect scores(ann, cap, :last_3_months) == ["0/2", "0/3", "2/2"]
+  })
+}
+
+test "rewording starts a fresh tally, even if it goes back to the old words" {
+  play(() => {
+    Team { head, ann, cap, .. } = team_with_deals()
+    _ = head.send(rewording(cap.position_ids[0], "Low", "Lower"))
+    expect scores(ann, cap) == ["0/0", "0/5", "3/4"]
+
+    (first, second) = (cap.offer(1), cap.offer(1, version: 2))
+    both = reports.ClauseReport {
+      clause_id: cap.id,
+      offers: [first, second],
+      outcome: :accepted(second),
+    }
+
+    _ = ann.send(Server.reports.add(report("Ivy", [both])))
+    expect scores(ann, cap)[0] == "1/1"
+
+    _ = head.send(rewording(cap.position_ids[0], "Lower", "Low"))
+    kill()
+    start([])
+    step = copy ann.send(Server.funnels.one(cap.id, :all_time)).steps[0]
+    expect score(step.tally) == "0/0" and step.earlier.map(score) == ["1/7", "1/1"]
+  })
+}
+
+test "a tally follows its position when that's moved or skipped" {
+  play(() => {
+    Team { head, cap, .. } = team_with_deals()
+    head.send(Server.ladders.move(cap.position_ids[0], none))
+    head.send(deciding(cap.position_ids[1], :skipped))
+    expect scores(head, cap) == ["0/5", "3/4", "1/6"]
+  })
+}
+
+test "a tally follows a correction and a deletion, but not a lawyer's leaving" {
+  play(() => {
+    ((head, _, cap), (cy, cy_id)) = (small_team(), invited("cy"))
+    sent = report("Acme", [cap.offered([1, 2])])
+    fixed = report("Acme", [cap.offered([1, 3], accepted: 3)])
+    id = cy.send(Server.reports.add(sent))
+    _ = cy.send(Server.reports.correct(id, Edit.of(sent, fixed)))
+    head.send(Server.people.set_disabled(cy_id, true))
+    expect scores(head, cap) == ["0/1", "0/0", "1/1"]
+    head.send(Server.reports.delete(id, Seen.of(fixed)))
+    expect scores(head, cap) == ["0/0", "0/0", "0/0"]
+  })
+}
+
+test "reports that race a rewording all count for the words that were offered" {
+  play(() => {
+    simulate(only: [], () => {
+      (head, ann, cap) = small_team()
+      lawyers = [ann, joined("bo"), joined("cy")]
+      reporting = Server.reports.add(report("Acme", [cap.offered([1], accepted: 1)]))
+      replies = tasks.map_index(4, i => {
+        lawyer =
+          lawyers.get(i) else return head.post_call(rewording(cap.position_ids[0], "Low", "Lower"))
+        lawyer.post_call(reporting)
+      })
+
+      expect replies.all(reply => reply.status() == 200)
+      step = copy head.send(Server.funnels.one(cap.id, :all_time)).steps[0]
+      expect score(step.tally) == "0/0" and step.earlier.map(score) == ["3/3"]
+    })
+  })
+}
+
+test "only the head says how often is often" {
+  play(() => {
+    (head, ann, _) = small_team()
+    expect ann.send(Server.funnels.set_often(Edit.of(5, 3))) fails e and e.kind is :forbidden
+    expect head.send(Server.funnels.set_often(Edit.of(5, 3))) == 3
+  })
+}
