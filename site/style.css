@@ -29,6 +29,12 @@ dialog.roomy { width: 40rem }
   font-size: .8rem; font-weight: 600;
 }
 
+/* Funnels */
+select.period { width: auto }
+.funnel-cards { display: grid; grid-template-columns: repeat(auto-fill, minmax(min(28rem, 100%), 1fr)); gap: 1rem }
+.funnel-cards > .card { align-content: start }
+.funnel-cards h3 { font-family: var(--font-serif); font-size: 1.2rem }
+
 /* Editing a ladder */
 .ladder { margin-bottom: 1rem }
 .ladder > li { align-items: start; padding: 1rem }

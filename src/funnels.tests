@@ -1,7 +1,8 @@
 import calls { Seen }
 import tasks
-import server/scenarios { TestClient, kill, start }
-import ./account { joined }
+import test_tabs { BrowserTab, css }
+import server/scenarios { TestClient, becomes_true, kill, start }
+import ./account { joined, signed_in }
 import ./ladders { deciding, rewording }
 import ./main { play }
 import ./people { invited }
@@ -122,5 +123,57 @@ test "only the head says how often is often" {
     (head, ann, _) = small_team()
     expect ann.send(Server.funnels.set_often(Edit.of(5, 3))) fails e and e.kind is :forbidden
     expect head.send(Server.funnels.set_often(Edit.of(5, 3))) == 3
+  })
+}
+
+// ## Through the page
+
+fn rates(tab: BrowserTab) -> List<Text> { tab.texts(css(".rate")) }
+fn figures(tab: BrowserTab) -> Text { tab.texts(css(".stats dd")).join(" | ") }
+
+// Returns an attribute of one part of the drawing of a step, in the first funnel.
+fn drawn(tab: BrowserTab, step: Int, part: Str, attribute: Str) -> Text {
+  tab.attribute(css("article:first-child li:nth-child({step}) {part}"), attribute) else ""
+}
+
+test "the overview draws each clause's funnel to scale, with its rates" with test_tabs {
+  play(() => {
+    tab = team_with_deals().ann.open_tab("/")
+    expect rates(tab) == ["17% 1 of 6", "0% 0 of 5", "75% 3 of 4", "50% 1 of 2", "Not offered"]
+    expect tab.texts(css("article .end")) == ["7 deals", "2 deals"]
+    expect figures(tab) == "8 | 56% | 5 of 9 negotiations | 1.9 | 17 offers in all"
+    expect [1, 2, 3].map(step => drawn(tab, step, ".bar", "style"))
+      == ["width: 100%;", "width: 83.3%;", "width: 66.7%;"]
+    expect [1, 2, 3].map(step => drawn(tab, step, ".fill", "style"))
+      == ["width: 17%;", "width: 0%;", "width: 75%;"]
+
+    tab.type("Period", "last_12_months")
+    expect rates(tab) == ["0% 0 of 5", "0% 0 of 5", "75% 3 of 4", "100% 1 of 1", "Not offered"]
+    expect drawn(tab, 2, "polygon", "points") == "-50,0 50,0 40,1 -40,1"
+  })
+}
+
+test "an open overview follows a colleague's report, and what the head puts away" with test_tabs {
+  play(() => {
+    Team { head, ann, bo, cap, law } = team_with_deals()
+    tab = ann.open_tab("/")
+    _ = bo.send(Server.reports.add(report("Ivy", [cap.offered([3])])))
+    head.send(deciding(cap.position_ids[1], :retired))
+    head.send(Server.playbook.set_archived(law.id, true))
+    expect becomes_true(20s, () => rates(tab) == ["17% 1 of 6", "60% 3 of 5"])
+    expect figures(tab) == "8 | 50% | 4 of 8 negotiations | 2.0 | 16 offers in all"
+  })
+}
+
+test "the overview says what's missing before there are clauses, positions or deals"
+    with test_tabs {
+  play(() => {
+    head = signed_in("head")
+    expect head.open_tab("/").is_visible("Write the playbook")
+    expect not joined("ann").open_tab("/").is_visible("Write the playbook")
+    _ = (add_ladder(head, "Cap", []), add_ladder(head, "Law", ["Ours"]))
+    tab = head.open_tab("/")
+    expect tab.is_visible("This clause has no positions yet.")
+    expect rates(tab) == ["Not offered"] and figures(tab) == "0"
   })
 }

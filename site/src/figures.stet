@@ -1,0 +1,39 @@
+// The figures above a screen's funnels, and the choice of the period that they cover.
+import ../../src/periods { Period }
+import ../../src/tallies { Summary }
+
+table period_label(period: Period) -> Str {
+  :all_time       => "All time"
+  :last_12_months => "Last 12 months"
+  :last_3_months  => "Last 3 months"
+}
+
+pub view PeriodSelect(edit period: Period) {
+  <select class="period" aria-label="Period" value={edit @period}>
+    for choice in Period.all {
+      <option value={choice.name}>{period_label(choice)}</option>
+    }
+  </select>
+}
+
+// `children` adds more figures.
+pub view Figures(deal_count: Int, summary: Summary, children: view()) {
+  <dl class="stats">
+    <div><dt>"Deals reported"</dt><dd>{deal_count.with_commas()}</dd></div>
+    if summary.agreed_rate is some(rate) {
+      <div>
+        <dt>"Ended in agreement"</dt>
+        <dd>"{rate}%"</dd>
+        <dd>
+          "{summary.agreed.with_commas()} of {summary.negotiated.with_noun("negotiation", "negotiations")}"
+        </dd>
+      </div>
+      <div>
+        <dt>"Rounds on average"</dt>
+        <dd>{(F64(summary.offers) / F64(summary.negotiated)).to_fixed(1)}</dd>
+        <dd>"{summary.offers.with_noun("offer", "offers")} in all"</dd>
+      </div>
+    }
+    children()
+  </dl>
+}
