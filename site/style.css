@@ -31,6 +31,14 @@ dialog.roomy { width: 40rem }
 
 /* Funnels */
 select.period { width: auto }
+.flags { display: grid; gap: .5rem; padding: 0; list-style: none }
+.flags > li {
+  display: flex; align-items: center; gap: .75rem; margin: 0; padding: .75rem 1rem;
+  border-radius: var(--radius); background: var(--warning-soft);
+}
+.flags > li > div { flex: 1; min-width: 0; overflow-wrap: anywhere }
+.flags svg { flex: none; color: var(--warning) }
+.flags button { border: 1px solid var(--input); background: var(--card) }
 .funnel-cards { display: grid; grid-template-columns: repeat(auto-fill, minmax(min(28rem, 100%), 1fr)); gap: 1rem }
 .funnel-cards > .card { align-content: start }
 .funnel-cards h3 { font-family: var(--font-serif); font-size: 1.2rem }

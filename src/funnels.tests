@@ -177,3 +177,42 @@ test "the overview says what's missing before there are clauses, positions or de
     expect rates(tab) == ["Not offered"] and figures(tab) == "0"
   })
 }
+
+test "a step that's often offered and never accepted is flagged, and the head can skip it"
+    with test_tabs {
+  play(() => {
+    Team { head, ann, .. } = team_with_deals()
+    (office, desk) = (head.open_tab("/"), ann.open_tab("/"))
+    expect desk.texts(css(".flagged strong")) == ["Middle"] and not desk.is_visible("Skip Middle")
+    expect desk.texts(css(".flags h3, .flags p")) == [
+      "Cap: Middle",
+      "It took a round in 5 deals, and closed none. The team might go straight to “High”.",
+    ]
+
+    office.click("Skip Middle")
+    expect becomes_true(20s, () => desk.is_visible("No step that's in use is flagged."))
+    expect desk.texts(css(".funnel .badge")) == ["Skipped", "Never accepted"]
+  })
+}
+
+test "flags follow the period and the threshold, and never point to another flagged step"
+    with test_tabs {
+  play(() => {
+    Team { head, cap, .. } = team_with_deals()
+    tab = head.open_tab("/?period=last_12_months")
+    expect tab.texts(css(".flags h3")) == ["Cap: Low", "Cap: Middle"]
+    expect tab.texts(css(".flags p")).all(text => text.ends_with("straight to “High”."))
+    head.send(deciding(cap.position_ids[2], :skipped))
+    tab.reload()
+    expect tab.texts(css(".flags p")).count(text => text.ends_with("may need new words.")) == 2
+
+    tab.click("Change the threshold")
+    tab.type("Number of deals", "0")
+    tab.click("Save")
+    expect tab.is_visible("Choose a number from 1 to 1,000.")
+    tab.type("Number of deals", "6")
+    tab.click("Save")
+    expect tab.is_visible("Offered in at least 6 deals and never accepted in this period.")
+    expect tab.count(css(".flagged, .flags")) == 0
+  })
+}

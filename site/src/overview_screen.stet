@@ -3,6 +3,7 @@ import ../../src/account
 import ../../src/funnels { Funnel }
 import ../../src/periods { Period }
 import ./figures { Figures, PeriodSelect }
+import ./flagged_steps { FlaggedSteps }
 import ./funnel_chart { FunnelChart, Legend }
 import ./layout { ReportLink, Shell }
 
@@ -25,6 +26,7 @@ view OverviewScreen(edit period: Period = :all_time) at "/" in Shell {
     <NoClauses is_head={@me.is_head}/>
   } else {
     <Figures deal_count={@overview.deal_count} summary={@overview.summary}/>
+    <FlaggedSteps overview={@overview} period={@period} is_head={@me.is_head}/>
     <section>
       <header><h2>"Funnels"</h2><Legend/></header>
       <div class="funnel-cards">
