@@ -37,11 +37,16 @@ select.period { width: auto }
   border-radius: var(--radius); background: var(--warning-soft);
 }
 .flags > li > div { flex: 1; min-width: 0; overflow-wrap: anywhere }
+.flags p { max-width: none; margin: 0 }
 .flags svg { flex: none; color: var(--warning) }
 .flags button { border: 1px solid var(--input); background: var(--card) }
 .funnel-cards { display: grid; grid-template-columns: repeat(auto-fill, minmax(min(28rem, 100%), 1fr)); gap: 1rem }
-.funnel-cards > .card { align-content: start }
+.funnel-cards > .card { position: relative; align-content: start }
+.funnel-cards > .card:hover { border-color: var(--input) }
+.funnel-cards a::after { content: ""; position: absolute; inset: 0 }
 .funnel-cards h3 { font-family: var(--font-serif); font-size: 1.2rem }
+.full-funnel { --bar-height: 2.5rem; --step-gap: 1.75rem }
+.version { display: grid; grid-template-columns: minmax(0, 1fr) auto; gap: 1rem; padding-top: 1rem; border-top: 1px solid var(--border) }
 
 /* Editing a ladder */
 .ladder { margin-bottom: 1rem }

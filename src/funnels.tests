@@ -216,3 +216,27 @@ test "flags follow the period and the threshold, and never point to another flag
     expect tab.count(css(".flagged, .flags")) == 0
   })
 }
+
+test "a clause's screen has each step's words, and the tallies of those that have gone"
+    with test_tabs {
+  play(() => {
+    Team { head, ann, cap, .. } = team_with_deals()
+    _ = head.send(rewording(cap.position_ids[0], "Low", "Lower"))
+    head.send(deciding(cap.position_ids[1], :retired))
+    tab = ann.open_tab("/")
+    tab.click("Cap")
+    expect figures(tab) == "7 | 57% | 4 of 7 negotiations | 2.1 | 15 offers in all"
+    expect tab.texts(css(".contract-text"))
+      == ["The parties agree: Lower.", "The parties agree: High."]
+    expect rates(tab) == ["Not offered", "75% 3 of 4"] and not tab.is_visible("Edit the ladder")
+    tab.click("Copy Lower")
+    expect tab.copied() == "The parties agree: Lower."
+
+    tab.click("Wording history")
+    expect tab.texts(css(".version h3"))
+      == ["Version 1: Low", "Version 2: Lower", "Version 1: Middle"]
+    expect rates(tab) == ["17% 1 of 6", "Not offered", "0% 0 of 5"]
+    tab.type("Period", "last_3_months")
+    expect rates(tab) == ["0% 0 of 2", "Not offered", "0% 0 of 3"]
+  })
+}

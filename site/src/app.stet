@@ -4,6 +4,7 @@ import calls { CallError }
 import site
 import ./layout { Layout }
 import ./account_screen
+import ./clause_screen
 import ./deal_screen
 import ./deals_screen
 import ./ladder_screen

@@ -53,7 +53,7 @@ view DeleteButton(id: Str, report: Report) {
 view ClauseRounds(clause: NegotiatedClause) {
   <section>
     <header>
-      <h2>{clause.name}</h2>
+      <h2><a class="quiet" href="/clauses/{clause.id}">{clause.name}</a></h2>
       if not clause.rounds.any(round => round.is_accepted) {
         <span class="badge">"None accepted"</span>
       }

@@ -16,8 +16,7 @@ pub view PeriodSelect(edit period: Period) {
   </select>
 }
 
-// `children` adds more figures.
-pub view Figures(deal_count: Int, summary: Summary, children: view()) {
+pub view Figures(deal_count: Int, summary: Summary) {
   <dl class="stats">
     <div><dt>"Deals reported"</dt><dd>{deal_count.with_commas()}</dd></div>
     if summary.agreed_rate is some(rate) {
@@ -34,6 +33,5 @@ pub view Figures(deal_count: Int, summary: Summary, children: view()) {
         <dd>"{summary.offers.with_noun("offer", "offers")} in all"</dd>
       </div>
     }
-    children()
   </dl>
 }

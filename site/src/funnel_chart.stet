@@ -30,6 +30,7 @@ view StepTitle(step: Step) {
   <div class="row">
     <strong>{step.position.current.words.title}</strong>
     <StandingBadge position={step.position}/>
+    if not step.earlier.is_empty() { <span class="badge">"Reworded"</span> }
     if step.tally.is_flagged {
       <span class="badge warning"><Icon name={icons.flag}/>"Never accepted"</span>
     }

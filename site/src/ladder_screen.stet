@@ -48,6 +48,7 @@ view ClauseHeader(clause: Clause) {
       <h1>{clause.details.name}</h1>
       <p class="prose">{clause.details.guidance}</p>
     </hgroup>
+    <a class="button ghost" href="/clauses/{clause.id}">"See the funnel"</a>
     <button on.click={@is_editing = true}>"Edit details"</button>
     <button on.click={await Server.playbook.set_archived(clause.id, not clause.is_archived)}>
       if clause.is_archived { "Restore" } else { "Archive" }

@@ -1,4 +1,5 @@
 // The first screen, which has a funnel for every clause that's in use.
+import icons { Icon }
 import ../../src/account
 import ../../src/funnels { Funnel }
 import ../../src/periods { Period }
@@ -30,7 +31,7 @@ view OverviewScreen(edit period: Period = :all_time) at "/" in Shell {
     <section>
       <header><h2>"Funnels"</h2><Legend/></header>
       <div class="funnel-cards">
-        for funnel in @overview.funnels { <FunnelCard funnel={funnel}/> }
+        for funnel in @overview.funnels { <FunnelCard funnel={funnel} period={@period}/> }
       </div>
     </section>
   }
@@ -50,10 +51,14 @@ view NoClauses(is_head: Bool) {
   </div>
 }
 
-view FunnelCard(funnel: Funnel) {
+view FunnelCard(funnel: Funnel, period: Period) {
   <article class="card stack">
     <div class="row">
-      <h3>{funnel.details.name}</h3>
+      <h3>
+        <a class="quiet with-icon" href="/clauses/{funnel.clause_id}?period={period.name}">
+          {funnel.details.name}<Icon name={icons.chevron_right}/>
+        </a>
+      </h3>
       <small class="muted end">{funnel.summary.negotiated.with_noun("deal", "deals")}</small>
     </div>
     <FunnelChart steps={funnel.steps}/>
