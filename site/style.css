@@ -46,6 +46,10 @@ select.period { width: auto }
 .funnel-cards a::after { content: ""; position: absolute; inset: 0 }
 .funnel-cards h3 { font-family: var(--font-serif); font-size: 1.2rem }
 .full-funnel { --bar-height: 2.5rem; --step-gap: 1.75rem }
+.trail { display: flex; flex-wrap: wrap; gap: .35rem; margin: 0; padding: 0; list-style: none }
+.trail > li { margin: 0 }
+.trail > li + li::before { content: "→"; margin-inline-end: .35rem; color: var(--muted-foreground) }
+.trail .badge { white-space: normal }
 .version { display: grid; grid-template-columns: minmax(0, 1fr) auto; gap: 1rem; padding-top: 1rem; border-top: 1px solid var(--border) }
 
 /* Editing a ladder */

@@ -20,6 +20,7 @@ test "each route keeps users apart" with scenarios {
     :shared("/_calls/playbook/clause"),
     :shared("/_calls/funnels/overview"),
     :shared("/_calls/funnels/one"),
+    :shared("/_calls/trails/list"),
     // Every lawyer reports on the same playbook.
     :shared_input("POST /_calls/reports/*", "clause_id"),
     :shared_input("POST /_calls/reports/*", "position_id"),

@@ -133,5 +133,5 @@ fn checked_negotiation(db: State, deal_id: Str, report: ClauseReport) -> Negotia
 }
 
 fn has_clause(db: State, deal_id: Str, clause_id: Str) -> Bool {
-  db.deals.get(deal_id) is some(deal) and deal.negotiations.any(it => it.clause_id == clause_id)
+  db.deals.get(deal_id) is some(deal) and deal.negotiation_of(clause_id) is not none
 }

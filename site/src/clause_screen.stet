@@ -6,13 +6,16 @@ import widgets/toasts
 import ../../src/account
 import ../../src/funnels { Step }
 import ../../src/periods { Period }
+import ../../src/trails
 import ./figures { Figures, PeriodSelect }
 import ./funnel_chart { FunnelChart, Legend }
 import ./layout { BackLink, Shell }
+import ./trail_table { TrailTable }
 import ./wording_history { WordingHistory }
 
 table Tab | label: Str {
   funnel  | "Funnel"
+  deals   | "Deal by deal"
   history | "Wording history"
 }
 
@@ -23,6 +26,7 @@ view ClauseScreen(
 ) at "/clauses/{id}" in Shell {
   live me = await Server.account.me()
   live funnel = await Server.funnels.one(id, @period)
+  live listed = await Server.trails.list(id, @period)
 
   <title>{@funnel.details.name}</title>
   <BackLink href="/?period={@period.name}" label="All funnels"/>
@@ -50,6 +54,7 @@ view ClauseScreen(
   <tabs.Panel id="clause" class="stack">
     match @tab {
       :funnel => <FullFunnel steps={@funnel.steps}/>
+      :deals => <TrailTable trails={@listed}/>
       :history => <WordingHistory steps={@funnel.steps + @funnel.retired}/>
     }
   </tabs.Panel>

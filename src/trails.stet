@@ -1,0 +1,38 @@
+// The deals behind a clause's funnel, each with the trail of offers that it took.
+import time
+import server/backend { Now, User }
+import ./access
+import ./account
+import ./periods { Period }
+import ./rounds { rounds_of }
+import ./state { Deal, State }
+
+pub data Stop { title: Text, is_accepted: Bool, is_reworded: Bool }
+pub data NamedDeal { id: Text, name: Text, lawyer: Text }
+
+// `deal` is none for a colleague's.
+pub data Trail { deal: NamedDeal?, month: time.YearMonth, stops: List<Stop> }
+
+export query list(user: User, db: State, now: Now, clause_id: Text, period: Period) -> List<Trail> {
+  deals = access.nameless_deals(db, period, now)
+    .filter(row => row.1.negotiation_of(clause_id) is not none)
+  deals.map(((id, deal)) => Trail {
+    deal: named_deal(db, user, id, deal),
+    month: deal.ended_on.year_month(),
+    stops: stops_of(db, deal, clause_id),
+  })
+}
+
+fn named_deal(db: State, user: User, id: Str, deal: Deal) -> NamedDeal? {
+  label = try access.find_label(db, user, id)
+  NamedDeal { id, name: label.name, lawyer: account.name_of(db, deal.lawyer_id) }
+}
+
+fn stops_of(db: State, deal: Deal, clause_id: Str) -> List<Stop> {
+  negotiation = deal.negotiation_of(clause_id) else panic("only deals with the clause are listed")
+  rounds_of(db, negotiation).map(round => Stop {
+    title: round.wording.words.title,
+    is_accepted: round.is_accepted,
+    is_reworded: round.is_reworded,
+  })
+}

@@ -1,0 +1,45 @@
+import test_tabs { css }
+import server/scenarios
+import ./account { joined }
+import ./ladders { rewording }
+import ./main { play }
+import ./people { invited }
+import ./playbook { add_ladder }
+import ./reports { report, small_team }
+
+with scenarios
+
+test "a clause lists everyone's offers, but names a deal only to its lawyer and the head"
+    with test_tabs {
+  play(() => {
+    ((head, ann, cap), bo) = (small_team(), joined("bo"))
+    law = add_ladder(head, "Law", ["Ours"])
+    _ = ann.send(
+      Server.reports.add(report("Acme", [cap.offered([3, 2], accepted: 3)], "2026-11-05"))
+    )
+    _ = ann.send(Server.reports.add(report("Cedar", [law.offered([1])])))
+    _ = bo.send(Server.reports.add(report("Birch", [law.offered([1]), cap.offered([1])])))
+    _ = head.send(rewording(cap.position_ids[0], "Low", "Lower"))
+
+    address = "/clauses/{cap.id}?tab=deals"
+    expect head.open_tab(address).texts(css("td:first-child")) == ["Birch · bo", "Acme · ann"]
+    tab = ann.open_tab(address)
+    expect tab.texts(css("td:first-child")) == ["A colleague's deal", "Acme · ann"]
+    expect tab.texts(css("td:nth-child(2)")) == ["March 2027", "November 2026"]
+    expect tab.texts(css(".trail li"))
+      == ["Low (earlier wording)", "None accepted", "Accepted: High", "Middle"]
+
+    tab.type("Period", "last_3_months")
+    expect tab.texts(css("td:first-child")) == ["A colleague's deal"]
+  })
+}
+
+test "a head who is made a lawyer no longer sees the names" {
+  play(() => {
+    ((head, ann, cap), (deputy, deputy_id)) = (small_team(), invited("deputy", :head))
+    _ = ann.send(Server.reports.add(report("Acme", [cap.offered([1])])))
+    expect deputy.send(Server.trails.list(cap.id, :all_time))[0].deal?.name == "Acme"
+    head.send(Server.people.set_role(deputy_id, :lawyer))
+    expect deputy.send(Server.trails.list(cap.id, :all_time))[0].deal is none
+  })
+}
