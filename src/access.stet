@@ -38,20 +38,23 @@ table deal_rules(action: DealAction, is_author: Bool, is_head: Bool) -> Bool {
   _                | _    | _    => false
 }
 
-pub fn may(user: User, action: DealAction, saved: Deal) -> Bool {
-  deal_rules(action, is_author: saved.lawyer_id == user.id, is_head: roles.is_head(user.role))
+pub fn may(user: User, action: DealAction, lawyer_id: Str) -> Bool {
+  deal_rules(action, is_author: lawyer_id == user.id, is_head: roles.is_head(user.role))
 }
 
 const no_such_deal = "That report has been deleted, or isn't yours."
 
+fn permit(user: User, action: DealAction, lawyer_id: Str) {
+  if not may(user, :open, lawyer_id) { fail calls.not_found(no_such_deal) }
+  if not may(user, action, lawyer_id) {
+    fail calls.forbidden("Only the lawyer who reported a deal can correct it.")
+  }
+}
+
 // Returns the deal if `user` may do `action` to it.
 pub fn deal(db: State, user: User, id: Str, action: DealAction) -> Deal {
   saved = db.deals.get(id) else fail calls.not_found(no_such_deal)
-  if not may(user, :open, saved) { fail calls.not_found(no_such_deal) }
-  if not may(user, action, saved) {
-    fail calls.forbidden("Only the lawyer who reported a deal can correct it.")
-  }
-
+  permit(user, action, saved.lawyer_id)
   saved
 }
 
@@ -79,7 +82,7 @@ pub fn open_label(user: User, stored: Private<DealLabel>) -> read DealLabel? {
 
   claim (result is not none) == (stored.owner == user.id or roles.is_head(user.role))
 
-  if stored.owner != user.id and not roles.is_head(user.role) { return none }
+  if not may(user, :open, stored.owner) { return none }
   stored.read(private_rows.read_as(stored.owner))
 }
 
@@ -89,6 +92,9 @@ pub fn find_label(db: State, user: User, deal_id: Str) -> DealLabel? {
   copy try open_label(user, stored)
 }
 
-pub fn label(db: State, user: User, deal_id: Str) -> DealLabel {
-  find_label(db, user, deal_id) else fail calls.not_found(no_such_deal)
+// Returns the label if `user` may do `action` to it.
+pub fn label(db: State, user: User, deal_id: Str, action: DealAction) -> DealLabel {
+  stored = db.labels.get(deal_id) else fail calls.not_found(no_such_deal)
+  permit(user, action, stored.owner)
+  open_label(user, stored) else fail calls.not_found(no_such_deal)
 }

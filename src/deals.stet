@@ -32,7 +32,7 @@ pub data OpenDeal {
 export query list(user: User, db: State) -> List<ListedDeal> {
   access.deals(db, user).map(((id, deal)) => ListedDeal {
     id,
-    name: access.label(db, user, id).name,
+    name: access.label(db, user, id, :open).name,
     lawyer: account.name_of(db, deal.lawyer_id),
     ended_on: deal.ended_on,
     clause_count: deal.negotiations.size,
@@ -44,13 +44,13 @@ export query list(user: User, db: State) -> List<ListedDeal> {
 export query one(user: User, db: State, id: Text) -> OpenDeal {
   deal = access.deal(db, user, id, :open)
   OpenDeal {
-    report: Report(deal, access.label(db, user, id)),
+    report: Report(deal, access.label(db, user, id, :open)),
     lawyer: account.name_of(db, deal.lawyer_id),
     clauses: deal.negotiations.map(it => NegotiatedClause {
       id: it.clause_id,
       name: access.clause(db, it.clause_id).name,
       rounds: rounds_of(db, it),
     }),
-    may_correct: access.may(user, :correct, deal),
+    may_correct: access.may(user, :correct, deal.lawyer_id),
   }
 }

@@ -71,6 +71,15 @@ export mutation reword(
   id: Text,
   change: Edit<Words>,
 ) -> Words {
+  // New words always become the next version, whose tally promises.stet shows to be empty.
+  claim if succeeds
+      and (old db).positions.row(id) is some(was)
+      and Words(was.wordings[was.wordings.size - 1]) != result {
+    db.positions.row(id) is some(saved)
+      and saved.wordings.size == was.wordings.size + 1
+      and Words(saved.wordings[was.wordings.size]) == result
+  }
+
   var position = access.position(db, id)
   current = Words(position.wordings[position.wordings.size - 1])
   words = change.over(current).trimmed()

@@ -26,12 +26,13 @@ const first_year = 2000
 
 export mutation add(user: User, edit db: State, edit tx: Tx, report: Report) -> Text {
   id = tx.new_id()
-  save(edit db, user, tx.now, id, report)
+  db.deals.insert(id, checked_deal(db, user, tx.now, id, report))
+  db.labels.insert(id, private_label(user, report))
   id
 }
 
 export query to_correct(user: User, db: State, id: Text) -> Report {
-  Report(access.deal(db, user, id, :correct), access.label(db, user, id))
+  Report(access.deal(db, user, id, :correct), access.label(db, user, id, :correct))
 }
 
 export mutation correct(
@@ -42,12 +43,15 @@ export mutation correct(
   change: Edit<Report>,
 ) -> Report {
   report = change.over(to_correct(user, db, id))
-  save(edit db, user, tx.now, id, report)
+  db.deals.put(id, checked_deal(db, user, tx.now, id, report))
+  db.labels.put(id, private_label(user, report))
   report
 }
 
 export mutation delete(user: User, edit db: State, id: Text, seen: Seen<Report>) {
-  seen.check_unchanged(Report(access.deal(db, user, id, :delete), access.label(db, user, id)))
+  seen.check_unchanged(
+    Report(access.deal(db, user, id, :delete), access.label(db, user, id, :delete))
+  )
   db.deals.remove(id)
   db.labels.remove(id)
 }
@@ -62,7 +66,19 @@ pub fn Report.new(deal: Deal, label: DealLabel) -> Report {
   Report { name: label.name, note: label.note, ended_on: deal.ended_on, clauses }
 }
 
-fn save(edit db: State, user: User, now: Moment, id: Str, report: Report) {
+fn private_label(user: User, report: Report) -> Private<DealLabel> {
+  Private(user.id, DealLabel { name: report.name, note: report.note })
+}
+
+fn checked_deal(db: State, user: User, now: Moment, id: Str, report: Report) -> Deal {
+  claim if succeeds {
+    result.lawyer_id == user.id and state.has_begun(result.ended_on, now)
+  }
+
+  claim if succeeds {
+    every it in result.negotiations { db.has_wordings(it.clause_id, it.offers) }
+  }
+
   check_date(report.ended_on, now)
   check_is_new(db, user, id, report)
   negotiations = report.clauses.map(clause => checked_negotiation(db, id, clause))
@@ -74,8 +90,7 @@ fn save(edit db: State, user: User, now: Moment, id: Str, report: Report) {
     fail calls.invalid("A clause can only be in a report once.")
   }
 
-  db.deals.put(id, Deal { lawyer_id: user.id, ended_on: report.ended_on, negotiations })
-  db.labels.put(id, Private(user.id, DealLabel { name: report.name, note: report.note }))
+  Deal { lawyer_id: user.id, ended_on: report.ended_on, negotiations }
 }
 
 fn check_date(ended_on: time.Date, now: Moment) {
@@ -96,7 +111,8 @@ fn check_date(ended_on: time.Date, now: Moment) {
 fn check_is_new(db: State, user: User, id: Str, report: Report) {
   for (other_id, other) in access.own_deals(db, user) {
     if other_id == id or other.ended_on != report.ended_on { continue }
-    if unicode.name_key(access.label(db, user, other_id).name) == unicode.name_key(report.name) {
+    other_name = access.label(db, user, other_id, :open).name
+    if unicode.name_key(other_name) == unicode.name_key(report.name) {
       fail calls.invalid(
         "You've already reported this deal. You can correct it under Deals.",
         field: "name",

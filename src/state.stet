@@ -97,25 +97,30 @@ pub State is saved_state.Stored {
   keeps_jobs = true
   staff_role = Role.head.rank()  // The lowest rank for an export that takes `Staff`.
 
-  // This runs after every change. If a rule is broken, nothing is saved.
+  // These are proved for every mutation. They also run after each, and nothing is saved if one is
+  // broken.
   fn rules(before: State, after: State, edit tx: saved_state.Tx) {
     State { names, clauses, positions, deals, labels, often } = after
     is_head = roles.is_head(tx.role)
 
     only_own_name = names.all_changes(before.names, (member_id, _, _) => member_id == tx.user_id)
-    tx.guard_rule("only the head can set someone else's name", only_own_name or is_head)
+    kept_names =
+      tx.keeps_rule("only the head can set someone else's name", only_own_name or is_head)
+    proved require kept_names
 
     is_same_playbook = clauses.all_changes(before.clauses, (_, _, _) => false)
       and positions.all_changes(before.positions, (_, _, _) => false)
       and often == before.often
-    tx.guard_rule("only the head changes the playbook", is_same_playbook or is_head)
+    kept_playbook = tx.keeps_rule("only the head changes the playbook", is_same_playbook or is_head)
+    proved require kept_playbook
 
     wordings_stay = positions.all_changes(before.positions, (_, old_position, new_position) => {
       earlier = old_position else return true
       new_position is some(position) and position.keeps_wordings_of(earlier)
     })
 
-    tx.guard_rule("no wording is ever changed or removed", wordings_stay)
+    kept_wordings = tx.keeps_rule("no wording is ever changed or removed", wordings_stay)
+    proved require kept_wordings
 
     only_own_reports = deals.all_changes(before.deals, (_, old_deal, new_deal) => {
       may_change_report(tx.user_id, is_head, old_deal?.lawyer_id, new_deal?.lawyer_id)
@@ -125,17 +130,20 @@ pub State is saved_state.Stored {
       may_change_report(tx.user_id, is_head, old_label?.owner, new_label?.owner)
     })
 
-    tx.guard_rule(
+    kept_reports = tx.keeps_rule(
       "only its lawyer writes a report, and only they or the head delete it",
       only_own_reports and only_own_labels,
     )
+    proved require kept_reports
 
     have_ended =
       deals.all_new_values(before.deals, deal => deal.ended_on, day => has_begun(day, tx.now))
-    tx.guard_rule("nobody reports a deal that hasn't ended yet", have_ended)
+    kept_dates = tx.keeps_rule("nobody reports a deal that hasn't ended yet", have_ended)
+    proved require kept_dates
   }
 
-  // These run after every change too, and a new release tests them on the rows that it finds.
+  // These are proved and run in the same way, and a new release tests them on the rows that it
+  // finds.
   fn invariants(before: State, after: State, edit checks: saved_state.Checks) {
     State { deals, labels, .. } = after
 
@@ -144,11 +152,15 @@ pub State is saved_state.Stored {
       deal.negotiations.all(it => after.has_wordings(it.clause_id, it.offers))
     })
 
-    checks.guard_rule("a report names only wordings that its clause has had", offers_exist)
+    kept_offers =
+      checks.keeps_rule("a report names only wordings that its clause has had", offers_exist)
+    proved require kept_offers
 
     are_labeled = deals.all_changes(before.deals, (id, _, _) => after.label_matches(id))
       and labels.all_changes(before.labels, (id, _, _) => after.label_matches(id))
-    checks.guard_rule("a deal's name belongs to its lawyer, and goes when it does", are_labeled)
+    kept_labels =
+      checks.keeps_rule("a deal's name belongs to its lawyer, and goes when it does", are_labeled)
+    proved require kept_labels
   }
 }
 
