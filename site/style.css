@@ -30,6 +30,8 @@ dialog.roomy { width: 40rem }
 }
 
 /* Funnels */
+.stats { grid-template-columns: repeat(3, minmax(0, 1fr)) }
+.stats > div { display: grid; grid-row: span 3; grid-template-rows: subgrid; row-gap: 0 }
 select.period { width: auto }
 .flags { display: grid; gap: .5rem; padding: 0; list-style: none }
 .flags > li {
@@ -45,9 +47,11 @@ select.period { width: auto }
 .funnel-cards > .card:hover { border-color: var(--input) }
 .funnel-cards a::after { content: ""; position: absolute; inset: 0 }
 .funnel-cards h3 { font-family: var(--font-serif); font-size: 1.2rem }
+.full-funnel .contract-text { margin: 0; padding-inline-end: 1.5rem }
 .full-funnel { --bar-height: 2.5rem; --step-gap: 1.75rem }
 .trail { display: flex; flex-wrap: wrap; gap: .35rem; margin: 0; padding: 0; list-style: none }
-.trail > li { margin: 0 }
+td:has(.trail) { grid-column: 1 / -1 }
+.trail > li { display: flex; align-items: center; margin: 0 }
 .trail > li + li::before { content: "→"; margin-inline-end: .35rem; color: var(--muted-foreground) }
 .trail .badge { white-space: normal }
 .version { display: grid; grid-template-columns: minmax(0, 1fr) auto; gap: 1rem; padding-top: 1rem; border-top: 1px solid var(--border) }
@@ -69,7 +73,8 @@ form.report { max-width: none }
   display: flex; align-items: center; gap: .65rem; width: 100%; padding: .6rem .75rem;
   border: 1px solid var(--border); border-radius: var(--radius); text-align: start; white-space: normal;
 }
-.choice:hover:enabled { background: var(--selected) }
+.choice:hover { background: var(--muted) }
+.choice[aria-pressed=true] { border-color: var(--ring); background: var(--selected) }
 .choice > span:not([class]) { flex: 1; min-width: 0; overflow-wrap: anywhere }
 .choice small { display: -webkit-box; -webkit-box-orient: vertical; -webkit-line-clamp: 2; overflow: hidden; color: var(--muted-foreground) }
 details > .choice { margin-top: .5rem }

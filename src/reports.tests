@@ -245,3 +245,51 @@ test "an unfinished report lasts through a reload, and is saved once whatever th
     expect ann.send(Server.deals.list()).size == 1
   })
 }
+
+test "a second press takes an offer back, and a discarded report doesn't come back" with test_tabs {
+  play(() => {
+    tab = begin_report(small_team().1, ["Low", "High", "Low"])
+    expect tab.texts(css(".offers-made strong")) == ["High"]
+    tab.click("High was accepted")
+    tab.click("None was accepted for Cap")
+    expect not tab.is_checked("High was accepted")
+    tab.click("Discard")
+    tab.click("Discard it")
+    tab.click("Report a deal")
+    expect tab.value("Deal name") == "" and tab.count(css(".offers-made")) == 0
+  })
+}
+
+test "a correction doesn't undo one that was made on another device" with test_tabs {
+  play(() => {
+    (_, ann, cap) = small_team()
+    id = ann.send(Server.reports.add(report("Acme", [cap.offered([1])])))
+    address = "/deals/{id}/correct"
+    (laptop, phone) = (ann.open_tab(address), ann.open_tab(address, browser: "phone"))
+    laptop.type("Deal name", "Acme Inc.")
+    phone.click("Offered High")
+    phone.click("High was accepted")
+    phone.click("Save report")
+
+    // The first press is stopped, to show what has changed.
+    laptop.click("Save report")
+    expect laptop.address() == address
+    laptop.click("Save report")
+    expect ann.send(Server.reports.to_correct(id))
+      == report("Acme Inc.", [cap.offered([1, 3], accepted: 3)])
+  })
+}
+
+test "a wrong date or a repeated name is explained at its field" with test_tabs {
+  play(() => {
+    (_, ann, cap) = small_team()
+    _ = ann.send(Server.reports.add(report("Acme", [cap.offered([1])])))
+    tab = begin_report(ann, ["Low"])
+    tab.click("Low was accepted")
+    tab.click("Save report")
+    expect tab.has_text(css(".name-and-date"), "You've already reported this deal.")
+    tab.type("Ended on", "2027-04-01")
+    tab.click("Save report")
+    expect tab.has_text(css(".name-and-date"), "That day hasn't come yet.")
+  })
+}

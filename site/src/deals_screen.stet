@@ -12,7 +12,7 @@ view DealsScreen() at "/deals" in Shell {
     data_table.column("name", "Deal", cell_class: "wrap"),
     data_table.column("lawyer", "Lawyer", filter: @me.is_head, hidden: not @me.is_head),
     data_table.column("ended_on", "Ended"),
-    data_table.column("agreed_count", "Clauses agreed", searchable: false),
+    data_table.column("agreed_count", "Clauses accepted", searchable: false),
     data_table.column("offer_count", "Offers made", searchable: false),
   ]
   live table = data_table.table(@listed, deal => deal.id, @columns, default_sort: "-ended_on")

@@ -21,7 +21,7 @@ pub view Figures(deal_count: Int, summary: Summary) {
     <div><dt>"Deals reported"</dt><dd>{deal_count.with_commas()}</dd></div>
     if summary.agreed_rate is some(rate) {
       <div>
-        <dt>"Ended in agreement"</dt>
+        <dt>"Closed on our ladder"</dt>
         <dd>"{rate}%"</dd>
         <dd>
           "{summary.agreed.with_commas()} of {summary.negotiated.with_noun("negotiation", "negotiations")}"

@@ -1,6 +1,6 @@
 // The pieces that several screens use to show a position.
 import calls
-import ../../src/ladders { Decision, Position }
+import ../../src/ladders { Decision, Position, Wording }
 import ../../src/state { Standing }
 
 pub view StepNumber(position: Position) {
@@ -42,4 +42,13 @@ pub view StandingButton(position: Position, to: Standing) {
   >
     {verb(to)}
   </button>
+}
+
+// A rewording often keeps its title, so an earlier one is told apart by its version.
+pub fn title_of(position: Position, wording: Wording) -> Text {
+  if wording == position.current {
+    wording.words.title
+  } else {
+    "{wording.words.title} (version {wording.version})"
+  }
 }

@@ -6,6 +6,7 @@ import locale
 import router
 import text_search
 import widgets/combobox { Combobox }
+import widgets/dialog
 import widgets/toasts
 import ../../src/playbook { Clause }
 import ../../src/reports { ClauseReport, Report }
@@ -37,8 +38,14 @@ view NewReportScreen() at "/report" in Shell {
       <button
         type="button"
         on.click={
-          form.reset()
-          router.push("/deals")
+          if await dialog.confirm(
+            "Discard this report?",
+            accept: "Discard it",
+            is_destructive: true,
+          ) {
+            form.reset()
+            router.push("/deals")
+          }
         }
       >
         "Discard"

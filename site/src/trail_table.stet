@@ -49,7 +49,7 @@ pub view TrailTable(trails: List<Trail>) {
 view DealName(deal: NamedDeal?) {
   if deal is some(named) {
     <a href="/deals/{named.id}">{named.name}</a>
-    <small class="muted">" · {named.lawyer}"</small>
+    <small class="muted">" by {named.lawyer}"</small>
   } else {
     <span class="muted with-icon"><Icon name={icons.lock}/>"A colleague's deal"</span>
   }
