@@ -39,4 +39,5 @@ Rates:
 - Rates are rounded to a whole percent, but only "never" shows as 0%, and only "always" as 100%. A wording that nobody has offered has no rate.
 - A period goes by the calendar months in which deals ended, in UTC, and includes the current one. Flags follow the period that's shown.
 - In a clause's list of deals, a colleague's deal shows only its month, its offers and how it ended.
+- An unfinished report stays on the lawyer's device until it's saved or discarded, or they sign out.
 - Someone who is disabled can't sign in, and their reports still count.
