@@ -16,7 +16,7 @@ NOTES.md has the rules. These are proved of every call that saves anything, and 
 - Only the head changes the playbook, or the threshold for a flag.
 - No wording is ever changed or removed, and a report names only wordings that its clause has had.
 - Only its own lawyer writes or corrects a report, and only they or the head delete it.
-- No deal is given an end date that hasn't yet begun anywhere.
+- No deal is given an end date that hasn't yet begun. Working out which days have begun, in any time zone, is only tested.
 
 These are proved too (src/tallies.stet, src/promises.stet and src/access.stet):
 - Of the deals that it's given, a tally counts just those that offered the wording. Its rate is less than a point from the truth, and it's flagged just when it was offered often and never accepted. Giving it the right deals and the right wording is only tested.

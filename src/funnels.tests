@@ -101,9 +101,9 @@ test "a tally follows a correction and a deletion, but not a lawyer's leaving" {
 
 test "reports that race a rewording all count for the words that were offered" {
   play(() => {
+    (head, ann, cap) = small_team()
+    lawyers = [ann, joined("bo"), joined("cy")]
     simulate(only: [], () => {
-      (head, ann, cap) = small_team()
-      lawyers = [ann, joined("bo"), joined("cy")]
       reporting = Server.reports.add(report("Acme", [cap.offered([1], accepted: 1)]))
       replies = tasks.map_index(4, i => {
         lawyer =

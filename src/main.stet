@@ -20,6 +20,7 @@ import ./state { database }
 
 // Every deal's name is read through this one function, which tests who is asking.
 claim never uses private_rows.read_as except [access.open_label]
+claim never uses private_rows.Private.read_for_index
 
 fn main() {
   system.private_file_modes()  // so that this machine's other users can't read what it saves

@@ -185,6 +185,12 @@ pub fn State.has_wordings(self, clause_id: Str, offers: [Offer]) -> Bool {
 }
 
 fn State.has_wording(self, clause_id: Str, offer: Offer) -> Bool {
+  // The rule and the mutations both call this, so only this claim would notice a mistake in it.
+  claim result
+    == (@positions.row(offer.position_id) is some(row)
+      and row.clause_id == clause_id
+      and 0 <= offer.version - 1 < row.wordings.size)
+
   position = @positions.get(offer.position_id) else return false
   position.clause_id == clause_id and 1 <= offer.version <= position.wordings.size
 }
