@@ -236,7 +236,21 @@ test "a clause's screen has each step's words, and the tallies of those that hav
     expect tab.texts(css(".version h3"))
       == ["Version 1: Low", "Version 2: Lower", "Version 1: Middle"]
     expect rates(tab) == ["17% 1 of 6", "Not offered", "0% 0 of 5"]
+    expect tab.texts(css("del")) == ["Low"] and tab.texts(css("ins")) == ["Lower"]
     tab.type("Period", "last_3_months")
     expect rates(tab) == ["0% 0 of 2", "Not offered", "0% 0 of 3"]
+  })
+}
+
+test "a clause's screen marks the ends of the ladder, and flags by the head's threshold"
+    with test_tabs {
+  play(() => {
+    Team { head, ann, cap, .. } = team_with_deals()
+    _ = head.send(Server.funnels.set_often(Edit.of(5, 3)))
+    tab = ann.open_tab("/?period=last_3_months")
+    tab.click("Cap")
+    expect tab.texts(css(".flagged strong")) == ["Middle"]
+    expect tab.texts(css(".step-text strong, .step-text small"))
+      == ["Low", "Our favorite.", "Middle", "High", "Our last resort."]
   })
 }

@@ -305,3 +305,25 @@ test "an unfinished report doesn't outlast a sign-out" with test_tabs {
     expect tab.value("Deal name") == "" and not tab.screen().contains("Acme")
   })
 }
+
+test "a report can have a note, a new wording and a retired position, but no archived clause"
+    with test_tabs {
+  play(() => {
+    (head, ann, cap) = small_team()
+    _ = head.send(rewording(cap.position_ids[0], "Low", "Lower"))
+    head.send(deciding(cap.position_ids[1], :retired))
+    head.send(Server.playbook.set_archived(add_ladder(head, "Audit", ["Yearly"]).id, true))
+    _ = (add_ladder(head, "Law", ["Ours"]), add_ladder(head, "Unwritten", []))
+
+    tab = begin_report(ann, ["Lower"])
+    tab.click("Add a clause that you negotiated")
+    expect tab.texts(css("[role=option]")) == ["Law"]
+    tab.type("Note (optional)", "They were in a hurry.")
+    tab.click("Earlier wordings and retired positions")
+    tab.click("Offered Middle")
+    tab.click("Middle was accepted")
+    tab.click("Save report")
+    expect saved_rounds(tab) == ["Lower", "Middle", "Accepted"]
+    expect tab.is_visible("They were in a hurry.")
+  })
+}

@@ -22,7 +22,12 @@ test "a clause lists everyone's offers, but names a deal only to its lawyer and 
     _ = head.send(rewording(cap.position_ids[0], "Low", "Lower"))
 
     address = "/clauses/{cap.id}?tab=deals"
-    expect head.open_tab(address).texts(css("td:first-child")) == ["Birch by bo", "Acme by ann"]
+    office = head.open_tab(address)
+    expect office.texts(css("td:first-child")) == ["Birch by bo", "Acme by ann"]
+    office.click("Filter by Accepted")
+    office.click("High")
+    expect office.texts(css("td:first-child")) == ["Acme by ann"]
+
     tab = ann.open_tab(address)
     expect tab.texts(css("td:first-child")) == ["A colleague's deal", "Acme by ann"]
     expect tab.texts(css("td:nth-child(2)")) == ["March 2027", "November 2026"]
