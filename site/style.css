@@ -50,10 +50,10 @@ select.period { width: auto }
 .full-funnel .contract-text { margin: 0; padding-inline-end: 1.5rem }
 .full-funnel { --bar-height: 2.5rem; --step-gap: 1.75rem }
 .trail { display: flex; flex-wrap: wrap; gap: .35rem; margin: 0; padding: 0; list-style: none }
-td:has(.trail) { grid-column: 1 / -1 }
+td:has(.trail) { flex-basis: 100% }
 .trail > li { display: flex; align-items: center; margin: 0 }
 .trail > li + li::before { content: "→"; margin-inline-end: .35rem; color: var(--muted-foreground) }
-.trail .badge { white-space: normal }
+.trail .badge { flex-shrink: 1; white-space: normal }
 .version { display: grid; grid-template-columns: minmax(0, 1fr) auto; gap: 1rem; padding-top: 1rem; border-top: 1px solid var(--border) }
 
 /* Editing a ladder */
