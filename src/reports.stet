@@ -25,6 +25,13 @@ pub data Report {
 const first_year = 2000
 
 export mutation add(user: User, edit db: State, edit tx: Tx, report: Report) -> Text {
+  // It adds just the deal that was sent, and replaces none.
+  claim if succeeds {
+    is_saved(db, result, user.id, report)
+      and (old db).deals.row(result) is none
+      and differs_only_in_deal(db, old db, result)
+  }
+
   id = tx.new_id()
   db.deals.insert(id, checked_deal(db, user, tx.now, id, report))
   db.labels.insert(id, private_label(user, report))
@@ -32,6 +39,9 @@ export mutation add(user: User, edit db: State, edit tx: Tx, report: Report) -> 
 }
 
 export query to_correct(user: User, db: State, id: Text) -> Report {
+  // A correction begins from the report as it was saved.
+  claim if succeeds { is_saved(db, id, user.id, result) }
+
   Report(access.deal(db, user, id, :correct), access.label(db, user, id, :correct))
 }
 
@@ -42,6 +52,13 @@ export mutation correct(
   id: Text,
   change: Edit<Report>,
 ) -> Report {
+  // The deal becomes just what the lawyer made of it, and no other deal changes.
+  claim if succeeds {
+    result == change.over(to_correct(user, old db, id))
+      and is_saved(db, id, user.id, result)
+      and differs_only_in_deal(db, old db, id)
+  }
+
   report = change.over(to_correct(user, db, id))
   db.deals.put(id, checked_deal(db, user, tx.now, id, report))
   db.labels.put(id, private_label(user, report))
@@ -49,6 +66,11 @@ export mutation correct(
 }
 
 export mutation delete(user: User, edit db: State, id: Text, seen: Seen<Report>) {
+  // The deal goes with its name, and no other deal does.
+  claim if succeeds {
+    db.deals.row(id) is none and db.labels.row(id) is none and differs_only_in_deal(db, old db, id)
+  }
+
   seen.check_unchanged(
     Report(access.deal(db, user, id, :delete), access.label(db, user, id, :delete))
   )
@@ -72,7 +94,9 @@ fn private_label(user: User, report: Report) -> Private<DealLabel> {
 
 fn checked_deal(db: State, user: User, now: Moment, id: Str, report: Report) -> Deal {
   claim if succeeds {
-    result.lawyer_id == user.id and state.has_begun(result.ended_on, now)
+    report.describes(result)
+      and result.lawyer_id == user.id
+      and state.has_begun(result.ended_on, now)
   }
 
   claim if succeeds {
@@ -122,6 +146,8 @@ fn check_is_new(db: State, user: User, id: Str, report: Report) {
 }
 
 fn checked_negotiation(db: State, deal_id: Str, report: ClauseReport) -> Negotiation {
+  claim if succeeds { report.describes(result) }
+
   ClauseReport { clause_id, offers, outcome } = report
   clause = access.clause(db, clause_id)
   name = clause.name
@@ -150,4 +176,36 @@ fn checked_negotiation(db: State, deal_id: Str, report: ClauseReport) -> Negotia
 
 fn has_clause(db: State, deal_id: Str, clause_id: Str) -> Bool {
   db.deals.get(deal_id) is some(deal) and deal.negotiation_of(clause_id) is not none
+}
+
+// ## What the claims mean
+
+spec fn is_saved(db: State, id: Str, lawyer_id: Str, report: Report) -> Bool {
+  db.deals.row(id) is some(deal)
+    and deal.lawyer_id == lawyer_id
+    and report.describes(deal)
+    and db.labels.row(id) == Private(lawyer_id, DealLabel { name: report.name, note: report.note })
+}
+
+pub spec fn Report.describes(self, deal: Deal) -> Bool {
+  @ended_on == deal.ended_on
+    and @clauses.size == deal.negotiations.size
+    and every i in 0..@clauses.size { @clauses[i].describes(deal.negotiations[i]) }
+}
+
+// Lists are equal only if their items are in the same order.
+spec fn ClauseReport.describes(self, saved: Negotiation) -> Bool {
+  has_outcome = match @outcome {
+    :accepted(offer) => saved.accepted == offer
+    :none_accepted => saved.accepted is none
+    :undecided => false
+  }
+
+  @clause_id == saved.clause_id and @offers == saved.offers and has_outcome
+}
+
+spec fn differs_only_in_deal(db: State, was: State, id: Str) -> Bool {
+  db.deals.differs_only_at(was.deals, id)
+    and db.labels.differs_only_at(was.labels, id)
+    and identical(db, State { ..was, deals: db.deals, labels: db.labels })
 }
