@@ -25,6 +25,13 @@ pub data Report {
 const first_year = 2000
 
 export mutation add(user: User, edit db: State, edit tx: Tx, report: Report) -> Text {
+  // A report is saved just if it makes sense, and its lawyer hasn't already sent it.
+  claim if (old db).is_valid() {
+    succeeds
+      == (report.makes_sense(old db, old tx.now, none)
+        and not report.repeats(old db, user.id, none))
+  }
+
   // It adds just the deal that was sent, and replaces none.
   claim if succeeds {
     is_saved(db, result, user.id, report)
@@ -39,7 +46,8 @@ export mutation add(user: User, edit db: State, edit tx: Tx, report: Report) -> 
 }
 
 export query to_correct(user: User, db: State, id: Text) -> Report {
-  // A correction begins from the report as it was saved.
+  // A lawyer can begin a correction of just their own reports, each as it was saved.
+  claim if db.is_valid() { succeeds == (db.deals.row(id)?.lawyer_id == user.id) }
   claim if succeeds { is_saved(db, id, user.id, result) }
 
   Report(access.deal(db, user, id, :correct), access.label(db, user, id, :correct))
@@ -52,6 +60,15 @@ export mutation correct(
   id: Text,
   change: Edit<Report>,
 ) -> Report {
+  // Unless its form is out of date, a correction is saved on the same terms as a new report.
+  claim if (old db).is_valid()
+      and to_correct(user, old db, id) returns saved
+      and change.over(saved) returns wanted {
+    succeeds
+      == (wanted.makes_sense(old db, old tx.now, (old db).deals.row(id))
+        and not wanted.repeats(old db, user.id, id))
+  }
+
   // The deal becomes just what the lawyer made of it, and no other deal changes.
   claim if succeeds {
     result == change.over(to_correct(user, old db, id))
@@ -93,6 +110,11 @@ fn private_label(user: User, report: Report) -> Private<DealLabel> {
 }
 
 fn checked_deal(db: State, user: User, now: Moment, id: Str, report: Report) -> Deal {
+  claim if db.is_valid() {
+    succeeds
+      == (report.makes_sense(db, now, db.deals.row(id)) and not report.repeats(db, user.id, id))
+  }
+
   claim if succeeds {
     report.describes(result)
       and result.lawyer_id == user.id
@@ -133,6 +155,8 @@ fn check_date(ended_on: time.Date, now: Moment) {
 // A deal that's reported twice would count twice. This only looks at the lawyer's own deals, since
 // a refusal would give away the name of anyone else's.
 fn check_is_new(db: State, user: User, id: Str, report: Report) {
+  claim if db.is_valid() { fails == report.repeats(db, user.id, id) }
+
   for (other_id, other) in access.own_deals(db, user) {
     if other_id == id or other.ended_on != report.ended_on { continue }
     other_name = access.label(db, user, other_id, :open).name
@@ -146,6 +170,7 @@ fn check_is_new(db: State, user: User, id: Str, report: Report) {
 }
 
 fn checked_negotiation(db: State, deal_id: Str, report: ClauseReport) -> Negotiation {
+  claim succeeds == report.makes_sense(db, db.deals.row(deal_id))
   claim if succeeds { report.describes(result) }
 
   ClauseReport { clause_id, offers, outcome } = report
@@ -208,4 +233,45 @@ spec fn differs_only_in_deal(db: State, was: State, id: Str) -> Bool {
   db.deals.differs_only_at(was.deals, id)
     and db.labels.differs_only_at(was.labels, id)
     and identical(db, State { ..was, deals: db.deals, labels: db.labels })
+}
+
+// `corrected` is the deal that the report would replace, if any.
+spec fn Report.makes_sense(self, db: State, now: Moment, corrected: Deal?) -> Bool {
+  @ended_on.year >= 2000
+    and state.has_begun(@ended_on, now)
+    and @clauses.size > 0
+    and (every i in 0..@clauses.size {
+      every j in 0..i { @clauses[j].clause_id != @clauses[i].clause_id }
+    })
+    and every clause in @clauses { clause.makes_sense(db, corrected) }
+}
+
+spec fn ClauseReport.makes_sense(self, db: State, corrected: Deal?) -> Bool {
+  clause = db.clauses.row(@clause_id) else return false
+  was_reported = corrected is some(deal)
+    and any it in deal.negotiations { it.clause_id == @clause_id }
+  has_outcome = match @outcome {
+    :accepted(offer) => @offers.has(offer)
+    :none_accepted => true
+    :undecided => false
+  }
+
+  (was_reported or not clause.is_archived)
+    and @offers.size > 0
+    and (every i in 0..@offers.size {
+      every j in 0..i { @offers[j] != @offers[i] }
+    })
+    and db.has_wordings(@clause_id, @offers)
+    and has_outcome
+}
+
+spec fn Report.repeats(self, db: State, lawyer_id: Str, corrected_id: Str?) -> Bool {
+  any id: Text {
+    corrected_id != id
+      and db.deals.row(id) is some(deal)
+      and deal.lawyer_id == lawyer_id
+      and deal.ended_on == @ended_on
+      and db.labels.row(id)?.read(private_rows.read_as(lawyer_id)) is some(label)
+      and unicode.name_key(label.name) == unicode.name_key(@name)
+  }
 }

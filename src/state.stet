@@ -161,8 +161,27 @@ pub State is saved_state.Stored {
     kept_labels =
       checks.keeps_rule("a deal's name belongs to its lawyer, and goes when it does", are_labeled)
     proved require kept_labels
+
+    // The first line is only a step toward the second.
+    proved require if checks.have_passed() { offers_exist and are_labeled }
+    proved require if before.is_valid() and checks.have_passed() { after.is_valid() }
   }
 }
+
+// The rules above look at the rows that a change touches. This is about all of the rows, and is
+// proved of a start and of every change, so a claim that supposes it covers every real call.
+pub spec fn State.is_valid(self) -> Bool {
+  are_labeled = every id: Text { @deals.row(id)?.lawyer_id == @labels.row(id)?.owner }
+  offers_exist = every id: Text {
+    if @deals.row(id) is some(deal) {
+      every it in deal.negotiations { @has_wordings(it.clause_id, it.offers) }
+    }
+  }
+
+  are_labeled and offers_exist
+}
+
+pub proof fn new_state_is_valid() { claim State {}.is_valid() }
 
 fn Position.keeps_wordings_of(self, earlier: Position) -> Bool {
   count = earlier.wordings.size
