@@ -20,6 +20,22 @@ pub fn clause(db: State, id: Str) -> Clause {
 
 // Returns a clause's positions and their ids, from the favorite to the last resort.
 pub fn positions(db: State, clause_id: Str) -> List<(Text, Position)> {
+  claim every (id, saved) in result {
+    db.positions.row(id) == saved and saved.clause_id == clause_id
+  }
+
+  claim every id: Text {
+    if db.positions.row(id)?.clause_id == clause_id {
+      any row in result { row.0 == id }
+    }
+  }
+
+  claim every i in 0..result.size {
+    every j in 0..i {
+      result[j].0 != result[i].0 and result[j].1.rank <= result[i].1.rank
+    }
+  }
+
   db.positions.all_with_key(it => it.clause, clause_id).to_list().sorted_by(row => row.1.rank)
 }
 

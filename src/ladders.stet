@@ -24,8 +24,14 @@ pub data Position {
 pub data Decision { position_id: Text, version: Int, standing: Standing }
 
 pub fn positions_of(db: State, clause_id: Str) -> List<Position> {
+  claim is_ladder_of(result, db, clause_id)
+
+  rows = access.positions(db, clause_id)
   var positions = List<Position>(), steps = 0
-  for (id, saved) in access.positions(db, clause_id) {
+  for at, (id, saved) in rows {
+    invariant positions.size == at and every i in 0..at { positions[i].id == rows[i].0 }
+    invariant every it in positions { it.is_saved_in(db, clause_id) }
+
     is_on_ladder = saved.standing != :retired
     if is_on_ladder { steps += 1 }
     var earlier = List.filled_by(saved.wordings.size, i => Wording(i + 1, saved.wordings[i]))
@@ -113,4 +119,46 @@ export mutation move(_: Staff, edit db: State, id: Text, before_id: Text?) {
   for rank, position_id in order {
     _ = db.positions.update(position_id, position => { position.rank = rank })
   }
+}
+
+// ## What the claims mean
+
+// Whether `positions` has each of the clause's saved positions once, in order, and no others.
+pub spec fn is_ladder_of(positions: [Position], db: State, clause_id: Str) -> Bool {
+  are_saved = every it in positions { it.is_saved_in(db, clause_id) }
+  none_is_missing = every id: Text {
+    if db.positions.row(id)?.clause_id == clause_id {
+      any it in positions { it.id == id }
+    }
+  }
+
+  are_in_order = every i in 0..positions.size {
+    every j in 0..i { comes_before(db, positions[j].id, positions[i].id) }
+  }
+
+  are_saved and none_is_missing and are_in_order
+}
+
+pub spec fn comes_before(db: State, id: Str, later_id: Str) -> Bool {
+  id != later_id
+    and db.positions.row(id) is some(first)
+    and db.positions.row(later_id) is some(later)
+    and first.rank <= later.rank
+}
+
+pub spec fn Position.is_saved_in(self, db: State, clause_id: Str) -> Bool {
+  saved = db.positions.row(@id) else return false
+  saved.clause_id == clause_id
+    and @standing == saved.standing
+    and @current.is_version_of(saved, saved.wordings.size)
+    and @earlier.size == saved.wordings.size - 1
+    and every i in 0..@earlier.size { @earlier[i].is_version_of(saved, i + 1) }
+}
+
+pub spec fn Wording.is_version_of(self, position: state.Position, version: Int) -> Bool {
+  saved = position.wordings.get(version - 1) else return false
+  @version == version
+    and @words.title == saved.title
+    and @words.text == saved.text
+    and @written_at == saved.written_at
 }

@@ -26,10 +26,19 @@ fn Clause.new(db: State, id: Str, saved: state.Clause) -> Clause {
 }
 
 export query clauses(_: User, db: State) -> List<Clause> {
+  // Whoever asks gets every clause, with every wording.
+  spec rows = db.clauses.entries()
+  claim succeeds
+    and result.size == rows.size
+    and every i in 0..result.size { result[i].id == rows[i].0 and result[i].is_saved_in(db) }
+
   access.clauses(db).map(((id, saved)) => Clause(db, id, saved))
 }
 
 export query clause(_: User, db: State, id: Text) -> Clause {
+  claim succeeds == (db.clauses.row(id) is not none)
+  claim if succeeds { result.id == id and result.is_saved_in(db) }
+
   Clause(db, id, access.clause(db, id))
 }
 
@@ -65,4 +74,11 @@ fn check_name_is_free(db: State, id: Str, name: Str) {
       fail calls.invalid("The playbook already has a clause with that name.", field: "name")
     }
   }
+}
+
+pub spec fn Clause.is_saved_in(self, db: State) -> Bool {
+  saved = db.clauses.row(@id) else return false
+  @details == ClauseDetails { name: saved.name, guidance: saved.guidance }
+    and @is_archived == saved.is_archived
+    and ladders.is_ladder_of(@positions, db, @id)
 }
