@@ -85,9 +85,15 @@ pub fn deals(db: State, user: User) -> List<(Text, Deal)> {
 
 // Everyone may count the team's deals, which hold no names or notes.
 pub fn nameless_deals(db: State, period: Period, now: Moment) -> List<(Text, Deal)> {
+  claim result == deals_in(db, period, now)
+
   var found = db.deals.all().to_list()
   found.retain(row => period.includes(row.1.ended_on, now))
   found
+}
+
+pub spec fn deals_in(db: State, period: Period, now: Moment) -> [(Text, Deal)] {
+  db.deals.entries().filter(row => period.includes(row.1.ended_on, now))
 }
 
 // ## Deals' names and notes

@@ -1,4 +1,6 @@
 // Each clause's funnel, which counts the whole team's deals. Nothing here reads a deal's name.
+part proofs/funnels
+
 import calls { Edit }
 import server/backend { Now, Staff, User }
 import ./access
@@ -6,7 +8,7 @@ import ./ladders { Position }
 import ./negotiations { Negotiation, Offer }
 import ./periods { Period }
 import ./playbook { Clause, ClauseDetails }
-import ./state { State }
+import ./state { Deal, State }
 import ./tallies { Often, Summary, Tally, summarize, tally }
 
 // `tally` is for the position's current wording, and `earlier` has one for each of its others.
@@ -43,9 +45,17 @@ export query overview(user: User, db: State, now: Now, period: Period) -> Overvi
 }
 
 export query one(user: User, db: State, now: Now, clause_id: Text, period: Period) -> Funnel {
+  // Whoever asks gets the clause's funnel, over just the period's saved deals.
+  claim succeeds == (db.clauses.row(clause_id) is not none)
+  claim if succeeds {
+    result.clause_id == clause_id and result.is_true_of(db, access.deals_in(db, period, now))
+  }
+
   clause = playbook.clause(user, db, clause_id)
   deals = access.nameless_deals(db, period, now)
-  Funnel(clause, deals.filter_map(((_, deal)) => deal.negotiation_of(clause_id)), db.often)
+  funnel = Funnel(clause, deals.filter_map(row => row.1.negotiation_of(clause_id)), db.often)
+  proof made_funnel_is_true(funnel, clause, db, deals)
+  funnel
 }
 
 export mutation set_often(_: Staff, edit db: State, change: Edit<Often>) -> Often {
@@ -54,7 +64,12 @@ export mutation set_often(_: Staff, edit db: State, change: Edit<Often>) -> Ofte
 }
 
 fn Funnel.new(clause: Clause, negotiations: [Negotiation], often: Often) -> Funnel {
+  claim result.is_made_from(clause, negotiations, often)
+
   steps = clause.positions.map(position => Step(position, negotiations, often))
+  prove steps.map(step => step.position) == clause.positions
+  proof filter_keeps_positions(steps, it => it.standing != :retired)
+  proof filter_keeps_positions(steps, it => it.standing == :retired)
   Funnel {
     clause_id: clause.id,
     details: clause.details,
@@ -66,6 +81,8 @@ fn Funnel.new(clause: Clause, negotiations: [Negotiation], often: Often) -> Funn
 }
 
 fn Step.new(position: Position, negotiations: [Negotiation], often: Often) -> Step {
+  claim result.position == position and result.is_tallied_from(negotiations, often)
+
   position_id = position.id
   Step {
     position,
@@ -74,4 +91,70 @@ fn Step.new(position: Position, negotiations: [Negotiation], often: Often) -> St
       it => tally(negotiations, Offer { position_id, version: it.version }, often)
     ),
   }
+}
+
+// ## What the claims mean
+
+// Whether the funnel has the clause's whole ladder, and gives each wording its tally over `deals`.
+pub spec fn Funnel.is_true_of(self, db: State, deals: [(Text, Deal)]) -> Bool {
+  @has_ladder(db) and every step in @steps + @retired { step.counts(deals, @clause_id, db.often) }
+}
+
+spec fn Funnel.has_ladder(self, db: State) -> Bool {
+  are_saved = every step in @steps + @retired { step.position.is_saved_in(db, @clause_id) }
+  none_is_missing = every id: Text {
+    if db.positions.row(id)?.clause_id == @clause_id {
+      any step in @steps + @retired { step.position.id == id }
+    }
+  }
+
+  are_apart = @steps.all(step => step.position.standing != :retired)
+    and @retired.all(step => step.position.standing == :retired)
+  are_in_order = every i in 0..@steps.size {
+    every j in 0..i {
+      ladders.comes_before(db, @steps[j].position.id, @steps[i].position.id)
+    }
+  }
+
+  are_saved and none_is_missing and are_apart and are_in_order
+}
+
+spec fn Step.counts(self, deals: [(Text, Deal)], clause_id: Str, often: Often) -> Bool {
+  position_id = @position.id
+  is_tally_of(
+    @tally,
+    deals,
+    clause_id,
+    Offer { position_id, version: @position.current.version },
+    often,
+  )
+    and @earlier.size == @position.earlier.size
+    and every i in 0..@earlier.size {
+      is_tally_of(
+        @earlier[i],
+        deals,
+        clause_id,
+        Offer { position_id, version: @position.earlier[i].version },
+        often,
+      )
+    }
+}
+
+spec fn is_tally_of(
+  shown: Tally,
+  deals: [(Text, Deal)],
+  clause_id: Str,
+  offer: Offer,
+  often: Often,
+) -> Bool {
+  offering = deals.count(
+    row => row.1.negotiations.any(it => it.clause_id == clause_id and it.offers.has(offer))
+  )
+  accepting = deals.count(
+    row => row.1.negotiations.any(it => it.clause_id == clause_id and it.accepted == offer)
+  )
+  shown.offered == offering
+    and shown.accepted == accepting
+    and tallies.is_rate_of(shown.rate, accepting, offering)
+    and shown.is_flagged == (offering >= often and accepting == 0)
 }

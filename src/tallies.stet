@@ -64,7 +64,7 @@ fn percent(part: Size, whole: Size) -> Int? {
 }
 
 // A rate is less than one point from the truth. It's 0 just for never, and 100 just for always.
-spec fn is_rate_of(rate: Int?, part: Int, whole: Int) -> Bool {
+pub spec fn is_rate_of(rate: Int?, part: Int, whole: Int) -> Bool {
   shown = rate else return whole == 0
   (shown - 1) * whole < 100 * part < (shown + 1) * whole
     and (shown == 0) == (part == 0)
@@ -78,4 +78,11 @@ pub fn summarize(negotiations: [Negotiation]) -> Summary {
   (negotiated, agreed) = (negotiations.size, negotiations.count(it => it.accepted is not none))
   offers = negotiations.sum(it => it.offers.size)
   Summary { negotiated, agreed, agreed_rate: percent(agreed, negotiated), offers }
+}
+
+pub spec fn Tally.counts(self, negotiations: [Negotiation], offer: Offer, often: Often) -> Bool {
+  @offered == negotiations.count(it => it.offers.has(offer))
+    and @accepted == negotiations.count(it => it.accepted == offer)
+    and is_rate_of(@rate, @accepted, @offered)
+    and @is_flagged == (@offered >= often and @accepted == 0)
 }

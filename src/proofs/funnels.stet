@@ -1,0 +1,62 @@
+// The steps that lead from one tally to a whole funnel. What's claimed is in funnels.stet.
+part of funnels
+
+spec fn negotiations_in(deals: [(Text, Deal)], clause_id: Str) -> [Negotiation] {
+  deals.filter_map(row => row.1.negotiation_of(clause_id))
+}
+
+// Whether counting `negotiations` comes to the same as counting `deals`.
+spec fn stand_for(negotiations: [Negotiation], deals: [(Text, Deal)], clause_id: Str) -> Bool {
+  every offer: Offer {
+    negotiations.count(it => it.offers.has(offer)) == deals.count(
+      row => row.1.negotiations.any(it => it.clause_id == clause_id and it.offers.has(offer))
+    )
+      and negotiations.count(it => it.accepted == offer) == deals.count(
+        row => row.1.negotiations.any(it => it.clause_id == clause_id and it.accepted == offer)
+      )
+  }
+}
+
+// A deal has a clause only once.
+proof fn each_deal_counts_once(deals: [(Text, Deal)], clause_id: Str) {
+  claim stand_for(negotiations_in(deals, clause_id), deals, clause_id)
+}
+
+spec fn Step.is_tallied_from(self, negotiations: [Negotiation], often: Often) -> Bool {
+  position_id = @position.id
+  @tally.counts(negotiations, Offer { position_id, version: @position.current.version }, often)
+    and @earlier.size == @position.earlier.size
+    and every i in 0..@earlier.size {
+      @earlier[i].counts(
+        negotiations,
+        Offer { position_id, version: @position.earlier[i].version },
+        often,
+      )
+    }
+}
+
+spec fn Funnel.is_made_from(
+  self,
+  clause: Clause,
+  negotiations: [Negotiation],
+  often: Often,
+) -> Bool {
+  @clause_id == clause.id
+    and @steps.map(step => step.position) == clause.positions.filter(it => it.standing != :retired)
+    and @retired.map(step => step.position)
+      == clause.positions.filter(it => it.standing == :retired)
+    and every step in @steps + @retired { step.is_tallied_from(negotiations, often) }
+}
+
+proof fn made_funnel_is_true(funnel: Funnel, clause: Clause, db: State, deals: [(Text, Deal)]) {
+  require clause.is_saved_in(db)
+  require funnel.is_made_from(clause, negotiations_in(deals, clause.id), db.often)
+  claim funnel.is_true_of(db, deals)
+
+  each_deal_counts_once(deals, clause.id)
+}
+
+proof fn filter_keeps_positions(steps: [Step], keep: fn(Position) -> Bool) {
+  claim steps.filter(step => keep(step.position)).map(step => step.position)
+    == steps.map(step => step.position).filter(keep)
+}
