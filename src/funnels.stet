@@ -27,20 +27,66 @@ pub data Funnel {
 pub data Overview { deal_count: Int, summary: Summary, funnels: List<Funnel>, often: Often }
 
 export query overview(user: User, db: State, now: Now, period: Period) -> Overview {
-  clauses = playbook.clauses(user, db).filter(clause => not clause.is_archived)
-  var by_clause = Map.of(clauses, clause => (clause.id, List<Negotiation>())), deal_count = 0
-  for (_, deal) in access.nameless_deals(db, period, now) {
-    if deal.negotiations.any(it => by_clause.has(it.clause_id)) { deal_count += 1 }
-    for negotiation in deal.negotiations {
-      if edit by_clause.get(negotiation.clause_id) is some(found) { found.push(negotiation) }
-    }
+  // Whoever asks gets a funnel for each clause in use, over just the period's saved deals.
+  claim succeeds and result.is_true_of(db, access.deals_in(db, period, now))
+
+  all_clauses = playbook.clauses(user, db)
+  clauses = all_clauses.filter(clause => not clause.is_archived)
+  deals = access.nameless_deals(db, period, now)
+  (by_clause, deal_count) = group_by_clause(deals, clauses)
+  funnels = clauses.map(clause => Funnel(clause, by_clause[clause.id], db.often))
+  proof are_those_in_use(clauses, all_clauses, db, deals)
+  prove every i in 0..funnels.size { funnels[i].is_true_of(db, deals) } by {
+    made_funnel_is_true(funnels[i], clauses[i], db, deals)
   }
 
   Overview {
     deal_count,
     summary: summarize(by_clause.values().flat_map(found => found)),
-    funnels: clauses.map(clause => Funnel(clause, by_clause[clause.id], db.often)),
+    funnels,
     often: db.often,
+  }
+}
+
+// Returns each clause's negotiations under its id, and how many deals have any of the clauses.
+fn group_by_clause(
+  deals: [(Text, Deal)],
+  clauses: [Clause],
+) -> (Map<Text, List<Negotiation>>, Int) {
+  claim every clause in clauses {
+    result.0.get(clause.id) is some(found) and found == negotiations_in(deals, clause.id)
+  }
+
+  claim result.1 == deals.count(row => has_any(row.1, clauses))
+
+  var by_clause = Map.of(clauses, clause => (clause.id, List<Negotiation>())), deal_count = 0
+  for at, (_, deal) in deals {
+    invariant every id: Text { by_clause.has(id) == clauses.any(clause => clause.id == id) }
+    invariant every id, found in by_clause { found == negotiations_in(deals[..at], id) }
+    invariant deal_count == deals[..at].count(row => has_any(row.1, clauses))
+
+    if deal.negotiations.any(it => by_clause.has(it.clause_id)) { deal_count += 1 }
+    add_deal(edit by_clause, deal)
+  }
+
+  (by_clause, deal_count)
+}
+
+fn add_deal(edit by_clause: Map<Text, List<Negotiation>>, deal: Deal) {
+  claim every id: Text { by_clause.has(id) == (old by_clause).has(id) }
+  claim every id, found in by_clause {
+    found == (old by_clause)[id] + as_list(deal.negotiation_of(id))
+  }
+
+  for at, negotiation in deal.negotiations {
+    invariant every id: Text { by_clause.has(id) == (old by_clause).has(id) }
+    invariant every id, found in by_clause {
+      found
+        == (old by_clause)[id]
+          + as_list(deal.negotiations[..at].first_where(it => it.clause_id == id))
+    }
+
+    if edit by_clause.get(negotiation.clause_id) is some(found) { found.push(negotiation) }
   }
 }
 
@@ -94,6 +140,32 @@ fn Step.new(position: Position, negotiations: [Negotiation], often: Often) -> St
 }
 
 // ## What the claims mean
+
+spec fn Overview.is_true_of(self, db: State, deals: [(Text, Deal)]) -> Bool {
+  are_true = every funnel in @funnels {
+    is_in_use(db, funnel.clause_id) and funnel.is_true_of(db, deals)
+  }
+
+  none_is_missing = every id: Text {
+    if is_in_use(db, id) {
+      any funnel in @funnels { funnel.clause_id == id }
+    }
+  }
+
+  none_is_repeated = every i in 0..@funnels.size {
+    every j in 0..i { @funnels[j].clause_id != @funnels[i].clause_id }
+  }
+
+  are_true
+    and none_is_missing
+    and none_is_repeated
+    and @deal_count == deals.count(row => row.1.negotiations.any(it => is_in_use(db, it.clause_id)))
+    and @often == db.often
+}
+
+spec fn is_in_use(db: State, clause_id: Str) -> Bool {
+  db.clauses.row(clause_id)?.is_archived == false
+}
 
 // Whether the funnel has the clause's whole ladder, and gives each wording its tally over `deals`.
 pub spec fn Funnel.is_true_of(self, db: State, deals: [(Text, Deal)]) -> Bool {

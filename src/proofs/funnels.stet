@@ -60,3 +60,41 @@ proof fn filter_keeps_positions(steps: [Step], keep: fn(Position) -> Bool) {
   claim steps.filter(step => keep(step.position)).map(step => step.position)
     == steps.map(step => step.position).filter(keep)
 }
+
+spec fn as_list(found: Negotiation?) -> [Negotiation] {
+  if found is some(it) { [it] } else { [] }
+}
+
+spec fn has_any(deal: Deal, clauses: [Clause]) -> Bool {
+  deal.negotiations.any(it => clauses.any(clause => clause.id == it.clause_id))
+}
+
+proof fn are_those_in_use(
+  clauses: [Clause],
+  all_clauses: [Clause],
+  db: State,
+  deals: [(Text, Deal)],
+) {
+  require all_clauses.size == db.clauses.entries().size
+  require every i in 0..all_clauses.size {
+    all_clauses[i].id == db.clauses.entries()[i].0 and all_clauses[i].is_saved_in(db)
+  }
+
+  require clauses == all_clauses.filter(clause => not clause.is_archived)
+  claim every i in 0..clauses.size {
+    every j in 0..i { clauses[j].id != clauses[i].id }
+  }
+
+  claim every id: Text { is_in_use(db, id) == clauses.any(clause => clause.id == id) }
+  claim deals.count(row => has_any(row.1, clauses))
+    == deals.count(row => row.1.negotiations.any(it => is_in_use(db, it.clause_id)))
+
+  prove every i in 0..all_clauses.size {
+    every j in 0..i { all_clauses[j].id != all_clauses[i].id }
+  }
+
+  prove every id: Text { is_in_use(db, id) == clauses.any(clause => clause.id == id) }
+  prove every row in deals {
+    has_any(row.1, clauses) == row.1.negotiations.any(it => is_in_use(db, it.clause_id))
+  }
+}
