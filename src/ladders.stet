@@ -51,6 +51,10 @@ fn Words.new(saved: state.Wording) -> Words { Words { title: saved.title, text: 
 
 // A stray space mustn't cost a position its tally.
 fn Words.trimmed(self) -> Words {
+  claim if succeeds {
+    result.title == unicode.trim(@title) and result.text == unicode.trim(@text)
+  }
+
   title = Title.of(Text(unicode.trim(@title))) else fail calls.invalid("Give it a title.")
   text = ContractText.of(Text(unicode.trim(@text))) else fail calls.invalid("Enter the wording.")
   Words { title, text }
@@ -77,6 +81,20 @@ export mutation reword(
   id: Text,
   change: Edit<Words>,
 ) -> Words {
+  // It takes the head's words without the space around them, unless they're blank or their form is
+  // out of date. Only this position changes, and only if the words are new.
+  claim if (old db).positions.row(id) is some(was)
+      and change.over(current_words(was)) returns typed
+      and typed.trimmed() returns wanted {
+    succeeds and result == wanted
+  }
+
+  claim if succeeds and (old db).positions.row(id) is some(was) {
+    db.positions.differs_only_at((old db).positions, id)
+      and identical(db, State { ..old db, positions: db.positions })
+      and if result == current_words(was) { identical(db, old db) }
+  }
+
   // New words always become the next version, whose tally promises.stet shows to be empty.
   claim if succeeds
       and (old db).positions.row(id) is some(was)
@@ -161,4 +179,9 @@ pub spec fn Wording.is_version_of(self, position: state.Position, version: Int) 
     and @words.title == saved.title
     and @words.text == saved.text
     and @written_at == saved.written_at
+}
+
+pub spec fn current_words(position: state.Position) -> Words {
+  latest = position.wordings[position.wordings.size - 1]
+  Words { title: latest.title, text: latest.text }
 }

@@ -1,13 +1,17 @@
 // Proofs of the promises that span several files. Nothing calls these functions.
-import server/backend { Now, User }
+import calls { Edit }
+import server/backend { Now, Staff, Tx, User }
 import server/private_rows { Private }
+import ./access
 import ./deals
+import ./funnels { Funnel }
+import ./ladders { Words }
 import ./negotiations { Negotiation, Offer }
 import ./periods { Period }
 import ./reports
 import ./roles { Role }
-import ./state { DealLabel, State }
-import ./tallies { Often, tally }
+import ./state { Deal, DealLabel, State }
+import ./tallies { Often, Tally, tally }
 import ./trails
 
 // Reports name only wordings that exist, so a position's next version starts from nothing.
@@ -23,6 +27,71 @@ pub proof fn next_wording_starts_afresh(
 
   spec fresh = tally(reported, next, often)
   claim fresh.offered == 0 and fresh.rate is none and not fresh.is_flagged
+}
+
+// Once the head has changed a position's words, both screens show the new ones with an empty tally,
+// whatever deals have been saved.
+pub fn rewording_starts_afresh(
+  head: Staff,
+  edit db: State,
+  edit tx: Tx,
+  id: Text,
+  change: Edit<Words>,
+  reader: User,
+  now: Now,
+  period: Period,
+) -> ProofOnly<Bool> {
+  claim if (old db).is_valid() and succeeds { result }
+
+  was = access.position(db, id)
+  words = ladders.reword(head, edit db, edit tx, id, change)
+  on_its_screen = funnels.one(reader, db, now, was.clause_id, period)
+  overview = funnels.overview(reader, db, now, period)
+  spec is_new = (old db).is_valid() and words != ladders.current_words(was)
+  prove every funnel in overview.funnels + [on_its_screen] {
+    if is_new { shows_afresh(funnel, id, words) }
+  } by {
+    no_deal_has_new_words(old db, db, id, words, funnel, access.deals_in(db, period, now))
+  }
+
+  proof_only(
+    if words != ladders.current_words(was) {
+      shows_afresh(on_its_screen, id, words)
+        and every funnel in overview.funnels { shows_afresh(funnel, id, words) }
+    }
+  )
+}
+
+spec fn shows_afresh(funnel: Funnel, position_id: Str, words: Words) -> Bool {
+  every step in funnel.steps + funnel.retired {
+    if step.position.id == position_id {
+      step.position.current.words == words
+        and step.tally == Tally { offered: 0, accepted: 0, rate: none, is_flagged: false }
+    }
+  }
+}
+
+proof fn no_deal_has_new_words(
+  before: State,
+  db: State,
+  id: Text,
+  words: Words,
+  funnel: Funnel,
+  counted: [(Text, Deal)],
+) {
+  require before.is_valid() and every row in counted { before.deals.row(row.0) == row.1 }
+  require before.positions.row(id) is some(was)
+    and db.positions.row(id) is some(saved)
+    and saved.wordings.size == was.wordings.size + 1
+    and ladders.current_words(saved) == words
+  require funnel.is_true_of(db, counted)
+  claim shows_afresh(funnel, id, words)
+
+  saved = db.positions.row(id) else return
+  fresh = Offer { position_id: id, version: saved.wordings.size }
+  prove every row in counted {
+    every it in row.1.negotiations { not it.offers.has(fresh) and it.accepted != fresh }
+  }
 }
 
 // Whatever a colleague's deal is called, and whatever its note says, a lawyer gets the same answer
