@@ -145,7 +145,7 @@ pub State is saved_state.Stored {
   // These are proved and run in the same way, and a new release tests them on the rows that it
   // finds.
   fn invariants(before: State, after: State, edit checks: saved_state.Checks) {
-    State { deals, labels, .. } = after
+    State { clauses, deals, labels, .. } = after
 
     offers_exist = deals.all_changes(before.deals, (_, _, new_deal) => {
       deal = new_deal else return true
@@ -156,6 +156,20 @@ pub State is saved_state.Stored {
       checks.keeps_rule("a report names only wordings that its clause has had", offers_exist)
     proved require kept_offers
 
+    // Without its clause, an old report couldn't be opened.
+    clauses_exist = clauses.all_changes(
+      before.clauses,
+      (_, _, new_clause) => new_clause is not none,
+    )
+      and deals.all_changes(before.deals, (_, _, new_deal) => {
+        deal = new_deal else return true
+        deal.negotiations.all(it => clauses.has(it.clause_id))
+      })
+
+    kept_clauses =
+      checks.keeps_rule("a report's clauses exist, and no clause is ever removed", clauses_exist)
+    proved require kept_clauses
+
     are_labeled = deals.all_changes(before.deals, (id, _, _) => after.label_matches(id))
       and labels.all_changes(before.labels, (id, _, _) => after.label_matches(id))
     kept_labels =
@@ -163,7 +177,7 @@ pub State is saved_state.Stored {
     proved require kept_labels
 
     // The first line is only a step toward the second.
-    proved require if checks.have_passed() { offers_exist and are_labeled }
+    proved require if checks.have_passed() { offers_exist and clauses_exist and are_labeled }
     proved require if before.is_valid() and checks.have_passed() { after.is_valid() }
   }
 }
@@ -174,7 +188,9 @@ pub spec fn State.is_valid(self) -> Bool {
   are_labeled = every id: Text { @deals.row(id)?.lawyer_id == @labels.row(id)?.owner }
   offers_exist = every id: Text {
     if @deals.row(id) is some(deal) {
-      every it in deal.negotiations { @has_wordings(it.clause_id, it.offers) }
+      every it in deal.negotiations {
+        @clauses.row(it.clause_id) is not none and @has_wordings(it.clause_id, it.offers)
+      }
     }
   }
 

@@ -105,6 +105,18 @@ test "a report names only wordings that its clause has had" {
   expect not is_allowed("ann", db => put_deal(edit db, "new", "ann", clause_id: "law"))
 }
 
+test "a report's clauses exist, and no clause is ever removed" {
+  expect not is_allowed("head", db => db.clauses.remove("cap"))
+
+  var db = sample_state(), tx = saved_state.fake_tx("ann", Moment.epoch())
+  has_clause = each(true, false)
+  if not has_clause { db.clauses.remove("cap") }
+  before = copy db
+  put_deal(edit db, "new", "ann")
+  saved_state.run_rules(before, db, edit tx)
+  expect (tx.broken_rule is none) == has_clause
+}
+
 test "a deal's name belongs to its lawyer, and goes when it does" {
   expect not is_allowed("ann", db => db.deals.remove("acme"))
   expect not is_allowed("ann", db => db.labels.remove("acme"))
