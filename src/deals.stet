@@ -5,7 +5,8 @@ import server/backend { User }
 import ./access
 import ./account
 import ./reports { Report }
-import ./rounds { Round, rounds_of }
+import ./roles
+import ./rounds { Round, are_rounds_of, rounds_of }
 import ./state { State }
 
 pub data ListedDeal {
@@ -42,6 +43,24 @@ export query list(user: User, db: State) -> List<ListedDeal> {
 }
 
 export query one(user: User, db: State, id: Text) -> OpenDeal {
+  // A report opens for its lawyer and the head, and for nobody else.
+  claim if db.is_valid() {
+    succeeds
+      == (db.deals.row(id) is some(saved)
+        and (saved.lawyer_id == user.id or roles.is_head(user.role)))
+  }
+
+  // It's shown as it was saved, with each offer in the words that it had then.
+  claim if db.is_valid() and succeeds {
+    db.deals.row(id) is some(saved)
+      and reports.is_saved(db, id, saved.lawyer_id, result.report)
+      and result.clauses.size == saved.negotiations.size
+      and every i in 0..result.clauses.size {
+        result.clauses[i].id == saved.negotiations[i].clause_id
+          and are_rounds_of(result.clauses[i].rounds, db, saved.negotiations[i])
+      }
+  }
+
   deal = access.deal(db, user, id, :open)
   OpenDeal {
     report: Report(deal, access.label(db, user, id, :open)),

@@ -10,6 +10,7 @@ import ./negotiations { Negotiation, Offer }
 import ./periods { Period }
 import ./reports
 import ./roles { Role }
+import ./rounds { Round }
 import ./state { Deal, DealLabel, State }
 import ./tallies { Often, Tally, tally }
 import ./trails
@@ -91,6 +92,37 @@ proof fn no_deal_has_new_words(
   fresh = Offer { position_id: id, version: saved.wordings.size }
   prove every row in counted {
     every it in row.1.negotiations { not it.offers.has(fresh) and it.accepted != fresh }
+  }
+}
+
+// No rewording puts words into a report that its lawyer didn't offer, or keeps it from opening.
+pub fn rewording_leaves_reports_alone(
+  head: Staff,
+  edit db: State,
+  edit tx: Tx,
+  position_id: Text,
+  change: Edit<Words>,
+  reader: User,
+  deal_id: Text,
+) -> ProofOnly<Bool> fails nothing {
+  claim if (old db).is_valid() { result }
+
+  before = deals.one(reader, db, deal_id) catch _ { return proof_only(true) }
+  _ = ladders.reword(head, edit db, edit tx, position_id, change) catch _ {
+    return proof_only(true)
+  }
+
+  after = deals.one(reader, db, deal_id) catch _ { return proof_only(false) }
+  proof_only(
+    after.clauses.size == before.clauses.size and every i in 0..after.clauses.size {
+      read_alike(before.clauses[i].rounds, after.clauses[i].rounds)
+    }
+  )
+}
+
+spec fn read_alike(before: [Round], after: [Round]) -> Bool {
+  after.size == before.size and every i in 0..after.size {
+    after[i].wording == before[i].wording and after[i].is_accepted == before[i].is_accepted
   }
 }
 

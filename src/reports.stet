@@ -205,14 +205,14 @@ fn has_clause(db: State, deal_id: Str, clause_id: Str) -> Bool {
 
 // ## What the claims mean
 
-spec fn is_saved(db: State, id: Str, lawyer_id: Str, report: Report) -> Bool {
+pub spec fn is_saved(db: State, id: Str, lawyer_id: Str, report: Report) -> Bool {
   db.deals.row(id) is some(deal)
     and deal.lawyer_id == lawyer_id
     and report.describes(deal)
     and db.labels.row(id) == Private(lawyer_id, DealLabel { name: report.name, note: report.note })
 }
 
-pub spec fn Report.describes(self, deal: Deal) -> Bool {
+spec fn Report.describes(self, deal: Deal) -> Bool {
   @ended_on == deal.ended_on
     and @clauses.size == deal.negotiations.size
     and every i in 0..@clauses.size { @clauses[i].describes(deal.negotiations[i]) }

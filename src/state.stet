@@ -59,6 +59,9 @@ pub data Deal { lawyer_id: Text, ended_on: time.Date, negotiations: List<Negotia
   where negotiations.size > 0 and are_distinct(negotiations.map(it => it.clause_id))
 
 pub fn Deal.negotiation_of(self, clause_id: Str) -> Negotiation? {
+  claim every it in @negotiations { (result == it) == (it.clause_id == clause_id) }
+  claim if result is some(found) { @negotiations.has(found) }
+
   @negotiations.first_where(it => it.clause_id == clause_id)
 }
 

@@ -3,6 +3,7 @@ import time
 import server/backend { Now, User }
 import ./access
 import ./account
+import ./negotiations { Negotiation, Offer }
 import ./periods { Period }
 import ./rounds { rounds_of }
 import ./state { Deal, State }
@@ -14,6 +15,16 @@ pub data NamedDeal { id: Text, name: Text, lawyer: Text }
 pub data Trail { deal: NamedDeal?, month: time.YearMonth, stops: List<Stop> }
 
 export query list(user: User, db: State, now: Now, clause_id: Text, period: Period) -> List<Trail> {
+  // There's a trail for each of the period's deals with the clause, under the titles that it
+  // offered.
+  spec behind =
+    access.deals_in(db, period, now).filter(row => row.1.negotiation_of(clause_id) is not none)
+  claim if db.is_valid() { succeeds }
+  claim if succeeds {
+    result.size == behind.size
+      and every i in 0..behind.size { result[i].follows(behind[i].1, db, clause_id) }
+  }
+
   deals = access.nameless_deals(db, period, now)
     .filter(row => row.1.negotiation_of(clause_id) is not none)
   deals.map(((id, deal)) => Trail {
@@ -29,10 +40,35 @@ fn named_deal(db: State, user: User, id: Str, deal: Deal) -> NamedDeal? {
 }
 
 fn stops_of(db: State, deal: Deal, clause_id: Str) -> List<Stop> {
+  claim if succeeds {
+    deal.negotiation_of(clause_id) is some(saved) and are_stops_of(result, db, saved)
+  }
+
   negotiation = deal.negotiation_of(clause_id) else panic("only deals with the clause are listed")
   rounds_of(db, negotiation).map(round => Stop {
     title: round.wording.words.title,
     is_accepted: round.is_accepted,
     is_reworded: round.is_reworded,
   })
+}
+
+// ## What the claims mean
+
+spec fn Trail.follows(self, deal: Deal, db: State, clause_id: Str) -> Bool {
+  @month == deal.ended_on.year_month()
+    and deal.negotiation_of(clause_id) is some(negotiation)
+    and are_stops_of(@stops, db, negotiation)
+}
+
+spec fn are_stops_of(stops: [Stop], db: State, negotiation: Negotiation) -> Bool {
+  stops.size == negotiation.offers.size and every i in 0..stops.size {
+    stops[i].shows(negotiation.offers[i], db, negotiation.accepted)
+  }
+}
+
+spec fn Stop.shows(self, offer: Offer, db: State, accepted: Offer?) -> Bool {
+  position = db.positions.row(offer.position_id) else return false
+  position.wordings.get(offer.version - 1)?.title == @title
+    and @is_accepted == (accepted == offer)
+    and @is_reworded == (offer.version != position.wordings.size)
 }
