@@ -75,6 +75,13 @@ pub fn deal(db: State, user: User, id: Str, action: DealAction) -> Deal {
 }
 
 pub fn own_deals(db: State, user: User) -> List<(Text, Deal)> {
+  claim every (id, saved) in result { db.deals.row(id) == saved and saved.lawyer_id == user.id }
+  claim every id: Text {
+    if db.deals.row(id)?.lawyer_id == user.id {
+      any row in result { row.0 == id }
+    }
+  }
+
   db.deals.all_with_key(it => it.lawyer, user.id).to_list()
 }
 

@@ -13,14 +13,28 @@ import server/http
 import server/private_rows
 import server/saved_state
 import ./access
+import ./deals
 import ./people
 import ./promises
+import ./reports
 import ./routes
 import ./state { database }
+import ./trails
 
 // Every deal's name is read through this one function, which tests who is asking.
 claim never uses private_rows.read_as except [access.open_label]
 claim never uses private_rows.Private.read_for_index
+
+// Only these calls reach that function, and promises.stet proves that none gives a name away.
+claim never uses access.open_label except [
+  deals.list,
+  deals.one,
+  trails.list,
+  reports.to_correct,
+  reports.add,
+  reports.correct,
+  reports.delete,
+]
 
 fn main() {
   system.private_file_modes()  // so that this machine's other users can't read what it saves

@@ -1,5 +1,5 @@
 // Proofs of the promises that span several files. Nothing calls these functions.
-import calls { Edit }
+import calls { Edit, Seen }
 import server/backend { Now, Staff, Tx, User }
 import server/private_rows { Private }
 import ./access
@@ -8,7 +8,7 @@ import ./funnels { Funnel }
 import ./ladders { Words }
 import ./negotiations { Negotiation, Offer }
 import ./periods { Period }
-import ./reports
+import ./reports { Report }
 import ./roles { Role }
 import ./rounds { Round }
 import ./state { Deal, DealLabel, State }
@@ -148,6 +148,109 @@ pub fn names_are_secret(
   same_report = answers_alike(before, db, it => reports.to_correct(lawyer, it, asked_id))
   same_trails = answers_alike(before, db, it => trails.list(lawyer, it, now, asked_id, period))
   proof_only(same_list and same_deal and same_report and same_trails)
+}
+
+// The same goes for the three mutations that read names. Afterward the two stores still differ only
+// in that name and note, so they haven't been copied to where a later call could see them.
+pub fn adding_keeps_names_secret(
+  db: State,
+  tx: Tx,
+  lawyer: User,
+  report: Report,
+  deal_id: Str,
+  other: DealLabel,
+) -> ProofOnly<Bool> fails nothing {
+  claim if db.is_valid() { result }
+
+  renamed = with_other_label(db, lawyer, deal_id, other) else return proof_only(true)
+  writes_alike(db, renamed, tx, deal_id, (it, its_tx) => {
+    reports.add(lawyer, edit it, edit its_tx, report)
+  })
+}
+
+pub fn correcting_keeps_names_secret(
+  db: State,
+  tx: Tx,
+  lawyer: User,
+  id: Text,
+  change: Edit<Report>,
+  deal_id: Str,
+  other: DealLabel,
+) -> ProofOnly<Bool> fails nothing {
+  claim if db.is_valid() { result }
+
+  renamed = with_other_label(db, lawyer, deal_id, other) else return proof_only(true)
+  begins_alike = answers_alike(db, renamed, it => reports.to_correct(lawyer, it, id))
+  prove begins_alike
+  writes_alike(db, renamed, tx, deal_id, (it, its_tx) => {
+    reports.correct(lawyer, edit it, edit its_tx, id, change)
+  })
+}
+
+pub fn deleting_keeps_names_secret(
+  db: State,
+  tx: Tx,
+  lawyer: User,
+  id: Text,
+  seen: Seen<Report>,
+  deal_id: Str,
+  other: DealLabel,
+) -> ProofOnly<Bool> fails nothing {
+  claim if db.is_valid() { result }
+
+  renamed = with_other_label(db, lawyer, deal_id, other) else return proof_only(true)
+  writes_alike(db, renamed, tx, deal_id, (it, _) => reports.delete(lawyer, edit it, id, seen))
+}
+
+// Returns the store as it would be if a colleague's deal had another name and note, or none if the
+// deal isn't a colleague's, or the user isn't a plain lawyer.
+fn with_other_label(db: State, lawyer: User, deal_id: Str, other: DealLabel) -> State? {
+  claim if result is some(changed) and db.is_valid() { changed.is_valid() }
+  claim if result is some(changed) {
+    every sent: Report {
+      every id: Text {
+        sent.repeats(db, lawyer.id, id) == sent.repeats(changed, lawyer.id, id)
+      }
+    }
+  }
+
+  stored = try db.labels.get(deal_id)
+  if stored.owner == lawyer.id or lawyer.role != Role.lawyer.rank() { return none }
+  var renamed = copy db
+  renamed.labels.put(deal_id, Private(stored.owner, other))
+  renamed
+}
+
+fn writes_alike<T, E>(
+  first: State,
+  second: State,
+  tx: Tx,
+  deal_id: Str,
+  write: fn(edit State, edit Tx) -> T fails E,
+) -> ProofOnly<Bool> {
+  (one, after_one) = attempt(copy first, copy tx, write)
+  (other, after_other) = attempt(copy second, copy tx, write)
+  proof_only(identical(one, other) and differ_only_in_label(after_one, after_other, deal_id))
+}
+
+// Returns the answer, and what the store has afterward.
+fn attempt<T, E>(
+  take db: State,
+  take tx: Tx,
+  write: fn(edit State, edit Tx) -> T fails E,
+) -> (Answer<T, E>, State) {
+  // allow(lost-edit): this is a dry run.
+  written = write(edit db, edit tx) catch refusal { return (:refused(refusal), db) }
+  (:sent(written), db)
+}
+
+spec fn differ_only_in_label(first: State, second: State, deal_id: Str) -> Bool {
+  identical(first, State { ..second, deals: first.deals, labels: first.labels })
+    and every id: Text {
+      first.deals.row(id) == second.deals.row(id)
+        and first.labels.row(id)?.owner == second.labels.row(id)?.owner
+        and (id == deal_id or first.labels.row(id) == second.labels.row(id))
+    }
 }
 
 fn answers_alike<T, E>(

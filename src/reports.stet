@@ -126,7 +126,13 @@ fn checked_deal(db: State, user: User, now: Moment, id: Str, report: Report) -> 
   }
 
   check_date(report.ended_on, now)
-  check_is_new(db, user, id, report)
+  if is_repeated(db, user, id, report) {
+    fail calls.invalid(
+      "You've already reported this deal. You can correct it under Deals.",
+      field: "name",
+    )
+  }
+
   negotiations = report.clauses.map(clause => checked_negotiation(db, id, clause))
   if negotiations.is_empty() {
     fail calls.invalid("Add at least one clause that you negotiated.")
@@ -154,19 +160,16 @@ fn check_date(ended_on: time.Date, now: Moment) {
 
 // A deal that's reported twice would count twice. This only looks at the lawyer's own deals, since
 // a refusal would give away the name of anyone else's.
-fn check_is_new(db: State, user: User, id: Str, report: Report) {
-  claim if db.is_valid() { fails == report.repeats(db, user.id, id) }
+fn is_repeated(db: State, user: User, id: Str, report: Report) -> Bool {
+  claim if db.is_valid() { succeeds and result == report.repeats(db, user.id, id) }
 
   for (other_id, other) in access.own_deals(db, user) {
     if other_id == id or other.ended_on != report.ended_on { continue }
     other_name = access.label(db, user, other_id, :open).name
-    if unicode.name_key(other_name) == unicode.name_key(report.name) {
-      fail calls.invalid(
-        "You've already reported this deal. You can correct it under Deals.",
-        field: "name",
-      )
-    }
+    if unicode.name_key(other_name) == unicode.name_key(report.name) { return true }
   }
+
+  false
 }
 
 fn checked_negotiation(db: State, deal_id: Str, report: ClauseReport) -> Negotiation {
@@ -237,6 +240,7 @@ spec fn differs_only_in_deal(db: State, was: State, id: Str) -> Bool {
 
 // `corrected` is the deal that the report would replace, if any.
 spec fn Report.makes_sense(self, db: State, now: Moment, corrected: Deal?) -> Bool {
+  opaque
   @ended_on.year >= 2000
     and state.has_begun(@ended_on, now)
     and @clauses.size > 0
@@ -265,7 +269,8 @@ spec fn ClauseReport.makes_sense(self, db: State, corrected: Deal?) -> Bool {
     and has_outcome
 }
 
-spec fn Report.repeats(self, db: State, lawyer_id: Str, corrected_id: Str?) -> Bool {
+pub spec fn Report.repeats(self, db: State, lawyer_id: Str, corrected_id: Str?) -> Bool {
+  opaque
   any id: Text {
     corrected_id != id
       and db.deals.row(id) is some(deal)

@@ -188,6 +188,7 @@ pub State is saved_state.Stored {
 // The rules above look at the rows that a change touches. This is about all of the rows, and is
 // proved of a start and of every change, so a claim that supposes it covers every real call.
 pub spec fn State.is_valid(self) -> Bool {
+  opaque
   are_labeled = every id: Text { @deals.row(id)?.lawyer_id == @labels.row(id)?.owner }
   offers_exist = every id: Text {
     if @deals.row(id) is some(deal) {
