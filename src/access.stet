@@ -6,7 +6,7 @@ import server/backend { User }
 import server/private_rows { Private }
 import ./periods { Period }
 import ./roles
-import ./state { Clause, Deal, DealLabel, Position, State }
+import ./state { Clause, Deal, DealLabel, DealName, Position, State }
 
 // ## The playbook
 // Everyone who is signed in may read it. The mutations that change it take `Staff`.
@@ -126,4 +126,16 @@ pub fn label(db: State, user: User, deal_id: Str, action: DealAction) -> DealLab
   stored = db.labels.get(deal_id) else fail calls.not_found(no_such_deal)
   permit(user, action, stored.owner)
   open_label(user, stored) else fail calls.not_found(no_such_deal)
+}
+
+// ## What the claims mean
+// These don't call `may`, or a mistake there would change the claims along with the code.
+
+pub spec fn is_open_to(db: State, deal_id: Str, user: User) -> Bool {
+  db.deals.row(deal_id) is some(saved) and (saved.lawyer_id == user.id or roles.is_head(user.role))
+}
+
+pub spec fn saved_name(db: State, deal_id: Str) -> DealName? {
+  stored = try db.labels.row(deal_id)
+  stored.read(private_rows.read_as(stored.owner))?.name
 }

@@ -5,7 +5,6 @@ import server/backend { User }
 import ./access
 import ./account
 import ./reports { Report }
-import ./roles
 import ./rounds { Round, are_rounds_of, rounds_of }
 import ./state { State }
 
@@ -31,6 +30,15 @@ pub data OpenDeal {
 }
 
 export query list(user: User, db: State) -> List<ListedDeal> {
+  // It has just the deals that the user may open, each under its own name.
+  claim if db.is_valid() {
+    succeeds
+      and (every id: Text {
+        access.is_open_to(db, id, user) == result.any(it => it.id == id)
+      })
+      and every it in result { access.saved_name(db, it.id) == it.name }
+  }
+
   access.deals(db, user).map(((id, deal)) => ListedDeal {
     id,
     name: access.label(db, user, id, :open).name,
@@ -44,11 +52,7 @@ export query list(user: User, db: State) -> List<ListedDeal> {
 
 export query one(user: User, db: State, id: Text) -> OpenDeal {
   // A report opens for its lawyer and the head, and for nobody else.
-  claim if db.is_valid() {
-    succeeds
-      == (db.deals.row(id) is some(saved)
-        and (saved.lawyer_id == user.id or roles.is_head(user.role)))
-  }
+  claim if db.is_valid() { succeeds == access.is_open_to(db, id, user) }
 
   // It's shown as it was saved, with each offer in the words that it had then.
   claim if db.is_valid() and succeeds {

@@ -83,6 +83,14 @@ export mutation correct(
 }
 
 export mutation delete(user: User, edit db: State, id: Text, seen: Seen<Report>) {
+  // Its lawyer and the head can delete it, unless it has changed since they looked.
+  claim if (old db).is_valid()
+      and access.is_open_to(old db, id, user)
+      and (old db).deals.row(id) is some(saved)
+      and is_saved(old db, id, saved.lawyer_id, seen.value) {
+    succeeds
+  }
+
   // The deal goes with its name, and no other deal does.
   claim if succeeds {
     db.deals.row(id) is none and db.labels.row(id) is none and differs_only_in_deal(db, old db, id)

@@ -217,7 +217,13 @@ fn may_change_report(user_id: Str, is_head: Bool, old_lawyer: Text?, new_lawyer:
 }
 
 // The server doesn't know a lawyer's time zone, and the earliest is 14 hours ahead of UTC.
-pub fn has_begun(day: time.Date, now: Moment) -> Bool { day <= time.date(now + 14h) }
+pub fn has_begun(day: time.Date, now: Moment) -> Bool {
+  // Today can always be reported, and the day after tomorrow never can.
+  claim if day <= time.date(now) { result }
+  claim if day > time.date(now + 24h) { not result }
+
+  day <= time.date(now + 14h)
+}
 
 pub fn State.has_wordings(self, clause_id: Str, offers: [Offer]) -> Bool {
   offers.all(offer => @has_wording(clause_id, offer))

@@ -25,6 +25,11 @@ export query list(user: User, db: State, now: Now, clause_id: Text, period: Peri
       and every i in 0..behind.size { result[i].follows(behind[i].1, db, clause_id) }
   }
 
+  // Its deal is named to its lawyer and the head. Nobody else gets even its id.
+  claim if db.is_valid() and succeeds {
+    every i in 0..behind.size { is_named_rightly(result[i].deal, db, behind[i].0, user) }
+  }
+
   deals = access.nameless_deals(db, period, now)
     .filter(row => row.1.negotiation_of(clause_id) is not none)
   deals.map(((id, deal)) => Trail {
@@ -35,6 +40,8 @@ export query list(user: User, db: State, now: Now, clause_id: Text, period: Peri
 }
 
 fn named_deal(db: State, user: User, id: Str, deal: Deal) -> NamedDeal? {
+  claim if db.is_valid() { is_named_rightly(result, db, id, user) }
+
   label = try access.find_label(db, user, id)
   NamedDeal { id, name: label.name, lawyer: account.name_of(db, deal.lawyer_id) }
 }
@@ -71,4 +78,9 @@ spec fn Stop.shows(self, offer: Offer, db: State, accepted: Offer?) -> Bool {
   position.wordings.get(offer.version - 1)?.title == @title
     and @is_accepted == (accepted == offer)
     and @is_reworded == (offer.version != position.wordings.size)
+}
+
+spec fn is_named_rightly(deal: NamedDeal?, db: State, id: Str, user: User) -> Bool {
+  named = deal else return not access.is_open_to(db, id, user)
+  access.is_open_to(db, id, user) and named.id == id and access.saved_name(db, id) == named.name
 }
