@@ -1,5 +1,4 @@
 import calls { Seen }
-import tasks
 import test_tabs { BrowserTab, css }
 import server/scenarios { TestClient, becomes_true, kill, start }
 import ./account { joined, signed_in }
@@ -37,11 +36,11 @@ fn team_with_deals() -> Team {
 }
 
 // Returns each step's tally, as "accepted/offered".
-fn scores(reader: TestClient, ladder: Ladder, period: Period = :all_time) -> List<Text> {
+pub fn scores(reader: TestClient, ladder: Ladder, period: Period = :all_time) -> List<Text> {
   reader.send(Server.funnels.one(ladder.id, period)).steps.map(step => score(step.tally))
 }
 
-fn score(counted: Tally) -> Text { "{counted.accepted}/{counted.offered}" }
+pub fn score(counted: Tally) -> Text { "{counted.accepted}/{counted.offered}" }
 
 test "everyone's funnel counts the whole team's deals, in the period that they choose" {
   play(() => {
@@ -96,25 +95,6 @@ test "a tally follows a correction and a deletion, but not a lawyer's leaving" {
     expect scores(head, cap) == ["0/1", "0/0", "1/1"]
     head.send(Server.reports.delete(id, Seen.of(fixed)))
     expect scores(head, cap) == ["0/0", "0/0", "0/0"]
-  })
-}
-
-test "reports that race a rewording all count for the words that were offered" {
-  play(() => {
-    (head, ann, cap) = small_team()
-    lawyers = [ann, joined("bo"), joined("cy")]
-    simulate(only: [], () => {
-      reporting = Server.reports.add(report("Acme", [cap.offered([1], accepted: 1)]))
-      replies = tasks.map_index(4, i => {
-        lawyer =
-          lawyers.get(i) else return head.post_call(rewording(cap.position_ids[0], "Low", "Lower"))
-        lawyer.post_call(reporting)
-      })
-
-      expect replies.all(reply => reply.status() == 200)
-      step = copy head.send(Server.funnels.one(cap.id, :all_time)).steps[0]
-      expect score(step.tally) == "0/0" and step.earlier.map(score) == ["3/3"]
-    })
   })
 }
 

@@ -1,0 +1,151 @@
+// Calls that touch the same rows at the same time.
+import calls { Edit, Seen }
+import sim
+import tasks
+import server/scenarios { Reply, set_disk_fault, wait }
+import ./account { joined, signed_in }
+import ./funnels { score, scores }
+import ./ladders { rewording }
+import ./main { play }
+import ./people { id_of, invited }
+import ./reports { ClauseReport, report, small_team }
+import ./deals
+import ./playbook
+
+with scenarios
+
+// `order` has the calls' numbers as they were started. If `is_staggered`, they also reached the
+// server in that order, each while the one before was still waiting for the disk.
+data Race { replies: List<Reply>, order: List<Int>, is_staggered: Bool }
+
+// A simulation that starts a server gets only about ten runs, however short its scene is. But
+// that's for each choice of `each`, so this has it begin from every order of the calls.
+fn race(count: Int, call: concurrent fn(Int) -> Reply) -> Race {
+  var order = List<Int>()
+  for i in 0..count { order.insert(each(0..i + 1), i) }
+  is_staggered = each(false, true)
+  if is_staggered {
+    sim.set_max_delay(1ms)
+    set_disk_fault(:slow(500ms))
+  }
+
+  replies = simulate(only: [], () => tasks.map_index(count, place => {
+    if is_staggered { wait(50ms * place) }
+    (order[place], call(order[place]))
+  }))
+
+  set_disk_fault(:ok)
+  Race { replies: replies.sorted_by(it => it.0).map(it => it.1), order, is_staggered }
+}
+
+fn Race.statuses(self) -> List<Int> { @replies.map(reply => reply.status()) }
+
+test "reports that race a rewording all count for the words that were offered" {
+  set_time_limit(5m)
+  play(() => {
+    (head, ann, cap) = small_team()
+    lawyers = [ann, joined("bo"), joined("cy")]
+    reporting = Server.reports.add(report("Acme", [cap.offered([1], accepted: 1)]))
+    raced = race(4, i => {
+      lawyer =
+        lawyers.get(i) else return head.post_call(rewording(cap.position_ids[0], "Low", "Lower"))
+      lawyer.post_call(reporting)
+    })
+
+    expect raced.statuses() == [200, 200, 200, 200]
+    step = copy head.send(Server.funnels.one(cap.id, :all_time)).steps[0]
+    expect score(step.tally) == "0/0" and step.earlier.map(score) == ["3/3"]
+
+    // Later ids sort after earlier ones, so this shows that each order really is tried.
+    ids = raced.order.filter(i => i < 3).map(i => raced.replies[i].body)
+    if raced.is_staggered { expect ids == ids.sorted() }
+  })
+}
+
+test "a correction to the next wording is saved only after the rewording, and moves the deal's count" {
+  play(() => {
+    (head, ann, cap) = small_team()
+    (sent, next) = (report("Acme", [cap.offered([1])]), cap.offer(1, version: 2))
+    fixed =
+      report("Acme", [ClauseReport { clause_id: cap.id, offers: [next], outcome: :accepted(next) }])
+    id = ann.send(Server.reports.add(sent))
+    raced = race(2, i => match i {
+      0 => head.post_call(rewording(cap.position_ids[0], "Low", "Lower"))
+      else => ann.post_call(Server.reports.correct(id, Edit.of(sent, fixed)))
+    })
+
+    step = copy head.send(Server.funnels.one(cap.id, :all_time)).steps[0]
+    is_corrected = ann.send(Server.reports.to_correct(id)) == fixed
+    if raced.is_staggered { expect is_corrected == (raced.order[0] == 0) }
+    if is_corrected {
+      expect raced.statuses() == [200, 200]
+      expect score(step.tally) == "1/1" and step.earlier.map(score) == ["0/0"]
+    } else {
+      expect raced.statuses() == [200, 400] and raced.replies[1].contains("no such position")
+      expect score(step.tally) == "0/0" and step.earlier.map(score) == ["0/1"]
+    }
+  })
+}
+
+test "of two corrections and a deletion at once, one is saved, and the tally follows it" {
+  play(() => {
+    (head, ann, cap) = small_team()
+    sent = report("Acme", [cap.offered([1])])
+    fixes = [
+      report("Acme Inc.", [cap.offered([2])]),
+      report("Acme Ltd.", [cap.offered([3], accepted: 3)]),
+    ]
+    id = ann.send(Server.reports.add(sent))
+    raced = race(3, i => {
+      fixed = fixes.get(i) else return head.post_call(Server.reports.delete(id, Seen.of(sent)))
+      ann.post_call(Server.reports.correct(id, Edit.of(sent, fixed)))
+    })
+
+    winner = raced.statuses().find(200) else panic("none was saved")
+    if raced.is_staggered { expect winner == raced.order[0] }
+    expect raced.replies.all(it => it.status() != 400 or it.text_at("code") == "changed_elsewhere")
+    names = head.send(Server.deals.list()).map(deal => deal.name).join(", ")
+    ending =
+      "{raced.statuses().map(it => "{it}").join(" ")} | {scores(head, cap).join(" ")} | {names}"
+    expect ending == match winner {
+      0 => "200 400 400 | 0/0 0/1 0/0 | Acme Inc."
+      1 => "400 200 400 | 0/0 0/0 1/1 | Acme Ltd."
+      else => "404 404 200 | 0/0 0/0 0/0 | "
+    }
+  })
+}
+
+test "a report that races the archiving of its clause counts just if it was accepted" {
+  play(() => {
+    (head, ann, cap) = small_team()
+    raced = race(2, i => match i {
+      0 => ann.post_call(Server.reports.add(report("Acme", [cap.offered([1])])))
+      else => head.post_call(Server.playbook.set_archived(cap.id, true))
+    })
+
+    is_counted = scores(head, cap)[0] == "0/1"
+    if raced.is_staggered { expect is_counted == (raced.order[0] == 0) }
+    expect raced.statuses() == [if is_counted { 200 } else { 400 }, 200]
+  })
+}
+
+test "when two heads demote or disable each other at once, one is left" {
+  play(() => {
+    ((deputy, deputy_id), first) = (invited("deputy", :head), signed_in("head"))
+    (other_ids, is_demotion) = ([deputy_id, id_of(first, "head")], each(true, false))
+    heads = [first, deputy]
+    raced = race(
+      2,
+      i => heads[i].post_call(
+        if is_demotion {
+          Server.people.set_role(other_ids[i], :lawyer)
+        } else {
+          Server.people.set_disabled(other_ids[i], true)
+        }
+      ),
+    )
+
+    expect raced.statuses().sorted() == [200, if is_demotion { 403 } else { 401 }]
+    expect heads.map(head => head.post_call(Server.people.list()).status()) == raced.statuses()
+  })
+}
