@@ -1,6 +1,7 @@
 #!/bin/sh
-# Reports 2,000 deals of 12 clauses each to the built server, and compares every funnel with a count
-# that's kept here.
+# Six people report, correct and delete over 2,000 deals of 12 clauses on the built server, all at
+# once, while the head rewords the playbook. What each is then sent, for each period, is compared
+# with a plain model that's kept here, before and after the server is killed.
 exec node --input-type=module <<'END'
 import assert from "node:assert/strict"
 import { spawn } from "node:child_process"
@@ -10,10 +11,15 @@ import { createServer } from "node:net"
 import { tmpdir } from "node:os"
 import { setTimeout as sleep } from "node:timers/promises"
 
-const dealCount = 2000, clauseCount = 12, stepCount = 5
-const head = { email: "head@example.com", password: "a-long-test-password" }
+const clauseCount = 12, stepCount = 5, roundCount = 8, dealsPerRound = 45
+const password = "a-long-test-password"
+const monthsIn = { all_time: Infinity, last_12_months: 12, last_3_months: 3 }
+
+// ## The server
+
 const port = await freePort(), site = `http://127.0.0.1:${port}`
-let cookie = "", seed = 1
+const data = mkdtempSync(`${tmpdir()}/large-team-`)
+let server, ended, printed = ""
 
 async function freePort() {
   const probe = createServer().listen(0, "127.0.0.1")
@@ -23,82 +29,318 @@ async function freePort() {
   return port
 }
 
+async function waitFor(what, find) {
+  for (let tries = 0; tries < 300; tries++) {
+    const found = await find()
+    if (found) return found
+    await sleep(100)
+  }
+  assert.fail(`gave up waiting for ${what}`)
+}
+
+async function startServer() {
+  const env = { PORT: port, DATA: data, SMTP: "log", ADMIN_EMAIL: head.email, ADMIN_PASSWORD: password }
+  server = spawn(process.env.PROGRAM, { env, timeout: 240_000 })
+  ended = once(server, "close")
+  for (const stream of [server.stdout, server.stderr]) stream.on("data", text => printed += text)
+  await waitFor("the server", () => fetch(`${site}/healthz`).then(it => it.ok, () => false))
+}
+
+async function killServer() {
+  server.kill("SIGKILL")
+  await ended
+}
+
+async function call(user, name, args) {
+  const reply = await fetch(`${site}/_calls/${name}`, {
+    method: "POST",
+    headers: { "content-type": "application/json", origin: site, cookie: user.cookie ?? "" },
+    body: JSON.stringify(args),
+  })
+  const body = await reply.text()
+  assert.ok(reply.ok, `${name}: ${reply.status} ${body}`)
+  user.cookie ||= reply.headers.getSetCookie().map(it => it.split(";")[0]).join("; ")
+  return body && JSON.parse(body)
+}
+
+// ## The model, written from NOTES.md
+
+const head = { name: "Head of Legal", email: "head@example.com" }
+const team = [head], clauses = [], deals = new Map()
+let often = 5
+
+const thisMonth = () => new Date().toISOString().slice(0, 7)
+const monthNumber = date => 12 * Number(date.slice(0, 4)) + Number(date.slice(5, 7))
+const isSame = (offer, other) => offer.position_id === other?.position_id && offer.version === other.version
+const maySee = (user, deal) => user === deal.lawyer || user === head
+const negotiationsOf = (counted, chosen) =>
+  counted.flatMap(deal => deal.report.clauses.filter(it => chosen.some(clause => clause.id === it.clause_id)))
+
+function dealsIn(period, month) {
+  const isInPeriod = deal => monthNumber(month) - monthNumber(deal.report.ended_on) < monthsIn[period]
+  return [...deals.keys()].sort().map(id => deals.get(id)).filter(isInPeriod)
+}
+
+function percent(part, whole) {
+  if (whole === 0) return null
+  const nearest = Math.round(100 * part / whole)
+  return part === 0 || part === whole ? nearest : Math.min(Math.max(nearest, 1), 99)
+}
+
+function summaryOf(negotiations) {
+  const negotiated = negotiations.length, agreed = negotiations.filter(it => it.outcome.accepted).length
+  const offers = negotiations.flatMap(it => it.offers).length
+  return { negotiated, agreed, agreed_rate: percent(agreed, negotiated), offers }
+}
+
+function tallyOf(negotiations, offer) {
+  const offered = negotiations.filter(it => it.offers.some(made => isSame(offer, made))).length
+  const accepted = negotiations.filter(it => isSame(offer, it.outcome.accepted)).length
+  return { offered, accepted, rate: percent(accepted, offered), is_flagged: offered >= often && accepted === 0 }
+}
+
+function funnelOf(clause, counted) {
+  const negotiations = negotiationsOf(counted, [clause])
+  const stepOf = ({ id, wordings }) =>
+    wordings.map((words, i) => [words.title, tallyOf(negotiations, { position_id: id, version: i + 1 })])
+  return {
+    summary: summaryOf(negotiations),
+    steps: clause.positions.filter(it => !it.isRetired).map(stepOf),
+    retired: clause.positions.filter(it => it.isRetired).map(stepOf),
+  }
+}
+
+function roundsOf({ clause_id, offers, outcome }) {
+  const { positions } = clauses.find(it => it.id === clause_id)
+  return offers.map(offer => {
+    const { wordings } = positions.find(it => it.id === offer.position_id)
+    const is_reworded = offer.version < wordings.length
+    return { ...wordings[offer.version - 1], is_accepted: isSame(offer, outcome.accepted), is_reworded }
+  })
+}
+
+// ## What the team does
+// Each function that plans a call makes its choices at once, so they're the same in every run.
+
+let seed = 1, reportCount = 0
+
 function randomBelow(limit) {
   seed = (seed * 48271) % 2147483647
   return seed % limit
 }
 
-async function call(name, args) {
-  const reply = await fetch(`${site}/_calls/${name}`, {
-    method: "POST",
-    headers: { "content-type": "application/json", origin: site, cookie },
-    body: JSON.stringify(args),
-  })
-  const body = await reply.text()
-  assert.ok(reply.ok, `${name}: ${reply.status} ${body}`)
-  cookie ||= reply.headers.getSetCookie().map(it => it.split(";")[0]).join("; ")
-  return body && JSON.parse(body)
-}
+const oneOf = items => items[randomBelow(items.length)]
+const times = (count, make) => Array.from({ length: count }, make)
+const wordsOf = title => ({ title, text: `${title}.${" The parties agree.".repeat(100)}` })
 
-async function waitForServer() {
-  for (let tries = 0; tries < 300; tries++) {
-    if (await fetch(`${site}/healthz`).then(it => it.ok, () => false)) return
-    await sleep(100)
-  }
-  assert.fail("the server didn't start")
+async function invite(name) {
+  const user = { name, email: `${name}@example.com` }, since = printed.length
+  await call(head, "people/invite", { ...user, role: "lawyer" })
+  const [, code] = await waitFor("an invitation", () => printed.slice(since).match(/\/reset#([\w.-]+)[^\w.-]/))
+  await call({}, "reset/set_password", { code, password })
+  await call(user, "account/sign_in", { email: user.email, password })
+  team.push(user)
 }
 
 async function addClause(name) {
-  const clause_id = await call("playbook/add", { details: { name } }), steps = []
+  const clause = { id: await call(head, "playbook/add", { details: { name } }), positions: [] }
   for (let step = 1; step <= stepCount; step++) {
-    const words = { title: `Step ${step}`, text: "The parties agree. ".repeat(100) }
-    steps.push({ id: await call("ladders/add", { clause_id, words }), offered: 0, accepted: 0 })
+    const words = wordsOf(`${name}, step ${step}`)
+    const id = await call(head, "ladders/add", { clause_id: clause.id, words })
+    clause.positions.push({ id, wordings: [words] })
   }
-  return { clause_id, steps }
+  clauses.push(clause)
 }
 
-function negotiate({ clause_id, steps }) {
-  const opening = steps[randomBelow(stepCount)]
-  const offered = [opening, ...steps.filter(step => step !== opening && randomBelow(3) === 0)]
-  const accepted = offered[randomBelow(offered.length + 1)]
-  for (const step of offered) step.offered++
-  if (accepted) accepted.accepted++
-  const offer = step => ({ position_id: step.id, version: 1 })
-  const outcome = accepted ? { accepted: offer(accepted) } : "none_accepted"
-  return { clause_id, offers: offered.map(offer), outcome }
+// The second step is never accepted, so that there's something to flag.
+function negotiate({ id, positions }) {
+  const opening = oneOf(positions)
+  const offers = [opening, ...positions.filter(it => it !== opening && randomBelow(3) === 0)]
+    .map(it => ({ position_id: it.id, version: 1 + randomBelow(it.wordings.length) }))
+  const accepted = oneOf([null, ...offers.filter(it => it.position_id !== positions[1].id)])
+  return { clause_id: id, offers, outcome: accepted ? { accepted } : "none_accepted" }
 }
 
-async function timed(name, args) {
-  const start = performance.now(), result = await call(name, args)
-  console.log(`${name}: ${Math.round(performance.now() - start)} ms`)
+// Every deal ends on the first or the last day of a month, where a period's edges are.
+function newReport(negotiated) {
+  const today = new Date(), monthsAgo = randomBelow(oneOf([15, 200]))
+  const day = new Date(Date.UTC(today.getUTCFullYear(), today.getUTCMonth() - monthsAgo, oneOf([0, 1])))
+  const number = ++reportCount, ended_on = day.toISOString().slice(0, 10)
+  return { name: `Secret deal ${number}`, note: `Secret note ${number}`, ended_on, clauses: negotiated.map(negotiate) }
+}
+
+function planReport(lawyer, negotiated) {
+  const report = newReport(negotiated)
+  return async () => {
+    const id = await call(lawyer, "reports/add", { report })
+    deals.set(id, { id, lawyer, report })
+  }
+}
+
+function planCorrection(deal) {
+  const change = { was: deal.report, now: newReport(clauses) }
+  return async () => {
+    await call(deal.lawyer, "reports/correct", { id: deal.id, change })
+    deal.report = change.now
+  }
+}
+
+function planDeletion({ id, lawyer, report }) {
+  const user = oneOf([lawyer, head])
+  return async () => {
+    await call(user, "reports/delete", { id, seen: report })
+    deals.delete(id)
+  }
+}
+
+// Some rewordings go back to the first words, which starts a fresh tally too.
+function planRewording({ id, wordings }) {
+  const goesBack = wordings.length === 2 && randomBelow(2) === 0
+  const now = goesBack ? wordings[0] : wordsOf(`${wordings[0].title}, version ${wordings.length + 1}`)
+  return async () => {
+    await call(head, "ladders/reword", { id, change: { was: wordings.at(-1), now } })
+    wordings.push(now)
+  }
+}
+
+function planRound(lawyer) {
+  const own = [...deals.values()].filter(deal => deal.lawyer === lawyer)
+  const takeSome = count => times(Math.min(count, own.length), () => own.splice(randomBelow(own.length), 1)[0])
+  return [
+    ...takeSome(5).map(planCorrection),
+    ...takeSome(3).map(planDeletion),
+    ...times(dealsPerRound, () => planReport(lawyer, clauses)),
+    ...times(4, () => planReport(lawyer, [oneOf(clauses)])),
+  ]
+}
+
+async function playRound() {
+  const plans = [...team.map(planRound), clauses.map(clause => planRewording(oneOf(clause.positions)))]
+  await Promise.all(plans.map(async plan => { for (const send of plan) await send() }))
+}
+
+// The head archives a clause, retires a step, raises the threshold and disables a lawyer.
+async function tidyUp() {
+  await call(head, "playbook/set_archived", { id: clauses[0].id, is_archived: true })
+  clauses[0].isArchived = true
+
+  const position = clauses[1].positions[2]
+  const seen = { position_id: position.id, version: position.wordings.length, standing: "in_use" }
+  await call(head, "ladders/set_standing", { seen, standing: "retired" })
+  position.isRetired = true
+
+  await call(head, "funnels/set_often", { change: { was: often, now: 100 } })
+  often = 100
+
+  const leaver = team.pop(), people = await call(head, "people/list", {})
+  await call(head, "people/set_disabled", { id: people.find(it => it.email === leaver.email).id, is_disabled: true })
+  await assert.rejects(call(leaver, "deals/list", {}), /: 401 /)
+}
+
+// ## Comparing the two
+
+const slowest = {}
+
+// The server leaves out a field that's null.
+function assertSent(sent, expected) {
+  assert.deepEqual(sent, JSON.parse(JSON.stringify(expected, (_, value) => value ?? undefined)))
+}
+
+async function timed(user, name, args) {
+  const start = performance.now(), result = await call(user, name, args)
+  slowest[name] = Math.max(slowest[name] ?? 0, Math.round(performance.now() - start))
   return result
 }
 
-const data = mkdtempSync(`${tmpdir()}/large-team-`)
-const env = { PORT: port, DATA: data, ADMIN_EMAIL: head.email, ADMIN_PASSWORD: head.password }
-const server = spawn(process.env.PROGRAM, { env, stdio: "ignore", timeout: 240_000 })
-const ended = once(server, "exit")
-try {
-  await waitForServer()
-  await call("account/sign_in", head)
-  const clauses = []
-  for (let i = 0; i < clauseCount; i++) clauses.push(await addClause(`Clause ${i}`))
-  for (let i = 0; i < dealCount; i++) {
-    const report = { name: `Deal ${i}`, ended_on: `20${10 + i % 15}-06-15`, clauses: clauses.map(negotiate) }
-    await call("reports/add", { report })
-  }
+// Returns the answer, and the deals that it should count. It asks again if a month ended meanwhile.
+async function askAbout(period, user, name, args) {
+  const month = thisMonth(), answer = await timed(user, name, { ...args, period })
+  return month === thisMonth() ? [answer, dealsIn(period, month)] : askAbout(period, user, name, args)
+}
 
-  const period = "all_time", score = it => `${it.accepted}/${it.offered}`
-  const overview = await timed("funnels/overview", { period })
-  assert.deepEqual(
-    overview.funnels.map(funnel => funnel.steps.map(step => score(step.tally))),
-    clauses.map(clause => clause.steps.map(score)),
+function shownFunnel({ summary, steps, retired }) {
+  const shownStep = ({ position, tally, earlier }) =>
+    [...earlier.map((it, i) => [position.earlier[i].words.title, it]), [position.current.words.title, tally]]
+  return { summary, steps: steps.map(shownStep), retired: retired.map(shownStep) }
+}
+
+async function compareOverview(user, period) {
+  const [overview, counted] = await askAbout(period, user, "funnels/overview")
+  const inUse = clauses.filter(clause => !clause.isArchived)
+  assertSent({ ...overview, funnels: overview.funnels.map(shownFunnel) }, {
+    deal_count: counted.filter(deal => negotiationsOf([deal], inUse).length > 0).length,
+    summary: summaryOf(negotiationsOf(counted, inUse)),
+    funnels: inUse.map(clause => funnelOf(clause, counted)),
+    often,
+  })
+}
+
+async function compareFunnel(user, period, clause) {
+  const [funnel, counted] = await askAbout(period, user, "funnels/one", { clause_id: clause.id })
+  assertSent(shownFunnel(funnel), funnelOf(clause, counted))
+}
+
+async function compareTrails(user, period, clause) {
+  const [trails, counted] = await askAbout(period, user, "trails/list", { clause_id: clause.id })
+  assertSent(trails, counted.flatMap(deal => negotiationsOf([deal], [clause]).map(negotiation => ({
+    deal: maySee(user, deal) ? { id: deal.id, name: deal.report.name, lawyer: deal.lawyer.name } : null,
+    month: deal.report.ended_on.slice(0, 7),
+    stops: roundsOf(negotiation).map(({ text, ...stop }) => stop),
+  }))))
+}
+
+async function compareDeals(user) {
+  const all = dealsIn("all_time", thisMonth())
+  assertSent(
+    (await timed(user, "deals/list", {})).map(it => [it.id, it.name, it.lawyer, it.ended_on]),
+    all.filter(it => maySee(user, it)).map(it => [it.id, it.report.name, it.lawyer.name, it.report.ended_on]),
   )
-  assert.equal((await timed("deals/list", {})).length, dealCount)
-  assert.equal((await timed("trails/list", { clause_id: clauses[0].clause_id, period })).length, dealCount)
+
+  for (const deal of times(50, () => oneOf(all))) {
+    const opening = call(user, "deals/one", { id: deal.id })
+    if (!maySee(user, deal)) {
+      await assert.rejects(opening, /: 404 /)
+      continue
+    }
+
+    const opened = await opening
+    assertSent(opened.report, deal.report)
+    assertSent(
+      opened.clauses.map(it => it.rounds.map(({ wording, ...round }) => ({ ...wording.words, ...round }))),
+      deal.report.clauses.map(roundsOf),
+    )
+  }
+}
+
+// Each person looks at the overview, at their deals, and at a different clause.
+async function compareAll() {
+  for (const [i, user] of team.entries()) {
+    await compareDeals(user)
+    for (const period in monthsIn) {
+      await compareOverview(user, period)
+      await compareFunnel(user, period, clauses[i])
+      await compareTrails(user, period, clauses[i])
+    }
+  }
+}
+
+try {
+  await startServer()
+  await call(head, "account/sign_in", { email: head.email, password })
+  for (const name of ["ann", "bo", "cy", "di", "ed"]) await invite(name)
+  for (let i = 0; i < clauseCount; i++) await addClause(`Clause ${i}`)
+  for (let round = 0; round < roundCount; round++) await playRound()
+  assert.ok([...deals.values()].filter(deal => deal.report.clauses.length === clauseCount).length >= 2000)
+  await compareAll()
+
+  await tidyUp()
+  await killServer()
+  await startServer()
+  await compareAll()
+  assert.ok(printed.includes("reports/add") && !printed.includes("Secret"), "the log has calls, but no names")
+  for (const name in slowest) console.log(`${name}: at most ${slowest[name]} ms`)
 } finally {
-  server.kill()
-  await ended
+  await killServer()
   rmSync(data, { recursive: true })
 }
 END
