@@ -42,7 +42,7 @@ export query overview(user: User, db: State, now: Now, period: Period) -> Overvi
 
   Overview {
     deal_count,
-    summary: summarize(by_clause.values().flat_map(found => found)),
+    summary: summarize(clauses.flat_map(clause => by_clause[clause.id])),
     funnels,
     often: db.often,
   }
