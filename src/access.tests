@@ -1,6 +1,8 @@
-import calls { Edit }
+import calls { Edit, Seen }
+import json
+import test_tabs
 import server/access_test { Customer }
-import server/scenarios { anonymous }
+import server/scenarios { anonymous, checkpoint }
 import server/two_worlds
 import ./account { joined, signed_in }
 import ./ladders
@@ -8,6 +10,8 @@ import ./main { play }
 import ./people { invited }
 import ./playbook { add_ladder }
 import ./reports { Report, report, small_team }
+import ./funnels
+import ./trails
 
 // This fails if a user can see or change what's another's, or use what's only for the head. It
 // finds each export by itself. What the app is meant to share is listed here.
@@ -50,14 +54,57 @@ test "a colleague can't tell what a deal's name or note is, even by guessing" wi
     ((_, ann, cap), bo) = (small_team(), joined("bo"))
     acme = Report { ..report("Acme", [cap.offered([1, 2], accepted: 2)]), note: "A merger" }
     zenith = Report { ..acme, name: "Zenith Holdings", note: "" }
-    _ = worlds.secretly_either(
+    added = worlds.secretly_either(
       owner: ann,
       outsiders: [copy bo, anonymous()],
       () => ann.post_call(Server.reports.add(acme)),
       () => ann.post_call(Server.reports.add(zenith)),
     )
 
-    _ = bo.send(Server.reports.add(acme))
+    // Each of these guesses is right in just one of the worlds.
+    (anns_id, draft) = (json.decode<Text>(added.body), Report { ..acme, name: "Draft" })
+    _ = bo.post_call(Server.reports.correct(anns_id, Edit.of(acme, draft)))
+    _ = bo.post_call(Server.reports.delete(anns_id, Seen.of(acme)))
+    own_id = bo.send(Server.reports.add(acme))
+    _ = bo.send(Server.reports.correct(own_id, Edit.of(acme, zenith)))
+  })
+}
+
+test "a deal's name and note reach no log, no mail and no colleague's browser"
+    with scenarios, test_tabs {
+  play(() => {
+    ((head, ann, cap), bo, since) = (small_team(), joined("bo"), checkpoint())
+    sent = Report { ..report("Zenith", [cap.offered([1])]), note: "A hostile bid" }
+    id = ann.send(Server.reports.add(sent))
+    expect ann.send(Server.reports.add(sent)) fails e and e.message.contains("already reported")
+    (office, desk) = (head.open_tab("/"), bo.open_tab("/"))
+    for address in ["/deals", "/deals/{id}", "/deals/{id}/correct", "/clauses/{cap.id}?tab=deals"] {
+      office.visit(address)
+      desk.visit(address)
+    }
+
+    head.send(Server.reports.delete(id, Seen.of(sent)))
+    scenarios.wait(1m)
+    expect since.places_reached(id) == [:log]
+    for secret in ["Zenith", "A hostile bid"] {
+      expect since.places_reached(secret).is_empty()
+      expect office.received_text().contains(secret) and not desk.received_text().contains(secret)
+    }
+  })
+}
+
+test "a visitor is refused all that the team shares" with scenarios {
+  play(() => {
+    ((_, _, cap), visitor) = (small_team(), anonymous())
+    replies = [
+      visitor.post_call(Server.playbook.clauses()),
+      visitor.post_call(Server.playbook.clause(cap.id)),
+      visitor.post_call(Server.funnels.overview(:all_time)),
+      visitor.post_call(Server.funnels.one(cap.id, :all_time)),
+      visitor.post_call(Server.trails.list(cap.id, :all_time)),
+    ]
+
+    expect replies.all(reply => reply.status() == 401)
   })
 }
 

@@ -62,3 +62,38 @@ test "a head can disable another, even the first, but not themselves" with scena
     expect ann.send(Server.people.set_disabled(ann_id, true)) fails e and e.kind is :forbidden
   })
 }
+
+test "someone who is disabled can't sign in until they're enabled again" with scenarios {
+  play(() => {
+    ((_, ann_id), head) = (invited("ann"), signed_in("head"))
+    signing_in = Server.account.sign_in("ann@example.com", "a-password")
+    head.send(Server.people.set_disabled(ann_id, true))
+    expect anonymous().send(signing_in) fails e and e.message == "That account has been disabled."
+    head.send(Server.people.set_disabled(ann_id, false))
+    expect signed_in("ann").send(Server.account.me()).name == "ann"
+  })
+}
+
+test "an invitation that's withdrawn lets nobody in" with scenarios {
+  play(() => {
+    (head, since) = (signed_in("head"), checkpoint())
+    head.send(Server.people.invite("ann", "ann@example.com", :lawyer))
+    code = mailed_code("ann", since)
+    head.send(Server.people.withdraw(id_of(head, "ann")))
+    expect anonymous().send(Server.reset.set_password(code, "a-password")) fails e
+      and e.kind is :invalid
+    expect head.send(Server.people.list()).size == 1
+  })
+}
+
+test "someone who has joined isn't changed by inviting them again, or by withdrawing"
+    with scenarios {
+  play(() => {
+    ((_, ann_id), head) = (invited("ann"), signed_in("head"))
+    before = head.send(Server.people.list())
+    expect head.send(Server.people.invite("Amy", "ANN@example.com", :head)) fails e
+      and e.kind is :invalid
+    expect head.send(Server.people.withdraw(ann_id)) fails e and e.kind is :invalid
+    expect head.send(Server.people.list()) == before
+  })
+}
