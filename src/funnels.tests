@@ -1,4 +1,5 @@
 import calls { Seen }
+import tasks
 import test_tabs { BrowserTab, css }
 import server/scenarios { TestClient, becomes_true, kill, start }
 import ./account { joined, signed_in }
@@ -51,6 +52,16 @@ test "everyone's funnel counts the whole team's deals, in the period that they c
   })
 }
 
+test "a deal leaves a period as a month begins in UTC, and not before" {
+  play(() => {
+    cap = team_with_deals().cap
+    scenarios.move_clock(24h * 30 + 14h + 50m)  // to 23:50 on March 31
+    expect scores(signed_in("ann"), cap, :last_3_months) == ["0/2", "0/3", "2/2"]
+    scenarios.move_clock(10m)
+    expect scores(signed_in("ann"), cap, :last_3_months) == ["0/1", "0/2", "2/2"]
+  })
+}
+
 test "rewording starts a fresh tally, even if it goes back to the old words" {
   play(() => {
     Team { head, ann, cap, .. } = team_with_deals()
@@ -95,6 +106,29 @@ test "a tally follows a correction and a deletion, but not a lawyer's leaving" {
     expect scores(head, cap) == ["0/1", "0/0", "1/1"]
     head.send(Server.reports.delete(id, Seen.of(fixed)))
     expect scores(head, cap) == ["0/0", "0/0", "0/0"]
+  })
+}
+
+test "through a crash or a failing disk, a rewording and a correction are each saved whole and once" {
+  play(() => {
+    (head, ann, cap) = small_team()
+    sent = report("Acme", [cap.offered([1])])
+    fixed = report("Acme Inc.", [cap.offered([1], accepted: 1)])
+    id = ann.send(Server.reports.add(sent))
+    (office, desk) =
+      (head.with_header("idempotency-key", "a"), ann.with_header("idempotency-key", "b"))
+    (lowering, correcting) = (
+      rewording(cap.position_ids[0], "Low", "Lower"),
+      Server.reports.correct(id, Edit.of(sent, fixed)),
+    )
+    (_, reply) =
+      simulate(() => tasks.all(() => office.post_call(lowering), () => desk.post_call(correcting)))
+    saved = ann.send(Server.reports.to_correct(id))
+    expect saved == fixed or (saved == sent and reply.end is not :status(200))
+
+    _ = (office.send(lowering), desk.send(correcting))
+    step = copy head.send(Server.funnels.one(cap.id, :all_time)).steps[0]
+    expect score(step.tally) == "0/0" and step.earlier.map(score) == ["1/1"]
   })
 }
 
