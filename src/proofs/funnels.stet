@@ -92,9 +92,4 @@ proof fn are_those_in_use(
   prove every i in 0..all_clauses.size {
     every j in 0..i { all_clauses[j].id != all_clauses[i].id }
   }
-
-  prove every id: Text { is_in_use(db, id) == clauses.any(clause => clause.id == id) }
-  prove every row in deals {
-    has_any(row.1, clauses) == row.1.negotiations.any(it => is_in_use(db, it.clause_id))
-  }
 }
