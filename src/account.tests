@@ -65,6 +65,14 @@ test "nobody joins without the code that was mailed to their address" with scena
   })
 }
 
+// The test above and the helpers follow `anyone_may_join`, so they'd pass if it were turned on.
+test "nobody joins without an invitation" with scenarios {
+  play(() => {
+    joining = Server.account.join("eve", "eve@example.com", "a-password", none)
+    expect anonymous().send(joining) fails e and e.message == "You need an invitation to join."
+  })
+}
+
 test "a person changes the name that the team sees" with scenarios, test_tabs {
   play(() => {
     tab = signed_in("head").open_tab("/account")

@@ -68,6 +68,17 @@ test "only a real change of words makes a new version" {
   })
 }
 
+test "space around a first wording doesn't make saving it again a rewording" {
+  play(() => {
+    head = signed_in("head")
+    cap = add_ladder(head, "Cap", [])
+    id = head.send(Server.ladders.add(cap.id, Words { title: " A", text: "Agreed.\n" }))
+    shown = copy head.send(Server.playbook.clause(cap.id)).positions[0].current.words
+    _ = head.send(Server.ladders.reword(id, Edit.of(shown, shown)))
+    expect rungs(head, cap) == ["1 A v1"]
+  })
+}
+
 test "of three rewordings at once, one is saved" {
   play(() => {
     head = signed_in("head")

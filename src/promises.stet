@@ -6,7 +6,7 @@ import ./access
 import ./deals
 import ./funnels { Funnel }
 import ./ladders { Words }
-import ./negotiations { Negotiation, Offer }
+import ./negotiations { Negotiation, Offer, are_distinct }
 import ./periods { Period }
 import ./reports { Report }
 import ./roles { Role }
@@ -14,6 +14,14 @@ import ./rounds { Round }
 import ./state { Deal, DealLabel, State }
 import ./tallies { Often, Tally, tally }
 import ./trails
+
+// A deal's type rules these mistakes out, whichever call saves it.
+pub proof fn every_deal_makes_sense(deal: Deal) {
+  claim are_distinct(deal.negotiations.map(it => it.clause_id))
+  claim every it in deal.negotiations {
+    are_distinct(it.offers) and if it.accepted is some(offer) { it.offers.has(offer) }
+  }
+}
 
 // Reports name only wordings that exist, so a position's next version starts from nothing.
 pub proof fn next_wording_starts_afresh(
