@@ -268,3 +268,31 @@ test "a clause's screen marks the ends of the ladder, and flags by the head's th
       == ["Low", "Our favorite.", "Middle", "High", "Our last resort."]
   })
 }
+
+test "each of three wordings is shown with its own tally, and compared with the one before"
+    with test_tabs {
+  play(() => {
+    Team { head, ann, cap, .. } = team_with_deals()
+    _ = head.send(rewording(cap.position_ids[0], "Low", "Lower"))
+    _ = ann.send(Server.reports.add(report("Ivy", [cap.offered([1], accepted: 1, version: 2)])))
+    _ = head.send(rewording(cap.position_ids[0], "Lower", "Least"))
+    head.send(Server.playbook.set_archived(cap.id, true))
+    tab = ann.open_tab("/clauses/{cap.id}?tab=history")
+    expect tab.texts(css(".version h3"))
+      == ["Version 1: Low", "Version 2: Lower", "Version 3: Least"]
+    expect rates(tab) == ["17% 1 of 6", "100% 1 of 1", "Not offered"]
+    expect tab.texts(css("del")) == ["Low", "Lower"] and tab.is_visible("This clause is archived.")
+  })
+}
+
+test "a flag names the clause and the wording that earned it" with test_tabs {
+  play(() => {
+    Team { head, ann, law, .. } = team_with_deals()
+    _ = head.send(Server.funnels.set_often(Edit.of(5, 1)))
+    _ = head.send(rewording(law.position_ids[0], "Ours", "Neutral"))
+    _ = ann.send(Server.reports.add(report("Ivy", [law.offered([1], version: 2)])))
+    tab = ann.open_tab("/")
+    expect tab.texts(css(".flags h3")) == ["Cap: Middle", "Law: Neutral"]
+    expect tab.texts(css(".flagged strong")) == ["Middle", "Neutral"]
+  })
+}

@@ -16,12 +16,16 @@ pub fn Ladder.offer(self, step: Int, version: Int = 1) -> Offer {
   Offer { position_id: @position_ids[step - 1], version }
 }
 
-// Describes a negotiation in which each of `steps` was offered in its first wording.
-pub fn Ladder.offered(self, steps: [Int], accepted: Int? = none) -> ClauseReport {
+// Describes a negotiation in which each of `steps` was offered in that version of its wording.
+pub fn Ladder.offered(self, steps: [Int], accepted: Int? = none, version: Int = 1) -> ClauseReport {
   ClauseReport {
     clause_id: @id,
-    offers: steps.map(step => @offer(step)),
-    outcome: if accepted is some(step) { :accepted(@offer(step)) } else { :none_accepted },
+    offers: steps.map(step => @offer(step, version: version)),
+    outcome: if accepted is some(step) {
+      :accepted(@offer(step, version: version))
+    } else {
+      :none_accepted
+    },
   }
 }
 

@@ -167,6 +167,8 @@ test "a lawyer reports two clauses, and then corrects one" with test_tabs {
     tab.click("None was accepted for Law")
     tab.click("Save report")
     expect saved_rounds(tab) == ["Middle", "Low", "Accepted", "None accepted", "Ours"]
+    expect tab.texts(css("main h2")) == ["Cap", "Law"]
+    expect tab.title() == "Deal report"  // The browser's history mustn't keep the deal's name.
     expect tab.is_visible("Ended Mar 1, 2027 · Reported by ann")
     expect not head.open_tab(tab.address()).is_visible("Correct")
 
@@ -325,5 +327,26 @@ test "a report can have a note, a new wording and a retired position, but no arc
     tab.click("Save report")
     expect saved_rounds(tab) == ["Lower", "Middle", "Accepted"]
     expect tab.is_visible("They were in a hurry.")
+  })
+}
+
+test "any of three wordings can be reported, even once their position is retired" with test_tabs {
+  play(() => {
+    (head, ann, cap) = small_team()
+    position_id = cap.position_ids[0]
+    _ = head.send(rewording(position_id, "Low", "Lower"))
+    _ = head.send(rewording(position_id, "Lower", "Least"))
+    seen = Seen.of(ladders.Decision { position_id, version: 3, standing: :in_use })
+    head.send(Server.ladders.set_standing(seen, each(:in_use, :retired)))
+
+    tab = begin_report(ann, [])
+    tab.click("Earlier wordings and retired positions")
+    titles: List<Text> = ["Lower (version 2)", "Least", "Low (version 1)"]
+    for title in titles { tab.click("Offered {title}") }
+    expect tab.texts(css(".offers-made strong")) == titles
+    tab.click("Lower (version 2) was accepted")
+    tab.click("Save report")
+    expect saved_rounds(tab)
+      == ["Lower", "Accepted", "Earlier wording", "Least", "Low", "Earlier wording"]
   })
 }
