@@ -15,6 +15,8 @@ import ./state { Deal, DealLabel, State }
 import ./tallies { Often, Tally, tally }
 import ./trails
 
+// ## Reports and rewordings
+
 // A deal's type rules these mistakes out, whichever call saves it.
 pub proof fn every_deal_makes_sense(deal: Deal) {
   claim are_distinct(deal.negotiations.map(it => it.clause_id))
@@ -38,8 +40,8 @@ pub proof fn next_wording_starts_afresh(
   claim fresh.offered == 0 and fresh.rate is none and not fresh.is_flagged
 }
 
-// Once the head has changed a position's words, both screens show the new ones with an empty tally,
-// whatever deals have been saved.
+// Once the head has changed a position's words, both screens are sent the new ones with an empty
+// tally, whatever deals have been saved.
 pub fn rewording_starts_afresh(
   head: Staff,
   edit db: State,
@@ -134,6 +136,8 @@ spec fn read_alike(before: [Round], after: [Round]) -> Bool {
   }
 }
 
+// ## Deals' names and notes
+
 // Whatever a colleague's deal is called, and whatever its note says, a lawyer gets the same answer
 // from each query that sends names.
 pub fn names_are_secret(
@@ -213,6 +217,11 @@ pub fn deleting_keeps_names_secret(
 // Returns the store as it would be if a colleague's deal had another name and note, or none if the
 // deal isn't a colleague's, or the user isn't a plain lawyer.
 fn with_other_label(db: State, lawyer: User, deal_id: Str, other: DealLabel) -> State? {
+  // If this returned none too often, the proofs above would say nothing.
+  claim (result is not none)
+    == (lawyer.role == Role.lawyer.rank()
+      and db.labels.row(deal_id) is some(it)
+      and it.owner != lawyer.id)
   claim if result is some(changed) and db.is_valid() { changed.is_valid() }
   claim if result is some(changed) {
     every sent: Report {

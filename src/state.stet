@@ -226,6 +226,8 @@ pub fn has_begun(day: time.Date, now: Moment) -> Bool {
 }
 
 pub fn State.has_wordings(self, clause_id: Str, offers: [Offer]) -> Bool {
+  claim result == (every offer in offers { @has_wording(clause_id, offer) })
+
   offers.all(offer => @has_wording(clause_id, offer))
 }
 
