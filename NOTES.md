@@ -16,7 +16,7 @@ Who may see and do what:
 
 Reports:
 
-7. A report names only wordings that its clause has had, each of them once, and names each clause once.
+7. A report is saved just as its lawyer sent it. It names only wordings that its clause has had, each of them once, and names each clause once.
 8. What was accepted is one of the things that were offered, or nothing.
 9. Nobody reports a deal that hasn't ended yet.
 
@@ -24,7 +24,7 @@ Rates:
 
 10. A position's rate counts only the deals where it was actually offered.
 11. Rewording a position starts a fresh tally.
-12. Old reports keep the old wording. No wording is ever changed or removed.
+12. Old reports keep the old wording. No wording is ever changed or removed, and no clause is removed.
 13. A step is flagged just when it has been offered often and never accepted.
 
 ## Other rules that a user would notice

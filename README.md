@@ -12,24 +12,38 @@ Open http://127.0.0.1:8081 and sign in with those details, as the head. Write a 
 
 ## What's proved and what's tested
 
-NOTES.md has the rules. These are proved of every call that saves anything, and are also checked as it saves (src/state.stet):
+NOTES.md has the rules. The proofs are about the server's queries and mutations, from their arguments to their answers. They don't cover the page, signing in, or the trip between the two, and they take Stet's store at its word. They say nothing of a call that panics, or of how long one takes.
+
+**Proved of every call that saves anything,** and also checked as it saves (src/state.stet):
 - Only the head changes the playbook, or the threshold for a flag.
-- No wording is ever changed or removed, and a report names only wordings that its clause has had.
+- No wording is ever changed or removed, and no clause is removed.
 - Only its own lawyer writes or corrects a report, and only they or the head delete it.
-- No deal is given an end date that hasn't yet begun. Working out which days have begun, in any time zone, is only tested.
+- No deal is given an end date later than tomorrow in UTC. The hour from which tomorrow is allowed is only tested.
+- Every saved deal has a name, which belongs to its lawyer, and names only wordings that its clauses have had. A new release checks the rows that it finds for this too.
 
-These are proved too (src/tallies.stet, src/promises.stet and src/access.stet):
-- Of the deals that it's given, a tally counts just those that offered the wording. Its rate is less than a point from the truth, and it's flagged just when it was offered often and never accepted. Giving it the right deals and the right wording is only tested.
-- A change of words is saved as a position's next version, and reports that name only the earlier ones give that an empty tally.
-- A deal's name and note can only be read through one function, which opens them for its lawyer and the head and for nobody else. The four queries that send names give a lawyer the same answer whatever a colleague's deal is called. That no other call gives one away is only tested.
+**Proved of reports** (src/reports.stet):
+- A new or corrected report is saved just as it was sent: its name, note, date, clauses, offers, their order and each outcome. Adding, correcting or deleting one changes no other.
+- A report is accepted just if it makes sense and its lawyer hasn't already sent it. So it has no clause or offer twice, and accepts only what it offered, which a deal's type also checks at run time. The same goes for a correction from a form that's up to date. That an out-of-date one is refused is only tested.
 
-That a report has no clause or offer twice, and accepts only something that it offered, is checked whenever one is saved.
+**Proved of funnels** (src/funnels.stet, src/tallies.stet and src/promises.stet):
+- Anyone on the team can get any clause with all of its wordings, and its funnel. The overview has one funnel for each clause that isn't archived.
+- A funnel has each of its clause's positions, with the ladder in its saved order. That a move saves the right order is only tested, and so are the steps' numbers.
+- Each wording, current or earlier, has its own tally, which counts just the period's saved deals that offered it. Its rate is less than a point from the truth, and it's flagged just when it was offered often and never accepted. A period begins with the right calendar month.
+- A rewording's words are saved without the space around them. If they're new, the overview and the clause's screen are then sent them with an empty tally, and if not, nothing changes.
 
-The rest is only tested. That includes signing in, periods, the figures above the funnels, the refusals' messages, and everything that the page shows, such as an old report's wording. The tests also cover stale screens, people acting at once, lost replies and crashes. test/large_team.sh compares the built server's funnels with a plain count of 2,000 deals.
+**Proved of old wordings** (src/deals.stet, src/trails.stet and src/promises.stet):
+- An opened report has each offer, in order, in the very wording that was reported, and no rewording changes that. A clause's list of deals has those wordings' titles.
+
+**Proved of deals' names** (src/promises.stet, src/deals.stet, src/trails.stet and src/main.stet):
+- A deal is listed by name, and opens, for its lawyer and the head and for nobody else.
+- Four queries and three mutations can open a name or a note, and the compiler checks that no other call does. Each of the seven gives a lawyer the same answer or the same refusal, whatever a colleague's deal is called and whatever its note says. The mutations don't copy them anywhere else.
+- Other code could still compare a name and note with a guess, without opening them. That none does is only tested, and so is that they reach no log or mail.
+
+**The rest is only tested.** That includes invitations and signing in, that only the head manages the team, the figures above the funnels (apart from the overview's count of deals), the refusals' messages, and all that the page draws or sends. The tests also cover stale screens, lost replies and crashes. src/races.tests has people act at once, beginning from every order of their calls, though it only samples what happens within each. test/large_team.sh has six people report, correct and delete over 2,000 deals on the built server while the head rewords, and compares what they're sent with a plain model.
 
 ## Reading the code
 
-src/ is the server: start at state.stet, which has the data and its rules, and access.stet, which says who may see what. site/src/ is the page, and starts at app.stet. src/busy_team.tests sets up a realistic team for screenshots.
+src/ is the server: start at state.stet, which has the data and its rules, and access.stet, which says who may see what. Each claim is at the top of the function that it's about, and those that span several calls are in promises.stet. site/src/ is the page, and starts at app.stet. src/busy_team.tests sets up a realistic team for screenshots.
 
 The page uses Stet's look, data_table, sortable, diff_view, icons, dialog, toasts, tabs, menus, tooltips and combobox. The funnels are drawn by hand, since Stet has no part for charts. A report's clauses are added with a Combobox and not a MultiSelect, whose Backspace would remove a clause along with the offers entered for it.
 
