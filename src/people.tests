@@ -97,3 +97,19 @@ test "someone who has joined isn't changed by inviting them again, or by withdra
     expect head.send(Server.people.list()) == before
   })
 }
+
+test "a head who has been removed can't come back by an invitation that they sent" with scenarios {
+  play(() => {
+    ((deputy, deputy_id), head, since) = (invited("deputy", :head), signed_in("head"), checkpoint())
+    deputy.send(Server.people.invite("Spare", "spare@example.com", :head))
+    code = mailed_code("spare", since)
+    if each(true, false) {
+      head.send(Server.people.set_disabled(deputy_id, true))
+    } else {
+      head.send(Server.people.set_role(deputy_id, :lawyer))
+    }
+
+    expect anonymous().send(Server.reset.set_password(code, "a-password")) fails e
+      and e.code == "bad-link"
+  })
+}
