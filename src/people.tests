@@ -1,5 +1,5 @@
 import test_tabs { css, open_tab }
-import server/scenarios { TestClient, anonymous, checkpoint }
+import server/scenarios { TestClient, anonymous, checkpoint, kill, start }
 import ./account { mailed_code, signed_in }
 import ./main { play }
 import ./people
@@ -111,5 +111,82 @@ test "a head who has been removed can't come back by an invitation that they sen
 
     expect anonymous().send(Server.reset.set_password(code, "a-password")) fails e
       and e.code == "bad-link"
+  })
+}
+
+type Guest = gil | hal
+type Head = first | deputy
+
+type TeamChange =
+  | invite(Head, Guest, Role)
+  | accept(Guest)
+  | give_deputy(Role)
+  | disable_deputy(Bool)
+  | restart
+
+type TeamChanges = List<TeamChange> where it.size <= 8
+
+// The latest link that a guest was mailed.
+data Link { code: Text, sender: Head, is_good: Bool = true }
+
+data TeamModel {
+  links: Map<Guest, Link> = Map(),
+  joined: Set<Guest> = Set(),
+  deputy_role: Role = :head,
+  is_deputy_disabled: Bool = false,
+}
+
+fn TeamModel.is_head(self, head: Head) -> Bool {
+  head == :first or (@deputy_role == :head and not @is_deputy_disabled)
+}
+
+fn TeamModel.invite(edit self, sender: Head, guest: Guest, role: Role) {
+  if not @is_head(sender) or @joined.has(guest) { return }
+  (client, since) = (signed_in(if sender == :first { "head" } else { "deputy" }), checkpoint())
+  client.send(Server.people.invite(guest.name, "{guest.name}@example.com", role))
+  @links[guest] = Link { code: mailed_code(guest.name, since), sender }
+}
+
+fn TeamModel.accept(edit self, guest: Guest) {
+  link = @links.swap_remove(guest) else return
+  reply = anonymous().post_call(Server.reset.set_password(link.code, "a-password"))
+  expect reply.status() == if link.is_good { 200 } else { 400 }
+  if link.is_good { @joined.add(guest) }
+}
+
+test "a link lets someone in just if its sender has been a head ever since" (changes: TeamChanges)
+    with scenarios {
+  play(() => {
+    ((_, deputy_id), first) = (invited("deputy", :head), signed_in("head"))
+    var model = TeamModel {}
+    model.invite(:deputy, :gil, :lawyer)
+    model.invite(:first, :hal, :lawyer)
+    for change in changes + [:accept(:gil), :accept(:hal)] {
+      match change {
+        :invite(sender, guest, role) => model.invite(sender, guest, role)
+        :accept(guest) => model.accept(guest)
+        :give_deputy(role) => {
+          first.send(Server.people.set_role(deputy_id, role))
+          model.deputy_role = role
+        }
+        :disable_deputy(is_disabled) => {
+          first.send(Server.people.set_disabled(deputy_id, is_disabled))
+          model.is_deputy_disabled = is_disabled
+        }
+        :restart => {
+          kill()
+          start([])
+        }
+      }
+
+      for guest in Guest.all {
+        is_sender_a_head = model.is_head(model.links.get(guest)?.sender else continue)
+        if not is_sender_a_head { model.links[guest].is_good = false }
+      }
+    }
+
+    // Whoever has joined stays, and a link that has ended leaves nobody in the list.
+    guests = first.send(Server.people.list()).filter_map(it => Guest.from_name(it.name))
+    expect Guest.all.all(guest => guests.has(guest) == model.joined.has(guest))
   })
 }
