@@ -7,7 +7,7 @@
 
 ## Rules that must always hold
 Who may see and do what:
-1. Someone who isn't signed in sees nothing of the playbook or the deals. Nobody gets in without an invitation from the head.
+1. Someone who isn't signed in sees nothing of the playbook or the deals. Nobody gets in without an invitation from someone who is still a head.
 2. Everyone on the team sees every clause, every wording and every funnel.
 3. A deal's name and note are seen only by the lawyer who reported it and by the head.
 4. Only the head changes the playbook, chooses when a step is flagged, and manages the team.
@@ -41,3 +41,4 @@ Rates:
 - In a clause's list of deals, a colleague's deal shows only its month, its offers and how it ended.
 - An unfinished report stays on the lawyer's device until it's saved or discarded, or they sign out.
 - Someone who is disabled can't sign in, and their reports still count.
+- Demoting or disabling a head withdraws the invitations that they sent and nobody has accepted, and any whose sender isn't recorded. Whoever has already joined stays.

@@ -15,7 +15,7 @@ Open http://127.0.0.1:8081 and sign in with those details, as the head. Write a 
 NOTES.md has the rules. The proofs are about the server's queries and mutations, from their arguments to their answers. They don't cover the page, signing in, or the trip between the two, and they take Stet's store at its word. They say nothing of a call that panics, or of how long one takes.
 
 **Proved of every call that saves anything,** and also checked as it saves (src/state.stet):
-- Only the head changes the playbook, or the threshold for a flag.
+- Only the head changes the playbook, the threshold for a flag, or the record of who sent an invitation.
 - No wording is ever changed or removed, and no clause is removed.
 - Only its own lawyer writes or corrects a report, and only they or the head delete it.
 - No deal is given an end date later than tomorrow in UTC. The hour from which tomorrow is allowed is only tested.

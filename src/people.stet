@@ -65,6 +65,7 @@ Invitation is backend.Change {
     member = password_reset.invite(edit tx, @email, members.as_staff(head), database)
     members.set_role(edit tx, member.id, @role.rank(), members.as_staff(head), database)
     db.names.put(member.id, @name)
+    db.inviters.put(member.id, head.id)
   }
 }
 
@@ -72,23 +73,38 @@ Invitation is backend.Change {
 export mutation withdraw(head: Staff, edit db: State, edit tx: Tx, id: Text) {
   members.withdraw_invitation(edit tx, id, members.as_staff(head), database)
   db.names.remove(id)
+  db.inviters.remove(id)
 }
 
-export mutation set_role(head: Staff, edit _db: State, edit tx: Tx, id: Text, role: Role) {
+export mutation set_role(head: Staff, edit db: State, edit tx: Tx, id: Text, role: Role) {
+  if role != :head { withdraw_invitations_from(head, edit db, edit tx, id) }
   members.set_role(edit tx, id, role.rank(), members.as_staff(head), database)
 }
 
 // For someone who has left. They're signed out and can't sign in, and their rows stay.
 export mutation set_disabled(
   head: Staff,
-  edit _db: State,
+  edit db: State,
   edit tx: Tx,
   id: Text,
   is_disabled: Bool,
 ) {
   if is_disabled {
+    withdraw_invitations_from(head, edit db, edit tx, id)
     members.disable(edit tx, id, members.as_staff(head), database)
   } else {
     members.enable(edit tx, id, members.as_staff(head), database)
+  }
+}
+
+// Otherwise a head who is being removed could come back by a link that they've sent to themselves.
+fn withdraw_invitations_from(head: Staff, edit db: State, edit tx: Tx, leaver_id: Str) {
+  leaver = tx.members.get(leaver_id) else return
+  if leaver.invited or not roles.is_head(leaver.role) { return }
+  everyone = tx.members.list().items
+  for member in everyone {
+    // The first release didn't record who sent an invitation, so it may have been any head.
+    may_be_theirs = (db.inviters.get(member.id) else leaver.id) == leaver.id
+    if member.invited and may_be_theirs { withdraw(head, edit db, edit tx, member.id) }
   }
 }

@@ -2,8 +2,8 @@
 import calls { Edit, Seen }
 import sim
 import tasks
-import server/scenarios { Reply, set_disk_fault, wait }
-import ./account { joined, signed_in }
+import server/scenarios { Reply, anonymous, checkpoint, set_disk_fault, wait }
+import ./account { joined, mailed_code, signed_in }
 import ./funnels { score, scores }
 import ./ladders { rewording }
 import ./main { play }
@@ -11,6 +11,7 @@ import ./people { id_of, invited }
 import ./reports { ClauseReport, report, small_team }
 import ./deals
 import ./playbook
+import ./reset
 
 with scenarios
 
@@ -147,5 +148,23 @@ test "when two heads demote or disable each other at once, one is left" {
 
     expect raced.statuses().sorted() == [200, if is_demotion { 403 } else { 401 }]
     expect heads.map(head => head.post_call(Server.people.list()).status()) == raced.statuses()
+  })
+}
+
+test "no invitation is left open by a head who is being disabled" {
+  play(() => {
+    ((deputy, deputy_id), first, since) =
+      (invited("deputy", :head), signed_in("head"), checkpoint())
+    deputy.send(Server.people.invite("Gil", "gil@example.com", :lawyer))
+    code = mailed_code("gil", since)
+    raced = race(3, i => match i {
+      0 => first.post_call(Server.people.set_disabled(deputy_id, true))
+      1 => anonymous().post_call(Server.reset.set_password(code, "a-password"))
+      else => deputy.post_call(Server.people.invite("Hal", "hal@example.com", :head))
+    })
+
+    everyone = first.send(Server.people.list())
+    expect raced.statuses()[0] == 200 and not everyone.any(it => it.is_invited)
+    expect raced.statuses()[1] == if everyone.any(it => it.name == "Gil") { 200 } else { 400 }
   })
 }

@@ -74,6 +74,8 @@ pub DealIndexes is store.Indexes<Text, Deal> {
 pub type State {
   // By user id. Show these to others, and not email addresses.
   pub names: store.Table<Text, UserName> = store.Table(),
+  // The id of the head who last invited each user, by user id.
+  pub inviters: store.Table<Text, Text> = store.Table(),
   pub clauses: store.Table<Text, Clause> = store.Table(),  // by id
   pub positions: store.Table<Text, Position, store.InMemory, PositionIndexes> = store.Table(),
   pub deals: store.Table<Text, Deal, store.InMemory, DealIndexes> = store.Table(),
@@ -103,13 +105,18 @@ pub State is saved_state.Stored {
   // These are proved for every mutation. They also run after each, and nothing is saved if one is
   // broken.
   fn rules(before: State, after: State, edit tx: saved_state.Tx) {
-    State { names, clauses, positions, deals, labels, often } = after
+    State { names, inviters, clauses, positions, deals, labels, often } = after
     is_head = roles.is_head(tx.role)
 
     only_own_name = names.all_changes(before.names, (member_id, _, _) => member_id == tx.user_id)
     kept_names =
       tx.keeps_rule("only the head can set someone else's name", only_own_name or is_head)
     proved require kept_names
+
+    are_same_inviters = inviters.all_changes(before.inviters, (_, _, _) => false)
+    kept_inviters =
+      tx.keeps_rule("only the head changes who sent an invitation", are_same_inviters or is_head)
+    proved require kept_inviters
 
     is_same_playbook = clauses.all_changes(before.clauses, (_, _, _) => false)
       and positions.all_changes(before.positions, (_, _, _) => false)

@@ -62,6 +62,11 @@ test "only the head can set someone else's name" {
   expect is_allowed("head", db => db.names.put("ann", "Ann"))
 }
 
+test "only the head changes who sent an invitation" {
+  expect is_allowed("head", db => db.inviters.put("bo", "head"))
+  expect not is_allowed("ann", db => db.inviters.put("bo", "head"))
+}
+
 test "only the head changes the playbook" {
   clause = Clause { name: "Indemnity" }
   expect is_allowed("head", db => db.clauses.put("new", clause))
