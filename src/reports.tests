@@ -83,6 +83,14 @@ test "a lawyer can't report a deal twice, even at the same moment, but a colleag
   })
 }
 
+test "a deal isn't counted twice because its name was pasted with a no-break space" {
+  play(() => {
+    (_, ann, cap) = small_team()
+    _ = ann.send(Server.reports.add(report("Acme Corp", [cap.offered([1])])))
+    expect refusal(ann, report("Acme\u{a0}Corp", [cap.offered([1])])).contains("already reported")
+  })
+}
+
 test "a position can be reported after it's reworded, skipped or retired" {
   play(() => {
     (head, ann, cap) = small_team()
