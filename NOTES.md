@@ -34,7 +34,7 @@ Rates:
 - The lawyer has to say how each clause ended. "None was accepted" is a choice, and never a default.
 - A position that the head marks as skipped keeps its place and its tally, and leaves the list of steps to look at. One that's retired leaves the ladder, and its tally stays in the clause's history. Either can still be reported, and can be brought back.
 - An archived clause leaves the overview and its figures, and can't be added to a report. Reports that already have it keep it.
-- No two clauses have the same name. A lawyer can't report two deals with the same name and the same end date. Case doesn't matter in either.
+- No two clauses have the same name. A lawyer can't report two deals with the same name and the same end date. Names are compared as they read, so case, the spacing between words and invisible characters don't matter.
 - A deal may have ended on any day from 2000 on that has begun somewhere in the world.
 - Rates are rounded to a whole percent, but only "never" shows as 0%, and only "always" as 100%. A wording that nobody has offered has no rate.
 - A period goes by the calendar months in which deals ended, in UTC, and includes the current one. Flags follow the period that's shown.

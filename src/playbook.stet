@@ -1,9 +1,9 @@
 // The playbook's clauses, which the whole team reads and the head writes.
 import calls { Edit }
-import unicode
 import server/backend { Staff, Tx, User }
 import ./access
 import ./ladders { Position }
+import ./names
 import ./state { ClauseName, Guidance, State }
 
 pub data ClauseDetails { name: ClauseName, guidance: Guidance = "" }
@@ -70,7 +70,7 @@ export mutation set_archived(_: Staff, edit db: State, id: Text, is_archived: Bo
 // Two clauses of one name would split their reports between them.
 fn check_name_is_free(db: State, id: Str, name: Str) {
   for (other_id, other) in access.clauses(db) {
-    if other_id != id and unicode.name_key(other.name) == unicode.name_key(name) {
+    if other_id != id and names.key_of(other.name) == names.key_of(name) {
       fail calls.invalid("The playbook already has a clause with that name.", field: "name")
     }
   }

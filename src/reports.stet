@@ -1,10 +1,10 @@
 // Reporting a deal, and correcting or deleting a report.
 import calls { Edit, Seen }
 import time
-import unicode
 import server/backend { Tx, User }
 import server/private_rows { Private }
 import ./access
+import ./names
 import ./negotiations { Negotiation, Offer, are_distinct, is_among }
 import ./state { Deal, DealLabel, DealName, DealNote, State }
 
@@ -174,7 +174,7 @@ fn is_repeated(db: State, user: User, id: Str, report: Report) -> Bool {
   for (other_id, other) in access.own_deals(db, user) {
     if other_id == id or other.ended_on != report.ended_on { continue }
     other_name = access.label(db, user, other_id, :open).name
-    if unicode.name_key(other_name) == unicode.name_key(report.name) { return true }
+    if names.key_of(other_name) == names.key_of(report.name) { return true }
   }
 
   false
@@ -285,6 +285,6 @@ pub spec fn Report.repeats(self, db: State, lawyer_id: Str, corrected_id: Str?) 
       and deal.lawyer_id == lawyer_id
       and deal.ended_on == @ended_on
       and db.labels.row(id)?.read(private_rows.read_as(lawyer_id)) is some(label)
-      and unicode.name_key(label.name) == unicode.name_key(@name)
+      and names.key_of(label.name) == names.key_of(@name)
   }
 }
