@@ -81,3 +81,12 @@ test "a person changes the name that the team sees" with scenarios, test_tabs {
     expect tab.has_text(css(".shell > header"), "Helen Okafor")
   })
 }
+
+test "a lawyer can't put a colleague's name on their own deals" with scenarios {
+  play(() => {
+    (ann, _) = (joined("ann"), joined("bo"))
+    expect ann.send(Server.account.rename(Edit.of("ann", "Bo"))) fails e
+      and e.message.contains("already has that name")
+    expect ann.send(Server.account.rename(Edit.of("ann", "Ann"))) == "Ann"
+  })
+}
