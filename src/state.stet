@@ -5,6 +5,7 @@ import server/members
 import server/private_rows { Private }
 import server/saved_state
 import server/store
+import ./names { key_of }
 import ./negotiations { Negotiation, Offer, are_distinct }
 import ./roles { Role }
 import ./tallies { Often }
@@ -113,6 +114,14 @@ pub State is saved_state.Stored {
       tx.keeps_rule("only the head can set someone else's name", only_own_name or is_head)
     proved require kept_names
 
+    // A name is all that tells the head who reported a deal.
+    names_differ = names.all_changes(before.names, (user_id, _, new_name) => {
+      not after.is_name_taken(new_name else return true, user_id)
+    })
+
+    kept_apart = tx.keeps_rule("nobody is given a name that someone else has", names_differ)
+    proved require kept_apart
+
     are_same_inviters = inviters.all_changes(before.inviters, (_, _, _) => false)
     kept_inviters =
       tx.keeps_rule("only the head changes who sent an invitation", are_same_inviters or is_head)
@@ -209,6 +218,16 @@ pub spec fn State.is_valid(self) -> Bool {
 }
 
 pub proof fn new_state_is_valid() { claim State {}.is_valid() }
+
+// Whether anyone but this user has a name that reads like `name`.
+pub fn State.is_name_taken(self, name: Str, user_id: Str) -> Bool {
+  claim result == (any id: Text {
+    id != user_id and @names.row(id) is some(other) and key_of(other) == key_of(name)
+  })
+
+  key = key_of(name)
+  @names.all().to_list().any(((id, other)) => id != user_id and key_of(other) == key)
+}
 
 fn Position.keeps_wordings_of(self, earlier: Position) -> Bool {
   count = earlier.wordings.size

@@ -10,9 +10,10 @@ fn position(titles: [Title], clause_id: Str = "cap") -> Position {
 }
 
 // The clause "cap" has one position, "low", which has been reworded once. Ann offered it in the
-// deal "acme".
+// deal "acme". Only Cy has a name.
 fn sample_state() -> State {
   var db = State {}
+  db.names.insert("cy", "Cy")
   db.clauses.insert("cap", Clause { name: "Liability cap" })
   db.positions.insert("low", position(["First", "Second"]))
   put_deal(edit db, "acme", "ann")
@@ -60,6 +61,11 @@ test "only the head can set someone else's name" {
   expect is_allowed("ann", db => db.names.put("ann", "Ann"))
   expect not is_allowed("bo", db => db.names.put("ann", "Ann"))
   expect is_allowed("head", db => db.names.put("ann", "Ann"))
+}
+
+test "nobody is given a name that someone else has" {
+  expect is_allowed("cy", db => db.names.put("cy", "CY"))
+  expect not is_allowed(each("ann", "head"), db => db.names.put("ann", each("Cy", "CY")))
 }
 
 test "only the head changes who sent an invitation" {
