@@ -11,7 +11,7 @@ Who may see and do what:
 2. Everyone on the team sees every clause, every wording and every funnel.
 3. A deal's name and note are seen only by the lawyer who reported it and by the head.
 4. Only the head changes the playbook, chooses when a step is flagged, and manages the team.
-5. Nobody reports a deal in someone else's name. The head can report deals as any lawyer does.
+5. Nobody reports a deal in someone else's name, or is given a name that someone else on the team has. The head can report deals as any lawyer does.
 6. Only the lawyer who reported a deal can correct it. They or the head can delete it.
 
 Reports:
@@ -40,5 +40,5 @@ Rates:
 - A period goes by the calendar months in which deals ended, in UTC, and includes the current one. Flags follow the period that's shown.
 - In a clause's list of deals, a colleague's deal shows only its month, its offers and how it ended.
 - An unfinished report stays on the lawyer's device until it's saved or discarded, or they sign out.
-- Someone who is disabled can't sign in, and their reports still count.
+- Someone who is disabled can't sign in, and their reports still count. Their name stays taken.
 - Demoting or disabling a head withdraws the invitations that they sent and nobody has accepted, and any whose sender isn't recorded. Whoever has already joined stays.

@@ -16,6 +16,7 @@ NOTES.md has the rules. The proofs are about the server's queries and mutations,
 
 **Proved of every call that saves anything,** and also checked as it saves (src/state.stet):
 - Only the head changes the playbook, the threshold for a flag, or the record of who sent an invitation.
+- Nobody is given a name that someone else on the team has.
 - No wording is ever changed or removed, and no clause is removed.
 - Only its own lawyer writes or corrects a report, and only they or the head delete it.
 - No deal is given an end date later than tomorrow in UTC. The hour from which tomorrow is allowed is only tested.

@@ -1,5 +1,6 @@
 // Joining, signing in, and a user's own account.
 import calls { Edit }
+import error
 import server/backend { Password, Session, User }
 import ../share/joining { anyone_may_join }
 import ./account_mail
@@ -10,6 +11,14 @@ pub type UserName = state.UserName
 
 pub fn name_of(db: State, user_id: Str) -> Text { db.names.get(user_id) else "" }
 
+pub fn set_name(edit db: State, user_id: Str, name: UserName) {
+  if db.is_name_taken(name, user_id) {
+    fail error.bad_request("Someone on the team already has that name. Add an initial.")
+  }
+
+  db.names.put(user_id, name)
+}
+
 pub data Profile { name: UserName, is_head: Bool }
 
 export query me(user: User, db: State) -> Profile {
@@ -19,7 +28,7 @@ export query me(user: User, db: State) -> Profile {
 
 export mutation rename(user: User, edit db: State, change: Edit<UserName>) -> UserName {
   name = change.over(me(user, db).name)
-  db.names.put(user.id, name)
+  set_name(edit db, user.id, name)
   name
 }
 
@@ -39,7 +48,7 @@ export mutation join(
   if not anyone_may_join { fail calls.forbidden("You need an invitation to join.") }
   account_mail.check_can_send()
   backend.sign_up_with_code(edit session, email, password, code, database, (draft, user) => {
-    draft.state.names.insert(user.id, name)
+    set_name(edit draft.state, user.id, name)
   })
 }
 

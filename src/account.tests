@@ -76,6 +76,10 @@ test "nobody joins without an invitation" with scenarios {
 test "a person changes the name that the team sees" with scenarios, test_tabs {
   play(() => {
     tab = signed_in("head").open_tab("/account")
+    _ = joined("ann")
+    tab.type("Your name", "Ann")
+    tab.click("Save name")
+    expect tab.is_visible("Someone on the team already has that name. Add an initial.")
     tab.type("Your name", "Helen Okafor")
     tab.click("Save name")
     expect tab.has_text(css(".shell > header"), "Helen Okafor")

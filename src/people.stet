@@ -22,8 +22,21 @@ pub fn add_first_head() {
     "ADMIN_PASSWORD",
     database,
     Role.head.rank(),
-    (draft, head) => { draft.state.names.insert(head.id, "Head of Legal") },
+    (draft, head) => { draft.state.names.insert(head.id, free_title(draft.state, head.id)) },
   )
+}
+
+// An earlier head may never have chosen a name of their own.
+fn free_title(db: State, head_id: Str) -> UserName {
+  claim not db.is_name_taken(result, head_id)
+
+  var title: UserName = "Head of Legal", number = 1
+  while db.is_name_taken(title, head_id) {
+    number += 1
+    title = "Head of Legal {number}"
+  }
+
+  title
 }
 
 pub data Person {
@@ -64,7 +77,7 @@ Invitation is backend.Change {
   fn save(self, head: Staff, edit db: State, edit tx: Tx) {
     member = password_reset.invite(edit tx, @email, members.as_staff(head), database)
     members.set_role(edit tx, member.id, @role.rank(), members.as_staff(head), database)
-    db.names.put(member.id, @name)
+    account.set_name(edit db, member.id, @name)
     db.inviters.put(member.id, head.id)
   }
 }

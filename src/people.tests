@@ -98,6 +98,25 @@ test "someone who has joined isn't changed by inviting them again, or by withdra
   })
 }
 
+test "nobody is invited under a name that's taken, even by someone who has left" with scenarios {
+  play(() => {
+    ((_, ann_id), head) = (invited("ann"), signed_in("head"))
+    head.send(Server.people.set_disabled(ann_id, true))
+    expect head.send(Server.people.invite("Ann", "lee@example.com", :lawyer)) fails e
+      and e.message.contains("already has that name")
+    head.send(Server.people.invite("Ann Lee", "lee@example.com", :lawyer))
+  })
+}
+
+test "a head who is added by a new ADMIN_EMAIL has a name of their own" with scenarios {
+  play(() => {
+    kill()
+    start(["ADMIN_EMAIL=next@example.com"])
+    expect signed_in("next").send(Server.people.list()).map(it => it.name)
+      == ["Head of Legal", "Head of Legal 2"]
+  })
+}
+
 test "a head who has been removed can't come back by an invitation that they sent" with scenarios {
   play(() => {
     ((deputy, deputy_id), head, since) = (invited("deputy", :head), signed_in("head"), checkpoint())

@@ -9,6 +9,7 @@ import ./ladders { rewording }
 import ./main { play }
 import ./people { id_of, invited }
 import ./reports { ClauseReport, report, small_team }
+import ./account
 import ./deals
 import ./playbook
 import ./reset
@@ -166,5 +167,18 @@ test "no invitation is left open by a head who is being disabled" {
     everyone = first.send(Server.people.list())
     expect raced.statuses()[0] == 200 and not everyone.any(it => it.is_invited)
     expect raced.statuses()[1] == if everyone.any(it => it.name == "Gil") { 200 } else { 400 }
+  })
+}
+
+test "when two people are given one name at once, only one gets it" {
+  play(() => {
+    (head, ann) = (signed_in("head"), joined("ann"))
+    raced = race(2, i => match i {
+      0 => ann.post_call(Server.account.rename(Edit.of("ann", "Bo")))
+      else => head.post_call(Server.people.invite("Bo", "bo@example.com", :lawyer))
+    })
+
+    expect raced.statuses().sorted() == [200, 400]
+    expect head.send(Server.people.list()).count(it => it.name == "Bo") == 1
   })
 }
