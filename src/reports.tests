@@ -270,6 +270,20 @@ test "a second press takes an offer back, and a discarded report doesn't come ba
   })
 }
 
+test "an unfinished correction lasts through a look at the funnels" with test_tabs {
+  play(() => {
+    (_, ann, cap) = small_team()
+    id = ann.send(Server.reports.add(report("Acme", [cap.offered([1])])))
+    tab = ann.open_tab("/deals/{id}/correct")
+    tab.click("Offered High")
+    tab.click("High was accepted")
+    tab.click("Funnels")
+    tab.back()
+    tab.click("Save report")
+    expect saved_rounds(tab) == ["Low", "High", "Accepted"]
+  })
+}
+
 test "a correction doesn't undo one that was made on another device" with test_tabs {
   play(() => {
     (_, ann, cap) = small_team()
