@@ -1,0 +1,109 @@
+// What becomes of a form's work when the person is interrupted. Add each new form that takes a
+// while to fill in to `Form`.
+import test_tabs { BrowserTab, css }
+import server/scenarios { TestClient }
+import ./account { sign_in_by_form, signed_in }
+import ./main { play }
+import ./playbook { add_ladder }
+import ./reports { report }
+
+with scenarios, test_tabs
+
+// `opener` is the button for a form that's in a dialog.
+table Form       | opener: Str?     | field: Str                        | cancel: Str {
+  new_report     | none             | "Note (optional)"                 | "Discard"
+  correction     | none             | "Note (optional)"                 | "Cancel"
+  new_clause     | "Add a clause"   | "Guidance for lawyers (optional)" | "Cancel"
+  clause_details | "Edit details"   | "Guidance for lawyers (optional)" | "Cancel"
+  new_position   | "Add a position" | "Wording"                         | "Cancel"
+  rewording      | "Reword Low"     | "Wording"                         | "Cancel"
+}
+
+type Interruption = reload | link_and_back | escape | closed_tab
+type Ending = cancel | sign_out
+
+const work = "An hour's careful work."
+
+fn Form.open(self, tab: BrowserTab) {
+  if @opener is some(button) { tab.click(button) }
+}
+
+// Returns all that the form holds.
+fn Form.contents(self, tab: BrowserTab) -> List<Text> {
+  [tab.value(@field)] + tab.texts(css(".offers-made strong"))
+}
+
+// Returns a tab with the form open, and nothing entered yet.
+fn Form.begin(self, head: TestClient) -> BrowserTab {
+  cap = add_ladder(head, "Cap", ["Low", "High"])
+  deal_id = head.send(Server.reports.add(report("Acme", [cap.offered([1])])))
+  tab = head.open_tab(match self {
+    :new_report => "/report"
+    :correction => "/deals/{deal_id}/correct"
+    :new_clause => "/playbook"
+    else => "/playbook/{cap.id}"
+  })
+
+  @open(tab)
+  tab
+}
+
+fn Form.fill_in(self, tab: BrowserTab) {
+  tab.type(@field, work)
+  if self == :new_report {
+    tab.type("Add a clause that you negotiated", "Cap")
+    tab.click(css("[role=option]", text: "Cap"))
+  }
+
+  if self is :new_report | :correction { tab.click("Offered High") }
+}
+
+test "a form has all of its work after any interruption" {
+  play(() => {
+    (form, head) = (each(Form.all), signed_in("head"))
+    var tab = form.begin(head)
+    form.fill_in(tab)
+    (entered, address) = (form.contents(tab), tab.address())
+    match each(Interruption.all) {
+      :reload => tab.reload()
+      :escape => tab.press("escape")
+      :link_and_back => {
+        tab.visit("/")
+        tab.back()
+      }
+      :closed_tab => {
+        tab.close()
+        tab = head.open_tab(address)
+      }
+    }
+
+    form.open(tab)
+    expect form.contents(tab) == entered
+  })
+}
+
+test "a form's work is gone once it's canceled, or the person signs out" {
+  play(() => {
+    form = each(Form.all)
+    tab = form.begin(signed_in("head"))
+    (at_first, address) = (form.contents(tab), tab.address())
+    form.fill_in(tab)
+    match each(Ending.all) {
+      :cancel => {
+        tab.click(form.cancel)
+        if form == :new_report { tab.click("Discard it") }
+      }
+      :sign_out => {
+        tab.press("escape")
+        tab.set_allowed(:dialogs, true)
+        tab.click("Account")
+        tab.click("Sign out")
+        sign_in_by_form(tab, "head", "a-password")
+      }
+    }
+
+    tab.visit(address)
+    form.open(tab)
+    expect form.contents(tab) == at_first and not tab.screen().contains(work)
+  })
+}
