@@ -39,6 +39,6 @@ Rates:
 - Rates are rounded to a whole percent, but only "never" shows as 0%, and only "always" as 100%. A wording that nobody has offered has no rate.
 - A period goes by the calendar months in which deals ended, in UTC, and includes the current one. Flags follow the period that's shown.
 - In a clause's list of deals, a colleague's deal shows only its month, its offers and how it ended.
-- An unfinished report stays on the lawyer's device until it's saved or discarded, or they sign out.
+- An unfinished report, correction, clause or wording stays on the person's device until it's saved, discarded or canceled, or they sign out. Escape closes a dialog and keeps it.
 - Someone who is disabled can't sign in, and their reports still count. Their name stays taken.
 - Demoting or disabling a head withdraws the invitations that they sent and nobody has accepted, and any whose sender isn't recorded. Whoever has already joined stays.

@@ -22,7 +22,9 @@ pub fn add_first_head() {
     "ADMIN_PASSWORD",
     database,
     Role.head.rank(),
-    (draft, head) => { draft.state.names.insert(head.id, free_title(draft.state, head.id)) },
+    (draft, head) => {
+      draft.state.names.insert(head.id, free_title(draft.state, head.id))
+    },
   )
 }
 

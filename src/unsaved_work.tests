@@ -107,3 +107,25 @@ test "a form's work is gone once it's canceled, or the person signs out" {
     expect form.contents(tab) == at_first and not tab.screen().contains(work)
   })
 }
+
+test "a wording's draft is only for its own position, and goes once it's saved" {
+  play(() => {
+    tab = Form.rewording.begin(signed_in("head"))
+    Form.rewording.fill_in(tab)
+    tab.press("escape")
+    tab.click("Reword High")
+    expect tab.value("Wording") == "The parties agree: High."
+    tab.click("Cancel")
+    tab.click("Reword Low")
+    expect tab.is_focused("Title")
+    tab.click("Save and start a fresh tally")
+
+    tab.click("Add a position")
+    tab.type("Title", "Higher")
+    tab.type("Wording", "More.")
+    tab.click("Add position")
+    expect tab.texts(css(".ladder .contract-text")) == [work, "The parties agree: High.", "More."]
+    tab.click("Add a position")
+    expect tab.value("Wording") == "" and not tab.screen().contains("hasn't been saved")
+  })
+}

@@ -1,4 +1,6 @@
-// The dialogs in which the head adds or changes a clause or a position.
+// The dialogs in which the head adds or changes a clause or a position. Escape closes one and keeps
+// its draft, and Cancel discards that.
+import drafts
 import editing { Draft }
 import router
 import widgets/dialog { AlertDialog }
@@ -19,6 +21,7 @@ pub view NewClauseDialog(on.close) {
       }
     >
       <h2>"New clause"</h2>
+      <drafts.Autosave name="new clause"/>
       <ClauseFields details={edit @draft}/>
       <FormButtons save="Add clause" on.cancel={on.close()}/>
     </form>
@@ -38,14 +41,22 @@ pub view ClauseDetailsDialog(clause: Clause, on.close) {
       }
     >
       <h2>"Clause details"</h2>
+      <drafts.Autosave name="clause details"/>
       <ClauseFields details={edit @draft}/>
       <FormButtons save="Save" on.cancel={on.close()}/>
     </form>
   </AlertDialog>
 }
 
+// Here and in WordsFields, `autofocus` keeps a dialog from opening on a draft's Discard button.
 view ClauseFields(edit details: Draft<ClauseDetails>) {
-  <Field label="Name" value={edit @details.name} placeholder="Limitation of liability" required/>
+  <Field
+    label="Name"
+    value={edit @details.name}
+    placeholder="Limitation of liability"
+    required
+    autofocus
+  />
   <label>
     "Guidance for lawyers (optional)" <textarea value={edit @details.guidance}></textarea>
   </label>
@@ -64,6 +75,7 @@ pub view NewPositionDialog(clause_id: Str, on.close) {
       }
     >
       <h2>"New position"</h2>
+      <drafts.Autosave name="new position"/>
       <WordsFields words={edit @draft}/>
       <FormButtons save="Add position" on.cancel={on.close()}/>
     </form>
@@ -83,6 +95,7 @@ pub view RewordDialog(position: Position, on.close) {
       }
     >
       <h2>"Reword this position"</h2>
+      <drafts.Autosave name="rewording {position.id}"/>
       <WordsFields words={edit @draft}/>
       <p class="alert">
         "Any change to the title or the wording starts a fresh tally. Earlier reports keep the words that they offered."
@@ -93,7 +106,13 @@ pub view RewordDialog(position: Position, on.close) {
 }
 
 view WordsFields(edit words: Draft<Words>) {
-  <Field label="Title" value={edit @words.title} placeholder="Cap at 12 months' fees" required/>
+  <Field
+    label="Title"
+    value={edit @words.title}
+    placeholder="Cap at 12 months' fees"
+    required
+    autofocus
+  />
   <label>
     "Wording" <textarea class="contract-text" value={edit @words.text} required></textarea>
   </label>

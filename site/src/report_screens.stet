@@ -71,6 +71,7 @@ view CorrectReportScreen(id: Text) at "/deals/{id}/correct" in Shell {
       router.push("/deals/{id}")
     }
   >
+    <drafts.Autosave name="correction"/>
     <ReportFields report={edit @draft} clauses={@clauses}/>
     <FormButtons save="Save report" on.cancel={router.push("/deals/{id}")}/>
   </form>
