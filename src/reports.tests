@@ -189,6 +189,18 @@ test "a lawyer reports two clauses, and then corrects one" with test_tabs {
   })
 }
 
+test "Enter after a misspelled clause doesn't save the report without it" with test_tabs {
+  play(() => {
+    (head, ann, _) = small_team()
+    _ = add_ladder(head, "Law", ["Ours"])
+    tab = begin_report(ann, ["Low"])
+    tab.click("Low was accepted")
+    tab.type("Add a clause that you negotiated", "Lwa")
+    tab.press("enter")
+    expect ann.send(Server.deals.list()).is_empty()
+  })
+}
+
 test "offers can be put in another order" with test_tabs {
   play(() => {
     tab = begin_report(small_team().1, ["Middle", "Low"])
