@@ -201,6 +201,22 @@ test "Enter after a misspelled clause doesn't save the report without it" with t
   })
 }
 
+test "Enter in the search for a clause picks the one that's listed, and never saves"
+    with test_tabs {
+  play(() => {
+    (head, ann, _) = small_team()
+    _ = add_ladder(head, "Law", ["Ours"])
+    tab = begin_report(ann, ["Low"])
+    tab.click("Low was accepted")
+    tab.type("Add a clause that you negotiated", each("la", "Cap", "Lwa", ""))
+    if each(false, true) { tab.press("escape") }
+    (listed, key) = (tab.texts(css("[role=option]")), each("enter", "shift+enter"))
+    tab.press(key)
+    expect ann.send(Server.deals.list()).is_empty()
+    if key == "enter" { expect tab.texts(css("form h2")) == ["Cap"] + listed }
+  })
+}
+
 test "offers can be put in another order" with test_tabs {
   play(() => {
     tab = begin_report(small_team().1, ["Middle", "Low"])
