@@ -125,7 +125,8 @@ fn is_reportable(clause: Clause) -> Bool {
 view ClauseChooser(clauses: List<Clause>, on.choose: Text) {
   var typed = ""
 
-  <div class="clause-chooser">
+  // An Enter that picks nothing would otherwise save the report before it's finished.
+  <div class="clause-chooser" on.keydown={if event.key == "Enter" { event.prevent_default() }}>
     <label for="add-clause">"Add a clause that you negotiated"</label>
     <Combobox
       id="add-clause"
