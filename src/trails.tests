@@ -1,10 +1,11 @@
+import calls { Edit }
 import test_tabs { css }
 import server/scenarios
 import ./account { joined }
-import ./ladders { rewording }
+import ./ladders { Words, rewording }
 import ./main { play }
 import ./people { invited }
-import ./playbook { add_ladder }
+import ./playbook { add_ladder, words }
 import ./reports { report, small_team }
 
 with scenarios
@@ -46,5 +47,19 @@ test "a head who is made a lawyer no longer sees the names" {
     expect deputy.send(Server.trails.list(cap.id, :all_time))[0].deal?.name == "Acme"
     head.send(Server.people.set_role(deputy_id, :lawyer))
     expect deputy.send(Server.trails.list(cap.id, :all_time))[0].deal is none
+  })
+}
+
+test "filtering by a wording leaves out the deals that accepted an earlier one" with test_tabs {
+  play(() => {
+    (head, ann, cap) = small_team()
+    _ = ann.send(Server.reports.add(report("Acme", [cap.offered([1], accepted: 1)])))
+    change = Edit.of(words("Low"), Words { title: "Low", text: "Much less." })
+    _ = head.send(Server.ladders.reword(cap.position_ids[0], change))
+    _ = ann.send(Server.reports.add(report("Birch", [cap.offered([1], accepted: 1, version: 2)])))
+    tab = ann.open_tab("/clauses/{cap.id}?tab=deals")
+    tab.click("Filter by Accepted")
+    tab.click("Low")
+    expect tab.texts(css("td:first-child")) == ["Birch by ann"]
   })
 }
