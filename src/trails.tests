@@ -63,3 +63,30 @@ test "filtering by a wording leaves out the deals that accepted an earlier one" 
     expect tab.texts(css("td:first-child")) == ["Birch by ann"]
   })
 }
+
+test "the filter has a choice for each wording that was accepted, whatever it's called"
+    with test_tabs {
+  play(() => {
+    (head, ann, _) = small_team()
+    law = add_ladder(head, "Law", ["Ours", each("Theirs", "Ours", "None accepted")])
+    var was = words("Ours")
+    for text in ["Second.", "Third."] {
+      now = Words { title: each("Ours", "Neutral"), text }
+      was = head.send(Server.ladders.reword(law.position_ids[0], Edit.of(was, now)))
+    }
+
+    // The first ending has one deal, the second has two, and so on.
+    endings = [1, 2, 3].map(version => law.offered([1], accepted: 1, version: version))
+      + [law.offered([2], accepted: 2), law.offered([1, 2])]
+    for i, ending in endings {
+      for n in 0..=i {
+        _ = ann.send(Server.reports.add(report("Deal {i}.{n}", [ending])))
+      }
+    }
+
+    tab = ann.open_tab("/clauses/{law.id}?tab=deals")
+    tab.click("Filter by Accepted")
+    counts = tab.texts(css("label:has([type=checkbox])")).map(it => it.cut_last(' ').1?.to_int())
+    expect counts.map(it => it else 0).sorted() == [1, 2, 3, 4, 5]
+  })
+}
