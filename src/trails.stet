@@ -8,7 +8,7 @@ import ./periods { Period }
 import ./rounds { rounds_of }
 import ./state { Deal, State }
 
-pub data Stop { title: Text, is_accepted: Bool, is_reworded: Bool }
+pub data Stop { offer: Offer, title: Text, is_accepted: Bool, is_reworded: Bool }
 pub data NamedDeal { id: Text, name: Text, lawyer: Text }
 
 // `deal` is none for a colleague's.
@@ -52,10 +52,12 @@ fn stops_of(db: State, deal: Deal, clause_id: Str) -> List<Stop> {
   }
 
   negotiation = deal.negotiation_of(clause_id) else panic("only deals with the clause are listed")
-  rounds_of(db, negotiation).map(round => Stop {
-    title: round.wording.words.title,
-    is_accepted: round.is_accepted,
-    is_reworded: round.is_reworded,
+  rounds = rounds_of(db, negotiation)
+  List.filled_by(rounds.size, i => Stop {
+    offer: negotiation.offers[i],
+    title: rounds[i].wording.words.title,
+    is_accepted: rounds[i].is_accepted,
+    is_reworded: rounds[i].is_reworded,
   })
 }
 
@@ -75,7 +77,8 @@ spec fn are_stops_of(stops: [Stop], db: State, negotiation: Negotiation) -> Bool
 
 spec fn Stop.shows(self, offer: Offer, db: State, accepted: Offer?) -> Bool {
   position = db.positions.row(offer.position_id) else return false
-  position.wordings.get(offer.version - 1)?.title == @title
+  @offer == offer
+    and position.wordings.get(offer.version - 1)?.title == @title
     and @is_accepted == (accepted == offer)
     and @is_reworded == (offer.version != position.wordings.size)
 }

@@ -33,7 +33,7 @@ test "a clause lists everyone's offers, but names a deal only to its lawyer and 
     expect tab.texts(css("td:first-child")) == ["A colleague's deal", "Acme by ann"]
     expect tab.texts(css("td:nth-child(2)")) == ["March 2027", "November 2026"]
     expect tab.texts(css(".trail li"))
-      == ["Low (earlier wording)", "None accepted", "Accepted: High", "Middle"]
+      == ["Low (version 1)", "None accepted", "Accepted: High", "Middle"]
 
     tab.type("Period", "last_3_months")
     expect tab.texts(css("td:first-child")) == ["A colleague's deal"]

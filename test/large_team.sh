@@ -285,7 +285,7 @@ async function compareTrails(user, period, clause) {
   assertSent(trails, counted.flatMap(deal => negotiationsOf([deal], [clause]).map(negotiation => ({
     deal: maySee(user, deal) ? { id: deal.id, name: deal.report.name, lawyer: deal.lawyer.name } : null,
     month: deal.report.ended_on.slice(0, 7),
-    stops: roundsOf(negotiation).map(({ text, ...stop }) => stop),
+    stops: roundsOf(negotiation).map(({ text, ...stop }, i) => ({ offer: negotiation.offers[i], ...stop })),
   }))))
 }
 

@@ -3,7 +3,7 @@ import fields
 import icons { Icon }
 import locale
 import time
-import extra/data_table
+import extra/data_table { FilterOption }
 import ../../src/trails { NamedDeal, Stop, Trail }
 
 // What the table searches and sorts. A colleague's deal comes with no id, so a row goes by the
@@ -13,14 +13,30 @@ data Row { place: Int, name: Text, lawyer: Text, month: time.Date, offers: Text,
 Row is fields.Fields
 
 fn Row.new(place: Int, trail: Trail) -> Row {
+  ending = ending_of(trail)
   Row {
     place,
     name: trail.deal?.name else "",
     lawyer: trail.deal?.lawyer else "",
     month: trail.month.first_day(),
-    offers: trail.stops.map(stop => stop.title).join(" "),
-    accepted: trail.stops.first_where(stop => stop.is_accepted)?.title else "None accepted",
+    offers: "{trail.stops.map(label_of).join(" ")} {ending.label}",
+    accepted: ending.value,
   }
+}
+
+fn label_of(stop: Stop) -> Text {
+  if stop.is_reworded { "{stop.title} (version {stop.offer.version})" } else { stop.title }
+}
+
+// Wordings can share a title, so the filter goes by which one was accepted.
+fn ending_of(trail: Trail) -> FilterOption {
+  stop = trail.stops.first_where(it => it.is_accepted)
+    else return FilterOption { value: "none", label: "None accepted" }
+  FilterOption { value: "{stop.offer.position_id}-{stop.offer.version}", label: label_of(stop) }
+}
+
+fn endings(trails: [Trail]) -> List<FilterOption> {
+  Map.of(trails.map(ending_of), it => (it.value, it)).values().sorted_by(it => it.label[..])
 }
 
 pub view TrailTable(trails: List<Trail>) {
@@ -29,7 +45,13 @@ pub view TrailTable(trails: List<Trail>) {
     data_table.column("name", "Deal", cell_class: "wrap", also_shows: ["lawyer"]),
     data_table.column("month", "Ended"),
     data_table.column("offers", "Offers, in order", sortable: false, cell_class: "wrap"),
-    data_table.column("accepted", "Accepted", filter: true, hidden: true),
+    data_table.column(
+      "accepted",
+      "Accepted",
+      options: endings(trails),
+      hidden: true,
+      searchable: false,
+    ),
   ]
   live table = data_table.table(@rows, row => "{row.place}", @columns, default_sort: "-month")
 
@@ -40,6 +62,7 @@ pub view TrailTable(trails: List<Trail>) {
         "name" => <DealName deal={trail.deal}/>
         "month" => "{locale.date(row.month, :month_and_year)}"
         "offers" => <Stops stops={trail.stops}/>
+        "accepted" => "{ending_of(trail).label}"
         else => "{@table.cell_text(row, field)}"
       }
     }
@@ -63,8 +86,7 @@ view Stops(stops: List<Stop>) {
           if stop.is_accepted {
             <Icon name={icons.check}/><span class="sr-only">"Accepted: "</span>
           }
-          {stop.title}
-          if stop.is_reworded { " (earlier wording)" }
+          {label_of(stop)}
         </span>
       </li>
     }
