@@ -90,3 +90,15 @@ test "the filter has a choice for each wording that was accepted, whatever it's 
     expect counts.map(it => it else 0).sorted() == [1, 2, 3, 4, 5]
   })
 }
+
+test "a search for a month finds its deals" with test_tabs {
+  play(() => {
+    (_, ann, cap) = small_team()
+    _ = ann.send(Server.reports.add(report("Acme", [cap.offered([1])], "2027-01-20")))
+    _ = ann.send(Server.reports.add(report("Birch", [cap.offered([1])])))
+    tab = ann.open_tab("/clauses/{cap.id}?tab=deals")
+    tab.type("Search", "January 2027")
+    scenarios.wait(2s)
+    expect tab.texts(css("td:first-child")) == ["Acme by ann"]
+  })
+}
