@@ -102,3 +102,21 @@ test "a search for a month finds its deals" with test_tabs {
     expect tab.texts(css("td:first-child")) == ["Acme by ann"]
   })
 }
+
+test "a search goes by the name, month and offers that a row shows" with test_tabs {
+  play(() => {
+    ((head, ann, cap), bo) = (small_team(), joined("bo"))
+    _ = head.send(rewording(cap.position_ids[0], "Low", "Lower"))
+    _ = ann.send(Server.reports.add(report("Acme", [cap.offered([1, 2])], "2026-11-20")))
+    _ = bo.send(Server.reports.add(report("Birch", [cap.offered([3], accepted: 3)])))
+    tab = each(head, ann).open_tab("/clauses/{cap.id}?tab=deals")
+    rows = tab.texts(css("tbody tr"))
+    hidden: List<Text> = ["Birch", "2026-11-01", cap.position_ids[2]]
+    for text in tab.texts(css("td a, td:nth-child(2), .trail li")) + hidden {
+      sought = text.replace("Accepted: ", "")
+      tab.type("Search", sought)
+      scenarios.wait(2s)
+      expect tab.texts(css("tbody tr:has(.trail)")) == rows.filter(row => row.contains(sought))
+    }
+  })
+}
