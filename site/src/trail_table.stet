@@ -8,17 +8,26 @@ import ../../src/trails { NamedDeal, Stop, Trail }
 
 // What the table searches and sorts. A colleague's deal comes with no id, so a row goes by the
 // `place` of its trail in the list.
-data Row { place: Int, name: Text, lawyer: Text, month: time.Date, offers: Text, accepted: Text }
+data Row {
+  place: Int,
+  name: Text,
+  lawyer: Text,
+  month: time.Date,
+  month_name: Text,
+  offers: Text,
+  accepted: Text,
+}
 
 Row is fields.Fields
 
 fn Row.new(place: Int, trail: Trail) -> Row {
-  ending = ending_of(trail)
+  (month, ending) = (trail.month.first_day(), ending_of(trail))
   Row {
     place,
     name: trail.deal?.name else "",
     lawyer: trail.deal?.lawyer else "",
-    month: trail.month.first_day(),
+    month,
+    month_name: locale.date(month, :month_and_year),
     offers: "{trail.stops.map(label_of).join(" ")} {ending.label}",
     accepted: ending.value,
   }
@@ -43,7 +52,7 @@ pub view TrailTable(trails: List<Trail>) {
   live rows = List.filled_by(trails.size, place => Row(place, trails[place]))
   live columns = [
     data_table.column("name", "Deal", cell_class: "wrap", also_shows: ["lawyer"]),
-    data_table.column("month", "Ended"),
+    data_table.column("month", "Ended", searchable: false, also_shows: ["month_name"]),
     data_table.column("offers", "Offers, in order", sortable: false, cell_class: "wrap"),
     data_table.column(
       "accepted",
@@ -60,7 +69,7 @@ pub view TrailTable(trails: List<Trail>) {
       trail = trails.get(row.place) else return
       match field {
         "name" => <DealName deal={trail.deal}/>
-        "month" => "{locale.date(row.month, :month_and_year)}"
+        "month" => "{row.month_name}"
         "offers" => <Stops stops={trail.stops}/>
         "accepted" => "{ending_of(trail).label}"
         else => "{@table.cell_text(row, field)}"
