@@ -38,7 +38,7 @@ NOTES.md has the rules. The proofs are about the server's queries and mutations,
 **Proved of deals' names** (src/promises.stet, src/deals.stet, src/trails.stet and src/main.stet):
 - A deal is listed by name, and opens, for its lawyer and the head and for nobody else.
 - Four queries and three mutations can open a name or a note, and the compiler checks that no other call does. Each of the seven gives a lawyer the same answer or the same refusal, whatever a colleague's deal is called and whatever its note says. The mutations don't copy them anywhere else.
-- Other code could still compare a name and note with a guess, without opening them. That none does is only tested, and so is that they reach no log or mail.
+- The compiler also checks that no other call can wrap up a guess, to compare it with a saved name and note. That they reach no log or mail is only tested.
 
 **The rest is only tested.** That includes invitations and signing in, that only the head manages the team, the figures above the funnels (apart from the overview's count of deals), the refusals' messages, and all that the page draws or sends. The tests also cover stale screens, lost replies and crashes. src/races.tests has people act at once, beginning from every order of their calls, though it only samples what happens within each. test/large_team.sh has six people report, correct and delete over 2,000 deals on the built server while the head rewords, and compares what they're sent with a plain model.
 

@@ -36,6 +36,9 @@ claim never uses access.open_label except [
   reports.delete,
 ]
 
+// `==` can test a guess at a name without opening it, if the guess is wrapped as a saved name is.
+claim never uses private_rows.Private.new except [reports.add, reports.correct]
+
 fn main() {
   system.private_file_modes()  // so that this machine's other users can't read what it saves
   host = settings.host("HOST") else "127.0.0.1"
