@@ -139,3 +139,8 @@ pub spec fn saved_name(db: State, deal_id: Str) -> DealName? {
   stored = try db.labels.row(deal_id)
   stored.read(private_rows.read_as(stored.owner))?.name
 }
+
+pub spec fn reporter_name(db: State, deal_id: Str) -> Text? {
+  deal = try db.deals.row(deal_id)
+  some(db.names.row(deal.lawyer_id) else "")
+}

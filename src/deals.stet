@@ -39,6 +39,10 @@ export query list(user: User, db: State) -> List<ListedDeal> {
       and every it in result { access.saved_name(db, it.id) == it.name }
   }
 
+  claim if succeeds {
+    every it in result { access.reporter_name(db, it.id) == it.lawyer }
+  }
+
   access.deals(db, user).map(((id, deal)) => ListedDeal {
     id,
     name: access.label(db, user, id, :open).name,
@@ -64,6 +68,8 @@ export query one(user: User, db: State, id: Text) -> OpenDeal {
           and are_rounds_of(result.clauses[i].rounds, db, saved.negotiations[i])
       }
   }
+
+  claim if succeeds { access.reporter_name(db, id) == result.lawyer }
 
   deal = access.deal(db, user, id, :open)
   OpenDeal {

@@ -167,9 +167,12 @@ spec fn is_in_use(db: State, clause_id: Str) -> Bool {
   db.clauses.row(clause_id)?.is_archived == false
 }
 
-// Whether the funnel has the clause's whole ladder, and gives each wording its tally over `deals`.
+// Whether the funnel has the clause's name and whole ladder, and gives each wording its tally over
+// `deals`.
 pub spec fn Funnel.is_true_of(self, db: State, deals: [(Text, Deal)]) -> Bool {
-  @has_ladder(db) and every step in @steps + @retired { step.counts(deals, @clause_id, db.often) }
+  db.clauses.row(@clause_id)?.name == @details.name
+    and @has_ladder(db)
+    and every step in @steps + @retired { step.counts(deals, @clause_id, db.often) }
 }
 
 spec fn Funnel.has_ladder(self, db: State) -> Bool {

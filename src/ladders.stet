@@ -51,6 +51,9 @@ fn Words.new(saved: state.Wording) -> Words { Words { title: saved.title, text: 
 
 // A stray space mustn't cost a position its tally.
 fn Words.trimmed(self) -> Words {
+  claim succeeds
+    == (Title.of(Text(unicode.trim(@title))) is not none
+      and ContractText.of(Text(unicode.trim(@text))) is not none)
   claim if succeeds {
     result.title == unicode.trim(@title) and result.text == unicode.trim(@text)
   }

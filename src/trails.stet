@@ -40,7 +40,7 @@ export query list(user: User, db: State, now: Now, clause_id: Text, period: Peri
 }
 
 fn named_deal(db: State, user: User, id: Str, deal: Deal) -> NamedDeal? {
-  claim if db.is_valid() { is_named_rightly(result, db, id, user) }
+  claim if db.is_valid() and db.deals.row(id) == deal { is_named_rightly(result, db, id, user) }
 
   label = try access.find_label(db, user, id)
   NamedDeal { id, name: label.name, lawyer: account.name_of(db, deal.lawyer_id) }
@@ -85,5 +85,8 @@ spec fn Stop.shows(self, offer: Offer, db: State, accepted: Offer?) -> Bool {
 
 spec fn is_named_rightly(deal: NamedDeal?, db: State, id: Str, user: User) -> Bool {
   named = deal else return not access.is_open_to(db, id, user)
-  access.is_open_to(db, id, user) and named.id == id and access.saved_name(db, id) == named.name
+  access.is_open_to(db, id, user)
+    and named.id == id
+    and access.saved_name(db, id) == named.name
+    and access.reporter_name(db, id) == named.lawyer
 }

@@ -42,6 +42,7 @@ spec fn Funnel.is_made_from(
   often: Often,
 ) -> Bool {
   @clause_id == clause.id
+    and @details == clause.details
     and @steps.map(step => step.position) == clause.positions.filter(it => it.standing != :retired)
     and @retired.map(step => step.position)
       == clause.positions.filter(it => it.standing == :retired)
