@@ -4,6 +4,10 @@
 - **How often is "often offered"?** The brief doesn't say. It's 5 deals, until the head chooses another number.
 - **Can there be more than one head?** We assume so, for a deputy or a successor. Every head sees every deal's name.
 - **What if two lawyers report the same deal?** It counts twice. Warning the second would give away the name of the first one's deal, so it's left to the head, who sees both and can delete one.
+- **What if a lawyer reports a deal again, with another end date?** It counts twice, since a renewal may have the same name. The date starts as today's, so that's an easy slip. The form could warn of any deal of theirs with that name.
+- **May a deal name a wording that was written after it ended?** Today the form warns, and the deal then counts in the new wording's tally, since the head may type in words that the team already uses. Refusing it would keep that tally strictly fresh.
+- **Should a flag go by the period, or by all time?** It goes by the period. So under "Last 3 months", a step that closed older deals can be marked "Never accepted", with a button to skip it.
+- **Should the form refuse a lawyer's own tomorrow?** The server doesn't know their time zone, so from 10:00 UTC anyone can report a deal that ends on the next day. The form could stop at their own today.
 
 ## Rules that must always hold
 Who may see and do what:
@@ -34,7 +38,7 @@ Rates:
 - The lawyer has to say how each clause ended. "None was accepted" is a choice, and never a default.
 - A position that the head marks as skipped keeps its place and its tally, and leaves the list of steps to look at. One that's retired leaves the ladder, and its tally stays in the clause's history. Either can still be reported, and can be brought back.
 - An archived clause leaves the overview and its figures, and can't be added to a report. Reports that already have it keep it.
-- No two clauses have the same name. A lawyer can't report two deals with the same name and the same end date. Names are compared as they read, so case, the spacing between words and invisible characters don't matter.
+- No two clauses have the same name. A lawyer can't report two deals with the same name and the same end date. These names, and people's, are compared without regard to case, the amount or kind of space, or invisible characters. Accents count, and so does a look-alike letter from another alphabet.
 - A deal may have ended on any day from 2000 on that has begun somewhere in the world.
 - Rates are rounded to a whole percent, but only "never" shows as 0%, and only "always" as 100%. A wording that nobody has offered has no rate.
 - A period goes by the calendar months in which deals ended, in UTC, and includes the current one. Flags follow the period that's shown.

@@ -24,23 +24,23 @@ NOTES.md has the rules. The proofs are about the server's queries and mutations,
 
 **Proved of reports** (src/reports.stet):
 - A new or corrected report is saved just as it was sent: its name, note, date, clauses, offers, their order and each outcome. Adding, correcting or deleting one changes no other.
-- A report is accepted just if it makes sense and its lawyer hasn't already sent it. So it has no clause or offer twice, and accepts only what it offered, which a deal's type also checks at run time. The same goes for a correction from a form that's up to date. That an out-of-date one is refused is only tested.
+- A report is accepted just if it makes sense, and its lawyer has no other with the same name and end date. So it has no clause or offer twice, and accepts only what it offered, which a deal's type also checks at run time. The same goes for a correction from a form that's up to date. That an out-of-date one is refused is only tested.
 
 **Proved of funnels** (src/funnels.stet, src/tallies.stet and src/promises.stet):
 - Anyone on the team can get any clause with all of its wordings, and its funnel. The overview has one funnel for each clause that isn't archived.
-- A funnel has each of its clause's positions, with the ladder in its saved order. That a move saves the right order is only tested, and so are the steps' numbers.
-- Each wording, current or earlier, has its own tally, which counts just the period's saved deals that offered it. Its rate is less than a point from the truth, and it's flagged just when it was offered often and never accepted. A period begins with the right calendar month.
-- A rewording's words are saved without the space around them. If they're new, the overview and the clause's screen are then sent them with an empty tally, and if not, nothing changes.
+- A funnel has its clause's name and each of its positions, with the ladder in its saved order. That a move saves the right order is only tested, and so are the steps' numbers.
+- Each wording, current or earlier, has its own tally, which counts just the period's saved deals whose reports say that they offered it. Its rate is less than a point from the truth, and it's flagged just when it was offered often and never accepted in that period. A period begins with the right calendar month.
+- A rewording from a form that's up to date is saved without the space around its words, unless that leaves them blank. If they're new, the overview and the clause's screen are then sent them with an empty tally, and if not, nothing changes.
 
 **Proved of old wordings** (src/deals.stet, src/trails.stet and src/promises.stet):
 - An opened report has each offer, in order, in the very wording that was reported, and no rewording changes that. A clause's list of deals has those wordings' titles.
 
 **Proved of deals' names** (src/promises.stet, src/deals.stet, src/trails.stet and src/main.stet):
-- A deal is listed by name, and opens, for its lawyer and the head and for nobody else.
-- Four queries and three mutations can open a name or a note, and the compiler checks that no other call does. Each of the seven gives a lawyer the same answer or the same refusal, whatever a colleague's deal is called and whatever its note says. The mutations don't copy them anywhere else.
+- A deal is listed by name, and opens, for its lawyer and the head and for nobody else. It comes with the name of the lawyer who reported it.
+- Four queries and three mutations can open a name or a note, and the compiler checks that no other call does. Each of the seven gives a lawyer the same answer or the same refusal, whatever a colleague's deal is called and whatever its note says. The mutations don't copy them to another table. The server does keep its answer to a correction, to repeat to that lawyer, and its files aren't encrypted.
 - The compiler also checks that no other call can wrap up a guess, to compare it with a saved name and note. That they reach no log or mail is only tested.
 
-**The rest is only tested.** That includes invitations and signing in, that only the head manages the team, the figures above the funnels (apart from the overview's count of deals), the refusals' messages, and all that the page draws or sends. The tests also cover stale screens, lost replies and crashes. src/races.tests has people act at once, beginning from every order of their calls, though it only samples what happens within each. test/large_team.sh has six people report, correct and delete over 2,000 deals on the built server while the head rewords, and compares what they're sent with a plain model.
+**The rest is only tested.** That includes invitations and signing in, that only the head manages the team, which spellings count as the same name, that no two clauses have one name, the figures above the funnels (apart from the overview's count of deals), the refusals' messages, and all that the page draws or sends. The tests also cover stale screens, lost replies and crashes. src/races.tests has people act at once, beginning from every order of their calls, though it only samples what happens within each. test/large_team.sh has six people report, correct and delete over 2,000 deals on the built server while the head rewords, and compares what they're sent with a plain model.
 
 ## Reading the code
 

@@ -16,7 +16,7 @@ pub fn tally(negotiations: [Negotiation], offer: Offer, often: Often) -> Tally {
   claim is_rate_of(result.rate, accepting, offering)
   claim result.is_flagged == (offering >= often and accepting == 0)
 
-  // The team is never told to skip a wording that has closed a deal, or that nobody has tried.
+  // A wording is never flagged if it closed one of these deals, or if none of them tried it.
   claim if result.is_flagged {
     every it in negotiations { it.accepted != offer }
   }
