@@ -7,7 +7,7 @@ import ./ladders { deciding, rewording }
 import ./main { play }
 import ./people { invited }
 import ./playbook { Ladder, add_ladder }
-import ./reports { report, small_team }
+import ./reports { ClauseReport, report, small_team }
 
 with scenarios
 
@@ -69,11 +69,7 @@ test "rewording starts a fresh tally, even if it goes back to the old words" {
     expect scores(ann, cap) == ["0/0", "0/5", "3/4"]
 
     (first, second) = (cap.offer(1), cap.offer(1, version: 2))
-    both = reports.ClauseReport {
-      clause_id: cap.id,
-      offers: [first, second],
-      outcome: :accepted(second),
-    }
+    both = ClauseReport { clause_id: cap.id, offers: [first, second], outcome: :accepted(second) }
 
     _ = ann.send(Server.reports.add(report("Ivy", [both])))
     expect scores(ann, cap)[0] == "1/1"
@@ -294,5 +290,81 @@ test "a flag names the clause and the wording that earned it" with test_tabs {
     tab = ann.open_tab("/")
     expect tab.texts(css(".flags h3")) == ["Cap: Middle", "Law: Neutral"]
     expect tab.texts(css(".flagged strong")) == ["Middle", "Neutral"]
+  })
+}
+
+// ## Flags and periods
+
+// Reports `count` deals that went the same way, and returns their ids.
+fn add_deals(lawyer: TestClient, count: Int, went: ClauseReport, ended_on: Str) -> List<Text> {
+  List.filled_by(count, i => lawyer.send(Server.reports.add(report("Deal {i}", [went], ended_on))))
+}
+
+// Low closed ten deals in June, whose ids are returned, and was refused in five in January.
+fn team_with_cold_step() -> (TestClient, TestClient, Ladder, List<Text>) {
+  (head, ann, cap) = small_team()
+  june_ids = add_deals(ann, 10, cap.offered([1], accepted: 1), "2026-06-15")
+  _ = add_deals(ann, 5, cap.offered([1]), "2027-01-15")
+  (head, ann, cap, june_ids)
+}
+
+// Returns what the head is told of a step, which has to be the same on the overview and on the
+// clause's screen.
+fn told_of(head: TestClient, ladder: Ladder, step: Int, period: Period) -> Text {
+  row = ".funnel > li:nth-child({step})"
+  parts = css("{row} .badge, {row} .rate")
+  tab = head.open_tab("/clauses/{ladder.id}?period={period.name}")
+  (told, title) = (tab.texts(parts), tab.texts(css("{row} strong")).join(""))
+  is_flagged = told.has("Never accepted")
+  expect tab.is_visible(css("{row}.flagged")) == is_flagged
+
+  tab.click("All funnels")
+  expect tab.texts(parts) == told and tab.is_visible(css("{row}.flagged")) == is_flagged
+  expect tab.is_visible("Cap: {title}") == is_flagged
+    and tab.is_visible("Skip {title}") == is_flagged
+  tab.close()
+  told.join(" | ")
+}
+
+test "a step that closed deals before the period isn't called never accepted" with test_tabs {
+  play(() => {
+    (head, _, cap, _) = team_with_cold_step()
+    expect told_of(head, cap, 1, :last_3_months) == "0% 0 of 5"
+    expect told_of(head, cap, 1, :last_12_months) == "67% 10 of 15"
+    expect told_of(head, cap, 1, :all_time) == "67% 10 of 15"
+  })
+}
+
+test "a step is flagged once the deals that it closed are deleted" with test_tabs {
+  play(() => {
+    (head, ann, cap, june_ids) = team_with_cold_step()
+    for id in june_ids {
+      head.send(Server.reports.delete(id, Seen.of(ann.send(Server.reports.to_correct(id)))))
+    }
+
+    for period in Period.all {
+      expect told_of(head, cap, 1, period) == "Never accepted | 0% 0 of 5"
+    }
+  })
+}
+
+test "a deal that accepted an earlier wording doesn't clear the current one" with test_tabs {
+  play(() => {
+    (head, ann, cap, _) = team_with_cold_step()
+    _ = head.send(rewording(cap.position_ids[0], "Low", "Lower"))
+    _ = add_deals(ann, 5, cap.offered([1], version: 2), "2027-03-01")
+    for period in Period.all {
+      expect told_of(head, cap, 1, period) == "Reworded | Never accepted | 0% 0 of 5"
+    }
+  })
+}
+
+test "only the period's offers count toward often" with test_tabs {
+  play(() => {
+    (head, ann, cap) = small_team()
+    _ = add_deals(ann, 4, cap.offered([2]), "2026-06-15")
+    _ = add_deals(ann, 2, cap.offered([2]), "2027-02-15")
+    expect told_of(head, cap, 2, :all_time) == "Never accepted | 0% 0 of 6"
+    expect told_of(head, cap, 2, :last_3_months) == "0% 0 of 2"
   })
 }
