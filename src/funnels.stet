@@ -30,6 +30,9 @@ export query overview(user: User, db: State, now: Now, period: Period) -> Overvi
   // Whoever asks gets a funnel for each clause in use, over just the period's saved deals.
   claim succeeds and result.is_true_of(db, access.deals_in(db, period, now))
 
+  // Whatever the period, nobody is told to skip a wording that has closed a deal.
+  claim succeeds and every funnel in result.funnels { funnel.flags_nothing_that_closed(db) }
+
   all_clauses = playbook.clauses(user, db)
   clauses = all_clauses.filter(clause => not clause.is_archived)
   deals = access.nameless_deals(db, period, now)
@@ -97,6 +100,8 @@ export query one(user: User, db: State, now: Now, clause_id: Text, period: Perio
     result.clause_id == clause_id and result.is_true_of(db, access.deals_in(db, period, now))
   }
 
+  claim if succeeds { result.flags_nothing_that_closed(db) }
+
   clause = playbook.clause(user, db, clause_id)
   deals = access.nameless_deals(db, period, now)
   funnel = Funnel(clause, deals.filter_map(row => row.1.negotiation_of(clause_id)), db.often)
@@ -161,6 +166,24 @@ spec fn Overview.is_true_of(self, db: State, deals: [(Text, Deal)]) -> Bool {
     and none_is_repeated
     and @deal_count == deals.count(row => row.1.negotiations.any(it => is_in_use(db, it.clause_id)))
     and @often == db.often
+}
+
+spec fn Funnel.flags_nothing_that_closed(self, db: State) -> Bool {
+  every step in @steps + @retired {
+    (not step.tally.is_flagged or closed_none(db, step.position.id, step.position.current.version))
+      and every i in 0..step.earlier.size {
+        not step.earlier[i].is_flagged
+          or closed_none(db, step.position.id, step.position.earlier[i].version)
+      }
+  }
+}
+
+spec fn closed_none(db: State, position_id: Text, version: Int) -> Bool {
+  every id: Text {
+    if db.deals.row(id) is some(deal) {
+      every it in deal.negotiations { it.accepted != Offer { position_id, version } }
+    }
+  }
 }
 
 spec fn is_in_use(db: State, clause_id: Str) -> Bool {
