@@ -6,7 +6,6 @@
 - **What if two lawyers report the same deal?** It counts twice. Warning the second would give away the name of the first one's deal, so it's left to the head, who sees both and can delete one.
 - **What if a lawyer reports a deal again, with another end date?** It counts twice, since a renewal may have the same name. The date starts as today's, so that's an easy slip. The form could warn of any deal of theirs with that name.
 - **May a deal name a wording that was written after it ended?** Today the form warns, and the deal then counts in the new wording's tally, since the head may type in words that the team already uses. Refusing it would keep that tally strictly fresh.
-- **Should a flag go by the period, or by all time?** It goes by the period. So under "Last 3 months", a step that closed older deals can be marked "Never accepted", with a button to skip it.
 - **Should the form refuse a lawyer's own tomorrow?** The server doesn't know their time zone, so from 10:00 UTC anyone can report a deal that ends on the next day. The form could stop at their own today.
 
 ## Rules that must always hold
@@ -29,7 +28,7 @@ Rates:
 10. A position's rate counts only the deals where it was actually offered.
 11. Rewording a position starts a fresh tally.
 12. Old reports keep the old wording. No wording is ever changed or removed, and no clause is removed.
-13. A step is flagged just when it has been offered often and never accepted.
+13. A wording is flagged just when it was offered often in the period shown, and no saved deal of any date has accepted it. So one that any saved deal has accepted is never flagged, in any period. A deal that accepted an earlier wording doesn't clear the current one.
 
 ## Other rules that a user would notice
 - A position's title is part of its wording, so changing either is a rewording. Space around them doesn't count. Going back to earlier words is a rewording too.
@@ -41,7 +40,7 @@ Rates:
 - No two clauses have the same name. A lawyer can't report two deals with the same name and the same end date. These names, and people's, are compared without regard to case, the amount or kind of space, or invisible characters. Accents count, and so does a look-alike letter from another alphabet.
 - A deal may have ended on any day from 2000 on that has begun somewhere in the world.
 - Rates are rounded to a whole percent, but only "never" shows as 0%, and only "always" as 100%. A wording that nobody has offered has no rate.
-- A period goes by the calendar months in which deals ended, in UTC, and includes the current one. Flags follow the period that's shown.
+- A period goes by the calendar months in which deals ended, in UTC, and includes the current one. Counts and rates go by the period that's shown.
 - In a clause's list of deals, a colleague's deal shows only its month, its offers and how it ended.
 - An unfinished report, correction, clause or wording stays on the person's device until it's saved, discarded or canceled, or they sign out. Escape closes a dialog and keeps it.
 - Someone who is disabled can't sign in, and their reports still count. Their name stays taken.

@@ -26,10 +26,11 @@ NOTES.md has the rules. The proofs are about the server's queries and mutations,
 - A new or corrected report is saved just as it was sent: its name, note, date, clauses, offers, their order and each outcome. Adding, correcting or deleting one changes no other.
 - A report is accepted just if it makes sense, and its lawyer has no other with the same name and end date. So it has no clause or offer twice, and accepts only what it offered, which a deal's type also checks at run time. The same goes for a correction from a form that's up to date. That an out-of-date one is refused is only tested.
 
-**Proved of funnels** (src/funnels.stet, src/tallies.stet and src/promises.stet):
+**Proved of funnels** (src/funnels.stet, src/tallies.stet, src/acceptances.stet and src/promises.stet):
 - Anyone on the team can get any clause with all of its wordings, and its funnel. The overview has one funnel for each clause that isn't archived.
 - A funnel has its clause's name and each of its positions, with the ladder in its saved order. That a move saves the right order is only tested, and so are the steps' numbers.
-- Each wording, current or earlier, has its own tally, which counts just the period's saved deals whose reports say that they offered it. Its rate is less than a point from the truth, and it's flagged just when it was offered often and never accepted in that period. A period begins with the right calendar month.
+- Each wording, current or earlier, has its own tally, which counts just the period's saved deals whose reports say that they offered it. Its rate is less than a point from the truth. A period begins with the right calendar month.
+- A wording is flagged just when it was offered often in the period, and no saved deal of any date has accepted it. If it was offered often and accepted only outside the period, it comes with the latest month in which an accepting deal ended, and otherwise with no month.
 - A rewording from a form that's up to date is saved without the space around its words, unless that leaves them blank. If they're new, the overview and the clause's screen are then sent them with an empty tally, and if not, nothing changes.
 
 **Proved of old wordings** (src/deals.stet, src/trails.stet and src/promises.stet):

@@ -4,6 +4,7 @@ part proofs/funnels
 import calls { Edit }
 import server/backend { Now, Staff, User }
 import ./access
+import ./acceptances { LastAccepted, is_last_acceptance, is_never_accepted }
 import ./ladders { Position }
 import ./negotiations { Negotiation, Offer }
 import ./periods { Period }
@@ -27,7 +28,7 @@ pub data Funnel {
 pub data Overview { deal_count: Int, summary: Summary, funnels: List<Funnel>, often: Often }
 
 export query overview(user: User, db: State, now: Now, period: Period) -> Overview {
-  // Whoever asks gets a funnel for each clause in use, over just the period's saved deals.
+  // Whoever asks gets a funnel for each clause in use, which counts just the period's saved deals.
   claim succeeds and result.is_true_of(db, access.deals_in(db, period, now))
 
   // Whatever the period, nobody is told to skip a wording that has closed a deal.
@@ -37,10 +38,11 @@ export query overview(user: User, db: State, now: Now, period: Period) -> Overvi
   clauses = all_clauses.filter(clause => not clause.is_archived)
   deals = access.nameless_deals(db, period, now)
   (by_clause, deal_count) = group_by_clause(deals, clauses)
-  funnels = clauses.map(clause => Funnel(clause, by_clause[clause.id], db.often))
+  latest = acceptances.last_accepted(db)
+  funnels = clauses.map(clause => Funnel(clause, by_clause[clause.id], db.often, latest))
   proof are_those_in_use(clauses, all_clauses, db, deals)
   prove every i in 0..funnels.size { funnels[i].is_true_of(db, deals) } by {
-    made_funnel_is_true(funnels[i], clauses[i], db, deals)
+    made_funnel_is_true(funnels[i], clauses[i], db, deals, latest)
   }
 
   Overview {
@@ -94,7 +96,7 @@ fn add_deal(edit by_clause: Map<Text, List<Negotiation>>, deal: Deal) {
 }
 
 export query one(user: User, db: State, now: Now, clause_id: Text, period: Period) -> Funnel {
-  // Whoever asks gets the clause's funnel, over just the period's saved deals.
+  // Whoever asks gets the clause's funnel, which counts just the period's saved deals.
   claim succeeds == (db.clauses.row(clause_id) is not none)
   claim if succeeds {
     result.clause_id == clause_id and result.is_true_of(db, access.deals_in(db, period, now))
@@ -104,8 +106,10 @@ export query one(user: User, db: State, now: Now, clause_id: Text, period: Perio
 
   clause = playbook.clause(user, db, clause_id)
   deals = access.nameless_deals(db, period, now)
-  funnel = Funnel(clause, deals.filter_map(row => row.1.negotiation_of(clause_id)), db.often)
-  proof made_funnel_is_true(funnel, clause, db, deals)
+  latest = acceptances.last_accepted(db)
+  funnel =
+    Funnel(clause, deals.filter_map(row => row.1.negotiation_of(clause_id)), db.often, latest)
+  proof made_funnel_is_true(funnel, clause, db, deals, latest)
   funnel
 }
 
@@ -114,10 +118,15 @@ export mutation set_often(_: Staff, edit db: State, change: Edit<Often>) -> Ofte
   db.often
 }
 
-fn Funnel.new(clause: Clause, negotiations: [Negotiation], often: Often) -> Funnel {
-  claim result.is_made_from(clause, negotiations, often)
+fn Funnel.new(
+  clause: Clause,
+  negotiations: [Negotiation],
+  often: Often,
+  latest: LastAccepted,
+) -> Funnel {
+  claim result.is_made_from(clause, negotiations, often, latest)
 
-  steps = clause.positions.map(position => Step(position, negotiations, often))
+  steps = clause.positions.map(position => Step(position, negotiations, often, latest))
   prove steps.map(step => step.position) == clause.positions
   proof filter_keeps_positions(steps, it => it.standing != :retired)
   proof filter_keeps_positions(steps, it => it.standing == :retired)
@@ -131,16 +140,22 @@ fn Funnel.new(clause: Clause, negotiations: [Negotiation], often: Often) -> Funn
   }
 }
 
-fn Step.new(position: Position, negotiations: [Negotiation], often: Often) -> Step {
-  claim result.position == position and result.is_tallied_from(negotiations, often)
+fn Step.new(
+  position: Position,
+  negotiations: [Negotiation],
+  often: Often,
+  latest: LastAccepted,
+) -> Step {
+  claim result.position == position and result.is_tallied_from(negotiations, often, latest)
 
-  position_id = position.id
+  current = Offer { position_id: position.id, version: position.current.version }
   Step {
     position,
-    tally: tally(negotiations, Offer { position_id, version: position.current.version }, often),
-    earlier: position.earlier.map(
-      it => tally(negotiations, Offer { position_id, version: it.version }, often)
-    ),
+    tally: tally(negotiations, current, often, latest.get(current)),
+    earlier: position.earlier.map(it => {
+      offer = Offer { ..current, version: it.version }
+      tally(negotiations, offer, often, latest.get(offer))
+    }),
   }
 }
 
@@ -195,7 +210,7 @@ spec fn is_in_use(db: State, clause_id: Str) -> Bool {
 pub spec fn Funnel.is_true_of(self, db: State, deals: [(Text, Deal)]) -> Bool {
   db.clauses.row(@clause_id)?.name == @details.name
     and @has_ladder(db)
-    and every step in @steps + @retired { step.counts(deals, @clause_id, db.often) }
+    and every step in @steps + @retired { step.counts(db, deals, @clause_id) }
 }
 
 spec fn Funnel.has_ladder(self, db: State) -> Bool {
@@ -217,33 +232,27 @@ spec fn Funnel.has_ladder(self, db: State) -> Bool {
   are_saved and none_is_missing and are_apart and are_in_order
 }
 
-spec fn Step.counts(self, deals: [(Text, Deal)], clause_id: Str, often: Often) -> Bool {
+spec fn Step.counts(self, db: State, deals: [(Text, Deal)], clause_id: Str) -> Bool {
   position_id = @position.id
-  is_tally_of(
-    @tally,
-    deals,
-    clause_id,
-    Offer { position_id, version: @position.current.version },
-    often,
-  )
+  is_tally_of(@tally, db, deals, clause_id, Offer {
+    position_id,
+    version: @position.current.version,
+  })
     and @earlier.size == @position.earlier.size
     and every i in 0..@earlier.size {
-      is_tally_of(
-        @earlier[i],
-        deals,
-        clause_id,
-        Offer { position_id, version: @position.earlier[i].version },
-        often,
-      )
+      is_tally_of(@earlier[i], db, deals, clause_id, Offer {
+        position_id,
+        version: @position.earlier[i].version,
+      })
     }
 }
 
 spec fn is_tally_of(
   shown: Tally,
+  db: State,
   deals: [(Text, Deal)],
   clause_id: Str,
   offer: Offer,
-  often: Often,
 ) -> Bool {
   offering = deals.count(
     row => row.1.negotiations.any(it => it.clause_id == clause_id and it.offers.has(offer))
@@ -254,5 +263,8 @@ spec fn is_tally_of(
   shown.offered == offering
     and shown.accepted == accepting
     and tallies.is_rate_of(shown.rate, accepting, offering)
-    and shown.is_flagged == (offering >= often and accepting == 0)
+    and shown.is_flagged == (offering >= db.often and is_never_accepted(db, offer))
+    and (shown.cold_since is not none)
+      == (offering >= db.often and accepting == 0 and not is_never_accepted(db, offer))
+    and (shown.cold_since is none or is_last_acceptance(shown.cold_since, db, offer))
 }

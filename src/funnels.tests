@@ -3,6 +3,7 @@ import tasks
 import test_tabs { BrowserTab, css }
 import server/scenarios { TestClient, becomes_true, kill, start }
 import ./account { joined, signed_in }
+import ./deals
 import ./ladders { deciding, rewording }
 import ./main { play }
 import ./people { invited }
@@ -34,6 +35,10 @@ fn team_with_deals() -> Team {
   for sent in anns { _ = ann.send(Server.reports.add(sent)) }
   for sent in bos { _ = bo.send(Server.reports.add(sent)) }
   Team { head, ann, bo, cap, law }
+}
+
+fn delete_deal(lawyer: TestClient, id: Str) {
+  lawyer.send(Server.reports.delete(id, Seen.of(lawyer.send(Server.reports.to_correct(id)))))
 }
 
 // Returns each step's tally, as "accepted/offered".
@@ -208,8 +213,15 @@ test "a step that's often offered and never accepted is flagged, and the head ca
 test "flags follow the period and the threshold, and never point to another flagged step"
     with test_tabs {
   play(() => {
-    Team { head, cap, .. } = team_with_deals()
+    Team { head, ann, cap, .. } = team_with_deals()
     tab = head.open_tab("/?period=last_12_months")
+    expect tab.texts(css(".flags h3")) == ["Cap: Middle"]
+
+    // Acme is the only deal that accepted Low.
+    acme =
+      ann.send(Server.deals.list()).first_where(it => it.name == "Acme") else panic("not listed")
+    delete_deal(ann, acme.id)
+    tab.reload()
     expect tab.texts(css(".flags h3")) == ["Cap: Low", "Cap: Middle"]
     expect tab.texts(css(".flags p")).all(text => text.ends_with("straight to “High”."))
     head.send(deciding(cap.position_ids[2], :skipped))
@@ -338,10 +350,7 @@ test "a step that closed deals before the period isn't called never accepted" wi
 test "a step is flagged once the deals that it closed are deleted" with test_tabs {
   play(() => {
     (head, ann, cap, june_ids) = team_with_cold_step()
-    for id in june_ids {
-      head.send(Server.reports.delete(id, Seen.of(ann.send(Server.reports.to_correct(id)))))
-    }
-
+    for id in june_ids { delete_deal(ann, id) }
     for period in Period.all {
       expect told_of(head, cap, 1, period) == "Never accepted | 0% 0 of 5"
     }

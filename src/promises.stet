@@ -1,5 +1,6 @@
 // Proofs of the promises that span several files. Nothing calls these functions.
 import calls { Edit, Seen }
+import time
 import server/backend { Now, Staff, Tx, User }
 import server/private_rows { Private }
 import ./access
@@ -31,13 +32,17 @@ pub proof fn next_wording_starts_afresh(
   reported: [Negotiation],
   next: Offer,
   often: Often,
+  last_accepted: time.YearMonth?,
 ) {
   require every it in reported { db.has_wordings(it.clause_id, it.offers) }
   require db.positions.row(next.position_id) is some(position)
     and next.version == position.wordings.size + 1
 
-  spec fresh = tally(reported, next, often)
-  claim fresh.offered == 0 and fresh.rate is none and not fresh.is_flagged
+  spec fresh = tally(reported, next, often, last_accepted)
+  claim fresh.offered == 0
+    and fresh.rate is none
+    and not fresh.is_flagged
+    and fresh.cold_since is none
 }
 
 // Once the head has changed a position's words, both screens are sent the new ones with an empty

@@ -1,20 +1,37 @@
 // The arithmetic behind the funnels.
+import time { YearMonth }
 import ./negotiations { Negotiation, Offer }
 
 // How many deals have to have offered a step for that to count as often.
 pub type Often = Int where 1 <= it <= 1_000, "Choose a number from 1 to 1,000."
 
-// The record of one wording. `rate` is in percent, and is none if nobody has offered it.
-pub data Tally { offered: Size, accepted: Size, rate: Int?, is_flagged: Bool }
+// The record of one wording in a period. `rate` is in percent, and is none if nobody has offered
+// it. A wording that was offered often and closed none of the period's deals is flagged, unless it
+// closed an earlier one. Then it has only gone cold, and `cold_since` is the month in which it last
+// did.
+pub data Tally {
+  offered: Size,
+  accepted: Size,
+  rate: Int?,
+  is_flagged: Bool,
+  cold_since: YearMonth? = none,
+}
 
-pub fn tally(negotiations: [Negotiation], offer: Offer, often: Often) -> Tally {
+// `negotiations` are the period's, and `last_accepted` goes by all of the team's deals.
+pub fn tally(
+  negotiations: [Negotiation],
+  offer: Offer,
+  often: Often,
+  last_accepted: YearMonth?,
+) -> Tally {
   spec offering = negotiations.count(it => it.offers.has(offer))
   spec accepting = negotiations.count(it => it.accepted == offer)
   claim result.offered == offering and result.accepted == accepting
   claim result.accepted <= result.offered
     and result.rate == percent(result.accepted, result.offered)
   claim is_rate_of(result.rate, accepting, offering)
-  claim result.is_flagged == (offering >= often and accepting == 0)
+  claim result.is_flagged == (offering >= often and accepting == 0 and last_accepted is none)
+  claim result.cold_since == if offering >= often and accepting == 0 { last_accepted } else { none }
 
   // A wording is never flagged if it closed one of these deals, or if none of them tried it.
   claim if result.is_flagged {
@@ -32,11 +49,13 @@ pub fn tally(negotiations: [Negotiation], offer: Offer, often: Often) -> Tally {
     if negotiation.accepted == offer { accepted += 1 }
   }
 
+  is_failing = offered >= often and accepted == 0
   Tally {
     offered,
     accepted,
     rate: percent(accepted, offered),
-    is_flagged: offered >= often and accepted == 0,
+    is_flagged: is_failing and last_accepted is none,
+    cold_since: if is_failing { last_accepted } else { none },
   }
 }
 
@@ -47,9 +66,11 @@ pub proof fn other_deals_dont_count(
   other: Negotiation,
   offer: Offer,
   often: Often,
+  last_accepted: YearMonth?,
 ) {
   require with_other == negotiations + [other] and not other.offers.has(offer)
-  claim tally(with_other, offer, often) == tally(negotiations, offer, often)
+  claim tally(with_other, offer, often, last_accepted)
+    == tally(negotiations, offer, often, last_accepted)
 }
 
 // Rounds to the nearest percent, except that 0 is kept for "never" and 100 for "always".
@@ -80,9 +101,16 @@ pub fn summarize(negotiations: [Negotiation]) -> Summary {
   Summary { negotiated, agreed, agreed_rate: percent(agreed, negotiated), offers }
 }
 
-pub spec fn Tally.counts(self, negotiations: [Negotiation], offer: Offer, often: Often) -> Bool {
+pub spec fn Tally.counts(
+  self,
+  negotiations: [Negotiation],
+  offer: Offer,
+  often: Often,
+  last_accepted: YearMonth?,
+) -> Bool {
   @offered == negotiations.count(it => it.offers.has(offer))
     and @accepted == negotiations.count(it => it.accepted == offer)
     and is_rate_of(@rate, @accepted, @offered)
-    and @is_flagged == (@offered >= often and @accepted == 0)
+    and @is_flagged == (@offered >= often and @accepted == 0 and last_accepted is none)
+    and @cold_since == if @offered >= often and @accepted == 0 { last_accepted } else { none }
 }

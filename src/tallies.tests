@@ -17,20 +17,29 @@ fn four_deals() -> List<Negotiation> {
   ]
 }
 
+fn june() -> YearMonth { YearMonth { year: 2026, month: 6 } }
+
 test "a rate leaves out the deals that ended before a step, or passed over it" {
-  expect tally(four_deals(), offer("low"), 2)
+  expect tally(four_deals(), offer("low"), 2, june())
     == Tally { offered: 3, accepted: 1, rate: 33, is_flagged: false }
-  expect tally(four_deals(), offer("high"), 2)
+  expect tally(four_deals(), offer("high"), 2, june())
     == Tally { offered: 3, accepted: 2, rate: 67, is_flagged: false }
 }
 
 test "a step that's never accepted is flagged once it has been offered often" {
-  expect tally(four_deals(), offer("middle"), 2).is_flagged
-  expect not tally(four_deals(), offer("middle"), 3).is_flagged
+  expect tally(four_deals(), offer("middle"), 2, none).is_flagged
+  expect not tally(four_deals(), offer("middle"), 3, none).is_flagged
+}
+
+test "a step that was accepted before these deals has gone cold, once it has been offered often" {
+  expect tally(four_deals(), offer("middle"), 2, june())
+    == Tally { offered: 2, accepted: 0, rate: 0, is_flagged: false, cold_since: june() }
+  expect tally(four_deals(), offer("middle"), 3, june())
+    == Tally { offered: 2, accepted: 0, rate: 0, is_flagged: false, cold_since: none }
 }
 
 test "a new version has no rate" {
-  expect tally(four_deals(), offer("low", version: 2), 1)
+  expect tally(four_deals(), offer("low", version: 2), 1, none)
     == Tally { offered: 0, accepted: 0, rate: none, is_flagged: false }
 }
 

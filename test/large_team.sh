@@ -67,7 +67,7 @@ async function call(user, name, args) {
 
 const head = { name: "Head of Legal", email: "head@example.com" }
 const team = [head], clauses = [], deals = new Map()
-let often = 5
+let often = 5, coldCount = 0
 
 const thisMonth = () => new Date().toISOString().slice(0, 7)
 const monthNumber = date => 12 * Number(date.slice(0, 4)) + Number(date.slice(5, 7))
@@ -93,10 +93,20 @@ function summaryOf(negotiations) {
   return { negotiated, agreed, agreed_rate: percent(agreed, negotiated), offers }
 }
 
+// Returns the latest month in which a deal that accepted the wording ended, whatever the period.
+function lastAccepted(offer) {
+  const accepting = [...deals.values()].filter(deal => deal.report.clauses.some(it => isSame(offer, it.outcome.accepted)))
+  return accepting.map(deal => deal.report.ended_on.slice(0, 7)).sort().at(-1)
+}
+
 function tallyOf(negotiations, offer) {
   const offered = negotiations.filter(it => it.offers.some(made => isSame(offer, made))).length
   const accepted = negotiations.filter(it => isSame(offer, it.outcome.accepted)).length
-  return { offered, accepted, rate: percent(accepted, offered), is_flagged: offered >= often && accepted === 0 }
+  const counts = { offered, accepted, rate: percent(accepted, offered) }
+  if (offered < often || accepted > 0) return { ...counts, is_flagged: false }
+  const cold_since = lastAccepted(offer)
+  if (cold_since) coldCount++
+  return { ...counts, is_flagged: !cold_since, cold_since }
 }
 
 function funnelOf(clause, counted) {
@@ -152,12 +162,13 @@ async function addClause(name) {
   clauses.push(clause)
 }
 
-// The second step is never accepted, so that there's something to flag.
-function negotiate({ id, positions }) {
+// The second step is never accepted, so that there's something to flag, and the fourth has gone cold.
+function negotiate({ id, positions }, monthsAgo) {
+  const refused = monthsAgo < 6 ? [positions[1].id, positions[3].id] : [positions[1].id]
   const opening = oneOf(positions)
   const offers = [opening, ...positions.filter(it => it !== opening && randomBelow(3) === 0)]
     .map(it => ({ position_id: it.id, version: 1 + randomBelow(it.wordings.length) }))
-  const accepted = oneOf([null, ...offers.filter(it => it.position_id !== positions[1].id)])
+  const accepted = oneOf([null, ...offers.filter(it => !refused.includes(it.position_id))])
   return { clause_id: id, offers, outcome: accepted ? { accepted } : "none_accepted" }
 }
 
@@ -166,7 +177,8 @@ function newReport(negotiated) {
   const today = new Date(), monthsAgo = randomBelow(oneOf([15, 200]))
   const day = new Date(Date.UTC(today.getUTCFullYear(), today.getUTCMonth() - monthsAgo, oneOf([0, 1])))
   const number = ++reportCount, ended_on = day.toISOString().slice(0, 10)
-  return { name: `Secret deal ${number}`, note: `Secret note ${number}`, ended_on, clauses: negotiated.map(negotiate) }
+  const clauses = negotiated.map(clause => negotiate(clause, monthsAgo))
+  return { name: `Secret deal ${number}`, note: `Secret note ${number}`, ended_on, clauses }
 }
 
 function planReport(lawyer, negotiated) {
@@ -332,6 +344,7 @@ try {
   for (let round = 0; round < roundCount; round++) await playRound()
   assert.ok([...deals.values()].filter(deal => deal.report.clauses.length === clauseCount).length >= 2000)
   await compareAll()
+  assert.ok(coldCount > 0, "some steps have gone cold")
 
   await tidyUp()
   await killServer()

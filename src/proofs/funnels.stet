@@ -22,16 +22,18 @@ proof fn each_deal_counts_once(deals: [(Text, Deal)], clause_id: Str) {
   claim stand_for(negotiations_in(deals, clause_id), deals, clause_id)
 }
 
-spec fn Step.is_tallied_from(self, negotiations: [Negotiation], often: Often) -> Bool {
-  position_id = @position.id
-  @tally.counts(negotiations, Offer { position_id, version: @position.current.version }, often)
+spec fn Step.is_tallied_from(
+  self,
+  negotiations: [Negotiation],
+  often: Often,
+  latest: LastAccepted,
+) -> Bool {
+  current = Offer { position_id: @position.id, version: @position.current.version }
+  @tally.counts(negotiations, current, often, latest.get(current))
     and @earlier.size == @position.earlier.size
     and every i in 0..@earlier.size {
-      @earlier[i].counts(
-        negotiations,
-        Offer { position_id, version: @position.earlier[i].version },
-        often,
-      )
+      offer = Offer { ..current, version: @position.earlier[i].version }
+      @earlier[i].counts(negotiations, offer, often, latest.get(offer))
     }
 }
 
@@ -40,21 +42,54 @@ spec fn Funnel.is_made_from(
   clause: Clause,
   negotiations: [Negotiation],
   often: Often,
+  latest: LastAccepted,
 ) -> Bool {
   @clause_id == clause.id
     and @details == clause.details
     and @steps.map(step => step.position) == clause.positions.filter(it => it.standing != :retired)
     and @retired.map(step => step.position)
       == clause.positions.filter(it => it.standing == :retired)
-    and every step in @steps + @retired { step.is_tallied_from(negotiations, often) }
+    and every step in @steps + @retired { step.is_tallied_from(negotiations, often, latest) }
 }
 
-proof fn made_funnel_is_true(funnel: Funnel, clause: Clause, db: State, deals: [(Text, Deal)]) {
-  require clause.is_saved_in(db)
-  require funnel.is_made_from(clause, negotiations_in(deals, clause.id), db.often)
+proof fn made_funnel_is_true(
+  funnel: Funnel,
+  clause: Clause,
+  db: State,
+  deals: [(Text, Deal)],
+  latest: LastAccepted,
+) {
+  require clause.is_saved_in(db) and every row in deals { db.deals.row(row.0) == row.1 }
+  require every offer: Offer { is_last_acceptance(latest.get(offer), db, offer) }
+  require funnel.is_made_from(clause, negotiations_in(deals, clause.id), db.often, latest)
   claim funnel.is_true_of(db, deals)
 
   each_deal_counts_once(deals, clause.id)
+  prove every step in funnel.steps + funnel.retired { step.counts(db, deals, clause.id) } by {
+    tallied_step_counts(step, db, deals, clause.id, latest)
+  }
+}
+
+proof fn tallied_step_counts(
+  step: Step,
+  db: State,
+  deals: [(Text, Deal)],
+  clause_id: Str,
+  latest: LastAccepted,
+) {
+  require every row in deals { db.deals.row(row.0) == row.1 }
+  require every offer: Offer { is_last_acceptance(latest.get(offer), db, offer) }
+  require step.is_tallied_from(negotiations_in(deals, clause_id), db.often, latest)
+  claim step.counts(db, deals, clause_id)
+
+  each_deal_counts_once(deals, clause_id)
+  prove every offer: Offer {
+    if latest.get(offer) is none {
+      deals.count(
+        row => row.1.negotiations.any(it => it.clause_id == clause_id and it.accepted == offer)
+      ) == 0
+    }
+  }
 }
 
 proof fn filter_keeps_positions(steps: [Step], keep: fn(Position) -> Bool) {
