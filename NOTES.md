@@ -36,6 +36,7 @@ Rates:
 - Positions can be offered in any order, and any offer may be the accepted one, since the other side can come back to an earlier one.
 - The lawyer has to say how each clause ended. "None was accepted" is a choice, and never a default.
 - A position that the head marks as skipped keeps its place and its tally, and leaves the list of steps to look at. One that's retired leaves the ladder, and its tally stays in the clause's history. Either can still be reported, and can be brought back.
+- If a step's current wording was offered often in the period, and accepted only before it, the overview and the clause's funnel say "Last accepted in" the latest month in which an accepting deal ended. The step has no warning color and isn't among the steps that only add a round, and the advice on a flagged step may point to it.
 - An archived clause leaves the overview and its figures, and can't be added to a report. Reports that already have it keep it.
 - No two clauses have the same name. A lawyer can't report two deals with the same name and the same end date. These names, and people's, are compared without regard to case, the amount or kind of space, or invisible characters. Accents count, and so does a look-alike letter from another alphabet.
 - A deal may have ended on any day from 2000 on that has begun somewhere in the world.

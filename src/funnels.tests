@@ -234,8 +234,12 @@ test "flags follow the period and the threshold, and never point to another flag
     expect tab.is_visible("Choose a number from 1 to 1,000.")
     tab.type("Number of deals", "6")
     tab.click("Save")
-    expect tab.is_visible("Offered in at least 6 deals and never accepted in this period.")
+    expect tab.is_visible(
+      "Offered in at least 6 deals in this period, and never accepted in it or before it."
+    )
     expect tab.count(css(".flagged, .flags")) == 0
+    tab.type("Period", "all_time")
+    expect tab.is_visible("Offered in at least 6 deals and never accepted.")
   })
 }
 
@@ -324,7 +328,7 @@ fn team_with_cold_step() -> (TestClient, TestClient, Ladder, List<Text>) {
 // clause's screen.
 fn told_of(head: TestClient, ladder: Ladder, step: Int, period: Period) -> Text {
   row = ".funnel > li:nth-child({step})"
-  parts = css("{row} .badge, {row} .rate")
+  parts = css("{row} .badge, {row} .last-accepted, {row} .rate")
   tab = head.open_tab("/clauses/{ladder.id}?period={period.name}")
   (told, title) = (tab.texts(parts), tab.texts(css("{row} strong")).join(""))
   is_flagged = told.has("Never accepted")
@@ -341,7 +345,7 @@ fn told_of(head: TestClient, ladder: Ladder, step: Int, period: Period) -> Text 
 test "a step that closed deals before the period isn't called never accepted" with test_tabs {
   play(() => {
     (head, _, cap, _) = team_with_cold_step()
-    expect told_of(head, cap, 1, :last_3_months) == "0% 0 of 5"
+    expect told_of(head, cap, 1, :last_3_months) == "Last accepted in June 2026 | 0% 0 of 5"
     expect told_of(head, cap, 1, :last_12_months) == "67% 10 of 15"
     expect told_of(head, cap, 1, :all_time) == "67% 10 of 15"
   })
@@ -375,5 +379,33 @@ test "only the period's offers count toward often" with test_tabs {
     _ = add_deals(ann, 2, cap.offered([2]), "2027-02-15")
     expect told_of(head, cap, 2, :all_time) == "Never accepted | 0% 0 of 6"
     expect told_of(head, cap, 2, :last_3_months) == "0% 0 of 2"
+  })
+}
+
+test "a cold step's note has the latest month that accepted it, whenever that was reported"
+    with test_tabs {
+  play(() => {
+    (head, ann, cap, _) = team_with_cold_step()
+    for day in ["2026-12-31", "2025-12-01"] {
+      _ = add_deals(ann, 1, cap.offered([1], accepted: 1), day)
+    }
+
+    expect told_of(head, cap, 1, :last_3_months) == "Last accepted in December 2026 | 0% 0 of 5"
+
+    // There's no note unless it was offered often.
+    _ = head.send(Server.funnels.set_often(Edit.of(5, 6)))
+    expect told_of(head, cap, 1, :last_3_months) == "0% 0 of 5"
+  })
+}
+
+test "the advice on a flagged step doesn't pass over one that has only gone cold" with test_tabs {
+  play(() => {
+    (head, ann, cap) = small_team()
+    _ = add_deals(ann, 1, cap.offered([2], accepted: 2), "2026-06-15")
+    _ = add_deals(ann, 5, cap.offered([1, 2, 3], accepted: 3), "2027-01-15")
+    expect head.open_tab("/?period=last_3_months").texts(css(".flags h3, .flags p")) == [
+      "Cap: Low",
+      "It took a round in 5 deals, and closed none. The team might go straight to “Middle”.",
+    ]
   })
 }

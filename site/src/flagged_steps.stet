@@ -14,7 +14,7 @@ fn needs_attention(step: Step) -> Bool {
 }
 
 pub view FlaggedSteps(overview: Overview, period: Period, is_head: Bool) {
-  live when = if period == :all_time { "" } else { " in this period" }
+  live rest = if period == :all_time { " and never accepted" } else { " in this period, and never accepted in it or before it" }
   var is_changing = false
 
   <section>
@@ -22,7 +22,7 @@ pub view FlaggedSteps(overview: Overview, period: Period, is_head: Bool) {
       <hgroup>
         <h2>"Steps that only add a round"</h2>
         <p>
-          "Offered in at least {overview.often.with_noun("deal", "deals")} and never accepted{@when}."
+          "Offered in at least {overview.often.with_noun("deal", "deals")}{@rest}."
         </p>
       </hgroup>
       if is_head {

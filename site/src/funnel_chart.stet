@@ -1,6 +1,7 @@
 // The drawing of a funnel. A step's bar is as wide as the number of deals that offered it, and the
 // part that's filled is those that accepted it.
 import icons { Icon }
+import locale
 import ../../src/funnels { Step }
 import ../../src/tallies { Tally }
 import ./position_parts { StandingBadge, StepNumber }
@@ -33,6 +34,9 @@ view StepTitle(step: Step) {
     if not step.earlier.is_empty() { <span class="badge">"Reworded"</span> }
     if step.tally.is_flagged {
       <span class="badge warning"><Icon name={icons.flag}/>"Never accepted"</span>
+    }
+    if step.tally.cold_since is some(month) {
+      <small class="muted last-accepted">"Last accepted in {locale.date(month.first_day(), :month_and_year)}"</small>
     }
   </div>
 }
