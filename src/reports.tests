@@ -149,7 +149,7 @@ test "a report is saved once through a crash or a failing disk, and lasts throug
 // ## Through the page
 
 // Fills in a report on the deal "Acme" as far as its offers.
-fn begin_report(lawyer: TestClient, titles: [Str]) -> BrowserTab {
+pub fn begin_report(lawyer: TestClient, titles: [Str]) -> BrowserTab {
   tab = lawyer.open_tab("/report")
   tab.type("Deal name", "Acme")
   add_clause(tab, "Cap")

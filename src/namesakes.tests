@@ -1,0 +1,59 @@
+// The warning that a deal's name is that of another of the same person's deals.
+import test_tabs { BrowserTab, css }
+import server/scenarios { TestClient }
+import ./account { joined }
+import ./deals
+import ./main { play }
+import ./playbook { Ladder }
+import ./reports { begin_report, report, small_team }
+
+with scenarios, test_tabs
+
+fn add_deal(lawyer: TestClient, cap: Ladder, name: Str, ended_on: Str) -> Text {
+  lawyer.send(Server.reports.add(report(name, [cap.offered([1])], ended_on)))
+}
+
+// Returns the date that the warning gives and where its link leads, or none if there's no warning.
+fn warning(tab: BrowserTab) -> (Text, Text)? {
+  if not tab.is_visible(css(".name-and-date .namesake")) { return none }
+  link = css(".namesake a")
+  (tab.texts(link).join(""), tab.attribute(link, "href") else "")
+}
+
+fn warning_of(id: Str, day: Str) -> (Text, Text)? { ("ended on {day}", "/deals/{id}") }
+
+test "a lawyer is warned of their latest deal with that name, and can still save" {
+  play(() => {
+    (head, ann, cap) = small_team()
+    latest = add_deal(ann, cap, "Acme Corp", "2027-01-05")
+    _ = add_deal(ann, cap, "Acme Corp", "2026-01-05")
+    tab = begin_report(ann, ["Low"])
+    tab.click("Low was accepted")
+    expect warning(tab) is none
+    tab.type("Deal name", "acme  corp")
+    expect warning(tab) == warning_of(latest, "January 5, 2027")
+    tab.click("Save report")
+    expect ann.send(Server.deals.list()).size == 3
+
+    for colleague in [joined("bo"), head] {
+      desk = colleague.open_tab("/report")
+      desk.type("Deal name", "Acme Corp")
+      expect warning(desk) is none
+    }
+  })
+}
+
+test "a correction warns of another deal, and never of itself" {
+  play(() => {
+    (_, ann, cap) = small_team()
+    acme = add_deal(ann, cap, "Acme Corp", "2027-01-05")
+    birch = add_deal(ann, cap, "Birch", "2027-02-05")
+    tab = ann.open_tab("/deals/{acme}/correct")
+    expect warning(tab) is none
+    tab.visit("/deals/{birch}/correct")
+    tab.type("Deal name", "Acme Corp")
+    expect warning(tab) == warning_of(acme, "January 5, 2027")
+    tab.click("Save report")
+    expect ann.send(Server.reports.to_correct(birch)).name == "Acme Corp"
+  })
+}
