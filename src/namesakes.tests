@@ -57,3 +57,52 @@ test "a correction warns of another deal, and never of itself" {
     expect ann.send(Server.reports.to_correct(birch)).name == "Acme Corp"
   })
 }
+
+// Names with the same `deal` read alike.
+table Name | text: Str                  | deal: Int {
+  plain    | "Acme Corp"                | 1
+  spaced   | " ACME\u{a0} corp\u{200b}" | 1
+  longer   | "Acme Corp 2"              | 2
+}
+
+// In order of time, which isn't that of their text.
+table Day | text: Str    | shown: Str {
+  first   | "2025-12-31" | "December 31, 2025"
+  second  | "2026-02-01" | "February 1, 2026"
+  third   | "2027-01-05" | "January 5, 2027"
+}
+
+data Sent { is_heads: Bool, name: Name, day: Day }
+
+test "each form warns just of the latest of that person's other deals with the name" (
+  sent: [Sent; 6],
+  is_head: Bool,
+) {
+  set_time_limit(5m)
+  play(() => {
+    (head, ann, cap) = small_team()
+    var own = List<(Text, Sent)>()
+    for i, it in sent {
+      is_repeat = sent[..i].any(
+        other => other.is_heads == it.is_heads
+          and other.day == it.day
+          and other.name.deal == it.name.deal
+      )
+      if is_repeat { continue }
+      id = add_deal(if it.is_heads { head } else { ann }, cap, it.name.text, it.day.text)
+      if it.is_heads == is_head { own.push((id, it)) }
+    }
+
+    tab = (if is_head { head } else { ann }).open_tab("/")
+    for address in ["/report"] + own.map(it => "/deals/{it.0}/correct") {
+      tab.visit(address)
+      for name in Name.all {
+        tab.type("Deal name", name.text)
+        others = own.filter(it => it.1.name.deal == name.deal and not address.contains(it.0))
+        latest = others.max_by(it => Int(it.1.day))
+        expect warning(tab)
+          == if latest is some((id, it)) { warning_of(id, it.day.shown) } else { none }
+      }
+    }
+  })
+}
