@@ -4,7 +4,6 @@
 - **How often is "often offered"?** The brief doesn't say. It's 5 deals, until the head chooses another number.
 - **Can there be more than one head?** We assume so, for a deputy or a successor. Every head sees every deal's name.
 - **What if two lawyers report the same deal?** It counts twice. Warning the second would give away the name of the first one's deal, so it's left to the head, who sees both and can delete one.
-- **What if a lawyer reports a deal again, with another end date?** It counts twice, since a renewal may have the same name. The date starts as today's, so that's an easy slip. The form could warn of any deal of theirs with that name.
 - **May a deal name a wording that was written after it ended?** Today the form warns, and the deal then counts in the new wording's tally, since the head may type in words that the team already uses. Refusing it would keep that tally strictly fresh.
 - **Should the form refuse a lawyer's own tomorrow?** The server doesn't know their time zone, so from 10:00 UTC anyone can report a deal that ends on the next day. The form could stop at their own today.
 
@@ -12,7 +11,7 @@
 Who may see and do what:
 1. Someone who isn't signed in sees nothing of the playbook or the deals. Nobody gets in without an invitation from someone who is still a head.
 2. Everyone on the team sees every clause, every wording and every funnel.
-3. A deal's name and note are seen only by the lawyer who reported it and by the head.
+3. A deal's name and note are seen only by the lawyer who reported it and by the head. Nothing that a lawyer is shown or sent depends on a colleague's deal's name or note.
 4. Only the head changes the playbook, chooses when a step is flagged, and manages the team.
 5. Nobody reports a deal in someone else's name, or is given a name that someone else on the team has. The head can report deals as any lawyer does.
 6. Only the lawyer who reported a deal can correct it. They or the head can delete it.
@@ -39,6 +38,7 @@ Rates:
 - If a step's current wording was offered often in the period, and accepted only before it, the overview and the clause's funnel say "Last accepted in" the latest month in which an accepting deal ended. The step has no warning color and isn't among the steps that only add a round, and the advice on a flagged step may point to it.
 - An archived clause leaves the overview and its figures, and can't be added to a report. Reports that already have it keep it.
 - No two clauses have the same name. A lawyer can't report two deals with the same name and the same end date. These names, and people's, are compared without regard to case, the amount or kind of space, or invisible characters. Accents count, and so does a look-alike letter from another alphabet.
+- While the name in a report or a correction matches another of that person's own deals, the form warns beside the name, with the end date of the latest such deal and a link to it. The report can still be saved, since a renewal may have the same name. A deal never warns of itself, and nobody, the head included, is warned of a colleague's deal.
 - A deal may have ended on any day from 2000 on that has begun somewhere in the world.
 - Rates are rounded to a whole percent, but only "never" shows as 0%, and only "always" as 100%. A wording that nobody has offered has no rate.
 - A period goes by the calendar months in which deals ended, in UTC, and includes the current one. Counts and rates go by the period that's shown.

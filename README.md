@@ -22,9 +22,10 @@ NOTES.md has the rules. The proofs are about the server's queries and mutations,
 - No deal is given an end date later than tomorrow in UTC. The hour from which tomorrow is allowed is only tested.
 - Every saved deal has a name, which belongs to its lawyer, and names only wordings that its clauses have had. A new release checks the rows that it finds for this too.
 
-**Proved of reports** (src/reports.stet):
+**Proved of reports** (src/reports.stet, src/deals.stet and share/namesakes.stet):
 - A new or corrected report is saved just as it was sent: its name, note, date, clauses, offers, their order and each outcome. Adding, correcting or deleting one changes no other.
 - A report is accepted just if it makes sense, and its lawyer has no other with the same name and end date. So it has no clause or offer twice, and accepts only what it offered, which a deal's type also checks at run time. The same goes for a correction from a form that's up to date. That an out-of-date one is refused is only tested.
+- A report's form is sent just that person's own deals, even if they're the head. The search among them finds the latest other deal with the same name, just if there is one. That the form passes it the right things, and draws its warning, is only tested.
 
 **Proved of funnels** (src/funnels.stet, src/tallies.stet, src/acceptances.stet and src/promises.stet):
 - Anyone on the team can get any clause with all of its wordings, and its funnel. The overview has one funnel for each clause that isn't archived.
@@ -38,14 +39,14 @@ NOTES.md has the rules. The proofs are about the server's queries and mutations,
 
 **Proved of deals' names** (src/promises.stet, src/deals.stet, src/trails.stet and src/main.stet):
 - A deal is listed by name, and opens, for its lawyer and the head and for nobody else. It comes with the name of the lawyer who reported it.
-- Four queries and three mutations can open a name or a note, and the compiler checks that no other call does. Each of the seven gives a lawyer the same answer or the same refusal, whatever a colleague's deal is called and whatever its note says. The mutations don't copy them to another table. The server does keep its answer to a correction, to repeat to that lawyer, and its files aren't encrypted.
+- Five queries and three mutations can open a name or a note, and the compiler checks that no other call does. Each of the eight gives a lawyer the same answer or the same refusal, whatever a colleague's deal is called and whatever its note says. The mutations don't copy them to another table. The server does keep its answer to a correction, to repeat to that lawyer, and its files aren't encrypted.
 - The compiler also checks that no other call can wrap up a guess, to compare it with a saved name and note. That they reach no log or mail is only tested.
 
 **The rest is only tested.** That includes invitations and signing in, that only the head manages the team, which spellings count as the same name, that no two clauses have one name, the figures above the funnels (apart from the overview's count of deals), the refusals' messages, and all that the page draws or sends. The tests also cover stale screens, lost replies and crashes. src/races.tests has people act at once, beginning from every order of their calls, though it only samples what happens within each. test/large_team.sh has six people report, correct and delete over 2,000 deals on the built server while the head rewords, and compares what they're sent with a plain model.
 
 ## Reading the code
 
-src/ is the server: start at state.stet, which has the data and its rules, and access.stet, which says who may see what. Each claim is at the top of the function that it's about, and those that span several calls are in promises.stet. site/src/ is the page, and starts at app.stet. src/busy_team.tests sets up a realistic team for screenshots.
+src/ is the server: start at state.stet, which has the data and its rules, and access.stet, which says who may see what. Each claim is at the top of the function that it's about, and those that span several calls are in promises.stet. site/src/ is the page, and starts at app.stet. share/ has what both use. src/busy_team.tests sets up a realistic team for screenshots.
 
 The page uses Stet's look, data_table, sortable, diff_view, icons, dialog, toasts, tabs, menus, tooltips and combobox. The funnels are drawn by hand, since Stet has no part for charts. A report's clauses are added with a Combobox and not a MultiSelect, whose Backspace would remove a clause along with the offers entered for it.
 

@@ -66,6 +66,7 @@ td:has(.trail) { flex-basis: 100% }
 form.report { max-width: none }
 .name-and-date { display: flex; flex-wrap: wrap; gap: 1rem }
 .name-and-date > :first-child { flex: 1 1 18rem }
+.namesake { display: block; margin-top: .35rem }
 .clause-chooser { display: grid; gap: .5rem; padding: 1rem; border: 1px dashed var(--input); border-radius: var(--radius) }
 .choices, .offers-made { --gap: .5rem }
 :is(.choices, .offers-made) h3 { font: 500 .85rem var(--font-sans); color: var(--muted-foreground) }

@@ -2,6 +2,8 @@
 import fields
 import time
 import server/backend { User }
+import ../share/names { key_of }
+import ../share/namesakes { OwnDeal }
 import ./access
 import ./account
 import ./reports { Report }
@@ -51,6 +53,25 @@ export query list(user: User, db: State) -> List<ListedDeal> {
     clause_count: deal.negotiations.size,
     agreed_count: deal.negotiations.count(it => it.accepted is not none),
     offer_count: deal.negotiations.sum(it => it.offers.size),
+  })
+}
+
+// What a report's form needs, to warn of a name that the user has already reported.
+export query own(user: User, db: State) -> List<OwnDeal> {
+  // It has just the deals that the user reported, even if they're the head.
+  claim if db.is_valid() {
+    succeeds
+      and (every id: Text { (db.deals.row(id)?.lawyer_id == user.id) == result.any(it => it.id == id) })
+      and every it in result {
+        db.deals.row(it.id)?.ended_on == it.ended_on
+          and access.saved_name(db, it.id) is some(name) and it.name_key == key_of(name)
+      }
+  }
+
+  access.own_deals(db, user).map(((id, deal)) => OwnDeal {
+    id,
+    name_key: key_of(access.label(db, user, id, :open).name),
+    ended_on: deal.ended_on,
   })
 }
 

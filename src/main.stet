@@ -28,6 +28,7 @@ claim never uses private_rows.Private.read_for_index
 // Only these calls reach that function, and promises.stet proves that none gives a name away.
 claim never uses access.open_label except [
   deals.list,
+  deals.own,
   deals.one,
   trails.list,
   reports.to_correct,

@@ -1,6 +1,7 @@
 // The warning that a deal's name is that of another of the same person's deals.
+import calls { Seen }
 import test_tabs { BrowserTab, css }
-import server/scenarios { TestClient }
+import server/scenarios { TestClient, becomes_true }
 import ./account { joined }
 import ./deals
 import ./main { play }
@@ -104,5 +105,49 @@ test "each form warns just of the latest of that person's other deals with the n
           == if latest is some((id, it)) { warning_of(id, it.day.shown) } else { none }
       }
     }
+  })
+}
+
+test "the warning doesn't wait for the network, and its link doesn't lose the report" {
+  play(() => {
+    (_, ann, cap) = small_team()
+    id = add_deal(ann, cap, "Birch", "2027-01-05")
+    tab = begin_report(ann, ["High"])
+    tab.set_network(:offline)
+    tab.type("Deal name", "birch")
+    expect warning(tab) == warning_of(id, "January 5, 2027")
+
+    tab.set_network(:ok)
+    tab.click("ended on January 5, 2027")
+    expect tab.texts(css("h1")) == ["Birch"]
+    tab.back()
+    expect tab.value("Deal name") == "birch" and tab.texts(css(".offers-made strong")) == ["High"]
+  })
+}
+
+test "an open form follows what the person does on another device" {
+  play(() => {
+    (_, ann, cap) = small_team()
+    tab = begin_report(ann, [])
+    id = add_deal(ann, cap, "Acme", "2027-01-05")
+    expect becomes_true(20s, () => warning(tab) == warning_of(id, "January 5, 2027"))
+    ann.send(Server.reports.delete(id, Seen.of(ann.send(Server.reports.to_correct(id)))))
+    expect becomes_true(20s, () => warning(tab) is none)
+  })
+}
+
+test "a new report doesn't warn of itself while its answer is on the way" {
+  play(() => {
+    (_, ann, _) = small_team()
+    tab = begin_report(ann, ["Low"])
+    tab.click("Low was accepted")
+    tab.set_network(each(:lost_reply(1), :lost_reply(3), :late_reply(5s)))
+    tab.click("Save report")
+    for _ in 0..100 {
+      expect warning(tab) is none
+      scenarios.wait(200ms)
+    }
+
+    expect tab.texts(css("h1")) == ["Acme"]
   })
 }

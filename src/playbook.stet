@@ -3,7 +3,7 @@ import calls { Edit }
 import server/backend { Staff, Tx, User }
 import ./access
 import ./ladders { Position }
-import ./names
+import ../share/names
 import ./state { ClauseName, Guidance, State }
 
 pub data ClauseDetails { name: ClauseName, guidance: Guidance = "" }

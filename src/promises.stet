@@ -161,10 +161,11 @@ pub fn names_are_secret(
   before = copy db
   db.labels.put(deal_id, Private(stored.owner, other))
   same_list = answers_alike(before, db, it => deals.list(lawyer, it))
+  same_own = answers_alike(before, db, it => deals.own(lawyer, it))
   same_deal = answers_alike(before, db, it => deals.one(lawyer, it, asked_id))
   same_report = answers_alike(before, db, it => reports.to_correct(lawyer, it, asked_id))
   same_trails = answers_alike(before, db, it => trails.list(lawyer, it, now, asked_id, period))
-  proof_only(same_list and same_deal and same_report and same_trails)
+  proof_only(same_list and same_own and same_deal and same_report and same_trails)
 }
 
 // The same goes for the three mutations that read names. Afterward the two stores still differ only

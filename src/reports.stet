@@ -4,7 +4,7 @@ import time
 import server/backend { Tx, User }
 import server/private_rows { Private }
 import ./access
-import ./names
+import ../share/names
 import ./negotiations { Negotiation, Offer, are_distinct, is_among }
 import ./state { Deal, DealLabel, DealName, DealNote, State }
 

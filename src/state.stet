@@ -5,7 +5,7 @@ import server/members
 import server/private_rows { Private }
 import server/saved_state
 import server/store
-import ./names { key_of }
+import ../share/names { key_of }
 import ./negotiations { Negotiation, Offer, are_distinct }
 import ./roles { Role }
 import ./tallies { Often }

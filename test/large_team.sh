@@ -308,6 +308,11 @@ async function compareDeals(user) {
     all.filter(it => maySee(user, it)).map(it => [it.id, it.report.name, it.lawyer.name, it.report.ended_on]),
   )
 
+  assertSent(
+    await timed(user, "deals/own", {}),
+    all.filter(it => it.lawyer === user).map(({ id, report }) => ({ id, name_key: report.name.toLowerCase(), ended_on: report.ended_on })),
+  )
+
   for (const deal of times(50, () => oneOf(all))) {
     const opening = call(user, "deals/one", { id: deal.id })
     if (!maySee(user, deal)) {

@@ -8,6 +8,8 @@ import text_search
 import widgets/combobox { Combobox }
 import widgets/dialog
 import widgets/toasts
+import ../../share/namesakes { OwnDeal, latest_namesake }
+import ../../src/deals
 import ../../src/playbook { Clause }
 import ../../src/reports { ClauseReport, Report }
 import ./layout { Field, FormButtons, Shell }
@@ -15,6 +17,7 @@ import ./offer_picker { OfferPicker }
 
 view NewReportScreen() at "/report" in Shell {
   live clauses = await Server.playbook.clauses()
+  live own = await Server.deals.own()
   var today = locale.local_date(Clock.now())
   var draft =
     Draft<Report>.blank().preset((edit new) => if @today is some(day) { new.ended_on.set(day) })
@@ -33,7 +36,7 @@ view NewReportScreen() at "/report" in Shell {
     }
   >
     <drafts.Autosave name="report"/>
-    <ReportFields report={edit @draft} clauses={@clauses}/>
+    <ReportFields report={edit @draft} clauses={@clauses} own={@own}/>
     <footer>
       <button
         type="button"
@@ -57,6 +60,7 @@ view NewReportScreen() at "/report" in Shell {
 
 view CorrectReportScreen(id: Text) at "/deals/{id}/correct" in Shell {
   live clauses = await Server.playbook.clauses()
+  live own = await Server.deals.own()
   live saved = await Server.reports.to_correct(id)
   var draft = Draft.of(@saved)
 
@@ -72,18 +76,25 @@ view CorrectReportScreen(id: Text) at "/deals/{id}/correct" in Shell {
     }
   >
     <drafts.Autosave name="correction"/>
-    <ReportFields report={edit @draft} clauses={@clauses}/>
+    <ReportFields report={edit @draft} clauses={@clauses} own={@own} corrected_id={id}/>
     <FormButtons save="Save report" on.cancel={router.push("/deals/{id}")}/>
   </form>
 }
 
-view ReportFields(edit report: Draft<Report>, clauses: List<Clause>) {
+view ReportFields(edit report: Draft<Report>, clauses: List<Clause>, own: List<OwnDeal>, corrected_id: Text? = none) {
   live unused = clauses.filter(clause => {
     is_reportable(clause) and not @report.clauses.any(it => it.clause_id.value() == clause.id)
   })
 
   <div class="name-and-date">
-    <Field label="Deal name" value={edit @report.name} required autocomplete="off"/>
+    <div>
+      <Field label="Deal name" value={edit @report.name} required autocomplete="off"/>
+      <div role="status">
+        if @report.name.value() is some(name) and latest_namesake(own, name, corrected_id) is some(deal) {
+          <NamesakeWarning deal={deal}/>
+        }
+      </div>
+    </div>
     <Field label="Ended on" type="date" value={edit @report.ended_on} required/>
   </div>
   <label>"Note (optional)" <textarea value={edit @report.note}></textarea></label>
@@ -115,6 +126,14 @@ view ReportFields(edit report: Draft<Report>, clauses: List<Clause>) {
       "There's nothing to report on until the head adds a clause and its positions."
     </p>
   }
+}
+
+view NamesakeWarning(deal: OwnDeal) {
+  <small class="warning namesake">
+    "You have a deal with this name that "
+    <a href="/deals/{deal.id}">"ended on {locale.date(deal.ended_on, :long)}"</a>
+    ". Save this one only if it's a different deal, such as a renewal."
+  </small>
 }
 
 fn is_reportable(clause: Clause) -> Bool {
