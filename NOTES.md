@@ -5,7 +5,6 @@
 - **Can there be more than one head?** We assume so, for a deputy or a successor. Every head sees every deal's name.
 - **What if two lawyers report the same deal?** It counts twice. Warning the second would give away the name of the first one's deal, so it's left to the head, who sees both and can delete one.
 - **May a deal name a wording that was written after it ended?** Today the form warns, and the deal then counts in the new wording's tally, since the head may type in words that the team already uses. Refusing it would keep that tally strictly fresh.
-- **Should the form refuse a lawyer's own tomorrow?** The server doesn't know their time zone, so from 10:00 UTC anyone can report a deal that ends on the next day. The form could stop at their own today.
 
 ## Rules that must always hold
 Who may see and do what:
@@ -39,7 +38,7 @@ Rates:
 - An archived clause leaves the overview and its figures, and can't be added to a report. Reports that already have it keep it.
 - No two clauses have the same name. A lawyer can't report two deals with the same name and the same end date. These names, and people's, are compared without regard to case, the amount or kind of space, or invisible characters. Accents count, and so does a look-alike letter from another alphabet.
 - While the name in a report or a correction matches another of that person's own deals, the form warns beside the name, with the end date of the latest such deal and a link to it. The report can still be saved, since a renewal may have the same name. A deal never warns of itself, and nobody, the head included, is warned of a colleague's deal.
-- A deal may have ended on any day from 2000 on that has begun somewhere in the world.
+- Both forms refuse a date later than today on the lawyer's own device, as it is when they save, and keep what was typed. A correction that leaves the saved date alone isn't refused for it. The server takes any day from 2000 on that has begun somewhere in the world.
 - Rates are rounded to a whole percent, but only "never" shows as 0%, and only "always" as 100%. A wording that nobody has offered has no rate.
 - A period goes by the calendar months in which deals ended, in UTC, and includes the current one. Counts and rates go by the period that's shown.
 - In a clause's list of deals, a colleague's deal shows only its month, its offers and how it ended.

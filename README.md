@@ -19,7 +19,7 @@ NOTES.md has the rules. The proofs are about the server's queries and mutations,
 - Nobody is given a name that someone else on the team has.
 - No wording is ever changed or removed, and no clause is removed.
 - Only its own lawyer writes or corrects a report, and only they or the head delete it.
-- No deal is given an end date later than tomorrow in UTC. The hour from which tomorrow is allowed is only tested.
+- No deal is given an end date later than tomorrow in UTC. The hour from which tomorrow is allowed is only tested, and so is the forms' own limit, which is today on the lawyer's device.
 - Every saved deal has a name, which belongs to its lawyer, and names only wordings that its clauses have had. A new release checks the rows that it finds for this too.
 
 **Proved of reports** (src/reports.stet, src/deals.stet and share/namesakes.stet):

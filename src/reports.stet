@@ -3,6 +3,7 @@ import calls { Edit, Seen }
 import time
 import server/backend { Tx, User }
 import server/private_rows { Private }
+import ../share/end_dates { not_ended_yet }
 import ./access
 import ../share/names
 import ./negotiations { Negotiation, Offer, are_distinct, is_among }
@@ -155,10 +156,7 @@ fn checked_deal(db: State, user: User, now: Moment, id: Str, report: Report) -> 
 
 fn check_date(ended_on: time.Date, now: Moment) {
   if not state.has_begun(ended_on, now) {
-    fail calls.invalid(
-      "That day hasn't come yet. Report a deal once it has ended.",
-      field: "ended_on",
-    )
+    fail calls.invalid(not_ended_yet, field: "ended_on")
   }
 
   if ended_on.year < first_year {

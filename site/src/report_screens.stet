@@ -1,13 +1,16 @@
 // The forms in which a lawyer reports a deal, and corrects a report.
+import calls
 import drafts
 import editing { Draft }
 import icons { Icon }
 import locale
 import router
 import text_search
+import time
 import widgets/combobox { Combobox }
 import widgets/dialog
 import widgets/toasts
+import ../../share/end_dates { not_ended_yet }
 import ../../share/namesakes { OwnDeal, latest_namesake }
 import ../../src/deals
 import ../../src/playbook { Clause }
@@ -29,6 +32,7 @@ view NewReportScreen() at "/report" in Shell {
     edits={edit @draft}
     key={1}
     on.submit={
+      check_has_ended(@draft.ended_on.value())
       id = await Server.reports.add(form)
       form.reset()
       toasts.show("Thank you. The funnels now count this deal.", kind: :success)
@@ -71,6 +75,8 @@ view CorrectReportScreen(id: Text) at "/deals/{id}/correct" in Shell {
     edits={edit @draft}
     key={id}
     on.submit={
+      ended_on = @draft.ended_on.value()
+      if ended_on != @saved.ended_on { check_has_ended(ended_on) }
       await Server.reports.correct(id, form)
       router.push("/deals/{id}")
     }
@@ -79,6 +85,13 @@ view CorrectReportScreen(id: Text) at "/deals/{id}/correct" in Shell {
     <ReportFields report={edit @draft} clauses={@clauses} own={@own} corrected_id={id}/>
     <FormButtons save="Save report" on.cancel={router.push("/deals/{id}")}/>
   </form>
+}
+
+// Only the device knows the lawyer's today. If it doesn't either, the server's limit still holds.
+fn check_has_ended(ended_on: time.Date?) {
+  if ended_on is some(day) and locale.local_date(Clock.now()) is some(today) and day > today {
+    fail calls.invalid(not_ended_yet, field: "ended_on")
+  }
 }
 
 view ReportFields(edit report: Draft<Report>, clauses: List<Clause>, own: List<OwnDeal>, corrected_id: Text? = none) {
