@@ -43,5 +43,6 @@ Rates:
 - A period goes by the calendar months in which deals ended, in UTC, and includes the current one. Counts and rates go by the period that's shown.
 - In a clause's list of deals, a colleague's deal shows only its month, its offers and how it ended.
 - An unfinished report, correction, clause or wording stays on the person's device until it's saved, discarded or canceled, or they sign out. Escape closes a dialog and keeps it.
+- Whatever people type wraps, up to its longest allowed length, so no screen or dialog scrolls sideways on a phone 390 pixels wide. A wording is cut short in the list of offers to pick from, and so is a long name in the top bar.
 - Someone who is disabled can't sign in, and their reports still count. Their name stays taken.
 - Demoting or disabling a head withdraws the invitations that they sent and nobody has accepted, and any whose sender isn't recorded. Whoever has already joined stays.

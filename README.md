@@ -8,7 +8,7 @@ A web app for a company's legal team. The head writes a playbook of contract cla
 
 Open http://127.0.0.1:8081 and sign in with those details, as the head. Write a clause under Playbook, and invite lawyers under Team. `stet run` prints the invitations that it would mail. The server also starts with no settings, but nobody can sign in until it has a head. Any head can demote or disable another.
 
-`stet prove --thorough` and `stet test --thorough --scripts` check it. The tests and `--watch` need Node 22.15 or later.
+`stet prove --thorough` and `stet test --thorough --scripts` check it. The tests and `--watch` need Node 22.15 or later, and some tests need Chromium.
 
 ## What's proved and what's tested
 
@@ -42,7 +42,7 @@ NOTES.md has the rules. The proofs are about the server's queries and mutations,
 - Five queries and three mutations can open a name or a note, and the compiler checks that no other call does. Each of the eight gives a lawyer the same answer or the same refusal, whatever a colleague's deal is called and whatever its note says. The mutations don't copy them to another table. The server does keep its answer to a correction, to repeat to that lawyer, and its files aren't encrypted.
 - The compiler also checks that no other call can wrap up a guess, to compare it with a saved name and note. That they reach no log or mail is only tested.
 
-**The rest is only tested.** That includes invitations and signing in, that only the head manages the team, which spellings count as the same name, that no two clauses have one name, the figures above the funnels (apart from the overview's count of deals), the refusals' messages, and all that the page draws or sends. The tests also cover stale screens, lost replies and crashes. src/races.tests has people act at once, beginning from every order of their calls, though it only samples what happens within each. test/large_team.sh has six people report, correct and delete over 2,000 deals on the built server while the head rewords, and compares what they're sent with a plain model.
+**The rest is only tested.** That includes invitations and signing in, that only the head manages the team, which spellings count as the same name, that no two clauses have one name, the figures above the funnels (apart from the overview's count of deals), the refusals' messages, and all that the page draws or sends. The tests also cover stale screens, lost replies and crashes. src/long_text.tests measures the signed-in screens and dialogs in Chromium at a phone's width, with the longest text allowed. src/races.tests has people act at once, beginning from every order of their calls, though it only samples what happens within each. test/large_team.sh has six people report, correct and delete over 2,000 deals on the built server while the head rewords, and compares what they're sent with a plain model.
 
 ## Reading the code
 

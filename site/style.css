@@ -8,6 +8,12 @@
   --font-heading: var(--font-serif);
 }
 
+/* What people type can be one long word, and it turns up on every screen. */
+body { overflow-wrap: anywhere }
+[role=option], .list small { white-space: normal }
+.brand, [popover] small { overflow-wrap: normal }  /* A filter's counts are in a popover. */
+.own-name { max-width: 12vw; overflow: hidden; text-overflow: ellipsis }
+
 h1 { font-size: 2rem }
 h2 { font-family: var(--font-serif); font-size: 1.35rem }
 .brand { font-family: var(--font-serif); font-size: 1.15rem }
@@ -18,7 +24,7 @@ h2 { font-family: var(--font-serif); font-size: 1.35rem }
 .quiet:hover { text-decoration: underline }
 .back { display: flex; align-items: center; gap: .35rem; width: fit-content; margin-bottom: .5rem; color: var(--muted-foreground) }
 .with-icon { display: inline-flex; align-items: center; gap: .35rem }
-.prose, .contract-text { white-space: pre-line; overflow-wrap: anywhere }
+.prose, .contract-text { white-space: pre-line }
 .contract-text { font-family: var(--font-serif); font-size: 1.05rem; line-height: 1.5 }
 p.prose, p.contract-text { max-width: 46rem }
 textarea.contract-text { min-height: 8rem; white-space: pre-wrap }
@@ -38,7 +44,7 @@ select.period { width: auto }
   display: flex; align-items: center; gap: .75rem; margin: 0; padding: .75rem 1rem;
   border-radius: var(--radius); background: var(--warning-soft);
 }
-.flags > li > div { flex: 1; min-width: 0; overflow-wrap: anywhere }
+.flags > li > div { flex: 1; min-width: 0 }
 .flags p { max-width: none; margin: 0 }
 .flags svg { flex: none; color: var(--warning) }
 .flags button { border: 1px solid var(--input); background: var(--card) }
@@ -76,7 +82,7 @@ form.report { max-width: none }
 }
 .choice:hover { background: var(--muted) }
 .choice[aria-pressed=true] { border-color: var(--ring); background: var(--selected) }
-.choice > span:not([class]) { flex: 1; min-width: 0; overflow-wrap: anywhere }
+.choice > span:not([class]) { flex: 1; min-width: 0 }
 .choice small { display: -webkit-box; -webkit-box-orient: vertical; -webkit-line-clamp: 2; overflow: hidden; color: var(--muted-foreground) }
 details > .choice { margin-top: .5rem }
 .offers-made label { flex: 1; align-items: center }

@@ -8,7 +8,7 @@ li {
   display: grid; grid-template-columns: auto minmax(0, 1fr) minmax(0, 1fr) 4.5rem;
   column-gap: .75rem; margin: 0;
 }
-.step-text { display: grid; align-content: start; gap: .4rem; padding-top: .15rem; overflow-wrap: anywhere }
+.step-text { display: grid; align-content: start; gap: .4rem; padding-top: .15rem }
 li:not(:last-child) .step-text { min-height: 3.6rem; padding-bottom: var(--step-gap, .5rem) }
 .step-text > .row { gap: .15rem .5rem }
 .skipped strong { color: var(--muted-foreground) }
