@@ -1,10 +1,7 @@
 # Notes
 
 ## Open questions
-- **How often is "often offered"?** The brief doesn't say. It's 5 deals, until the head chooses another number.
-- **Can there be more than one head?** We assume so, for a deputy or a successor. Every head sees every deal's name.
-- **What if two lawyers report the same deal?** It counts twice. Warning the second would give away the name of the first one's deal, so it's left to the head, who sees both and can delete one.
-- **May a deal name a wording that was written after it ended?** Today the form warns, and the deal then counts in the new wording's tally, since the head may type in words that the team already uses. Refusing it would keep that tally strictly fresh.
+None.
 
 ## Rules that must always hold
 Who may see and do what:
@@ -29,8 +26,11 @@ Rates:
 13. A wording is flagged just when it was offered often in the period shown, and no saved deal of any date has accepted it. So one that any saved deal has accepted is never flagged, in any period. A deal that accepted an earlier wording doesn't clear the current one.
 
 ## Other rules that a user would notice
+- "Often" is 5 deals, until the head chooses another number.
+- There may be several heads, and each sees every deal's name.
+- A deal that two lawyers report counts twice, until the head deletes one.
 - A position's title is part of its wording, so changing either is a rewording. Space around them doesn't count. Going back to earlier words is a rewording too.
-- An earlier wording can still be reported, since a deal may have been under way when it changed. It counts toward that wording's own tally. The form warns if a deal ended before the rewording that it names.
+- An earlier wording can still be reported, since a deal may have been under way when it changed. It counts toward that wording's own tally. A deal may also name a wording that was written after it ended, and counts in that wording's tally. The form warns first if that's a rewording.
 - Positions can be offered in any order, and any offer may be the accepted one, since the other side can come back to an earlier one.
 - The lawyer has to say how each clause ended. "None was accepted" is a choice, and never a default.
 - A position that the head marks as skipped keeps its place and its tally, and leaves the list of steps to look at. One that's retired leaves the ladder, and its tally stays in the clause's history. Either can still be reported, and can be brought back.
