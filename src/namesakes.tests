@@ -78,6 +78,7 @@ data Sent { is_heads: Bool, name: Name, day: Day }
 test "each form warns just of the latest of that person's other deals with the name" (
   sent: [Sent; 6],
   is_head: Bool,
+  form: u8,
 ) {
   set_time_limit(5m)
   play(() => {
@@ -94,16 +95,15 @@ test "each form warns just of the latest of that person's other deals with the n
       if it.is_heads == is_head { own.push((id, it)) }
     }
 
-    tab = (if is_head { head } else { ann }).open_tab("/")
-    for address in ["/report"] + own.map(it => "/deals/{it.0}/correct") {
-      tab.visit(address)
-      for name in Name.all {
-        tab.type("Deal name", name.text)
-        others = own.filter(it => it.1.name.deal == name.deal and not address.contains(it.0))
-        latest = others.max_by(it => Int(it.1.day))
-        expect warning(tab)
-          == if latest is some((id, it)) { warning_of(id, it.day.shown) } else { none }
-      }
+    addresses = ["/report"] + own.map(it => "/deals/{it.0}/correct")
+    address = addresses[Int(form) % addresses.size]
+    tab = (if is_head { head } else { ann }).open_tab(address)
+    for name in Name.all {
+      tab.type("Deal name", name.text)
+      others = own.filter(it => it.1.name.deal == name.deal and not address.contains(it.0))
+      latest = others.max_by(it => Int(it.1.day))
+      expect warning(tab)
+        == if latest is some((id, it)) { warning_of(id, it.day.shown) } else { none }
     }
   })
 }
