@@ -61,10 +61,13 @@ export query own(user: User, db: State) -> List<OwnDeal> {
   // It has just the deals that the user reported, even if they're the head.
   claim if db.is_valid() {
     succeeds
-      and (every id: Text { (db.deals.row(id)?.lawyer_id == user.id) == result.any(it => it.id == id) })
+      and (every id: Text {
+        (db.deals.row(id)?.lawyer_id == user.id) == result.any(it => it.id == id)
+      })
       and every it in result {
         db.deals.row(it.id)?.ended_on == it.ended_on
-          and access.saved_name(db, it.id) is some(name) and it.name_key == key_of(name)
+          and access.saved_name(db, it.id) is some(name)
+          and it.name_key == key_of(name)
       }
   }
 

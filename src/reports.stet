@@ -155,9 +155,7 @@ fn checked_deal(db: State, user: User, now: Moment, id: Str, report: Report) -> 
 }
 
 fn check_date(ended_on: time.Date, now: Moment) {
-  if not state.has_begun(ended_on, now) {
-    fail calls.invalid(not_ended_yet, field: "ended_on")
-  }
+  if not state.has_begun(ended_on, now) { fail calls.invalid(not_ended_yet, field: "ended_on") }
 
   if ended_on.year < first_year {
     fail calls.invalid("Choose a day in {first_year} or later.", field: "ended_on")

@@ -14,16 +14,19 @@ fn needs_attention(step: Step) -> Bool {
 }
 
 pub view FlaggedSteps(overview: Overview, period: Period, is_head: Bool) {
-  live rest = if period == :all_time { " and never accepted" } else { " in this period, and never accepted in it or before it" }
+  live rest = if period == :all_time {
+    " and never accepted"
+  } else {
+    " in this period, and never accepted in it or before it"
+  }
+
   var is_changing = false
 
   <section>
     <header>
       <hgroup>
         <h2>"Steps that only add a round"</h2>
-        <p>
-          "Offered in at least {overview.often.with_noun("deal", "deals")}{@rest}."
-        </p>
+        <p>"Offered in at least {overview.often.with_noun("deal", "deals")}{@rest}."</p>
       </hgroup>
       if is_head {
         <button class="ghost" on.click={@is_changing = true}>"Change the threshold"</button>

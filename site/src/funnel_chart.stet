@@ -36,7 +36,9 @@ view StepTitle(step: Step) {
       <span class="badge warning"><Icon name={icons.flag}/>"Never accepted"</span>
     }
     if step.tally.cold_since is some(month) {
-      <small class="muted last-accepted">"Last accepted in {locale.date(month.first_day(), :month_and_year)}"</small>
+      <small class="muted last-accepted">
+        "Last accepted in {locale.date(month.first_day(), :month_and_year)}"
+      </small>
     }
   </div>
 }

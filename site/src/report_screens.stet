@@ -94,7 +94,12 @@ fn check_has_ended(ended_on: time.Date?) {
   }
 }
 
-view ReportFields(edit report: Draft<Report>, clauses: List<Clause>, own: List<OwnDeal>, corrected_id: Text? = none) {
+view ReportFields(
+  edit report: Draft<Report>,
+  clauses: List<Clause>,
+  own: List<OwnDeal>,
+  corrected_id: Text? = none,
+) {
   live unused = clauses.filter(clause => {
     is_reportable(clause) and not @report.clauses.any(it => it.clause_id.value() == clause.id)
   })
@@ -103,7 +108,8 @@ view ReportFields(edit report: Draft<Report>, clauses: List<Clause>, own: List<O
     <div>
       <Field label="Deal name" value={edit @report.name} required autocomplete="off"/>
       <div role="status">
-        if @report.name.value() is some(name) and latest_namesake(own, name, corrected_id) is some(deal) {
+        if @report.name.value() is some(name)
+            and latest_namesake(own, name, corrected_id) is some(deal) {
           <NamesakeWarning deal={deal}/>
         }
       </div>
