@@ -1,6 +1,5 @@
 // A form refuses a day that hasn't come yet on the lawyer's own device.
 import test_tabs { BrowserTab, css, open_blank_tab }
-import time
 import server/scenarios { TestClient, wait }
 import ./account { joined }
 import ./deals

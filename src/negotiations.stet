@@ -1,11 +1,30 @@
 // How one clause of one deal was negotiated.
+import ../share/endings { Ending, Reason, ending_of }
 
 // One wording of one position. Its first wording is version 1.
 pub data Offer { position_id: Text, version: Int }
 
-// `offers` are in the order that they were made. What was accepted has to be one of them.
-pub data Negotiation { clause_id: Text, offers: List<Offer>, accepted: Offer? }
-  where offers.size > 0 and are_distinct(offers) and is_among(accepted, offers)
+// `offers` are in the order that they were made. What was accepted has to be one of them. If none
+// was, `reason` says why, unless the deal's status isn't recorded.
+pub data Negotiation {
+  clause_id: Text,
+  offers: List<Offer>,
+  accepted: Offer?,
+  reason: Reason? = none,
+}
+  where offers.size > 0
+    and are_distinct(offers)
+    and is_among(accepted, offers)
+    and (accepted is none or reason is none)
+
+pub fn Negotiation.ending(self) -> Ending {
+  claim (result == :on_ladder) == (@accepted is not none)
+  claim (result == :off_ladder) == (@reason == :off_ladder)
+  claim (result == :broke_deal) == (@reason == :broke_deal)
+  claim (result == :left_open) == (@reason == :left_open)
+
+  ending_of(@accepted is not none, @reason)
+}
 
 pub fn is_among(accepted: Offer?, offers: [Offer]) -> Bool {
   if accepted is some(offer) { offers.has(offer) } else { true }

@@ -26,6 +26,13 @@ pub proof fn every_deal_makes_sense(deal: Deal) {
   }
 }
 
+// Every clause of a signed deal was agreed, on the ladder or off it.
+pub proof fn signed_deals_were_agreed(deal: Deal) {
+  claim if deal.status == :signed {
+    every it in deal.negotiations { it.accepted is not none or it.reason == :off_ladder }
+  }
+}
+
 // Reports name only wordings that exist, so a position's next version starts from nothing.
 pub proof fn next_wording_starts_afresh(
   db: State,

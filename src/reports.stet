@@ -4,22 +4,32 @@ import time
 import server/backend { Tx, User }
 import server/private_rows { Private }
 import ../share/end_dates { not_ended_yet }
+import ../share/endings { Ending, Reason, Status, fits }
 import ./access
 import ../share/names
+import ./deals
 import ./negotiations { Negotiation, Offer, are_distinct, is_among }
-import ./state { Deal, DealLabel, DealName, DealNote, State }
+import ./state { ContractText, Deal, DealLabel, DealName, DealNote, State }
 
 // A form starts out `undecided`, which is refused. Otherwise a forgotten answer would count against
 // every position that was offered.
 pub type Outcome = undecided | accepted(Offer) | none_accepted
 
+// An unfinished report on someone's device loses its clauses if this type or Outcome changes. So
+// what has been asked since is in a ClauseReason.
 pub data ClauseReport { key clause_id: Text, offers: List<Offer>, outcome: Outcome }
+
+// This only counts while its clause is `none_accepted`, and `terms` only while that's off the
+// ladder. So a form can keep both when the lawyer tries another ending.
+pub data ClauseReason { key clause_id: Text, reason: Reason, terms: Text = "" }
 
 pub data Report {
   name: DealName,
   note: DealNote = "",
   ended_on: time.Date,
+  status: Status = :not_recorded,
   clauses: List<ClauseReport>,
+  reasons: List<ClauseReason> = [],
 }
 
 // An earlier year is a slip of the keyboard.
@@ -36,13 +46,14 @@ export mutation add(user: User, edit db: State, edit tx: Tx, report: Report) -> 
   // It adds just the deal that was sent, and replaces none.
   claim if succeeds {
     is_saved(db, result, user.id, report)
+      and has_no_other_terms(db, result)
       and (old db).deals.row(result) is none
       and differs_only_in_deal(db, old db, result)
   }
 
   id = tx.new_id()
   db.deals.insert(id, checked_deal(db, user, tx.now, id, report))
-  db.labels.insert(id, private_label(user, report))
+  db.labels.insert(id, Private(user.id, label_of(report)))
   id
 }
 
@@ -72,23 +83,25 @@ export mutation correct(
 
   // The deal becomes just what the lawyer made of it, and no other deal changes.
   claim if succeeds {
-    result == change.over(to_correct(user, old db, id))
+    is_saved(db, id, user.id, change.over(to_correct(user, old db, id)))
       and is_saved(db, id, user.id, result)
+      and has_no_other_terms(db, id)
       and differs_only_in_deal(db, old db, id)
   }
 
   report = change.over(to_correct(user, db, id))
-  db.deals.put(id, checked_deal(db, user, tx.now, id, report))
-  db.labels.put(id, private_label(user, report))
-  report
+  deal = checked_deal(db, user, tx.now, id, report)
+  label = label_of(report)
+  db.deals.put(id, deal)
+  db.labels.put(id, Private(user.id, label))
+  Report(deal, label)
 }
 
 export mutation delete(user: User, edit db: State, id: Text, seen: Seen<Report>) {
   // Its lawyer and the head can delete it, unless it has changed since they looked.
   claim if (old db).is_valid()
-      and access.is_open_to(old db, id, user)
-      and (old db).deals.row(id) is some(saved)
-      and is_saved(old db, id, saved.lawyer_id, seen.value) {
+      and deals.one(user, old db, id) returns opened
+      and opened.report == seen.value {
     succeeds
   }
 
@@ -105,17 +118,45 @@ export mutation delete(user: User, edit db: State, id: Text, seen: Seen<Report>)
 }
 
 pub fn Report.new(deal: Deal, label: DealLabel) -> Report {
+  claim result.describes(deal) and result.is_labeled(label)
+
   clauses = deal.negotiations.map(it => ClauseReport {
     clause_id: it.clause_id,
     offers: it.offers,
     outcome: if it.accepted is some(offer) { :accepted(offer) } else { :none_accepted },
   })
 
-  Report { name: label.name, note: label.note, ended_on: deal.ended_on, clauses }
+  reasons = deal.negotiations.filter_map(it => {
+    reason = try it.reason
+    terms = if reason == :off_ladder { Text(label.terms[it.clause_id]) } else { "" }
+    ClauseReason { clause_id: it.clause_id, reason, terms }
+  })
+
+  Report {
+    name: label.name,
+    note: label.note,
+    ended_on: deal.ended_on,
+    status: deal.status,
+    clauses,
+    reasons,
+  }
 }
 
-fn private_label(user: User, report: Report) -> Private<DealLabel> {
-  Private(user.id, DealLabel { name: report.name, note: report.note })
+fn Report.reason_for(self, clause: ClauseReport) -> ClauseReason? {
+  if clause.outcome != :none_accepted { return none }
+  copy try @reasons.first_where(it => it.clause_id == clause.clause_id)
+}
+
+// The report has to have passed checked_deal.
+fn label_of(report: Report) -> DealLabel {
+  var terms = Map<Text, ContractText>()
+  for clause in report.clauses {
+    if report.reason_for(clause) is some(given) and given.reason == :off_ladder {
+      terms[clause.clause_id] = ContractText.of(given.terms) else panic("the terms were checked")
+    }
+  }
+
+  DealLabel { name: report.name, note: report.note, terms }
 }
 
 fn checked_deal(db: State, user: User, now: Moment, id: Str, report: Report) -> Deal {
@@ -142,7 +183,7 @@ fn checked_deal(db: State, user: User, now: Moment, id: Str, report: Report) -> 
     )
   }
 
-  negotiations = report.clauses.map(clause => checked_negotiation(db, id, clause))
+  negotiations = report.clauses.map(clause => checked_negotiation(db, id, report, clause))
   if negotiations.is_empty() {
     fail calls.invalid("Add at least one clause that you negotiated.")
   }
@@ -151,7 +192,7 @@ fn checked_deal(db: State, user: User, now: Moment, id: Str, report: Report) -> 
     fail calls.invalid("A clause can only be in a report once.")
   }
 
-  Deal { lawyer_id: user.id, ended_on: report.ended_on, negotiations }
+  Deal { lawyer_id: user.id, ended_on: report.ended_on, negotiations, status: report.status }
 }
 
 fn check_date(ended_on: time.Date, now: Moment) {
@@ -176,11 +217,13 @@ fn is_repeated(db: State, user: User, id: Str, report: Report) -> Bool {
   false
 }
 
-fn checked_negotiation(db: State, deal_id: Str, report: ClauseReport) -> Negotiation {
-  claim succeeds == report.makes_sense(db, db.deals.row(deal_id))
-  claim if succeeds { report.describes(result) }
+fn checked_negotiation(db: State, deal_id: Str, report: Report, part: ClauseReport) -> Negotiation {
+  claim succeeds == part.makes_sense(report, db, db.deals.row(deal_id))
+  claim if succeeds {
+    part.describes(report, result) and fits(report.status, result.ending())
+  }
 
-  ClauseReport { clause_id, offers, outcome } = report
+  ClauseReport { clause_id, offers, outcome } = part
   clause = access.clause(db, clause_id)
   name = clause.name
   if clause.is_archived and not has_clause(db, deal_id, clause_id) {
@@ -194,7 +237,7 @@ fn checked_negotiation(db: State, deal_id: Str, report: ClauseReport) -> Negotia
   if not db.has_wordings(clause_id, offers) { fail calls.invalid("{name} has no such position.") }
   if not are_distinct(offers) { fail calls.invalid("{name}: list each offer only once.") }
   accepted = match outcome {
-    :undecided => fail calls.invalid("{name}: say which offer was accepted, or that none was.")
+    :undecided => fail calls.invalid("{name}: say how this clause ended.")
     :accepted(offer) => some(copy offer)
     :none_accepted => none
   }
@@ -203,7 +246,23 @@ fn checked_negotiation(db: State, deal_id: Str, report: ClauseReport) -> Negotia
     fail calls.invalid("{name}: only a position that you offered can be accepted.")
   }
 
-  Negotiation { clause_id, offers, accepted }
+  given = report.reason_for(part)
+  negotiation = Negotiation { clause_id, offers, accepted, reason: given?.reason }
+  if not fits(report.status, negotiation.ending()) {
+    fail calls.invalid("{name}: {misfit(report.status)}")
+  }
+
+  if given is some(it) and it.reason == :off_ladder and ContractText.of(it.terms) is none {
+    fail calls.invalid("{name}: enter the terms that you agreed, in up to 10,000 characters.")
+  }
+
+  negotiation
+}
+
+table misfit(status: Status) -> Str {
+  :signed       => "the deal was signed, so say what was agreed, on the ladder or off it."
+  :lost         => "say how this clause ended."
+  :not_recorded => "that ending needs a deal that was signed or lost."
 }
 
 fn has_clause(db: State, deal_id: Str, clause_id: Str) -> Bool {
@@ -216,24 +275,54 @@ pub spec fn is_saved(db: State, id: Str, lawyer_id: Str, report: Report) -> Bool
   db.deals.row(id) is some(deal)
     and deal.lawyer_id == lawyer_id
     and report.describes(deal)
-    and db.labels.row(id) == Private(lawyer_id, DealLabel { name: report.name, note: report.note })
+    and db.labels.row(id)?.read(private_rows.read_as(lawyer_id)) is some(label)
+    and report.is_labeled(label)
+}
+
+spec fn Report.is_labeled(self, label: DealLabel) -> Bool {
+  @name == label.name and @note == label.note and every clause in @clauses {
+    if clause.reason_in(self) is some(given) and given.reason == :off_ladder {
+      label.terms.get(clause.clause_id) == given.terms
+    }
+  }
+}
+
+// Whether the deal's only saved terms are those of its clauses that ended off the ladder.
+spec fn has_no_other_terms(db: State, id: Str) -> Bool {
+  deal = db.deals.row(id) else return false
+  label = db.labels.row(id)?.read(private_rows.read_as(deal.lawyer_id)) else return false
+  every clause_id, _ in label.terms {
+    any it in deal.negotiations { it.clause_id == clause_id and it.reason == :off_ladder }
+  }
 }
 
 spec fn Report.describes(self, deal: Deal) -> Bool {
   @ended_on == deal.ended_on
+    and @status == deal.status
     and @clauses.size == deal.negotiations.size
-    and every i in 0..@clauses.size { @clauses[i].describes(deal.negotiations[i]) }
+    and every i in 0..@clauses.size { @clauses[i].describes(self, deal.negotiations[i]) }
+}
+
+spec fn ClauseReport.reason_in(self, report: Report) -> ClauseReason? {
+  if @outcome == :none_accepted {
+    report.reasons.first_where(it => it.clause_id == @clause_id)
+  } else {
+    none
+  }
 }
 
 // Lists are equal only if their items are in the same order.
-spec fn ClauseReport.describes(self, saved: Negotiation) -> Bool {
+spec fn ClauseReport.describes(self, report: Report, saved: Negotiation) -> Bool {
   has_outcome = match @outcome {
     :accepted(offer) => saved.accepted == offer
     :none_accepted => saved.accepted is none
     :undecided => false
   }
 
-  @clause_id == saved.clause_id and @offers == saved.offers and has_outcome
+  @clause_id == saved.clause_id
+    and @offers == saved.offers
+    and has_outcome
+    and @reason_in(report)?.reason == saved.reason
 }
 
 spec fn differs_only_in_deal(db: State, was: State, id: Str) -> Bool {
@@ -251,16 +340,16 @@ spec fn Report.makes_sense(self, db: State, now: Moment, corrected: Deal?) -> Bo
     and (every i in 0..@clauses.size {
       every j in 0..i { @clauses[j].clause_id != @clauses[i].clause_id }
     })
-    and every clause in @clauses { clause.makes_sense(db, corrected) }
+    and every clause in @clauses { clause.makes_sense(self, db, corrected) }
 }
 
-spec fn ClauseReport.makes_sense(self, db: State, corrected: Deal?) -> Bool {
+spec fn ClauseReport.makes_sense(self, report: Report, db: State, corrected: Deal?) -> Bool {
   clause = db.clauses.row(@clause_id) else return false
   was_reported = corrected is some(deal)
     and any it in deal.negotiations { it.clause_id == @clause_id }
   has_outcome = match @outcome {
     :accepted(offer) => @offers.has(offer)
-    :none_accepted => true
+    :none_accepted => explains(@reason_in(report), report.status)
     :undecided => false
   }
 
@@ -271,6 +360,16 @@ spec fn ClauseReport.makes_sense(self, db: State, corrected: Deal?) -> Bool {
     })
     and db.has_wordings(@clause_id, @offers)
     and has_outcome
+}
+
+// Whether that's enough to say of a clause in which no offer was accepted.
+spec fn explains(given: ClauseReason?, status: Status) -> Bool {
+  it = given else return status == :not_recorded
+  match it.reason {
+    :off_ladder =>
+      status != :not_recorded and not it.terms.is_blank() and it.terms.char_count() <= 10_000
+    :broke_deal | :left_open => status == :lost
+  }
 }
 
 pub spec fn Report.repeats(self, db: State, lawyer_id: Str, corrected_id: Str?) -> Bool {

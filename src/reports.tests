@@ -21,7 +21,7 @@ pub fn small_team() -> (TestClient, TestClient, Ladder) {
   (head, joined("ann"), cap)
 }
 
-fn refusal(lawyer: TestClient, sent: Report) -> Text {
+pub fn refusal(lawyer: TestClient, sent: Report) -> Text {
   _ = lawyer.send(Server.reports.add(sent)) catch e { return e.message }
   "It was saved."
 }
@@ -45,10 +45,7 @@ test "a report that makes no sense is refused, with the reason" {
       ([cap.offered([])], "Cap: choose the positions that you offered."),
       ([cap.offered([1, 2, 1])], "Cap: list each offer only once."),
       ([cap.offered([1], accepted: 2)], "Cap: only a position that you offered can be accepted."),
-      (
-        [ClauseReport { ..fine, outcome: :undecided }],
-        "Cap: say which offer was accepted, or that none was.",
-      ),
+      ([ClauseReport { ..fine, outcome: :undecided }], "Cap: say how this clause ended."),
       ([ClauseReport { ..fine, offers: [law.offer(1)] }], "Cap has no such position."),
       ([ClauseReport { ..fine, offers: [cap.offer(1, version: 2)] }], "Cap has no such position."),
       ([ClauseReport { ..fine, clause_id: "nowhere" }], "That clause isn't in the playbook."),
@@ -235,7 +232,7 @@ test "taking back the accepted offer makes the lawyer say again how it ended" wi
     tab.click("High was accepted")
     tab.click("Take back High")
     tab.click("Save report")
-    expect tab.is_visible("Cap: say which offer was accepted, or that none was.")
+    expect tab.is_visible("Cap: say how this clause ended.")
     expect tab.value("Deal name") == "Acme" and tab.texts(css(".offers-made strong")) == ["Low"]
   })
 }

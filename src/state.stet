@@ -5,6 +5,7 @@ import server/members
 import server/private_rows { Private }
 import server/saved_state
 import server/store
+import ../share/endings { Status, fits }
 import ../share/names { key_of }
 import ./negotiations { Negotiation, Offer, are_distinct }
 import ./roles { Role }
@@ -54,10 +55,18 @@ pub type DealName = Text
 pub type DealNote = Text where it.char_count() <= 2_000, "Keep the note to 2,000 characters."
 
 // All that a lawyer types about a deal. It's kept apart from the Deal, which the funnels count.
-pub data DealLabel { name: DealName, note: DealNote }
+// `terms` has what was agreed in each clause that ended off the ladder, by the clause's id.
+pub data DealLabel { name: DealName, note: DealNote, terms: Map<Text, ContractText> = Map() }
 
-pub data Deal { lawyer_id: Text, ended_on: time.Date, negotiations: List<Negotiation> }
-  where negotiations.size > 0 and are_distinct(negotiations.map(it => it.clause_id))
+pub data Deal {
+  lawyer_id: Text,
+  ended_on: time.Date,
+  negotiations: List<Negotiation>,
+  status: Status = :not_recorded,
+}
+  where negotiations.size > 0
+    and are_distinct(negotiations.map(it => it.clause_id))
+    and negotiations.all(it => fits(status, it.ending()))
 
 pub fn Deal.negotiation_of(self, clause_id: Str) -> Negotiation? {
   claim every it in @negotiations { (result == it) == (it.clause_id == clause_id) }

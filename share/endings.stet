@@ -1,0 +1,33 @@
+// How a deal and each of its clauses ended, and which of those go together.
+
+// Only a deal that was reported before the form asked can be `not_recorded`.
+pub type Status = signed | lost | not_recorded
+
+// Why none of a clause's offers was accepted.
+pub type Reason = off_ladder | broke_deal | left_open
+
+pub type Ending = on_ladder | off_ladder | broke_deal | left_open | not_recorded
+
+pub table ending_of(is_accepted: Bool, reason: Reason?) -> Ending {
+  true  | _                 => :on_ladder
+  false | some(:off_ladder) => :off_ladder
+  false | some(:broke_deal) => :broke_deal
+  false | some(:left_open)  => :left_open
+  false | none              => :not_recorded
+}
+
+// The first row that matches wins.
+pub table fits(status: Status, ending: Ending) -> Bool {
+  _                | :on_ladder                => true
+  :signed or :lost | :off_ladder               => true
+  :lost            | :broke_deal or :left_open => true
+  :not_recorded    | :not_recorded             => true
+  _                | _                         => false
+}
+
+// The form, the server and their claims all use those tables, so these hold them to the rules.
+claim every ending: Ending {
+  fits(:signed, ending) == (ending is :on_ladder | :off_ladder)
+    and fits(:lost, ending) == (ending != :not_recorded)
+    and fits(:not_recorded, ending) == (ending is :on_ladder | :not_recorded)
+}
