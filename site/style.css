@@ -24,6 +24,7 @@ h2 { font-family: var(--font-serif); font-size: 1.35rem }
 .quiet:hover { text-decoration: underline }
 .back { display: flex; align-items: center; gap: .35rem; width: fit-content; margin-bottom: .5rem; color: var(--muted-foreground) }
 .with-icon { display: inline-flex; align-items: center; gap: .35rem }
+.with-icon > svg { flex: none }
 .prose, .contract-text { white-space: pre-line }
 .contract-text { font-family: var(--font-serif); font-size: 1.05rem; line-height: 1.5 }
 p.prose, p.contract-text { max-width: 46rem }
@@ -85,10 +86,14 @@ form.report { max-width: none }
 .choice > span:not([class]) { flex: 1; min-width: 0 }
 .choice small { display: -webkit-box; -webkit-box-orient: vertical; -webkit-line-clamp: 2; overflow: hidden; color: var(--muted-foreground) }
 details > .choice { margin-top: .5rem }
-.offers-made label { flex: 1; align-items: center }
+.offers-made label:has([type=radio]) { flex: 1; align-items: center }
 .offers-made label > span { display: grid }
 .offers-made li:has(:checked) { background: var(--success-soft) }
-.offers-made .none-accepted { flex: none; padding: .75rem; border: 1px solid var(--border); border-radius: var(--radius) }
+.offers-made label.other-ending { flex: none; padding: .75rem; border: 1px solid var(--border); border-radius: var(--radius) }
+.offers-made > p:has(b) { margin: 0 }
+.other-ending:has(:checked) { background: var(--selected) }
+.offers-made [role=status]:empty { display: none }
+.deal-status .row { --gap: 1.5rem }
 
 /* A deal's report */
 .rounds { display: grid; gap: .5rem; padding: 0; list-style: none }
@@ -97,6 +102,7 @@ details > .choice { margin-top: .5rem }
   padding: .75rem 1rem; border-radius: var(--radius); background: var(--muted);
 }
 .rounds > .accepted { background: var(--success-soft) }
+.agreed-terms { padding: .75rem 1rem; border-radius: var(--radius); background: var(--selected) }
 
 /* Signing in */
 .welcome { display: grid; place-items: center; min-height: 100dvh; padding: 1rem; background: var(--sidebar) }

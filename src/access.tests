@@ -9,7 +9,7 @@ import ./ladders
 import ./main { play }
 import ./people { invited }
 import ./playbook { add_ladder }
-import ./reports { Report, report, small_team }
+import ./reports { Report, report, small_team, with_ending }
 import ./funnels
 import ./trails
 
@@ -118,7 +118,11 @@ fn set_up_users(name: Str) -> Customer {
   head.send(Server.ladders.move(ladder.position_ids[1], ladder.position_ids[0]))
   sent = report("Deal {name}", [ladder.offered([1, 2], accepted: 2)])
   id = user.send(Server.reports.add(sent))
-  fixed = Report { ..sent, note: "Note {name}", clauses: [ladder.offered([1])] }
+  fixed = Report {
+    ..with_ending(report(sent.name, [ladder.offered([1])]), ladder, :off_ladder, "Terms {name}"),
+    note: "Note {name}",
+  }
+
   _ = user.send(Server.reports.correct(id, Edit.of(sent, fixed)))
   Customer {
     people: [user],

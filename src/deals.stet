@@ -2,6 +2,7 @@
 import fields
 import time
 import server/backend { User }
+import ../share/endings { Ending }
 import ../share/names { key_of }
 import ../share/namesakes { OwnDeal }
 import ./access
@@ -22,7 +23,7 @@ pub data ListedDeal {
 
 pub ListedDeal is fields.Fields
 
-pub data NegotiatedClause { key id: Text, name: Text, rounds: List<Round> }
+pub data NegotiatedClause { key id: Text, name: Text, rounds: List<Round>, ending: Ending }
 
 pub data OpenDeal {
   report: Report,
@@ -89,6 +90,7 @@ export query one(user: User, db: State, id: Text) -> OpenDeal {
       and result.clauses.size == saved.negotiations.size
       and every i in 0..result.clauses.size {
         result.clauses[i].id == saved.negotiations[i].clause_id
+          and result.clauses[i].ending == saved.negotiations[i].ending()
           and are_rounds_of(result.clauses[i].rounds, db, saved.negotiations[i])
       }
   }
@@ -103,6 +105,7 @@ export query one(user: User, db: State, id: Text) -> OpenDeal {
       id: it.clause_id,
       name: access.clause(db, it.clause_id).name,
       rounds: rounds_of(db, it),
+      ending: it.ending(),
     }),
     may_correct: access.may(user, :correct, deal.lawyer_id),
   }

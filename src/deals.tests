@@ -52,7 +52,8 @@ test "the head deletes a lawyer's report, after being asked" with test_tabs {
     _ = ann.send(Server.reports.add(report("Acme", [cap.offered([1])])))
     tab = head.open_tab("/deals")
     tab.click("Acme")
-    expect tab.is_visible("Ended Mar 1, 2027 · Reported by ann") and tab.is_visible("None accepted")
+    expect tab.is_visible("Ended Mar 1, 2027 · Reported by ann")
+      and tab.is_visible("Broke the deal")
     tab.click("Delete")
     tab.click("Cancel")
     expect ann.send(Server.deals.list()).size == 1

@@ -9,6 +9,7 @@ import test_tabs { BrowserTab, css }
 import server/scenarios { TestClient }
 import ./account { signed_in }
 import ./deals
+import ./endings { other_endings, shown_endings }
 import ./funnels { scores }
 import ./main { play_on }
 import ./playbook { Ladder }
@@ -47,7 +48,12 @@ fn open_with_draft(lawyer: TestClient, draft: [u8]) -> BrowserTab {
 test "saved deals open, with the tallies that they had" {
   play_on_old_data((ann, cap, fir_id) => {
     expect scores(ann, cap) == ["1/2", "0/1", "0/0"]
-    expect ann.open_tab("/deals/{fir_id}").texts(css("h1, .rounds h3")) == ["Fir", "Low", "Mid"]
+    tab = ann.open_tab("/deals/{fir_id}")
+    expect tab.texts(css("h1, .rounds h3")) == ["Fir", "Low", "Mid"]
+    expect shown_endings(tab) == ["Not recorded", "None accepted", "Not recorded"]
+    tab.click("All deals")
+    tab.click("Gum")
+    expect shown_endings(tab) == ["Not recorded", "On the ladder"]
   })
 }
 
@@ -57,6 +63,11 @@ test "an unfinished report keeps what was typed and picked" {
     expect tab.value("Deal name") == "Acme" and tab.value("Note (optional)") == "Half done."
     expect tab.texts(css(".offers-made strong")) == ["Low", "Mid", "Ours"]
     expect tab.is_checked("Ours was accepted")
+    expect tab.is_visible("“None was accepted” no longer fits. Say again how this clause ended.")
+    tab.click("Lost")
+    tab.click("Broke the deal for Cap")
+    tab.click("Save report")
+    expect shown_endings(tab) == ["Lost", "Broke the deal", "On the ladder"]
   })
 }
 
@@ -65,5 +76,34 @@ test "an unfinished correction keeps what was typed and picked" {
     tab = open_with_draft(ann, correction_draft)
     tab.click("Save report")
     expect tab.is_visible("Half corrected.") and scores(ann, cap) == ["1/2", "0/1", "0/1"]
+  })
+}
+
+test "a correction may leave a deal unrecorded, and otherwise needs a new ending for each clause" {
+  play_on_old_data((ann, _, fir_id) => {
+    tab = ann.open_tab("/deals/{fir_id}/correct")
+    expect tab.is_checked("Not recorded") and other_endings(tab) == ["None was accepted"]
+    tab.type("Note (optional)", "They went quiet.")
+
+    // She can think better of it until she saves.
+    if each(false, true) {
+      for label in ["Lost", "Left open for Cap", "Not recorded", "None was accepted for Cap"] {
+        tab.click(label)
+      }
+    }
+
+    tab.click("Save report")
+    expect tab.is_visible("They went quiet.") and shown_endings(tab)[0] == "Not recorded"
+
+    tab.click("Correct")
+    tab.click("Lost")
+    tab.click("Save report")
+    expect tab.is_visible("Cap: say how this clause ended.")
+    tab.click("Left open for Cap")
+    tab.click("Save report")
+    expect shown_endings(tab) == ["Lost", "Left open"]
+
+    tab.click("Correct")
+    expect not tab.is_visible("Not recorded") and not other_endings(tab).has("None was accepted")
   })
 }

@@ -18,6 +18,7 @@ fn open_in(zone: Str, lawyer: TestClient, address: Str) -> BrowserTab {
 fn fill_in(tab: BrowserTab, ended_on: Str) {
   tab.type("Deal name", "Acme")
   tab.type("Ended on", ended_on)
+  tab.click("Lost")
   tab.type("Add a clause that you negotiated", "Cap")
   tab.click(css("[role=option]", text: "Cap"))
   tab.click("Offered High")
@@ -29,6 +30,7 @@ fn saved_dates(lawyer: TestClient) -> List<Text> {
 }
 
 test "a report of tomorrow's deal is refused, and can be saved as it is once that day comes" {
+  set_time_limit(5m)
   play(() => {
     ((_, ann, cap), bo) = (small_team(), joined("bo"))
     wait(6h)  // to 15:00 UTC

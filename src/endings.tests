@@ -1,12 +1,15 @@
 // Saying whether a deal was signed or lost, and how each of its clauses ended.
 import calls { Edit }
+import test_tabs { BrowserTab, css }
 import server/scenarios { count_files_containing }
 import ../share/endings { Reason, Status }
 import ./main { play }
-import ./playbook { Ladder }
-import ./reports { ClauseReason, Report, refusal, report, small_team }
+import ./playbook { Ladder, add_ladder }
+import ./reports {
+  ClauseReason, Report, add_clause, begin_report, refusal, report, small_team, with_ending,
+}
 
-with scenarios
+with scenarios, test_tabs
 
 // A report in which the clause's first step was offered, and wasn't accepted.
 fn unaccepted(cap: Ladder, status: Status, reason: Reason?, terms: Str = "") -> Report {
@@ -85,5 +88,112 @@ test "terms are saved only with an ending off the ladder" {
 
     _ = ann.send(Server.reports.correct(id, Edit.of(saved, typed)))
     expect count_files_containing("Second thoughts") > 0
+  })
+}
+
+// ## Through the page
+
+const cap_terms = "Terms that we agreed for Cap"
+
+pub fn other_endings(tab: BrowserTab) -> List<Text> { tab.texts(css(".other-ending b")) }
+
+// Returns the deal's status, and then each clause's ending.
+pub fn shown_endings(tab: BrowserTab) -> List<Text> { tab.texts(css("main header .badge")) }
+
+test "neither choice has a default, and a signed deal is offered only the endings that are agreed" {
+  play(() => {
+    tab = small_team().1.open_tab("/report")
+    add_clause(tab, "Cap")
+    tab.click("Offered Low")
+    expect tab.count(css("input:checked")) == 0 and not tab.is_visible("Not recorded")
+    expect other_endings(tab) == ["Off the ladder", "Broke the deal", "Left open"]
+    tab.click("Signed")
+    expect other_endings(tab) == ["Off the ladder"] and not tab.is_visible(cap_terms)
+    tab.click("Lost")
+    expect other_endings(tab) == ["Off the ladder", "Broke the deal", "Left open"]
+  })
+}
+
+test "a lawyer reports terms off the ladder, which outlast a refusal, a reload and another ending" {
+  play(() => {
+    (head, ann, _) = small_team()
+    _ = add_ladder(head, "Law", ["Ours"])
+    tab = begin_report(ann, ["Low", "High"])
+    tab.click("Off the ladder for Cap")
+    expect tab.screen().contains("Only you and the head of the team see these terms.")
+    add_clause(tab, "Law")
+    tab.click("Offered Ours")
+    tab.click("Left open for Law")
+    for terms in ["   ", "W".repeat(10_001)] {
+      tab.paste(cap_terms, terms)
+      typed = tab.value(cap_terms)
+      tab.click("Save report")
+      expect tab.is_visible("Cap: enter the terms that you agreed, in up to 10,000 characters.")
+      expect tab.value(cap_terms) == typed and tab.value("Deal name") == "Acme"
+    }
+
+    tab.type(cap_terms, "Twice the fees.")
+    tab.click(each("High was accepted", "Broke the deal for Cap"))
+    expect not tab.is_visible(cap_terms) and not tab.is_checked("Off the ladder for Cap")
+    tab.reload()
+    tab.click("Off the ladder for Cap")
+    tab.click("Save report")
+    for desk in [head.open_tab(tab.address()), tab] {
+      expect shown_endings(desk) == ["Lost", "Off the ladder", "Left open"]
+      expect desk.texts(css(".agreed-terms p")) == ["Twice the fees."]
+    }
+  })
+}
+
+test "switching to Signed keeps what was entered, and asks again for each ending that doesn't fit" {
+  play(() => {
+    (head, ann, cap) = small_team()
+    (law, fee) = (add_ladder(head, "Law", ["Ours"]), add_ladder(head, "Fee", ["Full"]))
+    var sent = report("Acme", [cap.offered([1, 2]), law.offered([1]), fee.offered([1])])
+    sent = with_ending(with_ending(sent, cap, :left_open), fee, :off_ladder, "Half.")
+    tab = ann.open_tab("/deals/{ann.send(Server.reports.add(sent))}/correct")
+    expect tab.is_checked("Lost") and not tab.is_visible("Not recorded")
+    tab.click("Signed")
+    expect tab.texts(css(".misfit")) == [
+      "“Left open” no longer fits. Say again how this clause ended.",
+      "“Broke the deal” no longer fits. Say again how this clause ended.",
+    ]
+
+    tab.click("Lost")
+    expect tab.is_checked("Left open for Cap") and tab.count(css(".misfit")) == 0
+
+    tab.click("Signed")
+    for (name, answer) in [("Cap", "Middle was accepted"), ("Law", "Ours was accepted")] {
+      tab.click("Save report")
+      expect tab.has_text(css(".form-error"), "{name}: the deal was signed")
+      tab.click(answer)
+    }
+
+    tab.click("Save report")
+    expect shown_endings(tab) == ["Signed", "On the ladder", "On the ladder", "Off the ladder"]
+    expect tab.texts(css(".rounds h3, .agreed-terms p"))
+      == ["Low", "Middle", "Ours", "Full", "Half."]
+  })
+}
+
+test "a correction of the terms doesn't undo one that another device made to another clause" {
+  play(() => {
+    (head, ann, cap) = small_team()
+    law = add_ladder(head, "Law", ["Ours"])
+    sent =
+      with_ending(report("Acme", [law.offered([1]), cap.offered([1])]), cap, :off_ladder, "Twice.")
+    id = ann.send(Server.reports.add(sent))
+    address = "/deals/{id}/correct"
+    (laptop, phone) = (ann.open_tab(address), ann.open_tab(address, browser: "phone"))
+    laptop.type(cap_terms, "Three times.")
+    phone.click("Ours was accepted")
+    phone.click("Save report")
+
+    // The first press is stopped, to show what has changed.
+    laptop.click("Save report")
+    laptop.click("Save report")
+    both = report("Acme", [law.offered([1], accepted: 1), cap.offered([1])])
+    expect ann.send(Server.reports.to_correct(id))
+      == with_ending(both, cap, :off_ladder, "Three times.")
   })
 }

@@ -122,6 +122,7 @@ test "the longest text fits a phone in a report's forms" {
     tour.visit("/report")
     tour.tab.paste("Deal name", wide(120))
     tour.tab.type("Ended on", "2027-02-01")
+    tour.click("Lost")
     tour.click("Add a clause that you negotiated")
     tour.tab.click(css("[role=option]"))
     tour.click("Offered {wide(80)}")

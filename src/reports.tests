@@ -9,9 +9,28 @@ import ./playbook { Ladder, add_ladder }
 
 with scenarios
 
-// A scene starts on 2027-03-01.
-pub fn report(name: Str, clauses: List<ClauseReport>, ended_on: Str = "2027-03-01") -> Report {
-  Report { name, ended_on: time.Date.parse(ended_on) else panic("not a date"), clauses }
+// A scene starts on 2027-03-01. Each clause with no accepted offer broke the deal.
+pub fn report(
+  name: Str,
+  clauses: List<ClauseReport>,
+  ended_on: Str = "2027-03-01",
+  status: Status = :lost,
+) -> Report {
+  unaccepted = clauses.filter(it => it.outcome == :none_accepted)
+  Report {
+    name,
+    ended_on: time.Date.parse(ended_on) else panic("not a date"),
+    status,
+    clauses,
+    reasons: unaccepted.map(it => ClauseReason { clause_id: it.clause_id, reason: :broke_deal }),
+  }
+}
+
+// Gives a clause with no accepted offer another ending.
+pub fn with_ending(take sent: Report, ladder: Ladder, reason: Reason, terms: Str = "") -> Report {
+  at = sent.reasons.find_where(it => it.clause_id == ladder.id) else panic("an offer was accepted")
+  sent.reasons[at] = ClauseReason { clause_id: ladder.id, reason, terms }
+  sent
 }
 
 // The head, the lawyer Ann, and a clause with three positions.
@@ -145,21 +164,22 @@ test "a report is saved once through a crash or a failing disk, and lasts throug
 
 // ## Through the page
 
-// Fills in a report on the deal "Acme" as far as its offers.
+// Fills in a report on the lost deal "Acme" as far as its offers.
 pub fn begin_report(lawyer: TestClient, titles: [Str]) -> BrowserTab {
   tab = lawyer.open_tab("/report")
   tab.type("Deal name", "Acme")
+  tab.click("Lost")
   add_clause(tab, "Cap")
   for title in titles { tab.click("Offered {title}") }
   tab
 }
 
-fn add_clause(tab: BrowserTab, name: Str) {
+pub fn add_clause(tab: BrowserTab, name: Str) {
   tab.type("Add a clause that you negotiated", name)
   tab.click(css("[role=option]", text: name))
 }
 
-fn saved_rounds(tab: BrowserTab) -> List<Text> { tab.texts(css(".rounds h3, main .badge")) }
+fn saved_rounds(tab: BrowserTab) -> List<Text> { tab.texts(css(".rounds h3, .rounds .badge")) }
 
 test "a lawyer reports two clauses, and then corrects one" with test_tabs {
   play(() => {
@@ -169,9 +189,10 @@ test "a lawyer reports two clauses, and then corrects one" with test_tabs {
     tab.click("Low was accepted")
     add_clause(tab, "Law")
     tab.click("Offered Ours")
-    tab.click("None was accepted for Law")
+    tab.click("Broke the deal for Law")
     tab.click("Save report")
-    expect saved_rounds(tab) == ["Middle", "Low", "Accepted", "None accepted", "Ours"]
+    expect saved_rounds(tab) == ["Middle", "Low", "Accepted", "Ours"]
+    expect tab.texts(css(".ending")) == ["On the ladder", "Broke the deal"]
     expect tab.texts(css("main h2")) == ["Cap", "Law"]
     expect tab.title() == "Deal report"  // The browser's history mustn't keep the deal's name.
     expect tab.is_visible("Ended Mar 1, 2027 · Reported by ann")
@@ -286,7 +307,7 @@ test "a second press takes an offer back, and a discarded report doesn't come ba
     tab = begin_report(small_team().1, ["Low", "High", "Low"])
     expect tab.texts(css(".offers-made strong")) == ["High"]
     tab.click("High was accepted")
-    tab.click("None was accepted for Cap")
+    tab.click("Broke the deal for Cap")
     expect not tab.is_checked("High was accepted")
     tab.click("Discard")
     tab.click("Discard it")

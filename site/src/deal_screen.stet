@@ -7,6 +7,7 @@ import widgets/toasts
 import ../../src/deals { NegotiatedClause }
 import ../../src/reports { Report }
 import ../../src/rounds { Round }
+import ./ending_parts { EndingBadge, status_label }
 import ./layout { BackLink, Shell }
 
 view DealScreen(id: Text) at "/deals/{id}" in Shell {
@@ -19,13 +20,21 @@ view DealScreen(id: Text) at "/deals/{id}" in Shell {
   <header>
     <hgroup>
       <h1>{@report.name}</h1>
-      <p>"Ended {locale.date(@report.ended_on)} · Reported by {@deal.lawyer}"</p>
+      <p class="row">
+        <span class="badge">{status_label(@report.status)}</span>
+        <span>"Ended {locale.date(@report.ended_on)} · Reported by {@deal.lawyer}"</span>
+      </p>
     </hgroup>
     if @deal.may_correct { <a class="button" href="/deals/{id}/correct">"Correct"</a> }
     <DeleteButton id={id} report={@report}/>
   </header>
   if not @report.note.is_blank() { <p class="prose">{@report.note}</p> }
-  for clause in @deal.clauses { <ClauseRounds clause={clause}/> }
+  for clause in @deal.clauses {
+    <ClauseRounds
+      clause={clause}
+      terms={@report.reasons.first_where(it => it.clause_id == clause.id)?.terms else ""}
+    />
+  }
 }
 
 view DeleteButton(id: Str, report: Report) {
@@ -50,17 +59,22 @@ view DeleteButton(id: Str, report: Report) {
   </button>
 }
 
-view ClauseRounds(clause: NegotiatedClause) {
+view ClauseRounds(clause: NegotiatedClause, terms: Str) {
   <section>
     <header>
       <h2><a class="quiet" href="/clauses/{clause.id}">{clause.name}</a></h2>
-      if not clause.rounds.any(round => round.is_accepted) {
-        <span class="badge">"None accepted"</span>
-      }
+      if clause.ending == :not_recorded { <span class="badge">"None accepted"</span> }
+      <EndingBadge ending={clause.ending}/>
     </header>
     <ol class="rounds">
       for i, round in clause.rounds key i { <RoundRow number={i + 1} round={round}/> }
     </ol>
+    if clause.ending == :off_ladder {
+      <div class="agreed-terms">
+        <h3>"Terms that we agreed"</h3>
+        <p class="contract-text">{terms}</p>
+      </div>
+    }
   </section>
 }
 

@@ -1,4 +1,4 @@
-// The part of a report's form that's about one clause: what was offered, and what was accepted.
+// The part of a report's form that's about one clause: what was offered, and how it ended.
 import icons { Icon }
 import time
 import ../../src/ladders { Position, Wording }
@@ -12,6 +12,7 @@ pub view OfferPicker(
   clause: Clause,
   report: ClauseReport,
   ended_on: time.Date?,
+  children: view(),
   on.change: ClauseReport,
   on.remove,
 ) {
@@ -35,7 +36,9 @@ pub view OfferPicker(
         offers={report.offers}
         on.toggle={on.change(toggled(report, value))}
       />
-      <OffersMade clause={clause} report={report} ended_on={ended_on} on.change={on.change(value)}/>
+      <OffersMade clause={clause} report={report} ended_on={ended_on} on.change={on.change(value)}>
+        children()
+      </OffersMade>
     </div>
   </div>
 }

@@ -20,10 +20,12 @@ pub fn toggled(take report: ClauseReport, offer: Offer) -> ClauseReport {
   report
 }
 
+// `children` has the endings in which no offer was accepted.
 pub view OffersMade(
   clause: Clause,
   report: ClauseReport,
   ended_on: time.Date?,
+  children: view(),
   on.change: ClauseReport,
 ) {
   live made = report.offers.filter_map(offer => describe(clause, offer, ended_on))
@@ -35,10 +37,11 @@ pub view OffersMade(
   }
 
   <div class="stack offers-made">
-    <h3>"Then say which was accepted"</h3>
+    <h3>"Then say how it ended"</h3>
     if @made.is_empty() {
       <p class="empty">"Your offers will be listed here."</p>
     } else {
+      <p><b>"On the ladder"</b><small class="muted">" Pick the offer that was accepted."</small></p>
       <Sortable
         label="Offers"
         items={@made}
@@ -67,15 +70,7 @@ pub view OffersMade(
           </button>
         }
       </Sortable>
-      <label class="none-accepted">
-        <input
-          type="radio"
-          checked={report.outcome is :none_accepted}
-          aria-label="None was accepted for {clause.details.name}"
-          on.change={on.change(ClauseReport { ..report, outcome: :none_accepted })}
-        />
-        "None was accepted"
-      </label>
+      children()
     }
   </div>
 }

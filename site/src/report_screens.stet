@@ -11,10 +11,12 @@ import widgets/combobox { Combobox }
 import widgets/dialog
 import widgets/toasts
 import ../../share/end_dates { not_ended_yet }
+import ../../share/endings { Status }
 import ../../share/namesakes { OwnDeal, latest_namesake }
 import ../../src/deals
 import ../../src/playbook { Clause }
 import ../../src/reports { ClauseReport, Report }
+import ./ending_choices { OtherEndings, StatusChoice }
 import ./layout { Field, FormButtons, Shell }
 import ./offer_picker { OfferPicker }
 
@@ -82,7 +84,13 @@ view CorrectReportScreen(id: Text) at "/deals/{id}/correct" in Shell {
     }
   >
     <drafts.Autosave name="correction"/>
-    <ReportFields report={edit @draft} clauses={@clauses} own={@own} corrected_id={id}/>
+    <ReportFields
+      report={edit @draft}
+      clauses={@clauses}
+      own={@own}
+      corrected_id={id}
+      may_stay_unrecorded={@saved.status == :not_recorded}
+    />
     <FormButtons save="Save report" on.cancel={router.push("/deals/{id}")}/>
   </form>
 }
@@ -99,10 +107,18 @@ view ReportFields(
   clauses: List<Clause>,
   own: List<OwnDeal>,
   corrected_id: Text? = none,
+  may_stay_unrecorded: Bool = false,
 ) {
   live unused = clauses.filter(clause => {
     is_reportable(clause) and not @report.clauses.any(it => it.clause_id.value() == clause.id)
   })
+
+  // Until a new report says signed or lost, it's offered all four endings, as a lost deal is.
+  live status = match @report.status.value() {
+    some(:signed) => Status.signed
+    some(:not_recorded) if may_stay_unrecorded => Status.not_recorded
+    else => Status.lost
+  }
 
   <div class="name-and-date">
     <div>
@@ -120,6 +136,7 @@ view ReportFields(
   <small class="muted with-icon">
     <Icon name={icons.lock}/>"Only you and the head of the team see the name and the note."
   </small>
+  <StatusChoice status={edit @report.status} may_stay_unrecorded={may_stay_unrecorded}/>
   for i, part in @report.clauses {
     reported = part.value() else continue
     clause = clauses.first_where(it => it.id == reported.clause_id) else continue
@@ -128,8 +145,19 @@ view ReportFields(
       report={reported}
       ended_on={@report.ended_on.value()}
       on.change={@report.clauses[i].set(value)}
-      on.remove={_ = @report.clauses.remove(i)}
-    />
+      on.remove={
+        _ = @report.clauses.remove(i)
+        @report.reasons.retain(it => it.clause_id.value() != clause.id)
+      }
+    >
+      <OtherEndings
+        report={edit @report}
+        clause={reported}
+        name={clause.details.name}
+        status={@status}
+        on.choose={@report.clauses[i].outcome.set(:none_accepted)}
+      />
+    </OfferPicker>
   }
   if not @unused.is_empty() {
     <ClauseChooser
