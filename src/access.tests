@@ -124,6 +124,7 @@ fn set_up_users(name: Str) -> Customer {
   }
 
   _ = user.send(Server.reports.correct(id, Edit.of(sent, fixed)))
+  _ = user.send(Server.reports.add(Report { ..fixed, name: "Other deal {name}" }))
   Customer {
     people: [user],
     staff: [copy head],  // They may see every user's data.

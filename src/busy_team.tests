@@ -5,7 +5,7 @@ import server/scenarios { TestClient }
 import ./account { joined, signed_in }
 import ./ladders { Words, deciding }
 import ./playbook { ClauseDetails, Ladder }
-import ./reports { Report }
+import ./reports { ClauseReport, report, with_ending }
 
 const deal_names: [Str] = [
   "Northwind Logistics MSA",
@@ -53,15 +53,31 @@ pub fn busy_team() -> (TestClient, TestClient, Ladder) {
   ]
   for i, name in deal_names {
     ended_on = time.date(Clock.now()).plus_days(-27 * i) else never
-    var report = Report {
-      name,
-      ended_on,
-      clauses: [caps[i % caps.size], payments[i % payments.size]],
+    var clauses: List<ClauseReport> = [caps[i % caps.size], payments[i % payments.size]]
+    if i % 2 == 0 { clauses.push(laws[i % laws.size]) }
+    var sent = report(name, clauses, "{ended_on}", status: :signed)
+    if not sent.reasons.is_empty() {
+      sent = with_ending(
+        sent,
+        cap,
+        :off_ladder,
+        "Liability under the {name} is capped at five times the annual fees.",
+      )
     }
 
-    if i % 2 == 0 { report.clauses.push(laws[i % laws.size]) }
-    _ = lawyers[i % 2].send(Server.reports.add(report))
+    _ = lawyers[i % 2].send(Server.reports.add(sent))
   }
+
+  lost = [
+    report("Alder Shipping pilot", [cap.offered([1, 3]), law.offered([1], accepted: 1)]),
+    with_ending(
+      report("Bexley Steel MSA", [cap.offered([1, 2]), law.offered([1, 3])]),
+      cap,
+      :left_open,
+    ),
+  ]
+
+  for sent in lost { _ = lawyers[0].send(Server.reports.add(sent)) }
 
   head.send(deciding(law.position_ids[1], :skipped))
   stricter = Words {

@@ -4,6 +4,7 @@
 // On the server, Cap has Low, Mid and High, and Law has Ours and Theirs. Ann has two deals: Fir
 // offered Low and Mid with none accepted, and Gum offered Low, which was accepted. On her device
 // are an unfinished report on Acme and an unfinished correction of Fir.
+import calls { Edit }
 import json
 import test_tabs { BrowserTab, css }
 import server/scenarios { TestClient }
@@ -13,6 +14,7 @@ import ./endings { other_endings, shown_endings }
 import ./funnels { scores }
 import ./main { play_on }
 import ./playbook { Ladder }
+import ./reports { Report, report }
 
 with scenarios, test_tabs
 
@@ -105,5 +107,21 @@ test "a correction may leave a deal unrecorded, and otherwise needs a new ending
 
     tab.click("Correct")
     expect not tab.is_visible("Not recorded") and not other_endings(tab).has("None was accepted")
+  })
+}
+
+test "an unrecorded deal has only the old choices, and can't go back once it's recorded" {
+  play_on_old_data((ann, cap, fir_id) => {
+    // A scene's clients draw the idempotency keys that the old scene's did, which last for a day.
+    scenarios.move_clock(25h)
+    unrecorded = ann.send(Server.reports.to_correct(fir_id))
+    lost = report("Fir", [cap.offered([1, 2])], "2027-02-10")
+    mixed = Report { ..lost, status: :not_recorded }
+    expect ann.send(Server.reports.correct(fir_id, Edit.of(unrecorded, mixed))) fails e
+      and e.message == "Cap: that ending needs a deal that was signed or lost."
+
+    _ = ann.send(Server.reports.correct(fir_id, Edit.of(unrecorded, lost)))
+    expect ann.send(Server.reports.correct(fir_id, Edit.of(lost, unrecorded))) fails e
+      and e.message == "Say whether the deal was signed or lost."
   })
 }

@@ -44,6 +44,7 @@ test "a report of tomorrow's deal is refused, and can be saved as it is once tha
     expect anns.has_text(css(".name-and-date"), too_soon)
     expect anns.texts(css(".offers-made strong")) == ["High"]
 
+    bos.close()  // Hours pass slowly in a tab whose pointer rests on a toast.
     wait(9h + 5m)
     anns.click("Save report")
     expect ann.send(Server.deals.list()).map(it => ann.send(Server.reports.to_correct(it.id)))

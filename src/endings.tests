@@ -46,7 +46,10 @@ test "an ending that doesn't fit is refused in a report or a correction, and so 
     (_, ann, cap) = small_team()
     not_agreed = "Cap: the deal was signed, so say what was agreed, on the ladder or off it."
     bad_terms = "Cap: enter the terms that you agreed, in up to 10,000 characters."
+    no_status = "Say whether the deal was signed or lost."
     mistakes: List<(Report, Text)> = [
+      (report("Acme", [cap.offered([1], accepted: 1)], status: :not_recorded), no_status),
+      (unaccepted(cap, :not_recorded, none), no_status),
       (unaccepted(cap, :signed, :broke_deal), not_agreed),
       (unaccepted(cap, :signed, :left_open), not_agreed),
       (unaccepted(cap, :signed, none), not_agreed),
@@ -107,6 +110,11 @@ test "neither choice has a default, and a signed deal is offered only the ending
     tab.click("Offered Low")
     expect tab.count(css("input:checked")) == 0 and not tab.is_visible("Not recorded")
     expect other_endings(tab) == ["Off the ladder", "Broke the deal", "Left open"]
+    tab.type("Deal name", "Acme")
+    tab.click("Low was accepted")
+    tab.click("Save report")
+    expect tab.is_visible("Say whether the deal was signed or lost.")
+    expect tab.is_checked("Low was accepted")
     tab.click("Signed")
     expect other_endings(tab) == ["Off the ladder"] and not tab.is_visible(cap_terms)
     tab.click("Lost")

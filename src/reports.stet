@@ -183,6 +183,10 @@ fn checked_deal(db: State, user: User, now: Moment, id: Str, report: Report) -> 
     )
   }
 
+  if report.status == :not_recorded and db.deals.get(id)?.status != :not_recorded {
+    fail calls.invalid("Say whether the deal was signed or lost.", field: "status")
+  }
+
   negotiations = report.clauses.map(clause => checked_negotiation(db, id, report, clause))
   if negotiations.is_empty() {
     fail calls.invalid("Add at least one clause that you negotiated.")
@@ -336,6 +340,7 @@ spec fn Report.makes_sense(self, db: State, now: Moment, corrected: Deal?) -> Bo
   opaque
   @ended_on.year >= 2000
     and state.has_begun(@ended_on, now)
+    and (@status != :not_recorded or corrected?.status == :not_recorded)
     and @clauses.size > 0
     and (every i in 0..@clauses.size {
       every j in 0..i { @clauses[j].clause_id != @clauses[i].clause_id }

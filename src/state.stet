@@ -168,6 +168,14 @@ pub State is saved_state.Stored {
       deals.all_new_values(before.deals, deal => deal.ended_on, day => has_begun(day, tx.now))
     kept_dates = tx.keeps_rule("nobody reports a deal that hasn't ended yet", have_ended)
     proved require kept_dates
+
+    are_recorded = deals.all_changes(before.deals, (_, old_deal, new_deal) => {
+      new_deal?.status != :not_recorded or old_deal?.status == :not_recorded
+    })
+
+    kept_statuses =
+      tx.keeps_rule("a new report says signed or lost, and none goes back", are_recorded)
+    proved require kept_statuses
   }
 
   // These are proved and run in the same way, and a new release tests them on the rows that it

@@ -10,13 +10,14 @@ fn position(titles: [Title], clause_id: Str = "cap") -> Position {
 }
 
 // The clause "cap" has one position, "low", which has been reworded once. Ann offered it in the
-// deal "acme". Only Cy has a name.
+// deals "acme" and "early", whose status isn't recorded. Only Cy has a name.
 fn sample_state() -> State {
   var db = State {}
   db.names.insert("cy", "Cy")
   db.clauses.insert("cap", Clause { name: "Liability cap" })
   db.positions.insert("low", position(["First", "Second"]))
   put_deal(edit db, "acme", "ann")
+  put_deal(edit db, "early", "ann", status: :not_recorded)
   db
 }
 
@@ -28,14 +29,18 @@ fn put_deal(
   clause_id: Str = "cap",
   version: Int = 1,
   ended_at: Moment = Moment.epoch(),
+  status: Status = :signed,
 ) {
-  negotiation = Negotiation {
-    clause_id,
-    offers: [Offer { position_id: "low", version }],
-    accepted: none,
-  }
+  offer = Offer { position_id: "low", version }
+  negotiation = Negotiation { clause_id, offers: [offer], accepted: offer }
 
-  db.deals.put(id, Deal { lawyer_id, ended_on: time.date(ended_at), negotiations: [negotiation] })
+  db.deals.put(id, Deal {
+    lawyer_id,
+    ended_on: time.date(ended_at),
+    negotiations: [negotiation],
+    status,
+  })
+
   db.labels.put(id, label(lawyer_id, "Acme"))
 }
 
@@ -108,6 +113,18 @@ test "nobody reports a deal that hasn't ended yet" {
   expect not is_allowed(
     "ann",
     db => put_deal(edit db, each("new", "acme"), "ann", ended_at: Moment.epoch() + 24h),
+  )
+}
+
+test "a new report says signed or lost, and none goes back" {
+  expect is_allowed(
+    "ann",
+    db => put_deal(edit db, "early", "ann", version: 2, status: each(Status.all)),
+  )
+  expect is_allowed("ann", db => put_deal(edit db, each("new", "acme"), "ann", status: :lost))
+  expect not is_allowed(
+    "ann",
+    db => put_deal(edit db, each("new", "acme"), "ann", status: :not_recorded),
   )
 }
 

@@ -172,13 +172,20 @@ function negotiate({ id, positions }, monthsAgo) {
   return { clause_id: id, offers, outcome: accepted ? { accepted } : "none_accepted" }
 }
 
+function explain({ clause_id }, status, number) {
+  const reason = status === "signed" ? "off_ladder" : oneOf(["off_ladder", "broke_deal", "left_open"])
+  return { clause_id, reason, terms: reason === "off_ladder" ? `Secret terms ${number}, ${clause_id}` : "" }
+}
+
 // Every deal ends on the first or the last day of a month, where a period's edges are.
 function newReport(negotiated) {
   const today = new Date(), monthsAgo = randomBelow(oneOf([15, 200]))
   const day = new Date(Date.UTC(today.getUTCFullYear(), today.getUTCMonth() - monthsAgo, oneOf([0, 1])))
   const number = ++reportCount, ended_on = day.toISOString().slice(0, 10)
   const clauses = negotiated.map(clause => negotiate(clause, monthsAgo))
-  return { name: `Secret deal ${number}`, note: `Secret note ${number}`, ended_on, clauses }
+  const status = oneOf(["signed", "lost"])
+  const reasons = clauses.filter(it => !it.outcome.accepted).map(it => explain(it, status, number))
+  return { name: `Secret deal ${number}`, note: `Secret note ${number}`, ended_on, status, clauses, reasons }
 }
 
 function planReport(lawyer, negotiated) {
