@@ -11,7 +11,7 @@ import server/scenarios { TestClient }
 import ./account { signed_in }
 import ./deals
 import ./endings { other_endings, shown_endings }
-import ./funnels { scores }
+import ./funnels { rates, scores }
 import ./main { play_on }
 import ./playbook { Ladder }
 import ./reports { Report, report }
@@ -104,6 +104,7 @@ test "a correction may leave a deal unrecorded, and otherwise needs a new ending
     tab.click("Left open for Cap")
     tab.click("Save report")
     expect shown_endings(tab) == ["Lost", "Left open"]
+    expect rates(ann.open_tab("/"))[..2] == ["50% 1 of 2", "1 unanswered"]
 
     tab.click("Correct")
     expect not tab.is_visible("Not recorded") and not other_endings(tab).has("None was accepted")

@@ -255,13 +255,17 @@ spec fn is_tally_of(
   offer: Offer,
 ) -> Bool {
   offering = deals.count(
-    row => row.1.negotiations.any(it => it.clause_id == clause_id and it.offers.has(offer))
+    row => row.1.negotiations.any(it => it.clause_id == clause_id and it.answered(offer))
+  )
+  unanswered = deals.count(
+    row => row.1.negotiations.any(it => it.clause_id == clause_id and it.left_unanswered(offer))
   )
   accepting = deals.count(
     row => row.1.negotiations.any(it => it.clause_id == clause_id and it.accepted == offer)
   )
   shown.offered == offering
     and shown.accepted == accepting
+    and shown.unanswered == unanswered
     and tallies.is_rate_of(shown.rate, accepting, offering)
     and shown.is_flagged == (offering >= db.often and is_never_accepted(db, offer))
     and (shown.cold_since is not none)

@@ -8,7 +8,7 @@ import ./ladders { deciding, rewording }
 import ./main { play }
 import ./people { invited }
 import ./playbook { Ladder, add_ladder }
-import ./reports { ClauseReport, report, small_team }
+import ./reports { ClauseReport, report, small_team, with_ending }
 
 with scenarios
 
@@ -143,8 +143,8 @@ test "only the head says how often is often" {
 
 // ## Through the page
 
-fn rates(tab: BrowserTab) -> List<Text> { tab.texts(css(".rate")) }
-fn figures(tab: BrowserTab) -> Text { tab.texts(css(".stats dd")).join(" | ") }
+pub fn rates(tab: BrowserTab) -> List<Text> { tab.texts(css(".rate")) }
+pub fn figures(tab: BrowserTab) -> Text { tab.texts(css(".stats dd")).join(" | ") }
 
 // Returns an attribute of one part of the drawing of a step, in the first funnel.
 fn drawn(tab: BrowserTab, step: Int, part: Str, attribute: Str) -> Text {
@@ -407,5 +407,46 @@ test "the advice on a flagged step doesn't pass over one that has only gone cold
       "Cap: Low",
       "It took a round in 5 deals, and closed none. The team might go straight to “Middle”.",
     ]
+  })
+}
+
+// ## Unanswered offers
+
+// Reports five deals that were lost before Low was answered, and returns their ids.
+pub fn leave_open(lawyer: TestClient, cap: Ladder) -> List<Text> {
+  List.filled_by(5, i => {
+    sent = with_ending(report("Open {i}", [cap.offered([1])]), cap, :left_open)
+    lawyer.send(Server.reports.add(sent))
+  })
+}
+
+pub fn correct_to_broken(lawyer: TestClient, cap: Ladder, id: Str) {
+  saved = lawyer.send(Server.reports.to_correct(id))
+  _ = lawyer.send(Server.reports.correct(id, Edit.of(saved, with_ending(saved, cap, :broke_deal))))
+}
+
+test "a step that nobody answered has no rate and no flag, until those offers were refusals"
+    with test_tabs {
+  play(() => {
+    (head, ann, cap) = small_team()
+    ids = leave_open(ann, cap)
+    expect told_of(head, cap, 1, :all_time) == "5 unanswered"
+    for id in ids[..4] { correct_to_broken(ann, cap, id) }
+    expect told_of(head, cap, 1, :all_time) == "0% 0 of 4 1 unanswered"
+    correct_to_broken(ann, cap, ids[4])
+    expect told_of(head, cap, 1, :all_time) == "Never accepted | 0% 0 of 5"
+  })
+}
+
+test "unanswered offers don't turn a step cold, and stay with their wording" with test_tabs {
+  play(() => {
+    (head, ann, cap) = small_team()
+    _ = add_deals(ann, 1, cap.offered([1], accepted: 1), "2026-06-15")
+    _ = leave_open(ann, cap)
+    expect told_of(head, cap, 1, :last_3_months) == "5 unanswered"
+
+    _ = head.send(rewording(cap.position_ids[0], "Low", "Lower"))
+    expect rates(ann.open_tab("/clauses/{cap.id}?tab=history"))
+      == ["100% 1 of 1 5 unanswered", "Not offered"]
   })
 }

@@ -26,6 +26,18 @@ pub fn Negotiation.ending(self) -> Ending {
   ending_of(@accepted is not none, @reason)
 }
 
+// Whether the deal was lost while this offer was waiting for an answer.
+pub fn Negotiation.left_unanswered(self, offer: Offer) -> Bool {
+  claim result == (@reason == :left_open and @offers[@offers.size - 1] == offer)
+
+  @reason == :left_open and @offers.last() == offer
+}
+
+// Whether the offer was made, and counts toward its wording's rate.
+pub spec fn Negotiation.answered(self, offer: Offer) -> Bool {
+  @offers.has(offer) and not @left_unanswered(offer)
+}
+
 pub fn is_among(accepted: Offer?, offers: [Offer]) -> Bool {
   if accepted is some(offer) { offers.has(offer) } else { true }
 }

@@ -47,6 +47,7 @@ pub proof fn next_wording_starts_afresh(
 
   spec fresh = tally(reported, next, often, last_accepted)
   claim fresh.offered == 0
+    and fresh.unanswered == 0
     and fresh.rate is none
     and not fresh.is_flagged
     and fresh.cold_since is none

@@ -5,16 +5,17 @@ import ./negotiations { Negotiation, Offer }
 // How many deals have to have offered a step for that to count as often.
 pub type Often = Int where 1 <= it <= 1_000, "Choose a number from 1 to 1,000."
 
-// The record of one wording in a period. `rate` is in percent, and is none if nobody has offered
-// it. A wording that was offered often and closed none of the period's deals is flagged, unless it
-// closed an earlier one. Then it has only gone cold, and `cold_since` is the month in which it last
-// did.
+// The record of one wording in a period. `offered` leaves out the offers that went `unanswered`.
+// `rate` is in percent, and is none if no offer of it was answered. A wording that was offered
+// often and closed none of the period's deals is flagged, unless it closed an earlier one. Then it
+// has only gone cold, and `cold_since` is the month in which it last did.
 pub data Tally {
   offered: Size,
   accepted: Size,
   rate: Int?,
   is_flagged: Bool,
   cold_since: YearMonth? = none,
+  unanswered: Size = 0,
 }
 
 // `negotiations` are the period's, and `last_accepted` goes by all of the team's deals.
@@ -24,28 +25,32 @@ pub fn tally(
   often: Often,
   last_accepted: YearMonth?,
 ) -> Tally {
-  spec offering = negotiations.count(it => it.offers.has(offer))
+  spec offering = negotiations.count(it => it.answered(offer))
   spec accepting = negotiations.count(it => it.accepted == offer)
   claim result.offered == offering and result.accepted == accepting
+  claim result.unanswered == negotiations.count(it => it.left_unanswered(offer))
+  claim result.offered + result.unanswered == negotiations.count(it => it.offers.has(offer))
   claim result.accepted <= result.offered
     and result.rate == percent(result.accepted, result.offered)
   claim is_rate_of(result.rate, accepting, offering)
   claim result.is_flagged == (offering >= often and accepting == 0 and last_accepted is none)
   claim result.cold_since == if offering >= often and accepting == 0 { last_accepted } else { none }
 
-  // A wording is never flagged if it closed one of these deals, or if none of them tried it.
+  // A wording is never flagged if it closed one of these deals, or if none of them refused it.
   claim if result.is_flagged {
     every it in negotiations { it.accepted != offer }
   }
 
   claim if result.is_flagged {
-    any it in negotiations { it.offers.has(offer) }
+    any it in negotiations {
+      it.offers.has(offer) and (it.reason != :left_open or it.offers.last() != offer)
+    }
   }
 
-  var offered = 0, accepted = 0
+  var offered = 0, accepted = 0, unanswered = 0
   for negotiation in negotiations {
     if not negotiation.offers.has(offer) { continue }
-    offered += 1
+    if negotiation.left_unanswered(offer) { unanswered += 1 } else { offered += 1 }
     if negotiation.accepted == offer { accepted += 1 }
   }
 
@@ -56,6 +61,7 @@ pub fn tally(
     rate: percent(accepted, offered),
     is_flagged: is_failing and last_accepted is none,
     cold_since: if is_failing { last_accepted } else { none },
+    unanswered,
   }
 }
 
@@ -71,6 +77,24 @@ pub proof fn other_deals_dont_count(
   require with_other == negotiations + [other] and not other.offers.has(offer)
   claim tally(with_other, offer, often, last_accepted)
     == tally(negotiations, offer, often, last_accepted)
+}
+
+// An offer that nobody answered changes nothing in its wording's tally but the count of those.
+pub proof fn unanswered_offers_dont_count(
+  negotiations: [Negotiation],
+  with_open: [Negotiation],
+  open: Negotiation,
+  offer: Offer,
+  often: Often,
+  last_accepted: YearMonth?,
+) {
+  require with_open == negotiations + [open]
+  require open.reason == :left_open and open.offers.last() == offer
+
+  spec before = tally(negotiations, offer, often, last_accepted)
+  spec after = tally(with_open, offer, often, last_accepted)
+  claim Tally { ..after, unanswered: before.unanswered } == before
+  claim after.unanswered == before.unanswered + 1
 }
 
 // Rounds to the nearest percent, except that 0 is kept for "never" and 100 for "always".
@@ -108,7 +132,8 @@ pub spec fn Tally.counts(
   often: Often,
   last_accepted: YearMonth?,
 ) -> Bool {
-  @offered == negotiations.count(it => it.offers.has(offer))
+  @offered == negotiations.count(it => it.answered(offer))
+    and @unanswered == negotiations.count(it => it.left_unanswered(offer))
     and @accepted == negotiations.count(it => it.accepted == offer)
     and is_rate_of(@rate, @accepted, @offered)
     and @is_flagged == (@offered >= often and @accepted == 0 and last_accepted is none)

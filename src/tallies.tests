@@ -38,6 +38,16 @@ test "a step that was accepted before these deals has gone cold, once it has bee
     == Tally { offered: 2, accepted: 0, rate: 0, is_flagged: false, cold_since: none }
 }
 
+test "only the last offer of a clause that was left open goes unanswered" {
+  open = Negotiation { ..negotiation(["high", "middle"]), reason: :left_open }
+  expect tally(four_deals() + [open], offer("high"), 2, june())
+    == Tally { offered: 4, accepted: 2, rate: 50, is_flagged: false }
+
+  // Middle has been refused twice, which isn't yet often.
+  expect tally(four_deals() + [open], offer("middle"), 3, each(none, some(june())))
+    == Tally { offered: 2, accepted: 0, rate: 0, is_flagged: false, unanswered: 1 }
+}
+
 test "a new version has no rate" {
   expect tally(four_deals(), offer("low", version: 2), 1, none)
     == Tally { offered: 0, accepted: 0, rate: none, is_flagged: false }

@@ -73,8 +73,11 @@ const thisMonth = () => new Date().toISOString().slice(0, 7)
 const monthNumber = date => 12 * Number(date.slice(0, 4)) + Number(date.slice(5, 7))
 const isSame = (offer, other) => offer.position_id === other?.position_id && offer.version === other.version
 const maySee = (user, deal) => user === deal.lawyer || user === head
+const reasonFor = (report, clause_id) => report.reasons.find(it => it.clause_id === clause_id)
 const negotiationsOf = (counted, chosen) =>
-  counted.flatMap(deal => deal.report.clauses.filter(it => chosen.some(clause => clause.id === it.clause_id)))
+  counted.flatMap(({ report }) => report.clauses
+    .filter(it => chosen.some(clause => clause.id === it.clause_id))
+    .map(it => ({ ...it, ending: reasonFor(report, it.clause_id)?.reason ?? "on_ladder" })))
 
 function dealsIn(period, month) {
   const isInPeriod = deal => monthNumber(month) - monthNumber(deal.report.ended_on) < monthsIn[period]
@@ -100,9 +103,11 @@ function lastAccepted(offer) {
 }
 
 function tallyOf(negotiations, offer) {
-  const offered = negotiations.filter(it => it.offers.some(made => isSame(offer, made))).length
+  const answered = negotiations.flatMap(it => it.ending === "left_open" ? it.offers.slice(0, -1) : it.offers)
+  const offered = answered.filter(made => isSame(offer, made)).length
+  const unanswered = negotiations.filter(it => it.ending === "left_open" && isSame(offer, it.offers.at(-1))).length
   const accepted = negotiations.filter(it => isSame(offer, it.outcome.accepted)).length
-  const counts = { offered, accepted, rate: percent(accepted, offered) }
+  const counts = { offered, accepted, rate: percent(accepted, offered), unanswered }
   if (offered < often || accepted > 0) return { ...counts, is_flagged: false }
   const cold_since = lastAccepted(offer)
   if (cold_since) coldCount++

@@ -5,7 +5,7 @@
 
 .funnel { margin: 0; padding: 0; list-style: none }
 li {
-  display: grid; grid-template-columns: auto minmax(0, 1fr) minmax(0, 1fr) 4.5rem;
+  display: grid; grid-template-columns: auto minmax(0, 1fr) minmax(0, 1fr) 6rem;
   column-gap: .75rem; margin: 0;
 }
 .step-text { display: grid; align-content: start; gap: .4rem; padding-top: .15rem }
@@ -35,7 +35,7 @@ svg { flex: 1 1 0; width: 100%; min-height: 0; fill: var(--offered); opacity: .2
 
 /* On a phone, each bar goes under its step's text. */
 @media (width < 36rem) {
-  li { grid-template-columns: auto minmax(0, 1fr) 4.5rem; row-gap: .4rem }
+  li { grid-template-columns: auto minmax(0, 1fr) 6rem; row-gap: .4rem }
   li:not(:last-child) { padding-bottom: .75rem }
   li:not(:last-child) .step-text { min-height: 0; padding-bottom: 0 }
   .step-text { grid-column: 2 / -1 }

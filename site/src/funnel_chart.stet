@@ -1,5 +1,5 @@
-// The drawing of a funnel. A step's bar is as wide as the number of deals that offered it, and the
-// part that's filled is those that accepted it.
+// The drawing of a funnel. A step's bar is as wide as the number of deals that answered an offer
+// of it, and the part that's filled is those that accepted it.
 import icons { Icon }
 import locale
 import ../../src/funnels { Step }
@@ -67,9 +67,10 @@ pub view Rate(tally: Tally) {
     if tally.rate is some(rate) {
       <b>"{rate}%"</b>
       <small>" {tally.accepted} of {tally.offered}"</small>
-    } else {
+    } else if tally.unanswered == 0 {
       <small>"Not offered"</small>
     }
+    if tally.unanswered > 0 { <small>" {tally.unanswered} unanswered"</small> }
   </div>
 }
 

@@ -8,9 +8,12 @@ spec fn negotiations_in(deals: [(Text, Deal)], clause_id: Str) -> [Negotiation] 
 // Whether counting `negotiations` comes to the same as counting `deals`.
 spec fn stand_for(negotiations: [Negotiation], deals: [(Text, Deal)], clause_id: Str) -> Bool {
   every offer: Offer {
-    negotiations.count(it => it.offers.has(offer)) == deals.count(
-      row => row.1.negotiations.any(it => it.clause_id == clause_id and it.offers.has(offer))
+    negotiations.count(it => it.answered(offer)) == deals.count(
+      row => row.1.negotiations.any(it => it.clause_id == clause_id and it.answered(offer))
     )
+      and negotiations.count(it => it.left_unanswered(offer)) == deals.count(
+        row => row.1.negotiations.any(it => it.clause_id == clause_id and it.left_unanswered(offer))
+      )
       and negotiations.count(it => it.accepted == offer) == deals.count(
         row => row.1.negotiations.any(it => it.clause_id == clause_id and it.accepted == offer)
       )
