@@ -31,3 +31,23 @@ claim every ending: Ending {
     and fits(:lost, ending) == (ending != :not_recorded)
     and fits(:not_recorded, ending) == (ending is :on_ladder | :not_recorded)
 }
+
+pub data StatusCounts { signed: Int, lost: Int, not_recorded: Int }
+
+pub data EndingCounts {
+  on_ladder: Int,
+  off_ladder: Int,
+  broke_deal: Int,
+  left_open: Int,
+  not_recorded: Int,
+}
+
+pub fn EndingCounts.count(self, ending: Ending) -> Int {
+  match ending {
+    :on_ladder => @on_ladder
+    :off_ladder => @off_ladder
+    :broke_deal => @broke_deal
+    :left_open => @left_open
+    :not_recorded => @not_recorded
+  }
+}

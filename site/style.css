@@ -56,6 +56,10 @@ select.period { width: auto }
 .funnel-cards h3 { font-family: var(--font-serif); font-size: 1.2rem }
 .full-funnel .contract-text { margin: 0; padding-inline-end: 1.5rem }
 .full-funnel { --bar-height: 2.5rem; --step-gap: 1.75rem }
+.ending-totals { display: flex; flex-wrap: wrap; gap: .25rem 1.25rem; margin: 0; padding-top: .75rem; border-top: 1px solid var(--border); font-size: .85rem }
+.ending-totals > div { display: flex; gap: .4rem }
+.ending-totals dt { color: var(--muted-foreground); font-weight: 400 }
+.ending-totals dd { margin: 0; font-weight: 600; font-variant-numeric: tabular-nums }
 .trail { display: flex; flex-wrap: wrap; gap: .35rem; margin: 0; padding: 0; list-style: none }
 td:has(.trail) { flex-basis: 100% }
 .trail > li { display: flex; align-items: center; margin: 0 }

@@ -9,6 +9,7 @@ import json
 import test_tabs { BrowserTab, css }
 import server/scenarios { TestClient }
 import ./account { signed_in }
+import ./bending { totals }
 import ./deals
 import ./endings { other_endings, shown_endings }
 import ./funnels { rates, scores }
@@ -50,7 +51,12 @@ fn open_with_draft(lawyer: TestClient, draft: [u8]) -> BrowserTab {
 test "saved deals open, with the tallies that they had" {
   play_on_old_data((ann, cap, fir_id) => {
     expect scores(ann, cap) == ["1/2", "0/1", "0/0"]
-    tab = ann.open_tab("/deals/{fir_id}")
+    tab = ann.open_tab("/")
+    expect tab.is_visible("0 signed, 0 lost, 2 not recorded")
+    expect totals(tab)[0]
+      == "On the ladder 1, Off the ladder 0, Broke the deal 0, Left open 0, Not recorded 1"
+
+    tab.visit("/deals/{fir_id}")
     expect tab.texts(css("h1, .rounds h3")) == ["Fir", "Low", "Mid"]
     expect shown_endings(tab) == ["Not recorded", "None accepted", "Not recorded"]
     tab.click("All deals")

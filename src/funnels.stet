@@ -3,6 +3,7 @@ part proofs/funnels
 
 import calls { Edit }
 import server/backend { Now, Staff, User }
+import ../share/endings { Ending, EndingCounts, Status, StatusCounts }
 import ./access
 import ./acceptances { LastAccepted, is_last_acceptance, is_never_accepted }
 import ./ladders { Position }
@@ -10,7 +11,7 @@ import ./negotiations { Negotiation, Offer }
 import ./periods { Period }
 import ./playbook { Clause, ClauseDetails }
 import ./state { Deal, State }
-import ./tallies { Often, Summary, Tally, summarize, tally }
+import ./tallies { Often, Summary, Tally, count_endings, summarize, tally }
 
 // `tally` is for the position's current wording, and `earlier` has one for each of its others.
 pub data Step { position: Position, tally: Tally, earlier: List<Tally> }
@@ -20,12 +21,19 @@ pub data Funnel {
   details: ClauseDetails,
   is_archived: Bool,
   summary: Summary,
+  endings: EndingCounts,
   steps: List<Step>,
   retired: List<Step>,
 }
 
 // Archived clauses are left out, and so is a deal that has no others.
-pub data Overview { deal_count: Int, summary: Summary, funnels: List<Funnel>, often: Often }
+pub data Overview {
+  deal_count: Int,
+  statuses: StatusCounts,
+  summary: Summary,
+  funnels: List<Funnel>,
+  often: Often,
+}
 
 export query overview(user: User, db: State, now: Now, period: Period) -> Overview {
   // Whoever asks gets a funnel for each clause in use, which counts just the period's saved deals.
@@ -37,7 +45,7 @@ export query overview(user: User, db: State, now: Now, period: Period) -> Overvi
   all_clauses = playbook.clauses(user, db)
   clauses = all_clauses.filter(clause => not clause.is_archived)
   deals = access.nameless_deals(db, period, now)
-  (by_clause, deal_count) = group_by_clause(deals, clauses)
+  (by_clause, statuses) = group_by_clause(deals, clauses)
   latest = acceptances.last_accepted(db)
   funnels = clauses.map(clause => Funnel(clause, by_clause[clause.id], db.often, latest))
   proof are_those_in_use(clauses, all_clauses, db, deals)
@@ -46,35 +54,42 @@ export query overview(user: User, db: State, now: Now, period: Period) -> Overvi
   }
 
   Overview {
-    deal_count,
+    deal_count: statuses.size,
+    statuses: StatusCounts {
+      signed: statuses.count(it => it == :signed),
+      lost: statuses.count(it => it == :lost),
+      not_recorded: statuses.count(it => it == :not_recorded),
+    },
     summary: summarize(clauses.flat_map(clause => by_clause[clause.id])),
     funnels,
     often: db.often,
   }
 }
 
-// Returns each clause's negotiations under its id, and how many deals have any of the clauses.
+// Returns each clause's negotiations under its id, and the status of each deal that has any of the
+// clauses.
 fn group_by_clause(
   deals: [(Text, Deal)],
   clauses: [Clause],
-) -> (Map<Text, List<Negotiation>>, Int) {
+) -> (Map<Text, List<Negotiation>>, List<Status>) {
   claim every clause in clauses {
     result.0.get(clause.id) is some(found) and found == negotiations_in(deals, clause.id)
   }
 
-  claim result.1 == deals.count(row => has_any(row.1, clauses))
+  claim result.1 == statuses_in(deals, clauses)
 
-  var by_clause = Map.of(clauses, clause => (clause.id, List<Negotiation>())), deal_count = 0
+  var by_clause = Map.of(clauses, clause => (clause.id, List<Negotiation>()))
+  var statuses = List<Status>()
   for at, (_, deal) in deals {
     invariant every id: Text { by_clause.has(id) == clauses.any(clause => clause.id == id) }
     invariant every id, found in by_clause { found == negotiations_in(deals[..at], id) }
-    invariant deal_count == deals[..at].count(row => has_any(row.1, clauses))
+    invariant statuses == statuses_in(deals[..at], clauses)
 
-    if deal.negotiations.any(it => by_clause.has(it.clause_id)) { deal_count += 1 }
+    if deal.negotiations.any(it => by_clause.has(it.clause_id)) { statuses.push(deal.status) }
     add_deal(edit by_clause, deal)
   }
 
-  (by_clause, deal_count)
+  (by_clause, statuses)
 }
 
 fn add_deal(edit by_clause: Map<Text, List<Negotiation>>, deal: Deal) {
@@ -135,6 +150,7 @@ fn Funnel.new(
     details: clause.details,
     is_archived: clause.is_archived,
     summary: summarize(negotiations),
+    endings: count_endings(negotiations),
     steps: steps.filter(step => step.position.standing != :retired),
     retired: steps.filter(step => step.position.standing == :retired),
   }
@@ -180,7 +196,16 @@ spec fn Overview.is_true_of(self, db: State, deals: [(Text, Deal)]) -> Bool {
     and none_is_missing
     and none_is_repeated
     and @deal_count == deals.count(row => row.1.negotiations.any(it => is_in_use(db, it.clause_id)))
+    and @statuses.signed == count_with_status(db, deals, :signed)
+    and @statuses.lost == count_with_status(db, deals, :lost)
+    and @statuses.not_recorded == count_with_status(db, deals, :not_recorded)
     and @often == db.often
+}
+
+spec fn count_with_status(db: State, deals: [(Text, Deal)], status: Status) -> Int {
+  deals.count(
+    row => row.1.status == status and row.1.negotiations.any(it => is_in_use(db, it.clause_id))
+  )
 }
 
 spec fn Funnel.flags_nothing_that_closed(self, db: State) -> Bool {
@@ -205,12 +230,27 @@ spec fn is_in_use(db: State, clause_id: Str) -> Bool {
   db.clauses.row(clause_id)?.is_archived == false
 }
 
-// Whether the funnel has the clause's name and whole ladder, and gives each wording its tally over
-// `deals`.
+// Whether the funnel has the clause's name and whole ladder, and gives each wording its tally and
+// each ending its count over `deals`.
 pub spec fn Funnel.is_true_of(self, db: State, deals: [(Text, Deal)]) -> Bool {
   db.clauses.row(@clause_id)?.name == @details.name
     and @has_ladder(db)
+    and @counts_endings(deals)
     and every step in @steps + @retired { step.counts(db, deals, @clause_id) }
+}
+
+spec fn Funnel.counts_endings(self, deals: [(Text, Deal)]) -> Bool {
+  are_right = every ending: Ending {
+    @endings.count(ending) == deals.count(
+      row => row.1.negotiations.any(it => it.clause_id == @clause_id and it.ending() == ending)
+    )
+  }
+
+  // The endings add up to the clause's deals.
+  are_right
+    and tallies.total_of(@endings) == @summary.negotiated
+    and @summary.negotiated
+      == deals.count(row => row.1.negotiations.any(it => it.clause_id == @clause_id))
 }
 
 spec fn Funnel.has_ladder(self, db: State) -> Bool {

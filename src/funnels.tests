@@ -156,7 +156,8 @@ test "the overview draws each clause's funnel to scale, with its rates" with tes
     tab = team_with_deals().ann.open_tab("/")
     expect rates(tab) == ["17% 1 of 6", "0% 0 of 5", "75% 3 of 4", "50% 1 of 2", "Not offered"]
     expect tab.texts(css("article .end")) == ["7 deals", "2 deals"]
-    expect figures(tab) == "8 | 56% | 5 of 9 negotiations | 1.9 | 17 offers in all"
+    expect figures(tab)
+      == "8 | 0 signed, 8 lost | 56% | 5 of 9 negotiations | 1.9 | 17 offers in all"
     expect [1, 2, 3].map(step => drawn(tab, step, ".bar", "style"))
       == ["width: 100%;", "width: 83.3%;", "width: 66.7%;"]
     expect [1, 2, 3].map(step => drawn(tab, step, ".fill", "style"))
@@ -176,7 +177,8 @@ test "an open overview follows a colleague's report, and what the head puts away
     head.send(deciding(cap.position_ids[1], :retired))
     head.send(Server.playbook.set_archived(law.id, true))
     expect becomes_true(20s, () => rates(tab) == ["17% 1 of 6", "60% 3 of 5"])
-    expect figures(tab) == "8 | 50% | 4 of 8 negotiations | 2.0 | 16 offers in all"
+    expect figures(tab)
+      == "8 | 0 signed, 8 lost | 50% | 4 of 8 negotiations | 2.0 | 16 offers in all"
   })
 }
 

@@ -1,5 +1,6 @@
 // The arithmetic behind the funnels.
 import time { YearMonth }
+import ../share/endings { Ending, EndingCounts }
 import ./negotiations { Negotiation, Offer }
 
 // How many deals have to have offered a step for that to count as often.
@@ -123,6 +124,24 @@ pub fn summarize(negotiations: [Negotiation]) -> Summary {
   (negotiated, agreed) = (negotiations.size, negotiations.count(it => it.accepted is not none))
   offers = negotiations.sum(it => it.offers.size)
   Summary { negotiated, agreed, agreed_rate: percent(agreed, negotiated), offers }
+}
+
+pub fn count_endings(negotiations: [Negotiation]) -> EndingCounts {
+  claim every ending: Ending { result.count(ending) == negotiations.count(it => it.ending() == ending) }
+  claim total_of(result) == negotiations.size
+
+  EndingCounts {
+    on_ladder: negotiations.count(it => it.ending() == :on_ladder),
+    off_ladder: negotiations.count(it => it.ending() == :off_ladder),
+    broke_deal: negotiations.count(it => it.ending() == :broke_deal),
+    left_open: negotiations.count(it => it.ending() == :left_open),
+    not_recorded: negotiations.count(it => it.ending() == :not_recorded),
+  }
+}
+
+pub spec fn total_of(counts: EndingCounts) -> Int {
+  EndingCounts { on_ladder, off_ladder, broke_deal, left_open, not_recorded } = counts
+  on_ladder + off_ladder + broke_deal + left_open + not_recorded
 }
 
 pub spec fn Tally.counts(

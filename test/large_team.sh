@@ -13,6 +13,8 @@ import { setTimeout as sleep } from "node:timers/promises"
 
 const clauseCount = 12, stepCount = 5, roundCount = 8, dealsPerRound = 45
 const password = "a-long-test-password"
+const statuses = ["signed", "lost", "not_recorded"]
+const endings = ["on_ladder", "off_ladder", "broke_deal", "left_open", "not_recorded"]
 const monthsIn = { all_time: Infinity, last_12_months: 12, last_3_months: 3 }
 
 // ## The server
@@ -90,6 +92,8 @@ function percent(part, whole) {
   return part === 0 || part === whole ? nearest : Math.min(Math.max(nearest, 1), 99)
 }
 
+const countEach = (names, all) => Object.fromEntries(names.map(name => [name, all.filter(it => it === name).length]))
+
 function summaryOf(negotiations) {
   const negotiated = negotiations.length, agreed = negotiations.filter(it => it.outcome.accepted).length
   const offers = negotiations.flatMap(it => it.offers).length
@@ -120,6 +124,7 @@ function funnelOf(clause, counted) {
     wordings.map((words, i) => [words.title, tallyOf(negotiations, { position_id: id, version: i + 1 })])
   return {
     summary: summaryOf(negotiations),
+    endings: countEach(endings, negotiations.map(it => it.ending)),
     steps: clause.positions.filter(it => !it.isRetired).map(stepOf),
     retired: clause.positions.filter(it => it.isRetired).map(stepOf),
   }
@@ -282,17 +287,19 @@ async function askAbout(period, user, name, args) {
   return month === thisMonth() ? [answer, dealsIn(period, month)] : askAbout(period, user, name, args)
 }
 
-function shownFunnel({ summary, steps, retired }) {
+function shownFunnel({ summary, endings, steps, retired }) {
   const shownStep = ({ position, tally, earlier }) =>
     [...earlier.map((it, i) => [position.earlier[i].words.title, it]), [position.current.words.title, tally]]
-  return { summary, steps: steps.map(shownStep), retired: retired.map(shownStep) }
+  return { summary, endings, steps: steps.map(shownStep), retired: retired.map(shownStep) }
 }
 
 async function compareOverview(user, period) {
   const [overview, counted] = await askAbout(period, user, "funnels/overview")
   const inUse = clauses.filter(clause => !clause.isArchived)
+  const shown = counted.filter(deal => negotiationsOf([deal], inUse).length > 0)
   assertSent({ ...overview, funnels: overview.funnels.map(shownFunnel) }, {
-    deal_count: counted.filter(deal => negotiationsOf([deal], inUse).length > 0).length,
+    deal_count: shown.length,
+    statuses: countEach(statuses, shown.map(deal => deal.report.status)),
     summary: summaryOf(negotiationsOf(counted, inUse)),
     funnels: inUse.map(clause => funnelOf(clause, counted)),
     often,

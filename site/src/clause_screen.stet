@@ -4,9 +4,10 @@ import locale
 import widgets/tabs
 import widgets/toasts
 import ../../src/account
-import ../../src/funnels { Step }
+import ../../src/funnels { Funnel, Step }
 import ../../src/periods { Period }
 import ../../src/trails
+import ./ending_parts { EndingTotals }
 import ./figures { Figures, PeriodSelect }
 import ./funnel_chart { FunnelChart, Legend }
 import ./layout { BackLink, Shell }
@@ -53,18 +54,19 @@ view ClauseScreen(
   </tabs.Tabs>
   <tabs.Panel id="clause" class="stack">
     match @tab {
-      :funnel => <FullFunnel steps={@funnel.steps}/>
+      :funnel => <FullFunnel funnel={@funnel}/>
       :deals => <TrailTable trails={@listed}/>
       :history => <WordingHistory steps={@funnel.steps + @funnel.retired}/>
     }
   </tabs.Panel>
 }
 
-view FullFunnel(steps: List<Step>) {
-  <div class="card full-funnel">
-    <FunnelChart steps={steps}>
-      view details(step) { <StepDetails step={step} step_count={steps.size}/> }
+view FullFunnel(funnel: Funnel) {
+  <div class="card stack full-funnel">
+    <FunnelChart steps={funnel.steps}>
+      view details(step) { <StepDetails step={step} step_count={funnel.steps.size}/> }
     </FunnelChart>
+    <EndingTotals counts={funnel.endings}/>
   </div>
   <Legend/>
 }

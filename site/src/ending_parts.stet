@@ -1,5 +1,5 @@
 // The words for how a deal and its clauses ended, which several screens use.
-import ../../share/endings { Ending, Status }
+import ../../share/endings { Ending, EndingCounts, Status }
 
 pub table status_label(status: Status) -> Str {
   :signed       => "Signed"
@@ -24,4 +24,13 @@ pub view EndingBadge(ending: Ending) {
   >
     {ending_label(ending)}
   </span>
+}
+
+// How many of a clause's deals ended each way.
+pub view EndingTotals(counts: EndingCounts) {
+  <dl class="ending-totals">
+    for ending in Ending.all if ending != :not_recorded or counts.not_recorded > 0 {
+      <div><dt>{ending_label(ending)}</dt><dd>{counts.count(ending).with_commas()}</dd></div>
+    }
+  </dl>
 }

@@ -1,4 +1,5 @@
 // The figures above a screen's funnels, and the choice of the period that they cover.
+import ../../share/endings { StatusCounts }
 import ../../src/periods { Period }
 import ../../src/tallies { Summary }
 
@@ -16,9 +17,13 @@ pub view PeriodSelect(edit period: Period) {
   </select>
 }
 
-pub view Figures(deal_count: Int, summary: Summary) {
+pub view Figures(deal_count: Int, summary: Summary, statuses: StatusCounts? = none) {
   <dl class="stats">
-    <div><dt>"Deals reported"</dt><dd>{deal_count.with_commas()}</dd></div>
+    <div>
+      <dt>"Deals reported"</dt>
+      <dd>{deal_count.with_commas()}</dd>
+      if statuses is some(counts) and deal_count > 0 { <dd class="statuses">{describe(counts)}</dd> }
+    </div>
     if summary.agreed_rate is some(rate) {
       <div>
         <dt>"Closed on our ladder"</dt>
@@ -34,4 +39,10 @@ pub view Figures(deal_count: Int, summary: Summary) {
       </div>
     }
   </dl>
+}
+
+fn describe(counts: StatusCounts) -> Text {
+  recorded = "{counts.signed.with_commas()} signed, {counts.lost.with_commas()} lost"
+  if counts.not_recorded == 0 { return recorded }
+  "{recorded}, {counts.not_recorded.with_commas()} not recorded"
 }

@@ -3,6 +3,7 @@ import icons { Icon }
 import ../../src/account
 import ../../src/funnels { Funnel }
 import ../../src/periods { Period }
+import ./ending_parts { EndingTotals }
 import ./figures { Figures, PeriodSelect }
 import ./flagged_steps { FlaggedSteps }
 import ./funnel_chart { FunnelChart, Legend }
@@ -26,7 +27,7 @@ view OverviewScreen(edit period: Period = :all_time) at "/" in Shell {
   if @overview.funnels.is_empty() {
     <NoClauses is_head={@me.is_head}/>
   } else {
-    <Figures deal_count={@overview.deal_count} summary={@overview.summary}/>
+    <Figures deal_count={@overview.deal_count} summary={@overview.summary} statuses={@overview.statuses}/>
     <FlaggedSteps overview={@overview} period={@period} is_head={@me.is_head}/>
     <section>
       <header><h2>"Funnels"</h2><Legend/></header>
@@ -62,5 +63,6 @@ view FunnelCard(funnel: Funnel, period: Period) {
       <small class="muted end">{funnel.summary.negotiated.with_noun("deal", "deals")}</small>
     </div>
     <FunnelChart steps={funnel.steps}/>
+    <EndingTotals counts={funnel.endings}/>
   </article>
 }

@@ -49,6 +49,8 @@ spec fn Funnel.is_made_from(
 ) -> Bool {
   @clause_id == clause.id
     and @details == clause.details
+    and @summary.negotiated == negotiations.size
+    and @endings == count_endings(negotiations)
     and @steps.map(step => step.position) == clause.positions.filter(it => it.standing != :retired)
     and @retired.map(step => step.position)
       == clause.positions.filter(it => it.standing == :retired)
@@ -106,6 +108,10 @@ spec fn as_list(found: Negotiation?) -> [Negotiation] {
 
 spec fn has_any(deal: Deal, clauses: [Clause]) -> Bool {
   deal.negotiations.any(it => clauses.any(clause => clause.id == it.clause_id))
+}
+
+spec fn statuses_in(deals: [(Text, Deal)], clauses: [Clause]) -> [Status] {
+  deals.filter(row => has_any(row.1, clauses)).map(row => row.1.status)
 }
 
 proof fn are_those_in_use(

@@ -1,0 +1,109 @@
+// Counting how deals and their clauses ended.
+import calls { Edit }
+import test_tabs { BrowserTab, css }
+import server/scenarios { TestClient }
+import ./account { joined, signed_in }
+import ./funnels { figures, rates }
+import ./main { play }
+import ./playbook { Ladder, add_ladder }
+import ./reports { Report, report, with_ending }
+
+with scenarios, test_tabs
+
+pub const birch_terms = "Birch's cap is five times the fees."
+
+// `ids` has each deal's id under its name.
+pub data Team { head: TestClient, ann: TestClient, cap: Ladder, law: Ladder, ids: Map<Text, Text> }
+
+// Ann's five deals of February have every ending between them.
+pub fn five_deals() -> Team {
+  (head, ann) = (signed_in("head"), joined("ann"))
+  cap = add_ladder(head, "Cap", ["Low", "Mid", "High"])
+  law = add_ladder(head, "Law", ["Ours", "Theirs"])
+  (day, ours) = ("2027-02-15", law.offered([1], accepted: 1))
+  birch = report("Birch", [cap.offered([1, 2, 3])], day, status: :signed)
+  reports = [
+    report("Acme", [cap.offered([1, 2], accepted: 2), ours], day, status: :signed),
+    with_ending(birch, cap, :off_ladder, birch_terms),
+    report("Cedar", [cap.offered([1, 2, 3]), ours], day),
+    with_ending(report("Dune", [cap.offered([1, 2]), law.offered([1, 2])], day), cap, :left_open),
+    report("Elm", [law.offered([1, 2])], day),
+  ]
+
+  ids = Map.of(reports, sent => (Text(sent.name), ann.send(Server.reports.add(sent))))
+  Team { head, ann, cap, law, ids }
+}
+
+// Returns what's under each funnel on the screen.
+pub fn totals(tab: BrowserTab) -> List<Text> {
+  (names, counts) = (tab.texts(css(".ending-totals dt")), tab.texts(css(".ending-totals dd")))
+  var funnels = List<Text>()
+  for i, name in names {
+    total = "{name} {counts[i]}"
+    if name == "On the ladder" {
+      funnels.push(total)
+    } else {
+      funnels[funnels.size - 1].add(", {total}")
+    }
+  }
+
+  funnels
+}
+
+fn statuses(tab: BrowserTab) -> Text { tab.texts(css(".stats > :first-child dd")).join(": ") }
+
+test "the overview and a clause's screen count each ending, and leave out an unanswered offer" {
+  play(() => {
+    tab = five_deals().ann.open_tab("/")
+    one_each: Text = "On the ladder 1, Off the ladder 1, Broke the deal 1, Left open 1"
+    expect statuses(tab) == "5: 2 signed, 3 lost"
+    expect totals(tab)
+      == [one_each, "On the ladder 2, Off the ladder 0, Broke the deal 2, Left open 0"]
+    expect rates(tab)
+      == ["0% 0 of 4", "33% 1 of 3 1 unanswered", "0% 0 of 2", "50% 2 of 4", "0% 0 of 2"]
+
+    tab.click(css("article a", text: "Cap"))
+    expect totals(tab) == [one_each]
+    expect figures(tab) == "4 | 25% | 1 of 4 negotiations | 2.5 | 10 offers in all"
+  })
+}
+
+test "the counts follow a deal that's corrected to Signed" {
+  play(() => {
+    Team { ann, ids, .. } = five_deals()
+    tab = ann.open_tab("/deals/{ids["Dune"]}/correct")
+    tab.click("Signed")
+    expect tab.texts(css(".offers-made strong")) == ["Low", "Mid", "Ours", "Theirs"]
+    for answer in ["Mid was accepted", "Theirs was accepted"] {
+      tab.click("Save report")
+      expect tab.has_text(css(".form-error"), "the deal was signed")
+      tab.click(answer)
+    }
+
+    tab.click("Save report")
+    tab.click("Funnels")
+    expect statuses(tab) == "5: 3 signed, 2 lost" and rates(tab)[1] == "50% 2 of 4"
+    expect totals(tab) == [
+      "On the ladder 2, Off the ladder 1, Broke the deal 1, Left open 0",
+      "On the ladder 3, Off the ladder 0, Broke the deal 1, Left open 0",
+    ]
+  })
+}
+
+test "the counts go by the period, and leave out an archived clause" {
+  play(() => {
+    Team { head, ann, law, ids, .. } = five_deals()
+    elm = ann.send(Server.reports.to_correct(ids["Elm"]))
+    in_june = report("Elm", elm.clauses, "2026-06-15")
+    _ = ann.send(Server.reports.correct(ids["Elm"], Edit.of(elm, in_june)))
+    tab = ann.open_tab("/?period=last_3_months")
+    expect statuses(tab) == "4: 2 signed, 2 lost"
+    expect totals(tab)[1] == "On the ladder 2, Off the ladder 0, Broke the deal 1, Left open 0"
+    tab.type("Period", "all_time")
+    expect statuses(tab) == "5: 2 signed, 3 lost"
+
+    head.send(Server.playbook.set_archived(law.id, true))
+    tab.reload()
+    expect statuses(tab) == "4: 2 signed, 2 lost" and totals(tab).size == 1
+  })
+}
