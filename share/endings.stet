@@ -51,3 +51,28 @@ pub fn EndingCounts.count(self, ending: Ending) -> Int {
     :not_recorded => @not_recorded
   }
 }
+
+// Returns the places in `clauses` of those that broke a deal or ended off the ladder.
+pub fn bending_order(clauses: [EndingCounts]) -> List<Int> {
+  claim every at: Int {
+    result.has(at) == (clauses.get(at) is some(it) and (it.broke_deal > 0 or it.off_ladder > 0))
+  }
+
+  // Most deals broken comes first, then most off the ladder, and then the order that they came in.
+  claim every i in 0..result.size {
+    every j in 0..i {
+      (first, later) = (clauses[result[j]], clauses[result[i]])
+      if first.broke_deal != later.broke_deal {
+        first.broke_deal > later.broke_deal
+      } else if first.off_ladder != later.off_ladder {
+        first.off_ladder > later.off_ladder
+      } else {
+        result[j] < result[i]
+      }
+    }
+  }
+
+  List.filled_by(clauses.size, at => at)
+    .filter(at => clauses[at].broke_deal > 0 or clauses[at].off_ladder > 0)
+    .sorted_by(at => (-clauses[at].broke_deal, -clauses[at].off_ladder, at))
+}

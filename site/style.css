@@ -49,6 +49,14 @@ select.period { width: auto }
 .flags p { max-width: none; margin: 0 }
 .flags svg { flex: none; color: var(--warning) }
 .flags button { border: 1px solid var(--input); background: var(--card) }
+.bends { padding: 0; list-style: none }
+.bends > li { margin: 0 }
+.bends > li + li { border-top: 1px solid var(--border) }
+.bends a { display: grid; grid-template-columns: minmax(0, 1fr) 8.5rem 8.5rem auto; align-items: center; gap: 0 .75rem; padding-block: .6rem }
+@media (width < 36rem) {
+  .bends a { grid-template-columns: 1fr 1fr auto }
+  .bends b { grid-column: 1 / -1 }
+}
 .funnel-cards { display: grid; grid-template-columns: repeat(auto-fill, minmax(min(28rem, 100%), 1fr)); gap: 1rem }
 .funnel-cards > .card { position: relative; align-content: start }
 .funnel-cards > .card:hover { border-color: var(--input) }

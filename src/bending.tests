@@ -3,10 +3,10 @@ import calls { Edit }
 import test_tabs { BrowserTab, css }
 import server/scenarios { TestClient }
 import ./account { joined, signed_in }
-import ./funnels { figures, rates }
+import ./funnels { correct_to_broken, figures, leave_open, rates }
 import ./main { play }
 import ./playbook { Ladder, add_ladder }
-import ./reports { Report, report, with_ending }
+import ./reports { Report, report, small_team, with_ending }
 
 with scenarios, test_tabs
 
@@ -52,6 +52,8 @@ pub fn totals(tab: BrowserTab) -> List<Text> {
 
 fn statuses(tab: BrowserTab) -> Text { tab.texts(css(".stats > :first-child dd")).join(": ") }
 
+fn bends(tab: BrowserTab) -> List<Text> { tab.texts(css(".bends li")) }
+
 test "the overview and a clause's screen count each ending, and leave out an unanswered offer" {
   play(() => {
     tab = five_deals().ann.open_tab("/")
@@ -61,8 +63,9 @@ test "the overview and a clause's screen count each ending, and leave out an una
       == [one_each, "On the ladder 2, Off the ladder 0, Broke the deal 2, Left open 0"]
     expect rates(tab)
       == ["0% 0 of 4", "33% 1 of 3 1 unanswered", "0% 0 of 2", "50% 2 of 4", "0% 0 of 2"]
+    expect bends(tab) == ["Law Broke 2 deals 0 off the ladder", "Cap Broke 1 deal 1 off the ladder"]
 
-    tab.click(css("article a", text: "Cap"))
+    tab.click(css(".bends li:last-child a"))
     expect totals(tab) == [one_each]
     expect figures(tab) == "4 | 25% | 1 of 4 negotiations | 2.5 | 10 offers in all"
   })
@@ -87,6 +90,8 @@ test "the counts follow a deal that's corrected to Signed" {
       "On the ladder 2, Off the ladder 1, Broke the deal 1, Left open 0",
       "On the ladder 3, Off the ladder 0, Broke the deal 1, Left open 0",
     ]
+
+    expect bends(tab) == ["Cap Broke 1 deal 1 off the ladder", "Law Broke 1 deal 0 off the ladder"]
   })
 }
 
@@ -99,11 +104,42 @@ test "the counts go by the period, and leave out an archived clause" {
     tab = ann.open_tab("/?period=last_3_months")
     expect statuses(tab) == "4: 2 signed, 2 lost"
     expect totals(tab)[1] == "On the ladder 2, Off the ladder 0, Broke the deal 1, Left open 0"
+    expect tab.texts(css(".bends b")) == ["Cap", "Law"]
+    expect tab.attribute(css(".bends li:last-child a"), "href")
+      == "/clauses/{law.id}?period=last_3_months"
     tab.type("Period", "all_time")
-    expect statuses(tab) == "5: 2 signed, 3 lost"
+    expect statuses(tab) == "5: 2 signed, 3 lost" and tab.texts(css(".bends b")) == ["Law", "Cap"]
 
     head.send(Server.playbook.set_archived(law.id, true))
     tab.reload()
     expect statuses(tab) == "4: 2 signed, 2 lost" and totals(tab).size == 1
+    expect tab.texts(css(".bends b")) == ["Cap"]
+  })
+}
+
+test "a clause that was only left open isn't where we bend or lose, until it has broken a deal" {
+  play(() => {
+    (_, ann, cap) = small_team()
+    ids = leave_open(ann, cap)
+    tab = ann.open_tab("/")
+    expect bends(tab).is_empty()
+      and tab.is_visible("No clause broke a deal or ended off the ladder.")
+    for id in ids { correct_to_broken(ann, cap, id) }
+    tab.reload()
+    expect bends(tab) == ["Cap Broke 5 deals 0 off the ladder"]
+  })
+}
+
+test "one broken deal outranks any number off the ladder, and a tie goes by the funnels' order" {
+  play(() => {
+    (head, ann) = (signed_in("head"), joined("ann"))
+    ladders = ["Term", "Audit", "Law", "Cap"].map(name => add_ladder(head, name, ["Low"]))
+    for i, at in [1, 0, 2, 2, 3] {
+      sent = report("Deal {i}", [ladders[at].offered([1])])
+      bent = with_ending(sent, ladders[at], :off_ladder, "More.")
+      _ = ann.send(Server.reports.add(if at == 3 { sent } else { bent }))
+    }
+
+    expect ann.open_tab("/").texts(css(".bends b")) == ["Cap", "Law", "Term", "Audit"]
   })
 }

@@ -3,6 +3,7 @@ import icons { Icon }
 import ../../src/account
 import ../../src/funnels { Funnel }
 import ../../src/periods { Period }
+import ./bend_or_lose { BendOrLose }
 import ./ending_parts { EndingTotals }
 import ./figures { Figures, PeriodSelect }
 import ./flagged_steps { FlaggedSteps }
@@ -29,6 +30,7 @@ view OverviewScreen(edit period: Period = :all_time) at "/" in Shell {
   } else {
     <Figures deal_count={@overview.deal_count} summary={@overview.summary} statuses={@overview.statuses}/>
     <FlaggedSteps overview={@overview} period={@period} is_head={@me.is_head}/>
+    <BendOrLose funnels={@overview.funnels} period={@period}/>
     <section>
       <header><h2>"Funnels"</h2><Legend/></header>
       <div class="funnel-cards">
