@@ -2,7 +2,7 @@
 import fields
 import time
 import server/backend { User }
-import ../share/endings { Ending }
+import ../share/endings { Ending, Status }
 import ../share/names { key_of }
 import ../share/namesakes { OwnDeal }
 import ./access
@@ -16,6 +16,7 @@ pub data ListedDeal {
   name: Text,
   lawyer: Text,
   ended_on: time.Date,
+  status: Status,
   clause_count: Int,
   agreed_count: Int,
   offer_count: Int,
@@ -43,7 +44,9 @@ export query list(user: User, db: State) -> List<ListedDeal> {
   }
 
   claim if succeeds {
-    every it in result { access.reporter_name(db, it.id) == it.lawyer }
+    every it in result {
+      access.reporter_name(db, it.id) == it.lawyer and db.deals.row(it.id)?.status == it.status
+    }
   }
 
   access.deals(db, user).map(((id, deal)) => ListedDeal {
@@ -51,6 +54,7 @@ export query list(user: User, db: State) -> List<ListedDeal> {
     name: access.label(db, user, id, :open).name,
     lawyer: account.name_of(db, deal.lawyer_id),
     ended_on: deal.ended_on,
+    status: deal.status,
     clause_count: deal.negotiations.size,
     agreed_count: deal.negotiations.count(it => it.accepted is not none),
     offer_count: deal.negotiations.sum(it => it.offers.size),

@@ -1,6 +1,7 @@
 import test_tabs { css }
 import server/scenarios
 import ./account { joined }
+import ./bending { five_deals }
 import ./ladders { rewording }
 import ./main { play }
 import ./playbook { add_ladder }
@@ -17,9 +18,21 @@ test "a lawyer's list has their own deals, and the head's has everyone's" with t
     _ = ann.send(Server.reports.add(acme))
     _ = bo.send(Server.reports.add(report("Birch", [cap.offered([1, 2])], "2027-02-10")))
 
-    expect ann.open_tab("/deals").texts(css("td")) == ["Acme", "Jan 5, 2027", "1 of 2", "3"]
+    expect ann.open_tab("/deals").texts(css("td")) == ["Acme", "Jan 5, 2027", "Lost", "1 of 2", "3"]
     expect head.open_tab("/deals").texts(css("td")).join("|")
-      == "Birch|bo|Feb 10, 2027|0 of 1|2|Acme|ann|Jan 5, 2027|1 of 2|3"
+      == "Birch|bo|Feb 10, 2027|Lost|0 of 1|2|Acme|ann|Jan 5, 2027|Lost|1 of 2|3"
+  })
+}
+
+test "the list shows and filters by signed or lost" with test_tabs {
+  play(() => {
+    tab = five_deals().ann.open_tab("/deals")
+    (status, names): (Text, List<Text>) =
+      each(("Signed", ["Acme", "Birch"]), ("Lost", ["Cedar", "Dune", "Elm"]))
+    tab.click("Filter by Signed or lost")
+    tab.click(status)
+    expect tab.texts(css("td:first-child")).sorted() == names
+    expect tab.texts(css("td:nth-child(3)")) == names.map(_ => status)
   })
 }
 

@@ -60,8 +60,15 @@ test "saved deals open, with the tallies that they had" {
     expect tab.texts(css("h1, .rounds h3")) == ["Fir", "Low", "Mid"]
     expect shown_endings(tab) == ["Not recorded", "None accepted", "Not recorded"]
     tab.click("All deals")
+    expect tab.texts(css("td:nth-child(3)")) == ["Not recorded", "Not recorded"]
     tab.click("Gum")
     expect shown_endings(tab) == ["Not recorded", "On the ladder"]
+
+    tab.visit("/clauses/{cap.id}?tab=deals")
+    tab.type("Search", "None accepted")
+    scenarios.wait(2s)
+    expect tab.texts(css("td a, td:nth-child(3), .trail li, .ending"))
+      == ["Fir", "Not recorded", "Low", "Mid", "None accepted", "Not recorded"]
   })
 }
 

@@ -1,6 +1,7 @@
 // The deals behind a clause's funnel, each with the trail of offers that it took.
 import time
 import server/backend { Now, User }
+import ../share/endings { Ending, Status }
 import ./access
 import ./account
 import ./negotiations { Negotiation, Offer }
@@ -12,7 +13,13 @@ pub data Stop { offer: Offer, title: Text, is_accepted: Bool, is_reworded: Bool 
 pub data NamedDeal { id: Text, name: Text, lawyer: Text }
 
 // `deal` is none for a colleague's.
-pub data Trail { deal: NamedDeal?, month: time.YearMonth, stops: List<Stop> }
+pub data Trail {
+  deal: NamedDeal?,
+  month: time.YearMonth,
+  status: Status,
+  stops: List<Stop>,
+  ending: Ending,
+}
 
 export query list(user: User, db: State, now: Now, clause_id: Text, period: Period) -> List<Trail> {
   // There's a trail for each of the period's deals with the clause, under the titles that it
@@ -32,10 +39,15 @@ export query list(user: User, db: State, now: Now, clause_id: Text, period: Peri
 
   deals = access.nameless_deals(db, period, now)
     .filter(row => row.1.negotiation_of(clause_id) is not none)
-  deals.map(((id, deal)) => Trail {
-    deal: named_deal(db, user, id, deal),
-    month: deal.ended_on.year_month(),
-    stops: stops_of(db, deal, clause_id),
+  deals.map(((id, deal)) => {
+    negotiation = deal.negotiation_of(clause_id) else panic("only deals with the clause are listed")
+    Trail {
+      deal: named_deal(db, user, id, deal),
+      month: deal.ended_on.year_month(),
+      status: deal.status,
+      stops: stops_of(db, negotiation),
+      ending: negotiation.ending(),
+    }
   })
 }
 
@@ -46,12 +58,9 @@ fn named_deal(db: State, user: User, id: Str, deal: Deal) -> NamedDeal? {
   NamedDeal { id, name: label.name, lawyer: account.name_of(db, deal.lawyer_id) }
 }
 
-fn stops_of(db: State, deal: Deal, clause_id: Str) -> List<Stop> {
-  claim if succeeds {
-    deal.negotiation_of(clause_id) is some(saved) and are_stops_of(result, db, saved)
-  }
+fn stops_of(db: State, negotiation: Negotiation) -> List<Stop> {
+  claim if succeeds { are_stops_of(result, db, negotiation) }
 
-  negotiation = deal.negotiation_of(clause_id) else panic("only deals with the clause are listed")
   rounds = rounds_of(db, negotiation)
   List.filled_by(rounds.size, i => Stop {
     offer: negotiation.offers[i],
@@ -65,7 +74,9 @@ fn stops_of(db: State, deal: Deal, clause_id: Str) -> List<Stop> {
 
 spec fn Trail.follows(self, deal: Deal, db: State, clause_id: Str) -> Bool {
   @month == deal.ended_on.year_month()
+    and @status == deal.status
     and deal.negotiation_of(clause_id) is some(negotiation)
+    and @ending == negotiation.ending()
     and are_stops_of(@stops, db, negotiation)
 }
 

@@ -2,6 +2,7 @@ import calls { Edit }
 import test_tabs { css }
 import server/scenarios
 import ./account { joined }
+import ./bending { Team, five_deals }
 import ./ladders { Words, rewording }
 import ./main { play }
 import ./people { invited }
@@ -32,8 +33,8 @@ test "a clause lists everyone's offers, but names a deal only to its lawyer and 
     tab = ann.open_tab(address)
     expect tab.texts(css("td:first-child")) == ["A colleague's deal", "Acme by ann"]
     expect tab.texts(css("td:nth-child(2)")) == ["March 2027", "November 2026"]
-    expect tab.texts(css(".trail li"))
-      == ["Low (version 1)", "None accepted", "Accepted: High", "Middle"]
+    expect tab.texts(css(".trail li")) == ["Low (version 1)", "Accepted: High", "Middle"]
+    expect tab.texts(css(".ending")) == ["Broke the deal", "On the ladder"]
 
     tab.type("Period", "last_3_months")
     expect tab.texts(css("td:first-child")) == ["A colleague's deal"]
@@ -103,7 +104,7 @@ test "a search for a month finds its deals" with test_tabs {
   })
 }
 
-test "a search goes by the name, month and offers that a row shows" with test_tabs {
+test "a search goes by the name, month, offers and endings that a row shows" with test_tabs {
   play(() => {
     ((head, ann, cap), bo) = (small_team(), joined("bo"))
     _ = head.send(rewording(cap.position_ids[0], "Low", "Lower"))
@@ -111,12 +112,47 @@ test "a search goes by the name, month and offers that a row shows" with test_ta
     _ = bo.send(Server.reports.add(report("Birch", [cap.offered([3], accepted: 3)])))
     tab = each(head, ann).open_tab("/clauses/{cap.id}?tab=deals")
     rows = tab.texts(css("tbody tr"))
-    hidden: List<Text> = ["Birch", "2026-11-01", cap.position_ids[2]]
-    for text in tab.texts(css("td a, td:nth-child(2), .trail li")) + hidden {
+    hidden: List<Text> = ["Birch", "None accepted", "2026-11-01", cap.position_ids[2]]
+    for text in tab.texts(css("td a, td:nth-child(2), td:nth-child(3), .trail li, .ending"))
+        + hidden {
       sought = text.replace("Accepted: ", "")
       tab.type("Search", sought)
       scenarios.wait(2s)
       expect tab.texts(css("tbody tr:has(.trail)")) == rows.filter(row => row.contains(sought))
     }
+  })
+}
+
+test "a clause's deals are filtered by signed or lost, by ending, or by both" with test_tabs {
+  play(() => {
+    Team { ann, cap, .. } = five_deals()
+    tab = ann.open_tab("/clauses/{cap.id}?tab=deals")
+    tab.click("Filter by Signed or lost")
+    tab.click("Lost")
+    tab.press("escape")
+    expect tab.texts(css("td a")).sorted() == ["Cedar", "Dune"]
+    tab.click("Filter by Ending")
+    tab.click("Left open")
+    expect tab.texts(css("td a")) == ["Dune"]
+
+    tab.reload()
+    tab.click("Filter by Ending")
+    for ending in ["Off the ladder", "Broke the deal"] { tab.click(ending) }
+    expect tab.texts(css("td a")).sorted() == ["Birch", "Cedar"]
+  })
+}
+
+test "a colleague sees that a deal was signed off the ladder, and can't search its terms"
+    with test_tabs {
+  play(() => {
+    cap = five_deals().cap
+    tab = joined("bo").open_tab("/clauses/{cap.id}?tab=deals")
+    tab.type("Search", "Off the ladder")
+    scenarios.wait(2s)
+    expect tab.texts(css("td:not(:has(.trail)), .trail li"))
+      == ["A colleague's deal", "February 2027", "Signed", "Low", "Mid", "High", "Off the ladder"]
+    tab.type("Search", "five times")
+    scenarios.wait(2s)
+    expect tab.count(css(".trail")) == 0
   })
 }

@@ -316,6 +316,8 @@ async function compareTrails(user, period, clause) {
   assertSent(trails, counted.flatMap(deal => negotiationsOf([deal], [clause]).map(negotiation => ({
     deal: maySee(user, deal) ? { id: deal.id, name: deal.report.name, lawyer: deal.lawyer.name } : null,
     month: deal.report.ended_on.slice(0, 7),
+    status: deal.report.status,
+    ending: negotiation.ending,
     stops: roundsOf(negotiation).map(({ text, ...stop }, i) => ({ offer: negotiation.offers[i], ...stop })),
   }))))
 }
@@ -323,8 +325,8 @@ async function compareTrails(user, period, clause) {
 async function compareDeals(user) {
   const all = dealsIn("all_time", thisMonth())
   assertSent(
-    (await timed(user, "deals/list", {})).map(it => [it.id, it.name, it.lawyer, it.ended_on]),
-    all.filter(it => maySee(user, it)).map(it => [it.id, it.report.name, it.lawyer.name, it.report.ended_on]),
+    (await timed(user, "deals/list", {})).map(it => [it.id, it.name, it.lawyer, it.ended_on, it.status]),
+    all.filter(it => maySee(user, it)).map(it => [it.id, it.report.name, it.lawyer.name, it.report.ended_on, it.report.status]),
   )
 
   assertSent(

@@ -1,8 +1,10 @@
 // A lawyer's own deals, or everyone's for the head.
 import locale
-import extra/data_table
+import extra/data_table { FilterOption }
+import ../../share/endings { Status }
 import ../../src/account
 import ../../src/deals
+import ./ending_parts { status_label }
 import ./layout { ReportLink, Shell }
 
 view DealsScreen() at "/deals" in Shell {
@@ -12,6 +14,7 @@ view DealsScreen() at "/deals" in Shell {
     data_table.column("name", "Deal", cell_class: "wrap"),
     data_table.column("lawyer", "Lawyer", filter: @me.is_head, hidden: not @me.is_head),
     data_table.column("ended_on", "Ended"),
+    data_table.column("status", "Signed or lost", options: status_options(), searchable: false),
     data_table.column("agreed_count", "Clauses accepted", searchable: false),
     data_table.column("offer_count", "Offers made", searchable: false),
   ]
@@ -35,9 +38,14 @@ view DealsScreen() at "/deals" in Shell {
       match field {
         "name" => <a class="row-link" href="/deals/{deal.id}">{deal.name}</a>
         "ended_on" => "{locale.date(deal.ended_on)}"
+        "status" => "{status_label(deal.status)}"
         "agreed_count" => "{deal.agreed_count} of {deal.clause_count}"
         else => "{@table.cell_text(deal, field)}"
       }
     }
   </data_table.DataTable>
+}
+
+fn status_options() -> List<FilterOption> {
+  Status.all.map(it => FilterOption { value: it.name, label: status_label(it) })
 }

@@ -5,6 +5,7 @@ import locale
 import time
 import extra/data_table { FilterOption }
 import ../../src/trails { NamedDeal, Stop, Trail }
+import ./ending_parts { EndingBadge, ending_label, status_label }
 
 // What the table searches and sorts. A colleague's deal comes with no id, so a row goes by the
 // `place` of its trail in the list.
@@ -14,22 +15,30 @@ data Row {
   lawyer: Text,
   month: time.Date,
   month_name: Text,
+  status: Text,
   offers: Text,
+  ending: Text,
   accepted: Text,
 }
 
 Row is fields.Fields
 
+const none_accepted = "None accepted"
+
 fn Row.new(place: Int, trail: Trail) -> Row {
-  (month, ending) = (trail.month.first_day(), ending_of(trail))
+  month = trail.month.first_day()
+  var offers = trail.stops.map(label_of)
+  if trail.ending == :not_recorded { offers.push(none_accepted) }
   Row {
     place,
     name: trail.deal?.name else "",
     lawyer: trail.deal?.lawyer else "",
     month,
     month_name: locale.date(month, :month_and_year),
-    offers: "{trail.stops.map(label_of).join(" ")} {ending.label}",
-    accepted: ending.value,
+    status: status_label(trail.status),
+    offers: offers.join(" "),
+    ending: ending_label(trail.ending),
+    accepted: acceptance_of(trail).value,
   }
 }
 
@@ -38,14 +47,14 @@ fn label_of(stop: Stop) -> Text {
 }
 
 // Wordings can share a title, so the filter goes by which one was accepted.
-fn ending_of(trail: Trail) -> FilterOption {
+fn acceptance_of(trail: Trail) -> FilterOption {
   stop = trail.stops.first_where(it => it.is_accepted)
-    else return FilterOption { value: "none", label: "None accepted" }
+    else return FilterOption { value: "none", label: none_accepted }
   FilterOption { value: "{stop.offer.position_id}-{stop.offer.version}", label: label_of(stop) }
 }
 
-fn endings(trails: [Trail]) -> List<FilterOption> {
-  Map.of(trails.map(ending_of), it => (it.value, it)).values().sorted_by(it => it.label[..])
+fn acceptances(trails: [Trail]) -> List<FilterOption> {
+  Map.of(trails.map(acceptance_of), it => (it.value, it)).values().sorted_by(it => it.label[..])
 }
 
 pub view TrailTable(trails: List<Trail>) {
@@ -53,11 +62,13 @@ pub view TrailTable(trails: List<Trail>) {
   live columns = [
     data_table.column("name", "Deal", cell_class: "wrap", also_shows: ["lawyer"]),
     data_table.column("month", "Ended", searchable: false, also_shows: ["month_name"]),
+    data_table.column("status", "Signed or lost", filter: true),
     data_table.column("offers", "Offers, in order", sortable: false, cell_class: "wrap"),
+    data_table.column("ending", "Ending", filter: true),
     data_table.column(
       "accepted",
       "Accepted",
-      options: endings(trails),
+      options: acceptances(trails),
       hidden: true,
       searchable: false,
     ),
@@ -70,8 +81,9 @@ pub view TrailTable(trails: List<Trail>) {
       match field {
         "name" => <DealName deal={trail.deal}/>
         "month" => "{row.month_name}"
-        "offers" => <Stops stops={trail.stops}/>
-        "accepted" => "{ending_of(trail).label}"
+        "offers" => <Stops trail={trail}/>
+        "ending" => <EndingBadge ending={trail.ending}/>
+        "accepted" => "{acceptance_of(trail).label}"
         else => "{@table.cell_text(row, field)}"
       }
     }
@@ -87,9 +99,9 @@ view DealName(deal: NamedDeal?) {
   }
 }
 
-view Stops(stops: List<Stop>) {
+view Stops(trail: Trail) {
   <ol class="trail">
-    for i, stop in stops key i {
+    for i, stop in trail.stops key i {
       <li>
         <span class="badge" class.success={stop.is_accepted}>
           if stop.is_accepted {
@@ -99,8 +111,8 @@ view Stops(stops: List<Stop>) {
         </span>
       </li>
     }
-    if not stops.any(stop => stop.is_accepted) {
-      <li><small class="muted">"None accepted"</small></li>
+    if trail.ending == :not_recorded {
+      <li><small class="muted">{none_accepted}</small></li>
     }
   </ol>
 }
