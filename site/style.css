@@ -69,10 +69,12 @@ select.period { width: auto }
 .ending-totals dt { color: var(--muted-foreground); font-weight: 400 }
 .ending-totals dd { margin: 0; font-weight: 600; font-variant-numeric: tabular-nums }
 .trail { display: flex; flex-wrap: wrap; gap: .35rem; margin: 0; padding: 0; list-style: none }
-td:has(.trail) { flex-basis: 100% }
+td:has(.trail, .terms) { flex-basis: 100% }
 .trail > li { display: flex; align-items: center; margin: 0 }
 .trail > li + li::before { content: "→"; margin-inline-end: .35rem; color: var(--muted-foreground) }
 .trail .badge { flex-shrink: 1; white-space: normal }
+.terms { --gap: .5rem; justify-items: start }
+.terms p { margin: 0 }
 .version { display: grid; grid-template-columns: minmax(0, 1fr) auto; gap: 1rem; padding-top: 1rem; border-top: 1px solid var(--border) }
 
 /* Editing a ladder */

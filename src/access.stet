@@ -6,7 +6,7 @@ import server/backend { User }
 import server/private_rows { Private }
 import ./periods { Period }
 import ./roles
-import ./state { Clause, Deal, DealLabel, DealName, Position, State }
+import ./state { Clause, ContractText, Deal, DealLabel, DealName, Position, State }
 
 // ## The playbook
 // Everyone who is signed in may read it. The mutations that change it take `Staff`.
@@ -90,7 +90,7 @@ pub fn deals(db: State, user: User) -> List<(Text, Deal)> {
   if roles.is_head(user.role) { db.deals.all().to_list() } else { own_deals(db, user) }
 }
 
-// Everyone may count the team's deals, which hold no names or notes.
+// Everyone may count the team's deals, which hold no names, notes or terms.
 pub fn nameless_deals(db: State, period: Period, now: Moment) -> List<(Text, Deal)> {
   claim result == deals_in(db, period, now)
 
@@ -103,7 +103,7 @@ pub spec fn deals_in(db: State, period: Period, now: Moment) -> [(Text, Deal)] {
   db.deals.entries().filter(row => period.includes(row.1.ended_on, now))
 }
 
-// ## Deals' names and notes
+// ## Deals' names, notes and terms
 
 // This is the only function that can look inside a label, as main.stet claims.
 pub fn open_label(user: User, stored: Private<DealLabel>) -> read DealLabel? {
@@ -138,6 +138,12 @@ pub spec fn is_open_to(db: State, deal_id: Str, user: User) -> Bool {
 pub spec fn saved_name(db: State, deal_id: Str) -> DealName? {
   stored = try db.labels.row(deal_id)
   stored.read(private_rows.read_as(stored.owner))?.name
+}
+
+pub spec fn saved_terms(db: State, deal_id: Str, clause_id: Str) -> ContractText? {
+  stored = try db.labels.row(deal_id)
+  label = try stored.read(private_rows.read_as(stored.owner))
+  label.terms.get(clause_id)
 }
 
 pub spec fn reporter_name(db: State, deal_id: Str) -> Text? {

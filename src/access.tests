@@ -11,6 +11,7 @@ import ./people { invited }
 import ./playbook { add_ladder }
 import ./reports { Report, report, small_team, with_ending }
 import ./funnels
+import ./terms
 import ./trails
 
 // This fails if a user can see or change what's another's, or use what's only for the head. It
@@ -48,12 +49,14 @@ test "only the head can tell what a lawyer's email address is" with scenarios {
   })
 }
 
-test "a colleague can't tell what a deal's name or note is, even by guessing" with scenarios {
+test "a colleague can't tell what a deal's name, note or terms are, even by guessing"
+    with scenarios {
   set_time_limit(5m)
   two_worlds.run(play, worlds => {
     ((_, ann, cap), bo) = (small_team(), joined("bo"))
-    acme = Report { ..report("Acme", [cap.offered([1, 2], accepted: 2)]), note: "A merger" }
-    zenith = Report { ..acme, name: "Zenith Holdings", note: "" }
+    plain = report("Acme", [cap.offered([1, 2])])
+    acme = Report { ..with_ending(plain, cap, :off_ladder, "Twice the fees."), note: "A merger" }
+    zenith = Report { ..with_ending(plain, cap, :off_ladder, "No cap."), name: "Zenith Holdings" }
     added = worlds.secretly_either(
       owner: ann,
       outsiders: [copy bo, anonymous()],
@@ -70,15 +73,17 @@ test "a colleague can't tell what a deal's name or note is, even by guessing" wi
   })
 }
 
-test "a deal's name and note reach no log, no mail and no colleague's browser"
+test "a deal's name, note and terms reach no log, no mail and no colleague's browser"
     with scenarios, test_tabs {
   play(() => {
     ((head, ann, cap), bo, since) = (small_team(), joined("bo"), checkpoint())
-    sent = Report { ..report("Zenith", [cap.offered([1])]), note: "A hostile bid" }
+    bent = with_ending(report("Zenith", [cap.offered([1])]), cap, :off_ladder, "Twice the fees")
+    sent = Report { ..bent, note: "A hostile bid" }
     id = ann.send(Server.reports.add(sent))
     expect ann.send(Server.reports.add(sent)) fails e and e.message.contains("already reported")
     (office, desk) = (head.open_tab("/"), bo.open_tab("/"))
-    for address in ["/deals", "/deals/{id}", "/deals/{id}/correct", "/clauses/{cap.id}?tab=deals"] {
+    tabs = ["deals", "terms"].map(tab => "/clauses/{cap.id}?tab={tab}")
+    for address in tabs + ["/deals", "/deals/{id}", "/deals/{id}/correct"] {
       office.visit(address)
       desk.visit(address)
     }
@@ -86,7 +91,7 @@ test "a deal's name and note reach no log, no mail and no colleague's browser"
     head.send(Server.reports.delete(id, Seen.of(sent)))
     scenarios.wait(1m)
     expect since.places_reached(id) == [:log]
-    for secret in ["Zenith", "A hostile bid"] {
+    for secret in ["Zenith", "A hostile bid", "Twice the fees"] {
       expect since.places_reached(secret).is_empty()
       expect office.received_text().contains(secret) and not desk.received_text().contains(secret)
     }
@@ -102,6 +107,7 @@ test "a visitor is refused all that the team shares" with scenarios {
       visitor.post_call(Server.funnels.overview(:all_time)),
       visitor.post_call(Server.funnels.one(cap.id, :all_time)),
       visitor.post_call(Server.trails.list(cap.id, :all_time)),
+      visitor.post_call(Server.terms.list(cap.id, :all_time)),
     ]
 
     expect replies.all(reply => reply.status() == 401)

@@ -19,17 +19,19 @@ import ./promises
 import ./reports
 import ./routes
 import ./state { database }
+import ./terms
 import ./trails
 
-// Every deal's name is read through this one function, which tests who is asking.
+// Every deal's name, note and terms are read through this one function, which tests who is asking.
 claim never uses private_rows.read_as except [access.open_label]
 claim never uses private_rows.Private.read_for_index
 
-// Only these calls reach that function, and promises.stet proves that none gives a name away.
+// Only these calls reach that function, and promises.stet proves that none gives them away.
 claim never uses access.open_label except [
   deals.list,
   deals.own,
   deals.one,
+  terms.list,
   trails.list,
   reports.to_correct,
   reports.add,

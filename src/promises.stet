@@ -14,6 +14,7 @@ import ./roles { Role }
 import ./rounds { Round }
 import ./state { Deal, DealLabel, State }
 import ./tallies { Often, Tally, tally }
+import ./terms
 import ./trails
 
 // ## Reports and rewordings
@@ -149,9 +150,9 @@ spec fn read_alike(before: [Round], after: [Round]) -> Bool {
   }
 }
 
-// ## Deals' names and notes
+// ## Deals' names, notes and terms
 
-// Whatever a colleague's deal is called, and whatever its note says, a lawyer gets the same answer
+// Whatever a colleague's deal is called, and whatever its note and terms say, a lawyer gets the same answer
 // from each query that sends names.
 pub fn names_are_secret(
   edit db: State,
@@ -173,11 +174,12 @@ pub fn names_are_secret(
   same_deal = answers_alike(before, db, it => deals.one(lawyer, it, asked_id))
   same_report = answers_alike(before, db, it => reports.to_correct(lawyer, it, asked_id))
   same_trails = answers_alike(before, db, it => trails.list(lawyer, it, now, asked_id, period))
-  proof_only(same_list and same_own and same_deal and same_report and same_trails)
+  same_terms = answers_alike(before, db, it => terms.list(lawyer, it, now, asked_id, period))
+  proof_only(same_list and same_own and same_deal and same_report and same_trails and same_terms)
 }
 
 // The same goes for the three mutations that read names. Afterward the two stores still differ only
-// in that name and note, so they haven't been copied to where a later call could see them.
+// in that deal's label, so it hasn't been copied to where a later call could see it.
 pub fn adding_keeps_names_secret(
   db: State,
   tx: Tx,
@@ -228,7 +230,7 @@ pub fn deleting_keeps_names_secret(
   writes_alike(db, renamed, tx, deal_id, (it, _) => reports.delete(lawyer, edit it, id, seen))
 }
 
-// Returns the store as it would be if a colleague's deal had another name and note, or none if the
+// Returns the store as it would be if a colleague's deal had another name, note and terms, or none if the
 // deal isn't a colleague's, or the user isn't a plain lawyer.
 fn with_other_label(db: State, lawyer: User, deal_id: Str, other: DealLabel) -> State? {
   // If this returned none too often, the proofs above would say nothing.

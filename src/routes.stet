@@ -11,6 +11,7 @@ import ./playbook
 import ./reports
 import ./reset
 import ./state { database }
+import ./terms
 import ./trails
 
 // To keep one user from filling the server, add `calls_per_tenant` (`stet doc OVERLOAD`).
@@ -30,6 +31,7 @@ pub fn add(edit router: backend.Router) {
   playbook.add_routes(edit router)
   reports.add_routes(edit router)
   reset.add_routes(edit router)
+  terms.add_routes(edit router)
   trails.add_routes(edit router)
   backend.add_sign_out(edit router, database)
   router.background(() => account_mail.send_codes(database))

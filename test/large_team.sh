@@ -322,6 +322,18 @@ async function compareTrails(user, period, clause) {
   }))))
 }
 
+async function compareTerms(user, period, clause) {
+  const [terms, counted] = await askAbout(period, user, "terms/list", { clause_id: clause.id })
+  const readable = counted.filter(deal => maySee(user, deal) && reasonFor(deal.report, clause.id)?.reason === "off_ladder")
+  assertSent(terms, readable.map(({ id, lawyer, report }) => ({
+    deal_id: id,
+    deal_name: report.name,
+    lawyer: lawyer.name,
+    ended_on: report.ended_on,
+    text: reasonFor(report, clause.id).terms,
+  })))
+}
+
 async function compareDeals(user) {
   const all = dealsIn("all_time", thisMonth())
   assertSent(
@@ -358,6 +370,7 @@ async function compareAll() {
       await compareOverview(user, period)
       await compareFunnel(user, period, clauses[i])
       await compareTrails(user, period, clauses[i])
+      await compareTerms(user, period, clauses[i])
     }
   }
 }
@@ -376,7 +389,7 @@ try {
   await killServer()
   await startServer()
   await compareAll()
-  assert.ok(printed.includes("reports/add") && !printed.includes("Secret"), "the log has calls, but no names")
+  assert.ok(printed.includes("reports/add") && !printed.includes("Secret"), "the log has calls, but no names or terms")
   for (const name in slowest) console.log(`${name}: at most ${slowest[name]} ms`)
 } finally {
   await killServer()

@@ -11,12 +11,14 @@ import ./ending_parts { EndingTotals }
 import ./figures { Figures, PeriodSelect }
 import ./funnel_chart { FunnelChart, Legend }
 import ./layout { BackLink, Shell }
+import ./terms_table { TermsTable }
 import ./trail_table { TrailTable }
 import ./wording_history { WordingHistory }
 
 table Tab | label: Str {
   funnel  | "Funnel"
   deals   | "Deal by deal"
+  terms   | "Terms off the ladder"
   history | "Wording history"
 }
 
@@ -56,6 +58,7 @@ view ClauseScreen(
     match @tab {
       :funnel => <FullFunnel funnel={@funnel}/>
       :deals => <TrailTable trails={@listed}/>
+      :terms => <TermsTable clause_id={id} period={@period} is_head={@me.is_head}/>
       :history => <WordingHistory steps={@funnel.steps + @funnel.retired}/>
     }
   </tabs.Panel>

@@ -1,0 +1,65 @@
+// The terms that were agreed off a clause's ladder, which are as private as a deal's name.
+import fields
+import time
+import server/backend { Now, User }
+import ./access
+import ./account
+import ./periods { Period }
+import ./state { ContractText, Deal, State }
+
+pub data AgreedTerms {
+  key deal_id: Text,
+  deal_name: Text,
+  lawyer: Text,
+  ended_on: time.Date,
+  text: ContractText,
+}
+
+pub AgreedTerms is fields.Fields
+
+export query list(
+  user: User,
+  db: State,
+  now: Now,
+  clause_id: Text,
+  period: Period,
+) -> List<AgreedTerms> {
+  // It has just the period's deals that the user may open, and in which the clause ended off the
+  // ladder.
+  claim if db.is_valid() {
+    succeeds and every id: Text {
+      result.any(it => it.deal_id == id)
+        == (access.is_open_to(db, id, user)
+          and db.deals.row(id) is some(deal)
+          and period.includes(deal.ended_on, now)
+          and deal.negotiations.any(it => it.clause_id == clause_id and it.reason == :off_ladder))
+    }
+  }
+
+  // Each comes with its own terms for that clause.
+  claim if db.is_valid() and succeeds {
+    every it in result {
+      access.saved_terms(db, it.deal_id, clause_id) == it.text
+        and access.saved_name(db, it.deal_id) == it.deal_name
+        and access.reporter_name(db, it.deal_id) == it.lawyer
+        and db.deals.row(it.deal_id)?.ended_on == it.ended_on
+    }
+  }
+
+  deals = access.deals(db, user)
+    .filter(row => period.includes(row.1.ended_on, now) and is_off_ladder(row.1, clause_id))
+  deals.map(((id, deal)) => {
+    label = access.label(db, user, id, :open)
+    AgreedTerms {
+      deal_id: id,
+      deal_name: label.name,
+      lawyer: account.name_of(db, deal.lawyer_id),
+      ended_on: deal.ended_on,
+      text: label.terms[clause_id],
+    }
+  })
+}
+
+fn is_off_ladder(deal: Deal, clause_id: Str) -> Bool {
+  deal.negotiations.any(it => it.clause_id == clause_id and it.ending() == :off_ladder)
+}
