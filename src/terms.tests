@@ -1,8 +1,9 @@
-import calls { Edit }
+import calls { Edit, Seen }
 import test_tabs { BrowserTab, css }
-import server/scenarios { TestClient }
+import server/scenarios { TestClient, becomes_true }
 import ./account { joined }
-import ./bending { Team, birch_terms, five_deals }
+import ./bending { Team, birch_terms, five_deals, totals }
+import ./funnels { rates }
 import ./main { play }
 import ./people { invited }
 import ./playbook { Ladder }
@@ -69,5 +70,85 @@ test "a head who is made a lawyer no longer reads the team's terms" {
     expect deputy.send(Server.terms.list(cap.id, :all_time)).size == 1
     head.send(Server.people.set_role(deputy_id, :lawyer))
     expect deputy.send(Server.terms.list(cap.id, :all_time)).is_empty()
+  })
+}
+
+// ## Adding terms to the ladder
+
+const add_birch = "Add to the ladder, from Birch"
+
+fn last_step(reader: TestClient, ladder: Ladder) -> List<Text> {
+  tab = reader.open_tab("/clauses/{ladder.id}")
+  tab.texts(css(".funnel > li:last-child :is(.step-number, strong, .contract-text, .rate)"))
+}
+
+fn delete_birch(team: Team) {
+  id = team.ids["Birch"]
+  team.ann.send(Server.reports.delete(id, Seen.of(team.ann.send(Server.reports.to_correct(id)))))
+}
+
+test "the head adds terms to the ladder in words of their own, which then have no tie to the deal" {
+  play(() => {
+    (team, bo) = (five_deals(), joined("bo"))
+    Team { head, ann, cap, ids, .. } = team
+    desk = open_terms(ann, cap)
+    expect not desk.screen().contains("Add to the ladder")
+
+    tab = open_terms(head, cap)
+    tab.click(add_birch)
+    expect tab.value("Title") == "" and tab.value("Wording") == birch_terms
+    expect tab.has_text(css("dialog .alert"), "Everyone on the team will see this")
+    tab.type("Title", "Five times")
+    tab.type("Wording", "The cap is five times the fees.")
+    expect last_step(bo, cap)[1] == "High"
+    tab.click("Add position")
+
+    added: List<Text> = ["4", "Five times", "The cap is five times the fees.", "Not offered"]
+    for reader in [head, ann, bo] { expect last_step(reader, cap) == added }
+    expect shown_terms(tab) == [birch_terms]
+    tab.click("Funnel")
+    expect totals(tab)[0].contains("Off the ladder 1")
+
+    saved = ann.send(Server.reports.to_correct(ids["Birch"]))
+    fixed = with_ending(saved, cap, :off_ladder, "Six times.")
+    _ = ann.send(Server.reports.correct(ids["Birch"], Edit.of(saved, fixed)))
+    expect last_step(bo, cap) == added
+
+    delete_birch(team)
+    tab.reload()
+    expect totals(tab)[0].contains("Off the ladder 0") and last_step(bo, cap) == added
+  })
+}
+
+test "terms can be added as they are, even if their deal is deleted while the form is open" {
+  play(() => {
+    team = five_deals()
+    tab = open_terms(team.head, team.cap)
+    tab.click(add_birch)
+    tab.type("Title", "Five times")
+    delete_birch(team)
+    expect becomes_true(20s, () => tab.count(css(".terms")) == 0)
+    tab.click("Add position")
+    expect last_step(team.ann, team.cap) == ["4", "Five times", birch_terms, "Not offered"]
+  })
+}
+
+test "a draft from one deal's terms is only for those terms" {
+  play(() => {
+    Team { head, ann, cap, .. } = five_deals()
+    add_terms(ann, cap, "Fern", "2027-02-16")
+    tab = open_terms(head, cap)
+    tab.click(add_birch)
+    tab.type("Title", "Five times")
+    tab.press("escape")
+    tab.click("Add to the ladder, from Fern")
+    expect tab.value("Title") == "" and tab.value("Wording") == "For Fern."
+    tab.click("Cancel")
+    tab.click(add_birch)
+    expect tab.value("Title") == "Five times" and tab.value("Wording") == birch_terms
+
+    tab.visit("/playbook/{cap.id}")
+    tab.click("Add a position")
+    expect tab.value("Wording") == "" and not tab.is_visible(css("dialog .alert"))
   })
 }

@@ -5,18 +5,20 @@ import server/scenarios { TestClient }
 import ./account { sign_in_by_form, signed_in }
 import ./main { play }
 import ./playbook { add_ladder }
-import ./reports { report }
+import ./reports { report, with_ending }
 
 with scenarios, test_tabs
 
 // `opener` is the button for a form that's in a dialog.
-table Form       | opener: Str?     | field: Str                        | cancel: Str {
-  new_report     | none             | "Note (optional)"                 | "Discard"
-  correction     | none             | "Note (optional)"                 | "Cancel"
-  new_clause     | "Add a clause"   | "Guidance for lawyers (optional)" | "Cancel"
-  clause_details | "Edit details"   | "Guidance for lawyers (optional)" | "Cancel"
-  new_position   | "Add a position" | "Wording"                         | "Cancel"
-  rewording      | "Reword Low"     | "Wording"                         | "Cancel"
+table Form       | opener: Str?                   | field: Str                        | cancel: Str {
+  new_report     | none                           | "Note (optional)"                 | "Discard"
+  correction     | none                           | "Note (optional)"                 | "Cancel"
+  new_clause     | "Add a clause"                 | "Guidance for lawyers (optional)" | "Cancel"
+  clause_details | "Edit details"                 | "Guidance for lawyers (optional)" | "Cancel"
+  new_position   | "Add a position"               | "Wording"                         | "Cancel"
+  agreed_terms   | none                           | "Terms that we agreed for Cap"    | "Cancel"
+  from_terms     | "Add to the ladder, from Acme" | "Wording"                         | "Cancel"
+  rewording      | "Reword Low"                   | "Wording"                         | "Cancel"
 }
 
 type Interruption = reload | link_and_back | escape | closed_tab
@@ -36,11 +38,13 @@ fn Form.contents(self, tab: BrowserTab) -> List<Text> {
 // Returns a tab with the form open, and nothing entered yet.
 fn Form.begin(self, head: TestClient) -> BrowserTab {
   cap = add_ladder(head, "Cap", ["Low", "High"])
-  deal_id = head.send(Server.reports.add(report("Acme", [cap.offered([1])])))
+  sent = with_ending(report("Acme", [cap.offered([1])]), cap, :off_ladder, "Twice the fees.")
+  deal_id = head.send(Server.reports.add(sent))
   tab = head.open_tab(match self {
     :new_report => "/report"
-    :correction => "/deals/{deal_id}/correct"
+    :correction | :agreed_terms => "/deals/{deal_id}/correct"
     :new_clause => "/playbook"
+    :from_terms => "/clauses/{cap.id}?tab=terms"
     else => "/playbook/{cap.id}"
   })
 

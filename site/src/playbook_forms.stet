@@ -4,8 +4,10 @@ import drafts
 import editing { Draft }
 import router
 import widgets/dialog { AlertDialog }
+import widgets/toasts
 import ../../src/ladders { Position, Words }
 import ../../src/playbook { Clause, ClauseDetails }
+import ../../src/terms { AgreedTerms }
 import ./layout { Field, FormButtons }
 
 pub view NewClauseDialog(on.close) {
@@ -62,8 +64,10 @@ view ClauseFields(edit details: Draft<ClauseDetails>) {
   </label>
 }
 
-pub view NewPositionDialog(clause_id: Str, on.close) {
-  var draft = Draft<Words>.blank()
+// The wording starts as the `agreed` terms, if there are any. What's saved has no tie to their deal.
+pub view NewPositionDialog(clause_id: Str, agreed: AgreedTerms? = none, on.close) {
+  var draft =
+    Draft<Words>.blank().preset((edit new) => if agreed is some(it) { new.text.set(it.text) })
 
   <AlertDialog aria-label="New position" class="roomy" on.close={on.close()}>
     <form
@@ -71,12 +75,18 @@ pub view NewPositionDialog(clause_id: Str, on.close) {
       key={clause_id}
       on.submit={
         _ = await Server.ladders.add(clause_id, form)
+        if agreed is not none { toasts.show("It's now the ladder's last step.", kind: :success) }
         on.close()
       }
     >
       <h2>"New position"</h2>
-      <drafts.Autosave name="new position"/>
+      <drafts.Autosave name={if agreed is some(it) { "position from {it.deal_id}" } else { "new position" }}/>
       <WordsFields words={edit @draft}/>
+      if agreed is not none {
+        <p class="alert warning">
+          "Everyone on the team will see this title and wording. Take out anything that names the other side."
+        </p>
+      }
       <FormButtons save="Add position" on.cancel={on.close()}/>
     </form>
   </AlertDialog>

@@ -3,7 +3,8 @@ import icons { Icon }
 import locale
 import extra/data_table
 import ../../src/periods { Period }
-import ../../src/terms
+import ../../src/terms { AgreedTerms }
+import ./playbook_forms { NewPositionDialog }
 
 // Terms can be long, so they're only fetched while their tab is open.
 pub view TermsTable(clause_id: Text, period: Period, is_head: Bool) {
@@ -14,6 +15,9 @@ pub view TermsTable(clause_id: Text, period: Period, is_head: Bool) {
     data_table.column("text", "Terms", sortable: false, cell_class: "wrap"),
   ]
   live table = data_table.table(@listed, it => it.deal_id, @columns, default_sort: "-ended_on")
+
+  // It's a copy, so the head's form stays open if the deal is corrected or deleted meanwhile.
+  var adding: AgreedTerms? = none
 
   <small class="muted with-icon">
     <Icon name={icons.lock}/>
@@ -31,9 +35,21 @@ pub view TermsTable(clause_id: Text, period: Period, is_head: Bool) {
           <small class="muted">" by {agreed.lawyer}"</small>
         }
         "ended_on" => "{locale.date(agreed.ended_on)}"
-        "text" => <div class="stack terms"><p class="contract-text">{agreed.text}</p></div>
+        "text" => {
+          <div class="stack terms">
+            <p class="contract-text">{agreed.text}</p>
+            if is_head {
+              <button class="small" aria-label="Add to the ladder, from {agreed.deal_name}" on.click={@adding = agreed}>
+                <Icon name={icons.plus}/>"Add to the ladder"
+              </button>
+            }
+          </div>
+        }
         else => "{@table.cell_text(agreed, field)}"
       }
     }
   </data_table.DataTable>
+  if is_head and @adding is some(agreed) {
+    <NewPositionDialog clause_id={clause_id} agreed={agreed} on.close={@adding = none}/>
+  }
 }
