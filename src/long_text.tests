@@ -9,7 +9,7 @@ import ./main { play }
 import ./people
 import ./funnels
 import ./playbook { ClauseDetails, Ladder }
-import ./reports { Report, report, small_team }
+import ./reports { Report, report, small_team, with_ending }
 
 with scenarios, test_tabs
 
@@ -26,10 +26,10 @@ test "a deal that's named after a file fits a phone" {
 // W is the widest letter. Names that have to differ end in another.
 fn wide(size: Int, last: Str = "W") -> Text { "W".repeat(size - 1) + last }
 
-data Team { head: TestClient, ann: TestClient, clause: Ladder, deal_id: Text }
+data Team { head: TestClient, ann: TestClient, clause: Ladder, deal_id: Text, bent_id: Text }
 
 // All that can be typed is as long as it may be. The clause has a reworded step, a flagged one, a
-// skipped one and a retired one.
+// skipped one and a retired one. Of Ann's two deals, one was lost off the ladder.
 fn wide_team() -> Team {
   (head, ann) = (signed_in("head"), joined("ann"))
   _ = ann.send(Server.account.rename(Edit.of("ann", wide(100))))
@@ -48,6 +48,11 @@ fn wide_team() -> Team {
 
   deal_id = ann.send(Server.reports.add(sent))
 
+  bent = report(wide(120, "T"), [clause.offered([1])])
+  bent_id = ann.send(Server.reports.add(with_ending(bent, clause, :off_ladder, wide(10_000))))
+  open = report(wide(120, "O"), [clause.offered([2])])
+  _ = head.send(Server.reports.add(with_ending(open, clause, :left_open)))
+
   reworded = Words { title: wide(80), text: wide(10_000) }
   _ = head.send(Server.ladders.reword(clause.position_ids[0], Edit.of(words[0], reworded)))
   _ = head.send(
@@ -58,7 +63,7 @@ fn wide_team() -> Team {
   _ = head.send(Server.ladders.add(id, Words { title: wide(80, "L"), text: wide(10_000) }))
   head.send(deciding(clause.position_ids[2], :skipped))
   head.send(deciding(clause.position_ids[3], :retired))
-  Team { head, ann, clause, deal_id }
+  Team { head, ann, clause, deal_id, bent_id }
 }
 
 // A phone, and the places where something hasn't fit it so far.
@@ -97,14 +102,20 @@ fn Tour.open(edit self, label: Str) {
 test "the longest text fits a phone on each screen that everyone has" {
   set_time_limit(5m)
   play(() => {
-    Team { head, ann, clause, deal_id } = wide_team()
+    Team { head, ann, clause, deal_id, bent_id } = wide_team()
     var tour = Tour(each(head, ann))
-    for address in ["/", "/account", "/deals", "/deals/{deal_id}"] { tour.visit(address) }
+    for address in ["/", "/account", "/deals", "/deals/{bent_id}", "/deals/{deal_id}"] {
+      tour.visit(address)
+    }
+
     tour.open("Account")
     tour.open("Delete")
     tour.visit("/clauses/{clause.id}")
     tour.click("Wording history")
+    tour.click("Terms off the ladder")
+    expect tour.tab.is_visible(wide(10_000))
     tour.click("Deal by deal")
+    for filter in ["Signed or lost", "Ending"] { tour.open("Filter by {filter}") }
     tour.click("Filter by Accepted")
     tour.open(wide(80))
     tour.tab.paste("Search", wide(200))
@@ -116,9 +127,9 @@ test "the longest text fits a phone on each screen that everyone has" {
 test "the longest text fits a phone in a report's forms" {
   set_time_limit(5m)
   play(() => {
-    Team { ann, deal_id, .. } = wide_team()
+    Team { ann, deal_id, bent_id, .. } = wide_team()
     var tour = Tour(ann)
-    tour.visit("/deals/{deal_id}/correct")
+    for id in [deal_id, bent_id] { tour.visit("/deals/{id}/correct") }
     tour.visit("/report")
     tour.tab.paste("Deal name", wide(120))
     tour.tab.type("Ended on", "2027-02-01")
@@ -143,6 +154,12 @@ test "the longest text fits a phone on the head's own screens" {
     tour.visit("/deals")
     tour.click("Filter by Lawyer")
     tour.open(wide(100))
+    tour.open("Filter by Signed or lost")
+    tour.visit("/clauses/{clause.id}?tab=terms")
+    tour.click("Add to the ladder, from {wide(120, "T")}")
+    tour.tab.type("Title", wide(80))
+    tour.tab.press("escape")
+    tour.look("a draft from terms")
     tour.visit("/playbook")
     tour.open("Add a clause")
     tour.visit("/playbook/{clause.id}")

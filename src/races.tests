@@ -8,10 +8,11 @@ import ./funnels { score, scores }
 import ./ladders { rewording }
 import ./main { play }
 import ./people { id_of, invited }
-import ./reports { ClauseReport, report, small_team }
+import ./reports { ClauseReport, Report, report, small_team, with_ending }
 import ./account
 import ./deals
-import ./playbook
+import ./terms
+import ./playbook { words }
 import ./reset
 
 with scenarios
@@ -114,6 +115,29 @@ test "of two corrections and a deletion at once, one is saved, and the tally fol
       1 => "400 200 400 | 0/0 0/0 1/1 | Acme Ltd."
       else => "404 404 200 | 0/0 0/0 0/0 | "
     }
+  })
+}
+
+test "of two endings at once, one is saved with just its own terms, and the head's new step stays" {
+  play(() => {
+    (head, ann, cap) = small_team()
+    sent = with_ending(report("Acme", [cap.offered([1])]), cap, :off_ladder, "Twice.")
+    fixes = [
+      Report { ..with_ending(sent, cap, :off_ladder, "Three times."), status: :signed },
+      with_ending(sent, cap, :left_open),
+    ]
+    id = ann.send(Server.reports.add(sent))
+    raced = race(3, i => {
+      fixed = fixes.get(i) else return head.post_call(Server.ladders.add(cap.id, words("Twice")))
+      ann.post_call(Server.reports.correct(id, Edit.of(sent, fixed)))
+    })
+
+    is_signed = raced.statuses()[0] == 200
+    expect raced.statuses() == if is_signed { [200, 400, 200] } else { [400, 200, 200] }
+    expect ann.send(Server.reports.to_correct(id)) == fixes[if is_signed { 0 } else { 1 }]
+    listed = head.send(Server.terms.list(cap.id, :all_time)).map(it => it.text).join(" ")
+    ending = "{scores(head, cap).join(" ")} | {listed}"
+    expect ending == if is_signed { "0/1 0/0 0/0 0/0 | Three times." } else { "0/0 0/0 0/0 0/0 | " }
   })
 }
 
