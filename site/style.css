@@ -73,7 +73,7 @@ td:has(.trail, .terms) { flex-basis: 100% }
 .trail > li { display: flex; align-items: center; margin: 0 }
 .trail > li + li::before { content: "→"; margin-inline-end: .35rem; color: var(--muted-foreground) }
 .trail .badge { flex-shrink: 1; white-space: normal }
-.terms { --gap: .5rem; justify-items: start }
+.terms { --gap: .5rem; justify-items: start; padding-block: .35rem }
 .terms p { margin: 0 }
 .version { display: grid; grid-template-columns: minmax(0, 1fr) auto; gap: 1rem; padding-top: 1rem; border-top: 1px solid var(--border) }
 

@@ -77,7 +77,7 @@ fn Tour.new(person: TestClient) -> Tour {
 
 // Nothing may scroll sideways or be cut off at its side, apart from a field and what only a screen
 // reader gets. A table's menu button sticks out of its cell, whatever has been typed.
-const boxes = "html, dialog, [popover], [role=listbox], main, main :is(section, h1, h2, h3, p, li, label, button, small, .badge, td:not(:has(button))):not(.sr-only)"
+const boxes = "html, dialog, [popover], [role=listbox], [role=tablist], main, main :is(section, h1, h2, h3, p, li, label, button, small, .badge, td:not(:has(button))):not(.sr-only)"
 
 fn Tour.look(edit self, place: Str) {
   if @tab.overflows_horizontally(css(boxes)) { @misfits.push(place.first_bytes(50)) }
@@ -112,7 +112,7 @@ test "the longest text fits a phone on each screen that everyone has" {
     tour.open("Delete")
     tour.visit("/clauses/{clause.id}")
     tour.click("Wording history")
-    tour.click("Terms off the ladder")
+    tour.click("Terms")
     expect tour.tab.is_visible(wide(10_000))
     tour.click("Deal by deal")
     for filter in ["Signed or lost", "Ending"] { tour.open("Filter by {filter}") }

@@ -13,7 +13,7 @@ with scenarios, test_tabs
 
 fn open_terms(reader: TestClient, ladder: Ladder) -> BrowserTab {
   tab = reader.open_tab("/clauses/{ladder.id}")
-  tab.click("Terms off the ladder")
+  tab.click("Terms")
   tab
 }
 

@@ -18,7 +18,7 @@ import ./wording_history { WordingHistory }
 table Tab | label: Str {
   funnel  | "Funnel"
   deals   | "Deal by deal"
-  terms   | "Terms off the ladder"
+  terms   | "Terms"
   history | "Wording history"
 }
 

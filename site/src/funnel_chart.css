@@ -25,6 +25,7 @@ svg { flex: 1 1 0; width: 100%; min-height: 0; fill: var(--offered); opacity: .2
 .rate b { font-size: 1.15rem; line-height: 1.3 }
 .rate small { color: var(--muted-foreground) }
 .rate small:only-child { padding-top: .25rem }
+.rate small + small { padding-bottom: .5rem }
 .flagged .rate b { color: var(--warning) }
 
 .legend { gap: .25rem 1rem; font-size: .8rem; color: var(--muted-foreground) }

@@ -18,7 +18,7 @@ view OverviewScreen(edit period: Period = :all_time) at "/" in Shell {
   <header>
     <hgroup>
       <h1>"Where our deals close"</h1>
-      <p>"Each step's rate counts only the deals in which it was offered."</p>
+      <p>"Each step's rate counts only the deals in which it was offered and answered."</p>
     </hgroup>
     if not @overview.funnels.is_empty() {
       <PeriodSelect period={edit @period}/>

@@ -22,9 +22,9 @@ pub view TermsTable(clause_id: Text, period: Period, is_head: Bool) {
   <small class="muted with-icon">
     <Icon name={icons.lock}/>
     if is_head {
-      "A deal's terms are seen only by you and the lawyer who reported it."
+      "What we agreed off the ladder. A deal's terms are seen only by you and its lawyer."
     } else {
-      "These are from your own deals. Only you and the head of the team see them."
+      "What you agreed off the ladder. Only you and the head of the team see these terms."
     }
   </small>
   <data_table.DataTable table={@table} label="Terms off the ladder" empty="No terms to show.">
