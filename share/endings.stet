@@ -72,7 +72,8 @@ pub fn bending_order(clauses: [EndingCounts]) -> List<Int> {
     }
   }
 
-  List.filled_by(clauses.size, at => at)
+  List
+    .filled_by(clauses.size, at => at)
     .filter(at => clauses[at].broke_deal > 0 or clauses[at].off_ladder > 0)
     .sorted_by(at => (-clauses[at].broke_deal, -clauses[at].off_ladder, at))
 }

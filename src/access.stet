@@ -87,6 +87,13 @@ pub fn own_deals(db: State, user: User) -> List<(Text, Deal)> {
 
 // Returns the deals that the user may open, and their ids.
 pub fn deals(db: State, user: User) -> List<(Text, Deal)> {
+  claim every (id, saved) in result { db.deals.row(id) == saved and is_open_to(db, id, user) }
+  claim every id: Text {
+    if is_open_to(db, id, user) {
+      any row in result { row.0 == id }
+    }
+  }
+
   if roles.is_head(user.role) { db.deals.all().to_list() } else { own_deals(db, user) }
 }
 

@@ -49,8 +49,15 @@ export query overview(user: User, db: State, now: Now, period: Period) -> Overvi
   latest = acceptances.last_accepted(db)
   funnels = clauses.map(clause => Funnel(clause, by_clause[clause.id], db.often, latest))
   proof are_those_in_use(clauses, all_clauses, db, deals)
+  proof statuses_are_counted(deals, clauses, db, :signed)
+  proof statuses_are_counted(deals, clauses, db, :lost)
+  proof statuses_are_counted(deals, clauses, db, :not_recorded)
   prove every i in 0..funnels.size { funnels[i].is_true_of(db, deals) } by {
     made_funnel_is_true(funnels[i], clauses[i], db, deals, latest)
+  }
+
+  prove every funnel in funnels { funnel.flags_nothing_that_closed(db) } by {
+    true_flags_closed_nothing(funnel, db, deals)
   }
 
   Overview {

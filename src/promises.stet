@@ -115,7 +115,9 @@ proof fn no_deal_has_new_words(
   saved = db.positions.row(id) else return
   fresh = Offer { position_id: id, version: saved.wordings.size }
   prove every row in counted {
-    every it in row.1.negotiations { not it.offers.has(fresh) and it.accepted != fresh }
+    every it in row.1.negotiations {
+      not it.offers.has(fresh) and not it.left_unanswered(fresh) and it.accepted != fresh
+    }
   }
 }
 
@@ -152,8 +154,8 @@ spec fn read_alike(before: [Round], after: [Round]) -> Bool {
 
 // ## Deals' names, notes and terms
 
-// Whatever a colleague's deal is called, and whatever its note and terms say, a lawyer gets the same answer
-// from each query that sends names.
+// Whatever a colleague's deal is called, and whatever its note and terms say, a lawyer gets the
+// same answer from each query that sends names.
 pub fn names_are_secret(
   edit db: State,
   lawyer: User,
@@ -174,8 +176,31 @@ pub fn names_are_secret(
   same_deal = answers_alike(before, db, it => deals.one(lawyer, it, asked_id))
   same_report = answers_alike(before, db, it => reports.to_correct(lawyer, it, asked_id))
   same_trails = answers_alike(before, db, it => trails.list(lawyer, it, now, asked_id, period))
-  same_terms = answers_alike(before, db, it => terms.list(lawyer, it, now, asked_id, period))
-  proof_only(same_list and same_own and same_deal and same_report and same_trails and same_terms)
+  prove same_list
+  prove same_own
+  prove same_deal
+  prove same_report
+  prove same_trails
+  proof_only(same_list and same_own and same_deal and same_report and same_trails)
+}
+
+// So does the query for a clause's terms.
+pub fn terms_are_secret(
+  edit db: State,
+  lawyer: User,
+  now: Now,
+  clause_id: Text,
+  period: Period,
+  deal_id: Str,
+  other: DealLabel,
+) -> ProofOnly<Bool> fails nothing {
+  claim result
+
+  stored = db.labels.get(deal_id) else return proof_only(true)
+  if stored.owner == lawyer.id or lawyer.role != Role.lawyer.rank() { return proof_only(true) }
+  before = copy db
+  db.labels.put(deal_id, Private(stored.owner, other))
+  answers_alike(before, db, it => terms.list(lawyer, it, now, clause_id, period))
 }
 
 // The same goes for the three mutations that read names. Afterward the two stores still differ only
@@ -230,8 +255,8 @@ pub fn deleting_keeps_names_secret(
   writes_alike(db, renamed, tx, deal_id, (it, _) => reports.delete(lawyer, edit it, id, seen))
 }
 
-// Returns the store as it would be if a colleague's deal had another name, note and terms, or none if the
-// deal isn't a colleague's, or the user isn't a plain lawyer.
+// Returns the store as it would be if a colleague's deal had another name, note and terms, or none
+// if the deal isn't a colleague's, or the user isn't a plain lawyer.
 fn with_other_label(db: State, lawyer: User, deal_id: Str, other: DealLabel) -> State? {
   // If this returned none too often, the proofs above would say nothing.
   claim (result is not none)

@@ -52,8 +52,9 @@ export mutation add(user: User, edit db: State, edit tx: Tx, report: Report) -> 
   }
 
   id = tx.new_id()
-  db.deals.insert(id, checked_deal(db, user, tx.now, id, report))
-  db.labels.insert(id, Private(user.id, label_of(report)))
+  deal = checked_deal(db, user, tx.now, id, report)
+  db.deals.insert(id, deal)
+  db.labels.insert(id, Private(user.id, label_of(report, deal)))
   id
 }
 
@@ -91,7 +92,7 @@ export mutation correct(
 
   report = change.over(to_correct(user, db, id))
   deal = checked_deal(db, user, tx.now, id, report)
-  label = label_of(report)
+  label = label_of(report, deal)
   db.deals.put(id, deal)
   db.labels.put(id, Private(user.id, label))
   Report(deal, label)
@@ -147,13 +148,22 @@ fn Report.reason_for(self, clause: ClauseReport) -> ClauseReason? {
   copy try @reasons.first_where(it => it.clause_id == clause.clause_id)
 }
 
-// The report has to have passed checked_deal.
-fn label_of(report: Report) -> DealLabel {
+// `deal` is what checked_deal made of the report.
+fn label_of(report: Report, deal: Deal) -> DealLabel {
+  claim if report.describes(deal) { report.is_labeled(result) }
+  claim every id, _ in result.terms { deal.is_off_ladder(id) }
+
   var terms = Map<Text, ContractText>()
-  for clause in report.clauses {
-    if report.reason_for(clause) is some(given) and given.reason == :off_ladder {
-      terms[clause.clause_id] = ContractText.of(given.terms) else panic("the terms were checked")
+  for at, negotiation in deal.negotiations {
+    invariant if report.describes(deal) {
+      every i in 0..at { report.clauses[i].has_terms_in(terms, report) }
     }
+
+    invariant every id, _ in terms { deal.is_off_ladder(id) }
+
+    if negotiation.reason != :off_ladder { continue }
+    typed = report.reason_for(report.clauses[at])?.terms else panic("it has a reason")
+    terms[negotiation.clause_id] = ContractText.of(typed) else panic("the terms were checked")
   }
 
   DealLabel { name: report.name, note: report.note, terms }
@@ -284,10 +294,14 @@ pub spec fn is_saved(db: State, id: Str, lawyer_id: Str, report: Report) -> Bool
 }
 
 spec fn Report.is_labeled(self, label: DealLabel) -> Bool {
-  @name == label.name and @note == label.note and every clause in @clauses {
-    if clause.reason_in(self) is some(given) and given.reason == :off_ladder {
-      label.terms.get(clause.clause_id) == given.terms
-    }
+  @name == label.name
+    and @note == label.note
+    and every clause in @clauses { clause.has_terms_in(label.terms, self) }
+}
+
+spec fn ClauseReport.has_terms_in(self, terms: Map<Text, ContractText>, report: Report) -> Bool {
+  if @reason_in(report) is some(given) and given.reason == :off_ladder {
+    terms.get(@clause_id) == given.terms
   }
 }
 
@@ -295,9 +309,7 @@ spec fn Report.is_labeled(self, label: DealLabel) -> Bool {
 spec fn has_no_other_terms(db: State, id: Str) -> Bool {
   deal = db.deals.row(id) else return false
   label = db.labels.row(id)?.read(private_rows.read_as(deal.lawyer_id)) else return false
-  every clause_id, _ in label.terms {
-    any it in deal.negotiations { it.clause_id == clause_id and it.reason == :off_ladder }
-  }
+  every clause_id, _ in label.terms { deal.is_off_ladder(clause_id) }
 }
 
 spec fn Report.describes(self, deal: Deal) -> Bool {

@@ -75,6 +75,13 @@ pub fn Deal.negotiation_of(self, clause_id: Str) -> Negotiation? {
   @negotiations.first_where(it => it.clause_id == clause_id)
 }
 
+pub fn Deal.is_off_ladder(self, clause_id: Str) -> Bool {
+  claim result
+    == (any it in @negotiations { it.clause_id == clause_id and it.reason == :off_ladder })
+
+  @negotiations.any(it => it.clause_id == clause_id and it.ending() == :off_ladder)
+}
+
 pub data DealIndexes { lawyer: store.Index<Text> }
 
 pub DealIndexes is store.Indexes<Text, Deal> {

@@ -127,7 +127,10 @@ pub fn summarize(negotiations: [Negotiation]) -> Summary {
 }
 
 pub fn count_endings(negotiations: [Negotiation]) -> EndingCounts {
-  claim every ending: Ending { result.count(ending) == negotiations.count(it => it.ending() == ending) }
+  claim every ending: Ending {
+    result.count(ending) == negotiations.count(it => it.ending() == ending)
+  }
+
   claim total_of(result) == negotiations.size
 
   EndingCounts {

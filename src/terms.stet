@@ -32,34 +32,38 @@ export query list(
         == (access.is_open_to(db, id, user)
           and db.deals.row(id) is some(deal)
           and period.includes(deal.ended_on, now)
-          and deal.negotiations.any(it => it.clause_id == clause_id and it.reason == :off_ladder))
+          and deal.is_off_ladder(clause_id))
     }
   }
 
   // Each comes with its own terms for that clause.
   claim if db.is_valid() and succeeds {
-    every it in result {
-      access.saved_terms(db, it.deal_id, clause_id) == it.text
-        and access.saved_name(db, it.deal_id) == it.deal_name
-        and access.reporter_name(db, it.deal_id) == it.lawyer
-        and db.deals.row(it.deal_id)?.ended_on == it.ended_on
-    }
+    every it in result { it.is_saved_in(db, clause_id) }
   }
 
   deals = access.deals(db, user)
-    .filter(row => period.includes(row.1.ended_on, now) and is_off_ladder(row.1, clause_id))
-  deals.map(((id, deal)) => {
-    label = access.label(db, user, id, :open)
-    AgreedTerms {
-      deal_id: id,
-      deal_name: label.name,
-      lawyer: account.name_of(db, deal.lawyer_id),
-      ended_on: deal.ended_on,
-      text: label.terms[clause_id],
-    }
-  })
+    .filter(row => period.includes(row.1.ended_on, now) and row.1.is_off_ladder(clause_id))
+  deals.map(((id, deal)) => agreed_terms(db, user, id, deal, clause_id))
 }
 
-fn is_off_ladder(deal: Deal, clause_id: Str) -> Bool {
-  deal.negotiations.any(it => it.clause_id == clause_id and it.ending() == :off_ladder)
+fn agreed_terms(db: State, user: User, id: Str, deal: Deal, clause_id: Str) -> AgreedTerms {
+  claim if db.is_valid() and db.deals.row(id) == deal and access.is_open_to(db, id, user) {
+    succeeds and result.deal_id == id and result.is_saved_in(db, clause_id)
+  }
+
+  label = access.label(db, user, id, :open)
+  AgreedTerms {
+    deal_id: id,
+    deal_name: label.name,
+    lawyer: account.name_of(db, deal.lawyer_id),
+    ended_on: deal.ended_on,
+    text: label.terms[clause_id],
+  }
+}
+
+spec fn AgreedTerms.is_saved_in(self, db: State, clause_id: Str) -> Bool {
+  access.saved_terms(db, @deal_id, clause_id) == @text
+    and access.saved_name(db, @deal_id) == @deal_name
+    and access.reporter_name(db, @deal_id) == @lawyer
+    and db.deals.row(@deal_id)?.ended_on == @ended_on
 }

@@ -3,7 +3,6 @@ import test_tabs { BrowserTab, css }
 import server/scenarios { TestClient, becomes_true }
 import ./account { joined }
 import ./bending { Team, birch_terms, five_deals, totals }
-import ./funnels { rates }
 import ./main { play }
 import ./people { invited }
 import ./playbook { Ladder }

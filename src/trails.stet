@@ -39,16 +39,24 @@ export query list(user: User, db: State, now: Now, clause_id: Text, period: Peri
 
   deals = access.nameless_deals(db, period, now)
     .filter(row => row.1.negotiation_of(clause_id) is not none)
-  deals.map(((id, deal)) => {
-    negotiation = deal.negotiation_of(clause_id) else panic("only deals with the clause are listed")
-    Trail {
-      deal: named_deal(db, user, id, deal),
-      month: deal.ended_on.year_month(),
-      status: deal.status,
-      stops: stops_of(db, negotiation),
-      ending: negotiation.ending(),
-    }
-  })
+  deals.map(((id, deal)) => Trail(named_deal(db, user, id, deal), db, deal, clause_id))
+}
+
+fn Trail.new(named: NamedDeal?, db: State, deal: Deal, clause_id: Str) -> Trail {
+  claim if deal.negotiation_of(clause_id) is some(it) and db.has_wordings(it.clause_id, it.offers) {
+    succeeds
+  }
+
+  claim if succeeds { result.deal == named and result.follows(deal, db, clause_id) }
+
+  negotiation = deal.negotiation_of(clause_id) else panic("only deals with the clause are listed")
+  Trail {
+    deal: named,
+    month: deal.ended_on.year_month(),
+    status: deal.status,
+    stops: stops_of(db, negotiation),
+    ending: negotiation.ending(),
+  }
 }
 
 fn named_deal(db: State, user: User, id: Str, deal: Deal) -> NamedDeal? {

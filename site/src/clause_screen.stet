@@ -67,7 +67,9 @@ view ClauseScreen(
 view FullFunnel(funnel: Funnel) {
   <div class="card stack full-funnel">
     <FunnelChart steps={funnel.steps}>
-      view details(step) { <StepDetails step={step} step_count={funnel.steps.size}/> }
+      view details(step) {
+        <StepDetails step={step} step_count={funnel.steps.size}/>
+      }
     </FunnelChart>
     <EndingTotals counts={funnel.endings}/>
   </div>

@@ -22,7 +22,9 @@ pub view Figures(deal_count: Int, summary: Summary, statuses: StatusCounts? = no
     <div>
       <dt>"Deals reported"</dt>
       <dd>{deal_count.with_commas()}</dd>
-      if statuses is some(counts) and deal_count > 0 { <dd class="statuses">{describe(counts)}</dd> }
+      if statuses is some(counts) and deal_count > 0 {
+        <dd class="statuses">{describe(counts)}</dd>
+      }
     </div>
     if summary.agreed_rate is some(rate) {
       <div>

@@ -82,7 +82,9 @@ view ThresholdDialog(often: Often, on.close) {
       }
     >
       <h2>"How often is often?"</h2>
-      <p>"A step that's never been accepted is flagged once this many deals have offered it. An offer that went unanswered doesn't count."</p>
+      <p>
+        "A step that's never been accepted is flagged once this many deals have offered it. An offer that went unanswered doesn't count."
+      </p>
       <Field label="Number of deals" type="number" value={edit @draft} required/>
       <FormButtons save="Save" on.cancel={on.close()}/>
     </form>

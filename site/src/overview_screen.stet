@@ -28,7 +28,11 @@ view OverviewScreen(edit period: Period = :all_time) at "/" in Shell {
   if @overview.funnels.is_empty() {
     <NoClauses is_head={@me.is_head}/>
   } else {
-    <Figures deal_count={@overview.deal_count} summary={@overview.summary} statuses={@overview.statuses}/>
+    <Figures
+      deal_count={@overview.deal_count}
+      summary={@overview.summary}
+      statuses={@overview.statuses}
+    />
     <FlaggedSteps overview={@overview} period={@period} is_head={@me.is_head}/>
     <BendOrLose funnels={@overview.funnels} period={@period}/>
     <section>

@@ -64,7 +64,8 @@ view ClauseFields(edit details: Draft<ClauseDetails>) {
   </label>
 }
 
-// The wording starts as the `agreed` terms, if there are any. What's saved has no tie to their deal.
+// The wording starts as the `agreed` terms, if there are any. What's saved has no tie to their
+// deal.
 pub view NewPositionDialog(clause_id: Str, agreed: AgreedTerms? = none, on.close) {
   var draft =
     Draft<Words>.blank().preset((edit new) => if agreed is some(it) { new.text.set(it.text) })
@@ -75,12 +76,16 @@ pub view NewPositionDialog(clause_id: Str, agreed: AgreedTerms? = none, on.close
       key={clause_id}
       on.submit={
         _ = await Server.ladders.add(clause_id, form)
-        if agreed is not none { toasts.show("It's now the ladder's last step.", kind: :success) }
+        if agreed is not none {
+          toasts.show("It's now the ladder's last step.", kind: :success)
+        }
         on.close()
       }
     >
       <h2>"New position"</h2>
-      <drafts.Autosave name={if agreed is some(it) { "position from {it.deal_id}" } else { "new position" }}/>
+      <drafts.Autosave
+        name={if agreed is some(it) { "position from {it.deal_id}" } else { "new position" }}
+      />
       <WordsFields words={edit @draft}/>
       if agreed is not none {
         <p class="alert warning">

@@ -39,7 +39,11 @@ pub view TermsTable(clause_id: Text, period: Period, is_head: Bool) {
           <div class="stack terms">
             <p class="contract-text">{agreed.text}</p>
             if is_head {
-              <button class="small" aria-label="Add to the ladder, from {agreed.deal_name}" on.click={@adding = agreed}>
+              <button
+                class="small"
+                aria-label="Add to the ladder, from {agreed.deal_name}"
+                on.click={@adding = agreed}
+              >
                 <Icon name={icons.plus}/>"Add to the ladder"
               </button>
             }

@@ -25,6 +25,16 @@ proof fn each_deal_counts_once(deals: [(Text, Deal)], clause_id: Str) {
   claim stand_for(negotiations_in(deals, clause_id), deals, clause_id)
 }
 
+proof fn each_deal_ends_once(deals: [(Text, Deal)], clause_id: Str) {
+  claim negotiations_in(deals, clause_id).size
+    == deals.count(row => row.1.negotiations.any(it => it.clause_id == clause_id))
+  claim every ending: Ending {
+    negotiations_in(deals, clause_id).count(it => it.ending() == ending) == deals.count(
+      row => row.1.negotiations.any(it => it.clause_id == clause_id and it.ending() == ending)
+    )
+  }
+}
+
 spec fn Step.is_tallied_from(
   self,
   negotiations: [Negotiation],
@@ -50,7 +60,10 @@ spec fn Funnel.is_made_from(
   @clause_id == clause.id
     and @details == clause.details
     and @summary.negotiated == negotiations.size
-    and @endings == count_endings(negotiations)
+    and tallies.total_of(@endings) == negotiations.size
+    and (every ending: Ending {
+      @endings.count(ending) == negotiations.count(it => it.ending() == ending)
+    })
     and @steps.map(step => step.position) == clause.positions.filter(it => it.standing != :retired)
     and @retired.map(step => step.position)
       == clause.positions.filter(it => it.standing == :retired)
@@ -70,6 +83,7 @@ proof fn made_funnel_is_true(
   claim funnel.is_true_of(db, deals)
 
   each_deal_counts_once(deals, clause.id)
+  each_deal_ends_once(deals, clause.id)
   prove every step in funnel.steps + funnel.retired { step.counts(db, deals, clause.id) } by {
     tallied_step_counts(step, db, deals, clause.id, latest)
   }
@@ -97,6 +111,11 @@ proof fn tallied_step_counts(
   }
 }
 
+proof fn true_flags_closed_nothing(funnel: Funnel, db: State, deals: [(Text, Deal)]) {
+  require funnel.is_true_of(db, deals)
+  claim funnel.flags_nothing_that_closed(db)
+}
+
 proof fn filter_keeps_positions(steps: [Step], keep: fn(Position) -> Bool) {
   claim steps.filter(step => keep(step.position)).map(step => step.position)
     == steps.map(step => step.position).filter(keep)
@@ -112,6 +131,12 @@ spec fn has_any(deal: Deal, clauses: [Clause]) -> Bool {
 
 spec fn statuses_in(deals: [(Text, Deal)], clauses: [Clause]) -> [Status] {
   deals.filter(row => has_any(row.1, clauses)).map(row => row.1.status)
+}
+
+proof fn statuses_are_counted(deals: [(Text, Deal)], clauses: [Clause], db: State, status: Status) {
+  require every id: Text { is_in_use(db, id) == clauses.any(clause => clause.id == id) }
+  claim statuses_in(deals, clauses).count(it => it == status)
+    == count_with_status(db, deals, status)
 }
 
 proof fn are_those_in_use(
