@@ -243,6 +243,20 @@ function planRound(lawyer) {
   ]
 }
 
+// Every clause ends off the ladder, with the most terms allowed, in the longest characters.
+async function reportLongestTerms(lawyer) {
+  const longest = letter => ({
+    ...newReport([]),
+    clauses: clauses.map(clause => ({ ...negotiate(clause, 0), outcome: "none_accepted" })),
+    reasons: clauses.map(({ id }) => ({ clause_id: id, reason: "off_ladder", terms: letter.repeat(10_000) })),
+  })
+  const was = longest("𝐖"), now = longest("𝐗")
+  const id = await timed(lawyer, "reports/add", { report: was })
+  await timed(lawyer, "reports/correct", { id, change: { was, now } })
+  assertSent((await timed(head, "deals/one", { id })).report, now)
+  deals.set(id, { id, lawyer, report: now })
+}
+
 async function playRound() {
   const plans = [...team.map(planRound), clauses.map(clause => planRewording(oneOf(clause.positions)))]
   await Promise.all(plans.map(async plan => { for (const send of plan) await send() }))
@@ -381,6 +395,7 @@ try {
   for (const name of ["ann", "bo", "cy", "di", "ed"]) await invite(name)
   for (let i = 0; i < clauseCount; i++) await addClause(`Clause ${i}`)
   for (let round = 0; round < roundCount; round++) await playRound()
+  for (const lawyer of team) await reportLongestTerms(lawyer)
   assert.ok([...deals.values()].filter(deal => deal.report.clauses.length === clauseCount).length >= 2000)
   await compareAll()
   assert.ok(coldCount > 0, "some steps have gone cold")
