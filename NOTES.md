@@ -42,6 +42,7 @@ Rates:
 - A step shows how many of its offers went unanswered, and its bar leaves them out. If all of them did, it has no rate, and isn't called "Not offered". They still count in "Rounds on average".
 - Each funnel shows how many of its deals ended each way, and the overview splits "Deals reported" into signed, lost and not recorded. A count of "not recorded" is left out while it's 0.
 - "Where we bend or lose" lists the clauses that broke a deal or ended off the ladder in the period: most deals broken first, then most off the ladder, then the funnels' order.
+- "Closed on our ladder", and "Clauses accepted" in the Deals list, count only the clauses that ended on the ladder, whether the deal was signed or lost.
 - A clause's tab of terms has those of the period that the viewer may read, latest end date first. The head can add any of them to the ladder, after editing them and being warned that everyone will see them. The new position goes last, with an empty tally, and has no tie to the deal, which stays off the ladder.
 - A position that the head marks as skipped keeps its place and its tally, and leaves the list of steps to look at. One that's retired leaves the ladder, and its tally stays in the clause's history. Either can still be reported, and can be brought back.
 - If a step's current wording was offered and answered often in the period, and accepted only before it, the overview and the clause's funnel say "Last accepted in" the latest month in which an accepting deal ended. The step has no warning color and isn't among the steps that only add a round, and the advice on a flagged step may point to it.

@@ -1,6 +1,6 @@
 # How Far We Had to Bend
 
-A web app for a company's legal team. The head writes a playbook of contract clauses, each with a ladder of positions from the favorite to the last resort. Lawyers report what they offered in each deal, and what was accepted. The app draws a funnel for every clause, and flags the steps that only add a round.
+A web app for a company's legal team. The head writes a playbook of contract clauses, each with a ladder of positions from the favorite to the last resort. Lawyers report whether each deal was signed or lost, what they offered, and how each clause ended. The app draws a funnel for every clause, flags the steps that only add a round, and lists the clauses where the team bends past its ladder or loses deals.
 
 ## Starting it
 
@@ -19,30 +19,35 @@ NOTES.md has the rules. The proofs are about the server's queries and mutations,
 - Nobody is given a name that someone else on the team has.
 - No wording is ever changed or removed, and no clause is removed.
 - Only its own lawyer writes or corrects a report, and only they or the head delete it.
+- Every new deal is signed or lost, and none that is goes back to not recorded.
 - No deal is given an end date later than tomorrow in UTC. The hour from which tomorrow is allowed is only tested, and so is the forms' own limit, which is today on the lawyer's device.
 - Every saved deal has a name, which belongs to its lawyer, and names only wordings that its clauses have had. A new release checks the rows that it finds for this too.
 
 **Proved of reports** (src/reports.stet, src/deals.stet and share/namesakes.stet):
-- A new or corrected report is saved just as it was sent: its name, note, date, clauses, offers, their order and each outcome. Adding, correcting or deleting one changes no other.
-- A report is accepted just if it makes sense, and its lawyer has no other with the same name and end date. So it has no clause or offer twice, and accepts only what it offered, which a deal's type also checks at run time. The same goes for a correction from a form that's up to date. That an out-of-date one is refused is only tested.
+- A new or corrected report is saved just as it was sent: its name, note, date, signed or lost, clauses, offers, their order, each ending and the terms off the ladder. It's saved with no terms for any other ending. Adding, correcting or deleting one changes no other.
+- A report is accepted just if it makes sense, and its lawyer has no other with the same name and end date. So it has no clause or offer twice, accepts only what it offered, and has only endings that fit its deal, which a deal's type also checks at run time. Its terms aren't blank or over 10,000 characters. The same goes for a correction from a form that's up to date. That an out-of-date one is refused is only tested.
+- Every clause of a signed deal was agreed, on the ladder or off it.
 - A report's form is sent just that person's own deals, even if they're the head. The search among them finds the latest other deal with the same name, just if there is one. That the form passes it the right things, and draws its warning, is only tested.
 
-**Proved of funnels** (src/funnels.stet, src/tallies.stet, src/acceptances.stet and src/promises.stet):
+**Proved of funnels** (src/funnels.stet, src/tallies.stet, src/acceptances.stet, src/promises.stet and share/endings.stet):
 - Anyone on the team can get any clause with all of its wordings, and its funnel. The overview has one funnel for each clause that isn't archived.
 - A funnel has its clause's name and each of its positions, with the ladder in its saved order. That a move saves the right order is only tested, and so are the steps' numbers.
-- Each wording, current or earlier, has its own tally, which counts just the period's saved deals whose reports say that they offered it. Its rate is less than a point from the truth. A period begins with the right calendar month.
-- A wording is flagged just when it was offered often in the period, and no saved deal of any date has accepted it. If it was offered often and accepted only outside the period, it comes with the latest month in which an accepting deal ended, and otherwise with no month.
+- Each wording, current or earlier, has its own tally, which counts just the period's saved deals whose reports say that they offered it. The last offer in a clause that was left open counts only as unanswered. Its rate is less than a point from the truth. A period begins with the right calendar month.
+- A wording is flagged just when it was offered and answered often in the period, and no saved deal of any date has accepted it. If it was that often, and was accepted only outside the period, it comes with the latest month in which an accepting deal ended, and otherwise with no month.
+- A funnel has the number of the period's deals in which its clause ended each way, and those add up to its deals. The overview has the number that were signed, lost and not recorded, among those with a clause that isn't archived.
+- Given the funnels' counts, "Where we bend or lose" picks just the clauses that broke a deal or ended off the ladder, in the order that NOTES.md gives. That the page passes it those counts, and draws its answer, is only tested.
 - A rewording from a form that's up to date is saved without the space around its words, unless that leaves them blank. If they're new, the overview and the clause's screen are then sent them with an empty tally, and if not, nothing changes.
 
 **Proved of old wordings** (src/deals.stet, src/trails.stet and src/promises.stet):
-- An opened report has each offer, in order, in the very wording that was reported, and no rewording changes that. A clause's list of deals has those wordings' titles.
+- An opened report has each offer, in order, in the very wording that was reported, and no rewording changes that. A clause's list of deals has those wordings' titles. Both have the clause's ending, and whether the deal was signed or lost.
 
-**Proved of deals' names** (src/promises.stet, src/deals.stet, src/trails.stet and src/main.stet):
+**Proved of deals' names, notes and terms** (src/promises.stet, src/deals.stet, src/terms.stet, src/trails.stet and src/main.stet):
 - A deal is listed by name, and opens, for its lawyer and the head and for nobody else. It comes with the name of the lawyer who reported it.
-- Five queries and three mutations can open a name or a note, and the compiler checks that no other call does. Each of the eight gives a lawyer the same answer or the same refusal, whatever a colleague's deal is called and whatever its note says. The mutations don't copy them to another table. The server does keep its answer to a correction, to repeat to that lawyer, and its files aren't encrypted.
-- The compiler also checks that no other call can wrap up a guess, to compare it with a saved name and note. That they reach no log or mail is only tested.
+- A clause's tab of terms is sent just the period's deals that the viewer may open and that ended off its ladder, each with its own terms. Their order is only tested.
+- Six queries and three mutations can open a name, a note or terms, and the compiler checks that no other call does. Each of the nine gives a lawyer the same answer or the same refusal, whatever a colleague's deal is called and whatever its note and terms say. The mutations don't copy them to another table. The server does keep its answer to a correction, to repeat to that lawyer, and its files aren't encrypted.
+- The compiler also checks that no other call can wrap up a guess, to compare it with a saved name, note and terms. That they reach no log or mail is only tested.
 
-**The rest is only tested.** That includes invitations and signing in, that only the head manages the team, which spellings count as the same name, that no two clauses have one name, the figures above the funnels (apart from the overview's count of deals), the refusals' messages, and all that the page draws or sends. The tests also cover stale screens, lost replies and crashes. src/long_text.tests measures the signed-in screens and dialogs in Chromium at a phone's width, with the longest text allowed. src/races.tests has people act at once, beginning from every order of their calls, though it only samples what happens within each. test/large_team.sh has six people report, correct and delete over 2,000 deals on the built server while the head rewords, and compares what they're sent with a plain model.
+**The rest is only tested.** That includes invitations and signing in, that only the head manages the team, which spellings count as the same name, that no two clauses have one name, the figures above the funnels (apart from the counts of deals), that terms which the head adds to a ladder go last with an empty tally, the refusals' messages, and all that the page draws or sends. The tests also cover stale screens, lost replies and crashes. src/earlier_release.tests opens the data and the unfinished reports that the release before signed and lost deals wrote. src/long_text.tests measures the signed-in screens and dialogs in Chromium at a phone's width, with the longest text allowed. src/races.tests has people act at once, beginning from every order of their calls, though it only samples what happens within each. test/large_team.sh has six people report, correct and delete over 2,000 deals on the built server while the head rewords, some with the longest terms allowed, and compares what they're sent with a plain model.
 
 ## Reading the code
 
