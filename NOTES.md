@@ -1,7 +1,7 @@
 # Notes
 
 ## Open questions
-None.
+- Should a lawyer be told that their deal matches a colleague's? The ticket on duplicates says that it doesn't matter who reported two deals, but the mark would give away the colleague's deal's name, which rule 3 forbids. So for now a lawyer sees only the matches among their own deals, and only the head sees those between two people's.
 
 ## Rules that must always hold
 Who may see and do what:
@@ -28,10 +28,18 @@ Rates:
 15. A wording is flagged just when it was offered and answered often in the period shown, and no saved deal of any date has accepted it. So one that any saved deal has accepted is never flagged, in any period. A deal that accepted an earlier wording doesn't clear the current one.
 16. A clause's endings add up to its deals, in every period.
 
+Possible duplicates:
+
+17. Matching goes both ways, and no deal matches itself.
+18. A mark never changes a report, a tally or a flag.
+
 ## Other rules that a user would notice
 - "Often" is 5 deals, until the head chooses another number.
 - There may be several heads, and each sees every deal's name.
-- A deal that two lawyers report counts twice, until the head deletes one.
+- A deal that's reported twice counts twice, until someone deletes one.
+- Two saved deals match if they have the same name and ended at most 30 days apart, whatever their clauses and whether they were signed or lost. A deal is marked "Possible duplicate" for someone who may open both it and a match. So a lawyer sees no mark on a colleague's deal, and none because of one.
+- The mark is in the Deals list, which can be filtered by it, on the deal's screen, and in a clause's "Deal by deal", even if the match is outside the period or doesn't have the clause. It follows each report, correction and deletion, and can't be dismissed.
+- A deal's screen lists its own matches, and not theirs. The latest end date comes first, and ties go by the lawyer's name from A to Z, without regard to case or accents.
 - A position's title is part of its wording, so changing either is a rewording. Space around them doesn't count. Going back to earlier words is a rewording too.
 - An earlier wording can still be reported, since a deal may have been under way when it changed. It counts toward that wording's own tally. A deal may also name a wording that was written after it ended, and counts in that wording's tally. The form warns first if that's a rewording.
 - Positions can be offered in any order, and any offer may be the accepted one, since the other side can come back to an earlier one.
