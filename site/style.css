@@ -116,6 +116,8 @@ details > .choice { margin-top: .5rem }
   padding: .75rem 1rem; border-radius: var(--radius); background: var(--muted);
 }
 .rounds > .accepted { background: var(--success-soft) }
+.matches { display: grid; gap: .5rem; padding: 0; list-style: none }
+.matches > li { margin: 0 }
 .agreed-terms { padding: .75rem 1rem; border-radius: var(--radius); background: var(--selected) }
 
 /* Signing in */

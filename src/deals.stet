@@ -7,6 +7,7 @@ import ../share/names { key_of }
 import ../share/namesakes { OwnDeal }
 import ./access
 import ./account
+import ./duplicates { Match }
 import ./reports { Report }
 import ./rounds { Round, are_rounds_of, rounds_of }
 import ./state { State }
@@ -31,6 +32,7 @@ pub data OpenDeal {
   lawyer: Text,
   clauses: List<NegotiatedClause>,
   may_correct: Bool,
+  matches: List<Match>,
 }
 
 export query list(user: User, db: State) -> List<ListedDeal> {
@@ -112,5 +114,6 @@ export query one(user: User, db: State, id: Text) -> OpenDeal {
       ending: it.ending(),
     }),
     may_correct: access.may(user, :correct, deal.lawyer_id),
+    matches: duplicates.matches_of(db, user, id, deal.ended_on),
   }
 }

@@ -7,6 +7,7 @@ import widgets/toasts
 import ../../src/deals { NegotiatedClause }
 import ../../src/reports { Report }
 import ../../src/rounds { Round }
+import ./duplicate_parts { DuplicateBadge, MatchList }
 import ./ending_parts { EndingBadge, status_label }
 import ./layout { BackLink, Shell }
 
@@ -22,6 +23,7 @@ view DealScreen(id: Text) at "/deals/{id}" in Shell {
       <h1>{@report.name}</h1>
       <p class="row">
         <span class="badge">{status_label(@report.status)}</span>
+        if not @deal.matches.is_empty() { <DuplicateBadge/> }
         <span>"Ended {locale.date(@report.ended_on)} · Reported by {@deal.lawyer}"</span>
       </p>
     </hgroup>
@@ -29,6 +31,7 @@ view DealScreen(id: Text) at "/deals/{id}" in Shell {
     <DeleteButton id={id} report={@report}/>
   </header>
   if not @report.note.is_blank() { <p class="prose">{@report.note}</p> }
+  if not @deal.matches.is_empty() { <MatchList matches={@deal.matches}/> }
   for clause in @deal.clauses {
     <ClauseRounds
       clause={clause}

@@ -1,0 +1,135 @@
+// The mark on a deal that may have been reported twice.
+import calls { Edit }
+import test_tabs { BrowserTab, css }
+import server/scenarios { TestClient }
+import ./account { joined, signed_in }
+import ./deals
+import ./funnels { scores }
+import ./main { play }
+import ./people { id_of }
+import ./playbook { Ladder, add_ladder }
+import ./reports { Report, report }
+
+with scenarios, test_tabs
+
+data Team { head: TestClient, ann: TestClient, bo: TestClient, cap: Ladder, law: Ladder }
+
+fn Team.new() -> Team {
+  head = signed_in("head")
+  (cap, law) = (add_ladder(head, "Cap", ["Low", "Mid"]), add_ladder(head, "Law", ["Ours"]))
+  Team { head, ann: joined("ann"), bo: joined("bo"), cap, law }
+}
+
+// Reports a signed deal that accepted Low.
+fn add_deal(lawyer: TestClient, cap: Ladder, name: Str, ended_on: Str) -> Text {
+  sent = report(name, [cap.offered([1], accepted: 1)], ended_on, status: :signed)
+  lawyer.send(Server.reports.add(sent))
+}
+
+// Returns the ids of Ann's Acme and Bo's.
+fn add_acmes(team: Team) -> (Text, Text) {
+  anns = add_deal(team.ann, team.cap, "Acme MSA", "2027-02-10")
+  bos = add_deal(team.bo, team.cap, "acme  msa", "2027-02-12")
+  _ = add_deal(team.bo, team.cap, "Birch", "2027-02-10")
+  (anns, bos)
+}
+
+// Opens a deal's screen, which has to be marked just if it lists a match.
+fn shown_matches(tab: BrowserTab, id: Str) -> List<Text> {
+  tab.visit("/deals/{id}")
+  listed = tab.texts(css(".matches a"))
+  expect tab.is_visible("Delete")
+  expect tab.is_visible("Possible duplicate") == not listed.is_empty()
+  expect tab.is_visible("Matching deals") == not listed.is_empty()
+  listed
+}
+
+fn line(day: Str, lawyer: Str) -> Text { "Ended {day} · Reported by {lawyer}" }
+
+test "the head finds a deal that two lawyers reported, which counts twice until one is deleted" {
+  play(() => {
+    team = Team()
+    (anns, bos) = add_acmes(team)
+    tab = team.head.open_tab("/deals")
+    expect shown_matches(tab, anns) == [line("Feb 12, 2027", "bo")]
+    tab.click(line("Feb 12, 2027", "bo"))
+    expect tab.address() == "/deals/{bos}"
+    expect scores(team.head, team.cap)[0] == "3/3"
+
+    tab.click("Delete")
+    tab.click("Delete report")
+    expect shown_matches(tab, anns) == []
+    expect scores(team.head, team.cap)[0] == "2/2"
+  })
+}
+
+test "a lawyer isn't told that their deal matches a colleague's" {
+  play(() => {
+    team = Team()
+    (anns, bos) = add_acmes(team)
+    (lawyer, id) = each((team.ann, anns), (team.bo, bos))
+    tab = lawyer.open_tab("/deals")
+    expect shown_matches(tab, id) == []
+  })
+}
+
+test "30 days apart is a match and 31 isn't, and a match of a match isn't listed" {
+  play(() => {
+    Team { head, ann, cap, .. } = Team()
+    ids = ["2027-01-01", "2027-01-31", "2027-03-01"].map(day => add_deal(ann, cap, "Cedar", day))
+    tab = each(ann, head).open_tab("/deals")
+    expect shown_matches(tab, ids[1]) == [line("Mar 1, 2027", "ann"), line("Jan 1, 2027", "ann")]
+    for id in [ids[0], ids[2]] {
+      expect shown_matches(tab, id) == [line("Jan 31, 2027", "ann")]
+    }
+
+    desk = ann.open_tab("/deals/{ids[1]}/correct")
+    desk.type("Ended on", "2027-02-01")
+    desk.click("Save report")
+    expect shown_matches(tab, ids[0]) == []
+    expect shown_matches(tab, ids[1]) == [line("Mar 1, 2027", "ann")]
+    expect shown_matches(tab, ids[2]) == [line("Feb 1, 2027", "ann")]
+  })
+}
+
+test "a renewal isn't marked, and nor is a name with an accent, though the form still warns" {
+  play(() => {
+    Team { head, ann, cap, .. } = Team()
+    first = add_deal(ann, cap, "Elm", "2026-02-10")
+    desk = ann.open_tab("/report")
+    desk.type("Deal name", "Elm")
+    expect desk.texts(css(".namesake a")) == ["ended on February 10, 2026"]
+
+    ids = [first, add_deal(ann, cap, "Elm", "2027-02-10"), add_deal(ann, cap, "Élm", "2027-02-11")]
+    tab = each(ann, head).open_tab("/deals")
+    for id in ids { expect shown_matches(tab, id) == [] }
+  })
+}
+
+test "matches of one day go by the lawyer's name, and a disabled lawyer's still count" {
+  play(() => {
+    Team { head, ann, bo, cap, .. } = Team()
+    ids = [joined("cy"), bo, ann].map(lawyer => add_deal(lawyer, cap, "Fir", "2027-02-10"))
+    if each(false, true) {
+      head.send(Server.people.set_disabled(id_of(head, "cy"), true))
+    }
+
+    tab = head.open_tab("/deals")
+    expect shown_matches(tab, ids[1]) == [line("Feb 10, 2027", "ann"), line("Feb 10, 2027", "cy")]
+  })
+}
+
+test "A to Z takes no notice of case, accents or space, and comes after the date" {
+  play(() => {
+    Team { head, cap, .. } = Team()
+    id = add_deal(head, cap, "Fir", "2027-02-10")
+    for i, name in [" zed", "Fay", "Émile", "dee", "Cy"] {
+      lawyer = joined("lawyer{i}")
+      _ = lawyer.send(Server.account.rename(Edit.of("lawyer{i}", Text(name))))
+      _ = add_deal(lawyer, cap, "Fir", if name == "Cy" { "2027-02-09" } else { "2027-02-10" })
+    }
+
+    listed = head.send(Server.deals.one(id)).matches
+    expect listed.map(it => it.lawyer) == ["dee", "Émile", "Fay", " zed", "Cy"]
+  })
+}
