@@ -12,6 +12,7 @@ import ./reports { Report }
 import ./rounds { Round, are_rounds_of, rounds_of }
 import ./state { State }
 
+// `is_marked` is whether it's a possible duplicate.
 pub data ListedDeal {
   key id: Text,
   name: Text,
@@ -21,6 +22,7 @@ pub data ListedDeal {
   clause_count: Int,
   agreed_count: Int,
   offer_count: Int,
+  is_marked: Bool,
 }
 
 pub ListedDeal is fields.Fields
@@ -51,6 +53,7 @@ export query list(user: User, db: State) -> List<ListedDeal> {
     }
   }
 
+  marked = duplicates.marked_ids(db, user)
   access.deals(db, user).map(((id, deal)) => ListedDeal {
     id,
     name: access.label(db, user, id, :open).name,
@@ -60,6 +63,7 @@ export query list(user: User, db: State) -> List<ListedDeal> {
     clause_count: deal.negotiations.size,
     agreed_count: deal.negotiations.count(it => it.accepted is not none),
     offer_count: deal.negotiations.sum(it => it.offers.size),
+    is_marked: marked.has(id),
   })
 }
 

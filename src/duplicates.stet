@@ -25,6 +25,34 @@ pub fn matches_of(db: State, user: User, id: Str, ended_on: time.Date) -> List<M
     .sorted_by(it => (-it.ended_on.day_number(), alphabetical_key(it.lawyer)))
 }
 
+data Candidate { id: Text, name_key: Text, ended_on: time.Date }
+
+// Returns the ids of the deals that the user may open, and that have a match.
+pub fn marked_ids(db: State, user: User) -> Set<Text> {
+  candidates = access.deals(db, user).map(((id, deal)) => Candidate {
+    id,
+    name_key: name_key_of(db, user, id),
+    ended_on: deal.ended_on,
+  })
+
+  with_matching_neighbors(candidates.sorted_by(it => (it.name_key[..], it.ended_on.day_number())))
+}
+
+// In order of name and then date, a deal's nearest namesakes are beside it. So there's no need to
+// compare every pair, even if thousands of deals have one name.
+fn with_matching_neighbors(sorted: [Candidate]) -> Set<Text> {
+  var ids = Set<Text>()
+  for at in 1..sorted.size {
+    (earlier, later) = (sorted[at - 1], sorted[at])
+    if earlier.name_key == later.name_key and are_close(earlier.ended_on, later.ended_on) {
+      ids.add(earlier.id)
+      ids.add(later.id)
+    }
+  }
+
+  ids
+}
+
 fn name_key_of(db: State, user: User, id: Str) -> Text {
   key_of(access.label(db, user, id, :open).name)
 }

@@ -44,6 +44,13 @@ fn shown_matches(tab: BrowserTab, id: Str) -> List<Text> {
   listed
 }
 
+// Opens a table of deals, and returns the names that have the mark beside them.
+fn marked_in(tab: BrowserTab, address: Str) -> List<Text> {
+  tab.visit(address)
+  expect tab.is_visible(css("table"))
+  tab.texts(css("td:first-child:has(.duplicate) a"))
+}
+
 fn line(day: Str, lawyer: Str) -> Text { "Ended {day} · Reported by {lawyer}" }
 
 test "the head finds a deal that two lawyers reported, which counts twice until one is deleted" {
@@ -51,6 +58,12 @@ test "the head finds a deal that two lawyers reported, which counts twice until 
     team = Team()
     (anns, bos) = add_acmes(team)
     tab = team.head.open_tab("/deals")
+    expect marked_in(tab, "/deals") == ["acme msa", "Acme MSA"] and tab.is_visible("Birch")
+    tab.click("Filter by Duplicates")
+    tab.click("Possible duplicate")
+    expect tab.texts(css("td:first-child"))
+      == ["acme msa Possible duplicate", "Acme MSA Possible duplicate"]
+
     expect shown_matches(tab, anns) == [line("Feb 12, 2027", "bo")]
     tab.click(line("Feb 12, 2027", "bo"))
     expect tab.address() == "/deals/{bos}"
@@ -58,8 +71,13 @@ test "the head finds a deal that two lawyers reported, which counts twice until 
 
     tab.click("Delete")
     tab.click("Delete report")
-    expect shown_matches(tab, anns) == []
+    expect marked_in(tab, "/deals") == [] and shown_matches(tab, anns) == []
     expect scores(team.head, team.cap)[0] == "2/2"
+
+    tab.visit("/deals")
+    tab.click("Filter by Duplicates")
+    tab.click("Possible duplicate")
+    expect tab.count(css("td a")) == 0
   })
 }
 
@@ -69,7 +87,7 @@ test "a lawyer isn't told that their deal matches a colleague's" {
     (anns, bos) = add_acmes(team)
     (lawyer, id) = each((team.ann, anns), (team.bo, bos))
     tab = lawyer.open_tab("/deals")
-    expect shown_matches(tab, id) == []
+    expect marked_in(tab, "/deals") == [] and shown_matches(tab, id) == []
   })
 }
 
@@ -78,6 +96,7 @@ test "30 days apart is a match and 31 isn't, and a match of a match isn't listed
     Team { head, ann, cap, .. } = Team()
     ids = ["2027-01-01", "2027-01-31", "2027-03-01"].map(day => add_deal(ann, cap, "Cedar", day))
     tab = each(ann, head).open_tab("/deals")
+    expect marked_in(tab, "/deals") == ["Cedar", "Cedar", "Cedar"]
     expect shown_matches(tab, ids[1]) == [line("Mar 1, 2027", "ann"), line("Jan 1, 2027", "ann")]
     for id in [ids[0], ids[2]] {
       expect shown_matches(tab, id) == [line("Jan 31, 2027", "ann")]
@@ -86,6 +105,9 @@ test "30 days apart is a match and 31 isn't, and a match of a match isn't listed
     desk = ann.open_tab("/deals/{ids[1]}/correct")
     desk.type("Ended on", "2027-02-01")
     desk.click("Save report")
+    tab.visit("/deals")
+    expect tab.texts(css("td:first-child"))
+      == ["Cedar Possible duplicate", "Cedar Possible duplicate", "Cedar"]
     expect shown_matches(tab, ids[0]) == []
     expect shown_matches(tab, ids[1]) == [line("Mar 1, 2027", "ann")]
     expect shown_matches(tab, ids[2]) == [line("Feb 1, 2027", "ann")]
@@ -102,6 +124,7 @@ test "a renewal isn't marked, and nor is a name with an accent, though the form 
 
     ids = [first, add_deal(ann, cap, "Elm", "2027-02-10"), add_deal(ann, cap, "Élm", "2027-02-11")]
     tab = each(ann, head).open_tab("/deals")
+    expect marked_in(tab, "/deals") == []
     for id in ids { expect shown_matches(tab, id) == [] }
   })
 }
@@ -115,6 +138,7 @@ test "matches of one day go by the lawyer's name, and a disabled lawyer's still 
     }
 
     tab = head.open_tab("/deals")
+    expect marked_in(tab, "/deals") == ["Fir", "Fir", "Fir"]
     expect shown_matches(tab, ids[1]) == [line("Feb 10, 2027", "ann"), line("Feb 10, 2027", "cy")]
   })
 }

@@ -4,6 +4,7 @@ import extra/data_table { FilterOption }
 import ../../share/endings { Status }
 import ../../src/account
 import ../../src/deals
+import ./duplicate_parts { DuplicateBadge, duplicate_label }
 import ./ending_parts { status_label }
 import ./layout { ReportLink, Shell }
 
@@ -17,6 +18,13 @@ view DealsScreen() at "/deals" in Shell {
     data_table.column("status", "Signed or lost", options: status_options(), searchable: false),
     data_table.column("agreed_count", "Clauses accepted", searchable: false),
     data_table.column("offer_count", "Offers made", searchable: false),
+    data_table.column(
+      "is_marked",
+      "Duplicates",
+      options: [FilterOption { value: "true", label: duplicate_label }],
+      hidden: true,
+      searchable: false,
+    ),
   ]
   live table = data_table.table(@listed, deal => deal.id, @columns, default_sort: "-ended_on")
 
@@ -36,10 +44,14 @@ view DealsScreen() at "/deals" in Shell {
   <data_table.DataTable table={@table} label="Deals" empty="No deals have been reported yet.">
     view cell(deal, field) {
       match field {
-        "name" => <a class="row-link" href="/deals/{deal.id}">{deal.name}</a>
+        "name" => {
+          <a class="row-link" href="/deals/{deal.id}">{deal.name}</a>
+          if deal.is_marked { " " <DuplicateBadge/> }
+        }
         "ended_on" => "{locale.date(deal.ended_on)}"
         "status" => "{status_label(deal.status)}"
         "agreed_count" => "{deal.agreed_count} of {deal.clause_count}"
+        "is_marked" => if deal.is_marked { {duplicate_label} }
         else => "{@table.cell_text(deal, field)}"
       }
     }

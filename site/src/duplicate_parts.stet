@@ -3,7 +3,9 @@ import locale
 import ../../share/end_dates { max_days_apart }
 import ../../src/duplicates { Match }
 
-pub view DuplicateBadge() { <span class="badge duplicate">"Possible duplicate"</span> }
+pub const duplicate_label = "Possible duplicate"
+
+pub view DuplicateBadge() { <span class="badge duplicate">{duplicate_label}</span> }
 
 pub view MatchList(matches: List<Match>) {
   <section>
