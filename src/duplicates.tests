@@ -51,6 +51,8 @@ fn marked_in(tab: BrowserTab, address: Str) -> List<Text> {
   tab.texts(css("td:first-child:has(.duplicate) a"))
 }
 
+fn deal_by_deal(clause: Ladder) -> Text { "/clauses/{clause.id}?tab=deals" }
+
 fn line(day: Str, lawyer: Str) -> Text { "Ended {day} · Reported by {lawyer}" }
 
 test "the head finds a deal that two lawyers reported, which counts twice until one is deleted" {
@@ -64,6 +66,7 @@ test "the head finds a deal that two lawyers reported, which counts twice until 
     expect tab.texts(css("td:first-child"))
       == ["acme msa Possible duplicate", "Acme MSA Possible duplicate"]
 
+    expect marked_in(tab, deal_by_deal(team.cap)) == ["Acme MSA", "acme msa"]
     expect shown_matches(tab, anns) == [line("Feb 12, 2027", "bo")]
     tab.click(line("Feb 12, 2027", "bo"))
     expect tab.address() == "/deals/{bos}"
@@ -72,6 +75,7 @@ test "the head finds a deal that two lawyers reported, which counts twice until 
     tab.click("Delete")
     tab.click("Delete report")
     expect marked_in(tab, "/deals") == [] and shown_matches(tab, anns) == []
+    expect marked_in(tab, deal_by_deal(team.cap)) == []
     expect scores(team.head, team.cap)[0] == "2/2"
 
     tab.visit("/deals")
@@ -88,6 +92,7 @@ test "a lawyer isn't told that their deal matches a colleague's" {
     (lawyer, id) = each((team.ann, anns), (team.bo, bos))
     tab = lawyer.open_tab("/deals")
     expect marked_in(tab, "/deals") == [] and shown_matches(tab, id) == []
+    expect marked_in(tab, deal_by_deal(team.cap)) == [] and tab.count(css(".duplicate")) == 0
   })
 }
 
@@ -111,6 +116,33 @@ test "30 days apart is a match and 31 isn't, and a match of a match isn't listed
     expect shown_matches(tab, ids[0]) == []
     expect shown_matches(tab, ids[1]) == [line("Mar 1, 2027", "ann")]
     expect shown_matches(tab, ids[2]) == [line("Feb 1, 2027", "ann")]
+  })
+}
+
+test "a lawyer sees no mark on colleagues' deals that match each other, and sees their own" {
+  play(() => {
+    Team { ann, bo, cap, .. } = Team()
+    for day in ["2027-02-10", "2027-02-11"] { _ = add_deal(bo, cap, "Acme", day) }
+    for day in ["2027-01-20", "2027-01-21"] { _ = add_deal(ann, cap, "Acme", day) }
+    tab = ann.open_tab(deal_by_deal(cap))
+    (colleagues, own): (Text, Text) = ("A colleague's deal", "Acme by ann Possible duplicate")
+    expect tab.texts(css("td:first-child")) == [colleagues, colleagues, own, own]
+  })
+}
+
+test "a match counts in Deal by deal even if it's outside the period, or lacks the clause" {
+  play(() => {
+    Team { ann, cap, law, .. } = Team()
+    _ = ann.send(Server.reports.add(report("Dune", [law.offered([1])], "2026-12-20")))
+    id = add_deal(ann, cap, "Dune", "2027-01-05")
+    (tab, address) = (ann.open_tab("/deals"), "{deal_by_deal(cap)}&period=last_3_months")
+    expect marked_in(tab, address) == ["Dune"] and tab.count(css("tbody tr")) == 1
+
+    tab.visit("/deals/{id}/correct")
+    tab.type("Deal name", "Dune pilot")
+    tab.click("Save report")
+    expect marked_in(tab, address) == [] and tab.is_visible("Dune pilot")
+    expect marked_in(tab, "/deals") == []
   })
 }
 

@@ -4,13 +4,16 @@ import server/backend { Now, User }
 import ../share/endings { Ending, Status }
 import ./access
 import ./account
+import ./duplicates
 import ./negotiations { Negotiation, Offer }
 import ./periods { Period }
 import ./rounds { rounds_of }
 import ./state { Deal, State }
 
 pub data Stop { offer: Offer, title: Text, is_accepted: Bool, is_reworded: Bool }
-pub data NamedDeal { id: Text, name: Text, lawyer: Text }
+
+// `is_marked` is whether it's a possible duplicate.
+pub data NamedDeal { id: Text, name: Text, lawyer: Text, is_marked: Bool }
 
 // `deal` is none for a colleague's.
 pub data Trail {
@@ -39,7 +42,10 @@ export query list(user: User, db: State, now: Now, clause_id: Text, period: Peri
 
   deals = access.nameless_deals(db, period, now)
     .filter(row => row.1.negotiation_of(clause_id) is not none)
-  deals.map(((id, deal)) => Trail(named_deal(db, user, id, deal), db, deal, clause_id))
+  marked = duplicates.marked_ids(db, user)
+  deals.map(
+    ((id, deal)) => Trail(named_deal(db, user, id, deal, marked.has(id)), db, deal, clause_id)
+  )
 }
 
 fn Trail.new(named: NamedDeal?, db: State, deal: Deal, clause_id: Str) -> Trail {
@@ -59,11 +65,11 @@ fn Trail.new(named: NamedDeal?, db: State, deal: Deal, clause_id: Str) -> Trail 
   }
 }
 
-fn named_deal(db: State, user: User, id: Str, deal: Deal) -> NamedDeal? {
+fn named_deal(db: State, user: User, id: Str, deal: Deal, is_marked: Bool) -> NamedDeal? {
   claim if db.is_valid() and db.deals.row(id) == deal { is_named_rightly(result, db, id, user) }
 
   label = try access.find_label(db, user, id)
-  NamedDeal { id, name: label.name, lawyer: account.name_of(db, deal.lawyer_id) }
+  NamedDeal { id, name: label.name, lawyer: account.name_of(db, deal.lawyer_id), is_marked }
 }
 
 fn stops_of(db: State, negotiation: Negotiation) -> List<Stop> {

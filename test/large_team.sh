@@ -86,6 +86,11 @@ function dealsIn(period, month) {
   return [...deals.keys()].sort().map(id => deals.get(id)).filter(isInPeriod)
 }
 
+const daysApart = (one, other) => Math.abs(Date.parse(one.ended_on) - Date.parse(other.ended_on)) / 86_400_000
+const areMatch = (one, other) => one !== other && one.report.name === other.report.name && daysApart(one.report, other.report) <= 30
+const matchesOf = (user, deal) => [...deals.values()].filter(other => maySee(user, other) && areMatch(deal, other))
+const isMarked = (user, deal) => matchesOf(user, deal).length > 0
+
 function percent(part, whole) {
   if (whole === 0) return null
   const nearest = Math.round(100 * part / whole)
@@ -328,7 +333,7 @@ async function compareFunnel(user, period, clause) {
 async function compareTrails(user, period, clause) {
   const [trails, counted] = await askAbout(period, user, "trails/list", { clause_id: clause.id })
   assertSent(trails, counted.flatMap(deal => negotiationsOf([deal], [clause]).map(negotiation => ({
-    deal: maySee(user, deal) ? { id: deal.id, name: deal.report.name, lawyer: deal.lawyer.name } : null,
+    deal: maySee(user, deal) ? { id: deal.id, name: deal.report.name, lawyer: deal.lawyer.name, is_marked: isMarked(user, deal) } : null,
     month: deal.report.ended_on.slice(0, 7),
     status: deal.report.status,
     ending: negotiation.ending,

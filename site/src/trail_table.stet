@@ -5,6 +5,7 @@ import locale
 import time
 import extra/data_table { FilterOption }
 import ../../src/trails { NamedDeal, Stop, Trail }
+import ./duplicate_parts { DuplicateBadge }
 import ./ending_parts { EndingBadge, ending_label, status_label }
 
 // What the table searches and sorts. A colleague's deal comes with no id, so a row goes by the
@@ -94,6 +95,7 @@ view DealName(deal: NamedDeal?) {
   if deal is some(named) {
     <a href="/deals/{named.id}">{named.name}</a>
     <small class="muted">" by {named.lawyer}"</small>
+    if named.is_marked { " " <DuplicateBadge/> }
   } else {
     <span class="muted with-icon"><Icon name={icons.lock}/>"A colleague's deal"</span>
   }
