@@ -1,14 +1,15 @@
 // The mark on a deal that may have been reported twice.
 import calls { Edit }
 import test_tabs { BrowserTab, css }
-import server/scenarios { TestClient }
+import server/scenarios { TestClient, becomes_true }
 import ./account { joined, signed_in }
 import ./deals
 import ./funnels { scores }
 import ./main { play }
-import ./people { id_of }
+import ./people { id_of, invited }
 import ./playbook { Ladder, add_ladder }
-import ./reports { Report, report }
+import ./reports { report }
+import ./trails
 
 with scenarios, test_tabs
 
@@ -187,5 +188,93 @@ test "A to Z takes no notice of case, accents or space, and comes after the date
 
     listed = head.send(Server.deals.one(id)).matches
     expect listed.map(it => it.lawyer) == ["dee", "Émile", "Fay", " zed", "Cy"]
+  })
+}
+
+test "an open screen follows the marks, and a head who is made a lawyer loses a colleague's" {
+  play(() => {
+    (Team { head, ann, cap, .. }, (deputy, deputy_id)) = (Team(), invited("deputy", :head))
+    id = add_deal(deputy, cap, "Acme", "2027-02-10")
+    tab = deputy.open_tab(each("/deals", "/deals/{id}", deal_by_deal(cap)))
+    _ = add_deal(ann, cap, "Acme", "2027-02-11")
+    expect becomes_true(20s, () => tab.count(css(".duplicate")) > 0)
+
+    head.send(Server.people.set_role(deputy_id, :lawyer))
+    tab.reload()
+    expect tab.screen().contains("Acme") and tab.count(css(".duplicate, .matches")) == 0
+  })
+}
+
+// ## A plain model
+
+// In order from A to Z.
+type Person = ann | bo | head
+
+// Names with the same `deal` read alike.
+table Name | text: Str                  | deal: Int {
+  plain    | "Acme Corp"                | 1
+  spaced   | " ACME\u{a0} corp\u{200b}" | 1
+  longer   | "Acme Corp 2"              | 2
+}
+
+// These are 30 and 31 days apart, across a year's end and a leap day. `number` counts the days.
+table Day | text: Str    | number: Int {
+  first   | "2023-12-31" | 0
+  second  | "2024-01-30" | 30
+  third   | "2024-01-31" | 31
+  fourth  | "2024-03-01" | 61
+  fifth   | "2024-03-02" | 62
+}
+
+data Sent { lawyer: Person, name: Name, day: Day }
+
+// Returns the ids of the matches that `viewer` is shown, in order.
+fn plain_matches(saved: Map<Text, Sent>, viewer: Person, id: Str) -> List<Text> {
+  var ids = List<Text>()
+  for day in reverse Day.all {
+    for lawyer in Person.all {
+      if viewer != :head and viewer != lawyer { continue }
+      if (day.number - saved[id].day.number).abs() > 30 { continue }
+      for other_id, it in saved {
+        is_namesake = other_id != id and it.name.deal == saved[id].name.deal
+        if is_namesake and it.day == day and it.lawyer == lawyer { ids.push(other_id) }
+      }
+    }
+  }
+
+  ids
+}
+
+test "everyone's marks and matches are those of a plain model, and every deal still counts" (
+  sent: [Sent; 8],
+) {
+  set_time_limit(5m)
+  play(() => {
+    Team { head, ann, bo, cap, .. } = Team()
+    people = [ann, bo, head]
+    var saved = Map<Text, Sent>()
+    for it in sent {
+      is_repeat = saved.any((_, other) => {
+        other.lawyer == it.lawyer and other.day == it.day and other.name.deal == it.name.deal
+      })
+
+      if is_repeat { continue }
+      saved[add_deal(people[Int(it.lawyer)], cap, it.name.text, it.day.text)] = it
+    }
+
+    expect scores(head, cap)[0] == "{saved.size}/{saved.size}"
+    for viewer in Person.all {
+      client = people[Int(viewer)]
+      ids = saved.keys().filter(id => viewer == :head or viewer == saved[id].lawyer)
+      for id in ids {
+        listed = client.send(Server.deals.one(id)).matches
+        expect listed.map(it => it.id) == plain_matches(saved, viewer, id)
+      }
+
+      marks = ids.map(id => (id, not plain_matches(saved, viewer, id).is_empty()))
+      expect client.send(Server.deals.list()).map(it => (it.id, it.is_marked)) == marks
+      named = client.send(Server.trails.list(cap.id, :all_time)).filter_map(it => it.deal)
+      expect named.map(it => (it.id, it.is_marked)) == marks
+    }
   })
 }

@@ -72,6 +72,17 @@ test "saved deals open, with the tallies that they had" {
   })
 }
 
+test "a deal that was already saved is marked once it has a match" {
+  play_on_old_data((ann, cap, fir_id) => {
+    scenarios.move_clock(25h)  // The last test says why.
+    _ = ann.send(Server.reports.add(report("fir", [cap.offered([1])])))
+    tab = ann.open_tab("/deals")
+    expect tab.texts(css("td:has(.duplicate) a")) == ["fir", "Fir"]
+    tab.visit("/deals/{fir_id}")
+    expect tab.texts(css(".matches a")) == ["Ended Mar 1, 2027 · Reported by ann"]
+  })
+}
+
 test "an unfinished report keeps what was typed and picked" {
   play_on_old_data((ann, _, _) => {
     tab = open_with_draft(ann, report_draft)

@@ -124,6 +124,33 @@ test "the longest text fits a phone on each screen that everyone has" {
   })
 }
 
+test "the longest names fit a phone with their marks" {
+  set_time_limit(5m)
+  play(() => {
+    (head, ann, cap) = small_team()
+    _ = ann.send(Server.account.rename(Edit.of("ann", wide(100))))
+    ids = ["2027-02-10", "2027-02-11"].map(day => {
+      ann.send(Server.reports.add(report(wide(120), [cap.offered([1], accepted: 1)], day)))
+    })
+
+    var tour = Tour(each(ann, head))
+    for id in ids {
+      tour.visit("/deals/{id}")
+      expect tour.tab.is_visible(css(".duplicate")) and tour.tab.count(css(".matches a")) == 1
+    }
+
+    for address in ["/clauses/{cap.id}?tab=deals", "/deals"] {
+      tour.visit(address)
+      expect tour.tab.texts(css(".duplicate")) == ["Possible duplicate", "Possible duplicate"]
+    }
+
+    tour.click("Filter by Duplicates")
+    tour.open("Possible duplicate")
+    tour.look("just the marked deals")
+    expect tour.misfits == []
+  })
+}
+
 test "the longest text fits a phone in a report's forms" {
   set_time_limit(5m)
   play(() => {

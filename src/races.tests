@@ -141,6 +141,25 @@ test "of two endings at once, one is saved with just its own terms, and the head
   })
 }
 
+test "two lawyers who report one deal at once are both saved, and marked just for the head" {
+  play(() => {
+    (head, ann, cap) = small_team()
+    (lawyers, sent) = ([ann, joined("bo")], report("Acme", [cap.offered([1])]))
+    first = ann.send(Server.reports.add(report("Acme", [cap.offered([1])], "2027-02-20")))
+    seen = Seen.of(ann.send(Server.reports.to_correct(first)))
+    raced = race(3, i => {
+      lawyer = lawyers.get(i) else return head.post_call(Server.reports.delete(first, seen))
+      lawyer.post_call(Server.reports.add(sent))
+    })
+
+    expect raced.statuses() == [200, 200, 200] and scores(head, cap)[0] == "0/2"
+    expect head.send(Server.deals.list()).map(it => it.is_marked) == [true, true]
+    for lawyer in lawyers {
+      expect lawyer.send(Server.deals.list()).map(it => it.is_marked) == [false]
+    }
+  })
+}
+
 test "a report that races the archiving of its clause counts just if it was accepted" {
   play(() => {
     (head, ann, cap) = small_team()
