@@ -12,6 +12,7 @@ import { tmpdir } from "node:os"
 import { setTimeout as sleep } from "node:timers/promises"
 
 const clauseCount = 12, stepCount = 5, roundCount = 8, dealsPerRound = 45
+const msPerDay = 86_400_000
 const password = "a-long-test-password"
 const statuses = ["signed", "lost", "not_recorded"]
 const endings = ["on_ladder", "off_ladder", "broke_deal", "left_open", "not_recorded"]
@@ -86,7 +87,7 @@ function dealsIn(period, month) {
   return [...deals.keys()].sort().map(id => deals.get(id)).filter(isInPeriod)
 }
 
-const daysApart = (one, other) => Math.abs(Date.parse(one.ended_on) - Date.parse(other.ended_on)) / 86_400_000
+const daysApart = (one, other) => Math.abs(Date.parse(one.ended_on) - Date.parse(other.ended_on)) / msPerDay
 const areMatch = (one, other) => one !== other && one.report.name === other.report.name && daysApart(one.report, other.report) <= 30
 const matchesOf = (user, deal) => [...deals.values()].filter(other => maySee(user, other) && areMatch(deal, other))
 const isMarked = (user, deal) => matchesOf(user, deal).length > 0
@@ -203,8 +204,8 @@ function newReport(negotiated) {
   return { name: `Secret deal ${number}`, note: `Secret note ${number}`, ended_on, status, clauses, reasons }
 }
 
-function planReport(lawyer, negotiated) {
-  const report = newReport(negotiated)
+function planReport(lawyer, negotiated, details = {}) {
+  const report = { ...newReport(negotiated), ...details }
   return async () => {
     const id = await call(lawyer, "reports/add", { report })
     deals.set(id, { id, lawyer, report })
@@ -260,6 +261,16 @@ async function reportLongestTerms(lawyer) {
   await timed(lawyer, "reports/correct", { id, change: { was, now } })
   assertSent((await timed(head, "deals/one", { id })).report, now)
   deals.set(id, { id, lawyer, report: now })
+}
+
+// Everyone uses one name, of the greatest length, on days that are up to half a year apart.
+function planNamesakes(lawyer) {
+  let daysAgo = 0
+  return times(40, () => {
+    daysAgo += oneOf([1, 30, 31, 32 + randomBelow(150)])
+    const ended_on = new Date(Date.now() - daysAgo * msPerDay).toISOString().slice(0, 10)
+    return planReport(lawyer, [oneOf(clauses)], { name: "Secret ".padEnd(120, "W"), ended_on })
+  })
 }
 
 async function playRound() {
@@ -356,8 +367,8 @@ async function compareTerms(user, period, clause) {
 async function compareDeals(user) {
   const all = dealsIn("all_time", thisMonth())
   assertSent(
-    (await timed(user, "deals/list", {})).map(it => [it.id, it.name, it.lawyer, it.ended_on, it.status]),
-    all.filter(it => maySee(user, it)).map(it => [it.id, it.report.name, it.lawyer.name, it.report.ended_on, it.report.status]),
+    (await timed(user, "deals/list", {})).map(it => [it.id, it.name, it.lawyer, it.ended_on, it.status, it.is_marked]),
+    all.filter(it => maySee(user, it)).map(it => [it.id, it.report.name, it.lawyer.name, it.report.ended_on, it.report.status, isMarked(user, it)]),
   )
 
   assertSent(
@@ -381,10 +392,22 @@ async function compareDeals(user) {
   }
 }
 
+async function compareMatches(user) {
+  const marked = [...deals.values()].filter(deal => maySee(user, deal) && isMarked(user, deal))
+  assert.ok(marked.length > 0, "some deals are marked")
+  for (const deal of marked) {
+    const matches = matchesOf(user, deal)
+      .map(({ id, lawyer, report }) => ({ id, lawyer: lawyer.name, ended_on: report.ended_on }))
+      .sort((one, other) => other.ended_on.localeCompare(one.ended_on) || one.lawyer.localeCompare(other.lawyer, "en"))
+    assertSent((await timed(user, "deals/one", { id: deal.id })).matches, matches)
+  }
+}
+
 // Each person looks at the overview, at their deals, and at a different clause.
 async function compareAll() {
   for (const [i, user] of team.entries()) {
     await compareDeals(user)
+    await compareMatches(user)
     for (const period in monthsIn) {
       await compareOverview(user, period)
       await compareFunnel(user, period, clauses[i])
@@ -400,6 +423,7 @@ try {
   for (const name of ["ann", "bo", "cy", "di", "ed"]) await invite(name)
   for (let i = 0; i < clauseCount; i++) await addClause(`Clause ${i}`)
   for (let round = 0; round < roundCount; round++) await playRound()
+  await Promise.all(team.map(planNamesakes).map(async plan => { for (const send of plan) await send() }))
   for (const lawyer of team) await reportLongestTerms(lawyer)
   assert.ok([...deals.values()].filter(deal => deal.report.clauses.length === clauseCount).length >= 2000)
   await compareAll()
