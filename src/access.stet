@@ -82,6 +82,10 @@ pub fn own_deals(db: State, user: User) -> List<(Text, Deal)> {
     }
   }
 
+  claim every i in 0..result.size {
+    every j in 0..i { result[j].0 != result[i].0 }
+  }
+
   db.deals.all_with_key(it => it.lawyer, user.id).to_list()
 }
 

@@ -53,6 +53,11 @@ export query list(user: User, db: State) -> List<ListedDeal> {
     }
   }
 
+  // A deal is marked just if the user may open a match of it.
+  claim if db.is_valid() and succeeds {
+    every it in result { it.is_marked == duplicates.is_marked_for(db, it.id, user) }
+  }
+
   marked = duplicates.marked_ids(db, user)
   access.deals(db, user).map(((id, deal)) => ListedDeal {
     id,
@@ -106,6 +111,12 @@ export query one(user: User, db: State, id: Text) -> OpenDeal {
   }
 
   claim if succeeds { access.reporter_name(db, id) == result.lawyer }
+
+  // It lists just its own matches that the user may open, in order.
+  claim if db.is_valid() and succeeds {
+    duplicates.are_matches_of(result.matches, db, id, user)
+      and duplicates.are_in_order(result.matches)
+  }
 
   deal = access.deal(db, user, id, :open)
   OpenDeal {

@@ -5,6 +5,7 @@ import server/backend { Now, Staff, Tx, User }
 import server/private_rows { Private }
 import ./access
 import ./deals
+import ./duplicates
 import ./funnels { Funnel }
 import ./ladders { Words }
 import ./negotiations { Negotiation, Offer, are_distinct }
@@ -152,6 +153,20 @@ spec fn read_alike(before: [Round], after: [Round]) -> Bool {
   }
 }
 
+// ## Possible duplicates
+
+// A match that's listed on a deal's screen is another deal. Its link opens for the same person, and
+// its own screen lists the first.
+pub fn matching_goes_both_ways(db: State, user: User, id: Text, other_id: Text) -> ProofOnly<Bool>
+    fails nothing {
+  claim if db.is_valid() { result }
+
+  opened = deals.one(user, db, id) catch _ { return proof_only(true) }
+  if not opened.matches.any(it => it.id == other_id) { return proof_only(true) }
+  other = deals.one(user, db, other_id) catch _ { return proof_only(false) }
+  proof_only(other_id != id and other.matches.any(it => it.id == id))
+}
+
 // ## Deals' names, notes and terms
 
 // Whatever a colleague's deal is called, and whatever its note and terms say, a lawyer gets the
@@ -159,8 +174,47 @@ spec fn read_alike(before: [Round], after: [Round]) -> Bool {
 pub fn names_are_secret(
   edit db: State,
   lawyer: User,
-  now: Now,
   asked_id: Text,
+  deal_id: Str,
+  other: DealLabel,
+) -> ProofOnly<Bool> fails nothing {
+  claim result
+
+  stored = db.labels.get(deal_id) else return proof_only(true)
+  if stored.owner == lawyer.id or lawyer.role != Role.lawyer.rank() { return proof_only(true) }
+  before = copy db
+  db.labels.put(deal_id, Private(stored.owner, other))
+
+  // Marks and matches are worked out from names, so those come first.
+  same_candidates = answers_alike(before, db, it => duplicates.candidates(it, lawyer, none))
+  prove same_candidates
+  same_marks = answers_alike(before, db, it => duplicates.marked_ids(it, lawyer))
+  prove same_marks
+  if db.deals.get(asked_id) is some(asked) {
+    same_nearby = answers_alike(before, db, it => duplicates.candidates(it, lawyer, asked.ended_on))
+    prove same_nearby
+    same_matches =
+      answers_alike(before, db, it => duplicates.matches_of(it, lawyer, asked_id, asked.ended_on))
+    prove same_matches
+  }
+
+  same_list = answers_alike(before, db, it => deals.list(lawyer, it))
+  same_own = answers_alike(before, db, it => deals.own(lawyer, it))
+  same_deal = answers_alike(before, db, it => deals.one(lawyer, it, asked_id))
+  same_report = answers_alike(before, db, it => reports.to_correct(lawyer, it, asked_id))
+  prove same_list
+  prove same_own
+  prove same_deal
+  prove same_report
+  proof_only(same_list and same_own and same_deal and same_report)
+}
+
+// So does the query for a clause's deals.
+pub fn trails_keep_names_secret(
+  edit db: State,
+  lawyer: User,
+  now: Now,
+  clause_id: Text,
   period: Period,
   deal_id: Str,
   other: DealLabel,
@@ -171,17 +225,11 @@ pub fn names_are_secret(
   if stored.owner == lawyer.id or lawyer.role != Role.lawyer.rank() { return proof_only(true) }
   before = copy db
   db.labels.put(deal_id, Private(stored.owner, other))
-  same_list = answers_alike(before, db, it => deals.list(lawyer, it))
-  same_own = answers_alike(before, db, it => deals.own(lawyer, it))
-  same_deal = answers_alike(before, db, it => deals.one(lawyer, it, asked_id))
-  same_report = answers_alike(before, db, it => reports.to_correct(lawyer, it, asked_id))
-  same_trails = answers_alike(before, db, it => trails.list(lawyer, it, now, asked_id, period))
-  prove same_list
-  prove same_own
-  prove same_deal
-  prove same_report
-  prove same_trails
-  proof_only(same_list and same_own and same_deal and same_report and same_trails)
+  same_candidates = answers_alike(before, db, it => duplicates.candidates(it, lawyer, none))
+  prove same_candidates
+  same_marks = answers_alike(before, db, it => duplicates.marked_ids(it, lawyer))
+  prove same_marks
+  answers_alike(before, db, it => trails.list(lawyer, it, now, clause_id, period))
 }
 
 // So does the query for a clause's terms.

@@ -40,12 +40,19 @@ export query list(user: User, db: State, now: Now, clause_id: Text, period: Peri
     every i in 0..behind.size { is_named_rightly(result[i].deal, db, behind[i].0, user) }
   }
 
+  // It's marked just if the user may open both it and a match.
+  claim if db.is_valid() and succeeds {
+    every i in 0..behind.size {
+      if result[i].deal is some(named) {
+        named.is_marked == duplicates.is_marked_for(db, behind[i].0, user)
+      }
+    }
+  }
+
   deals = access.nameless_deals(db, period, now)
     .filter(row => row.1.negotiation_of(clause_id) is not none)
   marked = duplicates.marked_ids(db, user)
-  deals.map(
-    ((id, deal)) => Trail(named_deal(db, user, id, deal, marked.has(id)), db, deal, clause_id)
-  )
+  deals.map(((id, deal)) => Trail(named_deal(db, user, id, deal, marked), db, deal, clause_id))
 }
 
 fn Trail.new(named: NamedDeal?, db: State, deal: Deal, clause_id: Str) -> Trail {
@@ -65,11 +72,17 @@ fn Trail.new(named: NamedDeal?, db: State, deal: Deal, clause_id: Str) -> Trail 
   }
 }
 
-fn named_deal(db: State, user: User, id: Str, deal: Deal, is_marked: Bool) -> NamedDeal? {
+fn named_deal(db: State, user: User, id: Str, deal: Deal, marked: Set<Text>) -> NamedDeal? {
   claim if db.is_valid() and db.deals.row(id) == deal { is_named_rightly(result, db, id, user) }
+  claim if result is some(named) { named.is_marked == marked.has(id) }
 
   label = try access.find_label(db, user, id)
-  NamedDeal { id, name: label.name, lawyer: account.name_of(db, deal.lawyer_id), is_marked }
+  NamedDeal {
+    id,
+    name: label.name,
+    lawyer: account.name_of(db, deal.lawyer_id),
+    is_marked: marked.has(id),
+  }
 }
 
 fn stops_of(db: State, negotiation: Negotiation) -> List<Stop> {

@@ -21,7 +21,9 @@ pub view MatchList(matches: List<Match>) {
     <ol class="matches">
       for deal in matches {
         <li>
-          <a href="/deals/{deal.id}">"Ended {locale.date(deal.ended_on)} · Reported by {deal.lawyer}"</a>
+          <a href="/deals/{deal.id}">
+            "Ended {locale.date(deal.ended_on)} · Reported by {deal.lawyer}"
+          </a>
         </li>
       }
     </ol>
