@@ -1,6 +1,6 @@
 # How Far We Had to Bend
 
-A web app for a company's legal team. The head writes a playbook of contract clauses, each with a ladder of positions from the favorite to the last resort. Lawyers report whether each deal was signed or lost, what they offered, and how each clause ended. The app draws a funnel for every clause, flags the steps that only add a round, and lists the clauses where the team bends past its ladder or loses deals.
+A web app for a company's legal team. The head writes a playbook of contract clauses, each with a ladder of positions from the favorite to the last resort. Lawyers report whether each deal was signed or lost, what they offered, and how each clause ended. The app draws a funnel for every clause, flags the steps that only add a round, and lists the clauses where the team bends past its ladder or loses deals. It also marks deals that may have been reported twice.
 
 ## Starting it
 
@@ -41,13 +41,19 @@ NOTES.md has the rules. The proofs are about the server's queries and mutations,
 **Proved of old wordings** (src/deals.stet, src/trails.stet and src/promises.stet):
 - An opened report has each offer, in order, in the very wording that was reported, and no rewording changes that. A clause's list of deals has those wordings' titles. Both have the clause's ending, and whether the deal was signed or lost.
 
+**Proved of possible duplicates** (src/duplicates.stet, src/deals.stet, src/trails.stet and src/promises.stet):
+- In the Deals list and in a clause's list of deals, a deal is sent as marked just if the viewer may open both it and another with the same name that ended at most 30 days before or after it. So a lawyer's deals are compared only with their own.
+- An opened report lists just those matches, each with its lawyer and end date, latest first and then by the lawyer's name. Which name comes first in the alphabet is only tested.
+- Matching goes both ways: a listed match is another deal, opens for the same person, and lists the first.
+- A mark never changes a report, a tally or a flag. Marks aren't saved, and the claims above on reports and funnels make no exception for a marked deal.
+
 **Proved of deals' names, notes and terms** (src/promises.stet, src/deals.stet, src/terms.stet, src/trails.stet and src/main.stet):
 - A deal is listed by name, and opens, for its lawyer and the head and for nobody else. It comes with the name of the lawyer who reported it.
 - A clause's tab of terms is sent just the period's deals that the viewer may open and that ended off its ladder, each with its own terms. Their order is only tested.
-- Six queries and three mutations can open a name, a note or terms, and the compiler checks that no other call does. Each of the nine gives a lawyer the same answer or the same refusal, whatever a colleague's deal is called and whatever its note and terms say. The mutations don't copy them to another table. The server does keep its answer to a correction, to repeat to that lawyer, and its files aren't encrypted.
+- Six queries and three mutations can open a name, a note or terms, and the compiler checks that no other call does. Each of the nine gives a lawyer the same answer or the same refusal, whatever a colleague's deal is called and whatever its note and terms say. That includes the marks on possible duplicates. The mutations don't copy them to another table. The server does keep its answer to a correction, to repeat to that lawyer, and its files aren't encrypted.
 - The compiler also checks that no other call can wrap up a guess, to compare it with a saved name, note and terms. That they reach no log or mail is only tested.
 
-**The rest is only tested.** That includes invitations and signing in, that only the head manages the team, which spellings count as the same name, that no two clauses have one name, the figures above the funnels (apart from the counts of deals), that terms which the head adds to a ladder go last with an empty tally, the refusals' messages, and all that the page draws or sends. The tests also cover stale screens, lost replies and crashes. src/earlier_release.tests opens the data and the unfinished reports that the release before signed and lost deals wrote. src/long_text.tests measures the signed-in screens and dialogs in Chromium at a phone's width, with the longest text allowed. src/races.tests has people act at once, beginning from every order of their calls, though it only samples what happens within each. test/large_team.sh has six people report, correct and delete over 2,000 deals on the built server while the head rewords, some with the longest terms allowed, and compares what they're sent with a plain model.
+**The rest is only tested.** That includes invitations and signing in, that only the head manages the team, which spellings count as the same name, that no two clauses have one name, the figures above the funnels (apart from the counts of deals), that terms which the head adds to a ladder go last with an empty tally, the refusals' messages, and all that the page draws or sends. The tests also cover stale screens, lost replies and crashes. src/earlier_release.tests opens the data and the unfinished reports that the release before signed and lost deals wrote. src/long_text.tests measures the signed-in screens and dialogs in Chromium at a phone's width, with the longest text allowed. src/races.tests has people act at once, beginning from every order of their calls, though it only samples what happens within each. test/large_team.sh has six people report, correct and delete over 2,000 deals on the built server while the head rewords, some with the longest terms allowed and 240 with one name, and compares what they're sent with a plain model.
 
 ## Reading the code
 
