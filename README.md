@@ -12,48 +12,71 @@ Open http://127.0.0.1:8081 and sign in with those details, as the head. Write a 
 
 ## What's proved and what's tested
 
-NOTES.md has the rules. The proofs are about the server's queries and mutations, from their arguments to their answers. They don't cover the page, signing in, or the trip between the two, and they take Stet's store at its word. They say nothing of a call that panics, or of how long one takes.
+NOTES.md has the rules, and REVIEWS.md has the bugs that reviews have found. Below, "the head" means any head. These limits apply to every proof:
+- The proofs are about what the server saves and answers. What the page draws, sends or keeps on a device is only tested, and so are signing in and the trip to the server, which turns away a request of over 2 MB.
+- Which spellings count as "the same name" is only tested, for people and for deals. Two names can look alike and still count as different.
+- The proofs trust Stet's store, and say nothing of a call that crashes or of how long one takes.
 
 **Proved of every call that saves anything,** and also checked as it saves (src/state.stet):
 - Only the head changes the playbook, the threshold for a flag, or the record of who sent an invitation.
-- Nobody is given a name that someone else on the team has.
+- Nobody is given the same name as someone else on the team.
 - No wording is ever changed or removed, and no clause is removed.
 - Only its own lawyer writes or corrects a report, and only they or the head delete it.
-- Every new deal is signed or lost, and none that is goes back to not recorded.
-- No deal is given an end date later than tomorrow in UTC. The hour from which tomorrow is allowed is only tested, and so is the forms' own limit, which is today on the lawyer's device.
-- Every saved deal has a name, which belongs to its lawyer, and names only wordings that its clauses have had. A new release checks the rows that it finds for this too.
+- Every new deal is signed or lost, and can never become "Not recorded".
+- No deal is given an end date later than tomorrow in UTC. The stricter limit that a lawyer meets, which is today on their own device, is only tested. So is the hour from which the server allows tomorrow.
+- Every saved deal has a name, which belongs to its lawyer, and offers only wordings that its clauses have had. A new release checks the deals that it finds for this too.
 
-**Proved of reports** (src/reports.stet, src/deals.stet and share/namesakes.stet):
-- A new or corrected report is saved just as it was sent: its name, note, date, signed or lost, clauses, offers, their order, each ending and the terms off the ladder. It's saved with no terms for any other ending. Adding, correcting or deleting one changes no other.
-- A report is accepted just if it makes sense, and its lawyer has no other with the same name and end date. So it has no clause or offer twice, accepts only what it offered, and has only endings that fit its deal, which a deal's type also checks at run time. Its terms aren't blank or over 10,000 characters. The same goes for a correction from a form that's up to date. That an out-of-date one is refused is only tested.
-- Every clause of a signed deal was agreed, on the ladder or off it.
-- A report's form is sent just that person's own deals, even if they're the head. The search among them finds the latest other deal with the same name, just if there is one. That the form passes it the right things, and draws its warning, is only tested.
+**Proved of reports** (src/reports.stet, src/deals.stet, src/promises.stet and share/namesakes.stet):
+- A new or corrected report is saved just as it was sent: its name, note, date, signed or lost, clauses, offers in order, and endings. Terms are saved only for a clause that ended off the ladder.
+- Adding, correcting or deleting a report changes no other.
+- The server takes a report if it meets these conditions, and refuses it otherwise:
+  - Its date is allowed, and its lawyer has no other deal with the same name and date.
+  - It has at least one clause, has none twice, and adds none that's archived.
+  - Each clause has at least one offer from its own wordings, and none twice. Only one of those can be the accepted one.
+  - Each ending fits the deal, so every clause of a signed deal was agreed, on the ladder or off it.
+  - Terms off the ladder aren't blank or over 10,000 characters.
+- The same goes for a correction. That one from an out-of-date form is refused is only tested.
+- The form's warning of a repeated name is sent just that person's own deals, even if they're the head. Its search finds the latest other deal with the same name, whenever there is one.
 
 **Proved of funnels** (src/funnels.stet, src/tallies.stet, src/acceptances.stet, src/promises.stet and share/endings.stet):
-- Anyone on the team can get any clause with all of its wordings, and its funnel. The overview has one funnel for each clause that isn't archived.
-- A funnel has its clause's name and each of its positions, with the ladder in its saved order. That a move saves the right order is only tested, and so are the steps' numbers.
-- Each wording, current or earlier, has its own tally, which counts just the period's saved deals whose reports say that they offered it. The last offer in a clause that was left open counts only as unanswered. Its rate is less than a point from the truth. A period begins with the right calendar month.
-- A wording is flagged just when it was offered and answered often in the period, and no saved deal of any date has accepted it. If it was that often, and was accepted only outside the period, it comes with the latest month in which an accepting deal ended, and otherwise with no month.
-- A funnel has the number of the period's deals in which its clause ended each way, and those add up to its deals. The overview has the number that were signed, lost and not recorded, among those with a clause that isn't archived.
-- Given the funnels' counts, "Where we bend or lose" picks just the clauses that broke a deal or ended off the ladder, in the order that NOTES.md gives. That the page passes it those counts, and draws its answer, is only tested.
-- A rewording from a form that's up to date is saved without the space around its words, unless that leaves them blank. If they're new, the overview and the clause's screen are then sent them with an empty tally, and if not, nothing changes.
+- Anyone on the team can get any clause, with all of its wordings and its funnel. The overview has one funnel for each clause that isn't archived.
+- A funnel has its clause's name and all of its positions, with the ladder in its saved order.
+- Each wording, current or earlier, has its own tally: how many of the period's deals offered it, and how many of those accepted it. The last offer in a clause that was left open counts only as unanswered.
+- A rate is within one percentage point of the truth, and a period begins with the right calendar month.
+- A wording is flagged if it was offered and answered often in the period, and no saved deal of any date has accepted it. No other wording is flagged. Listing the flagged steps on the overview, with advice on each, is only tested.
+- A step is "Last accepted in" a month just if it was offered and answered often in the period, and was accepted only outside it. The month is the latest in which an accepting deal ended.
+- A funnel counts the period's deals by how its clause ended, and those counts add up to its deals. The overview counts the signed, lost and not recorded deals, leaving out any that have only archived clauses.
+- From those counts, "Where we bend or lose" picks just the clauses that broke a deal or ended off the ladder, in the order that NOTES.md gives.
+- Rewording a position starts an empty tally, on the overview and on the clause's screen. Space around the words doesn't count, and saving the same words again changes nothing.
 
 **Proved of old wordings** (src/deals.stet, src/trails.stet and src/promises.stet):
-- An opened report has each offer, in order, in the very wording that was reported, and no rewording changes that. A clause's list of deals has those wordings' titles. Both have the clause's ending, and whether the deal was signed or lost.
+- An opened report has each offer, in order, in the very wording that was reported, and no rewording changes that. "Deal by deal" has those wordings' titles. Both have the clause's ending, and whether the deal was signed or lost.
 
 **Proved of possible duplicates** (src/duplicates.stet, src/deals.stet, src/trails.stet and src/promises.stet):
-- In the Deals list and in a clause's list of deals, a deal is sent as marked just if the viewer may open both it and another with the same name that ended at most 30 days before or after it. So a lawyer's deals are compared only with their own.
-- An opened report lists just those matches, each with its lawyer and end date, latest first and then by the lawyer's name. Which name comes first in the alphabet is only tested.
-- Matching goes both ways: a listed match is another deal, opens for the same person, and lists the first.
-- A mark never changes a report, a tally or a flag. Marks aren't saved, and the claims above on reports and funnels make no exception for a marked deal.
+- Two deals match if they have the same name and ended at most 30 days apart. The Deals list and "Deal by deal" mark a deal just if the viewer may open both it and a match. So a lawyer's deals are compared only with their own, and only the head is told when two people report one deal.
+- An opened report lists just the matches that the viewer may open, each with its lawyer and end date. The latest comes first, and ties go by the lawyer's name. Which name comes first in the alphabet is only tested.
+- Matching goes both ways, and no deal matches itself.
+- A mark never changes a report, a tally or a flag: all that's proved of those holds for marked deals too.
 
 **Proved of deals' names, notes and terms** (src/promises.stet, src/deals.stet, src/terms.stet, src/trails.stet and src/main.stet):
-- A deal is listed by name, and opens, for its lawyer and the head and for nobody else. It comes with the name of the lawyer who reported it.
-- A clause's tab of terms is sent just the period's deals that the viewer may open and that ended off its ladder, each with its own terms. Their order is only tested.
-- Six queries and three mutations can open a name, a note or terms, and the compiler checks that no other call does. Each of the nine gives a lawyer the same answer or the same refusal, whatever a colleague's deal is called and whatever its note and terms say. That includes the marks on possible duplicates. The mutations don't copy them to another table. The server does keep its answer to a correction, to repeat to that lawyer, and its files aren't encrypted.
-- The compiler also checks that no other call can wrap up a guess, to compare it with a saved name, note and terms. That they reach no log or mail is only tested.
+- Only its lawyer and the head can open a deal, or see it listed by name. It comes with the name of the lawyer who reported it.
+- A clause's Terms tab has just the period's deals that ended off its ladder and that the viewer may open, each with its own terms.
+- Nine calls read names, notes or terms. Each gives a lawyer the same answer or the same refusal, marks included, whatever a colleague's deal is called and whatever its note and terms say. None of the nine copies them to another table.
+- The compiler checks that any other call could read them, or test a guess at them, only by calling one of the nine. No other call does that today. Nothing proves that a new one would keep what it read to itself, so it would need a proof of its own.
+- The head can still publish a deal's terms, by adding them to a ladder. The server's files aren't encrypted, and it keeps its answer to a correction, to repeat to that lawyer. That names, notes and terms reach no log or mail is only tested.
 
-**The rest is only tested.** That includes invitations and signing in, that only the head manages the team, which spellings count as the same name, that no two clauses have one name, the figures above the funnels (apart from the counts of deals), that terms which the head adds to a ladder go last with an empty tally, the refusals' messages, and all that the page draws or sends. The tests also cover stale screens, lost replies and crashes. src/earlier_release.tests opens the data and the unfinished reports that the release before signed and lost deals wrote. src/long_text.tests measures the signed-in screens and dialogs in Chromium at a phone's width, with the longest text allowed. src/races.tests has people act at once, beginning from every order of their calls, though it only samples what happens within each. test/large_team.sh has six people report, correct and delete over 2,000 deals on the built server while the head rewords, some with the longest terms allowed and 240 with one name, and compares what they're sent with a plain model.
+**The rest is only tested.** That includes:
+- Invitations, and that only the head manages the team.
+- That the head's other edits are saved as they were made, such as a new position, a move or the threshold, and that no two clauses have one name.
+- The steps' numbers, "Closed on our ladder", "Rounds on average", and the dates and counts in the Deals list.
+- The order of the Terms tab, and that no deal is repeated there, in the Deals list or among a deal's matches.
+- The refusals' messages.
+
+The tests also cover stale screens, lost replies and crashes. Four deserve a mention:
+- src/earlier_release.tests opens the data and the unfinished reports from before deals were signed or lost.
+- src/long_text.tests measures the signed-in screens and dialogs in Chromium at a phone's width, with the longest text allowed.
+- src/races.tests has people act at once. It begins from every order of their calls, but only samples what happens within each.
+- test/large_team.sh has six people report, correct and delete over 2,000 deals on the built server while the head rewords, and compares what they're sent with a plain model. Some deals have the longest terms allowed, and 240 have one name.
 
 ## Reading the code
 
