@@ -31,3 +31,26 @@ I saw each of these. Most are gaps that NOTES.md or an earlier closing note alre
 - **Should a demoted head's drafts be erased?** A head edits Ann's terms in "Add to the ladder", presses Escape, and is made a lawyer. That clause's screen still quotes the edited terms to them, on that device, which rule 3 has no exception for.
 - **Should "Keep mine" keep the ending as well as the terms?** Ann edits a clause's terms on her laptop, and saves "Broke the deal" for it on her phone. The laptop switches to that ending, hides her terms, and asks about "Reasons terms". After "Keep mine" and Save, the deal has no terms at all.
 - **Does a very large report have to be correctable?** One with 100 clauses of 10,000-character terms, or 40 in Chinese, is saved, but a correction of just its note gets "the request is too large".
+
+## 2027-01-08, at f100d0c
+
+I found no new bug. The code hasn't changed since the review above, so its two bugs and its questions stand, and I looked elsewhere.
+
+### What I tried
+All of it was on the built server, with the page in Chromium, unless it says "in scenes".
+- **Accounts and mail:** invitations that are repeated, disabled or expired (that one in scenes), a reset link for someone who is then disabled, and restarts after the first head is demoted or disabled. A mail relay refused or stalled on some addresses among good ones, and was down across a restart. The good ones all got their mail.
+- **Privacy:** Bo taking over Ann's browser while she has tabs open, a session that ends under an open dialog, Bo and a stranger replaying Ann's correction with its key, and calls from another site's page. Bo's open overview is sent nothing when Ann renames a deal.
+- **Forms:** double clicks, dragging and keys among the offers, terms that are only Unicode spaces, typing during a slow save, and a restart of the browser. In scenes, I edited a form after its reply was lost, reworded from two places, and began a report beside yesterday's draft. Nothing was saved twice, or lost without a notice.
+- **Screens:** filters on names with punctuation, "Wording history" with moved and joined paragraphs and with Chinese, four other locales, and five screens at widths from 320 to 900 pixels.
+- **Data:** each of the store's files cut short, changed or removed, a linked folder, and two servers on one folder. The server either had every deal or refused to start, except that a log that's cut short after a kill is taken for a crash, and the server's log says so. I also upgraded from 8e083bc with its pages open. They were told to reload, and overwrote nothing.
+- **Size:** 10,000 deals from 30 lawyers, over 60 clauses. The overview opened in 0.7 seconds, and a Terms tab with 25 MB of terms in 1.2. Thirty open overviews kept up with new reports.
+- **Not tried:** backups. `stet release` passes, but `stet deploy docker` and `--verify` need tools that this copy of Stet doesn't have.
+
+### For the owner to decide
+I saw each of these, and no rule forbids them. The first matters most.
+- **Should the advice ever point to a step that's flagged in a longer period?** Law has A, B and C. Twenty deals of ten months ago offered all three, and five of this month offered A and C. Every one accepted C. "All time" flags A and B, and says to go straight to C. "Last 3 months" flags only A, and says "The team might go straight to “B”", though B has been refused 20 times and never accepted.
+- **Is it safe enough to run with no proxy, as README.md offers?** At an address such as http://nas.lan, a second tab of "Report a deal" takes over the report that's being typed in the first, and says only "You typed this earlier". If Ann presses that notice's Discard to start on another deal, her first tab is blank too, and the report is gone. On localhost, the second tab starts blank and says that the report is in another tab.
+- **Should the head be told when an invitation can't be delivered?** If the relay refuses the address, or can't take one such as Jörg@example.com, the invitation still succeeds, and Team says "Invited". Only the server's log says that it gave up.
+- **Should a stranger be able to end an invitation's link?** An hour after Cy is invited, anyone can enter Cy's address under "Forgot your password?". The first link then stops working, though its mail promises a week. Cy is mailed another, which works.
+- **Should a clause's exact name come first in the search for one?** If "Termination for convenience" was written before "Term", typing "Term" and Enter adds the former to the report.
+- **Should every search find what its table shows?** "Dec" finds December's deals in the Deals list, but none in the Terms tab, which shows the same dates. In Team, "Active" finds nobody.
