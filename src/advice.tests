@@ -1,12 +1,15 @@
 // The step that the overview suggests in place of a flagged one.
+import calls { Edit }
 import test_tabs { BrowserTab, css }
 import server/scenarios { TestClient }
 import ../share/endings { Status }
 import ./account { signed_in }
+import ./ladders { deciding, rewording }
 import ./main { play }
 import ./periods { Period }
 import ./playbook { add_ladder }
-import ./reports { ClauseReport, report }
+import ./reports { ClauseReport, report, with_ending }
+import ./funnels
 
 with scenarios, test_tabs
 
@@ -63,5 +66,82 @@ test "there's no better step if a longer period flags the only one that's left" 
     add_deals(head, 5, law.offered([1, 2]), "2026-05-10")
     add_deals(head, 5, law.offered([1]), "2027-03-01")
     expect flags(head.open_tab("/"), :last_3_months) == ["Law: A. {no_better_step}"]
+  })
+}
+
+// ## Any deals
+
+table Day   | text: Str {
+  years_ago | "2024-05-10"
+  last_may  | "2026-05-10"
+  today     | "2027-03-01"
+}
+
+type Rung = a | b | c | d
+
+// What became of a deal's last offer.
+type Answer = refused | unanswered | accepted
+
+// `passed` says which steps before the last one weren't offered.
+data PastDeal { day: Day, last: Rung, passed: [Bool; 3], answer: Answer }
+
+// What the head does to one step afterward.
+type Change = skip(Rung) | retire(Rung) | reword(Rung)
+
+data History { deals: [PastDeal; 4], change: Change? }
+
+fn History.play(self, head: TestClient, name: Str) {
+  ladder = add_ladder(head, name, Rung.all.map(it => it.name))
+  for i, deal in @deals {
+    last = Int(deal.last) + 1
+    steps = [1, 2, 3].filter(step => step < last and not deal.passed[step - 1]) + [last]
+    went = ladder.offered(steps, accepted: if deal.answer == :accepted { some(last) } else { none })
+    var sent = report("{name}, deal {i}", [went], deal.day.text)
+    if deal.answer == :unanswered { sent = with_ending(sent, ladder, :left_open) }
+    _ = head.send(Server.reports.add(sent))
+  }
+
+  match @change {
+    some(:skip(it)) => head.send(deciding(ladder.position_ids[Int(it)], :skipped))
+    some(:retire(it)) => head.send(deciding(ladder.position_ids[Int(it)], :retired))
+    some(:reword(it)) => _ = head.send(rewording(ladder.position_ids[Int(it)], it.name, "new"))
+    none => {}
+  }
+}
+
+// Returns the titles of some of the steps in each funnel.
+fn titles(tab: BrowserTab, period: Period, which: Str) -> List<List<Text>> {
+  tab.type("Period", period.name)
+  List.filled_by(tab.count(css("article")), i => {
+    tab.texts(css("article:nth-child({i + 1}) .funnel > li{which} strong"))
+  })
+}
+
+test "in every period, the advice names the first later step in use that no period flags" (
+  clauses: [History; 12],
+  is_twice_often: Bool,
+) {
+  set_time_limit(5m)
+  play(() => {
+    head = signed_in("head")
+    _ = head.send(Server.funnels.set_often(Edit.of(5, if is_twice_often { 2 } else { 1 })))
+    for i, history in clauses { history.play(head, "Clause {i}") }
+
+    tab = head.open_tab("/")
+    in_use = titles(tab, :all_time, ":not(.skipped)")
+    flagged = Period.all.map(period => titles(tab, period, ".flagged"))
+    for period in Period.all {
+      var expected = List<Text>()
+      for i, steps in in_use {
+        for at, title in steps {
+          if not flagged[Int(period)][i].has(title) { continue }
+          better = steps[at + 1..].first_where(later => not flagged.any(it => it[i].has(later)))
+          advice = if better is some(it) { go_to(it) } else { no_better_step }
+          expected.push("Clause {i}: {title}. {advice}")
+        }
+      }
+
+      expect flags(tab, period) == expected
+    }
   })
 }
