@@ -33,6 +33,10 @@ Possible duplicates:
 17. Matching goes both ways, and no deal matches itself.
 18. A mark never changes a report, a tally or a flag.
 
+Advice:
+
+19. The advice never points to a step that any period flags.
+
 ## Other rules that a user would notice
 - "Often" is 5 deals, until the head chooses another number.
 - There may be several heads, and each sees every deal's name.
@@ -53,6 +57,7 @@ Possible duplicates:
 - "Closed on our ladder", and "Clauses accepted" in the Deals list, count only the clauses that ended on the ladder, whether the deal was signed or lost.
 - A clause's tab of terms has those of the period that the viewer may read, latest end date first. The head can add any of them to the ladder, after editing them and being warned that everyone will see them. The new position goes last, with an empty tally, and has no tie to the deal, which stays off the ladder.
 - A position that the head marks as skipped keeps its place and its tally, and leaves the list of steps to look at. One that's retired leaves the ladder, and its tally stays in the clause's history. Either can still be reported, and can be brought back.
+- In every period, the advice on a flagged step names the first later step that's in use and that "All time" doesn't flag. If there's none, it says that there's no better step.
 - If a step's current wording was offered and answered often in the period, and accepted only before it, the overview and the clause's funnel say "Last accepted in" the latest month in which an accepting deal ended. The step has no warning color and isn't among the steps that only add a round, and the advice on a flagged step may point to it.
 - An archived clause leaves the overview and its figures, and can't be added to a report. Reports that already have it keep it.
 - No two clauses have the same name. A lawyer can't report two deals with the same name and the same end date. These names, and people's, are compared without regard to case, the amount or kind of space, or invisible characters. Accents count, and so does a look-alike letter from another alphabet.

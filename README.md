@@ -43,7 +43,8 @@ NOTES.md has the rules, and REVIEWS.md has the bugs that reviews have found. Bel
 - A funnel has its clause's name and all of its positions, with the ladder in its saved order.
 - Each wording, current or earlier, has its own tally: how many of the period's deals offered it, and how many of those accepted it. The last offer in a clause that was left open counts only as unanswered.
 - A rate is within one percentage point of the truth, and a period begins with the right calendar month.
-- A wording is flagged if it was offered and answered often in the period, and no saved deal of any date has accepted it. No other wording is flagged. Listing the flagged steps on the overview, with advice on each, is only tested.
+- A wording is flagged if it was offered and answered often in the period, and no saved deal of any date has accepted it. No other wording is flagged. Listing the flagged steps on the overview is only tested.
+- In every period, the overview is told just which of its steps "All time" flags, and those include each that any period flags. That the advice passes over those, and names the first other step in use, is only tested.
 - A step is "Last accepted in" a month just if it was offered and answered often in the period, and was accepted only outside it. The month is the latest in which an accepting deal ended.
 - A funnel counts the period's deals by how its clause ended, and those counts add up to its deals. The overview counts the signed, lost and not recorded deals, leaving out any that have only archived clauses.
 - From those counts, "Where we bend or lose" picks just the clauses that broke a deal or ended off the ladder, in the order that NOTES.md gives.

@@ -5,7 +5,7 @@ import calls { Edit }
 import server/backend { Now, Staff, User }
 import ../share/endings { Ending, EndingCounts, Status, StatusCounts }
 import ./access
-import ./acceptances { LastAccepted, is_last_acceptance, is_never_accepted }
+import ./acceptances { LastAccepted, Refusals, is_last_acceptance, is_never_accepted }
 import ./ladders { Position }
 import ./negotiations { Negotiation, Offer }
 import ./periods { Period }
@@ -26,13 +26,15 @@ pub data Funnel {
   retired: List<Step>,
 }
 
-// Archived clauses are left out, and so is a deal that has no others.
+// Archived clauses are left out, and so is a deal that has no others. Whatever the period,
+// `flagged_in_all_time` has the positions' ids of the steps that "All time" flags.
 pub data Overview {
   deal_count: Int,
   statuses: StatusCounts,
   summary: Summary,
   funnels: List<Funnel>,
   often: Often,
+  flagged_in_all_time: List<Text>,
 }
 
 export query overview(user: User, db: State, now: Now, period: Period) -> Overview {
@@ -42,12 +44,22 @@ export query overview(user: User, db: State, now: Now, period: Period) -> Overvi
   // Whatever the period, nobody is told to skip a wording that has closed a deal.
   claim succeeds and every funnel in result.funnels { funnel.flags_nothing_that_closed(db) }
 
+  // Whatever the period, the advice is told just which steps "All time" flags.
+  claim succeeds
+    and are_flagged_by(
+      result.flagged_in_all_time,
+      result.funnels,
+      db,
+      access.deals_in(db, :all_time, now),
+    )
+
   all_clauses = playbook.clauses(user, db)
   clauses = all_clauses.filter(clause => not clause.is_archived)
-  deals = access.nameless_deals(db, period, now)
-  (by_clause, statuses) = group_by_clause(deals, clauses)
   latest = acceptances.last_accepted(db)
+  (deals, refusals) = deals_and_refusals(db, period, now, latest)
+  (by_clause, statuses) = group_by_clause(deals, clauses)
   funnels = clauses.map(clause => Funnel(clause, by_clause[clause.id], db.often, latest))
+  flagged_in_all_time = often_refused(funnels, refusals, db.often)
   proof are_those_in_use(clauses, all_clauses, db, deals)
   proof statuses_are_counted(deals, clauses, db, :signed)
   proof statuses_are_counted(deals, clauses, db, :lost)
@@ -60,6 +72,15 @@ export query overview(user: User, db: State, now: Now, period: Period) -> Overvi
     true_flags_closed_nothing(funnel, db, deals)
   }
 
+  proof often_refused_are_flagged(
+    flagged_in_all_time,
+    funnels,
+    db,
+    access.deals_in(db, :all_time, now),
+    refusals,
+    latest,
+  )
+
   Overview {
     deal_count: statuses.size,
     statuses: StatusCounts {
@@ -70,7 +91,36 @@ export query overview(user: User, db: State, now: Now, period: Period) -> Overvi
     summary: summarize(clauses.flat_map(clause => by_clause[clause.id])),
     funnels,
     often: db.often,
+    flagged_in_all_time,
   }
+}
+
+// Returns the period's deals and the refusals of all time, from one pass over the table.
+fn deals_and_refusals(
+  db: State,
+  period: Period,
+  now: Moment,
+  latest: LastAccepted,
+) -> (List<(Text, Deal)>, Refusals) {
+  claim result.0 == access.deals_in(db, period, now)
+  claim acceptances.are_refusals_in(result.1, access.deals_in(db, :all_time, now), latest)
+
+  var deals = access.nameless_deals(db, :all_time, now)
+  refusals = acceptances.count_refusals(deals, latest)
+  prove deals == db.deals.entries()
+  deals.retain(row => period.includes(row.1.ended_on, now))
+  (deals, refusals)
+}
+
+// Returns the ids of the steps' positions.
+fn often_refused(funnels: [Funnel], refusals: Refusals, often: Often) -> List<Text> {
+  claim lists_often_refused(result, funnels, refusals, often)
+
+  funnels.flat_map(funnel => {
+    funnel.steps
+      .filter(step => (refusals.get((funnel.clause_id, step.position.offer())) else 0) >= often)
+      .map(step => step.position.id)
+  })
 }
 
 // Returns each clause's negotiations under its id, and the status of each deal that has any of the
@@ -171,7 +221,7 @@ fn Step.new(
 ) -> Step {
   claim result.position == position and result.is_tallied_from(negotiations, often, latest)
 
-  current = Offer { position_id: position.id, version: position.current.version }
+  current = position.offer()
   Step {
     position,
     tally: tally(negotiations, current, often, latest.get(current)),
@@ -229,6 +279,22 @@ spec fn closed_none(db: State, position_id: Text, version: Int) -> Bool {
   every id: Text {
     if db.deals.row(id) is some(deal) {
       every it in deal.negotiations { it.accepted != Offer { position_id, version } }
+    }
+  }
+}
+
+// Whether `ids` has just those of the funnels' steps that a period with `deals` flags.
+pub spec fn are_flagged_by(
+  ids: [Text],
+  funnels: [Funnel],
+  db: State,
+  deals: [(Text, Deal)],
+) -> Bool {
+  every funnel in funnels {
+    every step in funnel.steps {
+      offer = Offer { position_id: step.position.id, version: step.position.current.version }
+      is_often = acceptances.times_answered(deals, funnel.clause_id, offer) >= db.often
+      ids.has(step.position.id) == (is_often and is_never_accepted(db, offer))
     }
   }
 }

@@ -3,6 +3,7 @@ import calls { Edit, Seen }
 import unicode
 import server/backend { Staff, Tx }
 import ./access
+import ./negotiations { Offer }
 import ./state { ContractText, Standing, State, Title }
 
 pub data Words { title: Title, text: ContractText }
@@ -19,6 +20,8 @@ pub data Position {
   current: Wording,
   earlier: List<Wording>,
 }
+
+pub fn Position.offer(self) -> Offer { Offer { position_id: @id, version: @current.version } }
 
 // What the head was looking at when they chose to skip a position, retire it or bring it back.
 pub data Decision { position_id: Text, version: Int, standing: Standing }

@@ -3,10 +3,11 @@ import calls { Edit, Seen }
 import time
 import server/backend { Now, Staff, Tx, User }
 import server/private_rows { Private }
+import ./acceptances { times_answered }
 import ./access
 import ./deals
 import ./duplicates
-import ./funnels { Funnel }
+import ./funnels { Funnel, Overview }
 import ./ladders { Words }
 import ./negotiations { Negotiation, Offer, are_distinct }
 import ./periods { Period }
@@ -150,6 +151,59 @@ pub fn rewording_leaves_reports_alone(
 spec fn read_alike(before: [Round], after: [Round]) -> Bool {
   after.size == before.size and every i in 0..after.size {
     after[i].wording == before[i].wording and after[i].is_accepted == before[i].is_accepted
+  }
+}
+
+// ## Advice
+
+// A step on the overview that any period flags is among those that the advice passes over.
+pub fn advice_avoids_every_flag(
+  db: State,
+  user: User,
+  now: Now,
+  shown: Period,
+  other: Period,
+) -> ProofOnly<Bool> {
+  claim succeeds and result
+
+  here = funnels.overview(user, db, now, shown)
+  there = funnels.overview(user, db, now, other)
+  prove every funnel in there.funnels { avoids_flags_of(here, funnel) } by {
+    flags_are_avoided(here, funnel, db, now, other)
+  }
+
+  proof_only(every funnel in there.funnels { avoids_flags_of(here, funnel) })
+}
+
+// Whether the advice passes over each of the overview's steps that `other` flags.
+spec fn avoids_flags_of(overview: Overview, other: Funnel) -> Bool {
+  every funnel in overview.funnels {
+    every step in funnel.steps {
+      if other.steps.any(it => it.position.id == step.position.id and it.tally.is_flagged) {
+        overview.flagged_in_all_time.has(step.position.id)
+      }
+    }
+  }
+}
+
+// A period has no more offers of a wording than all time has.
+proof fn flags_are_avoided(overview: Overview, other: Funnel, db: State, now: Now, period: Period) {
+  require other.is_true_of(db, access.deals_in(db, period, now))
+  require every funnel in overview.funnels {
+    every step in funnel.steps { step.position.is_saved_in(db, funnel.clause_id) }
+  }
+
+  require funnels.are_flagged_by(
+    overview.flagged_in_all_time,
+    overview.funnels,
+    db,
+    access.deals_in(db, :all_time, now),
+  )
+  claim avoids_flags_of(overview, other)
+
+  prove every offer: Offer {
+    times_answered(access.deals_in(db, period, now), other.clause_id, offer)
+      <= times_answered(access.deals_in(db, :all_time, now), other.clause_id, offer)
   }
 }
 

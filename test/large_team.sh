@@ -136,6 +136,12 @@ function funnelOf(clause, counted) {
   }
 }
 
+function flaggedInAllTime(clause) {
+  const negotiations = negotiationsOf([...deals.values()], [clause])
+  const isFlagged = ({ id, wordings }) => tallyOf(negotiations, { position_id: id, version: wordings.length }).is_flagged
+  return clause.positions.filter(it => !it.isRetired && isFlagged(it)).map(it => it.id)
+}
+
 function roundsOf({ clause_id, offers, outcome }) {
   const { positions } = clauses.find(it => it.id === clause_id)
   return offers.map(offer => {
@@ -333,6 +339,7 @@ async function compareOverview(user, period) {
     summary: summaryOf(negotiationsOf(counted, inUse)),
     funnels: inUse.map(clause => funnelOf(clause, counted)),
     often,
+    flagged_in_all_time: inUse.flatMap(flaggedInAllTime),
   })
 }
 

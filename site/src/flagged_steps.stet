@@ -36,7 +36,8 @@ pub view FlaggedSteps(overview: Overview, period: Period, is_head: Bool) {
       <ul class="flags">
         for funnel in overview.funnels {
           for i, step in funnel.steps if needs_attention(step) key step.position.id {
-            <Flag funnel={funnel} step={step} advice={advice(funnel.steps, i)} is_head={is_head}/>
+            what_next = advice(funnel.steps[i + 1..], overview.flagged_in_all_time)
+            <Flag funnel={funnel} step={step} advice={what_next} is_head={is_head}/>
           }
         }
       </ul>
@@ -62,9 +63,10 @@ view Flag(funnel: Funnel, step: Step, advice: Str, is_head: Bool) {
   </li>
 }
 
-fn advice(steps: [Step], flagged_at: Int) -> Text {
-  next = steps[flagged_at + 1..].first_where(
-    it => it.position.standing == :in_use and not it.tally.is_flagged
+// A short period may have too few offers of a later step to flag it, so this goes by all time.
+fn advice(later_steps: [Step], flagged_in_all_time: [Text]) -> Text {
+  next = later_steps.first_where(
+    it => it.position.standing == :in_use and not flagged_in_all_time.has(it.position.id)
   ) else return "There's no better step after it, so it may need new words."
   "The team might go straight to “{next.position.current.words.title}”."
 }

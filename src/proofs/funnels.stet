@@ -163,3 +163,41 @@ proof fn are_those_in_use(
     every j in 0..i { all_clauses[j].id != all_clauses[i].id }
   }
 }
+
+spec fn lists_often_refused(
+  ids: [Text],
+  funnels: [Funnel],
+  refusals: Refusals,
+  often: Often,
+) -> Bool {
+  opaque
+  every id: Text {
+    ids.has(id) == (any funnel in funnels {
+      any step in funnel.steps {
+        step.position.id == id
+          and (refusals.get((funnel.clause_id, step.position.offer())) else 0) >= often
+      }
+    })
+  }
+}
+
+// A position's id settles both its clause and its current wording.
+proof fn often_refused_are_flagged(
+  ids: [Text],
+  funnels: [Funnel],
+  db: State,
+  deals: [(Text, Deal)],
+  refusals: Refusals,
+  latest: LastAccepted,
+) {
+  require every funnel in funnels {
+    every step in funnel.steps { step.position.is_saved_in(db, funnel.clause_id) }
+  }
+
+  require every offer: Offer { is_last_acceptance(latest.get(offer), db, offer) }
+  require acceptances.are_refusals_in(refusals, deals, latest)
+  require lists_often_refused(ids, funnels, refusals, db.often)
+  claim are_flagged_by(ids, funnels, db, deals)
+
+  prove every offer: Offer { latest.has(offer) != is_never_accepted(db, offer) }
+}
