@@ -1,13 +1,13 @@
 # Notes
 
 ## Open questions
-- Should a lawyer be told that their deal matches a colleague's? The ticket on duplicates says that it doesn't matter who reported two deals, but the mark would give away the colleague's deal's name, which rule 3 forbids. So for now a lawyer sees only the matches among their own deals, and only the head sees those between two people's.
+None.
 
 ## Rules that must always hold
 Who may see and do what:
 1. Someone who isn't signed in sees nothing of the playbook or the deals. Nobody gets in without an invitation from someone who is still a head.
 2. Everyone on the team sees every clause, every wording and every funnel.
-3. A deal's name, note and terms off the ladder are seen only by the lawyer who reported it and by the head. Nothing that a lawyer is shown or sent depends on a colleague's deal's name, note or terms, apart from a position that the head has saved.
+3. A deal's name, note and terms off the ladder are seen only by the lawyer who reported it and by the head. Nothing that a lawyer is shown or sent depends on a colleague's deal's name, note or terms, apart from a position that the head has saved. So a lawyer is never told that their deal matches a colleague's.
 4. Only the head changes the playbook, chooses when a step is flagged, and manages the team.
 5. Nobody reports a deal in someone else's name, or is given a name that someone else on the team has. The head can report deals as any lawyer does.
 6. Only the lawyer who reported a deal can correct it. They or the head can delete it.
