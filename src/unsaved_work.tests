@@ -2,10 +2,10 @@
 // while to fill in to `Form`.
 import test_tabs { BrowserTab, css }
 import server/scenarios { TestClient }
-import ./account { sign_in_by_form, signed_in }
+import ./account { joined, sign_in_by_form, signed_in }
 import ./main { play }
 import ./playbook { add_ladder }
-import ./reports { report, with_ending }
+import ./reports { begin_report, report, small_team, with_ending }
 
 with scenarios, test_tabs
 
@@ -131,5 +131,94 @@ test "a wording's draft is only for its own position, and goes once it's saved" 
     expect tab.texts(css(".ladder .contract-text")) == [work, "The parties agree: High.", "More."]
     tab.click("Add a position")
     expect tab.value("Wording") == "" and not tab.screen().contains("hasn't been saved")
+  })
+}
+
+// ## When a sign-in ends
+
+// Ann begins a report on March 30 at 17:00, and closes the tab. Returns a new tab at 10:00 the next
+// day, when her sign-in of March 1 has expired.
+fn overnight(ann: TestClient) -> BrowserTab {
+  scenarios.move_clock(24h * 29 + 8h)
+  begin_acme(ann).close()
+  scenarios.move_clock(17h)
+  ann.open_tab("/")
+}
+
+fn begin_acme(ann: TestClient) -> BrowserTab {
+  tab = begin_report(ann, ["Low", "Middle"])
+  tab.click("Off the ladder for Cap")
+  tab.type("Terms that we agreed for Cap", "Five times the fees.")
+  tab
+}
+
+fn expect_acme(tab: BrowserTab) {
+  expect tab.value("Deal name") == "Acme" and tab.is_checked("Lost")
+  expect tab.texts(css(".offers-made strong")) == ["Low", "Middle"]
+  expect tab.is_checked("Off the ladder for Cap")
+  expect tab.value("Terms that we agreed for Cap") == "Five times the fees."
+}
+
+test "an unfinished report is there to continue after its lawyer's sign-in expires" {
+  play(() => {
+    tab = overnight(small_team().1)
+    sign_in_by_form(tab, "ann", "a-password")
+    tab.click("Report a deal")
+    tab.click("Continue here")
+    expect_acme(tab)
+    expect tab.value("Ended on") == "2027-03-30"
+  })
+}
+
+test "an unfinished report outlasts a change of password on another device" {
+  play(() => {
+    ann = small_team().1
+    begin_acme(ann).close()
+    _ = signed_in("ann").send(Server.account.change_password("a-password", "another-password"))
+    tab = ann.open_tab("/")
+    sign_in_by_form(tab, "ann", "another-password")
+    tab.click("Report a deal")
+    expect_acme(tab)
+  })
+}
+
+test "whoever signs in next on the device is shown none of an unfinished report" {
+  play(() => {
+    ((_, ann, cap), _) = (small_team(), joined("bo"))
+    tab = overnight(ann)
+    expect not shows_acme(tab)
+    sign_in_by_form(tab, "bo", "a-password")
+    for address in ["/", "/deals", "/clauses/{cap.id}?tab=terms", "/account", "/report"] {
+      tab.visit(address)
+      expect not shows_acme(tab)
+    }
+
+    expect tab.value("Deal name") == "" and tab.count(css(".offers-made")) == 0
+  })
+}
+
+fn shows_acme(tab: BrowserTab) -> Bool {
+  tab.screen().contains("Acme") or tab.screen().contains("Five times")
+}
+
+test "signing out from the overview erases the work of every form" {
+  play(() => {
+    tab = Form.rewording.begin(signed_in("head"))
+    ladder = tab.address()
+    Form.rewording.fill_in(tab)
+    tab.visit("/report")
+    Form.new_report.fill_in(tab)
+    tab.click("Funnels")
+    expect tab.stored_keys(:unsent).size == 2
+    tab.click("Account")
+    tab.click("Sign out")
+
+    sign_in_by_form(tab, "head", "a-password")
+    expect tab.stored_keys(:unsent) == []
+    tab.click("Report a deal")
+    expect Form.new_report.contents(tab) == [""]
+    tab.visit(ladder)
+    Form.rewording.open(tab)
+    expect Form.rewording.contents(tab) == ["The parties agree: Low."]
   })
 }
