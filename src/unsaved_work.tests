@@ -1,11 +1,13 @@
 // What becomes of a form's work when the person is interrupted. Add each new form that takes a
 // while to fill in to `Form`.
 import test_tabs { BrowserTab, css }
-import server/scenarios { TestClient }
-import ./account { joined, sign_in_by_form, signed_in }
+import server/scenarios { TestClient, anonymous, checkpoint }
+import ./account { joined, mailed_code, sign_in_by_form, signed_in }
 import ./main { play }
+import ./people { id_of, invited }
 import ./playbook { add_ladder }
 import ./reports { begin_report, report, small_team, with_ending }
+import ./reset
 
 with scenarios, test_tabs
 
@@ -35,19 +37,28 @@ fn Form.contents(self, tab: BrowserTab) -> List<Text> {
   [tab.value(@field)] + tab.texts(css(".offers-made strong"))
 }
 
-// Returns a tab with the form open, and nothing entered yet.
-fn Form.begin(self, head: TestClient) -> BrowserTab {
+// What the forms are about.
+data Subjects { clause_id: Text, deal_id: Text }
+
+fn Subjects.new(head: TestClient) -> Subjects {
   cap = add_ladder(head, "Cap", ["Low", "High"])
   sent = with_ending(report("Acme", [cap.offered([1])]), cap, :off_ladder, "Twice the fees.")
-  deal_id = head.send(Server.reports.add(sent))
-  tab = head.open_tab(match self {
-    :new_report => "/report"
-    :correction | :agreed_terms => "/deals/{deal_id}/correct"
-    :new_clause => "/playbook"
-    :from_terms => "/clauses/{cap.id}?tab=terms"
-    else => "/playbook/{cap.id}"
-  })
+  Subjects { clause_id: cap.id, deal_id: head.send(Server.reports.add(sent)) }
+}
 
+fn Form.address(self, subjects: Subjects) -> Text {
+  match self {
+    :new_report => "/report"
+    :correction | :agreed_terms => "/deals/{subjects.deal_id}/correct"
+    :new_clause => "/playbook"
+    :from_terms => "/clauses/{subjects.clause_id}?tab=terms"
+    else => "/playbook/{subjects.clause_id}"
+  }
+}
+
+// Returns a tab with the form open, and nothing entered yet.
+fn Form.begin(self, head: TestClient) -> BrowserTab {
+  tab = head.open_tab(@address(Subjects(head)))
   @open(tab)
   tab
 }
@@ -220,5 +231,109 @@ test "signing out from the overview erases the work of every form" {
     tab.visit(ladder)
     Form.rewording.open(tab)
     expect Form.rewording.contents(tab) == ["The parties agree: Low."]
+  })
+}
+
+// Each way for a sign-in to end without "Sign out". A mailed link is opened on the device itself.
+type Lapse = expired | new_password | mailed_link | disabled_for_a_while
+
+type TabLeft = closed | reloaded | open
+
+// Opens each form in turn, and returns what `look` gives for it.
+fn tour<T>(tab: BrowserTab, subjects: Subjects, look: fn(Form) -> T) -> List<T> {
+  Form.all.map(form => {
+    tab.visit(form.address(subjects))
+    form.open(tab)
+    look(form)
+  })
+}
+
+// Returns a tab of the head's device that asks for a sign-in, and the password that now works.
+fn Lapse.happen(self, head: TestClient, deputy: TestClient, tab: BrowserTab) -> (BrowserTab, Text) {
+  left = each(TabLeft.all)
+  if left == :closed { tab.close() }
+  match self {
+    :expired => scenarios.move_clock(2h)
+    :new_password =>
+      _ = signed_in("head").send(Server.account.change_password("a-password", "a-new-password"))
+    :mailed_link => {
+      since = checkpoint()
+      anonymous().send(Server.reset.send_link("head@example.com"))
+      from_mail = head.open_tab("/reset#{mailed_code("head", since)}")
+      from_mail.type("Password", "a-new-password")
+      from_mail.click("Set password")
+      from_mail.click("Sign in with it")
+      from_mail.close()
+    }
+    :disabled_for_a_while => for is_disabled in [true, false] {
+      deputy.send(Server.people.set_disabled(id_of(deputy, "head"), is_disabled))
+    }
+  }
+
+  if left == :reloaded { tab.reload() }
+  asking = if left == :closed { head.open_tab("/") } else { copy tab }
+  expect scenarios.becomes_true(2m, () => asking.is_visible("Sign in"))
+  (asking, if self is :new_password | :mailed_link { "a-new-password" } else { "a-password" })
+}
+
+test "however a sign-in ends by itself, every form's work waits for its author and nobody else" {
+  set_time_limit(10m)
+  play(() => {
+    head = signed_in("head")
+    subjects = Subjects(head)
+    scenarios.move_clock(24h * 30 - 1h)
+    deputy = invited("deputy", :head).0
+    first_tab = head.open_tab("/")
+    _ = tour(first_tab, subjects, form => form.fill_in(first_tab))
+    entered = tour(first_tab, subjects, form => form.contents(first_tab))
+    expect entered.all(it => it.has(work))
+
+    (tab, password) = each(Lapse.all).happen(head, deputy, first_tab)
+    expect not tab.screen().contains(work)
+    if each(true, false) {
+      sign_in_by_form(tab, "head", password)
+      expect tour(tab, subjects, form => form.contents(tab)) == entered
+    } else {
+      // Another head can open every form but the correction.
+      sign_in_by_form(tab, "deputy", "a-password")
+      expect not tab.screen().contains(work)
+      for form in Form.all {
+        tab.visit(form.address(subjects))
+        form.open(tab)
+        expect not tab.screen().contains(work)
+      }
+    }
+  })
+}
+
+// What's going on in the report's tab, when its lawyer signs out there or in another.
+type Busy = typing | offline | saving_offline | saving_slowly | refused
+
+test "signing out leaves no work on the device, whatever any of its tabs is doing" {
+  set_time_limit(5m)
+  play(() => {
+    ann = small_team().1
+    (desk, other_tab) = (begin_acme(ann), ann.open_tab("/"))
+    busy = each(Busy.all)
+    if busy == :refused { desk.type("Ended on", "1999-01-01") }
+    if busy is :offline | :saving_offline { desk.set_network(:offline) }
+    if busy == :saving_slowly {
+      desk.set_network(:late_request(50s), only: "/_calls/reports/add")
+    }
+
+    if busy is :saving_offline | :saving_slowly | :refused { desk.click("Save report") }
+
+    tab = each(desk, other_tab)
+    tab.click("Account")
+    tab.click("Sign out")
+    scenarios.wait(1m)
+    desk.set_network(:ok)
+    tab.visit("/")
+    sign_in_by_form(tab, "ann", "a-password")
+    expect tab.stored_keys(:unsent) == []
+    for it in [desk, other_tab] {
+      it.visit("/report")
+      expect it.value("Deal name") == "" and not shows_acme(it)
+    }
   })
 }
