@@ -37,6 +37,10 @@ Advice:
 
 19. The advice never points to a step that any period flags.
 
+Unfinished work:
+
+20. An unfinished report, correction, clause or wording isn't lost to a sign-in that expires or is ended from elsewhere. Only its author is shown it, and choosing "Sign out" erases all of theirs from the device.
+
 ## Other rules that a user would notice
 - "Often" is 5 deals, until the head chooses another number.
 - There may be several heads, and each sees every deal's name.
@@ -66,7 +70,7 @@ Advice:
 - Rates are rounded to a whole percent, but only "never" shows as 0%, and only "always" as 100%. A wording that nobody has offered has no rate.
 - A period goes by the calendar months in which deals ended, in UTC, and includes the current one. Counts and rates go by the period that's shown.
 - In a clause's list of deals, a colleague's deal shows only its month, whether it was signed or lost, its offers and the clause's ending.
-- An unfinished report, correction, clause or wording stays on the person's device until it's saved, discarded or canceled, or they sign out, even through a new release. Escape closes a dialog and keeps it.
+- An unfinished report, correction, clause or wording stays on the person's device until it's saved, discarded or canceled, they choose "Sign out", or it has gone unopened for six months. It outlasts a new release, a password reset and someone else's sign-in there. A report that was begun on an earlier day waits for "Continue here". Escape closes a dialog and keeps it.
 - Whatever people type wraps, up to its longest allowed length, so no screen or dialog scrolls sideways on a phone 390 pixels wide. A wording is cut short in the list of offers to pick from, and so is a long name in the top bar.
 - Someone who is disabled can't sign in, and their reports still count. Their name stays taken.
 - Demoting or disabling a head withdraws the invitations that they sent and nobody has accepted, and any whose sender isn't recorded. Whoever has already joined stays.

@@ -10,6 +10,8 @@ Open http://127.0.0.1:8081 and sign in with those details, as the head. Write a 
 
 `stet prove --thorough` and `stet test --thorough --scripts` check it. The tests and `--watch` need Node 22.15 or later, and some tests need Chromium.
 
+Unfinished work is kept in the browser, unencrypted, until its author chooses "Sign out". The app shows it to nobody else, but on a shared device someone could read it with the browser's own tools.
+
 ## What's proved and what's tested
 
 NOTES.md has the rules, and REVIEWS.md has the bugs that reviews have found. Below, "the head" means any head. These limits apply to every proof:

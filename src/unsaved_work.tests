@@ -284,8 +284,11 @@ test "however a sign-in ends by itself, every form's work waits for its author a
     scenarios.move_clock(24h * 30 - 1h)
     deputy = invited("deputy", :head).0
     first_tab = head.open_tab("/")
-    _ = tour(first_tab, subjects, form => form.fill_in(first_tab))
-    entered = tour(first_tab, subjects, form => form.contents(first_tab))
+    entered = tour(first_tab, subjects, form => {
+      form.fill_in(first_tab)
+      form.contents(first_tab)
+    })
+
     expect entered.all(it => it.has(work))
 
     (tab, password) = each(Lapse.all).happen(head, deputy, first_tab)
@@ -307,7 +310,7 @@ test "however a sign-in ends by itself, every form's work waits for its author a
 }
 
 // What's going on in the report's tab, when its lawyer signs out there or in another.
-type Busy = typing | offline | saving_offline | saving_slowly | refused
+type Busy = typing | offline | saving_offline | saving_slowly | refused | refused_slowly
 
 test "signing out leaves no work on the device, whatever any of its tabs is doing" {
   set_time_limit(5m)
@@ -315,13 +318,15 @@ test "signing out leaves no work on the device, whatever any of its tabs is doin
     ann = small_team().1
     (desk, other_tab) = (begin_acme(ann), ann.open_tab("/"))
     busy = each(Busy.all)
-    if busy == :refused { desk.type("Ended on", "1999-01-01") }
-    if busy is :offline | :saving_offline { desk.set_network(:offline) }
-    if busy == :saving_slowly {
-      desk.set_network(:late_request(50s), only: "/_calls/reports/add")
+    if busy is :refused | :refused_slowly { desk.type("Ended on", "1999-01-01") }
+    match busy {
+      :offline | :saving_offline => desk.set_network(:offline)
+      :saving_slowly => desk.set_network(:late_request(50s), only: "/_calls/reports/add")
+      :refused_slowly => desk.set_network(:late_reply(5s), only: "/_calls/reports/add")
+      :typing | :refused => {}
     }
 
-    if busy is :saving_offline | :saving_slowly | :refused { desk.click("Save report") }
+    if busy is not (:typing | :offline) { desk.click("Save report") }
 
     tab = each(desk, other_tab)
     tab.click("Account")

@@ -1,7 +1,6 @@
 // The page. Each screen is a view with an address. To add one, write it in a file of its own and
 // import that file here.
 import calls { CallError }
-import site
 import ./layout { Layout }
 import ./account_screen
 import ./clause_screen
@@ -14,9 +13,6 @@ import ./playbook_screen
 import ./report_screens
 import ./reset_screens
 import ./sign_in { SignInForm }
-
-// An unfinished report has a deal's name in it, so it doesn't stay on the device after a sign-out.
-const config = site.Config { erase_unsent_at_sign_out: true }
 
 // This takes a screen's place if there's no such address, or if a query that the screen awaits is
 // refused.

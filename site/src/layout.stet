@@ -9,6 +9,7 @@ import widgets/toasts
 import widgets/tooltips
 import ../../src/account
 import ./sign_in { SignInAgain }
+import ./signing_out { sign_out }
 
 // Goes around every screen, including those that need no account.
 pub view Layout(children: view()) {
@@ -81,7 +82,7 @@ view AccountMenu(name: Str) {
         <span class="wide-only own-name">{name}</span>
       }
       <menus.MenuLink href="/account">"Your account"</menus.MenuLink>
-      <menus.MenuItem on.click={Server.sign_out("/")}>"Sign out"</menus.MenuItem>
+      <menus.MenuItem on.click={sign_out()}>"Sign out"</menus.MenuItem>
     </menus.Menu>
   </div>
 }
