@@ -1,5 +1,5 @@
 // The mark on a deal that may have been reported twice.
-import calls { Edit }
+import calls { Edit, Seen }
 import test_tabs { BrowserTab, css }
 import server/scenarios { TestClient, becomes_true }
 import ./account { joined, signed_in }
@@ -8,8 +8,9 @@ import ./funnels { scores }
 import ./main { play }
 import ./people { id_of, invited }
 import ./playbook { Ladder, add_ladder }
-import ./reports { report }
+import ./reports { Report, begin_report, report }
 import ./trails
+import ./unchecked { save_unchecked }
 
 with scenarios, test_tabs
 
@@ -202,6 +203,55 @@ test "an open screen follows the marks, and a head who is made a lawyer loses a 
     head.send(Server.people.set_role(deputy_id, :lawyer))
     tab.reload()
     expect tab.screen().contains("Acme") and tab.count(css(".duplicate, .matches")) == 0
+  })
+}
+
+test "a name that's typed once and pasted once is one name, and each is shown as it came" {
+  play(() => {
+    Team { head, ann, cap, .. } = Team()
+    _ = add_deal(ann, cap, "O'Neil MSA", "2027-02-10")
+    tab = begin_report(ann, ["Low"])
+    tab.click("Low was accepted")
+    tab.type("Deal name", "ONeil MSA")
+    expect tab.count(css(".namesake")) == 0
+    tab.type("Deal name", "O’Neil MSA")
+    expect tab.texts(css(".namesake a")) == ["ended on February 10, 2027"]
+    tab.type("Ended on", "2027-02-10")
+    tab.click("Save report")
+    expect tab.has_text(css(".name-and-date"), "You've already reported this deal.")
+    tab.type("Ended on", "2027-02-20")
+    tab.click("Save report")
+    _ = add_deal(ann, cap, "ONeil MSA", "2027-02-10")
+    expect marked_in(tab, "/deals") == ["O’Neil MSA", "O'Neil MSA"]
+
+    _ = add_ladder(head, "Non-solicitation", [])
+    expect add_ladder(head, "Non\u{2011}solicitation", []) fails e
+      and e.message == "The playbook already has a clause with that name."
+  })
+}
+
+test "saved deals whose names differ only in a dash stay, are marked, and are refused an edit" {
+  play(() => {
+    Team { head, ann, bo, cap, .. } = Team()
+    (typed, pasted, bos): (Text, Text, Text) = ("Acme - MSA", "Acme – MSA", "Acme — MSA")
+    ids = [("ann", typed), ("ann", pasted), ("bo", bos)].map(((lawyer, name)) => {
+      save_unchecked(id_of(head, lawyer), report(name, [cap.offered([1])], "2027-02-10"))
+    })
+
+    (office, desk) = (head.open_tab("/"), ann.open_tab("/"))
+    expect scores(head, cap)[0] == "0/3"
+    expect ids.map(id => head.send(Server.deals.one(id)).report.name) == [typed, pasted, bos]
+    expect marked_in(office, "/deals") == [typed, pasted, bos]
+    expect marked_in(desk, "/deals") == [typed, pasted]
+    expect marked_in(bo.open_tab("/"), "/deals") == []
+
+    saved = ann.send(Server.reports.to_correct(ids[1]))
+    noted = Report { ..saved, note: "By phone." }
+    expect ann.send(Server.reports.correct(ids[1], Edit.of(saved, noted))) fails e
+      and e.message.contains("already reported")
+
+    ann.send(Server.reports.delete(ids[1], Seen.of(saved)))
+    expect marked_in(desk, "/deals") == [] and marked_in(office, "/deals") == [typed, bos]
   })
 }
 
