@@ -64,7 +64,8 @@ Unfinished work:
 - In every period, the advice on a flagged step names the first later step that's in use and that "All time" doesn't flag. If there's none, it says that there's no better step.
 - If a step's current wording was offered and answered often in the period, and accepted only before it, the overview and the clause's funnel say "Last accepted in" the latest month in which an accepting deal ended. The step has no warning color and isn't among the steps that only add a round, and the advice on a flagged step may point to it.
 - An archived clause leaves the overview and its figures, and can't be added to a report. Reports that already have it keep it.
-- No two clauses have the same name. A lawyer can't report two deals with the same name and the same end date. These names, and people's, are compared without regard to case, the amount or kind of space, or invisible characters. Accents count, and so does a look-alike letter from another alphabet.
+- No two clauses have the same name. A lawyer can't report two deals with the same name and the same end date. These names, and people's, are compared without regard to case, the amount or kind of space, or invisible characters, and README.md lists the quotes and dashes that count as one. Accents count, and so does a look-alike letter from another alphabet.
+- Names are shown as typed. Two saved names that count as one both stay, and the usual refusal applies when either is next edited. Such deals are marked like any others.
 - While the name in a report or a correction matches another of that person's own deals, the form warns beside the name, with the end date of the latest such deal and a link to it. The report can still be saved, since a renewal may have the same name. A deal never warns of itself, and nobody, the head included, is warned of a colleague's deal.
 - Both forms refuse a date later than today on the lawyer's own device, as it is when they save, and keep what was typed. A correction that leaves the saved date alone isn't refused for it. The server takes any day from 2000 on that has begun somewhere in the world.
 - Rates are rounded to a whole percent, but only "never" shows as 0%, and only "always" as 100%. A wording that nobody has offered has no rate.

@@ -12,11 +12,15 @@ Open http://127.0.0.1:8081 and sign in with those details, as the head. Write a 
 
 Unfinished work is kept in the browser, unencrypted, until its author chooses "Sign out". The app shows it to nobody else, but on a shared device someone could read it with the browser's own tools.
 
+## Limits
+
+Names of deals, clauses and people are compared without regard to case, the amount or kind of space, or invisible characters. ‘ and ’ count as ', “ and ” count as ", and the hyphens and dashes U+2010 to U+2015 count as -. No other spellings are the same, so "ONeil", "OʼNeil" with the letter U+02BC, and "Acme − MSA" with a minus sign each make a different name. A table's search box follows Stet's own looser rules, except that it finds U+2015 only as itself.
+
 ## What's proved and what's tested
 
 NOTES.md has the rules, and REVIEWS.md has the bugs that reviews have found. Below, "the head" means any head. These limits apply to every proof:
 - The proofs are about what the server saves and answers. What the page draws, sends or keeps on a device is only tested, and so are signing in and the trip to the server, which turns away a request of over 2 MB.
-- Which spellings count as "the same name" is only tested, for people and for deals. Two names can look alike and still count as different.
+- Which spellings count as "the same name" is only tested, for people, clauses and deals. Two names can look alike and still count as different.
 - The proofs trust Stet's store, and say nothing of a call that crashes or of how long one takes.
 
 **Proved of every call that saves anything,** and also checked as it saves (src/state.stet):

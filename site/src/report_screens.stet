@@ -5,13 +5,13 @@ import editing { Draft }
 import icons { Icon }
 import locale
 import router
-import text_search
 import time
 import widgets/combobox { Combobox }
 import widgets/dialog
 import widgets/toasts
 import ../../share/end_dates { not_ended_yet }
 import ../../share/endings { Status }
+import ../../share/names { is_found_by }
 import ../../share/namesakes { OwnDeal, latest_namesake }
 import ../../src/deals
 import ../../src/playbook { Clause }
@@ -199,7 +199,7 @@ view ClauseChooser(clauses: List<Clause>, on.choose: Text) {
       placeholder="Search the playbook"
       mode={:auto_highlight}
       text={@typed}
-      options={clauses.filter(it => text_search.contains(it.details.name, @typed))}
+      options={clauses.filter(it => is_found_by(it.details.name, @typed))}
       on.input={@typed = value}
       on.pick={
         @typed = ""
