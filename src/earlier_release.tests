@@ -15,7 +15,7 @@ import ./endings { other_endings, shown_endings }
 import ./funnels { rates, scores }
 import ./main { play_on }
 import ./playbook { Ladder }
-import ./reports { Report, report }
+import ./reports { Report, report, with_ending }
 
 with scenarios, test_tabs
 
@@ -132,6 +132,29 @@ test "a correction may leave a deal unrecorded, and otherwise needs a new ending
 
     tab.click("Correct")
     expect not tab.is_visible("Not recorded") and not other_endings(tab).has("None was accepted")
+  })
+}
+
+test "typed terms outlast a try of “None was accepted”, and aren't saved with it" {
+  play_on_old_data((ann, cap, fir_id) => {
+    (before, terms) = (ann.send(Server.reports.to_correct(fir_id)), "Terms that we agreed for Cap")
+    tab = ann.open_tab("/deals/{fir_id}/correct")
+    for label in ["Signed", "Off the ladder for Cap"] { tab.click(label) }
+    tab.type(terms, "Five times.")
+    for label in ["Not recorded", "None was accepted for Cap"] { tab.click(label) }
+    if each(true, false) {
+      for label in ["Signed", "Off the ladder for Cap"] { tab.click(label) }
+      expect tab.value(terms) == "Five times."
+      tab.click("Save report")
+      signed = report("Fir", [cap.offered([1, 2])], "2027-02-10", status: :signed)
+      expect ann.send(Server.reports.to_correct(fir_id))
+        == Report { ..with_ending(signed, cap, :off_ladder, "Five times."), note: before.note }
+    } else {
+      tab.click("Save report")
+      expect shown_endings(tab) == ["Not recorded", "None accepted", "Not recorded"]
+      expect ann.send(Server.reports.to_correct(fir_id)) == before
+      expect scenarios.count_files_containing("Five times.") == 0
+    }
   })
 }
 
