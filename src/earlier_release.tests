@@ -3,7 +3,8 @@
 //
 // On the server, Cap has Low, Mid and High, and Law has Ours and Theirs. Ann has two deals: Fir
 // offered Low and Mid with none accepted, and Gum offered Low, which was accepted. On her device
-// are an unfinished report on Acme and an unfinished correction of Fir.
+// are an unfinished report on Acme and an unfinished correction of Fir. A later release
+// wrote terms_draft.json, in which she typed terms for Fir and then chose "Broke the deal".
 import calls { Edit }
 import json
 import test_tabs { BrowserTab, css }
@@ -24,6 +25,7 @@ const journal: [u8] = embed "earlier_release/state.1"
 const end_mark: [u8] = embed "earlier_release/state.end"
 const report_draft: [u8] = embed "earlier_release/report_draft.json"
 const correction_draft: [u8] = embed "earlier_release/correction_draft.json"
+const terms_draft: [u8] = embed "earlier_release/terms_draft.json"
 
 // The scene is given Ann, Cap and Fir's id.
 fn play_on_old_data(scene: fn(TestClient, Ladder, Text)) {
@@ -105,6 +107,16 @@ test "an unfinished correction keeps what was typed and picked" {
   })
 }
 
+test "an unfinished correction keeps its ending, and the terms that were typed under another" {
+  play_on_old_data((ann, _, _) => {
+    tab = open_with_draft(ann, terms_draft)
+    expect tab.is_checked("Broke the deal for Cap")
+    tab.click("Off the ladder for Cap")
+    tab.click("Save report")
+    expect tab.texts(css(".agreed-terms p")) == ["Five times."]
+  })
+}
+
 test "a correction may leave a deal unrecorded, and otherwise needs a new ending for each clause" {
   play_on_old_data((ann, _, fir_id) => {
     tab = ann.open_tab("/deals/{fir_id}/correct")
@@ -154,6 +166,38 @@ test "typed terms outlast a try of “None was accepted”, and aren't saved wit
       expect shown_endings(tab) == ["Not recorded", "None accepted", "Not recorded"]
       expect ann.send(Server.reports.to_correct(fir_id)) == before
       expect scenarios.count_files_containing("Five times.") == 0
+    }
+  })
+}
+
+// Only an unrecorded deal's form has every ending. Each of these is a few presses in it.
+table Detour  | presses: List<Text> {
+  accepted    | ["Mid was accepted"]
+  off_ladder  | ["Signed", "Off the ladder for Cap"]
+  broke_deal  | ["Lost", "Broke the deal for Cap"]
+  left_open   | ["Lost", "Left open for Cap"]
+  unexplained | ["Not recorded", "None was accepted for Cap"]
+  taken_back  | ["Offered High", "High was accepted", "Take back High"]
+  refused     | ["Lost", "Left open for Cap", "Signed", "Save report"]
+  reloaded    | []
+}
+
+test "the terms that were last typed are there after any other endings" (detours: [Detour; 6]) {
+  set_time_limit(5m)
+  play_on_old_data((ann, _, fir_id) => {
+    (tab, terms) = (ann.open_tab("/deals/{fir_id}/correct"), "Terms that we agreed for Cap")
+    for label in Detour.off_ladder.presses { tab.click(label) }
+
+    // Each detour is tried alone, and then they're drawn together.
+    for i, tour in Detour.all.map(it => List.filled(1, it)) + [detours.map(it => it)] {
+      tab.type(terms, "Terms {i}.")
+      for detour in tour {
+        if detour == :reloaded { tab.reload() }
+        for label in detour.presses { tab.click(label) }
+      }
+
+      for label in Detour.off_ladder.presses { tab.click(label) }
+      expect tab.value(terms) == "Terms {i}."
     }
   })
 }
