@@ -12,11 +12,11 @@ import server/scenarios { TestClient }
 import ./account { signed_in }
 import ./bending { totals }
 import ./deals
-import ./endings { other_endings, shown_endings }
+import ./endings { cap_terms, other_endings, shown_endings }
 import ./funnels { rates, scores }
 import ./main { play_on }
 import ./playbook { Ladder }
-import ./reports { Report, report, with_ending }
+import ./reports { Report, add_clause, report, with_ending }
 
 with scenarios, test_tabs
 
@@ -149,14 +149,14 @@ test "a correction may leave a deal unrecorded, and otherwise needs a new ending
 
 test "typed terms outlast a try of “None was accepted”, and aren't saved with it" {
   play_on_old_data((ann, cap, fir_id) => {
-    (before, terms) = (ann.send(Server.reports.to_correct(fir_id)), "Terms that we agreed for Cap")
+    before = ann.send(Server.reports.to_correct(fir_id))
     tab = ann.open_tab("/deals/{fir_id}/correct")
     for label in ["Signed", "Off the ladder for Cap"] { tab.click(label) }
-    tab.type(terms, "Five times.")
+    tab.type(cap_terms, "Five times.")
     for label in ["Not recorded", "None was accepted for Cap"] { tab.click(label) }
     if each(true, false) {
       for label in ["Signed", "Off the ladder for Cap"] { tab.click(label) }
-      expect tab.value(terms) == "Five times."
+      expect tab.value(cap_terms) == "Five times."
       tab.click("Save report")
       signed = report("Fir", [cap.offered([1, 2])], "2027-02-10", status: :signed)
       expect ann.send(Server.reports.to_correct(fir_id))
@@ -182,23 +182,45 @@ table Detour  | presses: List<Text> {
   reloaded    | []
 }
 
-test "the terms that were last typed are there after any other endings" (detours: [Detour; 6]) {
-  set_time_limit(5m)
+// Opens Fir's correction, types terms, and comes back to them after each tour.
+fn expect_terms_outlast(tours: [List<Detour>]) {
   play_on_old_data((ann, _, fir_id) => {
-    (tab, terms) = (ann.open_tab("/deals/{fir_id}/correct"), "Terms that we agreed for Cap")
+    tab = ann.open_tab("/deals/{fir_id}/correct")
     for label in Detour.off_ladder.presses { tab.click(label) }
-
-    // Each detour is tried alone, and then they're drawn together.
-    for i, tour in Detour.all.map(it => List.filled(1, it)) + [detours.map(it => it)] {
-      tab.type(terms, "Terms {i}.")
+    for i, tour in tours {
+      tab.type(cap_terms, "Terms {i}.")
       for detour in tour {
         if detour == :reloaded { tab.reload() }
         for label in detour.presses { tab.click(label) }
       }
 
       for label in Detour.off_ladder.presses { tab.click(label) }
-      expect tab.value(terms) == "Terms {i}."
+      expect tab.value(cap_terms) == "Terms {i}."
     }
+  })
+}
+
+test "the terms that were last typed are there after any other ending, even with a reload" {
+  detour = each(Detour.all)
+  expect_terms_outlast([[detour], [detour, :reloaded]])
+}
+
+test "typed terms are there after endings in any order" (detours: [Detour; 6]) {
+  set_time_limit(5m)
+  expect_terms_outlast([detours.map(it => it)])
+}
+
+test "removing a clause forgets its terms, whichever ending it had" {
+  play_on_old_data((ann, _, fir_id) => {
+    tab = ann.open_tab("/deals/{fir_id}/correct")
+    for label in Detour.off_ladder.presses { tab.click(label) }
+    tab.type(cap_terms, "Five times.")
+    for label in each(Detour.broke_deal, :unexplained).presses { tab.click(label) }
+    tab.click("Remove Cap")
+    add_clause(tab, "Cap")
+    tab.click("Offered Low")
+    for label in Detour.off_ladder.presses { tab.click(label) }
+    expect tab.value(cap_terms) == ""
   })
 }
 

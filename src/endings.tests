@@ -96,7 +96,7 @@ test "terms are saved only with an ending off the ladder" {
 
 // ## Through the page
 
-const cap_terms = "Terms that we agreed for Cap"
+pub const cap_terms = "Terms that we agreed for Cap"
 
 pub fn other_endings(tab: BrowserTab) -> List<Text> { tab.texts(css(".other-ending b")) }
 

@@ -23,6 +23,9 @@ pub data ClauseReport { key clause_id: Text, offers: List<Offer>, outcome: Outco
 // ladder. So a form can keep both when the lawyer tries another ending.
 pub data ClauseReason { key clause_id: Text, reason: Reason, terms: Text = "" }
 
+// Where a form keeps typed terms that aren't to be saved. The server ignores these.
+pub data AsideTerms { key clause_id: Text, terms: Text? }
+
 pub data Report {
   name: DealName,
   note: DealNote = "",
@@ -30,6 +33,7 @@ pub data Report {
   status: Status = :not_recorded,
   clauses: List<ClauseReport>,
   reasons: List<ClauseReason> = [],
+  set_aside: List<AsideTerms> = [],
 }
 
 // An earlier year is a slip of the keyboard.

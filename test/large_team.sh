@@ -207,7 +207,7 @@ function newReport(negotiated) {
   const clauses = negotiated.map(clause => negotiate(clause, monthsAgo))
   const status = oneOf(["signed", "lost"])
   const reasons = clauses.filter(it => !it.outcome.accepted).map(it => explain(it, status, number))
-  return { name: `Secret deal ${number}`, note: `Secret note ${number}`, ended_on, status, clauses, reasons }
+  return { name: `Secret deal ${number}`, note: `Secret note ${number}`, ended_on, status, clauses, reasons, set_aside: [] }
 }
 
 function planReport(lawyer, negotiated, details = {}) {

@@ -5,6 +5,7 @@ import icons { Icon }
 import ../../share/endings { Reason, Status, ending_of, fits }
 import ../../src/reports { ClauseReason, ClauseReport, Report }
 import ./ending_parts { ending_label, status_label }
+import ./typed_terms
 
 pub view StatusChoice(edit status: Draft<Status>, may_stay_unrecorded: Bool) {
   <fieldset name="status" class="deal-status">
@@ -52,9 +53,14 @@ pub view OtherEndings(
       (some(reason), some(i)) => @report.reasons[i].reason.set(reason)
       (some(reason), none) =>
         @report.reasons.push(Draft.of(ClauseReason { clause_id: clause.clause_id, reason }))
-      (none, _) => @report.reasons.retain(it => it.clause_id.value() != clause.clause_id)
+      (none, some(i)) => {
+        typed_terms.set_aside(edit @report, i)
+        _ = @report.reasons.remove(i)
+      }
+      (none, none) => {}
     }
 
+    if choice == :off_ladder and @row is some(i) { typed_terms.bring_back(edit @report, i) }
     on.choose()
   }
 

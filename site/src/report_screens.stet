@@ -19,6 +19,7 @@ import ../../src/reports { ClauseReport, Report }
 import ./ending_choices { OtherEndings, StatusChoice }
 import ./layout { Field, FormButtons, Shell }
 import ./offer_picker { OfferPicker }
+import ./typed_terms
 
 view NewReportScreen() at "/report" in Shell {
   live clauses = await Server.playbook.clauses()
@@ -148,6 +149,7 @@ view ReportFields(
       on.remove={
         _ = @report.clauses.remove(i)
         @report.reasons.retain(it => it.clause_id.value() != clause.id)
+        typed_terms.forget(edit @report, clause.id)
       }
     >
       <OtherEndings

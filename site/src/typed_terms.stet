@@ -1,0 +1,25 @@
+// Keeping the terms that were typed for a clause while it has another ending.
+import editing { Draft }
+import ../../src/reports { AsideTerms, Report }
+
+// `row` is a place in the report's `reasons`.
+pub fn set_aside(edit report: Draft<Report>, row: Int) {
+  reason = report.reasons[row].value() else return
+  if reason.terms.is_empty() { return }
+  var kept = Draft.of(AsideTerms { clause_id: reason.clause_id, terms: reason.terms })
+  kept.terms.switch(false)  // The draft still has them, but a save doesn't send them.
+  forget(edit report, reason.clause_id)
+  report.set_aside.push(kept)
+  report.reasons[row].terms.set("")
+}
+
+pub fn bring_back(edit report: Draft<Report>, row: Int) {
+  clause_id = report.reasons[row].clause_id.value() else return
+  kept = report.set_aside.first_where(it => it.clause_id.value() == clause_id) else return
+  report.reasons[row].terms.set(Text(kept.terms.text()))
+  forget(edit report, clause_id)
+}
+
+pub fn forget(edit report: Draft<Report>, clause_id: Str) {
+  report.set_aside.retain(it => it.clause_id.value() != clause_id)
+}
