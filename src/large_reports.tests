@@ -1,0 +1,73 @@
+// The limit on all of a report's terms together.
+import calls { Edit }
+import test_tabs { BrowserTab, css }
+import server/scenarios { TestClient }
+import ./account { joined, signed_in }
+import ./main { play }
+import ./playbook { Ladder, add_ladder }
+import ./reports { Report, add_clause, refusal, report, with_ending }
+
+with scenarios, test_tabs
+
+const too_long = "Keep a report's terms to 100,000 characters in all."
+
+// Clause N has one step, which is Step N. They count from 1.
+fn add_clauses(head: TestClient, count: Int) -> List<Ladder> {
+  List.filled_by(count, i => add_ladder(head, "Clause {i + 1}", ["Step {i + 1}"]))
+}
+
+// A lost deal in which each clause ended off the ladder, with 10,000 of the letter.
+fn with_full_terms(name: Str, clauses: [Ladder], letter: Str) -> Report {
+  var sent = report(name, clauses.map(it => it.offered([1])))
+  for clause in clauses {
+    sent = with_ending(sent, clause, :off_ladder, letter.repeat(10_000))
+  }
+
+  sent
+}
+
+fn terms_box(number: Int) -> Text { "Terms that we agreed for Clause {number}" }
+
+fn add_off_ladder(tab: BrowserTab, number: Int, terms: Str) {
+  add_clause(tab, "Clause {number}")
+  tab.click("Offered Step {number}")
+  tab.click("Off the ladder for Clause {number}")
+  tab.paste(terms_box(number), terms)
+}
+
+test "a report that would be too large to correct is refused" {
+  play(() => {
+    (clauses, ann) = (add_clauses(signed_in("head"), 100), joined("ann"))
+    expect refusal(ann, with_full_terms("Acme", clauses, "W")) == too_long
+    expect refusal(ann, with_full_terms("Birch", clauses[..40], "合")) == too_long
+  })
+}
+
+test "a report with 100,000 characters of terms can be corrected, but not given one more" {
+  play(() => {
+    (clauses, ann) = (add_clauses(signed_in("head"), 11), joined("ann"))
+    sent = with_full_terms("Acme", clauses[..10], "合")
+    id = ann.send(Server.reports.add(sent))
+    tab = ann.open_tab("/deals/{id}/correct")
+    tab.type("Note (optional)", "By phone.")
+    tab.click("Save report")
+    noted = Report { ..sent, note: "By phone." }
+    expect ann.send(Server.reports.to_correct(id)) == noted
+
+    eleven = with_ending(with_full_terms("Birch", clauses, "合"), clauses[10], :off_ladder, "x")
+    expect refusal(ann, eleven) == too_long
+    expect ann.send(Server.reports.correct(id, Edit.of(noted, eleven))) fails e
+      and e.message == too_long
+
+    tab.click("Correct")
+    add_off_ladder(tab, 11, "x")
+    tab.click("Save report")
+    expect tab.is_visible(too_long) and tab.value(terms_box(11)) == "x"
+    expect tab.value(terms_box(1)) == "合".repeat(10_000)
+
+    tab.click("Broke the deal for Clause 11")
+    tab.click("Save report")
+    expect tab.texts(css(".ending")).last() == "Broke the deal"
+    expect refusal(ann, with_ending(eleven, clauses[10], :broke_deal, "x")) == "It was saved."
+  })
+}
