@@ -3,9 +3,12 @@ import calls { Edit }
 import test_tabs { BrowserTab, css }
 import server/scenarios { TestClient }
 import ./account { joined, signed_in }
+import ./funnels { scores }
 import ./main { play }
+import ./people { invited }
 import ./playbook { Ladder, add_ladder }
 import ./reports { Report, add_clause, refusal, report, with_ending }
+import ./unchecked { save_unchecked }
 
 with scenarios, test_tabs
 
@@ -69,5 +72,81 @@ test "a report with 100,000 characters of terms can be corrected, but not given 
     tab.click("Save report")
     expect tab.texts(css(".ending")).last() == "Broke the deal"
     expect refusal(ann, with_ending(eleven, clauses[10], :broke_deal, "x")) == "It was saved."
+  })
+}
+
+// In a request, these take 1, 2, 3, 4 and 6 bytes.
+const letters: List<Text> = ["W", "é", "合", "𝐖", "\u{1}"]
+
+test "in any alphabet, a report is saved just if it's within the limit, and can then be corrected" {
+  set_time_limit(2m)
+  play(() => {
+    (clauses, ann) = (add_clauses(signed_in("head"), 11), joined("ann"))
+    (letter, excess) = (each(letters), each(-1, 0, 1))
+    var sent = with_full_terms("Acme", clauses, letter)
+    sent.reasons[0].terms = letter.repeat(4_000)
+    sent.reasons[1].terms = letter.repeat(6_000 + excess)
+    if excess > 0 {
+      expect refusal(ann, sent) == too_long
+      return
+    }
+
+    tab = ann.open_tab("/deals/{ann.send(Server.reports.add(sent))}/correct")
+    tab.type("Note (optional)", "By phone.")
+    tab.click("Save report")
+    expect tab.is_visible("By phone.") and tab.is_visible("Correct")
+  })
+}
+
+test "however much was typed, the form gives the limit, and only counts the terms that it saves" {
+  set_time_limit(2m)
+  play(() => {
+    (clauses, ann) = (add_clauses(signed_in("head"), 2), joined("ann"))
+    id = ann.send(Server.reports.add(with_full_terms("Acme", clauses[..1], "W")))
+    tab = ann.open_tab(each("/report", "/deals/{id}/correct"))
+    tab.type("Deal name", "Birch")
+    tab.click("Lost")
+    flood = "合".repeat(2_000_000)
+    add_off_ladder(tab, 2, flood)
+    tab.click("Save report")
+    expect tab.is_visible(too_long) and tab.value(terms_box(2)).size == flood.size
+
+    tab.click(each("Broke the deal for Clause 2", "Step 2 was accepted"))
+    tab.click("Save report")
+    expect tab.texts(css("h1")) == ["Birch"]
+  })
+}
+
+type Remedy = delete | shorten
+
+test "the largest report that was ever saved opens and counts, and can be deleted or shortened" {
+  set_time_limit(5m)
+  play(() => {
+    (clauses, (ann, ann_id)) = (add_clauses(signed_in("head"), 50), invited("ann"))
+    id = save_unchecked(ann_id, with_full_terms("Acme", clauses, "𝐖"))  // just over 2 MB
+    tab = ann.open_tab("/deals/{id}")
+    expect tab.count(css(".agreed-terms")) == 50 and scores(ann, clauses[49]) == ["0/1"]
+
+    saved = ann.send(Server.reports.to_correct(id))
+    expect ann.send(Server.reports.correct(id, Edit.of(saved, Report {
+      ..saved,
+      note: "Hi.",
+    }))) fails e and e.message == too_long
+
+    match each(Remedy.all) {
+      :delete => {
+        tab.click("Delete")
+        tab.click("Delete report")
+        expect scores(ann, clauses[49]) == ["0/0"]
+      }
+      :shorten => {
+        tab.click("Correct")
+        tab.click("Save report")
+        expect tab.is_visible(too_long)
+        for number in 11..=50 { tab.click("Broke the deal for Clause {number}") }
+        tab.click("Save report")
+        expect tab.count(css(".agreed-terms")) == 10
+      }
+    }
   })
 }

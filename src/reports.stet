@@ -55,6 +55,8 @@ export mutation add(user: User, edit db: State, edit tx: Tx, report: Report) -> 
       and differs_only_in_deal(db, old db, result)
   }
 
+  claim if succeeds { has_few_enough_terms(db, result) }
+
   id = tx.new_id()
   deal = checked_deal(db, user, tx.now, id, report)
   db.deals.insert(id, deal)
@@ -93,6 +95,8 @@ export mutation correct(
       and has_no_other_terms(db, id)
       and differs_only_in_deal(db, old db, id)
   }
+
+  claim if succeeds { has_few_enough_terms(db, id) }
 
   report = change.over(to_correct(user, db, id))
   deal = checked_deal(db, user, tx.now, id, report)
@@ -314,6 +318,13 @@ spec fn has_no_other_terms(db: State, id: Str) -> Bool {
   deal = db.deals.row(id) else return false
   label = db.labels.row(id)?.read(private_rows.read_as(deal.lawyer_id)) else return false
   every clause_id, _ in label.terms { deal.is_off_ladder(clause_id) }
+}
+
+// A correction sends the saved terms and the new ones, and both have to fit in one request.
+spec fn has_few_enough_terms(db: State, id: Str) -> Bool {
+  stored = db.labels.row(id) else return false
+  label = stored.read(private_rows.read_as(stored.owner)) else return false
+  label.terms.values().sum(it => it.char_count()) <= 100_000
 }
 
 spec fn Report.describes(self, deal: Deal) -> Bool {
