@@ -41,6 +41,10 @@ Unfinished work:
 
 20. An unfinished report, correction, clause or wording isn't lost to a change of ending, or to a sign-in that expires or is ended from elsewhere. Only its author is shown it, and choosing "Sign out" erases all of theirs from the device.
 
+Size:
+
+21. Terms within the limit never make a report too large to correct.
+
 ## Other rules that a user would notice
 - "Often" is 5 deals, until the head chooses another number.
 - There may be several heads, and each sees every deal's name.
@@ -54,6 +58,7 @@ Unfinished work:
 - Neither signed or lost nor a clause's ending has a default. A lost deal allows all four endings, and any number of its clauses may have broken it. An acceptance in a lost deal counts like any other.
 - Switching a form to Signed keeps what was entered, and asks again for each ending that no longer fits. Switching back to Lost brings those endings back.
 - Terms off the ladder can't be blank or over 10,000 characters. The form keeps them while any other ending is chosen, until it's saved or their clause is removed.
+- The terms that a report saves may total 100,000 characters. Terms that were typed under another ending don't count. A larger report that's already saved still opens and counts, and can be deleted, but a correction has to bring it within the limit.
 - A report from before deals were signed or lost is "Not recorded". Its accepted clauses are on the ladder, and its others have a fifth ending, "Not recorded". A correction may leave it so, with the old choices, and otherwise has to give every clause one of the four endings.
 - A step shows how many of its offers went unanswered, and its bar leaves them out. If all of them did, it has no rate, and isn't called "Not offered". They still count in "Rounds on average".
 - Each funnel shows how many of its deals ended each way, and the overview splits "Deals reported" into signed, lost and not recorded. A count of "not recorded" is left out while it's 0.

@@ -14,12 +14,14 @@ Unfinished work is kept in the browser, unencrypted, until its author chooses "S
 
 ## Limits
 
+The terms that a report saves may total 100,000 characters, in any alphabet, with up to 10,000 in a clause. A report or a correction with more is refused, and the form keeps what was typed. A larger report from before this limit still opens and counts, and can be deleted or corrected to fit.
+
 Names of deals, clauses and people are compared without regard to case, the amount or kind of space, or invisible characters. ‘ and ’ count as ', “ and ” count as ", and the hyphens and dashes U+2010 to U+2015 count as -. No other spellings are the same, so "ONeil", "OʼNeil" with the letter U+02BC, and "Acme − MSA" with a minus sign each make a different name. A table's search box follows Stet's own looser rules, except that it finds U+2015 only as itself.
 
 ## What's proved and what's tested
 
 NOTES.md has the rules, and REVIEWS.md has the bugs that reviews have found. Below, "the head" means any head. These limits apply to every proof:
-- The proofs are about what the server saves and answers. What the page draws, sends or keeps on a device is only tested, and so are signing in and the trip to the server, which turns away a request of over 2 MB.
+- The proofs are about what the server saves and answers. What the page draws, sends or keeps on a device is only tested, and so are signing in and the trip to the server, which turns away a request of over 2 MB, or 5 MB for a report.
 - Which spellings count as "the same name" is only tested, for people, clauses and deals. Two names can look alike and still count as different.
 - The proofs trust Stet's store, and say nothing of a call that crashes or of how long one takes.
 
@@ -40,8 +42,8 @@ NOTES.md has the rules, and REVIEWS.md has the bugs that reviews have found. Bel
   - It has at least one clause, has none twice, and adds none that's archived.
   - Each clause has at least one offer from its own wordings, and none twice. Only one of those can be the accepted one.
   - Each ending fits the deal, so every clause of a signed deal was agreed, on the ladder or off it.
-  - Terms off the ladder aren't blank or over 10,000 characters.
-- The same goes for a correction. That one from an out-of-date form is refused is only tested.
+  - Terms off the ladder aren't blank or over 10,000 characters, and total at most 100,000.
+- The same goes for a correction. That one from an out-of-date form is refused is only tested, and so is that terms within the limit always fit in a correction's request.
 - The form's warning of a repeated name is sent just that person's own deals, even if they're the head. Its search finds the latest other deal with the same name, whenever there is one.
 
 **Proved of funnels** (src/funnels.stet, src/tallies.stet, src/acceptances.stet, src/promises.stet and share/endings.stet):

@@ -28,6 +28,6 @@ fn all_as_typed(text: Str) -> Text {
 table as_typed(char: Char) -> Char {
   '\u{2018}' or '\u{2019}' => '\''
   '\u{201c}' or '\u{201d}' => '"'
-  '\u{2010}'..='\u{2015}' => '-'
-  else => char
+  '\u{2010}'..='\u{2015}'  => '-'
+  else                     => char
 }

@@ -8,6 +8,7 @@ import ./playbook { Ladder, add_ladder }
 import ./reports {
   ClauseReason, Report, add_clause, begin_report, refusal, report, small_team, with_ending,
 }
+import ./deals
 
 with scenarios, test_tabs
 
@@ -150,6 +151,24 @@ test "a lawyer reports terms off the ladder, which outlast a refusal, a reload a
       expect shown_endings(desk) == ["Lost", "Off the ladder", "Left open"]
       expect desk.texts(css(".agreed-terms p")) == ["Twice the fees."]
     }
+  })
+}
+
+test "terms under another ending leave no draft once the report is saved" {
+  play(() => {
+    (_, ann, cap) = small_team()
+    id = ann.send(Server.reports.add(unaccepted(cap, :lost, :off_ladder, "Twice.")))
+    is_new = each(false, true)
+    tab = if is_new { begin_report(ann, ["Low"]) } else { ann.open_tab("/deals/{id}/correct") }
+    tab.type("Deal name", "Birch")
+    tab.click("Off the ladder for Cap")
+    tab.type(cap_terms, "Second thoughts")
+    tab.click("Broke the deal for Cap")
+    tab.set_network(each(:ok, :lost_reply(1)))
+    tab.click("Save report")
+    scenarios.wait(45s)
+    expect shown_endings(tab) == ["Lost", "Broke the deal"] and tab.stored_keys(:unsent) == []
+    expect ann.send(Server.deals.list()).size == if is_new { 2 } else { 1 }
   })
 }
 

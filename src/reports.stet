@@ -5,6 +5,7 @@ import server/backend { Tx, User }
 import server/private_rows { Private }
 import ../share/end_dates { not_ended_yet }
 import ../share/endings { Ending, Reason, Status, fits }
+import ../share/terms_limit { check_total_terms }
 import ./access
 import ../share/names
 import ./deals
@@ -156,10 +157,21 @@ fn Report.reason_for(self, clause: ClauseReport) -> ClauseReason? {
   copy try @reasons.first_where(it => it.clause_id == clause.clause_id)
 }
 
+// Counts the characters of the terms that would be saved.
+fn Report.total_terms(self) -> Int {
+  claim result == @clauses.sum(it => it.terms_length(self))
+
+  @clauses.sum(clause => {
+    given = @reason_for(clause) else return 0
+    if given.reason == :off_ladder { given.terms.char_count() } else { 0 }
+  })
+}
+
 // `deal` is what checked_deal made of the report.
 fn label_of(report: Report, deal: Deal) -> DealLabel {
   claim if report.describes(deal) { report.is_labeled(result) }
   claim every id, _ in result.terms { deal.is_off_ladder(id) }
+  claim if report.describes(deal) and report.is_short_enough() { are_short_enough(result.terms) }
 
   var terms = Map<Text, ContractText>()
   for at, negotiation in deal.negotiations {
@@ -168,6 +180,9 @@ fn label_of(report: Report, deal: Deal) -> DealLabel {
     }
 
     invariant every id, _ in terms { deal.is_off_ladder(id) }
+    invariant if report.describes(deal) {
+      length_of(terms) <= report.clauses[..at].sum(it => it.terms_length(report))
+    }
 
     if negotiation.reason != :off_ladder { continue }
     typed = report.reason_for(report.clauses[at])?.terms else panic("it has a reason")
@@ -193,7 +208,10 @@ fn checked_deal(db: State, user: User, now: Moment, id: Str, report: Report) -> 
     every it in result.negotiations { db.has_wordings(it.clause_id, it.offers) }
   }
 
+  claim if succeeds { report.is_short_enough() }
+
   check_date(report.ended_on, now)
+  check_total_terms(report.total_terms())
   if is_repeated(db, user, id, report) {
     fail calls.invalid(
       "You've already reported this deal. You can correct it under Deals.",
@@ -324,7 +342,29 @@ spec fn has_no_other_terms(db: State, id: Str) -> Bool {
 spec fn has_few_enough_terms(db: State, id: Str) -> Bool {
   stored = db.labels.row(id) else return false
   label = stored.read(private_rows.read_as(stored.owner)) else return false
-  label.terms.values().sum(it => it.char_count()) <= 100_000
+  are_short_enough(label.terms)
+}
+
+spec fn are_short_enough(terms: Map<Text, ContractText>) -> Bool {
+  opaque
+  length_of(terms) <= 100_000
+}
+
+spec fn Report.is_short_enough(self) -> Bool {
+  opaque
+  @clauses.sum(it => it.terms_length(self)) <= 100_000
+}
+
+spec fn length_of(terms: Map<Text, ContractText>) -> Int {
+  terms.values().sum(it => it.char_count())
+}
+
+spec fn ClauseReport.terms_length(self, report: Report) -> Int {
+  if @reason_in(report) is some(it) and it.reason == :off_ladder {
+    it.terms.char_count()
+  } else {
+    0
+  }
 }
 
 spec fn Report.describes(self, deal: Deal) -> Bool {
@@ -369,6 +409,7 @@ spec fn Report.makes_sense(self, db: State, now: Moment, corrected: Deal?) -> Bo
     and state.has_begun(@ended_on, now)
     and (@status != :not_recorded or corrected?.status == :not_recorded)
     and @clauses.size > 0
+    and @is_short_enough()
     and (every i in 0..@clauses.size {
       every j in 0..i { @clauses[j].clause_id != @clauses[i].clause_id }
     })

@@ -21,6 +21,10 @@ pub fn config() -> http.Config {
   }
 }
 
+// A report from before the limit on terms may have 2 MB of them, and a correction sends both the
+// saved report and the new one.
+const max_report_call = 5_000_000
+
 // A file's add_routes serves its queries and mutations.
 pub fn add(edit router: backend.Router) {
   account.add_routes(edit router)
@@ -29,7 +33,7 @@ pub fn add(edit router: backend.Router) {
   ladders.add_routes(edit router)
   people.add_routes(edit router)
   playbook.add_routes(edit router)
-  reports.add_routes(edit router)
+  router.with(http.Options { max_body: max_report_call }, group => reports.add_routes(edit group))
   reset.add_routes(edit router)
   terms.add_routes(edit router)
   trails.add_routes(edit router)

@@ -1,8 +1,8 @@
 // Saves what an earlier release allowed, and today's mutations refuse.
 import server/private_rows { Private }
+import server/rules
 import server/saved_state
 import server/scenarios { kill, main_host, start }
-import server/rules
 import ./negotiations { Negotiation }
 import ./reports { Report }
 import ./state { Deal, DealLabel, database }

@@ -255,13 +255,14 @@ function planRound(lawyer) {
   ]
 }
 
-// Every clause ends off the ladder, with the most terms allowed, in the longest characters.
+// Ten clauses end off the ladder, with the most terms allowed, in the longest characters.
 async function reportLongestTerms(lawyer) {
-  const longest = letter => ({
+  const longest = (letter, count = 10) => ({
     ...newReport([]),
-    clauses: clauses.map(clause => ({ ...negotiate(clause, 0), outcome: "none_accepted" })),
-    reasons: clauses.map(({ id }) => ({ clause_id: id, reason: "off_ladder", terms: letter.repeat(10_000) })),
+    clauses: clauses.slice(0, count).map(clause => ({ ...negotiate(clause, 0), outcome: "none_accepted" })),
+    reasons: clauses.slice(0, count).map(({ id }) => ({ clause_id: id, reason: "off_ladder", terms: letter.repeat(10_000) })),
   })
+  await assert.rejects(call(lawyer, "reports/add", { report: longest("𝐖", 11) }), /100,000 characters in all/)
   const was = longest("𝐖"), now = longest("𝐗")
   const id = await timed(lawyer, "reports/add", { report: was })
   await timed(lawyer, "reports/correct", { id, change: { was, now } })

@@ -36,6 +36,7 @@ view NewReportScreen() at "/report" in Shell {
     key={1}
     on.submit={
       check_has_ended(@draft.ended_on.value())
+      typed_terms.prepare_to_send(edit @draft)
       id = await Server.reports.add(form)
       form.reset()
       toasts.show("Thank you. The funnels now count this deal.", kind: :success)
@@ -80,6 +81,7 @@ view CorrectReportScreen(id: Text) at "/deals/{id}/correct" in Shell {
     on.submit={
       ended_on = @draft.ended_on.value()
       if ended_on != @saved.ended_on { check_has_ended(ended_on) }
+      typed_terms.prepare_to_send(edit @draft)
       await Server.reports.correct(id, form)
       router.push("/deals/{id}")
     }

@@ -1,6 +1,24 @@
 // Keeping the terms that were typed for a clause while it has another ending.
 import editing { Draft }
+import ../../share/terms_limit { check_total_terms }
 import ../../src/reports { AsideTerms, Report }
+
+// Leaves the report with just the terms that it saves, and refuses it if those are too long. Either
+// kind could otherwise make the request too large for the server to read.
+pub fn prepare_to_send(edit report: Draft<Report>) {
+  for row in 0..report.reasons.size {
+    if not is_off_ladder(report, row) { set_aside(edit report, row) }
+  }
+
+  check_total_terms(report.reasons.sum(it => it.terms.text().char_count()))
+}
+
+fn is_off_ladder(report: Draft<Report>, row: Int) -> Bool {
+  given = report.reasons[row]
+  given.reason.value() == :off_ladder and report.clauses.any(it => {
+    it.clause_id.value() == given.clause_id.value() and it.outcome.value() == :none_accepted
+  })
+}
 
 // `row` is a place in the report's `reasons`.
 pub fn set_aside(edit report: Draft<Report>, row: Int) {
