@@ -44,11 +44,7 @@ pub fn count_refusals(deals: [(Text, Deal)], latest: LastAccepted) -> Refusals {
   claim are_refusals_in(result, deals, latest)
 
   var refusals = Refusals()
-  for at, (_, deal) in deals {
-    invariant are_refusals_in(refusals, deals[..at], latest)
-
-    add_refusals(edit refusals, deal, latest)
-  }
+  for (_, deal) in deals { add_refusals(edit refusals, deal, latest) }
 
   refusals
 }

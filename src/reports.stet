@@ -179,7 +179,6 @@ fn label_of(report: Report, deal: Deal) -> DealLabel {
       every i in 0..at { report.clauses[i].has_terms_in(terms, report) }
     }
 
-    invariant every id, _ in terms { deal.is_off_ladder(id) }
     invariant if report.describes(deal) {
       length_of(terms) <= report.clauses[..at].sum(it => it.terms_length(report))
     }
