@@ -4,13 +4,14 @@ import test_tabs
 import server/access_test { Customer }
 import server/scenarios { anonymous, checkpoint }
 import server/two_worlds
-import ./account { joined, signed_in }
+import ./funnels
+import ./helpers/accounts { invited, joined, signed_in }
+import ./helpers/clauses { add_ladder }
 import ./ladders
 import ./main { play }
-import ./people { invited }
-import ./playbook { add_ladder }
+import ./people
+import ./playbook
 import ./reports { Report, report, small_team, with_ending }
-import ./funnels
 import ./terms
 import ./trails
 

@@ -3,13 +3,12 @@ import calls { Edit }
 import test_tabs { BrowserTab, css }
 import server/scenarios { TestClient }
 import ../share/endings { Status }
-import ./account { signed_in }
-import ./ladders { deciding, rewording }
+import ./funnels
+import ./helpers/accounts { signed_in }
+import ./helpers/clauses { add_ladder, deciding, rewording }
 import ./main { play }
 import ./periods { Period }
-import ./playbook { add_ladder }
 import ./reports { ClauseReport, report, with_ending }
-import ./funnels
 
 with scenarios, test_tabs
 

@@ -2,11 +2,12 @@
 import calls { Edit }
 import test_tabs { BrowserTab, css }
 import server/scenarios { TestClient }
-import ./account { joined, signed_in }
 import ./funnels { correct_to_broken, figures, leave_open, rates }
+import ./helpers/accounts { joined, signed_in }
+import ./helpers/clauses { Ladder, add_ladder }
 import ./main { play }
-import ./playbook { Ladder, add_ladder }
-import ./reports { Report, report, small_team, with_ending }
+import ./playbook
+import ./reports { report, small_team, with_ending }
 
 with scenarios, test_tabs
 

@@ -2,9 +2,10 @@
 import calls
 import time
 import server/scenarios { TestClient }
-import ./account { joined, signed_in }
-import ./ladders { Words, deciding }
-import ./playbook { ClauseDetails, Ladder }
+import ./helpers/accounts { joined, signed_in }
+import ./helpers/clauses { Ladder, add_worded_ladder, deciding }
+import ./ladders { Words }
+import ./playbook { ClauseDetails }
 import ./reports { ClauseReport, report, with_ending }
 
 const deal_names: [Str] = [
@@ -89,14 +90,9 @@ pub fn busy_team() -> (TestClient, TestClient, Ladder) {
   (head, lawyers[0], cap)
 }
 
-fn add_clause(head: TestClient, details: ClauseDetails, positions: [Words]) -> Ladder {
-  id = head.send(Server.playbook.add(details))
-  Ladder { id, position_ids: positions.map(words => head.send(Server.ladders.add(id, words))) }
-}
-
 fn liability(head: TestClient) -> Ladder {
   guidance = "Ask Finance before you offer the last resort."
-  add_clause(head, ClauseDetails { name: "Limitation of liability", guidance }, [
+  add_worded_ladder(head, ClauseDetails { name: "Limitation of liability", guidance }, [
     Words {
       title: "Cap at 12 months' fees",
       text: "Neither party's total liability will exceed the fees paid or payable in the 12 months before the claim arose.",
@@ -121,7 +117,7 @@ fn net(days: Int) -> Words {
 }
 
 fn payment_terms(head: TestClient) -> Ladder {
-  add_clause(head, ClauseDetails { name: "Payment terms" }, [net(30), net(45), net(60)])
+  add_worded_ladder(head, ClauseDetails { name: "Payment terms" }, [net(30), net(45), net(60)])
 }
 
 fn governing_law(head: TestClient) -> Ladder {
@@ -130,5 +126,5 @@ fn governing_law(head: TestClient) -> Ladder {
     text: "This Agreement is governed by the laws of {place}.",
   })
 
-  add_clause(head, ClauseDetails { name: "Governing law" }, positions)
+  add_worded_ladder(head, ClauseDetails { name: "Governing law" }, positions)
 }

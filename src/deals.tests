@@ -1,10 +1,9 @@
 import test_tabs { css }
 import server/scenarios
-import ./account { joined }
 import ./bending { five_deals }
-import ./ladders { rewording }
+import ./helpers/accounts { joined }
+import ./helpers/clauses { add_ladder, rewording }
 import ./main { play }
-import ./playbook { add_ladder }
 import ./reports { report, small_team }
 
 with scenarios

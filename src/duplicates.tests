@@ -2,12 +2,12 @@
 import calls { Edit, Seen }
 import test_tabs { BrowserTab, css }
 import server/scenarios { TestClient, becomes_true }
-import ./account { joined, signed_in }
 import ./deals
 import ./funnels { scores }
+import ./helpers/accounts { id_of, invited, joined, signed_in }
+import ./helpers/clauses { Ladder, add_ladder }
 import ./main { play }
-import ./people { id_of, invited }
-import ./playbook { Ladder, add_ladder }
+import ./people
 import ./reports { Report, begin_report, report }
 import ./trails
 import ./unchecked { save_unchecked }

@@ -9,13 +9,14 @@ import calls { Edit }
 import json
 import test_tabs { BrowserTab, css }
 import server/scenarios { TestClient }
-import ./account { signed_in }
 import ./bending { totals }
 import ./deals
 import ./endings { cap_terms, other_endings, shown_endings }
 import ./funnels { rates, scores }
+import ./helpers/accounts { signed_in }
+import ./helpers/clauses { Ladder }
 import ./main { play_on }
-import ./playbook { Ladder }
+import ./playbook
 import ./reports { Report, add_clause, report, with_ending }
 
 with scenarios, test_tabs

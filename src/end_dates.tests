@@ -1,8 +1,8 @@
 // A form refuses a day that hasn't come yet on the lawyer's own device.
 import test_tabs { BrowserTab, css, open_blank_tab }
 import server/scenarios { TestClient, wait }
-import ./account { joined }
 import ./deals
+import ./helpers/accounts { joined }
 import ./main { play }
 import ./reports { report, small_team }
 

@@ -3,12 +3,12 @@ import calls { Edit }
 import test_tabs { BrowserTab, css }
 import server/scenarios { count_files_containing }
 import ../share/endings { Reason, Status }
+import ./deals
+import ./helpers/clauses { Ladder, add_ladder }
 import ./main { play }
-import ./playbook { Ladder, add_ladder }
 import ./reports {
   ClauseReason, Report, add_clause, begin_report, refusal, report, small_team, with_ending,
 }
-import ./deals
 
 with scenarios, test_tabs
 

@@ -2,12 +2,11 @@ import calls { Seen }
 import tasks
 import test_tabs { BrowserTab, css }
 import server/scenarios { TestClient, becomes_true, kill, start }
-import ./account { joined, signed_in }
 import ./deals
-import ./ladders { deciding, rewording }
+import ./helpers/accounts { invited, joined, signed_in }
+import ./helpers/clauses { Ladder, add_ladder, deciding, rewording }
 import ./main { play }
-import ./people { invited }
-import ./playbook { Ladder, add_ladder }
+import ./people
 import ./reports { ClauseReport, report, small_team, with_ending }
 
 with scenarios

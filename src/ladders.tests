@@ -1,23 +1,12 @@
 import tasks
 import test_tabs { css }
 import server/scenarios { TestClient }
-import ./account { joined, signed_in }
+import ./helpers/accounts { joined, signed_in }
+import ./helpers/clauses { Ladder, add_ladder, deciding, rewording, words }
 import ./main { play }
-import ./playbook { Ladder, add_ladder, words }
+import ./playbook
 
 with scenarios
-
-pub fn rewording(position_id: Str, was: Str, now: Str) -> calls.ExportCall<Words> {
-  Server.ladders.reword(position_id, Edit.of(words(was), words(now)))
-}
-
-// Changes the standing of a position that's in use, and has its first wording.
-pub fn deciding(position_id: Str, standing: Standing) -> calls.ExportCall<()> {
-  Server.ladders.set_standing(
-    Seen.of(Decision { position_id, version: 1, standing: :in_use }),
-    standing,
-  )
-}
 
 // Describes each position as its step, its title and its version.
 fn rungs(reader: TestClient, ladder: Ladder) -> List<Text> {

@@ -2,11 +2,10 @@
 import calls { Edit }
 import test_tabs { BrowserTab, css }
 import server/scenarios { TestClient }
-import ./account { joined, signed_in }
 import ./funnels { scores }
+import ./helpers/accounts { invited, joined, signed_in }
+import ./helpers/clauses { Ladder, add_ladder }
 import ./main { play }
-import ./people { invited }
-import ./playbook { Ladder, add_ladder }
 import ./reports { Report, add_clause, refusal, report, with_ending }
 import ./unchecked { save_unchecked }
 

@@ -3,12 +3,14 @@
 import calls { Edit }
 import test_tabs { BrowserTab, css }
 import server/scenarios { TestClient }
-import ./account { joined, signed_in }
-import ./ladders { Words, deciding }
+import ./account
+import ./funnels
+import ./helpers/accounts { joined, signed_in }
+import ./helpers/clauses { Ladder, add_worded_ladder, deciding }
+import ./ladders { Words }
 import ./main { play }
 import ./people
-import ./funnels
-import ./playbook { ClauseDetails, Ladder }
+import ./playbook { ClauseDetails }
 import ./reports { Report, report, small_team, with_ending }
 
 with scenarios, test_tabs
@@ -37,10 +39,9 @@ fn wide_team() -> Team {
   head.send(Server.people.invite(wide(100, "I"), "{wide(64)}@{wide(63)}.example", :lawyer))
   _ = head.send(Server.funnels.set_often(Edit.of(5, 1)))
 
-  id = head.send(Server.playbook.add(ClauseDetails { name: wide(80), guidance: wide(1_000) }))
   words =
     ["V", "F", "S", "R"].map(last => Words { title: wide(80, last), text: wide(10_000, last) })
-  clause = Ladder { id, position_ids: words.map(it => head.send(Server.ladders.add(id, it))) }
+  clause = add_worded_ladder(head, ClauseDetails { name: wide(80), guidance: wide(1_000) }, words)
   sent = Report {
     ..report(wide(120), [clause.offered([1, 2, 3, 4], accepted: 1)]),
     note: wide(2_000),
@@ -60,7 +61,7 @@ fn wide_team() -> Team {
       report(wide(120), [clause.offered([1], accepted: 1, version: 2)], "2026-06-15")
     )
   )
-  _ = head.send(Server.ladders.add(id, Words { title: wide(80, "L"), text: wide(10_000) }))
+  _ = head.send(Server.ladders.add(clause.id, Words { title: wide(80, "L"), text: wide(10_000) }))
   head.send(deciding(clause.position_ids[2], :skipped))
   head.send(deciding(clause.position_ids[3], :retired))
   Team { head, ann, clause, deal_id, bent_id }

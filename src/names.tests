@@ -2,11 +2,12 @@ import calls { Edit }
 import test_tabs { css }
 import server/scenarios { Reply }
 import ../share/names { key_of }
-import ./main { play }
-import ./playbook { ClauseDetails, add_ladder }
-import ./reports { report, small_team }
 import ./account
+import ./helpers/clauses { add_ladder }
+import ./main { play }
 import ./people
+import ./playbook { ClauseDetails }
+import ./reports { report, small_team }
 
 with scenarios
 

@@ -2,10 +2,10 @@
 import calls { Seen }
 import test_tabs { BrowserTab, css }
 import server/scenarios { TestClient, becomes_true }
-import ./account { joined }
 import ./deals
+import ./helpers/accounts { joined }
+import ./helpers/clauses { Ladder }
 import ./main { play }
-import ./playbook { Ladder }
 import ./reports { begin_report, report, small_team }
 
 with scenarios, test_tabs

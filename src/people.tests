@@ -1,23 +1,9 @@
-import test_tabs { css, open_tab }
-import server/scenarios { TestClient, anonymous, checkpoint, kill, start }
-import ./account { mailed_code, signed_in }
+import test_tabs { css }
+import server/scenarios { anonymous, checkpoint, kill, start }
+import ./helpers/accounts { id_of, invited, mailed_code, signed_in }
 import ./main { play }
-import ./people
 import ./reset
 import ./roles { Role }
-
-// Returns someone whom the head has invited, and their account's id.
-pub fn invited(name: Str, role: Role = :lawyer) -> (TestClient, Text) {
-  (head, since) = (signed_in("head"), checkpoint())
-  head.send(Server.people.invite(name, "{name}@example.com", role))
-  anonymous().send(Server.reset.set_password(mailed_code(name, since), "a-password"))
-  (signed_in(name), id_of(head, name))
-}
-
-pub fn id_of(head: TestClient, name: Str) -> Text {
-  everyone = head.send(Server.people.list())
-  copy (everyone.first_where(it => it.email == "{name}@example.com") else panic("not listed")).id
-}
 
 test "the head invites a deputy, demotes them, and disables them" with scenarios, test_tabs {
   play(() => {

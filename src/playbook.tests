@@ -1,41 +1,10 @@
 import test_tabs { css }
-import server/scenarios { TestClient, anonymous }
-import ./account { joined, signed_in }
-import ./ladders { Words }
+import server/scenarios { anonymous }
+import ./helpers/accounts { joined, signed_in }
+import ./helpers/clauses { add_ladder }
 import ./main { play }
-import ./negotiations { Offer }
-import ./reports { ClauseReport }
 
 with scenarios
-
-// A clause's id, and those of its positions.
-pub data Ladder { id: Text, position_ids: List<Text> }
-
-// Steps count from 1.
-pub fn Ladder.offer(self, step: Int, version: Int = 1) -> Offer {
-  Offer { position_id: @position_ids[step - 1], version }
-}
-
-// Describes a negotiation in which each of `steps` was offered in that version of its wording.
-pub fn Ladder.offered(self, steps: [Int], accepted: Int? = none, version: Int = 1) -> ClauseReport {
-  ClauseReport {
-    clause_id: @id,
-    offers: steps.map(step => @offer(step, version: version)),
-    outcome: if accepted is some(step) {
-      :accepted(@offer(step, version: version))
-    } else {
-      :none_accepted
-    },
-  }
-}
-
-pub fn words(title: Str) -> Words { Words { title, text: "The parties agree: {title}." } }
-
-pub fn add_ladder(head: TestClient, name: Str, titles: [Str]) -> Ladder {
-  id = head.send(Server.playbook.add(ClauseDetails { name }))
-  position_ids = titles.map(title => head.send(Server.ladders.add(id, words(title))))
-  Ladder { id, position_ids }
-}
 
 test "the playbook starts empty, and is closed to visitors" {
   play(() => {

@@ -3,17 +3,18 @@ import calls { Edit, Seen }
 import sim
 import tasks
 import server/scenarios { Reply, anonymous, checkpoint, set_disk_fault, wait }
-import ./account { joined, mailed_code, signed_in }
-import ./funnels { score, scores }
-import ./ladders { rewording }
-import ./main { play }
-import ./people { id_of, invited }
-import ./reports { ClauseReport, Report, report, small_team, with_ending }
 import ./account
 import ./deals
-import ./terms
-import ./playbook { words }
+import ./funnels { score, scores }
+import ./helpers/accounts { id_of, invited, joined, mailed_code, signed_in }
+import ./helpers/clauses { rewording, words }
+import ./ladders
+import ./main { play }
+import ./people
+import ./playbook
+import ./reports { ClauseReport, Report, report, small_team, with_ending }
 import ./reset
+import ./terms
 
 with scenarios
 

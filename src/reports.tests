@@ -1,11 +1,11 @@
 import tasks
 import test_tabs { BrowserTab, css }
 import server/scenarios { TestClient, kill, start }
-import ./account { joined, sign_in_by_form, signed_in }
-import ./deals
-import ./ladders { deciding, rewording }
+import ./helpers/accounts { joined, signed_in }
+import ./helpers/clauses { Ladder, add_ladder, deciding, rewording }
+import ./ladders
 import ./main { play }
-import ./playbook { Ladder, add_ladder }
+import ./playbook
 
 with scenarios
 
@@ -361,18 +361,6 @@ test "a wrong date or a repeated name is explained at its field" with test_tabs 
     tab.type("Ended on", "2027-04-01")
     tab.click("Save report")
     expect tab.has_text(css(".name-and-date"), "That day hasn't come yet.")
-  })
-}
-
-test "an unfinished report doesn't outlast a sign-out" with test_tabs {
-  play(() => {
-    tab = begin_report(small_team().1, ["Low"])
-    tab.set_allowed(:dialogs, true)
-    tab.click("Account")
-    tab.click("Sign out")
-    sign_in_by_form(tab, "ann", "a-password")
-    tab.click("Report a deal")
-    expect tab.value("Deal name") == "" and not tab.screen().contains("Acme")
   })
 }
 

@@ -1,11 +1,11 @@
 import calls { Edit, Seen }
 import test_tabs { BrowserTab, css }
 import server/scenarios { TestClient, becomes_true }
-import ./account { joined }
 import ./bending { Team, birch_terms, five_deals, totals }
+import ./helpers/accounts { invited, joined }
+import ./helpers/clauses { Ladder }
 import ./main { play }
-import ./people { invited }
-import ./playbook { Ladder }
+import ./people
 import ./reports { report, with_ending }
 
 with scenarios, test_tabs

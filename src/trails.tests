@@ -1,12 +1,12 @@
 import calls { Edit }
 import test_tabs { css }
 import server/scenarios
-import ./account { joined }
 import ./bending { Team, five_deals }
-import ./ladders { Words, rewording }
+import ./helpers/accounts { invited, joined }
+import ./helpers/clauses { add_ladder, rewording, words }
+import ./ladders { Words }
 import ./main { play }
-import ./people { invited }
-import ./playbook { add_ladder, words }
+import ./people
 import ./reports { report, small_team }
 
 with scenarios

@@ -2,10 +2,13 @@
 // while to fill in to `Form`.
 import test_tabs { BrowserTab, css }
 import server/scenarios { TestClient, anonymous, checkpoint }
-import ./account { joined, mailed_code, sign_in_by_form, signed_in }
+import ./account
+import ./helpers/accounts {
+  id_of, invited, joined, mailed_code, sign_in_by_form, sign_out_by_menu, signed_in,
+}
+import ./helpers/clauses { add_ladder }
 import ./main { play }
-import ./people { id_of, invited }
-import ./playbook { add_ladder }
+import ./people
 import ./reports { begin_report, report, small_team, with_ending }
 import ./reset
 
@@ -111,8 +114,7 @@ test "a form's work is gone once it's canceled, or the person signs out" {
       :sign_out => {
         tab.press("escape")
         tab.set_allowed(:dialogs, true)
-        tab.click("Account")
-        tab.click("Sign out")
+        sign_out_by_menu(tab)
         sign_in_by_form(tab, "head", "a-password")
       }
     }
@@ -221,8 +223,7 @@ test "signing out from the overview erases the work of every form" {
     Form.new_report.fill_in(tab)
     tab.click("Funnels")
     expect tab.stored_keys(:unsent).size == 2
-    tab.click("Account")
-    tab.click("Sign out")
+    sign_out_by_menu(tab)
 
     sign_in_by_form(tab, "head", "a-password")
     expect tab.stored_keys(:unsent) == []
@@ -329,8 +330,7 @@ test "signing out leaves no work on the device, whatever any of its tabs is doin
     if busy is not (:typing | :offline) { desk.click("Save report") }
 
     tab = each(desk, other_tab)
-    tab.click("Account")
-    tab.click("Sign out")
+    sign_out_by_menu(tab)
     scenarios.wait(1m)
     desk.set_network(:ok)
     tab.visit("/")
