@@ -7,11 +7,12 @@ import server/two_worlds
 import ./funnels
 import ./helpers/accounts { invited, joined, signed_in }
 import ./helpers/clauses { add_ladder }
+import ./helpers/reporting { report, with_ending }
 import ./ladders
 import ./main { play }
 import ./people
 import ./playbook
-import ./reports { Report, report, small_team, with_ending }
+import ./reports { Report, small_team }
 import ./terms
 import ./trails
 

@@ -2,12 +2,13 @@
 import calls { Edit }
 import test_tabs { BrowserTab, css }
 import server/scenarios { TestClient }
-import ./funnels { correct_to_broken, figures, leave_open, rates }
 import ./helpers/accounts { joined, signed_in }
 import ./helpers/clauses { Ladder, add_ladder }
+import ./helpers/reporting { correct_to_broken, leave_open, report, with_ending }
+import ./helpers/screens { figures, rates, totals }
 import ./main { play }
 import ./playbook
-import ./reports { report, small_team, with_ending }
+import ./reports { small_team }
 
 with scenarios, test_tabs
 
@@ -33,22 +34,6 @@ pub fn five_deals() -> Team {
 
   ids = Map.of(reports, sent => (Text(sent.name), ann.send(Server.reports.add(sent))))
   Team { head, ann, cap, law, ids }
-}
-
-// Returns what's under each funnel on the screen.
-pub fn totals(tab: BrowserTab) -> List<Text> {
-  (names, counts) = (tab.texts(css(".ending-totals dt")), tab.texts(css(".ending-totals dd")))
-  var funnels = List<Text>()
-  for i, name in names {
-    total = "{name} {counts[i]}"
-    if name == "On the ladder" {
-      funnels.push(total)
-    } else {
-      funnels[funnels.size - 1].add(", {total}")
-    }
-  }
-
-  funnels
 }
 
 fn statuses(tab: BrowserTab) -> Text { tab.texts(css(".stats > :first-child dd")).join(": ") }

@@ -4,9 +4,10 @@ import time
 import server/scenarios { TestClient }
 import ./helpers/accounts { joined, signed_in }
 import ./helpers/clauses { Ladder, add_worded_ladder, deciding }
+import ./helpers/reporting { report, with_ending }
 import ./ladders { Words }
 import ./playbook { ClauseDetails }
-import ./reports { ClauseReport, report, with_ending }
+import ./reports { ClauseReport }
 
 const deal_names: [Str] = [
   "Northwind Logistics MSA",

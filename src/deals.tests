@@ -3,8 +3,9 @@ import server/scenarios
 import ./bending { five_deals }
 import ./helpers/accounts { joined }
 import ./helpers/clauses { add_ladder, rewording }
+import ./helpers/reporting { report }
 import ./main { play }
-import ./reports { report, small_team }
+import ./reports { small_team }
 
 with scenarios
 

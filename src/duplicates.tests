@@ -3,12 +3,13 @@ import calls { Edit, Seen }
 import test_tabs { BrowserTab, css }
 import server/scenarios { TestClient, becomes_true }
 import ./deals
-import ./funnels { scores }
 import ./helpers/accounts { id_of, invited, joined, signed_in }
 import ./helpers/clauses { Ladder, add_ladder }
+import ./helpers/reporting { add_deal, report, scores }
+import ./helpers/screens { begin_report }
 import ./main { play }
 import ./people
-import ./reports { Report, begin_report, report }
+import ./reports { Report }
 import ./trails
 import ./unchecked { save_unchecked }
 
@@ -20,12 +21,6 @@ fn Team.new() -> Team {
   head = signed_in("head")
   (cap, law) = (add_ladder(head, "Cap", ["Low", "Mid"]), add_ladder(head, "Law", ["Ours"]))
   Team { head, ann: joined("ann"), bo: joined("bo"), cap, law }
-}
-
-// Reports a signed deal that accepted Low.
-fn add_deal(lawyer: TestClient, cap: Ladder, name: Str, ended_on: Str) -> Text {
-  sent = report(name, [cap.offered([1], accepted: 1)], ended_on, status: :signed)
-  lawyer.send(Server.reports.add(sent))
 }
 
 // Returns the ids of Ann's Acme and Bo's.

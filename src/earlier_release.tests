@@ -9,15 +9,14 @@ import calls { Edit }
 import json
 import test_tabs { BrowserTab, css }
 import server/scenarios { TestClient }
-import ./bending { totals }
 import ./deals
-import ./endings { cap_terms, other_endings, shown_endings }
-import ./funnels { rates, scores }
 import ./helpers/accounts { signed_in }
 import ./helpers/clauses { Ladder }
+import ./helpers/reporting { report, scores, with_ending }
+import ./helpers/screens { cap_terms, other_endings, pick_clause, rates, shown_endings, totals }
 import ./main { play_on }
 import ./playbook
-import ./reports { Report, add_clause, report, with_ending }
+import ./reports { Report }
 
 with scenarios, test_tabs
 
@@ -218,7 +217,7 @@ test "removing a clause forgets its terms, whichever ending it had" {
     tab.type(cap_terms, "Five times.")
     for label in each(Detour.broke_deal, :unexplained).presses { tab.click(label) }
     tab.click("Remove Cap")
-    add_clause(tab, "Cap")
+    pick_clause(tab, "Cap")
     tab.click("Offered Low")
     for label in Detour.off_ladder.presses { tab.click(label) }
     expect tab.value(cap_terms) == ""

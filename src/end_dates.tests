@@ -3,8 +3,10 @@ import test_tabs { BrowserTab, css, open_blank_tab }
 import server/scenarios { TestClient, wait }
 import ./deals
 import ./helpers/accounts { joined }
+import ./helpers/reporting { report }
+import ./helpers/screens { pick_clause }
 import ./main { play }
-import ./reports { report, small_team }
+import ./reports { small_team }
 
 with scenarios, test_tabs
 
@@ -19,8 +21,7 @@ fn fill_in(tab: BrowserTab, ended_on: Str) {
   tab.type("Deal name", "Acme")
   tab.type("Ended on", ended_on)
   tab.click("Lost")
-  tab.type("Add a clause that you negotiated", "Cap")
-  tab.click(css("[role=option]", text: "Cap"))
+  pick_clause(tab, "Cap")
   tab.click("Offered High")
   tab.click("High was accepted")
 }

@@ -1,14 +1,14 @@
 // Saying whether a deal was signed or lost, and how each of its clauses ended.
 import calls { Edit }
-import test_tabs { BrowserTab, css }
+import test_tabs { css }
 import server/scenarios { count_files_containing }
 import ../share/endings { Reason, Status }
 import ./deals
 import ./helpers/clauses { Ladder, add_ladder }
+import ./helpers/reporting { refusal, report, with_ending }
+import ./helpers/screens { begin_report, cap_terms, other_endings, pick_clause, shown_endings }
 import ./main { play }
-import ./reports {
-  ClauseReason, Report, add_clause, begin_report, refusal, report, small_team, with_ending,
-}
+import ./reports { ClauseReason, Report, small_team }
 
 with scenarios, test_tabs
 
@@ -97,17 +97,10 @@ test "terms are saved only with an ending off the ladder" {
 
 // ## Through the page
 
-pub const cap_terms = "Terms that we agreed for Cap"
-
-pub fn other_endings(tab: BrowserTab) -> List<Text> { tab.texts(css(".other-ending b")) }
-
-// Returns the deal's status, and then each clause's ending.
-pub fn shown_endings(tab: BrowserTab) -> List<Text> { tab.texts(css("main header .badge")) }
-
 test "neither choice has a default, and a signed deal is offered only the endings that are agreed" {
   play(() => {
     tab = small_team().1.open_tab("/report")
-    add_clause(tab, "Cap")
+    pick_clause(tab, "Cap")
     tab.click("Offered Low")
     expect tab.count(css("input:checked")) == 0 and not tab.is_visible("Not recorded")
     expect other_endings(tab) == ["Off the ladder", "Broke the deal", "Left open"]
@@ -130,7 +123,7 @@ test "a lawyer reports terms off the ladder, which outlast a refusal, a reload a
     tab = begin_report(ann, ["Low", "High"])
     tab.click("Off the ladder for Cap")
     expect tab.screen().contains("Only you and the head of the team see these terms.")
-    add_clause(tab, "Law")
+    pick_clause(tab, "Law")
     tab.click("Offered Ours")
     tab.click("Left open for Law")
     for terms in ["   ", "W".repeat(10_001)] {

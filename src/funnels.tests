@@ -5,9 +5,13 @@ import server/scenarios { TestClient, becomes_true, kill, start }
 import ./deals
 import ./helpers/accounts { invited, joined, signed_in }
 import ./helpers/clauses { Ladder, add_ladder, deciding, rewording }
+import ./helpers/reporting {
+  add_deals, correct_to_broken, delete_deal, leave_open, report, score, scores,
+}
+import ./helpers/screens { figures, rates }
 import ./main { play }
 import ./people
-import ./reports { ClauseReport, report, small_team, with_ending }
+import ./reports { ClauseReport, small_team }
 
 with scenarios
 
@@ -35,17 +39,6 @@ fn team_with_deals() -> Team {
   for sent in bos { _ = bo.send(Server.reports.add(sent)) }
   Team { head, ann, bo, cap, law }
 }
-
-fn delete_deal(lawyer: TestClient, id: Str) {
-  lawyer.send(Server.reports.delete(id, Seen.of(lawyer.send(Server.reports.to_correct(id)))))
-}
-
-// Returns each step's tally, as "accepted/offered".
-pub fn scores(reader: TestClient, ladder: Ladder, period: Period = :all_time) -> List<Text> {
-  reader.send(Server.funnels.one(ladder.id, period)).steps.map(step => score(step.tally))
-}
-
-pub fn score(counted: Tally) -> Text { "{counted.accepted}/{counted.offered}" }
 
 test "everyone's funnel counts the whole team's deals, in the period that they choose" {
   play(() => {
@@ -141,9 +134,6 @@ test "only the head says how often is often" {
 }
 
 // ## Through the page
-
-pub fn rates(tab: BrowserTab) -> List<Text> { tab.texts(css(".rate")) }
-pub fn figures(tab: BrowserTab) -> Text { tab.texts(css(".stats dd")).join(" | ") }
 
 // Returns an attribute of one part of the drawing of a step, in the first funnel.
 fn drawn(tab: BrowserTab, step: Int, part: Str, attribute: Str) -> Text {
@@ -312,11 +302,6 @@ test "a flag names the clause and the wording that earned it" with test_tabs {
 
 // ## Flags and periods
 
-// Reports `count` deals that went the same way, and returns their ids.
-fn add_deals(lawyer: TestClient, count: Int, went: ClauseReport, ended_on: Str) -> List<Text> {
-  List.filled_by(count, i => lawyer.send(Server.reports.add(report("Deal {i}", [went], ended_on))))
-}
-
 // Low closed ten deals in June, whose ids are returned, and was refused in five in January.
 fn team_with_cold_step() -> (TestClient, TestClient, Ladder, List<Text>) {
   (head, ann, cap) = small_team()
@@ -412,19 +397,6 @@ test "the advice on a flagged step doesn't pass over one that has only gone cold
 }
 
 // ## Unanswered offers
-
-// Reports five deals that were lost before Low was answered, and returns their ids.
-pub fn leave_open(lawyer: TestClient, cap: Ladder) -> List<Text> {
-  List.filled_by(5, i => {
-    sent = with_ending(report("Open {i}", [cap.offered([1])]), cap, :left_open)
-    lawyer.send(Server.reports.add(sent))
-  })
-}
-
-pub fn correct_to_broken(lawyer: TestClient, cap: Ladder, id: Str) {
-  saved = lawyer.send(Server.reports.to_correct(id))
-  _ = lawyer.send(Server.reports.correct(id, Edit.of(saved, with_ending(saved, cap, :broke_deal))))
-}
 
 test "a step that nobody answered has no rate and no flag, until those offers were refusals"
     with test_tabs {

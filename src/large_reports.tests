@@ -2,11 +2,12 @@
 import calls { Edit }
 import test_tabs { BrowserTab, css }
 import server/scenarios { TestClient }
-import ./funnels { scores }
 import ./helpers/accounts { invited, joined, signed_in }
 import ./helpers/clauses { Ladder, add_ladder }
+import ./helpers/reporting { refusal, report, scores, with_ending }
+import ./helpers/screens { pick_clause }
 import ./main { play }
-import ./reports { Report, add_clause, refusal, report, with_ending }
+import ./reports { Report }
 import ./unchecked { save_unchecked }
 
 with scenarios, test_tabs
@@ -31,7 +32,7 @@ fn with_full_terms(name: Str, clauses: [Ladder], letter: Str) -> Report {
 fn terms_box(number: Int) -> Text { "Terms that we agreed for Clause {number}" }
 
 fn add_off_ladder(tab: BrowserTab, number: Int, terms: Str) {
-  add_clause(tab, "Clause {number}")
+  pick_clause(tab, "Clause {number}")
   tab.click("Offered Step {number}")
   tab.click("Off the ladder for Clause {number}")
   tab.paste(terms_box(number), terms)

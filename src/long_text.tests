@@ -7,11 +7,12 @@ import ./account
 import ./funnels
 import ./helpers/accounts { joined, signed_in }
 import ./helpers/clauses { Ladder, add_worded_ladder, deciding }
+import ./helpers/reporting { report, with_ending }
 import ./ladders { Words }
 import ./main { play }
 import ./people
 import ./playbook { ClauseDetails }
-import ./reports { Report, report, small_team, with_ending }
+import ./reports { Report, small_team }
 
 with scenarios, test_tabs
 

@@ -4,10 +4,11 @@ import server/scenarios { Reply }
 import ../share/names { key_of }
 import ./account
 import ./helpers/clauses { add_ladder }
+import ./helpers/reporting { report }
 import ./main { play }
 import ./people
 import ./playbook { ClauseDetails }
-import ./reports { report, small_team }
+import ./reports { small_team }
 
 with scenarios
 

@@ -1,18 +1,14 @@
 // The warning that a deal's name is that of another of the same person's deals.
-import calls { Seen }
 import test_tabs { BrowserTab, css }
-import server/scenarios { TestClient, becomes_true }
+import server/scenarios { becomes_true }
 import ./deals
 import ./helpers/accounts { joined }
-import ./helpers/clauses { Ladder }
+import ./helpers/reporting { add_deal, delete_deal }
+import ./helpers/screens { begin_report }
 import ./main { play }
-import ./reports { begin_report, report, small_team }
+import ./reports { small_team }
 
 with scenarios, test_tabs
-
-fn add_deal(lawyer: TestClient, cap: Ladder, name: Str, ended_on: Str) -> Text {
-  lawyer.send(Server.reports.add(report(name, [cap.offered([1])], ended_on)))
-}
 
 // Returns the date that the warning gives and where its link leads, or none if there's no warning.
 fn warning(tab: BrowserTab) -> (Text, Text)? {
@@ -26,8 +22,8 @@ fn warning_of(id: Str, day: Str) -> (Text, Text)? { ("ended on {day}", "/deals/{
 test "a lawyer is warned of their latest deal with that name, and can still save" {
   play(() => {
     (head, ann, cap) = small_team()
-    latest = add_deal(ann, cap, "Acme Corp", "2027-01-05")
-    _ = add_deal(ann, cap, "Acme Corp", "2026-01-05")
+    latest = add_deal(ann, cap, "Acme Corp", "2027-01-05", :lost)
+    _ = add_deal(ann, cap, "Acme Corp", "2026-01-05", :lost)
     tab = begin_report(ann, ["Low"])
     tab.click("Low was accepted")
     expect warning(tab) is none
@@ -47,8 +43,8 @@ test "a lawyer is warned of their latest deal with that name, and can still save
 test "a correction warns of another deal, and never of itself" {
   play(() => {
     (_, ann, cap) = small_team()
-    acme = add_deal(ann, cap, "Acme Corp", "2027-01-05")
-    birch = add_deal(ann, cap, "Birch", "2027-02-05")
+    acme = add_deal(ann, cap, "Acme Corp", "2027-01-05", :lost)
+    birch = add_deal(ann, cap, "Birch", "2027-02-05", :lost)
     tab = ann.open_tab("/deals/{acme}/correct")
     expect warning(tab) is none
     tab.visit("/deals/{birch}/correct")
@@ -91,7 +87,7 @@ test "each form warns just of the latest of that person's other deals with the n
           and other.name.deal == it.name.deal
       )
       if is_repeat { continue }
-      id = add_deal(if it.is_heads { head } else { ann }, cap, it.name.text, it.day.text)
+      id = add_deal(if it.is_heads { head } else { ann }, cap, it.name.text, it.day.text, :lost)
       if it.is_heads == is_head { own.push((id, it)) }
     }
 
@@ -111,7 +107,7 @@ test "each form warns just of the latest of that person's other deals with the n
 test "the warning doesn't wait for the network, and its link doesn't lose the report" {
   play(() => {
     (_, ann, cap) = small_team()
-    id = add_deal(ann, cap, "Birch", "2027-01-05")
+    id = add_deal(ann, cap, "Birch", "2027-01-05", :lost)
     tab = begin_report(ann, ["High"])
     tab.set_network(:offline)
     tab.type("Deal name", "birch")
@@ -129,9 +125,9 @@ test "an open form follows what the person does on another device" {
   play(() => {
     (_, ann, cap) = small_team()
     tab = begin_report(ann, [])
-    id = add_deal(ann, cap, "Acme", "2027-01-05")
+    id = add_deal(ann, cap, "Acme", "2027-01-05", :lost)
     expect becomes_true(20s, () => warning(tab) == warning_of(id, "January 5, 2027"))
-    ann.send(Server.reports.delete(id, Seen.of(ann.send(Server.reports.to_correct(id)))))
+    delete_deal(ann, id)
     expect becomes_true(20s, () => warning(tab) is none)
   })
 }

@@ -5,14 +5,15 @@ import tasks
 import server/scenarios { Reply, anonymous, checkpoint, set_disk_fault, wait }
 import ./account
 import ./deals
-import ./funnels { score, scores }
+import ./funnels
 import ./helpers/accounts { id_of, invited, joined, mailed_code, signed_in }
 import ./helpers/clauses { rewording, words }
+import ./helpers/reporting { report, score, scores, with_ending }
 import ./ladders
 import ./main { play }
 import ./people
 import ./playbook
-import ./reports { ClauseReport, Report, report, small_team, with_ending }
+import ./reports { ClauseReport, Report, small_team }
 import ./reset
 import ./terms
 

@@ -3,46 +3,19 @@ import test_tabs { BrowserTab, css }
 import server/scenarios { TestClient, kill, start }
 import ./helpers/accounts { joined, signed_in }
 import ./helpers/clauses { Ladder, add_ladder, deciding, rewording }
+import ./helpers/reporting { refusal, report }
+import ./helpers/screens { begin_report, pick_clause }
 import ./ladders
 import ./main { play }
 import ./playbook
 
 with scenarios
 
-// A scene starts on 2027-03-01. Each clause with no accepted offer broke the deal.
-pub fn report(
-  name: Str,
-  clauses: List<ClauseReport>,
-  ended_on: Str = "2027-03-01",
-  status: Status = :lost,
-) -> Report {
-  unaccepted = clauses.filter(it => it.outcome == :none_accepted)
-  Report {
-    name,
-    ended_on: time.Date.parse(ended_on) else panic("not a date"),
-    status,
-    clauses,
-    reasons: unaccepted.map(it => ClauseReason { clause_id: it.clause_id, reason: :broke_deal }),
-  }
-}
-
-// Gives a clause with no accepted offer another ending.
-pub fn with_ending(take sent: Report, ladder: Ladder, reason: Reason, terms: Str = "") -> Report {
-  at = sent.reasons.find_where(it => it.clause_id == ladder.id) else panic("an offer was accepted")
-  sent.reasons[at] = ClauseReason { clause_id: ladder.id, reason, terms }
-  sent
-}
-
 // The head, the lawyer Ann, and a clause with three positions.
 pub fn small_team() -> (TestClient, TestClient, Ladder) {
   head = signed_in("head")
   cap = add_ladder(head, "Cap", ["Low", "Middle", "High"])
   (head, joined("ann"), cap)
-}
-
-pub fn refusal(lawyer: TestClient, sent: Report) -> Text {
-  _ = lawyer.send(Server.reports.add(sent)) catch e { return e.message }
-  "It was saved."
 }
 
 test "offers are kept in the order that they were made, and any of them may be the accepted one" {
@@ -164,21 +137,6 @@ test "a report is saved once through a crash or a failing disk, and lasts throug
 
 // ## Through the page
 
-// Fills in a report on the lost deal "Acme" as far as its offers.
-pub fn begin_report(lawyer: TestClient, titles: [Str]) -> BrowserTab {
-  tab = lawyer.open_tab("/report")
-  tab.type("Deal name", "Acme")
-  tab.click("Lost")
-  add_clause(tab, "Cap")
-  for title in titles { tab.click("Offered {title}") }
-  tab
-}
-
-pub fn add_clause(tab: BrowserTab, name: Str) {
-  tab.type("Add a clause that you negotiated", name)
-  tab.click(css("[role=option]", text: name))
-}
-
 fn saved_rounds(tab: BrowserTab) -> List<Text> { tab.texts(css(".rounds h3, .rounds .badge")) }
 
 test "a lawyer reports two clauses, and then corrects one" with test_tabs {
@@ -187,7 +145,7 @@ test "a lawyer reports two clauses, and then corrects one" with test_tabs {
     _ = add_ladder(head, "Law", ["Ours"])
     tab = begin_report(ann, ["Middle", "Low"])
     tab.click("Low was accepted")
-    add_clause(tab, "Law")
+    pick_clause(tab, "Law")
     tab.click("Offered Ours")
     tab.click("Broke the deal for Law")
     tab.click("Save report")

@@ -1,12 +1,14 @@
-import calls { Edit, Seen }
+import calls { Edit }
 import test_tabs { BrowserTab, css }
 import server/scenarios { TestClient, becomes_true }
-import ./bending { Team, birch_terms, five_deals, totals }
+import ./bending { Team, birch_terms, five_deals }
 import ./helpers/accounts { invited, joined }
 import ./helpers/clauses { Ladder }
+import ./helpers/reporting { delete_deal, report, with_ending }
+import ./helpers/screens { totals }
 import ./main { play }
 import ./people
-import ./reports { report, with_ending }
+import ./reports
 
 with scenarios, test_tabs
 
@@ -81,15 +83,9 @@ fn last_step(reader: TestClient, ladder: Ladder) -> List<Text> {
   tab.texts(css(".funnel > li:last-child :is(.step-number, strong, .contract-text, .rate)"))
 }
 
-fn delete_birch(team: Team) {
-  id = team.ids["Birch"]
-  team.ann.send(Server.reports.delete(id, Seen.of(team.ann.send(Server.reports.to_correct(id)))))
-}
-
 test "the head adds terms to the ladder in words of their own, which then have no tie to the deal" {
   play(() => {
-    (team, bo) = (five_deals(), joined("bo"))
-    Team { head, ann, cap, ids, .. } = team
+    (Team { head, ann, cap, ids, .. }, bo) = (five_deals(), joined("bo"))
     desk = open_terms(ann, cap)
     expect not desk.screen().contains("Add to the ladder")
 
@@ -113,7 +109,7 @@ test "the head adds terms to the ladder in words of their own, which then have n
     _ = ann.send(Server.reports.correct(ids["Birch"], Edit.of(saved, fixed)))
     expect last_step(bo, cap) == added
 
-    delete_birch(team)
+    delete_deal(ann, ids["Birch"])
     tab.reload()
     expect totals(tab)[0].contains("Off the ladder 0") and last_step(bo, cap) == added
   })
@@ -125,7 +121,7 @@ test "terms can be added as they are, even if their deal is deleted while the fo
     tab = open_terms(team.head, team.cap)
     tab.click(add_birch)
     tab.type("Title", "Five times")
-    delete_birch(team)
+    delete_deal(team.ann, team.ids["Birch"])
     expect becomes_true(20s, () => tab.count(css(".terms")) == 0)
     tab.click("Add position")
     expect last_step(team.ann, team.cap) == ["4", "Five times", birch_terms, "Not offered"]

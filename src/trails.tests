@@ -4,10 +4,11 @@ import server/scenarios
 import ./bending { Team, five_deals }
 import ./helpers/accounts { invited, joined }
 import ./helpers/clauses { add_ladder, rewording, words }
+import ./helpers/reporting { report }
 import ./ladders { Words }
 import ./main { play }
 import ./people
-import ./reports { report, small_team }
+import ./reports { small_team }
 
 with scenarios
 

@@ -7,9 +7,11 @@ import ./helpers/accounts {
   id_of, invited, joined, mailed_code, sign_in_by_form, sign_out_by_menu, signed_in,
 }
 import ./helpers/clauses { add_ladder }
+import ./helpers/reporting { report, with_ending }
+import ./helpers/screens { begin_report, cap_terms, pick_clause }
 import ./main { play }
 import ./people
-import ./reports { begin_report, report, small_team, with_ending }
+import ./reports { small_team }
 import ./reset
 
 with scenarios, test_tabs
@@ -68,10 +70,7 @@ fn Form.begin(self, head: TestClient) -> BrowserTab {
 
 fn Form.fill_in(self, tab: BrowserTab) {
   tab.type(@field, work)
-  if self == :new_report {
-    tab.type("Add a clause that you negotiated", "Cap")
-    tab.click(css("[role=option]", text: "Cap"))
-  }
+  if self == :new_report { pick_clause(tab, "Cap") }
 
   if self is :new_report | :correction { tab.click("Offered High") }
 }
@@ -161,7 +160,7 @@ fn overnight(ann: TestClient) -> BrowserTab {
 fn begin_acme(ann: TestClient) -> BrowserTab {
   tab = begin_report(ann, ["Low", "Middle"])
   tab.click("Off the ladder for Cap")
-  tab.type("Terms that we agreed for Cap", "Five times the fees.")
+  tab.type(cap_terms, "Five times the fees.")
   tab
 }
 
@@ -169,7 +168,7 @@ fn expect_acme(tab: BrowserTab) {
   expect tab.value("Deal name") == "Acme" and tab.is_checked("Lost")
   expect tab.texts(css(".offers-made strong")) == ["Low", "Middle"]
   expect tab.is_checked("Off the ladder for Cap")
-  expect tab.value("Terms that we agreed for Cap") == "Five times the fees."
+  expect tab.value(cap_terms) == "Five times the fees."
 }
 
 test "an unfinished report is there to continue after its lawyer's sign-in expires" {
