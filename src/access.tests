@@ -8,11 +8,12 @@ import ./funnels
 import ./helpers/accounts { invited, joined, signed_in }
 import ./helpers/clauses { add_ladder }
 import ./helpers/reporting { report, with_ending }
+import ./helpers/teams { small_team }
 import ./ladders
 import ./main { play }
 import ./people
 import ./playbook
-import ./reports { Report, small_team }
+import ./reports { Report }
 import ./terms
 import ./trails
 

@@ -1,40 +1,17 @@
 // Counting how deals and their clauses ended.
 import calls { Edit }
 import test_tabs { BrowserTab, css }
-import server/scenarios { TestClient }
+import server/scenarios
 import ./helpers/accounts { joined, signed_in }
-import ./helpers/clauses { Ladder, add_ladder }
-import ./helpers/reporting { correct_to_broken, leave_open, report, with_ending }
+import ./helpers/clauses { add_ladder }
+import ./helpers/reporting { correct_to_broken, deal_id, leave_open, report, with_ending }
 import ./helpers/screens { figures, rates, totals }
+import ./helpers/teams { Team, five_deals, small_team }
 import ./main { play }
 import ./playbook
-import ./reports { small_team }
+import ./reports
 
 with scenarios, test_tabs
-
-pub const birch_terms = "Birch's cap is five times the fees."
-
-// `ids` has each deal's id under its name.
-pub data Team { head: TestClient, ann: TestClient, cap: Ladder, law: Ladder, ids: Map<Text, Text> }
-
-// Ann's five deals of February have every ending between them.
-pub fn five_deals() -> Team {
-  (head, ann) = (signed_in("head"), joined("ann"))
-  cap = add_ladder(head, "Cap", ["Low", "Mid", "High"])
-  law = add_ladder(head, "Law", ["Ours", "Theirs"])
-  (day, ours) = ("2027-02-15", law.offered([1], accepted: 1))
-  birch = report("Birch", [cap.offered([1, 2, 3])], day, status: :signed)
-  reports = [
-    report("Acme", [cap.offered([1, 2], accepted: 2), ours], day, status: :signed),
-    with_ending(birch, cap, :off_ladder, birch_terms),
-    report("Cedar", [cap.offered([1, 2, 3]), ours], day),
-    with_ending(report("Dune", [cap.offered([1, 2]), law.offered([1, 2])], day), cap, :left_open),
-    report("Elm", [law.offered([1, 2])], day),
-  ]
-
-  ids = Map.of(reports, sent => (Text(sent.name), ann.send(Server.reports.add(sent))))
-  Team { head, ann, cap, law, ids }
-}
 
 fn statuses(tab: BrowserTab) -> Text { tab.texts(css(".stats > :first-child dd")).join(": ") }
 
@@ -59,11 +36,11 @@ test "the overview and a clause's screen count each ending, and leave out an una
 
 test "the counts follow a deal that's corrected to Signed" {
   play(() => {
-    Team { ann, ids, .. } = five_deals()
-    tab = ann.open_tab("/deals/{ids["Dune"]}/correct")
+    Team { ann, .. } = five_deals()
+    tab = ann.open_tab("/deals/{deal_id(ann, "Dune")}/correct")
     tab.click("Signed")
-    expect tab.texts(css(".offers-made strong")) == ["Low", "Mid", "Ours", "Theirs"]
-    for answer in ["Mid was accepted", "Theirs was accepted"] {
+    expect tab.texts(css(".offers-made strong")) == ["Low", "Middle", "Ours", "Theirs"]
+    for answer in ["Middle was accepted", "Theirs was accepted"] {
       tab.click("Save report")
       expect tab.has_text(css(".form-error"), "the deal was signed")
       tab.click(answer)
@@ -83,10 +60,11 @@ test "the counts follow a deal that's corrected to Signed" {
 
 test "the counts go by the period, and leave out an archived clause" {
   play(() => {
-    Team { head, ann, law, ids, .. } = five_deals()
-    elm = ann.send(Server.reports.to_correct(ids["Elm"]))
+    Team { head, ann, law, .. } = five_deals()
+    id = deal_id(ann, "Elm")
+    elm = ann.send(Server.reports.to_correct(id))
     in_june = report("Elm", elm.clauses, "2026-06-15")
-    _ = ann.send(Server.reports.correct(ids["Elm"], Edit.of(elm, in_june)))
+    _ = ann.send(Server.reports.correct(id, Edit.of(elm, in_june)))
     tab = ann.open_tab("/?period=last_3_months")
     expect statuses(tab) == "4: 2 signed, 2 lost"
     expect totals(tab)[1] == "On the ladder 2, Off the ladder 0, Broke the deal 1, Left open 0"

@@ -1,11 +1,10 @@
 import test_tabs { css }
 import server/scenarios
-import ./bending { five_deals }
 import ./helpers/accounts { joined }
 import ./helpers/clauses { add_ladder, rewording }
 import ./helpers/reporting { report }
+import ./helpers/teams { five_deals, small_team }
 import ./main { play }
-import ./reports { small_team }
 
 with scenarios
 

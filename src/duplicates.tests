@@ -1,27 +1,20 @@
 // The mark on a deal that may have been reported twice.
 import calls { Edit, Seen }
 import test_tabs { BrowserTab, css }
-import server/scenarios { TestClient, becomes_true }
+import server/scenarios { becomes_true }
 import ./deals
-import ./helpers/accounts { id_of, invited, joined, signed_in }
+import ./helpers/accounts { id_of, invited, joined }
 import ./helpers/clauses { Ladder, add_ladder }
 import ./helpers/reporting { add_deal, report, scores }
 import ./helpers/screens { begin_report }
+import ./helpers/teams { Team }
+import ./helpers/unchecked { save_unchecked }
 import ./main { play }
 import ./people
 import ./reports { Report }
 import ./trails
-import ./unchecked { save_unchecked }
 
 with scenarios, test_tabs
-
-data Team { head: TestClient, ann: TestClient, bo: TestClient, cap: Ladder, law: Ladder }
-
-fn Team.new() -> Team {
-  head = signed_in("head")
-  (cap, law) = (add_ladder(head, "Cap", ["Low", "Mid"]), add_ladder(head, "Law", ["Ours"]))
-  Team { head, ann: joined("ann"), bo: joined("bo"), cap, law }
-}
 
 // Returns the ids of Ann's Acme and Bo's.
 fn add_acmes(team: Team) -> (Text, Text) {

@@ -7,8 +7,9 @@ import ./deals
 import ./helpers/clauses { Ladder, add_ladder }
 import ./helpers/reporting { refusal, report, with_ending }
 import ./helpers/screens { begin_report, cap_terms, other_endings, pick_clause, shown_endings }
+import ./helpers/teams { small_team }
 import ./main { play }
-import ./reports { ClauseReason, Report, small_team }
+import ./reports { ClauseReason, Report }
 
 with scenarios, test_tabs
 

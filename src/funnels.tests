@@ -2,26 +2,24 @@ import calls { Seen }
 import tasks
 import test_tabs { BrowserTab, css }
 import server/scenarios { TestClient, becomes_true, kill, start }
-import ./deals
 import ./helpers/accounts { invited, joined, signed_in }
 import ./helpers/clauses { Ladder, add_ladder, deciding, rewording }
 import ./helpers/reporting {
-  add_deals, correct_to_broken, delete_deal, leave_open, report, score, scores,
+  add_deals, correct_to_broken, deal_id, delete_deal, leave_open, report, score, scores,
 }
 import ./helpers/screens { figures, rates }
+import ./helpers/teams { Team, small_team }
 import ./main { play }
 import ./people
-import ./reports { ClauseReport, small_team }
+import ./reports { ClauseReport }
 
 with scenarios
-
-data Team { head: TestClient, ann: TestClient, bo: TestClient, cap: Ladder, law: Ladder }
 
 // In all, Low is accepted in 1 of the 6 deals that offered it, Middle in 0 of 5 and High in 3 of 4.
 // Ours is accepted in 1 of 2, and Theirs is never offered.
 fn team_with_deals() -> Team {
-  ((head, ann, cap), bo) = (small_team(), joined("bo"))
-  law = add_ladder(head, "Law", ["Ours", "Theirs"])
+  team = Team()
+  Team { ann, bo, cap, law, .. } = team
   anns = [
     report("Acme", [cap.offered([1], accepted: 1), law.offered([1])], "2025-06-10"),
     report("Birch", [cap.offered([1, 2, 3], accepted: 3)], "2026-08-10"),
@@ -37,7 +35,7 @@ fn team_with_deals() -> Team {
 
   for sent in anns { _ = ann.send(Server.reports.add(sent)) }
   for sent in bos { _ = bo.send(Server.reports.add(sent)) }
-  Team { head, ann, bo, cap, law }
+  team
 }
 
 test "everyone's funnel counts the whole team's deals, in the period that they choose" {
@@ -209,9 +207,7 @@ test "flags follow the period and the threshold, and never point to another flag
     expect tab.texts(css(".flags h3")) == ["Cap: Middle"]
 
     // Acme is the only deal that accepted Low.
-    acme =
-      ann.send(Server.deals.list()).first_where(it => it.name == "Acme") else panic("not listed")
-    delete_deal(ann, acme.id)
+    delete_deal(ann, deal_id(ann, "Acme"))
     tab.reload()
     expect tab.texts(css(".flags h3")) == ["Cap: Low", "Cap: Middle"]
     expect tab.texts(css(".flags p")).all(text => text.ends_with("straight to “High”."))

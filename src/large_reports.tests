@@ -6,9 +6,9 @@ import ./helpers/accounts { invited, joined, signed_in }
 import ./helpers/clauses { Ladder, add_ladder }
 import ./helpers/reporting { refusal, report, scores, with_ending }
 import ./helpers/screens { pick_clause }
+import ./helpers/unchecked { save_unchecked }
 import ./main { play }
 import ./reports { Report }
-import ./unchecked { save_unchecked }
 
 with scenarios, test_tabs
 

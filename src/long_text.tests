@@ -8,11 +8,12 @@ import ./funnels
 import ./helpers/accounts { joined, signed_in }
 import ./helpers/clauses { Ladder, add_worded_ladder, deciding }
 import ./helpers/reporting { report, with_ending }
+import ./helpers/teams { small_team }
 import ./ladders { Words }
 import ./main { play }
 import ./people
 import ./playbook { ClauseDetails }
-import ./reports { Report, small_team }
+import ./reports { Report }
 
 with scenarios, test_tabs
 
@@ -29,11 +30,11 @@ test "a deal that's named after a file fits a phone" {
 // W is the widest letter. Names that have to differ end in another.
 fn wide(size: Int, last: Str = "W") -> Text { "W".repeat(size - 1) + last }
 
-data Team { head: TestClient, ann: TestClient, clause: Ladder, deal_id: Text, bent_id: Text }
+data LongestText { head: TestClient, ann: TestClient, clause: Ladder, deal_id: Text, bent_id: Text }
 
 // All that can be typed is as long as it may be. The clause has a reworded step, a flagged one, a
 // skipped one and a retired one. Of Ann's two deals, one was lost off the ladder.
-fn wide_team() -> Team {
+fn longest_text() -> LongestText {
   (head, ann) = (signed_in("head"), joined("ann"))
   _ = ann.send(Server.account.rename(Edit.of("ann", wide(100))))
   _ = head.send(Server.account.rename(Edit.of("Head of Legal", wide(100, "H"))))
@@ -65,7 +66,7 @@ fn wide_team() -> Team {
   _ = head.send(Server.ladders.add(clause.id, Words { title: wide(80, "L"), text: wide(10_000) }))
   head.send(deciding(clause.position_ids[2], :skipped))
   head.send(deciding(clause.position_ids[3], :retired))
-  Team { head, ann, clause, deal_id, bent_id }
+  LongestText { head, ann, clause, deal_id, bent_id }
 }
 
 // A phone, and the places where something hasn't fit it so far.
@@ -104,7 +105,7 @@ fn Tour.open(edit self, label: Str) {
 test "the longest text fits a phone on each screen that everyone has" {
   set_time_limit(5m)
   play(() => {
-    Team { head, ann, clause, deal_id, bent_id } = wide_team()
+    LongestText { head, ann, clause, deal_id, bent_id } = longest_text()
     var tour = Tour(each(head, ann))
     for address in ["/", "/account", "/deals", "/deals/{bent_id}", "/deals/{deal_id}"] {
       tour.visit(address)
@@ -156,7 +157,7 @@ test "the longest names fit a phone with their marks" {
 test "the longest text fits a phone in a report's forms" {
   set_time_limit(5m)
   play(() => {
-    Team { ann, deal_id, bent_id, .. } = wide_team()
+    LongestText { ann, deal_id, bent_id, .. } = longest_text()
     var tour = Tour(ann)
     for id in [deal_id, bent_id] { tour.visit("/deals/{id}/correct") }
     tour.visit("/report")
@@ -177,7 +178,7 @@ test "the longest text fits a phone in a report's forms" {
 test "the longest text fits a phone on the head's own screens" {
   set_time_limit(5m)
   play(() => {
-    Team { head, clause, .. } = wide_team()
+    LongestText { head, clause, .. } = longest_text()
     var tour = Tour(head)
     tour.open("Change the threshold")
     tour.visit("/deals")
@@ -204,7 +205,7 @@ test "the longest text fits a phone on the head's own screens" {
 test "the longest text fits a phone where a form quotes it" {
   set_time_limit(5m)
   play(() => {
-    Team { ann, deal_id, .. } = wide_team()
+    LongestText { ann, deal_id, .. } = longest_text()
     (address, saved) = ("/deals/{deal_id}/correct", ann.send(Server.reports.to_correct(deal_id)))
     var tour = Tour(ann)
     tour.visit(address)

@@ -5,10 +5,11 @@ import ../share/names { key_of }
 import ./account
 import ./helpers/clauses { add_ladder }
 import ./helpers/reporting { report }
+import ./helpers/teams { small_team }
 import ./main { play }
 import ./people
 import ./playbook { ClauseDetails }
-import ./reports { small_team }
+import ./reports
 
 with scenarios
 

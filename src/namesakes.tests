@@ -5,8 +5,9 @@ import ./deals
 import ./helpers/accounts { joined }
 import ./helpers/reporting { add_deal, delete_deal }
 import ./helpers/screens { begin_report }
+import ./helpers/teams { small_team }
 import ./main { play }
-import ./reports { small_team }
+import ./reports
 
 with scenarios, test_tabs
 

@@ -9,11 +9,12 @@ import ./funnels
 import ./helpers/accounts { id_of, invited, joined, mailed_code, signed_in }
 import ./helpers/clauses { rewording, words }
 import ./helpers/reporting { report, score, scores, with_ending }
+import ./helpers/teams { small_team }
 import ./ladders
 import ./main { play }
 import ./people
 import ./playbook
-import ./reports { ClauseReport, Report, small_team }
+import ./reports { ClauseReport, Report }
 import ./reset
 import ./terms
 

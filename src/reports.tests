@@ -1,22 +1,16 @@
 import tasks
 import test_tabs { BrowserTab, css }
-import server/scenarios { TestClient, kill, start }
-import ./helpers/accounts { joined, signed_in }
-import ./helpers/clauses { Ladder, add_ladder, deciding, rewording }
+import server/scenarios { kill, start }
+import ./helpers/accounts { joined }
+import ./helpers/clauses { add_ladder, deciding, rewording }
 import ./helpers/reporting { refusal, report }
 import ./helpers/screens { begin_report, pick_clause }
+import ./helpers/teams { small_team }
 import ./ladders
 import ./main { play }
 import ./playbook
 
 with scenarios
-
-// The head, the lawyer Ann, and a clause with three positions.
-pub fn small_team() -> (TestClient, TestClient, Ladder) {
-  head = signed_in("head")
-  cap = add_ladder(head, "Cap", ["Low", "Middle", "High"])
-  (head, joined("ann"), cap)
-}
 
 test "offers are kept in the order that they were made, and any of them may be the accepted one" {
   play(() => {

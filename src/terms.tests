@@ -1,11 +1,11 @@
 import calls { Edit }
 import test_tabs { BrowserTab, css }
 import server/scenarios { TestClient, becomes_true }
-import ./bending { Team, birch_terms, five_deals }
-import ./helpers/accounts { invited, joined }
+import ./helpers/accounts { invited }
 import ./helpers/clauses { Ladder }
-import ./helpers/reporting { delete_deal, report, with_ending }
+import ./helpers/reporting { deal_id, delete_deal, report, with_ending }
 import ./helpers/screens { totals }
+import ./helpers/teams { Team, birch_terms, five_deals }
 import ./main { play }
 import ./people
 import ./reports
@@ -27,8 +27,8 @@ fn add_terms(lawyer: TestClient, ladder: Ladder, name: Str, ended_on: Str) {
 
 test "terms are read by their lawyer and the head, and by no colleague" {
   play(() => {
-    Team { head, ann, cap, .. } = five_deals()
-    bos = open_terms(joined("bo"), cap)
+    Team { head, ann, bo, cap, .. } = five_deals()
+    bos = open_terms(bo, cap)
     expect bos.is_visible("No terms to show.") and not bos.received_text().contains("five times")
 
     tab = open_terms(each(ann, head), cap)
@@ -40,7 +40,7 @@ test "terms are read by their lawyer and the head, and by no colleague" {
 
 test "a clause's tab has its own terms of the period, with the latest end date first" {
   play(() => {
-    (Team { head, ann, cap, law, .. }, bo) = (five_deals(), joined("bo"))
+    Team { head, ann, bo, cap, law } = five_deals()
     add_terms(bo, cap, "Fern", "2027-02-16")
     add_terms(ann, cap, "Grove", "2026-12-31")
     add_terms(ann, cap, "Heath", "2027-02-20")
@@ -57,10 +57,11 @@ test "a clause's tab has its own terms of the period, with the latest end date f
 
 test "terms leave the tab when their clause is given another ending" {
   play(() => {
-    Team { head, ann, cap, ids, .. } = five_deals()
-    saved = ann.send(Server.reports.to_correct(ids["Birch"]))
+    Team { head, ann, cap, .. } = five_deals()
+    birch = deal_id(ann, "Birch")
+    saved = ann.send(Server.reports.to_correct(birch))
     fixed = report("Birch", [cap.offered([1], accepted: 1)])
-    _ = ann.send(Server.reports.correct(ids["Birch"], Edit.of(saved, fixed)))
+    _ = ann.send(Server.reports.correct(birch, Edit.of(saved, fixed)))
     expect head.send(Server.terms.list(cap.id, :all_time)).is_empty()
   })
 }
@@ -85,7 +86,8 @@ fn last_step(reader: TestClient, ladder: Ladder) -> List<Text> {
 
 test "the head adds terms to the ladder in words of their own, which then have no tie to the deal" {
   play(() => {
-    (Team { head, ann, cap, ids, .. }, bo) = (five_deals(), joined("bo"))
+    Team { head, ann, bo, cap, .. } = five_deals()
+    birch = deal_id(ann, "Birch")
     desk = open_terms(ann, cap)
     expect not desk.screen().contains("Add to the ladder")
 
@@ -104,12 +106,12 @@ test "the head adds terms to the ladder in words of their own, which then have n
     tab.click("Funnel")
     expect totals(tab)[0].contains("Off the ladder 1")
 
-    saved = ann.send(Server.reports.to_correct(ids["Birch"]))
+    saved = ann.send(Server.reports.to_correct(birch))
     fixed = with_ending(saved, cap, :off_ladder, "Six times.")
-    _ = ann.send(Server.reports.correct(ids["Birch"], Edit.of(saved, fixed)))
+    _ = ann.send(Server.reports.correct(birch, Edit.of(saved, fixed)))
     expect last_step(bo, cap) == added
 
-    delete_deal(ann, ids["Birch"])
+    delete_deal(ann, birch)
     tab.reload()
     expect totals(tab)[0].contains("Off the ladder 0") and last_step(bo, cap) == added
   })
@@ -121,7 +123,7 @@ test "terms can be added as they are, even if their deal is deleted while the fo
     tab = open_terms(team.head, team.cap)
     tab.click(add_birch)
     tab.type("Title", "Five times")
-    delete_deal(team.ann, team.ids["Birch"])
+    delete_deal(team.ann, deal_id(team.ann, "Birch"))
     expect becomes_true(20s, () => tab.count(css(".terms")) == 0)
     tab.click("Add position")
     expect last_step(team.ann, team.cap) == ["4", "Five times", birch_terms, "Not offered"]

@@ -1,14 +1,14 @@
 import calls { Edit }
 import test_tabs { css }
 import server/scenarios
-import ./bending { Team, five_deals }
 import ./helpers/accounts { invited, joined }
 import ./helpers/clauses { add_ladder, rewording, words }
 import ./helpers/reporting { report }
+import ./helpers/teams { Team, five_deals, small_team }
 import ./ladders { Words }
 import ./main { play }
 import ./people
-import ./reports { small_team }
+import ./reports
 
 with scenarios
 
@@ -146,12 +146,13 @@ test "a clause's deals are filtered by signed or lost, by ending, or by both" wi
 test "a colleague sees that a deal was signed off the ladder, and can't search its terms"
     with test_tabs {
   play(() => {
-    cap = five_deals().cap
-    tab = joined("bo").open_tab("/clauses/{cap.id}?tab=deals")
+    Team { bo, cap, .. } = five_deals()
+    tab = bo.open_tab("/clauses/{cap.id}?tab=deals")
     tab.type("Search", "Off the ladder")
     scenarios.wait(2s)
-    expect tab.texts(css("td:not(:has(.trail)), .trail li"))
-      == ["A colleague's deal", "February 2027", "Signed", "Low", "Mid", "High", "Off the ladder"]
+    expect tab.texts(css("td:not(:has(.trail)), .trail li")) == [
+      "A colleague's deal", "February 2027", "Signed", "Low", "Middle", "High", "Off the ladder",
+    ]
     tab.type("Search", "five times")
     scenarios.wait(2s)
     expect tab.count(css(".trail")) == 0

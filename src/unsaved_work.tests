@@ -9,9 +9,10 @@ import ./helpers/accounts {
 import ./helpers/clauses { add_ladder }
 import ./helpers/reporting { report, with_ending }
 import ./helpers/screens { begin_report, cap_terms, pick_clause }
+import ./helpers/teams { small_team }
 import ./main { play }
 import ./people
-import ./reports { small_team }
+import ./reports
 import ./reset
 
 with scenarios, test_tabs

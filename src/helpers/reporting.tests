@@ -3,6 +3,7 @@ import calls { Edit, Seen }
 import time
 import server/scenarios { TestClient }
 import ../../share/endings { Reason, Status }
+import ../deals
 import ../funnels
 import ../periods { Period }
 import ../reports { ClauseReason, ClauseReport, Report }
@@ -75,6 +76,11 @@ pub fn leave_open(lawyer: TestClient, cap: Ladder) -> List<Text> {
 pub fn correct_to_broken(lawyer: TestClient, cap: Ladder, id: Str) {
   saved = lawyer.send(Server.reports.to_correct(id))
   _ = lawyer.send(Server.reports.correct(id, Edit.of(saved, with_ending(saved, cap, :broke_deal))))
+}
+
+pub fn deal_id(reader: TestClient, name: Str) -> Text {
+  listed = reader.send(Server.deals.list())
+  copy (listed.first_where(it => it.name == name) else panic("not listed")).id
 }
 
 pub fn delete_deal(lawyer: TestClient, id: Str) {

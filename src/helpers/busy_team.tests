@@ -2,12 +2,12 @@
 import calls
 import time
 import server/scenarios { TestClient }
-import ./helpers/accounts { joined, signed_in }
-import ./helpers/clauses { Ladder, add_worded_ladder, deciding }
-import ./helpers/reporting { report, with_ending }
-import ./ladders { Words }
-import ./playbook { ClauseDetails }
-import ./reports { ClauseReport }
+import ../ladders { Words }
+import ../playbook { ClauseDetails }
+import ../reports { ClauseReport }
+import ./accounts { joined, signed_in }
+import ./clauses { Ladder, add_worded_ladder, deciding }
+import ./reporting { report, with_ending }
 
 const deal_names: [Str] = [
   "Northwind Logistics MSA",

@@ -3,9 +3,9 @@ import server/private_rows { Private }
 import server/rules
 import server/saved_state
 import server/scenarios { kill, main_host, start }
-import ./negotiations { Negotiation }
-import ./reports { Report }
-import ./state { Deal, DealLabel, database }
+import ../negotiations { Negotiation }
+import ../reports { Report }
+import ../state { Deal, DealLabel, database }
 
 // Restarts the server with the deal in its store, and returns the deal's id. Each clause has to
 // have a reason, in the same order.
