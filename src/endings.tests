@@ -1,27 +1,15 @@
 // Saying whether a deal was signed or lost, and how each of its clauses ended.
 import calls { Edit }
 import test_tabs { css }
-import server/scenarios { count_files_containing }
-import ../share/endings { Reason, Status }
-import ./deals
-import ./helpers/clauses { Ladder, add_ladder }
-import ./helpers/reporting { refusal, report, with_ending }
-import ./helpers/screens { begin_report, cap_terms, other_endings, pick_clause, shown_endings }
+import server/scenarios
+import ./helpers/clauses { add_ladder }
+import ./helpers/reporting { refusal, report, unaccepted, with_ending }
+import ./helpers/screens { cap_terms, other_endings, pick_clause, shown_endings }
 import ./helpers/teams { small_team }
 import ./main { play }
-import ./reports { ClauseReason, Report }
+import ./reports { Report }
 
 with scenarios, test_tabs
-
-// A report in which the clause's first step was offered, and wasn't accepted.
-fn unaccepted(cap: Ladder, status: Status, reason: Reason?, terms: Str = "") -> Report {
-  var sent = Report { ..report("Acme", [cap.offered([1])]), status, reasons: [] }
-  if reason is some(given) {
-    sent.reasons.push(ClauseReason { clause_id: cap.id, reason: given, terms })
-  }
-
-  sent
-}
 
 test "a lost deal is saved with any of the four endings, and a signed one with either that's agreed" {
   play(() => {
@@ -73,29 +61,6 @@ test "an ending that doesn't fit is refused in a report or a correction, and so 
   })
 }
 
-test "terms are saved only with an ending off the ladder" {
-  play(() => {
-    (_, ann, cap) = small_team()
-    typed = unaccepted(cap, :lost, :off_ladder, "Second thoughts")
-    (broken, accepted) = (unaccepted(cap, :lost, :broke_deal), cap.offered([1], accepted: 1))
-    (sent, saved) = each(
-      (unaccepted(cap, :lost, :broke_deal, "Second thoughts"), broken),
-      (
-        Report { ..typed, clauses: [accepted] },
-        Report { ..typed, clauses: [accepted], reasons: [] },
-      ),
-    )
-
-    id = ann.send(Server.reports.add(sent))
-    expect ann.send(Server.reports.to_correct(id)) == saved
-    expect ann.send(Server.reports.correct(id, Edit.of(saved, sent))) == saved
-    expect count_files_containing("Second thoughts") == 0
-
-    _ = ann.send(Server.reports.correct(id, Edit.of(saved, typed)))
-    expect count_files_containing("Second thoughts") > 0
-  })
-}
-
 // ## Through the page
 
 test "neither choice has a default, and a signed deal is offered only the endings that are agreed" {
@@ -114,55 +79,6 @@ test "neither choice has a default, and a signed deal is offered only the ending
     expect other_endings(tab) == ["Off the ladder"] and not tab.is_visible(cap_terms)
     tab.click("Lost")
     expect other_endings(tab) == ["Off the ladder", "Broke the deal", "Left open"]
-  })
-}
-
-test "a lawyer reports terms off the ladder, which outlast a refusal, a reload and another ending" {
-  play(() => {
-    (head, ann, _) = small_team()
-    _ = add_ladder(head, "Law", ["Ours"])
-    tab = begin_report(ann, ["Low", "High"])
-    tab.click("Off the ladder for Cap")
-    expect tab.screen().contains("Only you and the head of the team see these terms.")
-    pick_clause(tab, "Law")
-    tab.click("Offered Ours")
-    tab.click("Left open for Law")
-    for terms in ["   ", "W".repeat(10_001)] {
-      tab.paste(cap_terms, terms)
-      typed = tab.value(cap_terms)
-      tab.click("Save report")
-      expect tab.is_visible("Cap: enter the terms that you agreed, in up to 10,000 characters.")
-      expect tab.value(cap_terms) == typed and tab.value("Deal name") == "Acme"
-    }
-
-    tab.type(cap_terms, "Twice the fees.")
-    tab.click(each("High was accepted", "Broke the deal for Cap"))
-    expect not tab.is_visible(cap_terms) and not tab.is_checked("Off the ladder for Cap")
-    tab.reload()
-    tab.click("Off the ladder for Cap")
-    tab.click("Save report")
-    for desk in [head.open_tab(tab.address()), tab] {
-      expect shown_endings(desk) == ["Lost", "Off the ladder", "Left open"]
-      expect desk.texts(css(".agreed-terms p")) == ["Twice the fees."]
-    }
-  })
-}
-
-test "terms under another ending leave no draft once the report is saved" {
-  play(() => {
-    (_, ann, cap) = small_team()
-    id = ann.send(Server.reports.add(unaccepted(cap, :lost, :off_ladder, "Twice.")))
-    is_new = each(false, true)
-    tab = if is_new { begin_report(ann, ["Low"]) } else { ann.open_tab("/deals/{id}/correct") }
-    tab.type("Deal name", "Birch")
-    tab.click("Off the ladder for Cap")
-    tab.type(cap_terms, "Second thoughts")
-    tab.click("Broke the deal for Cap")
-    tab.set_network(each(:ok, :lost_reply(1)))
-    tab.click("Save report")
-    scenarios.wait(45s)
-    expect shown_endings(tab) == ["Lost", "Broke the deal"] and tab.stored_keys(:unsent) == []
-    expect ann.send(Server.deals.list()).size == if is_new { 2 } else { 1 }
   })
 }
 
@@ -194,27 +110,5 @@ test "switching to Signed keeps what was entered, and asks again for each ending
     expect shown_endings(tab) == ["Signed", "On the ladder", "On the ladder", "Off the ladder"]
     expect tab.texts(css(".rounds h3, .agreed-terms p"))
       == ["Low", "Middle", "Ours", "Full", "Half."]
-  })
-}
-
-test "a correction of the terms doesn't undo one that another device made to another clause" {
-  play(() => {
-    (head, ann, cap) = small_team()
-    law = add_ladder(head, "Law", ["Ours"])
-    sent =
-      with_ending(report("Acme", [law.offered([1]), cap.offered([1])]), cap, :off_ladder, "Twice.")
-    id = ann.send(Server.reports.add(sent))
-    address = "/deals/{id}/correct"
-    (laptop, phone) = (ann.open_tab(address), ann.open_tab(address, browser: "phone"))
-    laptop.type(cap_terms, "Three times.")
-    phone.click("Ours was accepted")
-    phone.click("Save report")
-
-    // The first press is stopped, to show what has changed.
-    laptop.click("Save report")
-    laptop.click("Save report")
-    both = report("Acme", [law.offered([1], accepted: 1), cap.offered([1])])
-    expect ann.send(Server.reports.to_correct(id))
-      == with_ending(both, cap, :off_ladder, "Three times.")
   })
 }

@@ -3,9 +3,7 @@
 import test_tabs { BrowserTab, css }
 import server/scenarios { TestClient, anonymous, checkpoint }
 import ./account
-import ./helpers/accounts {
-  id_of, invited, joined, mailed_code, sign_in_by_form, sign_out_by_menu, signed_in,
-}
+import ./helpers/accounts { id_of, invited, joined, mailed_code, sign_in_by_form, sign_out_by_menu, signed_in }
 import ./helpers/clauses { add_ladder }
 import ./helpers/reporting { report, with_ending }
 import ./helpers/screens { begin_report, cap_terms, pick_clause }

@@ -34,6 +34,16 @@ pub fn with_ending(take sent: Report, ladder: Ladder, reason: Reason, terms: Str
   sent
 }
 
+// A report in which the clause's first step was offered, and wasn't accepted.
+pub fn unaccepted(cap: Ladder, status: Status, reason: Reason?, terms: Str = "") -> Report {
+  var sent = Report { ..report("Acme", [cap.offered([1])]), status, reasons: [] }
+  if reason is some(given) {
+    sent.reasons.push(ClauseReason { clause_id: cap.id, reason: given, terms })
+  }
+
+  sent
+}
+
 pub fn refusal(lawyer: TestClient, sent: Report) -> Text {
   _ = lawyer.send(Server.reports.add(sent)) catch e { return e.message }
   "It was saved."
