@@ -1,9 +1,9 @@
 // The step that the overview suggests in place of a flagged one.
 import calls { Edit }
 import test_tabs { BrowserTab, css }
-import server/scenarios { TestClient }
+import server/scenarios { TestClient, becomes_true }
 import ./funnels
-import ./helpers/accounts { signed_in }
+import ./helpers/accounts { joined, signed_in }
 import ./helpers/clauses { add_ladder, deciding, rewording }
 import ./helpers/reporting { add_deals, report, with_ending }
 import ./main { play }
@@ -57,6 +57,22 @@ test "there's no better step if a longer period flags the only one that's left" 
     _ = add_deals(head, 5, law.offered([1, 2]), "2026-05-10")
     _ = add_deals(head, 5, law.offered([1]), "2027-03-01")
     expect flags(head.open_tab("/"), :last_3_months) == ["Law: A. {no_better_step}"]
+  })
+}
+
+test "an open overview's advice follows deals that ended long before its period" {
+  play(() => {
+    (head, ann) = (signed_in("head"), joined("ann"))
+    law = add_ladder(head, "Law", ["A", "B", "C"])
+    _ = add_deals(ann, 4, law.offered([1, 2, 3], accepted: 3), "2026-05-10", :signed)
+    _ = add_deals(ann, 5, law.offered([1, 3], accepted: 3), "2027-03-01", :signed)
+    tab = ann.open_tab("/")
+    expect flags(tab, :last_3_months) == ["Law: A. {go_to("B")}"]
+
+    _ = add_deals(head, 1, law.offered([2]), "2024-05-10")
+    expect becomes_true(20s, () => tab.has_text(css(".flags p"), go_to("C")))
+    _ = add_deals(head, 1, law.offered([2], accepted: 2), "2023-05-10", :signed)
+    expect becomes_true(20s, () => tab.has_text(css(".flags p"), go_to("B")))
   })
 }
 

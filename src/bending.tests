@@ -6,7 +6,7 @@ import ./helpers/accounts { joined, signed_in }
 import ./helpers/clauses { add_ladder }
 import ./helpers/reporting { correct_to_broken, deal_id, leave_open, report, with_ending }
 import ./helpers/screens { figures, rates, totals }
-import ./helpers/teams { Team, five_deals, small_team }
+import ./helpers/teams { Team, birch_terms, five_deals, small_team }
 import ./main { play }
 import ./playbook
 import ./reports
@@ -31,6 +31,28 @@ test "the overview and a clause's screen count each ending, and leave out an una
     tab.click(css(".bends li:last-child a"))
     expect totals(tab) == [one_each]
     expect figures(tab) == "4 | 25% | 1 of 4 negotiations | 2.5 | 10 offers in all"
+  })
+}
+
+test "only a clause that ended on the ladder counts as closed on it, even in a lost deal" {
+  play(() => {
+    (_, ann, cap) = small_team()
+    birch = report("Birch", [cap.offered([1, 2])], "2027-02-20", status: :signed)
+    for sent in [
+      report("Acme", [cap.offered([1], accepted: 1)], status: :signed),
+      with_ending(birch, cap, :off_ladder, birch_terms),
+      report("Cedar", [cap.offered([1, 2], accepted: 2)], "2027-02-10"),
+    ] {
+      _ = ann.send(Server.reports.add(sent))
+    }
+
+    tab = ann.open_tab("/")
+    expect figures(tab)
+      == "3 | 2 signed, 1 lost | 67% | 2 of 3 negotiations | 1.7 | 5 offers in all"
+    tab.click("Deals")
+    expect tab.texts(css("th"))[3] == "Clauses accepted"
+    expect tab.texts(css("td:first-child, td:nth-child(4)"))
+      == ["Acme", "1 of 1", "Birch", "0 of 1", "Cedar", "1 of 1"]
   })
 }
 

@@ -1,10 +1,11 @@
 // The limit on all of a report's terms together.
 import calls { Edit }
 import test_tabs { BrowserTab, css }
+import time
 import server/scenarios { TestClient }
 import ./helpers/accounts { invited, joined, signed_in }
 import ./helpers/clauses { Ladder, add_ladder }
-import ./helpers/reporting { refusal, report, scores, with_ending }
+import ./helpers/reporting { add_deal, refusal, report, scores, with_ending }
 import ./helpers/screens { pick_clause }
 import ./helpers/unchecked { save_unchecked }
 import ./main { play }
@@ -72,6 +73,26 @@ test "a report with 100,000 characters of terms can be corrected, but not given 
     tab.click("Save report")
     expect tab.texts(css(".ending")).last() == "Broke the deal"
     expect refusal(ann, with_ending(eleven, clauses[10], :broke_deal, "x")) == "It was saved."
+  })
+}
+
+test "a report with many mistakes is told of its date, size, name, status and clauses, in order" {
+  play(() => {
+    (clauses, ann) = (add_clauses(signed_in("head"), 11), joined("ann"))
+    _ = add_deal(ann, clauses[0], "Acme", "2027-02-10")
+    var sent = Report { ..with_full_terms("Acme", clauses, "W"), status: :not_recorded }
+    sent.ended_on = time.Date { year: 1999, month: 12, day: 31 }
+    expect refusal(ann, sent) == "Choose a day in 2000 or later."
+    sent.ended_on = time.Date { year: 2027, month: 2, day: 10 }
+    expect refusal(ann, sent) == too_long
+    sent.reasons[10].reason = :broke_deal
+    expect refusal(ann, sent)
+      == "You've already reported this deal. You can correct it under Deals."
+    sent.name = "Birch"
+    expect refusal(ann, sent) == "Say whether the deal was signed or lost."
+    sent.status = :signed
+    expect refusal(ann, sent)
+      == "Clause 11: the deal was signed, so say what was agreed, on the ladder or off it."
   })
 }
 

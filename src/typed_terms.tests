@@ -4,12 +4,12 @@ import test_tabs { css }
 import server/scenarios { count_files_containing }
 import ./deals
 import ./helpers/clauses { add_ladder }
-import ./helpers/old_data { open_with_draft, play_on_old_data, terms_draft }
+import ./helpers/old_data { aside_draft, open_with_draft, play_on_old_data, terms_draft }
 import ./helpers/reporting { report, unaccepted, with_ending }
 import ./helpers/screens { begin_report, cap_terms, pick_clause, shown_endings }
-import ./helpers/teams { small_team }
+import ./helpers/teams { Team, small_team }
 import ./main { play }
-import ./reports { Report }
+import ./reports { AsideTerms, Report }
 
 with scenarios, test_tabs
 
@@ -33,6 +33,21 @@ test "terms are saved only with an ending off the ladder" {
 
     _ = ann.send(Server.reports.correct(id, Edit.of(saved, typed)))
     expect count_files_containing("Second thoughts") > 0
+  })
+}
+
+test "terms that a hand-made report has set aside aren't saved, or sent to the head" {
+  play(() => {
+    (head, ann, cap) = small_team()
+    broken = unaccepted(cap, :lost, :broke_deal)
+    aside = AsideTerms { clause_id: cap.id, terms: "Second thoughts" }
+    id = ann.send(Server.reports.add(Report { ..broken, set_aside: [aside] }))
+    expect head.send(Server.deals.one(id)).report == broken
+
+    tab = head.open_tab("/deals/{id}")
+    expect shown_endings(tab) == ["Lost", "Broke the deal"]
+    expect not tab.received_text().contains("Second thoughts")
+    expect count_files_containing("Second thoughts") == 0
   })
 }
 
@@ -64,6 +79,29 @@ test "a lawyer reports terms off the ladder, which outlast a refusal, a reload a
       expect shown_endings(desk) == ["Lost", "Off the ladder", "Left open"]
       expect desk.texts(css(".agreed-terms p")) == ["Twice the fees."]
     }
+  })
+}
+
+test "after a refusal and a reload, removing a clause forgets just its own terms" {
+  play(() => {
+    law_terms = "Terms that we agreed for Law"
+    tab = begin_report(Team().ann, ["Low"])
+    tab.click("Off the ladder for Cap")
+    tab.type(cap_terms, "Five times.")
+    pick_clause(tab, "Law")
+    for label in ["Offered Ours", "Off the ladder for Law"] { tab.click(label) }
+    tab.type(law_terms, "Swiss law.")
+    for label in ["Broke the deal for Cap", "Ours was accepted"] { tab.click(label) }
+    tab.type("Ended on", "1999-12-31")
+    tab.click("Save report")
+    expect tab.has_text(css(".name-and-date"), "Choose a day in 2000 or later.")
+
+    tab.reload()
+    for label in ["Remove Cap", "Off the ladder for Law"] { tab.click(label) }
+    expect tab.value(law_terms) == "Swiss law."
+    pick_clause(tab, "Cap")
+    for label in ["Offered Low", "Off the ladder for Cap"] { tab.click(label) }
+    expect tab.value(cap_terms) == ""
   })
 }
 
@@ -195,5 +233,14 @@ test "an unfinished correction keeps its ending, and the terms that were typed u
     tab.click("Off the ladder for Cap")
     tab.click("Save report")
     expect tab.texts(css(".agreed-terms p")) == ["Five times."]
+  })
+}
+
+test "an unfinished correction keeps the terms that were set aside" {
+  play_on_old_data((ann, _, _) => {
+    tab = open_with_draft(ann, aside_draft)
+    expect tab.is_checked("None was accepted for Cap")
+    for label in Detour.off_ladder.presses { tab.click(label) }
+    expect tab.value(cap_terms) == "Five times."
   })
 }

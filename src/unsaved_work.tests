@@ -3,11 +3,13 @@
 import test_tabs { BrowserTab, css }
 import server/scenarios { TestClient, anonymous, checkpoint }
 import ./account
-import ./helpers/accounts { id_of, invited, joined, mailed_code, sign_in_by_form, sign_out_by_menu, signed_in }
+import ./helpers/accounts {
+  id_of, invited, joined, mailed_code, sign_in_by_form, sign_out_by_menu, signed_in,
+}
 import ./helpers/clauses { add_ladder }
 import ./helpers/reporting { report, with_ending }
 import ./helpers/screens { begin_report, cap_terms, pick_clause }
-import ./helpers/teams { small_team }
+import ./helpers/teams { Team, small_team }
 import ./main { play }
 import ./people
 import ./reports
@@ -205,6 +207,23 @@ test "whoever signs in next on the device is shown none of an unfinished report"
     }
 
     expect tab.value("Deal name") == "" and tab.count(css(".offers-made")) == 0
+  })
+}
+
+test "a colleague who signs out on the device erases only their own work" {
+  play(() => {
+    tab = overnight(Team().ann)
+    sign_in_by_form(tab, "bo", "a-password")
+    tab.click("Report a deal")
+    tab.type("Deal name", "Birch")
+    sign_out_by_menu(tab)
+
+    sign_in_by_form(tab, "ann", "a-password")
+    tab.click("Report a deal")
+    expect not tab.screen().contains("Birch")
+    tab.click("Continue here")
+    expect_acme(tab)
+    expect not tab.screen().contains("Birch")
   })
 }
 

@@ -23,6 +23,9 @@ pub const correction_draft: [u8] = embed "../earlier_release/correction_draft.js
 // A later release wrote this one, after she typed terms for Fir and chose "Broke the deal".
 pub const terms_draft: [u8] = embed "../earlier_release/terms_draft.json"
 
+// In this one, from the release that began to set terms aside, she chose "None was accepted".
+pub const aside_draft: [u8] = embed "../earlier_release/aside_draft.json"
+
 // The scene is given Ann, Cap and Fir's id.
 pub fn play_on_old_data(scene: fn(TestClient, Ladder, Text)) {
   files: [(Str, [u8])] = [
