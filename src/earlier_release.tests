@@ -2,7 +2,9 @@
 import calls { Edit }
 import test_tabs { css }
 import server/scenarios
-import ./helpers/old_data { correction_draft, open_with_draft, outlast_old_keys, play_on_old_data, report_draft }
+import ./helpers/old_data {
+  correction_draft, open_with_draft, outlast_old_keys, play_on_old_data, report_draft,
+}
 import ./helpers/reporting { report, scores }
 import ./helpers/screens { other_endings, rates, shown_endings, totals }
 import ./reports { Report }

@@ -4,7 +4,9 @@ import test_tabs { BrowserTab, css }
 import server/scenarios { TestClient, becomes_true, kill, start }
 import ./helpers/accounts { invited, joined, signed_in }
 import ./helpers/clauses { Ladder, add_ladder, deciding, rewording }
-import ./helpers/reporting { add_deals, correct_to_broken, deal_id, delete_deal, leave_open, report, score, scores }
+import ./helpers/reporting {
+  add_deals, correct_to_broken, deal_id, delete_deal, leave_open, report, score, scores,
+}
 import ./helpers/screens { figures, rates }
 import ./helpers/teams { Team, small_team }
 import ./main { play }
