@@ -30,7 +30,10 @@ export mutation add(user: User, edit db: State, edit tx: Tx, report: Report) -> 
       and differs_only_in_deal(db, old db, result)
   }
 
-  claim if succeeds { has_few_enough_terms(db, result) }
+  // A correction sends the saved terms and the new ones, and both have to fit in one request.
+  claim if succeeds {
+    saved_label(db, result) is some(it) and characters_saved(it.terms) <= 100_000
+  }
 
   id = tx.new_id()
   deal = checked_deal(db, user, tx.now, id, report)
@@ -71,7 +74,9 @@ export mutation correct(
       and differs_only_in_deal(db, old db, id)
   }
 
-  claim if succeeds { has_few_enough_terms(db, id) }
+  claim if succeeds {
+    saved_label(db, id) is some(it) and characters_saved(it.terms) <= 100_000
+  }
 
   report = change.over(to_correct(user, db, id))
   deal = checked_deal(db, user, tx.now, id, report)

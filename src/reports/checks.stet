@@ -20,7 +20,7 @@ fn checked_deal(db: State, user: User, now: Moment, id: Str, report: Report) -> 
     every it in result.negotiations { db.has_wordings(it.clause_id, it.offers) }
   }
 
-  claim if succeeds { report.is_short_enough() }
+  claim if succeeds { characters_sent(report, report.clauses) <= 100_000 }
 
   check_date(report.ended_on, now)
   check_total_terms(report.total_terms())
@@ -53,6 +53,16 @@ fn check_date(ended_on: time.Date, now: Moment) {
   if ended_on.year < first_year {
     fail calls.invalid("Choose a day in {first_year} or later.", field: "ended_on")
   }
+}
+
+// Counts the characters of the terms that would be saved.
+fn Report.total_terms(self) -> Int {
+  claim result == characters_sent(self, @clauses)
+
+  @clauses.sum(clause => {
+    given = @reason_for(clause) else return 0
+    if given.reason == :off_ladder { given.terms.char_count() } else { 0 }
+  })
 }
 
 // A deal that's reported twice would count twice. This only looks at the lawyer's own deals, since

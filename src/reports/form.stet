@@ -57,21 +57,13 @@ fn Report.reason_for(self, clause: ClauseReport) -> ClauseReason? {
   copy try @reasons.first_where(it => it.clause_id == clause.clause_id)
 }
 
-// Counts the characters of the terms that would be saved.
-fn Report.total_terms(self) -> Int {
-  claim result == @clauses.sum(it => it.terms_length(self))
-
-  @clauses.sum(clause => {
-    given = @reason_for(clause) else return 0
-    if given.reason == :off_ladder { given.terms.char_count() } else { 0 }
-  })
-}
-
 // `deal` is what checked_deal made of the report.
 fn label_of(report: Report, deal: Deal) -> DealLabel {
   claim if report.describes(deal) { report.is_labeled(result) }
   claim every id, _ in result.terms { deal.is_off_ladder(id) }
-  claim if report.describes(deal) and report.is_short_enough() { are_short_enough(result.terms) }
+  claim if report.describes(deal) {
+    characters_saved(result.terms) <= characters_sent(report, report.clauses)
+  }
 
   var terms = Map<Text, ContractText>()
   for at, negotiation in deal.negotiations {
@@ -80,7 +72,7 @@ fn label_of(report: Report, deal: Deal) -> DealLabel {
     }
 
     invariant if report.describes(deal) {
-      length_of(terms) <= report.clauses[..at].sum(it => it.terms_length(report))
+      characters_saved(terms) <= characters_sent(report, report.clauses[..at])
     }
 
     if negotiation.reason != :off_ladder { continue }

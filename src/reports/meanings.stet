@@ -29,33 +29,25 @@ spec fn has_no_other_terms(db: State, id: Str) -> Bool {
   every clause_id, _ in label.terms { deal.is_off_ladder(clause_id) }
 }
 
-// A correction sends the saved terms and the new ones, and both have to fit in one request.
-spec fn has_few_enough_terms(db: State, id: Str) -> Bool {
-  stored = db.labels.row(id) else return false
-  label = stored.read(private_rows.read_as(stored.owner)) else return false
-  are_short_enough(label.terms)
+// The limit on terms is checked on what's sent, and promised of what's saved. Only an ending off
+// the ladder sends any.
+spec fn characters_sent(report: Report, clauses: [ClauseReport]) -> Int {
+  clauses.sum(clause => {
+    if clause.reason_in(report) is some(it) and it.reason == :off_ladder {
+      it.terms.char_count()
+    } else {
+      0
+    }
+  })
 }
 
-spec fn are_short_enough(terms: Map<Text, ContractText>) -> Bool {
-  opaque
-  length_of(terms) <= 100_000
-}
-
-spec fn Report.is_short_enough(self) -> Bool {
-  opaque
-  @clauses.sum(it => it.terms_length(self)) <= 100_000
-}
-
-spec fn length_of(terms: Map<Text, ContractText>) -> Int {
+spec fn characters_saved(terms: Map<Text, ContractText>) -> Int {
   terms.values().sum(it => it.char_count())
 }
 
-spec fn ClauseReport.terms_length(self, report: Report) -> Int {
-  if @reason_in(report) is some(it) and it.reason == :off_ladder {
-    it.terms.char_count()
-  } else {
-    0
-  }
+spec fn saved_label(db: State, id: Str) -> DealLabel? {
+  stored = try db.labels.row(id)
+  stored.read(private_rows.read_as(stored.owner))
 }
 
 spec fn Report.describes(self, deal: Deal) -> Bool {
@@ -100,7 +92,7 @@ spec fn Report.makes_sense(self, db: State, now: Moment, corrected: Deal?) -> Bo
     and state.has_begun(@ended_on, now)
     and (@status != :not_recorded or corrected?.status == :not_recorded)
     and @clauses.size > 0
-    and @is_short_enough()
+    and characters_sent(self, @clauses) <= 100_000
     and (every i in 0..@clauses.size {
       every j in 0..i { @clauses[j].clause_id != @clauses[i].clause_id }
     })
