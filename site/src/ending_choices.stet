@@ -3,9 +3,9 @@
 import editing { Draft }
 import icons { Icon }
 import ../../share/endings { Reason, Status, ending_of, fits }
-import ../../src/reports { ClauseReason, ClauseReport, Report }
+import ../../src/reports { ClauseReport, Report }
 import ./ending_parts { ending_label, status_label }
-import ./typed_terms
+import ./report_draft { TermsBox }
 
 pub view StatusChoice(edit status: Draft<Status>, may_stay_unrecorded: Bool) {
   <fieldset name="status" class="deal-status">
@@ -41,28 +41,9 @@ pub view OtherEndings(
   clause: ClauseReport,
   name: Str,
   status: Status,
-  on.choose,
 ) {
-  live row = @report.reasons.find_where(it => it.clause_id.value() == clause.clause_id)
-  live given =
-    @report.reasons.first_where(it => it.clause_id.value() == clause.clause_id)?.value()?.reason
+  live given = report_draft.reason_of(@report, clause.clause_id)
   live is_unaccepted = clause.outcome == :none_accepted
-
-  fn choose(choice: Reason?) {
-    match (choice, @row) {
-      (some(reason), some(i)) => @report.reasons[i].reason.set(reason)
-      (some(reason), none) =>
-        @report.reasons.push(Draft.of(ClauseReason { clause_id: clause.clause_id, reason }))
-      (none, some(i)) => {
-        typed_terms.set_aside(edit @report, i)
-        _ = @report.reasons.remove(i)
-      }
-      (none, none) => {}
-    }
-
-    if choice == :off_ladder and @row is some(i) { typed_terms.bring_back(edit @report, i) }
-    on.choose()
-  }
 
   for reason in reasons if fits(status, ending_of(false, reason)) key label_of(reason) {
     <label class="other-ending">
@@ -70,15 +51,15 @@ pub view OtherEndings(
         type="radio"
         checked={@is_unaccepted and @given == reason}
         aria-label="{label_of(reason)} for {name}"
-        on.change={choose(reason)}
+        on.change={report_draft.choose_reason(edit @report, clause.clause_id, reason)}
       />
       <span>
         <b>{label_of(reason)}</b>
         if reason is some(it) { <small class="muted">{meaning(it)}</small> }
       </span>
     </label>
-    if @is_unaccepted and @given == reason and reason == :off_ladder and @row is some(i) {
-      <TermsField terms={edit @report.reasons[i].terms} name={name}/>
+    if @is_unaccepted and @given == reason and reason == :off_ladder {
+      <TermsField report={edit @report} clause_id={clause.clause_id} name={name}/>
     }
   }
   <div role="status">
@@ -90,14 +71,15 @@ pub view OtherEndings(
   </div>
 }
 
-view TermsField(edit terms: Draft<Text>, name: Str) {
+view TermsField(edit report: Draft<Report>, clause_id: Str, name: Str) {
   <label>
     "Terms that we agreed"
-    <textarea
+    <TermsBox
+      report={edit @report}
+      clause_id={clause_id}
       class="contract-text"
       aria-label="Terms that we agreed for {name}"
-      value={edit @terms}
-    ></textarea>
+    />
   </label>
   <small class="muted with-icon">
     <Icon name={icons.lock}/>

@@ -15,11 +15,11 @@ import ../../share/names { is_found_by }
 import ../../share/namesakes { OwnDeal, latest_namesake }
 import ../../src/deals
 import ../../src/playbook { Clause }
-import ../../src/reports { ClauseReport, Report }
+import ../../src/reports { Report }
 import ./ending_choices { OtherEndings, StatusChoice }
 import ./layout { Field, FormButtons, Shell }
 import ./offer_picker { OfferPicker }
-import ./typed_terms
+import ./report_draft
 
 view NewReportScreen() at "/report" in Shell {
   live clauses = await Server.playbook.clauses()
@@ -36,7 +36,7 @@ view NewReportScreen() at "/report" in Shell {
     key={1}
     on.submit={
       check_has_ended(@draft.ended_on.value())
-      typed_terms.prepare_to_send(edit @draft)
+      report_draft.prepare_to_send(edit @draft)
       id = await Server.reports.add(form)
       form.reset()
       toasts.show("Thank you. The funnels now count this deal.", kind: :success)
@@ -81,7 +81,7 @@ view CorrectReportScreen(id: Text) at "/deals/{id}/correct" in Shell {
     on.submit={
       ended_on = @draft.ended_on.value()
       if ended_on != @saved.ended_on { check_has_ended(ended_on) }
-      typed_terms.prepare_to_send(edit @draft)
+      report_draft.prepare_to_send(edit @draft)
       await Server.reports.correct(id, form)
       router.push("/deals/{id}")
     }
@@ -148,29 +148,20 @@ view ReportFields(
       report={reported}
       ended_on={@report.ended_on.value()}
       on.change={@report.clauses[i].set(value)}
-      on.remove={
-        _ = @report.clauses.remove(i)
-        @report.reasons.retain(it => it.clause_id.value() != clause.id)
-        typed_terms.forget(edit @report, clause.id)
-      }
+      on.remove={report_draft.remove_clause(edit @report, clause.id)}
     >
       <OtherEndings
         report={edit @report}
         clause={reported}
         name={clause.details.name}
         status={@status}
-        on.choose={@report.clauses[i].outcome.set(:none_accepted)}
       />
     </OfferPicker>
   }
   if not @unused.is_empty() {
     <ClauseChooser
       clauses={@unused}
-      on.choose={@report.clauses.push(Draft.of(ClauseReport {
-        clause_id: value,
-        offers: [],
-        outcome: :undecided,
-      }))}
+      on.choose={report_draft.add_clause(edit @report, value)}
     />
   } else if @report.clauses.is_empty() {
     <p class="empty">

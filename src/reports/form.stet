@@ -10,11 +10,12 @@ pub type Outcome = undecided | accepted(Offer) | none_accepted
 
 pub data ClauseReport { key clause_id: Text, offers: List<Offer>, outcome: Outcome }
 
-// This only counts while its clause is `none_accepted`, and `terms` only while that's off the
-// ladder. So a form can keep both when the lawyer tries another ending.
+// The server reads this only if its clause is `none_accepted`, and `terms` only if that's off the
+// ladder. Terms that were typed under another ending wait in the form, either here or in an
+// AsideTerms. site/src/report_draft.stet says which, and is the only code that moves them.
 pub data ClauseReason { key clause_id: Text, reason: Reason, terms: Text = "" }
 
-// Where a form keeps typed terms that aren't to be saved. The server ignores these.
+// The server ignores these.
 pub data AsideTerms { key clause_id: Text, terms: Text? }
 
 pub data Report {
