@@ -1,5 +1,2 @@
 // The server and the forms each refuse a day that hasn't come, in the same words.
 pub const not_ended_yet = "That day hasn't come yet. Report a deal once it has ended."
-
-// Two deals with the same name match if they ended no further apart than this.
-pub const max_days_apart = 30

@@ -12,7 +12,8 @@ import ./reports { Report }
 import ./rounds { Round, are_rounds_of, rounds_of }
 import ./state { State }
 
-// `is_marked` is whether it's a possible duplicate.
+// `on_ladder_count` is how many of its clauses ended on the ladder, and `is_marked` is whether it's
+// a possible duplicate.
 pub data ListedDeal {
   key id: Text,
   name: Text,
@@ -20,7 +21,7 @@ pub data ListedDeal {
   ended_on: time.Date,
   status: Status,
   clause_count: Int,
-  agreed_count: Int,
+  on_ladder_count: Int,
   offer_count: Int,
   is_marked: Bool,
 }
@@ -66,7 +67,7 @@ export query list(user: User, db: State) -> List<ListedDeal> {
     ended_on: deal.ended_on,
     status: deal.status,
     clause_count: deal.negotiations.size,
-    agreed_count: deal.negotiations.count(it => it.accepted is not none),
+    on_ladder_count: deal.negotiations.count(it => it.accepted is not none),
     offer_count: deal.negotiations.sum(it => it.offers.size),
     is_marked: marked.has(id),
   })

@@ -3,7 +3,7 @@
 import time
 import extra/text_order
 import server/backend { User }
-import ../share/end_dates { max_days_apart }
+import ../share/matching { max_days_apart }
 import ../share/names { key_of }
 import ./access
 import ./account

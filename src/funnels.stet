@@ -367,7 +367,7 @@ spec fn is_tally_of(
   clause_id: Str,
   offer: Offer,
 ) -> Bool {
-  offering = deals.count(
+  answering = deals.count(
     row => row.1.negotiations.any(it => it.clause_id == clause_id and it.answered(offer))
   )
   unanswered = deals.count(
@@ -376,12 +376,12 @@ spec fn is_tally_of(
   accepting = deals.count(
     row => row.1.negotiations.any(it => it.clause_id == clause_id and it.accepted == offer)
   )
-  shown.offered == offering
+  shown.answered == answering
     and shown.accepted == accepting
     and shown.unanswered == unanswered
-    and tallies.is_rate_of(shown.rate, accepting, offering)
-    and shown.is_flagged == (offering >= db.often and is_never_accepted(db, offer))
+    and tallies.is_rate_of(shown.rate, accepting, answering)
+    and shown.is_flagged == (answering >= db.often and is_never_accepted(db, offer))
     and (shown.cold_since is not none)
-      == (offering >= db.often and accepting == 0 and not is_never_accepted(db, offer))
+      == (answering >= db.often and accepting == 0 and not is_never_accepted(db, offer))
     and (shown.cold_since is none or is_last_acceptance(shown.cold_since, db, offer))
 }

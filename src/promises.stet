@@ -49,7 +49,7 @@ pub proof fn next_wording_starts_afresh(
     and next.version == position.wordings.size + 1
 
   spec fresh = tally(reported, next, often, last_accepted)
-  claim fresh.offered == 0
+  claim fresh.answered == 0
     and fresh.unanswered == 0
     and fresh.rate is none
     and not fresh.is_flagged
@@ -93,7 +93,7 @@ spec fn shows_afresh(funnel: Funnel, position_id: Str, words: Words) -> Bool {
   every step in funnel.steps + funnel.retired {
     if step.position.id == position_id {
       step.position.current.words == words
-        and step.tally == Tally { offered: 0, accepted: 0, rate: none, is_flagged: false }
+        and step.tally == Tally { answered: 0, accepted: 0, rate: none, is_flagged: false }
     }
   }
 }

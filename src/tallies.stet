@@ -6,12 +6,12 @@ import ./negotiations { Negotiation, Offer }
 // How many deals have to have offered a step for that to count as often.
 pub type Often = Int where 1 <= it <= 1_000, "Choose a number from 1 to 1,000."
 
-// The record of one wording in a period. `offered` leaves out the offers that went `unanswered`.
-// `rate` is in percent, and is none if no offer of it was answered. A wording that was offered
-// often and closed none of the period's deals is flagged, unless it closed an earlier one. Then it
-// has only gone cold, and `cold_since` is the month in which it last did.
+// The record of one wording in a period. Each offer of it was either `answered` or `unanswered`.
+// `rate` is the percentage of the answered that were `accepted`, if there were any. A wording that
+// was offered often and closed none of the period's deals is flagged, unless it closed an earlier
+// one. Then it has only gone cold, and `cold_since` is the month in which it last did.
 pub data Tally {
-  offered: Size,
+  answered: Size,
   accepted: Size,
   rate: Int?,
   is_flagged: Bool,
@@ -26,16 +26,17 @@ pub fn tally(
   often: Often,
   last_accepted: YearMonth?,
 ) -> Tally {
-  spec offering = negotiations.count(it => it.answered(offer))
+  spec answering = negotiations.count(it => it.answered(offer))
   spec accepting = negotiations.count(it => it.accepted == offer)
-  claim result.offered == offering and result.accepted == accepting
+  claim result.answered == answering and result.accepted == accepting
   claim result.unanswered == negotiations.count(it => it.left_unanswered(offer))
-  claim result.offered + result.unanswered == negotiations.count(it => it.offers.has(offer))
-  claim result.accepted <= result.offered
-    and result.rate == percent(result.accepted, result.offered)
-  claim is_rate_of(result.rate, accepting, offering)
-  claim result.is_flagged == (offering >= often and accepting == 0 and last_accepted is none)
-  claim result.cold_since == if offering >= often and accepting == 0 { last_accepted } else { none }
+  claim result.answered + result.unanswered == negotiations.count(it => it.offers.has(offer))
+  claim result.accepted <= result.answered
+    and result.rate == percent(result.accepted, result.answered)
+  claim is_rate_of(result.rate, accepting, answering)
+  claim result.is_flagged == (answering >= often and accepting == 0 and last_accepted is none)
+  claim result.cold_since
+    == if answering >= often and accepting == 0 { last_accepted } else { none }
 
   // A wording is never flagged if it closed one of these deals, or if none of them refused it.
   claim if result.is_flagged {
@@ -48,18 +49,18 @@ pub fn tally(
     }
   }
 
-  var offered = 0, accepted = 0, unanswered = 0
+  var answered = 0, accepted = 0, unanswered = 0
   for negotiation in negotiations {
     if not negotiation.offers.has(offer) { continue }
-    if negotiation.left_unanswered(offer) { unanswered += 1 } else { offered += 1 }
+    if negotiation.left_unanswered(offer) { unanswered += 1 } else { answered += 1 }
     if negotiation.accepted == offer { accepted += 1 }
   }
 
-  is_failing = offered >= often and accepted == 0
+  is_failing = answered >= often and accepted == 0
   Tally {
-    offered,
+    answered,
     accepted,
-    rate: percent(accepted, offered),
+    rate: percent(accepted, answered),
     is_flagged: is_failing and last_accepted is none,
     cold_since: if is_failing { last_accepted } else { none },
     unanswered,
@@ -117,13 +118,14 @@ pub spec fn is_rate_of(rate: Int?, part: Int, whole: Int) -> Bool {
     and (shown == 100) == (part == whole)
 }
 
-// The record of some negotiations as a whole, whichever wordings they offered.
-pub data Summary { negotiated: Int, agreed: Int, agreed_rate: Int?, offers: Int }
+// The record of some negotiations as a whole, whichever wordings they offered. `on_ladder`
+// counts those in which an offer was accepted.
+pub data Summary { negotiated: Int, on_ladder: Int, on_ladder_rate: Int?, offers: Int }
 
 pub fn summarize(negotiations: [Negotiation]) -> Summary {
-  (negotiated, agreed) = (negotiations.size, negotiations.count(it => it.accepted is not none))
+  (negotiated, on_ladder) = (negotiations.size, negotiations.count(it => it.accepted is not none))
   offers = negotiations.sum(it => it.offers.size)
-  Summary { negotiated, agreed, agreed_rate: percent(agreed, negotiated), offers }
+  Summary { negotiated, on_ladder, on_ladder_rate: percent(on_ladder, negotiated), offers }
 }
 
 pub fn count_endings(negotiations: [Negotiation]) -> EndingCounts {
@@ -154,10 +156,10 @@ pub spec fn Tally.counts(
   often: Often,
   last_accepted: YearMonth?,
 ) -> Bool {
-  @offered == negotiations.count(it => it.answered(offer))
+  @answered == negotiations.count(it => it.answered(offer))
     and @unanswered == negotiations.count(it => it.left_unanswered(offer))
     and @accepted == negotiations.count(it => it.accepted == offer)
-    and is_rate_of(@rate, @accepted, @offered)
-    and @is_flagged == (@offered >= often and @accepted == 0 and last_accepted is none)
-    and @cold_since == if @offered >= often and @accepted == 0 { last_accepted } else { none }
+    and is_rate_of(@rate, @accepted, @answered)
+    and @is_flagged == (@answered >= often and @accepted == 0 and last_accepted is none)
+    and @cold_since == if @answered >= often and @accepted == 0 { last_accepted } else { none }
 }

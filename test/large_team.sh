@@ -101,9 +101,9 @@ function percent(part, whole) {
 const countEach = (names, all) => Object.fromEntries(names.map(name => [name, all.filter(it => it === name).length]))
 
 function summaryOf(negotiations) {
-  const negotiated = negotiations.length, agreed = negotiations.filter(it => it.outcome.accepted).length
+  const negotiated = negotiations.length, on_ladder = negotiations.filter(it => it.outcome.accepted).length
   const offers = negotiations.flatMap(it => it.offers).length
-  return { negotiated, agreed, agreed_rate: percent(agreed, negotiated), offers }
+  return { negotiated, on_ladder, on_ladder_rate: percent(on_ladder, negotiated), offers }
 }
 
 // Returns the latest month in which a deal that accepted the wording ended, whatever the period.
@@ -113,12 +113,12 @@ function lastAccepted(offer) {
 }
 
 function tallyOf(negotiations, offer) {
-  const answered = negotiations.flatMap(it => it.ending === "left_open" ? it.offers.slice(0, -1) : it.offers)
-  const offered = answered.filter(made => isSame(offer, made)).length
+  const answeredOffers = negotiations.flatMap(it => it.ending === "left_open" ? it.offers.slice(0, -1) : it.offers)
+  const answered = answeredOffers.filter(made => isSame(offer, made)).length
   const unanswered = negotiations.filter(it => it.ending === "left_open" && isSame(offer, it.offers.at(-1))).length
   const accepted = negotiations.filter(it => isSame(offer, it.outcome.accepted)).length
-  const counts = { offered, accepted, rate: percent(accepted, offered), unanswered }
-  if (offered < often || accepted > 0) return { ...counts, is_flagged: false }
+  const counts = { answered, accepted, rate: percent(accepted, answered), unanswered }
+  if (answered < often || accepted > 0) return { ...counts, is_flagged: false }
   const cold_since = lastAccepted(offer)
   if (cold_since) coldCount++
   return { ...counts, is_flagged: !cold_since, cold_since }

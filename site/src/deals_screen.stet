@@ -16,7 +16,7 @@ view DealsScreen() at "/deals" in Shell {
     data_table.column("lawyer", "Lawyer", filter: @me.is_head, hidden: not @me.is_head),
     data_table.column("ended_on", "Ended"),
     data_table.column("status", "Signed or lost", options: status_options(), searchable: false),
-    data_table.column("agreed_count", "Clauses accepted", searchable: false),
+    data_table.column("on_ladder_count", "Clauses accepted", searchable: false),
     data_table.column("offer_count", "Offers made", searchable: false),
     data_table.column(
       "is_marked",
@@ -50,7 +50,7 @@ view DealsScreen() at "/deals" in Shell {
         }
         "ended_on" => "{locale.date(deal.ended_on)}"
         "status" => "{status_label(deal.status)}"
-        "agreed_count" => "{deal.agreed_count} of {deal.clause_count}"
+        "on_ladder_count" => "{deal.on_ladder_count} of {deal.clause_count}"
         "is_marked" => if deal.is_marked { {duplicate_label} }
         else => "{@table.cell_text(deal, field)}"
       }

@@ -1,6 +1,6 @@
 // Pointing out a deal that may have been reported twice.
 import locale
-import ../../share/end_dates { max_days_apart }
+import ../../share/matching { max_days_apart }
 import ../../src/duplicates { Match }
 
 pub const duplicate_label = "Possible duplicate"

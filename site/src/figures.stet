@@ -26,12 +26,12 @@ pub view Figures(deal_count: Int, summary: Summary, statuses: StatusCounts? = no
         <dd class="statuses">{describe(counts)}</dd>
       }
     </div>
-    if summary.agreed_rate is some(rate) {
+    if summary.on_ladder_rate is some(rate) {
       <div>
         <dt>"Closed on our ladder"</dt>
         <dd>"{rate}%"</dd>
         <dd>
-          "{summary.agreed.with_commas()} of {summary.negotiated.with_noun("negotiation", "negotiations")}"
+          "{summary.on_ladder.with_commas()} of {summary.negotiated.with_noun("negotiation", "negotiations")}"
         </dd>
       </div>
       <div>

@@ -56,7 +56,7 @@ view Flag(funnel: Funnel, step: Step, advice: Str, is_head: Bool) {
     <div>
       <h3>"{funnel.details.name}: {step.position.current.words.title}"</h3>
       <p>
-        "It took a round in {step.tally.offered.with_noun("deal", "deals")}, and closed none. {advice}"
+        "It took a round in {step.tally.answered.with_noun("deal", "deals")}, and closed none. {advice}"
       </p>
     </div>
     if is_head { <StandingButton position={step.position} to={:skipped}/> }

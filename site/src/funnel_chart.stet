@@ -8,8 +8,8 @@ import ./position_parts { StandingBadge, StepNumber }
 
 // `details` is drawn under each step's title.
 pub view FunnelChart(steps: List<Step>, details: view(Step)) {
-  live widest = max(1, steps.map(step => step.tally.offered).max() else 0)
-  live widths = steps.map(step => 100.0 * F64(step.tally.offered) / F64(@widest))
+  live widest = max(1, steps.map(step => step.tally.answered).max() else 0)
+  live widths = steps.map(step => 100.0 * F64(step.tally.answered) / F64(@widest))
 
   if steps.is_empty() { <p class="empty">"This clause has no positions yet."</p> }
   <ol class="funnel">
@@ -66,7 +66,7 @@ pub view Rate(tally: Tally) {
   <div class="rate">
     if tally.rate is some(rate) {
       <b>"{rate}%"</b>
-      <small>" {tally.accepted} of {tally.offered}"</small>
+      <small>" {tally.accepted} of {tally.answered}"</small>
     } else if tally.unanswered == 0 {
       <small>"Not offered"</small>
     }

@@ -102,4 +102,4 @@ pub fn scores(reader: TestClient, ladder: Ladder, period: Period = :all_time) ->
   reader.send(Server.funnels.one(ladder.id, period)).steps.map(step => score(step.tally))
 }
 
-pub fn score(counted: Tally) -> Text { "{counted.accepted}/{counted.offered}" }
+pub fn score(counted: Tally) -> Text { "{counted.accepted}/{counted.answered}" }
