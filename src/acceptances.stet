@@ -1,5 +1,4 @@
-// When each wording last closed a deal, or how often it has failed to, whatever period is being
-// shown.
+// When each wording last closed a deal, whatever period is being shown.
 import time { YearMonth }
 import ./negotiations { Negotiation, Offer }
 import ./state { Deal, State }
@@ -37,46 +36,7 @@ fn add_deal(edit latest: LastAccepted, deal: Deal) {
   }
 }
 
-// How many deals have refused each wording that none has accepted, by its clause's id and itself.
-pub type Refusals = Map<(Text, Offer), Int>
-
-pub fn count_refusals(deals: [(Text, Deal)], latest: LastAccepted) -> Refusals {
-  claim are_refusals_in(result, deals, latest)
-
-  var refusals = Refusals()
-  for (_, deal) in deals { add_refusals(edit refusals, deal, latest) }
-
-  refusals
-}
-
-fn add_refusals(edit refusals: Refusals, deal: Deal, latest: LastAccepted) {
-  claim has_added_refusals(refusals, old refusals, deal.negotiations, latest)
-
-  for at, negotiation in deal.negotiations {
-    invariant has_added_refusals(refusals, old refusals, deal.negotiations[..at], latest)
-
-    spec before = refusals
-    for round, offer in negotiation.offers {
-      invariant every id: Text {
-        every it: Offer {
-          is_added = id == negotiation.clause_id
-            and negotiation.offers[..round].has(it)
-            and not (latest.has(it) or negotiation.left_unanswered(it))
-          (refusals.get((id, it)) else 0) == (before.get((id, it)) else 0) + Int(is_added)
-        }
-      }
-
-      if latest.has(offer) or negotiation.left_unanswered(offer) { continue }
-      refusals.get_or_insert((negotiation.clause_id, offer), 0) += 1
-    }
-  }
-}
-
 // ## What the claims mean
-
-pub spec fn times_answered(deals: [(Text, Deal)], clause_id: Str, offer: Offer) -> Int {
-  deals.count(row => row.1.negotiations.any(it => it.clause_id == clause_id and it.answered(offer)))
-}
 
 // Whether `month` is the latest in which a saved deal that accepted the wording ended, or is none
 // if there's no such deal.
@@ -119,34 +79,5 @@ spec fn has_added(
   every offer: Offer {
     is_later = accepts(added, offer) and not (before.get(offer) is some(known) and known >= month)
     latest.get(offer) == if is_later { some(month) } else { before.get(offer) }
-  }
-}
-
-pub spec fn are_refusals_in(
-  refusals: Refusals,
-  deals: [(Text, Deal)],
-  latest: LastAccepted,
-) -> Bool {
-  opaque
-  every clause_id: Text {
-    every offer: Offer {
-      (refusals.get((clause_id, offer)) else 0)
-        == if latest.has(offer) { 0 } else { times_answered(deals, clause_id, offer) }
-    }
-  }
-}
-
-spec fn has_added_refusals(
-  refusals: Refusals,
-  before: Refusals,
-  added: [Negotiation],
-  latest: LastAccepted,
-) -> Bool {
-  every id: Text {
-    every offer: Offer {
-      is_added =
-        not latest.has(offer) and added.any(it => it.clause_id == id and it.answered(offer))
-      (refusals.get((id, offer)) else 0) == (before.get((id, offer)) else 0) + Int(is_added)
-    }
   }
 }

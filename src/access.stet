@@ -105,7 +105,16 @@ pub fn deals(db: State, user: User) -> List<(Text, Deal)> {
 pub fn nameless_deals(db: State, period: Period, now: Moment) -> List<(Text, Deal)> {
   claim result == deals_in(db, period, now)
 
-  var found = db.deals.all().to_list()
+  in_period(db.deals.all().to_list(), period, now)
+}
+
+pub fn in_period(
+  take found: List<(Text, Deal)>,
+  period: Period,
+  now: Moment,
+) -> List<(Text, Deal)> {
+  claim result == (old found).filter(row => period.includes(row.1.ended_on, now))
+
   found.retain(row => period.includes(row.1.ended_on, now))
   found
 }

@@ -5,7 +5,8 @@ import calls { Edit }
 import server/backend { Now, Staff, User }
 import ../share/endings { Ending, EndingCounts, Status, StatusCounts }
 import ./access
-import ./acceptances { LastAccepted, Refusals, is_last_acceptance, is_never_accepted }
+import ./acceptances { LastAccepted, is_last_acceptance, is_never_accepted }
+import ./flags
 import ./ladders { Position }
 import ./negotiations { Negotiation, Offer }
 import ./periods { Period }
@@ -56,31 +57,29 @@ export query overview(user: User, db: State, now: Now, period: Period) -> Overvi
   all_clauses = playbook.clauses(user, db)
   clauses = all_clauses.filter(clause => not clause.is_archived)
   latest = acceptances.last_accepted(db)
-  (deals, refusals) = deals_and_refusals(db, period, now, latest)
+
+  // Reading the table takes most of the time, so the period's deals come from the same reading.
+  all_deals = access.nameless_deals(db, :all_time, now)
+  flagged_in_all_time = flags.in_all_time(clauses, all_deals, db.often, latest)
+  deals = access.in_period(all_deals, period, now)
+
+  shown = Overview(clauses, deals, db.often, latest, flagged_in_all_time)
+  proof made_overview_is_true(shown, clauses, all_clauses, db, deals, latest)
+  proof listed_steps_are_flagged(shown, clauses, db, deals, now, latest)
+  shown
+}
+
+fn Overview.new(
+  clauses: [Clause],
+  deals: [(Text, Deal)],
+  often: Often,
+  latest: LastAccepted,
+  take flagged_in_all_time: List<Text>,
+) -> Overview {
+  claim result.is_made_from(clauses, deals, often, latest)
+  claim result.flagged_in_all_time == old flagged_in_all_time
+
   (by_clause, statuses) = group_by_clause(deals, clauses)
-  funnels = clauses.map(clause => Funnel(clause, by_clause[clause.id], db.often, latest))
-  flagged_in_all_time = often_refused(funnels, refusals, db.often)
-  proof are_those_in_use(clauses, all_clauses, db, deals)
-  proof statuses_are_counted(deals, clauses, db, :signed)
-  proof statuses_are_counted(deals, clauses, db, :lost)
-  proof statuses_are_counted(deals, clauses, db, :not_recorded)
-  prove every i in 0..funnels.size { funnels[i].is_true_of(db, deals) } by {
-    made_funnel_is_true(funnels[i], clauses[i], db, deals, latest)
-  }
-
-  prove every funnel in funnels { funnel.flags_nothing_that_closed(db) } by {
-    true_flags_closed_nothing(funnel, db, deals)
-  }
-
-  proof often_refused_are_flagged(
-    flagged_in_all_time,
-    funnels,
-    db,
-    access.deals_in(db, :all_time, now),
-    refusals,
-    latest,
-  )
-
   Overview {
     deal_count: statuses.size,
     statuses: StatusCounts {
@@ -89,38 +88,10 @@ export query overview(user: User, db: State, now: Now, period: Period) -> Overvi
       not_recorded: statuses.count(it => it == :not_recorded),
     },
     summary: summarize(clauses.flat_map(clause => by_clause[clause.id])),
-    funnels,
-    often: db.often,
+    funnels: clauses.map(clause => Funnel(clause, by_clause[clause.id], often, latest)),
+    often,
     flagged_in_all_time,
   }
-}
-
-// Returns the period's deals and the refusals of all time, from one pass over the table.
-fn deals_and_refusals(
-  db: State,
-  period: Period,
-  now: Moment,
-  latest: LastAccepted,
-) -> (List<(Text, Deal)>, Refusals) {
-  claim result.0 == access.deals_in(db, period, now)
-  claim acceptances.are_refusals_in(result.1, access.deals_in(db, :all_time, now), latest)
-
-  var deals = access.nameless_deals(db, :all_time, now)
-  refusals = acceptances.count_refusals(deals, latest)
-  prove deals == db.deals.entries()
-  deals.retain(row => period.includes(row.1.ended_on, now))
-  (deals, refusals)
-}
-
-// Returns the ids of the steps' positions.
-fn often_refused(funnels: [Funnel], refusals: Refusals, often: Often) -> List<Text> {
-  claim lists_often_refused(result, funnels, refusals, often)
-
-  funnels.flat_map(funnel => {
-    funnel.steps
-      .filter(step => (refusals.get((funnel.clause_id, step.position.offer())) else 0) >= often)
-      .map(step => step.position.id)
-  })
 }
 
 // Returns each clause's negotiations under its id, and the status of each deal that has any of the
@@ -293,7 +264,7 @@ pub spec fn are_flagged_by(
   every funnel in funnels {
     every step in funnel.steps {
       offer = Offer { position_id: step.position.id, version: step.position.current.version }
-      is_often = acceptances.times_answered(deals, funnel.clause_id, offer) >= db.often
+      is_often = flags.times_answered(deals, funnel.clause_id, offer) >= db.often
       ids.has(step.position.id) == (is_often and is_never_accepted(db, offer))
     }
   }

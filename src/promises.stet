@@ -3,10 +3,10 @@ import calls { Edit, Seen }
 import time
 import server/backend { Now, Staff, Tx, User }
 import server/private_rows { Private }
-import ./acceptances { times_answered }
 import ./access
 import ./deals
 import ./duplicates
+import ./flags { times_answered }
 import ./funnels { Funnel, Overview }
 import ./ladders { Words }
 import ./negotiations { Negotiation, Offer, are_distinct }

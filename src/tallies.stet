@@ -1,15 +1,15 @@
 // The arithmetic behind the funnels.
 import time { YearMonth }
 import ../share/endings { Ending, EndingCounts }
+import ./flags
 import ./negotiations { Negotiation, Offer }
 
 // How many deals have to have offered a step for that to count as often.
 pub type Often = Int where 1 <= it <= 1_000, "Choose a number from 1 to 1,000."
 
 // The record of one wording in a period. Each offer of it was either `answered` or `unanswered`.
-// `rate` is the percentage of the answered that were `accepted`, if there were any. A wording that
-// was offered often and closed none of the period's deals is flagged, unless it closed an earlier
-// one. Then it has only gone cold, and `cold_since` is the month in which it last did.
+// `rate` is the percentage of the answered that were `accepted`, if there were any. `is_flagged`
+// and `cold_since` show its `flags.Verdict`.
 pub data Tally {
   answered: Size,
   accepted: Size,
@@ -56,13 +56,13 @@ pub fn tally(
     if negotiation.accepted == offer { accepted += 1 }
   }
 
-  is_failing = answered >= often and accepted == 0
+  verdict = flags.verdict(answered, accepted, often, last_accepted)
   Tally {
     answered,
     accepted,
     rate: percent(accepted, answered),
-    is_flagged: is_failing and last_accepted is none,
-    cold_since: if is_failing { last_accepted } else { none },
+    is_flagged: verdict == :flagged,
+    cold_since: if verdict is :cold(month) { some(month) } else { none },
     unanswered,
   }
 }

@@ -36,12 +36,7 @@ table meaning(reason: Reason) -> Str {
 
 // Offers the endings that fit `status`. One that no longer does stays in the draft, so it's back if
 // the status is, and until then the server refuses it.
-pub view OtherEndings(
-  edit report: Draft<Report>,
-  clause: ClauseReport,
-  name: Str,
-  status: Status,
-) {
+pub view OtherEndings(edit report: Draft<Report>, clause: ClauseReport, name: Str, status: Status) {
   live given = report_draft.reason_of(@report, clause.clause_id)
   live is_unaccepted = clause.outcome == :none_accepted
 

@@ -159,10 +159,7 @@ view ReportFields(
     </OfferPicker>
   }
   if not @unused.is_empty() {
-    <ClauseChooser
-      clauses={@unused}
-      on.choose={report_draft.add_clause(edit @report, value)}
-    />
+    <ClauseChooser clauses={@unused} on.choose={report_draft.add_clause(edit @report, value)}/>
   } else if @report.clauses.is_empty() {
     <p class="empty">
       "There's nothing to report on until the head adds a clause and its positions."

@@ -1,4 +1,5 @@
-// The steps that lead from one tally to a whole funnel. What's claimed is in funnels.stet.
+// The steps that lead from one tally to a funnel, and on to the overview. What's claimed is in
+// funnels.stet.
 part of funnels
 
 spec fn negotiations_in(deals: [(Text, Deal)], clause_id: Str) -> [Negotiation] {
@@ -164,40 +165,84 @@ proof fn are_those_in_use(
   }
 }
 
-spec fn lists_often_refused(
-  ids: [Text],
-  funnels: [Funnel],
-  refusals: Refusals,
+spec fn Overview.is_made_from(
+  self,
+  clauses: [Clause],
+  deals: [(Text, Deal)],
   often: Often,
+  latest: LastAccepted,
 ) -> Bool {
-  opaque
-  every id: Text {
-    ids.has(id) == (any funnel in funnels {
-      any step in funnel.steps {
-        step.position.id == id
-          and (refusals.get((funnel.clause_id, step.position.offer())) else 0) >= often
-      }
-    })
+  statuses = statuses_in(deals, clauses)
+  @deal_count == statuses.size
+    and @statuses.signed == statuses.count(it => it == :signed)
+    and @statuses.lost == statuses.count(it => it == :lost)
+    and @statuses.not_recorded == statuses.count(it => it == :not_recorded)
+    and @often == often
+    and @funnels.size == clauses.size
+    and every i in 0..clauses.size {
+      @funnels[i].is_made_from(clauses[i], negotiations_in(deals, clauses[i].id), often, latest)
+    }
+}
+
+proof fn made_overview_is_true(
+  shown: Overview,
+  clauses: [Clause],
+  all_clauses: [Clause],
+  db: State,
+  deals: [(Text, Deal)],
+  latest: LastAccepted,
+) {
+  require all_clauses.size == db.clauses.entries().size
+  require every i in 0..all_clauses.size {
+    all_clauses[i].id == db.clauses.entries()[i].0 and all_clauses[i].is_saved_in(db)
+  }
+
+  require clauses == all_clauses.filter(clause => not clause.is_archived)
+  require every row in deals { db.deals.row(row.0) == row.1 }
+  require every offer: Offer { is_last_acceptance(latest.get(offer), db, offer) }
+  require shown.is_made_from(clauses, deals, db.often, latest)
+  claim shown.is_true_of(db, deals)
+  claim every funnel in shown.funnels { funnel.flags_nothing_that_closed(db) }
+
+  are_those_in_use(clauses, all_clauses, db, deals)
+  statuses_are_counted(deals, clauses, db, :signed)
+  statuses_are_counted(deals, clauses, db, :lost)
+  statuses_are_counted(deals, clauses, db, :not_recorded)
+  prove every i in 0..clauses.size { shown.funnels[i].is_true_of(db, deals) } by {
+    made_funnel_is_true(shown.funnels[i], clauses[i], db, deals, latest)
+  }
+
+  prove every funnel in shown.funnels { funnel.flags_nothing_that_closed(db) } by {
+    true_flags_closed_nothing(funnel, db, deals)
   }
 }
 
 // A position's id settles both its clause and its current wording.
-proof fn often_refused_are_flagged(
-  ids: [Text],
-  funnels: [Funnel],
+proof fn listed_steps_are_flagged(
+  shown: Overview,
+  clauses: [Clause],
   db: State,
   deals: [(Text, Deal)],
-  refusals: Refusals,
+  now: Moment,
   latest: LastAccepted,
 ) {
-  require every funnel in funnels {
-    every step in funnel.steps { step.position.is_saved_in(db, funnel.clause_id) }
-  }
+  spec all_deals = access.deals_in(db, :all_time, now)
 
+  require every clause in clauses { clause.is_saved_in(db) }
   require every offer: Offer { is_last_acceptance(latest.get(offer), db, offer) }
-  require acceptances.are_refusals_in(refusals, deals, latest)
-  require lists_often_refused(ids, funnels, refusals, db.often)
-  claim are_flagged_by(ids, funnels, db, deals)
+  require shown.is_made_from(clauses, deals, db.often, latest)
+  require flags.lists_flagged(shown.flagged_in_all_time, clauses, all_deals, db.often, latest)
+
+  claim are_flagged_by(shown.flagged_in_all_time, shown.funnels, db, all_deals)
 
   prove every offer: Offer { latest.has(offer) != is_never_accepted(db, offer) }
+  prove every i in 0..clauses.size {
+    every step in shown.funnels[i].steps {
+      clauses[i].positions.has(step.position) and step.position.standing != :retired
+    }
+  }
+
+  prove every clause in clauses {
+    every position in clause.positions { position.is_saved_in(db, clause.id) }
+  }
 }
