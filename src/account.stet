@@ -1,9 +1,7 @@
-// Joining, signing in, and a user's own account.
+// Signing in, and a user's own account.
 import calls { Edit }
 import error
 import server/backend { Password, Session, User }
-import ../share/joining { anyone_may_join }
-import ./account_mail
 import ./roles
 import ./state { database, State }
 
@@ -32,10 +30,8 @@ export mutation rename(user: User, edit db: State, change: Edit<UserName>) -> Us
   name
 }
 
-// The page calls this twice: the first call mails a code, and the second brings it. Without that, a
-// stranger could take someone's address, and be given their records by staff who go by it. The
-// function that's passed last runs in the transaction that adds the user. It can refuse them or
-// save rows.
+// No screen calls this. It's here to tell a hand-made call that `people.invite` is the only way in.
+// allow(unread): without its parameters, such a call would be refused as out of date instead.
 export mutation join(
   edit session: Session,
   name: UserName,
@@ -45,11 +41,7 @@ export mutation join(
 ) by anyone {
   safe to repeat
 
-  if not anyone_may_join { fail calls.forbidden("You need an invitation to join.") }
-  account_mail.check_can_send()
-  backend.sign_up_with_code(edit session, email, password, code, database, (draft, user) => {
-    set_name(edit draft.state, user.id, name)
-  })
+  fail calls.forbidden("You need an invitation to join.")
 }
 
 export mutation sign_in(edit session: Session, email: Text, password: Password) by anyone {

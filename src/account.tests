@@ -1,11 +1,7 @@
 import test_tabs { css, open_tab }
-import server/scenarios { Reply, anonymous, checkpoint }
-import ./helpers/accounts { joined, mailed_code, sign_in_by_form, signed_in }
+import server/scenarios { anonymous }
+import ./helpers/accounts { joined, sign_in_by_form, signed_in }
 import ./main { play }
-
-fn post_join(name: Str, code: Text?) -> Reply {
-  anonymous().post_call(Server.account.join(name, "{name}@example.com", "a-password", code))
-}
 
 test "a visitor can only sign in, or ask for a new password" with scenarios, test_tabs {
   play(() => {
@@ -29,22 +25,14 @@ test "signing in takes the right password, which its owner can change" with scen
   })
 }
 
-test "nobody joins without the code that was mailed to their address" with scenarios {
-  play(() => {
-    since = checkpoint()
-    _ = post_join("ann", none)
-    code = if anyone_may_join { mailed_code("ann", since) } else { "" }
-    refusal = if anyone_may_join { "That code is wrong" } else { "You need an invitation" }
-    expect post_join("bo", code).contains(refusal)
-    expect anonymous().send(Server.account.sign_in("bo@example.com", "a-password")) fails _
-  })
-}
-
-// The test above and the helpers follow `anyone_may_join`, so they'd pass if it were turned on.
 test "nobody joins without an invitation" with scenarios {
   play(() => {
-    joining = Server.account.join("eve", "eve@example.com", "a-password", none)
-    expect anonymous().send(joining) fails e and e.message == "You need an invitation to join."
+    code: Text? = each(none, some(""), some("k7qm-2x9d-ht4b"))
+    joining = Server.account.join("eve", "eve@example.com", "a-password", code)
+    expect anonymous().send(joining) fails e
+      and e.kind is :forbidden
+      and e.message == "You need an invitation to join."
+    expect anonymous().send(Server.account.sign_in("eve@example.com", "a-password")) fails _
   })
 }
 
