@@ -58,7 +58,7 @@ export query overview(user: User, db: State, now: Now, period: Period) -> Overvi
   clauses = all_clauses.filter(clause => not clause.is_archived)
   latest = acceptances.last_accepted(db)
 
-  // Reading the table takes most of the time, so the period's deals come from the same reading.
+  // Reading the table copies every deal, so the period's deals come from this same reading.
   all_deals = access.nameless_deals(db, :all_time, now)
   flagged_in_all_time = flags.in_all_time(clauses, all_deals, db.often, latest)
   deals = access.in_period(all_deals, period, now)

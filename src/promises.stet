@@ -222,149 +222,27 @@ pub fn matching_goes_both_ways(db: State, user: User, id: Text, other_id: Text) 
 }
 
 // ## Deals' names, notes and terms
-
-// Whatever a colleague's deal is called, and whatever its note and terms say, a lawyer gets the
-// same answer from each query that sends names.
-pub fn names_are_secret(
-  edit db: State,
-  lawyer: User,
-  asked_id: Text,
-  deal_id: Str,
-  other: DealLabel,
-) -> ProofOnly<Bool> fails nothing {
-  claim result
-
-  stored = db.labels.get(deal_id) else return proof_only(true)
-  if stored.owner == lawyer.id or lawyer.role != Role.lawyer.rank() { return proof_only(true) }
-  before = copy db
-  db.labels.put(deal_id, Private(stored.owner, other))
-
-  // Marks and matches are worked out from names, so those come first.
-  same_candidates = answers_alike(before, db, it => duplicates.candidates(it, lawyer, none))
-  prove same_candidates
-  same_marks = answers_alike(before, db, it => duplicates.marked_ids(it, lawyer))
-  prove same_marks
-  if db.deals.get(asked_id) is some(asked) {
-    same_nearby = answers_alike(before, db, it => duplicates.candidates(it, lawyer, asked.ended_on))
-    prove same_nearby
-    same_matches =
-      answers_alike(before, db, it => duplicates.matches_of(it, lawyer, asked_id, asked.ended_on))
-    prove same_matches
-  }
-
-  same_list = answers_alike(before, db, it => deals.list(lawyer, it))
-  same_own = answers_alike(before, db, it => deals.own(lawyer, it))
-  same_deal = answers_alike(before, db, it => deals.one(lawyer, it, asked_id))
-  same_report = answers_alike(before, db, it => reports.to_correct(lawyer, it, asked_id))
-  prove same_list
-  prove same_own
-  prove same_deal
-  prove same_report
-  proof_only(same_list and same_own and same_deal and same_report)
-}
-
-// So does the query for a clause's deals.
-pub fn trails_keep_names_secret(
-  edit db: State,
-  lawyer: User,
-  now: Now,
-  clause_id: Text,
-  period: Period,
-  deal_id: Str,
-  other: DealLabel,
-) -> ProofOnly<Bool> fails nothing {
-  claim result
-
-  stored = db.labels.get(deal_id) else return proof_only(true)
-  if stored.owner == lawyer.id or lawyer.role != Role.lawyer.rank() { return proof_only(true) }
-  before = copy db
-  db.labels.put(deal_id, Private(stored.owner, other))
-  same_candidates = answers_alike(before, db, it => duplicates.candidates(it, lawyer, none))
-  prove same_candidates
-  same_marks = answers_alike(before, db, it => duplicates.marked_ids(it, lawyer))
-  prove same_marks
-  answers_alike(before, db, it => trails.list(lawyer, it, now, clause_id, period))
-}
-
-// So does the query for a clause's terms.
-pub fn terms_are_secret(
-  edit db: State,
-  lawyer: User,
-  now: Now,
-  clause_id: Text,
-  period: Period,
-  deal_id: Str,
-  other: DealLabel,
-) -> ProofOnly<Bool> fails nothing {
-  claim result
-
-  stored = db.labels.get(deal_id) else return proof_only(true)
-  if stored.owner == lawyer.id or lawyer.role != Role.lawyer.rank() { return proof_only(true) }
-  before = copy db
-  db.labels.put(deal_id, Private(stored.owner, other))
-  answers_alike(before, db, it => terms.list(lawyer, it, now, clause_id, period))
-}
-
-// The same goes for the three mutations that read names. Afterward the two stores still differ only
-// in that deal's label, so it hasn't been copied to where a later call could see it.
-pub fn adding_keeps_names_secret(
-  db: State,
-  tx: Tx,
-  lawyer: User,
-  report: Report,
-  deal_id: Str,
-  other: DealLabel,
-) -> ProofOnly<Bool> fails nothing {
-  claim if db.is_valid() { result }
-
-  renamed = with_other_label(db, lawyer, deal_id, other) else return proof_only(true)
-  writes_alike(db, renamed, tx, deal_id, (it, its_tx) => {
-    reports.add(lawyer, edit it, edit its_tx, report)
-  })
-}
-
-pub fn correcting_keeps_names_secret(
-  db: State,
-  tx: Tx,
-  lawyer: User,
-  id: Text,
-  change: Edit<Report>,
-  deal_id: Str,
-  other: DealLabel,
-) -> ProofOnly<Bool> fails nothing {
-  claim if db.is_valid() { result }
-
-  renamed = with_other_label(db, lawyer, deal_id, other) else return proof_only(true)
-  begins_alike = answers_alike(db, renamed, it => reports.to_correct(lawyer, it, id))
-  prove begins_alike
-  writes_alike(db, renamed, tx, deal_id, (it, its_tx) => {
-    reports.correct(lawyer, edit it, edit its_tx, id, change)
-  })
-}
-
-pub fn deleting_keeps_names_secret(
-  db: State,
-  tx: Tx,
-  lawyer: User,
-  id: Text,
-  seen: Seen<Report>,
-  deal_id: Str,
-  other: DealLabel,
-) -> ProofOnly<Bool> fails nothing {
-  claim if db.is_valid() { result }
-
-  renamed = with_other_label(db, lawyer, deal_id, other) else return proof_only(true)
-  writes_alike(db, renamed, tx, deal_id, (it, _) => reports.delete(lawyer, edit it, id, seen))
-}
+// Those three are a deal's label. Each of these proofs makes the same call on the store as it is
+// and `with_other_label`, and shows that a lawyer can't tell the two apart.
 
 // Returns the store as it would be if a colleague's deal had another name, note and terms, or none
 // if the deal isn't a colleague's, or the user isn't a plain lawyer.
 fn with_other_label(db: State, lawyer: User, deal_id: Str, other: DealLabel) -> State? {
-  // If this returned none too often, the proofs above would say nothing.
+  // If this returned none too often, the proofs below would say nothing.
   claim (result is not none)
     == (lawyer.role == Role.lawyer.rank()
       and db.labels.row(deal_id) is some(it)
       and it.owner != lawyer.id)
+
+  // Nothing else differs, so the store is still valid, and the lawyer's own reports repeat no more
+  // and no less than they did.
+  claim if result is some(changed) {
+    identical(changed, State { ..db, labels: changed.labels }) and every id: Text {
+      changed.labels.row(id)?.owner == db.labels.row(id)?.owner
+        and (id == deal_id or identical(changed.labels.row(id), db.labels.row(id)))
+    }
+  }
+
   claim if result is some(changed) and db.is_valid() { changed.is_valid() }
   claim if result is some(changed) {
     every sent: Report {
@@ -376,9 +254,143 @@ fn with_other_label(db: State, lawyer: User, deal_id: Str, other: DealLabel) -> 
 
   stored = try db.labels.get(deal_id)
   if stored.owner == lawyer.id or lawyer.role != Role.lawyer.rank() { return none }
-  var renamed = copy db
-  renamed.labels.put(deal_id, Private(stored.owner, other))
-  renamed
+  var relabeled = copy db
+  relabeled.labels.put(deal_id, Private(stored.owner, other))
+  relabeled
+}
+
+// A lawyer gets the same answer from each query that lists or opens deals.
+pub fn deal_queries_keep_labels_secret(
+  db: State,
+  lawyer: User,
+  asked_id: Text,
+  deal_id: Str,
+  other: DealLabel,
+) -> ProofOnly<Bool> fails nothing {
+  claim result
+
+  relabeled = with_other_label(db, lawyer, deal_id, other) else return proof_only(true)
+
+  // Marks and matches are worked out from names, so those come first.
+  same_candidates = answers_alike(db, relabeled, it => duplicates.candidates(it, lawyer, none))
+  prove same_candidates
+  same_marks = answers_alike(db, relabeled, it => duplicates.marked_ids(it, lawyer))
+  prove same_marks
+  if db.deals.get(asked_id) is some(asked) {
+    same_nearby =
+      answers_alike(db, relabeled, it => duplicates.candidates(it, lawyer, asked.ended_on))
+    prove same_nearby
+    same_matches = answers_alike(
+      db,
+      relabeled,
+      it => duplicates.matches_of(it, lawyer, asked_id, asked.ended_on),
+    )
+    prove same_matches
+  }
+
+  same_list = answers_alike(db, relabeled, it => deals.list(lawyer, it))
+  same_own = answers_alike(db, relabeled, it => deals.own(lawyer, it))
+  same_deal = answers_alike(db, relabeled, it => deals.one(lawyer, it, asked_id))
+  same_report = answers_alike(db, relabeled, it => reports.to_correct(lawyer, it, asked_id))
+  prove same_list
+  prove same_own
+  prove same_deal
+  prove same_report
+  proof_only(same_list and same_own and same_deal and same_report)
+}
+
+// So they do from the query for a clause's deals.
+pub fn deal_by_deal_keeps_labels_secret(
+  db: State,
+  lawyer: User,
+  now: Now,
+  clause_id: Text,
+  period: Period,
+  deal_id: Str,
+  other: DealLabel,
+) -> ProofOnly<Bool> fails nothing {
+  claim result
+
+  relabeled = with_other_label(db, lawyer, deal_id, other) else return proof_only(true)
+  same_candidates = answers_alike(db, relabeled, it => duplicates.candidates(it, lawyer, none))
+  prove same_candidates
+  same_marks = answers_alike(db, relabeled, it => duplicates.marked_ids(it, lawyer))
+  prove same_marks
+  same_deals = answers_alike(db, relabeled, it => access.nameless_deals(it, period, now))
+  prove same_deals
+  prove every id: Text {
+    access.find_label(db, lawyer, id) == access.find_label(relabeled, lawyer, id)
+  }
+
+  answers_alike(db, relabeled, it => trails.list(lawyer, it, now, clause_id, period))
+}
+
+// So they do from the query for a clause's terms.
+pub fn terms_tab_keeps_labels_secret(
+  db: State,
+  lawyer: User,
+  now: Now,
+  clause_id: Text,
+  period: Period,
+  deal_id: Str,
+  other: DealLabel,
+) -> ProofOnly<Bool> fails nothing {
+  claim result
+
+  relabeled = with_other_label(db, lawyer, deal_id, other) else return proof_only(true)
+  answers_alike(db, relabeled, it => terms.list(lawyer, it, now, clause_id, period))
+}
+
+// The same goes for the three mutations that read labels. Afterward the two stores still differ
+// only in that deal's label, so it hasn't been copied to where a later call could see it.
+pub fn adding_keeps_labels_secret(
+  db: State,
+  tx: Tx,
+  lawyer: User,
+  report: Report,
+  deal_id: Str,
+  other: DealLabel,
+) -> ProofOnly<Bool> fails nothing {
+  claim if db.is_valid() { result }
+
+  relabeled = with_other_label(db, lawyer, deal_id, other) else return proof_only(true)
+  writes_alike(db, relabeled, tx, deal_id, (it, its_tx) => {
+    reports.add(lawyer, edit it, edit its_tx, report)
+  })
+}
+
+pub fn correcting_keeps_labels_secret(
+  db: State,
+  tx: Tx,
+  lawyer: User,
+  id: Text,
+  change: Edit<Report>,
+  deal_id: Str,
+  other: DealLabel,
+) -> ProofOnly<Bool> fails nothing {
+  claim if db.is_valid() { result }
+
+  relabeled = with_other_label(db, lawyer, deal_id, other) else return proof_only(true)
+  begins_alike = answers_alike(db, relabeled, it => reports.to_correct(lawyer, it, id))
+  prove begins_alike
+  writes_alike(db, relabeled, tx, deal_id, (it, its_tx) => {
+    reports.correct(lawyer, edit it, edit its_tx, id, change)
+  })
+}
+
+pub fn deleting_keeps_labels_secret(
+  db: State,
+  tx: Tx,
+  lawyer: User,
+  id: Text,
+  seen: Seen<Report>,
+  deal_id: Str,
+  other: DealLabel,
+) -> ProofOnly<Bool> fails nothing {
+  claim if db.is_valid() { result }
+
+  relabeled = with_other_label(db, lawyer, deal_id, other) else return proof_only(true)
+  writes_alike(db, relabeled, tx, deal_id, (it, _) => reports.delete(lawyer, edit it, id, seen))
 }
 
 fn writes_alike<T, E>(
@@ -422,7 +434,7 @@ fn answers_alike<T, E>(
   proof_only(identical(one, other))
 }
 
-// A refusal could give a name away too.
+// A refusal could give a label away too.
 type Answer<T, E> = sent(T) | refused(E)
 
 fn answer<T, E>(ask: fn() -> T fails E) -> Answer<T, E> {
