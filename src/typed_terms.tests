@@ -145,6 +145,22 @@ test "a correction of the terms doesn't undo one that another device made to ano
   })
 }
 
+test "typed terms wait in the form when another device saves another ending" {
+  play(() => {
+    (_, ann, cap) = small_team()
+    saved = unaccepted(cap, :lost, :off_ladder, "Twice.")
+    id = ann.send(Server.reports.add(saved))
+    tab = ann.open_tab("/deals/{id}/correct")
+    tab.type(cap_terms, "Three times.")
+    _ = ann.send(Server.reports.correct(id, Edit.of(saved, unaccepted(cap, :lost, :broke_deal))))
+    scenarios.wait(30s)
+    expect tab.is_checked("Broke the deal for Cap")
+    expect not tab.screen().contains("may not have been saved")
+    tab.click("Off the ladder for Cap")
+    expect tab.value(cap_terms) == "Three times."
+  })
+}
+
 // ## In a deal that was neither signed nor lost
 
 test "typed terms outlast a try of “None was accepted”, and aren't saved with it" {

@@ -5,7 +5,7 @@ import icons { Icon }
 import ../../share/endings { Reason, Status, ending_of, fits }
 import ../../src/reports { ClauseReport, Report }
 import ./ending_parts { ending_label, status_label }
-import ./report_draft { TermsBox }
+import ./report_draft
 
 pub view StatusChoice(edit status: Draft<Status>, may_stay_unrecorded: Bool) {
   <fieldset name="status" class="deal-status">
@@ -37,6 +37,7 @@ table meaning(reason: Reason) -> Str {
 // Offers the endings that fit `status`. One that no longer does stays in the draft, so it's back if
 // the status is, and until then the server refuses it.
 pub view OtherEndings(edit report: Draft<Report>, clause: ClauseReport, name: Str, status: Status) {
+  live row = report_draft.reason_row(@report, clause.clause_id)
   live given = report_draft.reason_of(@report, clause.clause_id)
   live is_unaccepted = clause.outcome == :none_accepted
 
@@ -53,8 +54,8 @@ pub view OtherEndings(edit report: Draft<Report>, clause: ClauseReport, name: St
         if reason is some(it) { <small class="muted">{meaning(it)}</small> }
       </span>
     </label>
-    if @is_unaccepted and @given == reason and reason == :off_ladder {
-      <TermsField report={edit @report} clause_id={clause.clause_id} name={name}/>
+    if @is_unaccepted and @given == reason and reason == :off_ladder and @row is some(i) {
+      <TermsField terms={edit @report.reasons[i].terms} name={name}/>
     }
   }
   <div role="status">
@@ -66,15 +67,14 @@ pub view OtherEndings(edit report: Draft<Report>, clause: ClauseReport, name: St
   </div>
 }
 
-view TermsField(edit report: Draft<Report>, clause_id: Str, name: Str) {
+view TermsField(edit terms: Draft<Text>, name: Str) {
   <label>
     "Terms that we agreed"
-    <TermsBox
-      report={edit @report}
-      clause_id={clause_id}
+    <textarea
       class="contract-text"
       aria-label="Terms that we agreed for {name}"
-    />
+      value={edit @terms}
+    ></textarea>
   </label>
   <small class="muted with-icon">
     <Icon name={icons.lock}/>

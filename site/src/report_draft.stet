@@ -1,5 +1,5 @@
 // How the draft of a report holds its clauses' endings and terms. Three lists have a row for a
-// clause, and only this file adds or removes those rows, or edits the last two lists.
+// clause, and only this file adds or removes those rows, or moves terms between them.
 //
 // - `clauses` has the offers, and which was accepted, if any.
 // - `reasons` has the latest other ending that was chosen. That stays if an offer is then accepted,
@@ -22,6 +22,11 @@ pub fn remove_clause(edit report: Draft<Report>, clause_id: Str) {
   report.clauses.retain(it => it.clause_id.value() != clause_id)
   report.reasons.retain(it => it.clause_id.value() != clause_id)
   report.set_aside.retain(it => it.clause_id.value() != clause_id)
+}
+
+// Returns the clause's place in `reasons`. The box for its terms is tied to that row.
+pub fn reason_row(report: Draft<Report>, clause_id: Str) -> Int? {
+  report.reasons.find_where(it => it.clause_id.value() == clause_id)
 }
 
 pub fn reason_of(report: Draft<Report>, clause_id: Str) -> Reason? {
@@ -47,12 +52,6 @@ pub fn choose_reason(edit report: Draft<Report>, clause_id: Str, choice: Reason?
   }
 }
 
-pub view TermsBox(edit report: Draft<Report>, clause_id: Str, ...textarea) {
-  if reason_row(@report, clause_id) is some(row) {
-    <textarea value={edit @report.reasons[row].terms} ...></textarea>
-  }
-}
-
 // Leaves the report with just the terms that it saves, and refuses it if those are too long. Either
 // kind could otherwise make the request too large for the server to read.
 pub fn prepare_to_send(edit report: Draft<Report>) {
@@ -61,11 +60,6 @@ pub fn prepare_to_send(edit report: Draft<Report>) {
   }
 
   check_total_terms(report.reasons.sum(it => it.terms.text().char_count()))
-}
-
-// Returns the clause's place in `reasons`, which is what `row` means below.
-fn reason_row(report: Draft<Report>, clause_id: Str) -> Int? {
-  report.reasons.find_where(it => it.clause_id.value() == clause_id)
 }
 
 fn is_off_ladder(report: Draft<Report>, row: Int) -> Bool {
