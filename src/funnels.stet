@@ -80,6 +80,7 @@ fn Overview.new(
   claim result.flagged_in_all_time == old flagged_in_all_time
 
   (by_clause, statuses) = group_by_clause(deals, clauses)
+  funnels = clauses.map(clause => Funnel(clause, by_clause[clause.id], often, latest))
   Overview {
     deal_count: statuses.size,
     statuses: StatusCounts {
@@ -88,7 +89,7 @@ fn Overview.new(
       not_recorded: statuses.count(it => it == :not_recorded),
     },
     summary: summarize(clauses.flat_map(clause => by_clause[clause.id])),
-    funnels: clauses.map(clause => Funnel(clause, by_clause[clause.id], often, latest)),
+    funnels,
     often,
     flagged_in_all_time,
   }
