@@ -31,7 +31,7 @@ export mutation rename(user: User, edit db: State, change: Edit<UserName>) -> Us
 }
 
 // No screen calls this. It's here to tell a hand-made call that `people.invite` is the only way in.
-// allow(unread): without its parameters, such a call would be refused as out of date instead.
+// allow(unread): without its parameters, such a call would be told of an unknown field instead.
 export mutation join(
   edit session: Session,
   name: UserName,
